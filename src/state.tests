@@ -1,0 +1,28 @@
+// These tests break each rule in `State.rules` on purpose. The routes never do, so nothing else
+// would notice if a rule were weakened or removed.
+
+const anns_study = Study { engineer: "ann", name: "Elm Street", time_zone: "UTC" }
+
+// Returns whether the rules let `user_id` make this edit, in a State where Ann has the study "elm".
+fn is_allowed(user_id: Str, make_edit: fn(edit State)) -> Bool {
+  var before = State {}
+  before.studies.put("elm", anns_study)
+  var after = copy before, tx = saved_state.fake_tx(user_id, Moment.epoch())
+  make_edit(edit after)
+  saved_state.run_rules(before, after, edit tx)
+  tx.broken_rule is none
+}
+
+test "only its engineer changes a study" {
+  expect is_allowed("ann", state => state.studies.put("elm", Study { ..anns_study, name: "Oak" }))
+  expect not is_allowed("bo", state => state.studies.remove("elm"))
+  expect not is_allowed("bo", state => state.studies.put("oak", anns_study))
+  expect not is_allowed("bo", state => {
+    state.studies.put("elm", Study { ..anns_study, engineer: "bo" })
+  })
+}
+
+test "an engineer has at most 200 studies" {
+  expect is_allowed("ann", state => for i in 1..200 { state.studies.put("{i}", anns_study) })
+  expect not is_allowed("ann", state => for i in 1..201 { state.studies.put("{i}", anns_study) })
+}
