@@ -1,4 +1,5 @@
 // These tests run the real server on a simulated network, disk and clock.
+import json
 import server/access_test { Customer }
 import server/request_search
 import server/scenarios { Reply, TestClient, anonymous, as_user }
@@ -14,6 +15,23 @@ fn log_in(name: Str) -> TestClient {
     .with_login(anonymous().post("/login", "name={name}&password={name}+password", :form))
 }
 
+// A study as its engineer sees it. `path` is the start of each of its routes.
+data Fixture { engineer: TestClient, path: Text }
+
+fn new_study(name: Str) -> Fixture {
+  engineer = sign_up(name)
+  body = json.object().put("name", "{name}'s wall").put("time_zone", "America/Chicago").finish()
+  Fixture { engineer, path: "/studies/{engineer.post("/studies", body).text_at("id")}" }
+}
+
+fn Fixture.get(self, path: Str) -> Reply { @engineer.get("{@path}{path}") }
+
+fn Fixture.post(self, path: Str, body: Str) -> Reply { @engineer.post("{@path}{path}", body) }
+
+fn Fixture.set_role(self, name: Str, role: Str) -> Reply {
+  @post("/people", json.object().put("name", name).put("role", role).finish())
+}
+
 test "a study needs a member and a real time zone" with scenarios {
   with_server(() => {
     ann = sign_up("ann")
@@ -24,16 +42,60 @@ test "a study needs a member and a real time zone" with scenarios {
   })
 }
 
+test "a member sees a study only while its engineer lets them" with scenarios {
+  with_server(() => {
+    (study, bo) = (new_study("ann"), sign_up("bo"))
+    expect bo.get(study.path).status() == 404
+
+    id = study.set_role("bo", "resident").text_at("id")
+    expect bo.get("/studies").text_at("studies.0.role") == "resident"
+    expect study.get("/people").text_at("people.0.name") == "bo"
+    expect bo.post("{study.path}/people", `{"name":"bo","role":"designer"}`).status() == 403
+
+    expect study.set_role("bo", "engineer").status() == 400
+    expect study.set_role("nobody", "resident").status() == 400
+    expect study.set_role("ann", "resident").status() == 409
+
+    expect study.engineer.delete("{study.path}/people/{id}").status() == 204
+    expect bo.get(study.path).status() == 404
+    expect bo.get("/studies").int_at("studies.size") == 0
+  })
+}
+
 // The tests below find each route by themselves, and start from the requests that are sent here.
 fn set_up_customer(name: Str) -> Customer {
-  (engineer, spare) = (sign_up(name), log_in(name))
-  _ = engineer.post("/studies", `{"name":"NAME's wall","time_zone":"UTC"}`.replace("NAME", name))
-  Customer { people: [engineer], leavers: [(spare, spare.new_request("POST", "/logout", ""))] }
+  study = new_study(name)
+  people = ["technician", "designer", "resident"].map(role => {
+    person = sign_up("{name}-{role}")
+    _ = study.set_role("{name}-{role}", role)
+    person
+  })
+
+  (technician, designer, resident) = (people[0], people[1], people[2])
+  (leaver, spare) = (sign_up("{name}-leaver"), log_in(name))
+  leaver_id = study.set_role("{name}-leaver", "technician").text_at("id")
+
+  Customer {
+    people: [study.engineer] + people,
+    refused: [
+      (technician, "/studies/:study/people/*"),
+      (designer, "/studies/:study/people/*"),
+      (resident, "/studies/:study/people/*"),
+    ],
+    leavers: [
+      (leaver, study.engineer.new_request("DELETE", "{study.path}/people/{leaver_id}", "")),
+      (spare, spare.new_request("POST", "/logout", "")),
+    ],
+  }
 }
 
 test "each route keeps studies apart" with scenarios {
   set_time_limit(5m)
-  access_test.run(with_server, set_up_customer)
+
+  // An engineer may invite any member, and then sees them in the list.
+  access_test.run(with_server, set_up_customer, [
+    :shared_input("POST /studies/:study/people", "name"),
+  ])
 }
 
 test "no sequence of requests breaks a rule" (seed: request_search.Seed) with scenarios {

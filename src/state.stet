@@ -14,19 +14,39 @@ pub StudyIndexes is store.Indexes<Text, Study> {
   fn add_keys(edit self, _id: Text, study: Study) { @engineer.add(study.engineer) }
 }
 
+pub type Role = engineer | technician | designer | resident
+
+// A role that the engineer can give to someone else.
+pub type GuestRole = Role where it is not :engineer
+
+pub data RoleIndexes { member: store.Index<Text> }
+
+pub RoleIndexes is store.Indexes<(Text, Text), GuestRole> {
+  fn add_keys(edit self, key: (Text, Text), _role: GuestRole) { @member.add(key.1) }
+}
+
+// Every key begins with a study's id.
 pub type State {
   pub studies: store.Table<Text, Study, store.InMemory, StudyIndexes> = store.Table(),
+  pub roles: store.Table<(Text, Text), GuestRole, store.InMemory, RoleIndexes> = store.Table(),
 }
 
 pub State is store.Tables
 
 pub const database = saved_state.Database<State>.new()
 
+// Returns none if there's no such study, or the member has no part in it.
+pub fn State.role(self, member: Str, study_id: Str) -> Role? {
+  study = try @studies.get(study_id)
+  if study.engineer == member { return :engineer }
+  try @roles.get((study_id, member))
+}
+
 pub State is saved_state.Stored {
   keeps_members = true
 
   fn rules(before: State, after: State, edit tx: Tx) {
-    State { studies } = after  // A new table won't compile until it's listed here.
+    State { studies, roles } = after  // A new table won't compile until it's listed here.
 
     by_engineer = studies.all_old_rows(before.studies, study => study.engineer == tx.user_id)
       and studies.all_new_values(before.studies, study => study.engineer, id => id == tx.user_id)
@@ -36,6 +56,17 @@ pub State is saved_state.Stored {
       "an engineer has at most 200 studies",
       studies.count_by(it => it.engineer, tx.user_id) <= 200,
       message: "You have too many studies.",
+    )
+
+    tx.guard_rule(
+      "only its engineer lets people into a study",
+      roles.all_changes(before.roles, ((id, _), _, _) => before.role(tx.user_id, id) == :engineer),
+    )
+
+    tx.guard_rule(
+      "a study has at most 2,000 people",
+      roles.all_changes(before.roles, ((id, _), _, _) => roles.count_under(id) <= 2_000),
+      message: "The study has too many people.",
     )
   }
 }

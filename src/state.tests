@@ -3,10 +3,12 @@
 
 const anns_study = Study { engineer: "ann", name: "Elm Street", time_zone: "UTC" }
 
-// Returns whether the rules let `user_id` make this edit, in a State where Ann has the study "elm".
+// Returns whether the rules let `user_id` make this edit, in a State where Ann has the study "elm",
+// and Tess is its technician.
 fn is_allowed(user_id: Str, make_edit: fn(edit State)) -> Bool {
   var before = State {}
   before.studies.put("elm", anns_study)
+  before.roles.put(("elm", "tess"), :technician)
   var after = copy before, tx = saved_state.fake_tx(user_id, Moment.epoch())
   make_edit(edit after)
   saved_state.run_rules(before, after, edit tx)
@@ -25,4 +27,16 @@ test "only its engineer changes a study" {
 test "an engineer has at most 200 studies" {
   expect is_allowed("ann", state => for i in 1..200 { state.studies.put("{i}", anns_study) })
   expect not is_allowed("ann", state => for i in 1..201 { state.studies.put("{i}", anns_study) })
+}
+
+test "only its engineer lets people into a study" {
+  expect is_allowed("ann", state => state.roles.put(("elm", "bo"), :resident))
+  expect not is_allowed(each("bo", "tess"), state => state.roles.put(("elm", "bo"), :resident))
+}
+
+test "a study has at most 2,000 people" {
+  size = each(2_000, 2_001)
+  allowed =
+    is_allowed("ann", state => for i in 1..size { state.roles.put(("elm", "{i}"), :resident) })
+  expect allowed == (size == 2_000)
 }

@@ -4,12 +4,28 @@ import json { Json }
 import tzdata
 import server/http { Created, Reply, Request, Response, SignedIn }
 import server/verbs { Verbs }
-import ./state { database, Name, Study }
+import ./access { Permit }
+import ./state { database, Name, Role, Study }
 
-pub fn add_routes(edit router: http.Router<Text>) { router.write("POST /studies", create) }
+pub fn add_routes(edit router: http.Router<Text>) {
+  router.write("POST /studies", create)
+  router.read("GET /studies", list)
+  router.read("GET /studies/:study", show)
+}
 
 data NewStudy is Json { name: Name, time_zone: Text }
-data StudyReply is Json { id: Text, name: Text, time_zone: Text }
+data StudyReply is Json { id: Text, name: Text, time_zone: Text, role: Role }
+data Studies is Json { studies: List<StudyReply> }
+
+fn reply_for(permit: Permit) -> StudyReply {
+  study = permit.study
+  StudyReply {
+    id: permit.study_id,
+    name: study.name,
+    time_zone: study.time_zone,
+    role: permit.role,
+  }
+}
 
 fn create(caller: SignedIn<Text>, request: Request, new: NewStudy) -> Response {
   _ = error.check_field("time_zone", tzdata.load(new.time_zone), "must be an IANA time zone")
@@ -17,6 +33,22 @@ fn create(caller: SignedIn<Text>, request: Request, new: NewStudy) -> Response {
     id = tx.new_id()
     study = Study { engineer: tx.user_id, name: new.name, time_zone: new.time_zone }
     state.studies.insert(id, study)
-    Created(StudyReply { id, name: study.name, time_zone: study.time_zone }).respond()
+    Created(reply_for(access.permit(state, tx.user_id, id, :manage))).respond()
   })
+}
+
+fn list(caller: SignedIn<Text>, request: Request) -> Studies {
+  database.read(request, state => {
+    own = state.studies.all_with_key(it => it.engineer, caller.id).keys()
+    joined = state.roles.all_with_key(it => it.member, caller.id).keys().map(((id, _)) => id)
+    permits = (own + joined).map(id => access.permit(state, caller.id, id, :see_reductions))
+    Studies { studies: permits.map(reply_for) }
+  })
+}
+
+fn show(caller: SignedIn<Text>, request: Request, study: Str) -> StudyReply {
+  database.read(
+    request,
+    state => reply_for(access.permit(state, caller.id, study, :see_reductions)),
+  )
 }
