@@ -1,0 +1,55 @@
+// Stretches of time, in whole seconds.
+import error
+import time { Timestamp }
+
+// Seconds since the start of 1970 in UTC, up to the end of the year 9999.
+pub type Time = Int where 0 <= it <= 253_402_300_799
+
+pub const hour = 3_600
+pub const day = 24 * hour
+
+// The seconds from `from` up to `to`, which isn't one of them.
+pub data Span { from: Time, to: Time } where from <= to
+
+pub fn Span.seconds(self) -> Int { @to - @from }
+
+// Cuts the span at each multiple of `size` seconds. No piece is empty.
+pub fn Span.pieces(self, size: Int) -> List<Span> {
+  require 1 <= size <= day
+  claim result.sum(piece => piece.seconds()) == @seconds()
+
+  var pieces = List<Span>(), from = @from
+  while from < @to {
+    to = min(from - from % size + size, @to)
+    pieces.push(Span { from, to })
+    from = to
+  }
+
+  pieces
+}
+
+pub fn timestamp(time: Time) -> Timestamp { Timestamp.of(Moment.from_seconds(time)) }
+
+// Reads a time that a caller sent as `field`.
+pub fn read_time(field: Str, sent: Timestamp) -> Time {
+  (seconds, nanos) = sent.to_parts()
+  time = if nanos == 0 { Time.of(seconds) } else { none }
+  error.check_field(field, time, "must be a whole second, in 1970 or later")
+}
+
+// A span as callers send and receive it.
+pub data Period { from: Timestamp, to: Timestamp }
+
+pub fn Span.period(self) -> Period { Period { from: timestamp(@from), to: timestamp(@to) } }
+
+// Reads a span that a caller sent, which can't be empty or longer than `max_days`.
+pub fn read(from: Timestamp, to: Timestamp, max_days: Int) -> Span {
+  (start, end) = (read_time("from", from), read_time("to", to))
+  error.check(start < end, "a period has to end after it begins", code: "bad_period")
+  error.check(
+    end - start <= max_days * day,
+    "a period has at most {max_days} days here",
+    code: "long_period",
+  )
+  Span { from: start, to: end }
+}
