@@ -1,5 +1,6 @@
 // Who may do what. A handler reaches a study only through a Permit from this module.
 import error
+import server/private_rows { Private, Reader }
 import ./state { Role, State, Study }
 
 pub type Action = see_reductions | see_measurements | record | manage
@@ -14,17 +15,29 @@ table may(role: Role, action: Action) -> Bool {
 
 // Leave to work on one study. Only this module can make one, and it can't be saved, so each read or
 // change looks the caller up afresh.
-pub check Permit { pub readonly study_id: Text, pub readonly study: Study, pub readonly role: Role }
+pub check Permit {
+  pub readonly study_id: Text,
+  pub readonly study: Study,
+  pub readonly role: Role,
+  reader: Reader,
+}
 
 // A stranger gets 404, as if the study didn't exist, and the wrong role gets 403.
 pub fn permit(state: State, member: Str, study_id: Str, action: Action) -> Permit {
   claim succeeds == (state.role(member, study_id) is some(held) and may(held, action))
-  claim if succeeds { result.study_id == study_id }
+  claim if succeeds {
+    result.study_id == study_id and result.reader.owner == study_id
+  }
 
   role = error.found(state.role(member, study_id))
   if not may(role, action) {
     fail error.forbidden("your role doesn't allow that", code: "role")
   }
 
-  Permit { study_id, study: error.found(state.studies.get(study_id)), role }
+  study = error.found(state.studies.get(study_id))
+  Permit { study_id, study, role, reader: private_rows.read_as(study_id) }
+}
+
+pub fn Permit.open<T>(self, stored: Private<T>) -> read T {
+  stored.read(@reader) else panic("a row belongs to the study in its key")
 }

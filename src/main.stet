@@ -8,16 +8,23 @@ import server/auth
 import server/config
 import server/http
 import server/members
+import server/private_rows
 import server/saved_state
+import ./access
 import ./accounts
 import ./people
+import ./sites
 import ./state { database }
 import ./studies
+
+// A study's private rows can only be read by those whom access.stet lets in.
+claim never uses private_rows.read_as except [access.permit]
 
 fn add_routes(edit router: http.Router<Text>) {
   accounts.add_routes(edit router)
   studies.add_routes(edit router)
   people.add_routes(edit router)
+  sites.add_routes(edit router)
   router.health("/healthz", () => true)
 }
 

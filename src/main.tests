@@ -32,6 +32,10 @@ fn Fixture.set_role(self, name: Str, role: Str) -> Reply {
   @post("/people", json.object().put("name", name).put("role", role).finish())
 }
 
+fn Fixture.add_yard(self, name: Str) -> Text {
+  @post("/sites", json.object().put("name", name).finish()).text_at("id")
+}
+
 test "a study needs a member and a real time zone" with scenarios {
   with_server(() => {
     ann = sign_up("ann")
@@ -62,6 +66,16 @@ test "a member sees a study only while its engineer lets them" with scenarios {
   })
 }
 
+test "a study has its yards and a reference point" with scenarios {
+  with_server(() => {
+    study = new_study("ann")
+    ids = [study.add_yard("12 Elm"), study.add_yard("14 Elm"), "reference"]
+    sites = study.get("/sites")
+    expect sites.int_at("sites.size") == 3
+    for i, id in ids { expect sites.text_at("sites.{i}.id") == id }
+  })
+}
+
 // The tests below find each route by themselves, and start from the requests that are sent here.
 fn set_up_customer(name: Str) -> Customer {
   study = new_study(name)
@@ -75,12 +89,17 @@ fn set_up_customer(name: Str) -> Customer {
   (leaver, spare) = (sign_up("{name}-leaver"), log_in(name))
   leaver_id = study.set_role("{name}-leaver", "technician").text_at("id")
 
+  _ = study.add_yard("{name}'s yard")
+
   Customer {
     people: [study.engineer] + people,
     refused: [
       (technician, "/studies/:study/people/*"),
+      (technician, "POST /studies/:study/sites"),
       (designer, "/studies/:study/people/*"),
-      (resident, "/studies/:study/people/*"),
+      (designer, "POST PUT DELETE /studies/:study/*"),
+      (resident, "POST PUT DELETE /studies/:study/*"),
+      (resident, "GET /studies/:study/* except /studies/:study /studies/:study/sites"),
     ],
     leavers: [
       (leaver, study.engineer.new_request("DELETE", "{study.path}/people/{leaver_id}", "")),

@@ -1,4 +1,5 @@
 // The stored data, and the rules that every change to it has to pass.
+import server/private_rows { Private }
 import server/saved_state { Tx }
 import server/store
 
@@ -25,10 +26,18 @@ pub RoleIndexes is store.Indexes<(Text, Text), GuestRole> {
   fn add_keys(edit self, key: (Text, Text), _role: GuestRole) { @member.add(key.1) }
 }
 
-// Every key begins with a study's id.
+// A place where a meter stands.
+pub data Site { name: Name }
+
+// The id of the site that the wall doesn't shield. Each study has one, and its other sites are
+// yards.
+pub const reference: Str = "reference"
+
+// Every key begins with a study's id, and that study owns each Private row.
 pub type State {
   pub studies: store.Table<Text, Study, store.InMemory, StudyIndexes> = store.Table(),
   pub roles: store.Table<(Text, Text), GuestRole, store.InMemory, RoleIndexes> = store.Table(),
+  pub sites: store.Table<(Text, Text), Private<Site>> = store.Table(),
 }
 
 pub State is store.Tables
@@ -46,7 +55,7 @@ pub State is saved_state.Stored {
   keeps_members = true
 
   fn rules(before: State, after: State, edit tx: Tx) {
-    State { studies, roles } = after  // A new table won't compile until it's listed here.
+    State { studies, roles, sites } = after  // A new table won't compile until it's listed here.
 
     by_engineer = studies.all_old_rows(before.studies, study => study.engineer == tx.user_id)
       and studies.all_new_values(before.studies, study => study.engineer, id => id == tx.user_id)
@@ -67,6 +76,18 @@ pub State is saved_state.Stored {
       "a study has at most 2,000 people",
       roles.all_changes(before.roles, ((id, _), _, _) => roles.count_under(id) <= 2_000),
       message: "The study has too many people.",
+    )
+
+    sites_added = sites.all_changes(before.sites, ((id, _), old_site, new_site) => {
+      old_site is none and new_site?.owner == id and after.role(tx.user_id, id) == :engineer
+    })
+
+    tx.guard_rule("only its engineer adds a site to a study, and it stays there", sites_added)
+
+    tx.guard_rule(
+      "a study has at most 24 yards",
+      sites.all_changes(before.sites, ((id, _), _, _) => sites.count_under(id) <= 1 + 24),
+      message: "The study has too many yards.",
     )
   }
 }

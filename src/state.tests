@@ -9,10 +9,15 @@ fn is_allowed(user_id: Str, make_edit: fn(edit State)) -> Bool {
   var before = State {}
   before.studies.put("elm", anns_study)
   before.roles.put(("elm", "tess"), :technician)
+  add_site(edit before, reference)
   var after = copy before, tx = saved_state.fake_tx(user_id, Moment.epoch())
   make_edit(edit after)
   saved_state.run_rules(before, after, edit tx)
   tx.broken_rule is none
+}
+
+fn add_site(edit state: State, id: Str) {
+  state.sites.put(("elm", id), Private("elm", Site { name: "A site" }))
 }
 
 test "only its engineer changes a study" {
@@ -39,4 +44,18 @@ test "a study has at most 2,000 people" {
   allowed =
     is_allowed("ann", state => for i in 1..size { state.roles.put(("elm", "{i}"), :resident) })
   expect allowed == (size == 2_000)
+}
+
+test "only its engineer adds a site to a study, and it stays there" {
+  expect is_allowed("ann", state => add_site(edit state, "yard"))
+  expect not is_allowed("tess", state => add_site(edit state, "yard"))
+  expect not is_allowed("ann", state => state.sites.remove(("elm", reference)))
+  expect not is_allowed("ann", state => {
+    state.sites.put(("elm", "yard"), Private("oak", Site { name: "A site" }))
+  })
+}
+
+test "a study has at most 24 yards" {
+  expect is_allowed("ann", state => for i in 0..24 { add_site(edit state, "{i}") })
+  expect not is_allowed("ann", state => for i in 0..25 { add_site(edit state, "{i}") })
 }

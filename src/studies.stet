@@ -3,9 +3,10 @@ import error
 import json { Json }
 import tzdata
 import server/http { Created, Reply, Request, Response, SignedIn }
+import server/private_rows { Private }
 import server/verbs { Verbs }
 import ./access { Permit }
-import ./state { database, Name, Role, Study }
+import ./state { database, Name, reference, Role, Site, Study }
 
 pub fn add_routes(edit router: http.Router<Text>) {
   router.write("POST /studies", create)
@@ -33,6 +34,7 @@ fn create(caller: SignedIn<Text>, request: Request, new: NewStudy) -> Response {
     id = tx.new_id()
     study = Study { engineer: tx.user_id, name: new.name, time_zone: new.time_zone }
     state.studies.insert(id, study)
+    state.sites.insert((id, reference), Private(id, Site { name: "Reference" }))
     Created(reply_for(access.permit(state, tx.user_id, id, :manage))).respond()
   })
 }

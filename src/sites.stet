@@ -1,0 +1,39 @@
+// The routes for a study's sites, which are its reference point and its yards.
+import json { Json }
+import server/http { Created, Reply, Request, Response, SignedIn }
+import server/private_rows { Private }
+import server/verbs { Verbs }
+import ./access { Permit }
+import ./state { database, Name, Site, State }
+
+pub fn add_routes(edit router: http.Router<Text>) {
+  router.read("GET /studies/:study/sites", list)
+  router.write("POST /studies/:study/sites", add_yard)
+}
+
+pub data NamedSite is Json { id: Text, name: Text }
+
+// Returns the study's yards in the order that they were added, and then its reference point.
+pub fn all(state: State, permit: Permit) -> List<NamedSite> {
+  rows = state.sites.all().under(permit.study_id).to_list()
+  rows.map((((_, id), stored)) => NamedSite { id, name: permit.open(stored).name })
+}
+
+data Sites is Json { sites: List<NamedSite> }
+
+fn list(caller: SignedIn<Text>, request: Request, study: Str) -> Sites {
+  database.read(request, state => {
+    Sites { sites: all(state, access.permit(state, caller.id, study, :see_reductions)) }
+  })
+}
+
+data NewYard is Json { name: Name }
+
+fn add_yard(caller: SignedIn<Text>, request: Request, study: Str, new: NewYard) -> Response {
+  database.write(request, caller, (state, tx) => {
+    permit = access.permit(state, tx.user_id, study, :manage)
+    id = tx.new_id()
+    state.sites.insert((permit.study_id, id), Private(permit.study_id, Site { name: new.name }))
+    Created(NamedSite { id, name: new.name }).respond()
+  })
+}
