@@ -1,6 +1,7 @@
 // Who may do what. A handler reaches a study only through a Permit from this module.
 import error
 import server/private_rows { Private, Reader }
+import ./recording { Recording }
 import ./state { Role, State, Study }
 
 pub type Action = see_reductions | see_measurements | record | manage
@@ -39,5 +40,23 @@ pub fn permit(state: State, member: Str, study_id: Str, action: Action) -> Permi
 }
 
 pub fn Permit.open<T>(self, stored: Private<T>) -> read T {
+  stored.read(@reader) else panic("a row belongs to the study in its key")
+}
+
+// Fails with 404 unless the study has this site.
+pub fn Permit.check_site(self, state: State, site_id: Str) {
+  if not state.sites.has((@study_id, site_id)) { fail error.not_found() }
+}
+
+// Leave to add levels at one site.
+pub check SitePermit { pub readonly study_id: Text, pub readonly site_id: Text, reader: Reader }
+
+pub fn permit_to_post(state: State, member: Str, study_id: Str, site_id: Str) -> SitePermit {
+  for_study = permit(state, member, study_id, :record)
+  for_study.check_site(state, site_id)
+  SitePermit { study_id, site_id, reader: for_study.reader }
+}
+
+pub fn SitePermit.open(self, stored: Private<Recording>) -> read Recording {
   stored.read(@reader) else panic("a row belongs to the study in its key")
 }

@@ -10,21 +10,24 @@ import server/http
 import server/members
 import server/private_rows
 import server/saved_state
+import server/saved_state_disk
 import ./access
 import ./accounts
 import ./people
+import ./readings
 import ./sites
 import ./state { database }
 import ./studies
 
 // A study's private rows can only be read by those whom access.stet lets in.
-claim never uses private_rows.read_as except [access.permit]
+claim never uses private_rows.read_as except [access.permit, state.State.rules]
 
 fn add_routes(edit router: http.Router<Text>) {
   accounts.add_routes(edit router)
   studies.add_routes(edit router)
   people.add_routes(edit router)
   sites.add_routes(edit router)
+  readings.add_routes(edit router)
   router.health("/healthz", () => true)
 }
 
@@ -37,11 +40,11 @@ fn main() {
   system.private_file_modes()  // so that this machine's other users can't read what it saves
   host = settings.host("HOST") else "127.0.0.1"
   port = settings.port("PORT") else 8080
-  http_config = http.Config { max_body: 65_536, logged_params: ["study", "member"] }
+  http_config = http.Config { max_body: 65_536, logged_params: ["study", "site", "member"] }
 
   // Check the settings first, since opening the data may upgrade it, and that can't be undone.
   http_config.validate(host)
-  with saved_state.Store = database.open() {
+  with saved_state.Store = saved_state_disk.open(database) {
     cores.each(config.core_count(port), _ => {
       http.serve(
         host,

@@ -36,6 +36,15 @@ fn Fixture.add_yard(self, name: Str) -> Text {
   @post("/sites", json.object().put("name", name).finish()).text_at("id")
 }
 
+// `levels` is the inside of a JSON list.
+fn series(start: Str, seconds_each: Int, levels: Str) -> Text {
+  "\{\"start\":\"{start}\",\"seconds_each\":{seconds_each},\"levels\":[{levels}]}"
+}
+
+fn Fixture.post_levels(self, site: Str, start: Str, seconds_each: Int, levels: Str) -> Reply {
+  @post("/sites/{site}/levels", series(start, seconds_each, levels))
+}
+
 test "a study needs a member and a real time zone" with scenarios {
   with_server(() => {
     ann = sign_up("ann")
@@ -76,6 +85,39 @@ test "a study has its yards and a reference point" with scenarios {
   })
 }
 
+test "levels may be sent again, but a post that contradicts one saves nothing" with scenarios {
+  with_server(() => {
+    study = new_study("ann")
+    for _ in 0..2 {
+      expect study.post_levels("reference", "2026-05-01T12:15:00Z", 60, "70,71.25").status() == 204
+    }
+
+    expect study.post_levels("reference", "2026-05-01T12:14:00Z", 60, "50,51").status() == 409
+    expect study.post_levels("reference", "2026-05-01T12:14:00Z", 30, "69,69,70").status() == 204
+  })
+}
+
+test "levels that can't be right are refused" with scenarios {
+  with_server(() => {
+    (study, start) = (new_study("ann"), "2026-05-01T12:00:00Z")
+    expect study.post_levels("reference", start, 1, "0,140,null").status() == 204
+    expect study.post_levels("nowhere", start, 1, "60").status() == 404
+    for levels in ["", "-0.01", "140.01", "60.001", "1e400", "60,".repeat(48) + "60"] {
+      expect study.post_levels("reference", start, 3_600, levels).status() == 400
+    }
+
+    for seconds_each in [-1, 0, 3_601] {
+      expect study.post_levels("reference", start, seconds_each, "60").status() == 400
+    }
+
+    // The scene begins just after 09:00 on that day.
+    expect study.post_levels("reference", "2027-03-01T09:00:00Z", 240, "60").status() == 204
+    for late in ["2027-03-01T09:06:00Z", "9999-12-31T23:59:59Z"] {
+      expect study.post_levels("reference", late, 60, "60").text_at("error") == "future"
+    }
+  })
+}
+
 // The tests below find each route by themselves, and start from the requests that are sent here.
 fn set_up_customer(name: Str) -> Customer {
   study = new_study(name)
@@ -89,7 +131,10 @@ fn set_up_customer(name: Str) -> Customer {
   (leaver, spare) = (sign_up("{name}-leaver"), log_in(name))
   leaver_id = study.set_role("{name}-leaver", "technician").text_at("id")
 
-  _ = study.add_yard("{name}'s yard")
+  yard = study.add_yard("{name}'s yard")
+  for site in [yard, "reference"] {
+    _ = study.post_levels(site, "2026-05-01T12:00:00Z", 900, "70,null,60")
+  }
 
   Customer {
     people: [study.engineer] + people,

@@ -5,8 +5,12 @@ import time { Timestamp }
 // Seconds since the start of 1970 in UTC, up to the end of the year 9999.
 pub type Time = Int where 0 <= it <= 253_402_300_799
 
+// Levels are stored, conditions are reported and periods are paired by the quarter hour.
+pub const quarter = 900
 pub const hour = 3_600
 pub const day = 24 * hour
+
+pub fn start_of_quarter(time: Time) -> Time { time - time % quarter }
 
 // The seconds from `from` up to `to`, which isn't one of them.
 pub data Span { from: Time, to: Time } where from <= to

@@ -2,6 +2,8 @@
 import server/private_rows { Private }
 import server/saved_state { Tx }
 import server/store
+import ./recording { Recording }
+import ./spans { Time }
 
 pub type Name = Text where 1 <= it.size <= 200
 
@@ -38,6 +40,9 @@ pub type State {
   pub studies: store.Table<Text, Study, store.InMemory, StudyIndexes> = store.Table(),
   pub roles: store.Table<(Text, Text), GuestRole, store.InMemory, RoleIndexes> = store.Table(),
   pub sites: store.Table<(Text, Text), Private<Site>> = store.Table(),
+
+  // By study, site and the start of a quarter hour.
+  pub recordings: store.Table<(Text, Text, Time), Private<Recording>, store.OnDisk> = store.Table(),
 }
 
 pub State is store.Tables
@@ -51,11 +56,15 @@ pub fn State.role(self, member: Str, study_id: Str) -> Role? {
   try @roles.get((study_id, member))
 }
 
+// Two years' worth.
+const max_quarters = 2 * 366 * 96
+
 pub State is saved_state.Stored {
   keeps_members = true
 
   fn rules(before: State, after: State, edit tx: Tx) {
-    State { studies, roles, sites } = after  // A new table won't compile until it's listed here.
+    // A new table won't compile until it's listed here.
+    State { studies, roles, sites, recordings } = after
 
     by_engineer = studies.all_old_rows(before.studies, study => study.engineer == tx.user_id)
       and studies.all_new_values(before.studies, study => study.engineer, id => id == tx.user_id)
@@ -88,6 +97,23 @@ pub State is saved_state.Stored {
       "a study has at most 24 yards",
       sites.all_changes(before.sites, ((id, _), _, _) => sites.count_under(id) <= 1 + 24),
       message: "The study has too many yards.",
+    )
+
+    levels_kept = recordings.all_changes(before.recordings, ((id, site, _), old_row, new_row) => {
+      reader = private_rows.read_as(id)
+      recording = new_row?.read(reader) else return false
+      sites.has((id, site))
+        and (old_row?.read(reader) is not some(earlier) or recording.keeps(earlier))
+    })
+
+    tx.guard_rule("a level is saved at a real site, and never changed or removed", levels_kept)
+
+    tx.guard_rule(
+      "a site has at most two years of levels",
+      recordings.all_changes(before.recordings, ((id, site, _), _, _) => {
+        recordings.count_under((id, site)) <= max_quarters
+      }),
+      message: "The site has too many levels.",
     )
   }
 }

@@ -1,6 +1,8 @@
 // These tests break each rule in `State.rules` on purpose. The routes never do, so nothing else
 // would notice if a rule were weakened or removed.
 
+import ./sound { Level }
+
 const anns_study = Study { engineer: "ann", name: "Elm Street", time_zone: "UTC" }
 
 // Returns whether the rules let `user_id` make this edit, in a State where Ann has the study "elm",
@@ -10,6 +12,7 @@ fn is_allowed(user_id: Str, make_edit: fn(edit State)) -> Bool {
   before.studies.put("elm", anns_study)
   before.roles.put(("elm", "tess"), :technician)
   add_site(edit before, reference)
+  record(edit before, reference, 0, [60])
   var after = copy before, tx = saved_state.fake_tx(user_id, Moment.epoch())
   make_edit(edit after)
   saved_state.run_rules(before, after, edit tx)
@@ -18,6 +21,11 @@ fn is_allowed(user_id: Str, make_edit: fn(edit State)) -> Bool {
 
 fn add_site(edit state: State, id: Str) {
   state.sites.put(("elm", id), Private("elm", Site { name: "A site" }))
+}
+
+fn record(edit state: State, site: Str, start: Time, heard: [Level?]) {
+  recording = Recording {}.merged(0, heard) else panic("it was empty")
+  state.recordings.put(("elm", site, start), Private("elm", recording))
 }
 
 test "only its engineer changes a study" {
@@ -58,4 +66,12 @@ test "only its engineer adds a site to a study, and it stays there" {
 test "a study has at most 24 yards" {
   expect is_allowed("ann", state => for i in 0..24 { add_site(edit state, "{i}") })
   expect not is_allowed("ann", state => for i in 0..25 { add_site(edit state, "{i}") })
+}
+
+test "a level is saved at a real site, and never changed or removed" {
+  expect is_allowed("tess", state => record(edit state, reference, 0, [60, 61]))
+  expect not is_allowed("tess", state => record(edit state, reference, 0, [59, 61]))
+  expect not is_allowed("tess", state => record(edit state, reference, 0, [none, 61]))
+  expect not is_allowed("tess", state => record(edit state, "nowhere", 0, [60]))
+  expect not is_allowed("ann", state => state.recordings.remove(("elm", reference, 0)))
 }
