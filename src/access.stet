@@ -51,10 +51,30 @@ pub fn Permit.check_site(self, state: State, site_id: Str) {
 // Leave to add levels at one site.
 pub check SitePermit { pub readonly study_id: Text, pub readonly site_id: Text, reader: Reader }
 
-pub fn permit_to_post(state: State, member: Str, study_id: Str, site_id: Str) -> SitePermit {
-  for_study = permit(state, member, study_id, :record)
-  for_study.check_site(state, site_id)
-  SitePermit { study_id, site_id, reader: for_study.reader }
+// The owner of a site's key. The ids of real studies and sites have no slash, so no two share one.
+pub fn meter_id(study_id: Str, site_id: Str) -> Text { "{study_id}/{site_id}" }
+
+// Levels come from the site's own meter, or from a person who uploads its log. `meter` is the owner
+// of the caller's key, if they used one.
+pub fn permit_to_post(
+  state: State,
+  member: Str,
+  meter: Str?,
+  study_id: Str,
+  site_id: Str,
+) -> SitePermit {
+  claim if succeeds {
+    result.study_id == study_id and result.site_id == site_id and result.reader.owner == study_id
+  }
+
+  claim if succeeds {
+    meter == meter_id(study_id, site_id)
+      or state.role(member, study_id) is some(:engineer | :technician)
+  }
+
+  if meter != meter_id(study_id, site_id) { _ = permit(state, member, study_id, :record) }
+  if not state.sites.has((study_id, site_id)) { fail error.not_found() }
+  SitePermit { study_id, site_id, reader: private_rows.read_as(study_id) }
 }
 
 pub fn SitePermit.open(self, stored: Private<Recording>) -> read Recording {

@@ -13,6 +13,7 @@ import server/saved_state
 import server/saved_state_disk
 import ./access
 import ./accounts
+import ./meter_keys
 import ./people
 import ./readings
 import ./sites
@@ -20,7 +21,11 @@ import ./state { database }
 import ./studies
 
 // A study's private rows can only be read by those whom access.stet lets in.
-claim never uses private_rows.read_as except [access.permit, state.State.rules]
+claim never uses private_rows.read_as except [
+  access.permit,
+  access.permit_to_post,
+  state.State.rules,
+]
 
 fn add_routes(edit router: http.Router<Text>) {
   accounts.add_routes(edit router)
@@ -28,6 +33,7 @@ fn add_routes(edit router: http.Router<Text>) {
   people.add_routes(edit router)
   sites.add_routes(edit router)
   readings.add_routes(edit router)
+  meter_keys.add_routes(edit router)
   router.health("/healthz", () => true)
 }
 

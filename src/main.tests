@@ -2,7 +2,7 @@
 import json
 import server/access_test { Customer }
 import server/request_search
-import server/scenarios { Reply, TestClient, anonymous, as_user }
+import server/scenarios { Reply, TestClient, anonymous, as_user, day, wait }
 
 fn with_server(scenario: fn()) { scenarios.run(main, scenario) }
 
@@ -43,6 +43,11 @@ fn series(start: Str, seconds_each: Int, levels: Str) -> Text {
 
 fn Fixture.post_levels(self, site: Str, start: Str, seconds_each: Int, levels: Str) -> Reply {
   @post("/sites/{site}/levels", series(start, seconds_each, levels))
+}
+
+fn Fixture.new_meter(self, name: Str, site: Str) -> TestClient {
+  key = @post("/sites/{site}/key", "\{}").text_at("key")
+  as_user(name).with_header("authorization", "Bearer {key}")
 }
 
 test "a study needs a member and a real time zone" with scenarios {
@@ -118,6 +123,40 @@ test "levels that can't be right are refused" with scenarios {
   })
 }
 
+test "a meter's key only posts its own site's levels, until it's replaced or revoked"
+    with scenarios {
+  with_server(() => {
+    (study, other_study) = (new_study("ann"), new_study("bo"))
+    yard = study.add_yard("12 Elm")
+    (path, body) = ("{study.path}/sites/reference", series("2026-05-01T12:00:00Z", 1, "60"))
+    first = study.new_meter("first", "reference")
+    expect first.post("{path}/levels", body).status() == 204
+    expect first.post("{study.path}/sites/{yard}/levels", body).status() == 404
+    expect first.post("{other_study.path}/sites/reference/levels", body).status() == 404
+    expect first.get(study.path).status() == 401
+
+    // A stranger's attempt doesn't end the key.
+    expect other_study.engineer.post("{path}/key", "\{}").status() == 404
+    expect first.post("{path}/levels", body).status() == 204
+
+    second = study.new_meter("second", "reference")
+    expect first.post("{path}/levels", body).status() == 401
+    expect second.post("{path}/levels", body).status() == 204
+
+    expect study.engineer.delete("{path}/key").status() == 204
+    expect second.post("{path}/levels", body).status() == 401
+  })
+}
+
+test "an old session needs the password to issue a key" with scenarios {
+  with_server(() => {
+    study = new_study("ann")
+    wait(day)
+    expect study.post("/sites/reference/key", "\{}").status() == 403
+    expect study.post("/sites/reference/key", `{"password":"ann password"}`).status() == 201
+  })
+}
+
 // The tests below find each route by themselves, and start from the requests that are sent here.
 fn set_up_customer(name: Str) -> Customer {
   study = new_study(name)
@@ -136,11 +175,16 @@ fn set_up_customer(name: Str) -> Customer {
     _ = study.post_levels(site, "2026-05-01T12:00:00Z", 900, "70,null,60")
   }
 
+  meter = study.new_meter("{name}-meter", yard)
+  _ = meter.post("{study.path}/sites/{yard}/levels", series("2026-05-02T12:00:00Z", 900, "65"))
+
   Customer {
-    people: [study.engineer] + people,
+    people: [study.engineer] + people + [meter],
     refused: [
       (technician, "/studies/:study/people/*"),
       (technician, "POST /studies/:study/sites"),
+      (technician, "/studies/:study/sites/:site/key"),
+      (meter, "/studies/* except /studies/:study/sites/:site/levels"),
       (designer, "/studies/:study/people/*"),
       (designer, "POST PUT DELETE /studies/:study/*"),
       (resident, "POST PUT DELETE /studies/:study/*"),

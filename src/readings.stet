@@ -2,6 +2,7 @@
 import error
 import json { Json }
 import time { Timestamp }
+import server/api_keys
 import server/http { Request, Response, SignedIn }
 import server/private_rows { Private }
 import server/verbs { Verbs }
@@ -12,9 +13,10 @@ import ./spans { day, hour, quarter, Span }
 import ./state { database, State }
 
 pub fn add_routes(edit router: http.Router<Text>) {
-  router.with(http.Options { max_body: 2_000_000, cpu: 1s }, group => {
-    group.write("POST /studies/:study/sites/:site/levels", post)
-  })
+  router.with(
+    http.Options { max_body: 2_000_000, cpu: 1s, caller_kinds: ["_", "team_key"] },
+    group => { group.write("POST /studies/:study/sites/:site/levels", post) },
+  )
 }
 
 type Interval = Int where 1 <= it <= hour
@@ -69,7 +71,8 @@ fn post(
   series: Series,
 ) -> Response {
   database.write(request, caller, (state, tx) => {
-    permit = access.permit_to_post(state, tx.user_id, study, site)
+    meter = api_keys.team_of(tx.members, caller)
+    permit = access.permit_to_post(state, tx.user_id, meter, study, site)
     save(edit state, permit, series.span(tx.now), series.by_second())
     http.empty(204)
   })
