@@ -13,12 +13,15 @@ import server/saved_state
 import server/saved_state_disk
 import ./access
 import ./accounts
+import ./disturbances
+import ./field_notes
 import ./meter_keys
 import ./people
 import ./readings
 import ./sites
 import ./state { database }
 import ./studies
+import ./summaries
 
 // A study's private rows can only be read by those whom access.stet lets in.
 claim never uses private_rows.read_as except [
@@ -34,6 +37,9 @@ fn add_routes(edit router: http.Router<Text>) {
   sites.add_routes(edit router)
   readings.add_routes(edit router)
   meter_keys.add_routes(edit router)
+  disturbances.add_routes(edit router)
+  field_notes.add_routes(edit router)
+  summaries.add_routes(edit router)
   router.health("/healthz", () => true)
 }
 
@@ -46,7 +52,10 @@ fn main() {
   system.private_file_modes()  // so that this machine's other users can't read what it saves
   host = settings.host("HOST") else "127.0.0.1"
   port = settings.port("PORT") else 8080
-  http_config = http.Config { max_body: 65_536, logged_params: ["study", "site", "member"] }
+  http_config = http.Config {
+    max_body: 65_536,
+    logged_params: ["study", "site", "member", "disturbance"],
+  }
 
   // Check the settings first, since opening the data may upgrade it, and that can't be undone.
   http_config.validate(host)

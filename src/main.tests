@@ -1,8 +1,9 @@
 // These tests run the real server on a simulated network, disk and clock.
 import json
+import tasks
 import server/access_test { Customer }
 import server/request_search
-import server/scenarios { Reply, TestClient, anonymous, as_user, day, wait }
+import server/scenarios { Reply, TestClient, anonymous, as_user, day, kill, start, wait }
 
 fn with_server(scenario: fn()) { scenarios.run(main, scenario) }
 
@@ -37,17 +38,49 @@ fn Fixture.add_yard(self, name: Str) -> Text {
 }
 
 // `levels` is the inside of a JSON list.
-fn series(start: Str, seconds_each: Int, levels: Str) -> Text {
-  "\{\"start\":\"{start}\",\"seconds_each\":{seconds_each},\"levels\":[{levels}]}"
+fn series(from: Str, seconds_each: Int, levels: Str) -> Text {
+  "\{\"start\":\"{from}\",\"seconds_each\":{seconds_each},\"levels\":[{levels}]}"
 }
 
-fn Fixture.post_levels(self, site: Str, start: Str, seconds_each: Int, levels: Str) -> Reply {
-  @post("/sites/{site}/levels", series(start, seconds_each, levels))
+fn Fixture.post_levels(self, site: Str, from: Str, seconds_each: Int, levels: Str) -> Reply {
+  @post("/sites/{site}/levels", series(from, seconds_each, levels))
 }
 
 fn Fixture.new_meter(self, name: Str, site: Str) -> TestClient {
   key = @post("/sites/{site}/key", "\{}").text_at("key")
   as_user(name).with_header("authorization", "Bearer {key}")
+}
+
+fn period(from: Str, to: Str) -> json.Writer { json.object().put("from", from).put("to", to) }
+
+fn Fixture.disturb(self, site: Str, from: Str, to: Str) -> Reply {
+  @post("/disturbances", period(from, to).put("site", site).put("cause", "mower").finish())
+}
+
+fn Fixture.post_weather(
+  self,
+  from: Str,
+  to: Str,
+  speed: F64,
+  bearing: Int,
+  rain: Bool = false,
+) -> Reply {
+  body = period(from, to).put("wind_speed", speed).put("wind_from", bearing).put("rain", rain)
+  @post("/weather", body.finish())
+}
+
+fn Fixture.post_traffic(self, from: Str, to: Str, vehicles: Int, trucks: Int = 10) -> Reply {
+  body = period(from, to).put("vehicles_per_hour", vehicles).put("truck_percent", trucks)
+  @post("/traffic", body.finish())
+}
+
+fn Fixture.summary(self, site: Str, from: Str, to: Str) -> Reply {
+  @get("/sites/{site}/summary?from={from}&to={to}")
+}
+
+// The used, excluded and missing seconds in a summary.
+fn seconds_at(reply: Reply, path: Str) -> List<Int> {
+  ["used", "excluded", "missing"].map(kind => reply.int_at("{path}.{kind}"))
 }
 
 test "a study needs a member and a real time zone" with scenarios {
@@ -104,15 +137,15 @@ test "levels may be sent again, but a post that contradicts one saves nothing" w
 
 test "levels that can't be right are refused" with scenarios {
   with_server(() => {
-    (study, start) = (new_study("ann"), "2026-05-01T12:00:00Z")
-    expect study.post_levels("reference", start, 1, "0,140,null").status() == 204
-    expect study.post_levels("nowhere", start, 1, "60").status() == 404
+    (study, noon) = (new_study("ann"), "2026-05-01T12:00:00Z")
+    expect study.post_levels("reference", noon, 1, "0,140,null").status() == 204
+    expect study.post_levels("nowhere", noon, 1, "60").status() == 404
     for levels in ["", "-0.01", "140.01", "60.001", "1e400", "60,".repeat(48) + "60"] {
-      expect study.post_levels("reference", start, 3_600, levels).status() == 400
+      expect study.post_levels("reference", noon, 3_600, levels).status() == 400
     }
 
     for seconds_each in [-1, 0, 3_601] {
-      expect study.post_levels("reference", start, seconds_each, "60").status() == 400
+      expect study.post_levels("reference", noon, seconds_each, "60").status() == 400
     }
 
     // The scene begins just after 09:00 on that day.
@@ -157,6 +190,128 @@ test "an old session needs the password to issue a key" with scenarios {
   })
 }
 
+test "a disturbance is listed until it's removed" with scenarios {
+  with_server(() => {
+    (study, from, to) = (new_study("ann"), "2026-05-01T07:00:00-05:00", "2026-05-01T12:10:00Z")
+    expect study.disturb("nowhere", from, to).status() == 404
+    expect study.disturb("reference", to, from).status() == 400
+
+    id = study.disturb("reference", from, to).text_at("id")
+    expect study.get("/disturbances").text_at("disturbances.0.from") == "2026-05-01T12:00:00Z"
+    for status in [204, 404] {
+      expect study.engineer.delete("{study.path}/disturbances/{id}").status() == status
+    }
+
+    expect study.get("/disturbances").int_at("disturbances.size") == 0
+  })
+}
+
+test "weather and traffic are kept by the quarter hour, and can be corrected" with scenarios {
+  with_server(() => {
+    study = new_study("ann")
+    (noon, quarter_past, half_past) =
+      ("2026-05-01T12:00:00Z", "2026-05-01T12:15:00Z", "2026-05-01T12:30:00Z")
+    expect study.post_weather(noon, "2026-05-01T12:20:00Z", 2.0, 90).status() == 400
+    expect study.post_weather(noon, half_past, 2.0, 361).status() == 400
+    expect study.post_traffic(noon, "2026-06-01T12:15:00Z", 4_000).status() == 400
+
+    expect study.post_weather(noon, half_past, 2.0, 90).status() == 204
+    expect study.post_weather(quarter_past, half_past, 3.5, 100).status() == 204
+    expect study.post_traffic(noon, half_past, 4_000).status() == 204
+    for route in [
+      "weather?from={noon}&to={quarter_past}",
+      "traffic?from={quarter_past}&to={half_past}",
+    ] {
+      expect study.engineer.delete("{study.path}/{route}").status() == 204
+    }
+
+    notes = study.get("/conditions?from={noon}&to={half_past}")
+    expect notes.json_at("quarters.0.weather") == "null"
+    expect notes.json_at("quarters.0.traffic") == `{"vehicles_per_hour":4000,"truck_percent":10}`
+    expect notes.json_at("quarters.1.weather") == `{"wind_speed":3.5,"wind_from":100,"rain":false}`
+    expect notes.json_at("quarters.1.traffic") == "null"
+  })
+}
+
+test "a summary leaves out a mower at its own site, and accounts for every second" with scenarios {
+  with_server(() => {
+    study = new_study("ann")
+    (yard, from, to) = (study.add_yard("12 Elm"), "2026-05-01T23:59:30Z", "2026-05-02T01:00:00Z")
+    for site in [yard, "reference"] { _ = study.post_levels(site, from, 600, "60,90,70,null") }
+    mower = study.disturb(yard, "2026-05-02T00:09:30Z", "2026-05-02T00:19:30Z").text_at("id")
+
+    kill()
+    start([])
+    expect study.summary(yard, from, to).body
+      == `{"average":67.40,"background":60.00,`
+        + `"seconds":{"period":3630,"used":1200,"excluded":600,"missing":1830}}`
+    expect study.summary("reference", from, to).json_at("average") == "85.28"
+
+    _ = study.engineer.delete("{study.path}/disturbances/{mower}")
+    expect study.summary(yard, from, to).json_at("average") == "85.28"
+
+    _ = study.post("/disturbances", period(from, to).put("cause", "fireworks").finish())
+    for site in [yard, "reference"] {
+      expect study.summary(site, from, to).body
+        == `{"average":null,"background":null,`
+          + `"seconds":{"period":3630,"used":0,"excluded":1800,"missing":1830}}`
+    }
+  })
+}
+
+test "rain and wind over 5 m/s are excluded" with scenarios {
+  with_server(() => {
+    study = new_study("ann")
+    _ = study.post_levels("reference", "2026-05-01T12:00:00Z", 900, "80,70,80,70")
+    _ = study.post_weather("2026-05-01T12:00:00Z", "2026-05-01T12:15:00Z", 0.0, 0, rain: true)
+    _ = study.post_weather("2026-05-01T12:15:00Z", "2026-05-01T12:30:00Z", 5.0, 0)
+    _ = study.post_weather("2026-05-01T12:30:00Z", "2026-05-01T12:45:00Z", 5.1, 0)
+
+    reply = study.summary("reference", "2026-05-01T12:14:59Z", "2026-05-01T13:00:01Z")
+    expect reply.json_at("average") == "70.00"
+    expect seconds_at(reply, "seconds") == [1_800, 901, 1]
+  })
+}
+
+test "of two posts at once that contradict each other, exactly one is saved" with scenarios {
+  with_server(() => {
+    (study, noon) = (new_study("ann"), "2026-05-01T12:00:00Z")
+    statuses = simulate(only: [], () => {
+      tasks.map_index(2, i => study.post_levels("reference", noon, 1_800, "6{i}").status())
+    })
+
+    expect statuses.sorted() == [204, 409]
+    winner = statuses.find(204) else panic("one was saved")
+    expect study.summary("reference", noon, "2026-05-01T13:00:00Z").json_at("average")
+      == "6{winner}.00"
+  })
+}
+
+// Neighboring posts share a quarter hour, and so a stored row.
+fn post_twenty_minutes(study: Fixture, i: Int) -> Reply {
+  study.post_levels("reference", "2026-05-01T12:{2 * i}0:00Z", 1_200, "70")
+}
+
+test "whatever fails, a post is saved whole or not at all, and a retry counts once" with scenarios {
+  set_time_limit(5m)
+  with_server(() => {
+    study = new_study("ann")
+    replies = simulate(() => tasks.map_index(3, i => post_twenty_minutes(study, i)))
+    for i, reply in replies {
+      summary =
+        study.summary("reference", "2026-05-01T12:{2 * i}0:00Z", "2026-05-01T12:{2 * i + 1}9:59Z")
+      used = summary.int_at("seconds.used")
+      expect used == 1_199 or (used == 0 and reply.end is not :status(204))
+    }
+
+    expect tasks
+      .map_index(3, i => post_twenty_minutes(study, i))
+      .all(reply => reply.status() == 204)
+    summary = study.summary("reference", "2026-05-01T11:00:00Z", "2026-05-01T14:00:00Z")
+    expect seconds_at(summary, "seconds") == [3_600, 0, 7_200]
+  })
+}
+
 // The tests below find each route by themselves, and start from the requests that are sent here.
 fn set_up_customer(name: Str) -> Customer {
   study = new_study(name)
@@ -173,6 +328,16 @@ fn set_up_customer(name: Str) -> Customer {
   yard = study.add_yard("{name}'s yard")
   for site in [yard, "reference"] {
     _ = study.post_levels(site, "2026-05-01T12:00:00Z", 900, "70,null,60")
+  }
+
+  _ = study.disturb(yard, "2026-05-01T12:00:00Z", "2026-05-01T12:01:00Z")
+  (from, to) = ("2026-05-01T12:00:00Z", "2026-05-01T13:00:00Z")
+  _ = study.post_weather(from, to, 2.0, 90)
+  _ = study.post_traffic(from, to, 4_000)
+  _ = study.get("/conditions?from={from}&to={to}")
+  _ = study.summary(yard, from, to)
+  for notes in ["weather", "traffic"] {
+    _ = study.engineer.delete("{study.path}/{notes}?from=2026-05-01T12:45:00Z&to={to}")
   }
 
   meter = study.new_meter("{name}-meter", yard)

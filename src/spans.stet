@@ -1,6 +1,7 @@
 // Stretches of time, in whole seconds.
 import error
 import time { Timestamp }
+import server/http
 
 // Seconds since the start of 1970 in UTC, up to the end of the year 9999.
 pub type Time = Int where 0 <= it <= 253_402_300_799
@@ -43,6 +44,7 @@ pub fn read_time(field: Str, sent: Timestamp) -> Time {
 
 // A span as callers send and receive it.
 pub data Period { from: Timestamp, to: Timestamp }
+pub Period is http.Query
 
 pub fn Span.period(self) -> Period { Period { from: timestamp(@from), to: timestamp(@to) } }
 
@@ -56,4 +58,12 @@ pub fn read(from: Timestamp, to: Timestamp, max_days: Int) -> Span {
     code: "long_period",
   )
   Span { from: start, to: end }
+}
+
+// Reads a span of whole quarter hours, up to a month long.
+pub fn read_quarters(from: Timestamp, to: Timestamp) -> Span {
+  span = read(from, to, max_days: 31)
+  is_whole = span.from % quarter == 0 and span.to % quarter == 0
+  error.check(is_whole, "this period has to begin and end on a quarter hour", code: "bad_period")
+  span
 }

@@ -2,8 +2,9 @@
 import server/private_rows { Private }
 import server/saved_state { Tx }
 import server/store
+import ./conditions { Traffic, Weather }
 import ./recording { Recording }
-import ./spans { Time }
+import ./spans { Span, Time }
 
 pub type Name = Text where 1 <= it.size <= 200
 
@@ -35,6 +36,13 @@ pub data Site { name: Name }
 // yards.
 pub const reference: Str = "reference"
 
+// A noise that isn't the road's. It spoils the levels at one site, or at all if `site` is none.
+pub data Disturbance { span: Span, site: Text?, cause: Name }
+
+// A table of what technicians report.
+pub type Notes<K: store.SavedKey, V: store.Row + Copy + Owned> =
+  store.Table<(Text, K), Private<V>, store.OnDisk>
+
 // Every key begins with a study's id, and that study owns each Private row.
 pub type State {
   pub studies: store.Table<Text, Study, store.InMemory, StudyIndexes> = store.Table(),
@@ -43,6 +51,12 @@ pub type State {
 
   // By study, site and the start of a quarter hour.
   pub recordings: store.Table<(Text, Text, Time), Private<Recording>, store.OnDisk> = store.Table(),
+
+  pub disturbances: Notes<Text, Disturbance> = store.Table(),
+
+  // By study and the start of a quarter hour.
+  pub weather: Notes<Time, Weather> = store.Table(),
+  pub traffic: Notes<Time, Traffic> = store.Table(),
 }
 
 pub State is store.Tables
@@ -56,6 +70,26 @@ pub fn State.role(self, member: Str, study_id: Str) -> Role? {
   try @roles.get((study_id, member))
 }
 
+// Whether `member` may record in each study whose notes changed, and that study owns each new row.
+fn is_by_crew<K: store.SavedKey, V: store.Row + Copy + Owned + Equal>(
+  state: State,
+  member: Str,
+  before: Notes<K, V>,
+  after: Notes<K, V>,
+) -> Bool {
+  after.all_changes(before, ((id, _), _, row) => {
+    state.role(member, id) is some(:engineer | :technician) and (row is none or row?.owner == id)
+  })
+}
+
+fn is_within<K: store.SavedKey, V: store.Row + Copy + Owned + Equal>(
+  limit: Int,
+  before: Notes<K, V>,
+  after: Notes<K, V>,
+) -> Bool {
+  after.all_changes(before, ((id, _), _, _) => after.count_under(id) <= limit)
+}
+
 // Two years' worth.
 const max_quarters = 2 * 366 * 96
 
@@ -64,7 +98,7 @@ pub State is saved_state.Stored {
 
   fn rules(before: State, after: State, edit tx: Tx) {
     // A new table won't compile until it's listed here.
-    State { studies, roles, sites, recordings } = after
+    State { studies, roles, sites, recordings, disturbances, weather, traffic } = after
 
     by_engineer = studies.all_old_rows(before.studies, study => study.engineer == tx.user_id)
       and studies.all_new_values(before.studies, study => study.engineer, id => id == tx.user_id)
@@ -114,6 +148,24 @@ pub State is saved_state.Stored {
         recordings.count_under((id, site)) <= max_quarters
       }),
       message: "The site has too many levels.",
+    )
+
+    by_crew = is_by_crew(before, tx.user_id, before.disturbances, disturbances)
+      and is_by_crew(before, tx.user_id, before.weather, weather)
+      and is_by_crew(before, tx.user_id, before.traffic, traffic)
+    tx.guard_rule("only its engineer and technicians change a study's field notes", by_crew)
+
+    tx.guard_rule(
+      "a study has at most 10,000 disturbances",
+      is_within(10_000, before.disturbances, disturbances),
+      message: "The study has too many disturbances.",
+    )
+
+    tx.guard_rule(
+      "a study has at most two years of weather, and of traffic",
+      is_within(max_quarters, before.weather, weather)
+        and is_within(max_quarters, before.traffic, traffic),
+      message: "The study has too many reports of weather or traffic.",
     )
   }
 }

@@ -6,11 +6,12 @@ import ./sound { Level }
 const anns_study = Study { engineer: "ann", name: "Elm Street", time_zone: "UTC" }
 
 // Returns whether the rules let `user_id` make this edit, in a State where Ann has the study "elm",
-// and Tess is its technician.
+// Tess is its technician and Dee is its designer.
 fn is_allowed(user_id: Str, make_edit: fn(edit State)) -> Bool {
   var before = State {}
   before.studies.put("elm", anns_study)
   before.roles.put(("elm", "tess"), :technician)
+  before.roles.put(("elm", "dee"), :designer)
   add_site(edit before, reference)
   record(edit before, reference, 0, [60])
   var after = copy before, tx = saved_state.fake_tx(user_id, Moment.epoch())
@@ -48,9 +49,9 @@ test "only its engineer lets people into a study" {
 }
 
 test "a study has at most 2,000 people" {
-  size = each(2_000, 2_001)
+  size = each(2_000, 2_001)  // Tess and Dee are the first two.
   allowed =
-    is_allowed("ann", state => for i in 1..size { state.roles.put(("elm", "{i}"), :resident) })
+    is_allowed("ann", state => for i in 2..size { state.roles.put(("elm", "{i}"), :resident) })
   expect allowed == (size == 2_000)
 }
 
@@ -74,4 +75,26 @@ test "a level is saved at a real site, and never changed or removed" {
   expect not is_allowed("tess", state => record(edit state, reference, 0, [none, 61]))
   expect not is_allowed("tess", state => record(edit state, "nowhere", 0, [60]))
   expect not is_allowed("ann", state => state.recordings.remove(("elm", reference, 0)))
+}
+
+const calm = Weather { wind_speed: 0, wind_from: 0, rain: false }
+const busy = Traffic { vehicles_per_hour: 4_000, truck_percent: 10 }
+
+fn disturb(edit state: State, id: Str, owner: Str = "elm") {
+  mower = Disturbance { span: Span { from: 0, to: 60 }, site: none, cause: "mower" }
+  state.disturbances.put(("elm", id), Private(owner, mower))
+}
+
+test "only its engineer and technicians change a study's field notes" {
+  member = each("ann", "tess", "dee", "bo")
+  is_crew = member is "ann" | "tess"
+  expect is_allowed(member, state => disturb(edit state, "1")) == is_crew
+  expect is_allowed(member, state => state.weather.put(("elm", 0), Private("elm", calm))) == is_crew
+  expect is_allowed(member, state => state.traffic.put(("elm", 0), Private("elm", busy))) == is_crew
+  expect not is_allowed(member, state => disturb(edit state, "1", owner: "oak"))
+}
+
+test "a study has at most 10,000 disturbances" {
+  expect is_allowed("tess", state => for i in 0..10_000 { disturb(edit state, "{i}") })
+  expect not is_allowed("tess", state => for i in 0..10_001 { disturb(edit state, "{i}") })
 }

@@ -63,6 +63,8 @@ pub type Summary {
   seconds_at: List<Int> = List.filled(14_001, 0),
 }
 
+pub fn Summary.new() -> Summary { Summary {} }
+
 pub fn Summary.add(edit self, seconds: [Second]) {
   claim @tally == (old @tally).plus(sound.tally(seconds))
 

@@ -1,0 +1,100 @@
+// The routes for weather and traffic. Each is kept by the quarter hour, and a later report replaces
+// an earlier one.
+import json { Json }
+import time { Timestamp }
+import server/http { Request, Response, SignedIn }
+import server/private_rows { Private }
+import server/verbs { Verbs }
+import ./access
+import ./conditions { Bearing, Flow, Percent, Traffic, Weather, WindSpeed }
+import ./spans { quarter, Period, Time }
+import ./state { database }
+
+pub fn add_routes(edit router: http.Router<Text>) {
+  router.read("GET /studies/:study/conditions", list)
+  router.write("POST /studies/:study/weather", post_weather)
+  router.write("POST /studies/:study/traffic", post_traffic)
+  router.write("DELETE /studies/:study/weather", remove_weather)
+  router.write("DELETE /studies/:study/traffic", remove_traffic)
+}
+
+// Returns the start of each quarter hour in a period that a caller sent.
+fn quarters(from: Timestamp, to: Timestamp) -> List<Time> {
+  spans.read_quarters(from, to).pieces(quarter).map(piece => piece.from)
+}
+
+data NewWeather is Json {
+  from: Timestamp,
+  to: Timestamp,
+  wind_speed: WindSpeed,
+  wind_from: Bearing,
+  rain: Bool,
+}
+
+fn post_weather(caller: SignedIn<Text>, request: Request, study: Str, new: NewWeather) -> Response {
+  weather = Weather { wind_speed: new.wind_speed, wind_from: new.wind_from, rain: new.rain }
+  database.write(request, caller, (state, tx) => {
+    id = access.permit(state, tx.user_id, study, :record).study_id
+    for start in quarters(new.from, new.to) { state.weather.put((id, start), Private(id, weather)) }
+    http.empty(204)
+  })
+}
+
+data NewTraffic is Json {
+  from: Timestamp,
+  to: Timestamp,
+  vehicles_per_hour: Flow,
+  truck_percent: Percent,
+}
+
+fn post_traffic(caller: SignedIn<Text>, request: Request, study: Str, new: NewTraffic) -> Response {
+  traffic = Traffic { vehicles_per_hour: new.vehicles_per_hour, truck_percent: new.truck_percent }
+  database.write(request, caller, (state, tx) => {
+    id = access.permit(state, tx.user_id, study, :record).study_id
+    for start in quarters(new.from, new.to) { state.traffic.put((id, start), Private(id, traffic)) }
+    http.empty(204)
+  })
+}
+
+fn remove_weather(
+  caller: SignedIn<Text>,
+  request: Request,
+  study: Str,
+  period: Period,
+) -> Response {
+  database.write(request, caller, (state, tx) => {
+    id = access.permit(state, tx.user_id, study, :record).study_id
+    for start in quarters(period.from, period.to) { state.weather.remove((id, start)) }
+    http.empty(204)
+  })
+}
+
+fn remove_traffic(
+  caller: SignedIn<Text>,
+  request: Request,
+  study: Str,
+  period: Period,
+) -> Response {
+  database.write(request, caller, (state, tx) => {
+    id = access.permit(state, tx.user_id, study, :record).study_id
+    for start in quarters(period.from, period.to) { state.traffic.remove((id, start)) }
+    http.empty(204)
+  })
+}
+
+data Notes { from: Timestamp, weather: Weather?, traffic: Traffic? }
+Notes is Json { writes_null = true }
+data NotesList is Json { quarters: List<Notes> }
+
+fn list(caller: SignedIn<Text>, request: Request, study: Str, period: Period) -> NotesList {
+  database.read(request, state => {
+    permit = access.permit(state, caller.id, study, :see_measurements)
+    notes = quarters(period.from, period.to).map(start => Notes {
+      from: spans.timestamp(start),
+      weather: state.weather.get((permit.study_id, start)).map(row => permit.open(row)),
+      traffic: state.traffic.get((permit.study_id, start)).map(row => permit.open(row)),
+    })
+
+    NotesList { quarters: notes }
+  })
+}

@@ -1,0 +1,79 @@
+// Reads a site's saved levels, screened against the disturbances and the weather.
+import ./access { Permit }
+import ./sound { Level, Second }
+import ./spans { day, quarter, Span }
+import ./state { State }
+import ./summary { Summary }
+
+// A site, with the disturbances that reached it.
+pub type SiteLog { site_id: Text, disturbed: List<Span> }
+
+// Fails with 404 unless the study has this site.
+pub fn open(state: State, permit: Permit, site_id: Str) -> SiteLog {
+  permit.check_site(state, site_id)
+  var disturbed = List<Span>()
+  for row in state.disturbances.all().under(permit.study_id) {
+    disturbance = permit.open(row.value())
+    if disturbance.site is none or disturbance.site == site_id { disturbed.push(disturbance.span) }
+  }
+
+  SiteLog { site_id, disturbed }
+}
+
+// Returns the saved level, if there is one, for each second of `span`.
+fn SiteLog.levels(self, state: State, permit: Permit, span: Span) -> List<Level?> {
+  claim result.size == span.seconds()
+
+  var levels = List<Level?>()
+  levels.reserve(span.seconds())
+  for piece in span.pieces(quarter) {
+    start = spans.start_of_quarter(piece.from)
+    if state.recordings.get((permit.study_id, @site_id, start)) is some(row) {
+      levels.extend(permit.open(row).levels[piece.from - start..piece.to - start])
+    } else {
+      levels.grow_by(piece.seconds(), none)
+    }
+  }
+
+  levels
+}
+
+// Returns the disturbances and the quarter hours of bad weather that overlap `span`.
+fn SiteLog.exclusions(self, state: State, permit: Permit, span: Span) -> List<Span> {
+  var exclusions = @disturbed.filter(other => other.from < span.to and span.from < other.to)
+  for piece in span.pieces(quarter) {
+    row = state.weather.get((permit.study_id, spans.start_of_quarter(piece.from))) else continue
+    if permit.open(row).spoils_levels() { exclusions.push(piece) }
+  }
+
+  exclusions
+}
+
+// Says how each second of `span` counts. This holds them all at once, so ask for a day at a time.
+pub fn SiteLog.seconds(self, state: State, permit: Permit, span: Span) -> List<Second> {
+  claim result.size == span.seconds()
+
+  summary.screen(span.from, @levels(state, permit, span), @exclusions(state, permit, span))
+}
+
+// Sums up the spans together.
+pub fn SiteLog.summarize(self, state: State, permit: Permit, parts: [Span]) -> Summary {
+  claim result.tally.used + result.tally.excluded + result.tally.missing
+    == parts.sum(part => part.to - part.from)
+
+  var total = Summary()
+  for done, part in parts {
+    invariant total.tally.used + total.tally.excluded + total.tally.missing
+      == parts[..done].sum(each => each.to - each.from)
+
+    pieces = part.pieces(day)
+    for at, piece in pieces {
+      invariant total.tally.used + total.tally.excluded + total.tally.missing
+        == parts[..done].sum(each => each.to - each.from) + pieces[..at].sum(each => each.seconds())
+
+      total.add(@seconds(state, permit, piece))
+    }
+  }
+
+  total
+}
