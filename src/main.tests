@@ -312,6 +312,36 @@ test "whatever fails, a post is saved whole or not at all, and a retry counts on
   })
 }
 
+test "day and night totals go by the study's clocks, even when those change" with scenarios {
+  with_server(() => {
+    study = new_study("ann")
+
+    // From midnight in Chicago on a date that has 25 hours, and on until 07:00 on the next.
+    hours = "50,".repeat(8) + "70,".repeat(15) + "50,50" + ",60".repeat(7)
+    _ = study.post_levels("reference", "2026-11-01T00:00:00-05:00", 3_600, hours)
+    reply = study.get("/sites/reference/days?first=2026-11-01&last=2026-11-02")
+
+    expect reply.json_at("days.0.day.average") == "70.00"
+    expect reply.json_at("days.0.night.average") == "50.00"
+    expect reply.json_at("days.0.day_night") == "68.06"
+    expect seconds_at(reply, "days.0.night.seconds") == [36_000, 0, 0]
+
+    expect reply.json_at("days.1.day_night") == "null"
+    expect seconds_at(reply, "days.1.night.seconds") == [25_200, 0, 7_200]
+
+    expect reply.json_at("total.night.average") == "56.73"
+    expect reply.int_at("total.night.seconds.period") == 19 * 3_600
+
+    for (first, last) in [
+      ("2026-11-02", "2026-11-01"),
+      ("2026-10-01", "2026-11-01"),
+      ("9999-12-31", "9999-12-31"),
+    ] {
+      expect study.get("/sites/reference/days?first={first}&last={last}").status() == 400
+    }
+  })
+}
+
 // The tests below find each route by themselves, and start from the requests that are sent here.
 fn set_up_customer(name: Str) -> Customer {
   study = new_study(name)
@@ -336,6 +366,7 @@ fn set_up_customer(name: Str) -> Customer {
   _ = study.post_traffic(from, to, 4_000)
   _ = study.get("/conditions?from={from}&to={to}")
   _ = study.summary(yard, from, to)
+  _ = study.get("/sites/{yard}/days?first=2026-05-01&last=2026-05-01")
   for notes in ["weather", "traffic"] {
     _ = study.engineer.delete("{study.path}/{notes}?from=2026-05-01T12:45:00Z&to={to}")
   }

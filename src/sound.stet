@@ -15,7 +15,7 @@ pub type Second = used(Level) | excluded | missing
 // Returns how many times as much energy `level` has as 0 dB.
 fn energy_ratio(level: Decibels) -> F64 { F64(10).pow(F64(level) / 10.0) }
 
-fn decibels_of(ratio: F64) -> Decibels {
+pub fn decibels_of(ratio: F64) -> Decibels {
   Decibels.from_float(10.0 * ratio.log10(), :half_even) else panic("energy is positive and finite")
 }
 
@@ -73,8 +73,10 @@ pub proof fn splitting_changes_nothing(seconds: [Second], cut: Size) {
   claim tally(seconds[..cut]).plus(tally(seconds[cut..])) == tally(seconds)
 }
 
-// Returns Leq, the steady level that has the same energy as the used seconds, if there are any.
-pub fn Tally.average(self) -> Decibels? {
-  if @used == 0 { return none }
-  decibels_of(F64(@energy) / F64(@used) / energy_at_zero)
+// Returns the energy of the average used second, as a multiple of 0 dB's.
+pub fn Tally.mean_energy(self) -> F64? {
+  if @used == 0 { none } else { F64(@energy) / F64(@used) / energy_at_zero }
 }
+
+// Returns Leq, the steady level that has the same energy as the used seconds, if there are any.
+pub fn Tally.average(self) -> Decibels? { decibels_of(try @mean_energy()) }

@@ -1,17 +1,22 @@
 // The routes that sum up the sound at one site.
+import error
 import json { Json }
+import time { Date }
+import tzdata
 import server/http { Request, SignedIn }
 import server/verbs { Verbs }
-import ./access
-import ./site_log
+import ./access { Permit }
+import ./days { Day }
+import ./site_log { SiteLog }
 import ./sound { Decibels }
 import ./spans { Period, Span }
-import ./state { database }
+import ./state { database, State }
 import ./summary { Summary }
 
 pub fn add_routes(edit router: http.Router<Text>) {
   router.with(http.Options { time_limit: 60s }, group => {
     group.read("GET /studies/:study/sites/:site/summary", summarize)
+    group.read("GET /studies/:study/sites/:site/days", list_days)
   })
 }
 
@@ -44,5 +49,60 @@ fn summarize(
     log = site_log.open(state, permit, site)
     span = spans.read(period.from, period.to, max_days: 366)
     reply_for(log.summarize(state, permit, [span]), [span])
+  })
+}
+
+// The totals for the dates from `first` through `last`.
+data Totals {
+  first: Date,
+  last: Date,
+  day: SummaryReply,
+  night: SummaryReply,
+  day_night: Decibels?,
+}
+
+Totals is Json { writes_null = true }
+
+data Dates is http.Query { first: Date, last: Date }
+
+fn totals_for(state: State, permit: Permit, log: SiteLog, dates: Dates) -> Totals {
+  clocks = tzdata.load(permit.study.time_zone) else panic("it was checked when the study was made")
+  each_day = dates.first.through(dates.last).map(date => {
+    Day.of(date, clocks) else fail error.bad_request("a date is out of range", code: "bad_period")
+  })
+
+  (daytimes, nights) = (each_day.map(day => day.daytime()), each_day.flat_map(day => day.night()))
+  (by_day, by_night) =
+    (log.summarize(state, permit, daytimes), log.summarize(state, permit, nights))
+  Totals {
+    first: dates.first,
+    last: dates.last,
+    day: reply_for(by_day, daytimes),
+    night: reply_for(by_night, nights),
+    day_night: days.day_night_level(by_day.tally, by_night.tally),
+  }
+}
+
+data DaysReply is Json { total: Totals, days: List<Totals> }
+
+fn list_days(
+  caller: SignedIn<Text>,
+  request: Request,
+  study: Str,
+  site: Str,
+  dates: Dates,
+) -> DaysReply {
+  database.read(request, state => {
+    permit = access.permit(state, caller.id, study, :see_measurements)
+    log = site_log.open(state, permit, site)
+    is_allowed = 0 <= time.days_between(dates.first, dates.last) < 31
+    error.check(is_allowed, "ask for 1 to 31 dates", code: "bad_period")
+
+    DaysReply {
+      total: totals_for(state, permit, log, dates),
+      days: dates.first.through(dates.last).map(date => {
+        totals_for(state, permit, log, Dates { first: date, last: date })
+      }),
+    }
   })
 }
