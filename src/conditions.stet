@@ -1,8 +1,8 @@
 // The weather and the traffic in a quarter hour.
 import json { Json }
 
-// In meters per second.
-pub type WindSpeed = Decimal(1) where 0 <= it <= 120
+pub type MetersPerSecond = Decimal(1)
+pub type WindSpeed = MetersPerSecond where 0 <= it <= 120
 
 // In degrees clockwise from north, which is both 0 and 360.
 pub type Bearing = Int where 0 <= it <= 360
@@ -19,3 +19,58 @@ pub type Percent = Int where 0 <= it <= 100
 // A rate, and not a count, so that it holds for each part of a longer period.
 pub data Traffic { vehicles_per_hour: Flow, truck_percent: Percent }
 pub Traffic is Json
+
+pub data Conditions { weather: Weather, traffic: Traffic }
+
+// In a calm, the wind's direction doesn't matter.
+const calm: WindSpeed = 1
+
+const max_speed_gap: WindSpeed = 1
+const max_turn = 30
+const max_flow_gap_percent = 20  // This is about 1 dB, which the reference meter corrects for.
+const max_truck_gap = 5
+
+// How far apart two periods are, in each way that matters.
+data Gaps { speed: MetersPerSecond, turn: Int, flow: Int, larger_flow: Int, trucks: Int }
+
+fn gaps_between(a: Conditions, b: Conditions) -> Gaps {
+  is_calm = a.weather.wind_speed <= calm and b.weather.wind_speed <= calm
+  turn = (a.weather.wind_from - b.weather.wind_from).abs()
+  Gaps {
+    speed: (a.weather.wind_speed - b.weather.wind_speed).abs(),
+    turn: if is_calm { 0 } else { min(turn, 360 - turn) },
+    flow: (a.traffic.vehicles_per_hour - b.traffic.vehicles_per_hour).abs(),
+    larger_flow: max(a.traffic.vehicles_per_hour, b.traffic.vehicles_per_hour),
+    trucks: (a.traffic.truck_percent - b.traffic.truck_percent).abs(),
+  }
+}
+
+// An empty road is like nothing, since there's no noise for the wall to stop.
+pub fn Conditions.is_similar_to(self, other: Conditions) -> Bool {
+  claim result == (similar_wind(@weather, other.weather) and similar_traffic(@traffic, other.traffic))
+
+  gaps = gaps_between(self, other)
+  gaps.speed <= max_speed_gap and gaps.turn <= max_turn and gaps.trucks <= max_truck_gap
+    and gaps.larger_flow > 0 and 100 * gaps.flow <= max_flow_gap_percent * gaps.larger_flow
+}
+
+// These two are README.md's words, with their own copy of its figures.
+spec fn similar_wind(a: Weather, b: Weather) -> Bool {
+  turn = a.wind_from - b.wind_from
+  -10 <= a.wind_speed.units - b.wind_speed.units <= 10
+    and ((a.wind_speed <= 1 and b.wind_speed <= 1) or -30 <= turn <= 30 or turn >= 330 or turn <= -330)
+}
+
+spec fn similar_traffic(a: Traffic, b: Traffic) -> Bool {
+  (x, y) = (a.vehicles_per_hour, b.vehicles_per_hour)
+  x > 0 and y > 0 and 5 * x >= 4 * y and 5 * y >= 4 * x and -5 <= a.truck_percent - b.truck_percent <= 5
+}
+
+// Ranks periods that are similar. Each gap counts by how much of its allowance it uses.
+pub fn Conditions.difference_from(self, other: Conditions) -> F64 {
+  gaps = gaps_between(self, other)
+  F64(gaps.speed) / F64(max_speed_gap)
+    + F64(gaps.turn) / F64(max_turn)
+    + F64(100 * gaps.flow) / F64(max_flow_gap_percent * gaps.larger_flow)
+    + F64(gaps.trucks) / F64(max_truck_gap)
+}

@@ -1,0 +1,87 @@
+// Pairs periods from before and after the wall. It's given only their conditions, and never their
+// levels, so it can't favor pairs that flatter the wall.
+import ./conditions { Conditions }
+
+// Positions in the two lists that were paired.
+pub data Pair { before: Size, after: Size }
+
+// Gives each later period in turn the closest earlier one that's similar and still free.
+pub fn pair_up(before: [Conditions], after: [Conditions]) -> List<Pair> {
+  claim every pair in result {
+    pair.before < before.size
+      and pair.after < after.size
+      and before[pair.before].is_similar_to(after[pair.after])
+  }
+
+  claim every i in 0..result.size {
+    every j in 0..i {
+      result[i].before != result[j].before and result[i].after != result[j].after
+    }
+  }
+
+  // No two periods are left out that could have been paired with each other.
+  claim every b in 0..before.size {
+    every a in 0..after.size {
+      if before[b].is_similar_to(after[a]) {
+        any pair in result { pair.before == b or pair.after == a }
+      }
+    }
+  }
+
+  var pairs = List<Pair>(), is_taken = List.filled(before.size, false)
+  for at, wanted in after {
+    invariant is_taken.size == before.size
+    invariant every pair in pairs {
+      pair.before < before.size and is_taken[pair.before] and pair.after < at
+    }
+
+    invariant every b in 0..before.size {
+      if is_taken[b] {
+        any pair in pairs { pair.before == b }
+      }
+    }
+
+    invariant every i in 0..pairs.size {
+      every j in 0..i {
+        pairs[i].before != pairs[j].before and pairs[i].after != pairs[j].after
+      }
+    }
+
+    invariant every b in 0..before.size {
+      every a in 0..at {
+        if before[b].is_similar_to(after[a]) {
+          is_taken[b] or any pair in pairs { pair.after == a }
+        }
+      }
+    }
+
+    closest = closest_free(before, is_taken, wanted) else continue
+    is_taken[closest] = true
+    pairs.push(Pair { before: closest, after: at })
+  }
+
+  pairs
+}
+
+// The first wins a tie.
+fn closest_free(candidates: [Conditions], is_taken: [Bool], wanted: Conditions) -> Size? {
+  require is_taken.size == candidates.size
+  claim if result is some(at) {
+    at < candidates.size and not is_taken[at] and candidates[at].is_similar_to(wanted)
+  } else {
+    every at in 0..candidates.size { is_taken[at] or not candidates[at].is_similar_to(wanted) }
+  }
+
+  var closest: Size? = none, least = 0.0
+  for at, candidate in candidates {
+    if is_taken[at] or not candidate.is_similar_to(wanted) { continue }
+
+    difference = candidate.difference_from(wanted)
+    if closest is none or difference < least {
+      closest = at
+      least = difference
+    }
+  }
+
+  closest
+}
