@@ -80,3 +80,10 @@ pub fn Tally.mean_energy(self) -> F64? {
 
 // Returns Leq, the steady level that has the same energy as the used seconds, if there are any.
 pub fn Tally.average(self) -> Decibels? { decibels_of(try @mean_energy()) }
+
+// Returns the energy average of levels that each lasted as long as the others.
+pub fn average(levels: [Decibels]) -> Decibels {
+  require not levels.is_empty()
+
+  decibels_of(levels.sum(energy_ratio) / F64(levels.size))
+}

@@ -1,0 +1,114 @@
+// Works out how much of a yard's drop in level is the wall's doing.
+import ./sound { Decibels, Level, Second }
+
+// The average levels at a yard and at the reference, over the same seconds.
+pub data Heard { yard: Level, reference: Level }
+
+// Three quarters of a quarter hour.
+const min_shared_seconds = 675
+
+// Returns `own`, less the seconds that `other` can't use. Otherwise a truck that only one of the
+// meters was listening to would look like the work of the wall.
+fn shared_with(own: [Second], other: [Second]) -> List<Second> {
+  require own.size == other.size
+  claim result.size == own.size
+  claim every i in 0..own.size {
+    (result[i] is :used(_)) == (own[i] is :used(_) and other[i] is :used(_))
+  }
+
+  claim every i in 0..own.size {
+    if result[i] is :used(_) { result[i] == own[i] }
+  }
+
+  List.filled_by(own.size, i => if other[i] is :used(_) { own[i] } else { :excluded })
+}
+
+// Returns none if too few of a quarter hour's seconds were used at both meters.
+pub fn heard_together(yard: [Second], reference: [Second]) -> Heard? {
+  require yard.size == reference.size
+
+  at_yard = sound.tally(shared_with(yard, reference))
+  if at_yard.used < min_shared_seconds { return none }
+
+  at_reference = sound.tally(shared_with(reference, yard))
+  Heard {
+    yard: at_yard.average() else panic("it has used seconds"),
+    reference: at_reference.average() else panic("it has the same used seconds"),
+  }
+}
+
+// A pair of similar periods.
+pub data Comparison { before: Heard, after: Heard }
+
+// What the yard would have heard behind the wall, had the road been as loud as it was before.
+pub fn Comparison.adjusted_after(self) -> Decibels {
+  @after.yard + (@before.reference - @after.reference)
+}
+
+// This is negative if the yard's level fell by less than the reference's.
+pub fn Comparison.reduction(self) -> Decibels {
+  claim result == (@before.yard - @after.yard) - (@before.reference - @after.reference)
+
+  @before.yard - @adjusted_after()
+}
+
+// The result is given in tenths, since no meter is good to a hundredth.
+pub type Reduction = Decimal(1)
+
+// A yard's levels over all of its pairs, and the least and most reduction in any one of them.
+pub data Effect {
+  reduction: Reduction,
+  before: Decibels,
+  after: Decibels,
+  adjusted_after: Decibels,
+  least: Decibels,
+  most: Decibels,
+}
+
+// Each pair is adjusted before the pairs are averaged. Adjusting the averages would credit the wall
+// whenever the pairs in which the road got quieter were also those in which its noise carried best.
+pub fn effect_of(pairs: [Comparison]) -> Effect? {
+  claim (result is none) == pairs.is_empty()
+
+  if pairs.is_empty() { return none }
+
+  before = sound.average(pairs.map(pair => pair.before.yard))
+  adjusted_after = sound.average(pairs.map(pair => pair.adjusted_after()))
+  reductions = pairs.map(pair => pair.reduction()).sorted()
+  Effect {
+    reduction: Reduction.from_decimal(before - adjusted_after, :half_even)
+      else panic("it has fewer places"),
+    before,
+    after: sound.average(pairs.map(pair => pair.after.yard)),
+    adjusted_after,
+    least: reductions[0],
+    most: reductions[reductions.size - 1],
+  }
+}
+
+// If the reference heard every drop that the yard did, the wall gets no credit.
+pub proof fn equal_drops_earn_nothing(pairs: [Comparison]) {
+  require every pair in pairs {
+    pair.before.yard - pair.after.yard == pair.before.reference - pair.after.reference
+  }
+
+  claim if effect_of(pairs) is some(effect) { effect.reduction == 0 }
+}
+
+// Nor does such a drop add to what a wall has really earned. `quieter` is `pairs` with each later
+// period changed by an amount of its own, at both meters alike.
+pub proof fn equal_drops_change_nothing(pairs: [Comparison], quieter: [Comparison]) {
+  require quieter.size == pairs.size
+  require every i in 0..pairs.size {
+    quieter[i].before == pairs[i].before
+      and pairs[i].after.yard - quieter[i].after.yard
+        == pairs[i].after.reference - quieter[i].after.reference
+  }
+
+  claim if effect_of(pairs) returns original and effect_of(quieter) returns changed {
+    changed?.reduction == original?.reduction
+  }
+
+  prove quieter.map(pair => pair.before.yard) == pairs.map(pair => pair.before.yard)
+  prove quieter.map(pair => pair.adjusted_after()) == pairs.map(pair => pair.adjusted_after())
+}
