@@ -21,3 +21,27 @@
 5. Only periods with similar wind and traffic are compared, and none is counted twice.
 6. A level that a meter was told is saved is never lost, changed or counted twice.
 7. Nobody sees or changes a study beyond what its engineer allowed them.
+
+## Other rules that a user would notice
+- A saved level is final. Sending the same one again is harmless, and a post that contradicts any
+  saved second gets 409 and saves nothing. To set bad levels aside, post a disturbance over them.
+- Levels that end more than 5 minutes ahead of the server's clock are refused, as are times before 1970.
+- A level for a long interval counts for each of its seconds. So a meter that logs long intervals
+  gets a coarse background level, and a disturbance can't take its own noise out of the rest of such
+  an interval. Cover the whole interval with it.
+- A later report of weather or traffic replaces an earlier one. Both are for the whole study.
+- Seconds with no weather report are used in summaries, but never paired.
+- Results are worked out when they're asked for, so a late level or disturbance changes them.
+- Ldn weights the day and the night by their whole lengths, however much of each was measured. It's
+  null if either has no used second. Check `seconds` before you quote it.
+- A reduction is negative if the yard fell by less than the reference did.
+- Pairing may find fewer pairs than the most that are possible, since it never undoes one.
+- Until the surveys are set, reductions and pairs get 409.
+- Anyone may sign up and create a study. An engineer adds people by name, without asking them, and
+  can't add a name that's an email address, since nothing confirms it.
+- A study has one engineer, one reference and one time zone, for good. Studies, sites and accounts
+  can't be deleted.
+- A site has one key at a time, so a new one ends the old.
+- Quotas, which give 409: 200 studies for an engineer. For a study, 24 yards, 2,000 people, 10,000
+  disturbances of up to 366 days each, and 732 days' worth each of weather and traffic. For a site,
+  732 days' worth of quarter hours that have levels.

@@ -1,4 +1,119 @@
 # Did the Barrier Help
 
 An HTTP service that summarizes roadside sound levels, and measures how much quieter a noise barrier
-made each yard.
+made each yard. Meters post levels from the yards, and from a reference point that the wall doesn't
+shield. Technicians post weather, traffic and disturbances. The service pairs like periods from
+before and after the wall, and credits the wall only with what the reference didn't hear too.
+
+## Run it
+
+    stet build
+    tmp/main
+
+It listens on 127.0.0.1:8080 and saves in data/. `HOST`, `PORT` and `DATA` change those. In another
+shell, this measures one yard for an hour before the wall and an hour after:
+
+```sh
+field() { sed "s/.*\"$1\":\"\([^\"]*\)\".*/\1/"; }
+api() { path=$1; shift; curl -s "127.0.0.1:8080$path" -H "Authorization: Bearer $token" "$@"; }
+
+token=$(curl -s 127.0.0.1:8080/join --json '{"name":"ann","password":"a long password"}' | field token)
+study=/studies/$(api /studies --json '{"name":"Elm Street","time_zone":"America/Chicago"}' | field id)
+yard=$(api $study/sites --json '{"name":"12 Elm"}' | field id)
+
+measure() {  # a date, the yard's levels and the reference's
+  hour='"from":"'$1'T15:00:00Z","to":"'$1'T16:00:00Z"'
+  series='"start":"'$1'T15:00:00Z","seconds_each":1800'
+  api $study/weather --json '{'$hour',"wind_speed":2.5,"wind_from":270,"rain":false}'
+  api $study/traffic --json '{'$hour',"vehicles_per_hour":4200,"truck_percent":12}'
+  api $study/sites/$yard/levels --json '{'$series',"levels":'$2'}'
+  api $study/sites/reference/levels --json '{'$series',"levels":'$3'}'
+}
+measure 2026-05-01 '[70,71]' '[80,81]'
+measure 2026-10-01 '[60,61]' '[78,79]'
+
+api $study/surveys -X PUT --json '{
+  "before": {"from":"2026-05-01T00:00:00Z", "to":"2026-05-08T00:00:00Z"},
+  "after":  {"from":"2026-10-01T00:00:00Z", "to":"2026-10-08T00:00:00Z"}}'
+api $study/reductions
+```
+
+The yard fell by 10 dB and the reference by 2, so the wall gets 8:
+
+    {"yards":[{"site":"…","name":"12 Elm","usable_before":4,"usable_after":4,"pairs":4,
+      "effect":{"reduction":8.0,"before":70.53,"after":60.53,"adjusted_after":62.53,
+                "least":8.00,"most":8.00}}]}
+
+## Routes
+
+`POST /join` and `POST /login` take a `name` and a `password`, and return a bearer `token`.
+`POST /logout` ends it. `POST /studies` takes a `name` and an IANA `time_zone`, and makes you that
+study's engineer. `GET /studies` lists the studies that you're in.
+
+The rest begin with `/studies/:study`. The roles are `resident`, `designer`, `technician` and the
+engineer, and each may do all that those before it may.
+
+| Route | Least role | Takes, or returns |
+|-|-|-|
+| `GET` the study itself, `GET /sites` | resident | The study's settings, and its yards and the site `reference` |
+| `GET /reductions` | resident | Each yard's result. `effect` is null if it has no pairs |
+| `GET /sites/:site/pairs` | designer | The pairs behind a yard's result |
+| `GET /sites/:site/summary?from&to` | designer | `average`, `background` and `seconds`, for up to 366 days |
+| `GET /sites/:site/days?first&last` | designer | `day`, `night` and `day_night` for each of up to 31 dates, and in total |
+| `GET /conditions?from&to` | designer | Each quarter hour's weather and traffic |
+| `GET /disturbances?cursor` | designer | A page of them, and the `next` cursor |
+| `POST /sites/:site/levels` | technician, or the site's key | `start`, `seconds_each` (1 to 3,600) and `levels`, with null for a gap, for up to 2 days |
+| `POST /weather` | technician | `from`, `to`, `wind_speed` (m/s, in tenths), `wind_from` (degrees) and `rain` |
+| `POST /traffic` | technician | `from`, `to`, `vehicles_per_hour` and `truck_percent` |
+| `DELETE /weather?from&to`, `DELETE /traffic?from&to` | technician | |
+| `POST /disturbances` | technician | `from`, `to`, `cause` and `site`. Leave `site` out if every meter heard it |
+| `DELETE /disturbances/:id` | technician | |
+| `POST /sites` | engineer | A yard's `name` |
+| `PUT /surveys` | engineer | `before` and `after`, each with `from` and `to` |
+| `POST /sites/:site/key` | engineer | Returns a new bearer `key` for the meter. Takes your `password`, unless you've just logged in |
+| `DELETE /sites/:site/key` | engineer | |
+| `GET /people`, `POST /people`, `DELETE /people/:id` | engineer | A member's `name` and `role` |
+
+Levels are A-weighted decibels from 0 to 140, with up to two places. Times are RFC 3339 in whole
+seconds (write `+` as `%2B` in a query), and a period has its `from` but not its `to`. Weather,
+traffic and surveys go by whole quarter hours, and up to 31 days at a time.
+
+## How the results are worked out
+
+- **Seconds.** One with no level is *missing*. One with a level is *excluded* during a disturbance at
+  that site, rain, or wind over 5 m/s. The rest are *used*.
+- **`average`** is Leq, the energy average of the used seconds. **`background`** is L90, the highest
+  level that 90% of them reach.
+- **Days** run from 07:00 to 22:00 by the study's clocks, and the rest of a date is its night.
+  **`day_night`** is Ldn, in which the night counts 10 dB louder.
+- **A quarter hour is usable** if its weather and traffic are known, and at least 675 of its seconds
+  are used at both the yard and the reference. Both are averaged over just those seconds.
+- **Two are similar** if their wind speeds are within 1 m/s, their directions within 30° (unless both
+  speeds are at most 1 m/s), their shares of trucks within 5 points, and the smaller flow is at
+  least 80% of the larger and isn't 0. Each later one in turn gets the closest earlier one that's free.
+- **The reduction.** In each pair, the reference's drop is added back to the yard's later level. The
+  energy average of those is `adjusted_after`, and `reduction` is `before` less that, to a tenth.
+  `least` and `most` are the worst and the best single pair.
+
+## What's proved, and what's only tested
+
+Proved, for calls that return:
+- Wherever a run of seconds is cut, its parts' energy and counts add up to exactly the whole's.
+- The used, excluded and missing seconds in a summary add up to its period.
+- A second is used exactly if it has a level and no exclusion covers it. Finding the saved levels,
+  disturbances and weather is only tested, against a plain model.
+- A pair's reduction is the yard's drop less the reference's. If those are equal in every pair, the
+  yard's reduction is 0, and lowering both meters' later averages alike never changes it.
+- Paired periods are similar as above, none is paired twice, and no two that are similar are both
+  left out. Choosing the usable quarter hours, and the closest partner, is only tested.
+- Merging a post into a quarter hour keeps every saved level and adds every new one, or is refused,
+  exactly if they disagree.
+- A stranger gets no permit for a study, and only the engineer, a technician or that site's key gets
+  one to post levels. That each route asks for the right permit is only tested.
+
+Checked on every change: no saved level is changed or removed, only the right roles change a study's
+settings, people, sites and field notes, and the quotas in NOTES.md hold.
+
+Only tested: the conversions between decibels and energy, L90, days and Ldn, the JSON replies,
+posts that race, and crashes and disk faults. A script also runs the largest study through the
+built server: 24 yards, with two 31-day surveys of one-second levels. Its reductions take about 2 s.

@@ -47,23 +47,34 @@ fn gaps_between(a: Conditions, b: Conditions) -> Gaps {
 
 // An empty road is like nothing, since there's no noise for the wall to stop.
 pub fn Conditions.is_similar_to(self, other: Conditions) -> Bool {
-  claim result == (similar_wind(@weather, other.weather) and similar_traffic(@traffic, other.traffic))
+  claim result
+    == (similar_wind(@weather, other.weather) and similar_traffic(@traffic, other.traffic))
 
   gaps = gaps_between(self, other)
-  gaps.speed <= max_speed_gap and gaps.turn <= max_turn and gaps.trucks <= max_truck_gap
-    and gaps.larger_flow > 0 and 100 * gaps.flow <= max_flow_gap_percent * gaps.larger_flow
+  gaps.speed <= max_speed_gap
+    and gaps.turn <= max_turn
+    and gaps.trucks <= max_truck_gap
+    and gaps.larger_flow > 0
+    and 100 * gaps.flow <= max_flow_gap_percent * gaps.larger_flow
 }
 
 // These two are README.md's words, with their own copy of its figures.
 spec fn similar_wind(a: Weather, b: Weather) -> Bool {
   turn = a.wind_from - b.wind_from
   -10 <= a.wind_speed.units - b.wind_speed.units <= 10
-    and ((a.wind_speed <= 1 and b.wind_speed <= 1) or -30 <= turn <= 30 or turn >= 330 or turn <= -330)
+    and ((a.wind_speed <= 1 and b.wind_speed <= 1)
+      or -30 <= turn <= 30
+      or turn >= 330
+      or turn <= -330)
 }
 
 spec fn similar_traffic(a: Traffic, b: Traffic) -> Bool {
   (x, y) = (a.vehicles_per_hour, b.vehicles_per_hour)
-  x > 0 and y > 0 and 5 * x >= 4 * y and 5 * y >= 4 * x and -5 <= a.truck_percent - b.truck_percent <= 5
+  x > 0
+    and y > 0
+    and 5 * x >= 4 * y
+    and 5 * y >= 4 * x
+    and -5 <= a.truck_percent - b.truck_percent <= 5
 }
 
 // Ranks periods that are similar. Each gap counts by how much of its allowance it uses.

@@ -1,4 +1,9 @@
-fn period(wind_speed: WindSpeed, wind_from: Bearing, flow: Flow = 1_000, trucks: Percent = 10) -> Conditions {
+fn period(
+  wind_speed: WindSpeed,
+  wind_from: Bearing,
+  flow: Flow = 1_000,
+  trucks: Percent = 10,
+) -> Conditions {
   Conditions {
     weather: Weather { wind_speed, wind_from, rain: false },
     traffic: Traffic { vehicles_per_hour: flow, truck_percent: trucks },

@@ -24,11 +24,10 @@ DisturbanceReply is Json { writes_null = true }
 Disturbances is Json { writes_null = true }
 
 fn reply_for(id: Str, disturbance: Disturbance) -> DisturbanceReply {
-  period = disturbance.span.period()
   DisturbanceReply {
     id,
-    from: period.from,
-    to: period.to,
+    from: spans.timestamp(disturbance.span.from),
+    to: spans.timestamp(disturbance.span.to),
     site: disturbance.site,
     cause: disturbance.cause,
   }

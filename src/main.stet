@@ -18,6 +18,7 @@ import ./field_notes
 import ./meter_keys
 import ./people
 import ./readings
+import ./results
 import ./sites
 import ./state { database }
 import ./studies
@@ -40,6 +41,7 @@ fn add_routes(edit router: http.Router<Text>) {
   disturbances.add_routes(edit router)
   field_notes.add_routes(edit router)
   summaries.add_routes(edit router)
+  results.add_routes(edit router)
   router.health("/healthz", () => true)
 }
 

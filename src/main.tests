@@ -1,9 +1,11 @@
 // These tests run the real server on a simulated network, disk and clock.
 import json
 import tasks
+import time
 import server/access_test { Customer }
 import server/request_search
 import server/scenarios { Reply, TestClient, anonymous, as_user, day, kill, start, wait }
+import ./sound { Decibels, Level }
 
 fn with_server(scenario: fn()) { scenarios.run(main, scenario) }
 
@@ -82,6 +84,17 @@ fn Fixture.summary(self, site: Str, from: Str, to: Str) -> Reply {
 fn seconds_at(reply: Reply, path: Str) -> List<Int> {
   ["used", "excluded", "missing"].map(kind => reply.int_at("{path}.{kind}"))
 }
+
+fn Fixture.set_surveys(self, before: (Str, Str), after: (Str, Str)) -> Reply {
+  body = json
+    .object()
+    .object("before", period(before.0, before.1))
+    .object("after", period(after.0, after.1))
+  @engineer.put("{@path}/surveys", body.finish())
+}
+
+const may_day: (Str, Str) = ("2026-05-01T00:00:00Z", "2026-05-02T00:00:00Z")
+const october_day: (Str, Str) = ("2026-10-01T00:00:00Z", "2026-10-02T00:00:00Z")
 
 test "a study needs a member and a real time zone" with scenarios {
   with_server(() => {
@@ -259,6 +272,17 @@ test "a summary leaves out a mower at its own site, and accounts for every secon
   })
 }
 
+test "a summary may cover a year, but no more" with scenarios {
+  set_time_limit(120s)
+  with_server(() => {
+    (study, from) = (new_study("ann"), "2024-01-01T00:00:00Z")
+    _ = study.post_levels("reference", "2024-12-31T23:59:00Z", 120, "70")
+    expect seconds_at(study.summary("reference", from, "2025-01-01T00:00:00Z"), "seconds")
+      == [60, 0, 366 * 86_400 - 60]
+    expect study.summary("reference", from, "2025-01-01T00:00:01Z").status() == 400
+  })
+}
+
 test "rain and wind over 5 m/s are excluded" with scenarios {
   with_server(() => {
     study = new_study("ann")
@@ -342,6 +366,212 @@ test "day and night totals go by the study's clocks, even when those change" wit
   })
 }
 
+test "the survey before the wall has to come first" with scenarios {
+  with_server(() => {
+    study = new_study("ann")
+    expect study.set_surveys(october_day, may_day).status() == 400
+    expect study.set_surveys(may_day, may_day).status() == 400
+    expect study.set_surveys(may_day, ("2026-10-01T00:00:01Z", october_day.1)).status() == 400
+    expect study.get("").json_at("surveys") == "null"
+
+    expect study.set_surveys(may_day, october_day).status() == 204
+    expect study.get("").text_at("surveys.after.from") == october_day.0
+  })
+}
+
+// Reports an hour's wind and traffic, and the levels at the reference and at one yard.
+fn Fixture.measure_hour(
+  self,
+  hour: Str,
+  yard: Str,
+  levels: (Str, Str),
+  wind_from: Int,
+  vehicles: Int,
+) {
+  from = "{hour}:00:00Z"
+  to = time.format((time.parse(from) else panic("that's a time")) + 1h)
+  expect @post_weather(from, to, 3.0, wind_from).status() == 204
+  expect @post_traffic(from, to, vehicles).status() == 204
+  expect @post_levels(yard, from, 3_600, levels.0).status() == 204
+  expect @post_levels("reference", from, 3_600, levels.1).status() == 204
+}
+
+test "a resident sees each yard's reduction, from like periods only" with scenarios {
+  with_server(() => {
+    (study, resident) = (new_study("ann"), sign_up("rita"))
+    _ = study.set_role("rita", "resident")
+    (yard, _) = (study.add_yard("12 Elm"), study.add_yard("14 Elm"))
+    expect resident.get("{study.path}/reductions").text_at("error") == "no_surveys"
+    _ = study.set_surveys(may_day, october_day)
+
+    // Only the first and the last of these are alike and within the surveys.
+    study.measure_hour("2026-05-01T12", yard, ("70", "80"), wind_from: 90, vehicles: 4_000)
+    study.measure_hour("2026-05-01T13", yard, ("75", "80"), wind_from: 180, vehicles: 4_000)
+    study.measure_hour("2026-05-02T00", yard, ("79", "80"), wind_from: 270, vehicles: 4_000)
+    study.measure_hour("2026-10-01T01", yard, ("40", "80"), wind_from: 270, vehicles: 4_000)
+    study.measure_hour("2026-10-01T02", yard, ("45", "80"), wind_from: 90, vehicles: 1_000)
+    study.measure_hour("2026-10-01T23", yard, ("60", "78.5"), wind_from: 100, vehicles: 3_500)
+
+    reply = resident.get("{study.path}/reductions")
+    expect reply.json_at("yards.0.effect")
+      == `{"reduction":8.5,"before":70.00,"after":60.00,`
+        + `"adjusted_after":61.50,"least":8.50,"most":8.50}`
+    expect ["usable_before", "usable_after", "pairs"].map(it => reply.int_at("yards.0.{it}"))
+      == [8, 12, 4]
+    expect reply.int_at("yards.size") == 2 and reply.json_at("yards.1.effect") == "null"
+
+    expect resident.get("{study.path}/sites/{yard}/pairs").status() == 403
+    expect study.get("/sites/reference/pairs").status() == 404
+    pairs = study.get("/sites/{yard}/pairs")
+    expect pairs.text_at("pairs.3.before.from") == "2026-05-01T12:45:00Z"
+    expect pairs.text_at("pairs.3.after.from") == "2026-10-01T23:45:00Z"
+    expect pairs.json_at("pairs.3.reduction") == "8.50"
+  })
+}
+
+test "neither a quieter road nor a mower that has gone is credited to the wall" with scenarios {
+  with_server(() => {
+    study = new_study("ann")
+    yard = study.add_yard("12 Elm")
+    _ = study.set_surveys(may_day, october_day)
+    study.measure_hour("2026-05-01T12", yard, ("null", "80"), wind_from: 90, vehicles: 4_000)
+    _ = study.post_levels(yard, "2026-05-01T12:00:00Z", 180, "95" + ",70".repeat(19))
+    study.measure_hour("2026-10-01T12", yard, ("63", "73"), wind_from: 90, vehicles: 4_000)
+    _ = study.disturb(yard, "2026-05-01T12:00:00Z", "2026-05-01T12:03:00Z")
+
+    reply = study.get("/reductions")
+    expect reply.json_at("yards.0.effect.reduction") == "0.0" and reply.int_at("yards.0.pairs") == 4
+
+    // Trouble at the reference, rain and unknown traffic each cost a pair.
+    _ = study.disturb("reference", "2026-10-01T12:00:00Z", "2026-10-01T12:04:00Z")
+    _ = study.post_weather("2026-10-01T12:15:00Z", "2026-10-01T12:30:00Z", 3.0, 90, rain: true)
+    _ = study.engineer.delete(
+      "{study.path}/traffic?from=2026-10-01T12:30:00Z&to=2026-10-01T12:45:00Z"
+    )
+    expect study.get("/reductions").int_at("yards.0.pairs") == 1
+  })
+}
+
+// server/two_worlds would ask this of every route, but it tries every two words of a scene as the
+// study and the site, and doesn't finish.
+test "a stranger can't tell a real study from a made-up one" with scenarios {
+  with_server(() => {
+    (study, bo) = (new_study("ann"), sign_up("bo"))
+    yard = study.add_yard("12 Elm")
+    query = "?from={may_day.0}&to={may_day.1}&first=2026-05-01&last=2026-05-01"
+    routes = ["", "/people", "/sites", "/disturbances", "/conditions", "/reductions"].map(
+      it => Text(it)
+    ) + ["summary", "days", "pairs"].map(it => "/sites/{yard}/{it}")
+
+    for route in routes {
+      (real, made_up) = (bo.get("{study.path}{route}{query}"), bo.get("/studies/0{route}{query}"))
+      expect real.status() == 404 and made_up.status() == 404 and real.body == made_up.body
+    }
+  })
+}
+
+// The model's times are in steps of 50 seconds from 23:30, so they cross quarter hours and
+// midnight, and often coincide.
+type Tick = Int where 0 <= it <= 72
+type Ticks = Int where 1 <= it <= 40
+type QuarterIndex = Int where 0 <= it <= 5
+type Place = here | elsewhere | everywhere
+
+type Step =
+  | heard(Tick, Ticks, Level?, Level)
+  | disturbed(Tick, Ticks, Place)
+  | rained(QuarterIndex, Bool)
+
+fn model_time(second: Int) -> Text { time.format(Moment.from_seconds(1_777_678_200 + second)) }
+
+// What the spec says of each second at one site.
+type Model {
+  levels: Map<Int, Level> = Map(),
+  disturbed: Set<Int> = Set(),
+  is_raining: Map<Int, Bool> = Map(),
+}
+
+// Takes the step in the model, and at the server's reference site.
+fn Model.apply(edit self, step: Step, study: Fixture, other_site: Str) {
+  match step {
+    :heard(tick, ticks, first, second) => {
+      (from, each) = (50 * tick, 50 * ticks)
+      var new = Map<Int, Level>()
+      for at in from..from + each {
+        if first is some(level) { new[at] = level }
+        new[at + each] = second
+      }
+
+      agrees = new.all((at, level) => (@levels.get(at) else level) == level)
+      reply =
+        study.post_levels("reference", model_time(from), each, "{json.encode(first)},{second}")
+      expect reply.status() == if agrees { 204 } else { 409 }
+      if agrees {
+        for at, level in new { @levels[at] = level }
+      }
+    }
+    :disturbed(tick, ticks, place) => {
+      (from, to) = (50 * tick, 50 * (tick + ticks))
+      body = period(model_time(from), model_time(to)).put("cause", "dog")
+      sent = match place {
+        :here => body.put("site", "reference")
+        :elsewhere => body.put("site", other_site)
+        :everywhere => body
+      }
+
+      expect study.post("/disturbances", sent.finish()).status() == 201
+      if place is not :elsewhere {
+        for at in from..to { @disturbed.add(at) }
+      }
+    }
+    :rained(index, rain) => {
+      (from, to) = (model_time(900 * index), model_time(900 * index + 900))
+      expect study.post_weather(from, to, 1.0, 0, rain).status() == 204
+      @is_raining[index] = rain
+    }
+  }
+}
+
+fn Model.check_summary(self, study: Fixture, from: Int, to: Int) {
+  var used = List<Level>(), excluded = 0, missing = 0
+  for at in from..to {
+    match @levels.get(at) {
+      none => missing += 1
+      some(_) if @disturbed.has(at) or @is_raining.get(at / 900) == true => excluded += 1
+      some(level) => used.push(level)
+    }
+  }
+
+  reply = study.summary("reference", model_time(from), model_time(to))
+  expect seconds_at(reply, "seconds") == [used.size, excluded, missing]
+  expect reply.int_at("seconds.period") == to - from
+  if used.is_empty() {
+    expect reply.json_at("average") == "null" and reply.json_at("background") == "null"
+    return
+  }
+
+  mean = used.sum(level => F64(10).pow(F64(level) / 10.0)) / F64(used.size)
+  average = reply.json_at("average").to_float() else panic("it's a number")
+  expect average.is_near(10.0 * mean.log10(), 0.0053)
+  expect Decibels.read(reply.json_at("background")) == used.sorted()[used.size / 10]
+}
+
+test "a summary and its two parts match a plain model" (steps: [Step; 8], cut: Tick)
+    with scenarios {
+  set_time_limit(120s)
+  with_server(() => {
+    study = new_study("ann")
+    yard = study.add_yard("12 Elm")
+    var model = Model {}
+    for step in steps { model.apply(step, study, yard) }
+
+    middle = 50 * cut + 7
+    for (from, to) in [(0, 8_000), (0, middle), (middle, 8_000)] {
+      model.check_summary(study, from, to)
+    }
+  })
+}
+
 // The tests below find each route by themselves, and start from the requests that are sent here.
 fn set_up_customer(name: Str) -> Customer {
   study = new_study(name)
@@ -356,17 +586,23 @@ fn set_up_customer(name: Str) -> Customer {
   leaver_id = study.set_role("{name}-leaver", "technician").text_at("id")
 
   yard = study.add_yard("{name}'s yard")
+
+  // Each customer's numbers differ, so that a leak of them can be recognized.
+  own = Int(name[0]) % 50
   for site in [yard, "reference"] {
-    _ = study.post_levels(site, "2026-05-01T12:00:00Z", 900, "70,null,60")
+    _ = study.post_levels(site, "2026-05-01T12:00:00Z", 900, "70.{own},null,60")
   }
 
   _ = study.disturb(yard, "2026-05-01T12:00:00Z", "2026-05-01T12:01:00Z")
   (from, to) = ("2026-05-01T12:00:00Z", "2026-05-01T13:00:00Z")
   _ = study.post_weather(from, to, 2.0, 90)
-  _ = study.post_traffic(from, to, 4_000)
+  _ = study.post_traffic(from, to, 4_000 + own)
   _ = study.get("/conditions?from={from}&to={to}")
   _ = study.summary(yard, from, to)
+  _ = study.set_surveys(may_day, october_day)
   _ = study.get("/sites/{yard}/days?first=2026-05-01&last=2026-05-01")
+  study.measure_hour("2026-10-01T12", yard, ("60", "70"), wind_from: 90, vehicles: 4_000)
+  _ = study.get("/sites/{yard}/pairs")
   for notes in ["weather", "traffic"] {
     _ = study.engineer.delete("{study.path}/{notes}?from=2026-05-01T12:45:00Z&to={to}")
   }
@@ -379,12 +615,16 @@ fn set_up_customer(name: Str) -> Customer {
     refused: [
       (technician, "/studies/:study/people/*"),
       (technician, "POST /studies/:study/sites"),
+      (technician, "PUT /studies/:study/surveys"),
       (technician, "/studies/:study/sites/:site/key"),
       (meter, "/studies/* except /studies/:study/sites/:site/levels"),
       (designer, "/studies/:study/people/*"),
       (designer, "POST PUT DELETE /studies/:study/*"),
       (resident, "POST PUT DELETE /studies/:study/*"),
-      (resident, "GET /studies/:study/* except /studies/:study /studies/:study/sites"),
+      (
+        resident,
+        "GET /studies/:study/* except /studies/:study /studies/:study/sites /studies/:study/reductions",
+      ),
     ],
     leavers: [
       (leaver, study.engineer.new_request("DELETE", "{study.path}/people/{leaver_id}", "")),

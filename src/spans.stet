@@ -42,11 +42,9 @@ pub fn read_time(field: Str, sent: Timestamp) -> Time {
   error.check_field(field, time, "must be a whole second, in 1970 or later")
 }
 
-// A span as callers send and receive it.
+// A span as callers send it in a query.
 pub data Period { from: Timestamp, to: Timestamp }
 pub Period is http.Query
-
-pub fn Span.period(self) -> Period { Period { from: timestamp(@from), to: timestamp(@to) } }
 
 // Reads a span that a caller sent, which can't be empty or longer than `max_days`.
 pub fn read(from: Timestamp, to: Timestamp, max_days: Int) -> Span {

@@ -1,22 +1,32 @@
 // The routes that set up a study.
 import error
 import json { Json }
+import time { Timestamp }
 import tzdata
 import server/http { Created, Reply, Request, Response, SignedIn }
 import server/private_rows { Private }
 import server/verbs { Verbs }
 import ./access { Permit }
-import ./state { database, Name, reference, Role, Site, Study }
+import ./spans { Span }
+import ./state { database, Name, reference, Role, Site, Study, Surveys }
 
 pub fn add_routes(edit router: http.Router<Text>) {
   router.write("POST /studies", create)
   router.read("GET /studies", list)
   router.read("GET /studies/:study", show)
+  router.write("PUT /studies/:study/surveys", set_surveys)
 }
 
 data NewStudy is Json { name: Name, time_zone: Text }
-data StudyReply is Json { id: Text, name: Text, time_zone: Text, role: Role }
+data Period { from: Timestamp, to: Timestamp }
+data SurveyPeriods is Json { before: Period, after: Period }
+data StudyReply { id: Text, name: Text, time_zone: Text, role: Role, surveys: SurveyPeriods? }
+StudyReply is Json { writes_null = true }
 data Studies is Json { studies: List<StudyReply> }
+
+fn period_of(span: Span) -> Period {
+  Period { from: spans.timestamp(span.from), to: spans.timestamp(span.to) }
+}
 
 fn reply_for(permit: Permit) -> StudyReply {
   study = permit.study
@@ -25,6 +35,10 @@ fn reply_for(permit: Permit) -> StudyReply {
     name: study.name,
     time_zone: study.time_zone,
     role: permit.role,
+    surveys: study.surveys.map(it => SurveyPeriods {
+      before: period_of(it.before),
+      after: period_of(it.after),
+    }),
   }
 }
 
@@ -53,4 +67,25 @@ fn show(caller: SignedIn<Text>, request: Request, study: Str) -> StudyReply {
     request,
     state => reply_for(access.permit(state, caller.id, study, :see_reductions)),
   )
+}
+
+fn set_surveys(
+  caller: SignedIn<Text>,
+  request: Request,
+  study: Str,
+  sent: SurveyPeriods,
+) -> Response {
+  database.write(request, caller, (state, tx) => {
+    permit = access.permit(state, tx.user_id, study, :manage)
+    before = spans.read_quarters(sent.before.from, sent.before.to)
+    after = spans.read_quarters(sent.after.from, sent.after.to)
+    error.check(
+      before.to <= after.from,
+      "the first survey has to end before the second begins",
+      code: "bad_period",
+    )
+
+    state.studies.put(permit.study_id, Study { ..permit.study, surveys: Surveys { before, after } })
+    http.empty(204)
+  })
 }
