@@ -23,12 +23,12 @@
 7. Nobody sees or changes a study beyond what its engineer allowed them.
 
 ## Other rules that a user would notice
-- A saved level is final. Sending the same one again is harmless, and a post that contradicts any
-  saved second gets 409 and saves nothing. To set bad levels aside, post a disturbance over them.
+- A saved level is final. Sending the same one again is harmless, and a post that gives any
+  saved second another level, or an interval with another start, gets 409 and saves nothing. To
+  set bad levels aside, post a disturbance over them.
 - Levels that end more than 5 minutes ahead of the server's clock are refused, as are times before 1970.
 - A level for a long interval counts for each of its seconds. So a meter that logs long intervals
-  gets a coarse background level, and a disturbance can't take its own noise out of the rest of such
-  an interval. Cover the whole interval with it.
+  gets a coarse background level, and loses more time to each disturbance.
 - A later report of weather or traffic replaces an earlier one. Both are for the whole study.
 - Seconds with no weather report are used in summaries, but never paired.
 - Results are worked out when they're asked for, so a late level or disturbance changes them.

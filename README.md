@@ -81,7 +81,8 @@ traffic and surveys go by whole quarter hours, and up to 31 days at a time.
 ## How the results are worked out
 
 - **Seconds.** One with no level is *missing*. One with a level is *excluded* during a disturbance at
-  that site, rain, or wind over 5 m/s. The rest are *used*.
+  that site, rain, or wind over 5 m/s, and so is the rest of any meter's interval that one of those
+  touches. The others are *used*.
 - **`average`** is Leq, the energy average of the used seconds. **`background`** is L90, the highest
   level that 90% of them reach.
 - **Days** run from 07:00 to 22:00 by the study's clocks, and the rest of a date is its night.
@@ -100,8 +101,8 @@ traffic and surveys go by whole quarter hours, and up to 31 days at a time.
 Proved, for calls that return:
 - Wherever a run of seconds is cut, its parts' energy and counts add up to exactly the whole's.
 - The used, excluded and missing seconds in a summary add up to its period.
-- A second is used exactly if it has a level and no exclusion covers it. Finding the saved levels,
-  disturbances and weather is only tested, against a plain model.
+- A second is used exactly if it has a level and no exclusion covers it. Finding the saved levels and
+  the exclusions, and the intervals that those touch, is only tested, against a plain model.
 - A pair's reduction is the yard's drop less the reference's. If those are equal in every pair, the
   yard's reduction is 0, and lowering both meters' later averages alike never changes it.
 - Paired periods are similar as above, none is paired twice, and no two that are similar are both

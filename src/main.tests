@@ -283,6 +283,18 @@ test "a summary may cover a year, but no more" with scenarios {
   })
 }
 
+test "a mower spoils the whole interval that it's averaged into, whatever period is asked for"
+    with scenarios {
+  with_server(() => {
+    study = new_study("ann")
+    _ = study.post_levels("reference", "2026-05-01T23:00:01Z", 3_600, "85,60")
+    _ = study.disturb("reference", "2026-05-01T23:00:01Z", "2026-05-01T23:00:02Z")
+
+    reply = study.summary("reference", "2026-05-02T00:00:00Z", "2026-05-02T00:01:00Z")
+    expect reply.json_at("average") == "60.00" and seconds_at(reply, "seconds") == [59, 1, 0]
+  })
+}
+
 test "rain and wind over 5 m/s are excluded" with scenarios {
   with_server(() => {
     study = new_study("ann")
@@ -392,8 +404,8 @@ fn Fixture.measure_hour(
   to = time.format((time.parse(from) else panic("that's a time")) + 1h)
   expect @post_weather(from, to, 3.0, wind_from).status() == 204
   expect @post_traffic(from, to, vehicles).status() == 204
-  expect @post_levels(yard, from, 3_600, levels.0).status() == 204
-  expect @post_levels("reference", from, 3_600, levels.1).status() == 204
+  expect @post_levels(yard, from, 60, List.filled(60, levels.0).join(",")).status() == 204
+  expect @post_levels("reference", from, 60, List.filled(60, levels.1).join(",")).status() == 204
 }
 
 test "a resident sees each yard's reduction, from like periods only" with scenarios {
@@ -486,7 +498,7 @@ fn model_time(second: Int) -> Text { time.format(Moment.from_seconds(1_777_678_2
 
 // What the spec says of each second at one site.
 type Model {
-  levels: Map<Int, Level> = Map(),
+  levels: Map<Int, (Level, Int)> = Map(),  // Each has the start of the interval that it's from.
   disturbed: Set<Int> = Set(),
   is_raining: Map<Int, Bool> = Map(),
 }
@@ -496,10 +508,10 @@ fn Model.apply(edit self, step: Step, study: Fixture, other_site: Str) {
   match step {
     :heard(tick, ticks, first, second) => {
       (from, each) = (50 * tick, 50 * ticks)
-      var new = Map<Int, Level>()
+      var new = Map<Int, (Level, Int)>()
       for at in from..from + each {
-        if first is some(level) { new[at] = level }
-        new[at + each] = second
+        if first is some(level) { new[at] = (level, from) }
+        new[at + each] = (second, from + each)
       }
 
       agrees = new.all((at, level) => (@levels.get(at) else level) == level)
@@ -533,12 +545,17 @@ fn Model.apply(edit self, step: Step, study: Fixture, other_site: Str) {
 }
 
 fn Model.check_summary(self, study: Fixture, from: Int, to: Int) {
+  var spoiled = Set<Int>()
+  for at, (_, interval) in @levels {
+    if @disturbed.has(at) or @is_raining.get(at / 900) == true { spoiled.add(interval) }
+  }
+
   var used = List<Level>(), excluded = 0, missing = 0
   for at in from..to {
     match @levels.get(at) {
       none => missing += 1
-      some(_) if @disturbed.has(at) or @is_raining.get(at / 900) == true => excluded += 1
-      some(level) => used.push(level)
+      some((_, interval)) if spoiled.has(interval) => excluded += 1
+      some((level, _)) => used.push(level)
     }
   }
 

@@ -7,7 +7,7 @@ import server/http { Request, Response, SignedIn }
 import server/private_rows { Private }
 import server/verbs { Verbs }
 import ./access { SitePermit }
-import ./recording { Recording }
+import ./recording { Reading, Recording }
 import ./sound { Level }
 import ./spans { day, hour, quarter, Span }
 import ./state { database, State }
@@ -43,22 +43,29 @@ fn Series.span(self, now: Moment) -> Span {
   Span { from, to: from + seconds }
 }
 
-fn Series.by_second(self) -> List<Level?> {
-  var levels = List<Level?>()
-  for level in @levels { levels.grow_by(@seconds_each, level) }
-  levels
+fn Series.by_second(self) -> List<Reading?> {
+  var readings = List<Reading?>()
+  for heard in @levels {
+    for second in 0..@seconds_each {
+      readings.push(heard.map(level => Reading { level, continues: second > 0 }))
+    }
+  }
+
+  readings
 }
 
-// Saves a level for each second of `span`, or fails if one contradicts a saved level.
-fn save(edit state: State, permit: SitePermit, span: Span, levels: [Level?]) {
-  require levels.size == span.seconds()
+// Saves a reading for each second of `span`, or fails if one contradicts a saved reading.
+fn save(edit state: State, permit: SitePermit, span: Span, readings: [Reading?]) {
+  require readings.size == span.seconds()
 
   for piece in span.pieces(quarter) {
     key = (permit.study_id, permit.site_id, spans.start_of_quarter(piece.from))
     saved = if state.recordings.get(key) is some(row) { permit.open(row) } else { Recording {} }
-    heard = levels[piece.from - span.from..piece.to - span.from]
-    merged = saved.merged(piece.from % quarter, heard)
-      else fail error.conflict("some of those seconds already have other levels", code: "overlap")
+    heard = readings[piece.from - span.from..piece.to - span.from]
+    merged = saved.merged(piece.from % quarter, heard) else fail error.conflict(
+      "some of those seconds already have other levels or intervals",
+      code: "overlap",
+    )
     if merged != saved { state.recordings.put(key, Private(permit.study_id, merged)) }
   }
 }

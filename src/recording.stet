@@ -1,47 +1,51 @@
 // What one meter heard in one quarter hour.
 //
-// A level is kept for each second, however long the meter's own intervals are. So it can't matter
-// how a meter cuts up its log, or how often it sends a part again.
+// A reading is kept for each second, however long the meter's own intervals are. So it can't matter
+// how a meter's log is cut into posts, or how often one is sent again.
 import ./sound { Level }
 import ./spans { quarter }
 
-pub data Recording { levels: List<Level?> = List.filled(quarter, none) }
-  where levels.size == quarter
+// `level` is the average over one of the meter's intervals, which is an hour at most. `continues`
+// is true of each second of that interval but its first.
+pub data Reading { level: Level, continues: Bool }
+
+pub data Recording { readings: List<Reading?> = List.filled(quarter, none) }
+  where readings.size == quarter
 
 // Adds `heard`, which starts `offset` seconds into the quarter hour. Returns none if it contradicts
 // what's already there.
-pub fn Recording.merged(self, offset: Size, heard: [Level?]) -> Recording? {
+pub fn Recording.merged(self, offset: Size, heard: [Reading?]) -> Recording? {
   require offset + heard.size <= quarter
-  claim (result is none) == any i in 0..heard.size { disagree(@levels[offset + i], heard[i]) }
+  claim (result is none) == any i in 0..heard.size { disagree(@readings[offset + i], heard[i]) }
   claim if result is some(merged) {
     every at in 0..quarter {
       is_new = offset <= at < offset + heard.size and heard[at - offset] is not none
-      merged.levels[at] == if is_new { heard[at - offset] } else { @levels[at] }
+      merged.readings[at] == if is_new { heard[at - offset] } else { @readings[at] }
     }
   }
 
-  var levels = copy @levels
-  for i, level in heard {
-    if level is none { continue }
-    if levels[offset + i] is not none and levels[offset + i] != level { return none }
-    levels[offset + i] = level
+  var readings = copy @readings
+  for i, reading in heard {
+    if reading is none { continue }
+    if readings[offset + i] is not none and readings[offset + i] != reading { return none }
+    readings[offset + i] = reading
   }
 
-  Recording { levels }
+  Recording { readings }
 }
 
-spec fn disagree(a: Level?, b: Level?) -> Bool { a is not none and b is not none and a != b }
+spec fn disagree(a: Reading?, b: Reading?) -> Bool { a is not none and b is not none and a != b }
 
-// Whether every level in `earlier` is still here.
+// Whether every reading in `earlier` is still here.
 pub fn Recording.keeps(self, earlier: Recording) -> Bool {
-  for at, level in earlier.levels {
-    if level is not none and @levels[at] != level { return false }
+  for at, reading in earlier.readings {
+    if reading is not none and @readings[at] != reading { return false }
   }
 
   true
 }
 
-pub proof fn merging_loses_nothing(recording: Recording, offset: Size, heard: [Level?]) {
+pub proof fn merging_loses_nothing(recording: Recording, offset: Size, heard: [Reading?]) {
   require offset + heard.size <= quarter
 
   claim if recording.merged(offset, heard) is some(merged) { merged.keeps(recording) }

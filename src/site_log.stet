@@ -1,7 +1,8 @@
 // Reads a site's saved levels, screened against the disturbances and the weather.
 import ./access { Permit }
-import ./sound { Level, Second }
-import ./spans { day, quarter, Span }
+import ./recording { Reading }
+import ./sound { Second }
+import ./spans { day, hour, quarter, Span }
 import ./state { State }
 import ./summary { Summary }
 
@@ -20,22 +21,22 @@ pub fn open(state: State, permit: Permit, site_id: Str) -> SiteLog {
   SiteLog { site_id, disturbed }
 }
 
-// Returns the saved level, if there is one, for each second of `span`.
-fn SiteLog.levels(self, state: State, permit: Permit, span: Span) -> List<Level?> {
+// Returns the saved reading, if there is one, for each second of `span`.
+fn SiteLog.readings(self, state: State, permit: Permit, span: Span) -> List<Reading?> {
   claim result.size == span.seconds()
 
-  var levels = List<Level?>()
-  levels.reserve(span.seconds())
+  var readings = List<Reading?>()
+  readings.reserve(span.seconds())
   for piece in span.pieces(quarter) {
     start = spans.start_of_quarter(piece.from)
     if state.recordings.get((permit.study_id, @site_id, start)) is some(row) {
-      levels.extend(permit.open(row).levels[piece.from - start..piece.to - start])
+      readings.extend(permit.open(row).readings[piece.from - start..piece.to - start])
     } else {
-      levels.grow_by(piece.seconds(), none)
+      readings.grow_by(piece.seconds(), none)
     }
   }
 
-  levels
+  readings
 }
 
 // Returns the disturbances and the quarter hours of bad weather that overlap `span`.
@@ -53,7 +54,13 @@ fn SiteLog.exclusions(self, state: State, permit: Permit, span: Span) -> List<Sp
 pub fn SiteLog.seconds(self, state: State, permit: Permit, span: Span) -> List<Second> {
   claim result.size == span.seconds()
 
-  summary.screen(span.from, @levels(state, permit, span), @exclusions(state, permit, span))
+  // An interval that overlaps the span may be spoiled by something up to an hour outside it.
+  around = span.with_margin(hour)
+  readings = @readings(state, permit, around)
+  exclusions = @exclusions(state, permit, around)
+    .map(it => summary.to_whole_intervals(it, around.from, readings))
+  levels = readings[span.from - around.from..span.to - around.from].map(reading => reading?.level)
+  summary.screen(span.from, levels, exclusions)
 }
 
 // Sums up the spans together.

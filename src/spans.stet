@@ -4,7 +4,8 @@ import time { Timestamp }
 import server/http
 
 // Seconds since the start of 1970 in UTC, up to the end of the year 9999.
-pub type Time = Int where 0 <= it <= 253_402_300_799
+pub type Time = Int where 0 <= it <= end_of_time
+const end_of_time = 253_402_300_799
 
 // Levels are stored, conditions are reported and periods are paired by the quarter hour.
 pub const quarter = 900
@@ -17,6 +18,11 @@ pub fn start_of_quarter(time: Time) -> Time { time - time % quarter }
 pub data Span { from: Time, to: Time } where from <= to
 
 pub fn Span.seconds(self) -> Int { @to - @from }
+
+// Adds `seconds` at each end, as far as Times go.
+pub fn Span.with_margin(self, seconds: Size) -> Span {
+  Span { from: max(@from - seconds, 0), to: min(@to + seconds, end_of_time) }
+}
 
 // Cuts the span at each multiple of `size` seconds. No piece is empty.
 pub fn Span.pieces(self, size: Int) -> List<Span> {

@@ -1,6 +1,7 @@
 // These tests break each rule in `State.rules` on purpose. The routes never do, so nothing else
 // would notice if a rule were weakened or removed.
 
+import ./recording { Reading }
 import ./sound { Level }
 
 const anns_study = Study { engineer: "ann", name: "Elm Street", time_zone: "UTC" }
@@ -25,7 +26,8 @@ fn add_site(edit state: State, id: Str) {
 }
 
 fn record(edit state: State, site: Str, start: Time, heard: [Level?]) {
-  recording = Recording {}.merged(0, heard) else panic("it was empty")
+  readings = heard.map(it => it.map(level => Reading { level, continues: false }))
+  recording = Recording {}.merged(0, readings) else panic("it was empty")
   state.recordings.put(("elm", site, start), Private("elm", recording))
 }
 
