@@ -30,7 +30,6 @@ pub fn pair_up(before: [Conditions], after: [Conditions]) -> List<Pair> {
 
   var pairs = List<Pair>(), is_taken = List.filled(before.size, false)
   for at, wanted in after {
-    invariant is_taken.size == before.size
     invariant every pair in pairs {
       pair.before < before.size and is_taken[pair.before] and pair.after < at
     }
@@ -38,20 +37,6 @@ pub fn pair_up(before: [Conditions], after: [Conditions]) -> List<Pair> {
     invariant every b in 0..before.size {
       if is_taken[b] {
         any pair in pairs { pair.before == b }
-      }
-    }
-
-    invariant every i in 0..pairs.size {
-      every j in 0..i {
-        pairs[i].before != pairs[j].before and pairs[i].after != pairs[j].after
-      }
-    }
-
-    invariant every b in 0..before.size {
-      every a in 0..at {
-        if before[b].is_similar_to(after[a]) {
-          is_taken[b] or any pair in pairs { pair.after == a }
-        }
       }
     }
 

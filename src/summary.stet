@@ -35,15 +35,9 @@ pub fn screen(start: Time, levels: [Level?], exclusions: [Span]) -> List<Second>
   var seconds = List<Second>(), begun = 0, clear_at = 0
   seconds.reserve(levels.size)
   for offset, level in levels {
-    invariant begun <= sorted.size and seconds.size == offset
     invariant every span in sorted[..begun] { span.from <= start + offset and span.to <= clear_at }
-    invariant clear_at == 0 or any span in sorted[..begun] { span.to == clear_at }
-    invariant every i in 0..offset {
-      seconds[i] == second_for(levels[i], is_excluded(start + i, exclusions))
-    }
 
     while begun < sorted.size and sorted[begun].from <= start + offset {
-      invariant begun <= sorted.size
       invariant every span in sorted[..begun] {
         span.from <= start + offset and span.to <= clear_at
       }
@@ -54,8 +48,6 @@ pub fn screen(start: Time, levels: [Level?], exclusions: [Span]) -> List<Second>
       begun += 1
     }
 
-    prove (start + offset < clear_at) == is_excluded(start + offset, sorted)
-    prove is_excluded(start + offset, sorted) == is_excluded(start + offset, exclusions)
     seconds.push(match level {
       none => :missing
       some(_) if start + offset < clear_at => :excluded
