@@ -117,4 +117,4 @@ settings, people, sites and field notes, and the quotas in NOTES.md hold.
 
 Only tested: the conversions between decibels and energy, L90, days and Ldn, the JSON replies,
 posts that race, and crashes and disk faults. A script also runs the largest study through the
-built server: 24 yards, with two 31-day surveys of one-second levels. Its reductions take about 2 s.
+built server: 24 yards, with two 31-day surveys of one-second levels. Its reductions take about 4 s.
