@@ -464,6 +464,124 @@ test "neither a quieter road nor a mower that has gone is credited to the wall" 
   })
 }
 
+const hour_before: (Str, Str) = ("2026-05-01T15:00:00Z", "2026-05-01T16:00:00Z")
+const hour_after: (Str, Str) = ("2026-10-01T15:00:00Z", "2026-10-01T16:00:00Z")
+
+// Sets the surveys, and reports the same wind and traffic throughout them.
+fn Fixture.set_like_surveys(self, before: (Str, Str), after: (Str, Str)) {
+  expect @set_surveys(before, after).status() == 204
+  for (from, to) in [before, after] {
+    expect @post_weather(from, to, 2.0, 270).status() == 204
+    expect @post_traffic(from, to, 4_000).status() == 204
+  }
+}
+
+// Returns a study with one yard, and that yard. Its surveys run from 15:00 to `end`.
+fn afternoon_study(end: Str = "16:00") -> (Fixture, Text) {
+  study = new_study("ann")
+  study.set_like_surveys(
+    (hour_before.0, "2026-05-01T{end}:00Z"),
+    (hour_after.0, "2026-10-01T{end}:00Z"),
+  )
+  yard = study.add_yard("12 Elm")
+  (study, yard)
+}
+
+// Posts each of `runs` in turn, which is a count of intervals and their level.
+fn Fixture.log(self, site: Str, from: Str, seconds_each: Int, runs: [(Int, Str)]) {
+  levels = runs.flat_map(((count, level)) => List.filled(count, level)).join(",")
+  expect @post_levels(site, from, seconds_each, levels).status() == 204
+}
+
+// The first yard's usable quarter hours before and after, and its pairs.
+fn counts_in(reply: Reply) -> List<Int> {
+  ["usable_before", "usable_after", "pairs"].map(it => reply.int_at("yards.0.{it}"))
+}
+
+test "a yard's hourly level is compared with the reference's whole hour" with scenarios {
+  (later, reduction) = each(("62.42", "0.0"), ("54.42", "8.0"))
+  with_server(() => {
+    (study, yard) = afternoon_study()
+    _ = study.post_traffic("2026-10-01T15:15:00Z", hour_after.1, 1_000)
+    study.log(yard, hour_before.0, 3_600, [(1, "66")])
+    study.log("reference", hour_before.0, 60, [(60, "76")])
+    study.log(yard, hour_after.0, 3_600, [(1, later)])
+    study.log("reference", hour_after.0, 60, [(15, "76"), (45, "70")])
+
+    reply = study.get("/reductions")
+    expect counts_in(reply) == [4, 4, 1]
+    expect reply.json_at("yards.0.effect.reduction") == reduction
+
+    pairs = study.get("/sites/{yard}/pairs")
+    expect pairs.json_at("pairs.0.after.yard") == later
+    expect pairs.json_at("pairs.0.after.reference") == "72.42"
+    expect study.summary("reference", hour_after.0, "2026-10-01T15:15:00Z").json_at("average")
+      == "76.00"
+  })
+}
+
+test "the reference's hourly level is compared with a yard's whole hour" with scenarios {
+  with_server(() => {
+    (study, yard) = afternoon_study()
+    _ = study.post_traffic("2026-10-01T15:15:00Z", hour_after.1, 1_000)
+    study.log(yard, hour_before.0, 60, [(60, "66")])
+    study.log("reference", hour_before.0, 3_600, [(1, "76")])
+    study.log(yard, hour_after.0, 60, [(15, "66"), (45, "60")])
+    study.log("reference", hour_after.0, 3_600, [(1, "72.42")])
+
+    reply = study.get("/reductions")
+    expect reply.int_at("yards.0.pairs") == 1
+    expect reply.json_at("yards.0.effect.reduction") == "0.0"
+  })
+}
+
+test "each quarter of an hourly level gets the same reduction" with scenarios {
+  with_server(() => {
+    (study, yard) = afternoon_study()
+    study.log(yard, hour_before.0, 3_600, [(1, "66")])
+    study.log("reference", hour_before.0, 60, [(60, "76")])
+    study.log(yard, hour_after.0, 3_600, [(1, "65.10")])
+    study.log("reference", hour_after.0, 60, [(15, "70"), (45, "76")])
+
+    reply = study.get("/reductions")
+    expect reply.int_at("yards.0.pairs") == 4
+    expect ["reduction", "least", "most"].map(it => reply.json_at("yards.0.effect.{it}"))
+      == ["0.0", "0.00", "0.00"]
+  })
+}
+
+test "a level isn't compared if part of it is missing or excluded at the other meter"
+    with scenarios {
+  is_disturbed = each(false, true)
+  with_server(() => {
+    (study, yard) = afternoon_study(end: "15:15")
+    (from, to) = (hour_before.0, "2026-05-01T15:15:00Z")
+    study.log(yard, from, 900, [(1, "70.47")])
+    study.log("reference", from, 60, [(12, "76"), (3, if is_disturbed { "86" } else { "null" })])
+    if is_disturbed { _ = study.disturb("reference", "2026-05-01T15:12:00Z", to) }
+    study.log(yard, hour_after.0, 900, [(1, "66")])
+    study.log("reference", hour_after.0, 60, [(15, "76")])
+
+    reply = study.get("/reductions")
+    expect counts_in(reply) == [0, 1, 0]
+    expect reply.json_at("yards.0.effect") == "null"
+    expect study.summary(yard, from, to).int_at("seconds.used") == 900
+  })
+}
+
+test "meters that log each minute get a reduction, though they're out of step" with scenarios {
+  with_server(() => {
+    (study, yard) = afternoon_study()
+    study.log(yard, "2026-05-01T14:59:20Z", 60, [(61, "66")])
+    study.log(yard, "2026-10-01T14:59:20Z", 60, [(61, "58")])
+    for from in [hour_before.0, hour_after.0] { study.log("reference", from, 60, [(60, "76")]) }
+
+    reply = study.get("/reductions")
+    expect reply.int_at("yards.0.pairs") == 4
+    expect reply.json_at("yards.0.effect.reduction") == "8.0"
+  })
+}
+
 // server/two_worlds would ask this of every route, but it tries every two words of a scene as the
 // study and the site, and doesn't finish.
 test "a stranger can't tell a real study from a made-up one" with scenarios {
