@@ -707,6 +707,219 @@ test "a summary and its two parts match a plain model" (steps: [Step; 8], cut: T
   })
 }
 
+// The next two tests play one road to meters that each log it in their own way. A survey is the
+// middle hour of three, and crosses midnight. Times are in seconds from the start of the three.
+const logged_seconds = 3 * 3_600
+const log_starts: [Int; 2] = [1_777_674_600, 1_790_893_800]  // 22:30 on May 1 and October 1
+
+table Pace    | seconds: Int {
+  hourly      | 3_600
+  each_minute | 60
+  quarterly   | 900
+  each_second | 1
+  five_minute | 300
+  odd_minutes | 420
+  thirds      | 20
+}
+
+type Minute = Int where 0 <= it < 180
+
+// The meter is switched on at `begins`, and changes its pace once `changes` has come.
+// It misses the interval that has `gap`, and a mower is reported at `mower`.
+data Meter {
+  begins: MeterStart,
+  early: Pace,
+  changes: Minute,
+  late: Pace,
+  gap: Minute?,
+  mower: Minute?,
+}
+
+table MeterStart | minute: Int {
+  at_once        | 0
+  on_a_quarter   | 15
+  on_the_hour    | 30
+  between        | 7
+}
+
+// The road's level changes every 130 seconds, which is in step with nothing.
+type RoadLevel = Int where 50 <= it <= 100
+data Visit { road: [RoadLevel; 11], yard: Meter, reference: Meter }
+
+// One of a meter's intervals. `energy` is none if it's missing or excluded.
+data Logged { from: Int, to: Int, energy: F64? }
+
+fn energy_of(level: F64) -> F64 { F64(10).pow(level / 10.0) }
+
+fn log_time(start: Int, second: Int) -> Text { time.format(Moment.from_seconds(start + second)) }
+
+// Posts what the meter makes of `heard`, which has each second's energy, with a clock that's `lag`
+// seconds out of step. Returns the interval that each second is in.
+fn Meter.post(self, study: Fixture, site: Str, start: Int, heard: [F64], lag: Int) -> List<Logged> {
+  var at = 60 * @begins.minute + lag
+  var intervals = List.filled_by(at, from => Logged { from, to: from + 1, energy: none })
+  for (pace, until) in [(@early, 60 * @changes + lag), (@late, logged_seconds)] {
+    first = log_time(start, at)
+    var levels = List<Level?>()
+    while at < until and at + pace.seconds <= logged_seconds {
+      to = at + pace.seconds
+      average = 10.0 * (heard[at..to].sum() / F64(pace.seconds)).log10()
+      level = Decibels.from_float(average, :half_even) else panic("it's finite")
+      is_missed = @gap is some(minute) and at <= 60 * minute < to
+      is_mown = @mower is some(minute) and at <= 60 * minute < to
+      levels.push(if is_missed { none } else { level })
+      for second in at..to {
+        intervals.push(
+          if is_missed {
+            Logged { from: second, to: second + 1, energy: none }
+          } else {
+            Logged { from: at, to, energy: if is_mown { none } else { energy_of(F64(level)) } }
+          }
+        )
+      }
+
+      at = to
+    }
+
+    if levels.is_empty() { continue }
+
+    sent = levels.map(level => json.encode(level)).join(",")
+    expect study.post_levels(site, first, pace.seconds, sent).status() == 204
+  }
+
+  if @mower is some(minute) {
+    (from, to) = (log_time(start, 60 * minute), log_time(start, 60 * minute + 1))
+    expect study.disturb(site, from, to).status() == 201
+  }
+
+  for from in at..logged_seconds { intervals.push(Logged { from, to: from + 1, energy: none }) }
+  intervals
+}
+
+// Posts a survey in which the yard is always `below` the reference, and reports its conditions.
+// Returns the yard's intervals and the reference's.
+fn Visit.post(
+  self,
+  study: Fixture,
+  yard: Str,
+  start: Int,
+  below: Int,
+  lag: Int = 0,
+) -> (List<Logged>, List<Logged>) {
+  road = List.filled_by(logged_seconds, at => energy_of(F64(@road[at / 130 % @road.size])))
+  share = energy_of(F64(-below))
+  (
+    @yard.post(study, yard, start, road.map(energy => energy * share), lag),
+    @reference.post(study, "reference", start, road, 0),
+  )
+}
+
+fn midnight_study() -> (Fixture, Text) {
+  study = new_study("ann")
+  study.set_like_surveys(
+    (log_time(log_starts[0], 3_600), log_time(log_starts[0], 7_200)),
+    (log_time(log_starts[1], 3_600), log_time(log_starts[1], 7_200)),
+  )
+  yard = study.add_yard("12 Elm")
+  (study, yard)
+}
+
+fn number_at(reply: Reply, path: Str) -> F64 {
+  reply.json_at(path).to_float() else panic("it's a number")
+}
+
+type WallDrop = Int where 0 <= it <= 20
+
+// Paces of a minute or less are always in step here, but longer ones needn't be.
+test "a wall gets just its own drop, whatever the road does and however the meters log it" (
+  before: Visit,
+  after: Visit,
+  wall: WallDrop,
+) with scenarios {
+  set_time_limit(120s)
+  with_server(() => {
+    (study, yard) = midnight_study()
+    _ = before.post(study, yard, log_starts[0], below: 10)
+    _ = after.post(study, yard, log_starts[1], below: 10 + wall)
+
+    // A pair has four levels. Each is rounded as it's logged and as it's reported.
+    pairs = study.get("/sites/{yard}/pairs")
+    for i in 0..pairs.int_at("pairs.size") {
+      expect number_at(pairs, "pairs.{i}.reduction").is_near(F64(wall), 8.0 * 0.005)
+    }
+
+    reply = study.get("/reductions")
+    if reply.int_at("yards.0.pairs") > 0 {
+      expect reply.json_at("yards.0.effect.reduction") == "{wall}.0"
+    }
+  })
+}
+
+// What README.md says of each second: the yard's energy and the reference's, if it counts.
+fn model_seconds(yard: [Logged], reference: [Logged]) -> List<(F64, F64)?> {
+  var seconds = List.filled_by(logged_seconds, at => {
+    is_short = [yard[at], reference[at]].all(it => it.to - it.from <= 60)
+    if is_short { some((try yard[at].energy, try reference[at].energy)) } else { none }
+  })
+
+  var intervals = yard + reference
+  intervals.dedup()
+  for long in intervals.filter(it => it.to - it.from > 1) {
+    (at_yard, at_reference) = (yard[long.from..long.to], reference[long.from..long.to])
+    if (at_yard + at_reference).any(it => it.from < long.from or it.to > long.to) { continue }
+
+    energies = [at_yard.filter_map(it => it.energy), at_reference.filter_map(it => it.energy)]
+    means = energies.map(each => each.sum() / F64(long.to - long.from))
+    is_whole = energies.all(each => each.size == long.to - long.from)
+    for at in long.from..long.to {
+      seconds[at] = if is_whole { (means[0], means[1]) } else { none }
+    }
+  }
+
+  seconds
+}
+
+// The start of each usable quarter hour, and its levels at the yard and at the reference.
+fn model_samples(logs: (List<Logged>, List<Logged>)) -> List<(Int, F64, F64)> {
+  seconds = model_seconds(logs.0, logs.1)
+  [3_600, 4_500, 5_400, 6_300].filter_map(from => {
+    counted = seconds[from..from + 900].filter_map(it => it)
+    if counted.size < 675 { return none }
+
+    (yard, reference) = (counted.sum(it => it.0), counted.sum(it => it.1))
+    size = F64(counted.size)
+    (from, 10.0 * (yard / size).log10(), 10.0 * (reference / size).log10())
+  })
+}
+
+type Lag = Int where 0 <= it < 60
+
+test "usable quarter hours and their levels match a plain model" (visits: [(Visit, Lag?); 2])
+    with scenarios {
+  set_time_limit(120s)
+  with_server(() => {
+    (study, yard) = midnight_study()
+    var samples = List<List<(Int, F64, F64)>>()
+    for i, (visit, lag) in visits {
+      samples.push(model_samples(visit.post(study, yard, log_starts[i], 10, lag else 0)))
+    }
+
+    // The conditions are all alike, so the quarter hours are paired in order.
+    paired = min(samples[0].size, samples[1].size)
+    expect counts_in(study.get("/reductions")) == [samples[0].size, samples[1].size, paired]
+
+    pairs = study.get("/sites/{yard}/pairs")
+    for i, side in ["before", "after"] {
+      for at, (from, at_yard, at_reference) in samples[i][..paired] {
+        start = time.parse(pairs.text_at("pairs.{at}.{side}.from"))
+        expect start == Moment.from_seconds(log_starts[i] + from)
+        expect number_at(pairs, "pairs.{at}.{side}.yard").is_near(at_yard, 0.0053)
+        expect number_at(pairs, "pairs.{at}.{side}.reference").is_near(at_reference, 0.0053)
+      }
+    }
+  })
+}
+
 // The tests below find each route by themselves, and start from the requests that are sent here.
 fn set_up_customer(name: Str) -> Customer {
   study = new_study(name)
