@@ -1,36 +1,19 @@
 // Works out how much of a yard's drop in level is the wall's doing.
-import ./sound { Decibels, Level, Second }
+import ./sound { Decibels, Level }
+import ./spans { Span }
+import ./tracks { Track }
 
-// The average levels at a yard and at the reference, over the same seconds.
+// The average levels at a yard and at the reference, over the same sound.
 pub data Heard { yard: Level, reference: Level }
 
 // Three quarters of a quarter hour.
 const min_shared_seconds = 675
 
-// Returns `own`, less the seconds that `other` can't use. Otherwise a truck that only one of the
-// meters was listening to would look like the work of the wall.
-fn shared_with(own: [Second], other: [Second]) -> List<Second> {
-  require own.size == other.size
-  claim result.size == own.size
-  claim every i in 0..own.size {
-    (result[i] is :used(_)) == (own[i] is :used(_) and other[i] is :used(_))
-  }
-
-  claim every i in 0..own.size {
-    if result[i] is :used(_) { result[i] == own[i] }
-  }
-
-  List.filled_by(own.size, i => if other[i] is :used(_) { own[i] } else { :excluded })
-}
-
-// Returns none if too few of a quarter hour's seconds were used at both meters.
-pub fn heard_together(yard: [Second], reference: [Second]) -> Heard? {
-  require yard.size == reference.size
-
-  at_yard = sound.tally(shared_with(yard, reference))
+// Returns none if too few of a quarter hour's seconds can be compared.
+pub fn heard_together(yard: Track, reference: Track, quarter_hour: Span) -> Heard? {
+  (at_yard, at_reference) = tracks.shared(yard, reference, quarter_hour)
   if at_yard.used < min_shared_seconds { return none }
 
-  at_reference = sound.tally(shared_with(reference, yard))
   Heard {
     yard: at_yard.average() else panic("it has used seconds"),
     reference: at_reference.average() else panic("it has the same used seconds"),

@@ -1,3 +1,6 @@
+import ./recording { Reading }
+import ./sound { Second }
+
 fn compare(yard: (Level, Level), reference: (Level, Level)) -> Comparison {
   Comparison {
     before: Heard { yard: yard.0, reference: reference.0 },
@@ -46,18 +49,79 @@ test "the wall never gets more than in its best pair, or less than in its worst"
 
 fn repeated(second: Second, count: Int) -> List<Second> { List.filled(count, second) }
 
+// A meter that logs each of `intervals` in turn from time 0, as its length and how it counts.
+fn track_of(intervals: [(Int, Second)]) -> Track {
+  var readings = List<Reading?>(), seconds = List<Second>()
+  for (length, second) in intervals {
+    level = if second is :used(heard) { heard } else { Level(0) }
+    for i in 0..length {
+      readings.push(if second is :missing { none } else { Reading { level, continues: i > 0 } })
+      seconds.push(second)
+    }
+  }
+
+  Track { start: 0, readings, seconds }
+}
+
+const first_quarter = Span { from: 0, to: 900 }
+
+// Compares a quarter hour of two meters that both log every second.
+fn each_second_together(yard: [Second], reference: [Second]) -> Heard? {
+  (at_yard, at_reference) = (yard.map(it => (1, it)), reference.map(it => (1, it)))
+  heard_together(track_of(at_yard), track_of(at_reference), first_quarter)
+}
+
 test "a truck that only one meter was listening to counts at neither" {
   gap = each(Second.missing, Second.excluded)
   (steady, truck) = (repeated(:used(60), 675), repeated(:used(90), 225))
-  expect heard_together(steady + repeated(gap, 225), steady + truck)
+  expect each_second_together(steady + repeated(gap, 225), steady + truck)
     == Heard { yard: 60, reference: 60 }
-  expect heard_together(steady + truck, steady + repeated(gap, 225))
+  expect each_second_together(steady + truck, steady + repeated(gap, 225))
     == Heard { yard: 60, reference: 60 }
 }
 
 test "a quarter hour needs 675 seconds that both meters used" {
   yard = repeated(:missing, 113) + repeated(:used(60), 787)
-  expect heard_together(yard, yard.reversed()) is none
+  expect each_second_together(yard, yard.reversed()) is none
+}
+
+fn steady(length: Int, count: Int, level: Level) -> List<(Int, Second)> {
+  List.filled(count, (length, Second.used(level)))
+}
+
+// Compares the first quarter hour, and expects the same answer with the meters swapped.
+fn either_way(yard: [(Int, Second)], reference: [(Int, Second)]) -> Heard? {
+  heard = heard_together(track_of(yard), track_of(reference), first_quarter)
+  expect heard_together(track_of(reference), track_of(yard), first_quarter)
+    == heard.map(it => Heard { yard: it.reference, reference: it.yard })
+  heard
+}
+
+test "one lost second costs the whole of the other meter's interval, even in another quarter hour" {
+  gap = [(1, each(Second.missing, Second.excluded))]
+  expect either_way(steady(3_600, 1, 60), steady(1, 3_599, 70) + gap) is none
+
+  truck = gap + steady(1, 224, 90)
+  expect either_way(steady(225, 3, 60) + steady(225, 1, 80), steady(1, 675, 70) + truck)
+    == Heard { yard: 60, reference: 70 }
+  expect either_way(steady(674, 1, 60) + steady(226, 1, 60), steady(1, 899, 70) + gap) is none
+}
+
+test "an interval that reaches past the quarter hour counts for just its seconds inside it" {
+  yard = steady(600, 1, 60) + steady(600, 1, 67.40)
+  reference = steady(300, 3, 70) + steady(300, 1, 80)
+  expect either_way(yard, reference) == Heard { yard: 63.98, reference: 73.98 }
+
+  // Here those are 300, and the other 600 are missing.
+  expect either_way([(600, :missing)] + steady(3_000, 1, 60), steady(60, 60, 70)) is none
+}
+
+test "intervals that are out of step are compared only if both are a minute or less" {
+  late = steady(1, 1, 70) + steady(60, 60, 70)
+  expect either_way(steady(60, 60, 60), late) == Heard { yard: 60, reference: 70 }
+  expect either_way(steady(7, 200, 60), late) == Heard { yard: 60, reference: 70 }
+  expect either_way(steady(3_600, 1, 60), late) is none
+  expect either_way(steady(61, 20, 60), steady(60, 21, 70)) is none
 }
 
 // The proofs start from each period's averages, and this starts from its seconds.
@@ -71,7 +135,7 @@ test "a drop in every second at both meters earns nothing" (
   heard = [Decibels(0), min(drop, room)].map(by => {
     yard = List.filled_by(900, i => Second.used(seconds[i % seconds.size].0 - by))
     reference = List.filled_by(900, i => Second.used(seconds[i % seconds.size].1 - by))
-    heard_together(yard, reference) else panic("every second is used")
+    each_second_together(yard, reference) else panic("every second is used")
   })
 
   expect effect_of([Comparison { before: heard[0], after: heard[1] }])?.reduction == 0

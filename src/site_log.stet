@@ -5,6 +5,7 @@ import ./sound { Second }
 import ./spans { day, hour, quarter, Span }
 import ./state { State }
 import ./summary { Summary }
+import ./tracks { Track }
 
 // A site, with the disturbances that reached it.
 pub type SiteLog { site_id: Text, disturbed: List<Span> }
@@ -39,28 +40,44 @@ fn SiteLog.readings(self, state: State, permit: Permit, span: Span) -> List<Read
   readings
 }
 
-// Returns the disturbances and the quarter hours of bad weather that overlap `span`.
-fn SiteLog.exclusions(self, state: State, permit: Permit, span: Span) -> List<Span> {
+// Returns the disturbances and the quarter hours of bad weather that overlap `span`, each widened
+// to whole intervals of `readings`, which are the span's.
+fn SiteLog.exclusions(
+  self,
+  state: State,
+  permit: Permit,
+  span: Span,
+  readings: [Reading?],
+) -> List<Span> {
   var exclusions = @disturbed.filter(other => other.from < span.to and span.from < other.to)
   for piece in span.pieces(quarter) {
     row = state.weather.get((permit.study_id, spans.start_of_quarter(piece.from))) else continue
     if permit.open(row).spoils_levels() { exclusions.push(piece) }
   }
 
-  exclusions
+  exclusions.map(it => summary.to_whole_intervals(it, span.from, readings))
 }
 
 // Says how each second of `span` counts. This holds them all at once, so ask for a day at a time.
-pub fn SiteLog.seconds(self, state: State, permit: Permit, span: Span) -> List<Second> {
+fn SiteLog.seconds(self, state: State, permit: Permit, span: Span) -> List<Second> {
   claim result.size == span.seconds()
 
   // An interval that overlaps the span may be spoiled by something up to an hour outside it.
   around = span.with_margin(hour)
   readings = @readings(state, permit, around)
-  exclusions = @exclusions(state, permit, around)
-    .map(it => summary.to_whole_intervals(it, around.from, readings))
+  exclusions = @exclusions(state, permit, around, readings)
   levels = readings[span.from - around.from..span.to - around.from].map(reading => reading?.level)
   summary.screen(span.from, levels, exclusions)
+}
+
+// Returns a track that has the whole of any meter's interval that overlaps `span`. Ask for a day at
+// a time here too.
+pub fn SiteLog.track(self, state: State, permit: Permit, span: Span) -> Track {
+  around = span.with_margin(hour)
+  readings = @readings(state, permit, around)
+  exclusions = @exclusions(state, permit, around, readings)
+  seconds = summary.screen(around.from, readings.map(reading => reading?.level), exclusions)
+  Track { start: around.from, readings, seconds }
 }
 
 // Sums up the spans together.

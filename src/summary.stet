@@ -10,6 +10,8 @@ pub fn to_whole_intervals(exclusion: Span, start: Time, readings: [Reading?]) ->
   claim result.from <= exclusion.from and exclusion.to <= result.to
   claim not cuts_interval(result.from, start, readings),
     not cuts_interval(result.to, start, readings)
+  claim every time in result.from + 1..exclusion.from + 1 { cuts_interval(time, start, readings) }
+  claim every time in exclusion.to..result.to { cuts_interval(time, start, readings) }
 
   var from = exclusion.from, to = exclusion.to
   while cuts_interval(from, start, readings) { from -= 1 }
@@ -17,7 +19,8 @@ pub fn to_whole_intervals(exclusion: Span, start: Time, readings: [Reading?]) ->
   Span { from, to }
 }
 
-fn cuts_interval(time: Int, start: Time, readings: [Reading?]) -> Bool {
+// Whether one of the meter's intervals has the seconds on both sides of `time`.
+pub fn cuts_interval(time: Int, start: Time, readings: [Reading?]) -> Bool {
   readings.get(time - start) is some(some(reading)) and reading.continues
 }
 

@@ -46,12 +46,12 @@ fn samples_in(state: State, permit: Permit, yards: [SiteLog], survey: Span) -> L
     described = described_quarters(state, permit, span)
     if described.is_empty() { continue }
 
-    at_reference = reference_log.seconds(state, permit, span)
+    at_reference = reference_log.track(state, permit, span)
     for at, yard in yards {
-      at_yard = yard.seconds(state, permit, span)
+      at_yard = yard.track(state, permit, span)
       for (start, conditions) in described {
-        (from, to) = (start - span.from, start - span.from + quarter)
-        heard = reduction.heard_together(at_yard[from..to], at_reference[from..to]) else continue
+        quarter_hour = Span { from: start, to: start + quarter }
+        heard = reduction.heard_together(at_yard, at_reference, quarter_hour) else continue
         samples[at].push(Sample { start, conditions, heard })
       }
     }

@@ -1,0 +1,108 @@
+// Lines up two meters' intervals, so that they're compared over the same sound.
+//
+// A level says nothing about any part of its interval. Set against just a part of that time at the
+// other meter, a truck in the rest of it would look like the work of the wall.
+import ./recording { Reading }
+import ./sound { Second, Tally }
+import ./spans { Span, Time }
+import ./summary
+
+// One meter's reading for each second from `start` on, and how that second counts.
+pub data Track { start: Time, readings: List<Reading?>, seconds: List<Second> }
+  where readings.size == seconds.size
+
+// Whether the second at `time` is in the same interval as the one before it.
+spec fn Track.continues(self, time: Int) -> Bool {
+  @readings.get(time - @start) is some(some(reading)) and reading.continues
+}
+
+spec fn Track.is_whole(self, span: Span) -> Bool {
+  not @continues(span.from) and not @continues(span.to)
+}
+
+spec fn Track.has_interval(self, span: Span) -> Bool {
+  @is_whole(span) and every time in span.from + 1..span.to { @continues(time) }
+}
+
+// A second that has no reading is an interval of its own.
+fn Track.interval_at(self, time: Time) -> Span {
+  claim result.from <= time < result.to, @has_interval(result)
+
+  summary.to_whole_intervals(Span { from: time, to: time + 1 }, @start, @readings)
+}
+
+// Whether `span` is exactly made up of this meter's intervals.
+fn Track.makes_up(self, span: Span) -> Bool {
+  not summary.cuts_interval(span.from, @start, @readings)
+    and not summary.cuts_interval(span.to, @start, @readings)
+}
+
+// Intervals that are out of step are still compared if neither is longer than this.
+const max_out_of_step = 60
+
+// Takes an interval of each meter that overlap. Returns the stretch over which to compare the
+// meters for the seconds of that overlap, or none if those are left out.
+fn stretch_for(yard: Track, at_yard: Span, reference: Track, at_reference: Span) -> Span? {
+  proved require yard.has_interval(at_yard), reference.has_interval(at_reference)
+  proved require max(at_yard.from, at_reference.from) < min(at_yard.to, at_reference.to)
+  spec longer = if at_yard.seconds() >= at_reference.seconds() { at_yard } else { at_reference }
+  claim if yard.is_whole(longer) and reference.is_whole(longer) {
+    result == longer
+  } else {
+    (result is none) == (longer.seconds() > 60)
+  }
+
+  // No part of a level for over a minute ever stands in for the whole of it.
+  claim if result is some(stretch) and longer.seconds() > 60 {
+    yard.is_whole(stretch) and reference.is_whole(stretch)
+  }
+
+  if reference.makes_up(at_yard) { return at_yard }
+  if yard.makes_up(at_reference) { return at_reference }
+  if max(at_yard.seconds(), at_reference.seconds()) > max_out_of_step { return none }
+
+  Span { from: max(at_yard.from, at_reference.from), to: min(at_yard.to, at_reference.to) }
+}
+
+// Returns the energy of `count` seconds at the average over `stretch`, if all of that is used.
+fn Track.energy(self, stretch: Span, count: Int) -> i128? {
+  spec heard = @seconds[stretch.from - @start..stretch.to - @start]
+  claim (result is not none) == heard.all(second => second is :used(_))
+  claim if result is some(energy) and not heard.is_empty() {
+    energy == heard.sum(second => second.energy()) * count / heard.size
+  }
+
+  whole = sound.tally(@seconds[stretch.from - @start..stretch.to - @start])
+  if whole.used < stretch.seconds() { return none }
+
+  if count == whole.used { whole.energy } else { whole.energy * count / whole.used }
+}
+
+// Tallies the seconds of `span` that can be compared, at the yard and at the reference. Each track
+// has to hold the whole of every interval, at either meter, that overlaps `span`.
+pub fn shared(yard: Track, reference: Track, span: Span) -> (Tally, Tally) {
+  var used = 0, yard_energy: i128 = 0, reference_energy: i128 = 0
+  var at = span.from, at_yard = yard.interval_at(at), at_reference = reference.interval_at(at)
+  while at < span.to {
+    invariant yard.has_interval(at_yard) and at_yard.from <= at
+    invariant reference.has_interval(at_reference) and at_reference.from <= at
+
+    if at >= at_yard.to { at_yard = yard.interval_at(at) }
+    if at >= at_reference.to { at_reference = reference.interval_at(at) }
+
+    stretch = stretch_for(yard, at_yard, reference, at_reference) else {
+      at = min(at_yard.to, at_reference.to)
+      continue
+    }
+
+    count = min(stretch.to, span.to) - at
+    at = stretch.to
+    from_yard = yard.energy(stretch, count) else continue
+    from_reference = reference.energy(stretch, count) else continue
+    used += count
+    yard_energy += from_yard
+    reference_energy += from_reference
+  }
+
+  (Tally { used, energy: yard_energy }, Tally { used, energy: reference_energy })
+}
