@@ -1,6 +1,10 @@
 # Notes
 
 ## Open questions about the spec
+- **What if the meters are out of step?** Their levels can't settle the answer. Intervals of a minute
+  or less have to give a reduction, so they're compared second by second, and rule 3 holds for them
+  only roughly. Longer ones are left out, even an hour that's a second off the other meter's minutes.
+  README.md gives both limits.
 - **Who reports traffic?** The spec pairs periods by traffic, but names no source for it. Here
   technicians post counts. It isn't guessed from the reference meter, since that would pair away the
   very drops that the reference is there to show.
@@ -16,7 +20,9 @@
 1. Decibels are averaged as sound energy, so splitting a period never changes its result beyond
    rounding.
 2. Used, excluded and missing seconds add up exactly to the period.
-3. A drop heard equally at the reference meter is never credited to the wall.
+3. A drop heard equally at the reference meter is never credited to the wall, whichever meter logs
+   the longer intervals. Where the intervals fit, a pair compares the yard and the reference over the
+   same stretch of sound.
 4. A lawn mower, rain or strong wind that was reported never counts as road noise.
 5. Only periods with similar wind and traffic are compared, and none is counted twice.
 6. A level that a meter was told is saved is never lost, changed or counted twice.
@@ -30,7 +36,9 @@
 - A level for a long interval counts for each of its seconds. So a meter that logs long intervals
   gets a coarse background level, and loses more time to each disturbance.
 - A later report of weather or traffic replaces an earlier one. Both are for the whole study.
-- Seconds with no weather report are used in summaries, but never paired.
+- Seconds with no weather report are used in summaries, but their quarter hour is never paired. A
+  quarter hour is paired by its own wind and traffic, even if its levels are averages over an interval
+  that reaches into other conditions, or unreported ones.
 - Results are worked out when they're asked for, so a late level or disturbance changes them.
 - Ldn weights the day and the night by their whole lengths, however much of each was measured. It's
   null if either has no used second. Check `seconds` before you quote it.

@@ -87,8 +87,19 @@ traffic and surveys go by whole quarter hours, and up to 31 days at a time.
   level that 90% of them reach.
 - **Days** run from 07:00 to 22:00 by the study's clocks, and the rest of a date is its night.
   **`day_night`** is Ldn, in which the night counts 10 dB louder.
+- **Intervals that fit.** Where one meter's interval is exactly made up of the other's, the yard and
+  the reference are compared over all of it, even if it reaches outside the quarter hour or the
+  survey. For each of its seconds, each meter's level is its energy average over that interval. They
+  *count* only if every one is used at both meters. So a pair's levels may differ from a summary's.
+- **Intervals that are out of step.** Any other second counts, at each meter's own level, if both
+  meters used it and both of its intervals are 60 seconds or less. That has two limits:
+  - A meter that logs longer intervals gets no reduction unless they begin and end where the other
+    meter's do. An hourly level from 15:00:20 is left out beside minutes that start on the minute.
+  - Short intervals that are out of step don't hold quite the same sound. A loud one within a minute
+    of a gap, an exclusion or a quarter hour's edge can weigh more at one meter than at the other.
+    That can move a pair either way, by decibels if it's loud enough, so start the meters in step.
 - **A quarter hour is usable** if its weather and traffic are known, and at least 675 of its seconds
-  are used at both the yard and the reference. Both are averaged over just those seconds.
+  count. The yard and the reference are averaged over just those seconds.
 - **Two are similar** if their wind speeds are within 1 m/s, their directions within 30° (unless both
   speeds are at most 1 m/s), their shares of trucks within 5 points, and the smaller flow is at
   least 80% of the larger and isn't 0. Each later one in turn gets the closest earlier one that's free.
@@ -103,6 +114,10 @@ Proved, for calls that return:
 - The used, excluded and missing seconds in a summary add up to its period.
 - A second is used exactly if it has a level and no exclusion covers it. Finding the saved levels and
   the exclusions, and the intervals that those touch, is only tested, against a plain model.
+- Given an interval of each meter that overlap, the stretch to compare is the longer one if they fit.
+  If they don't, there's none exactly if one is over a minute. A meter has an average for a stretch
+  exactly if it used all of it. Adding the stretches up into a quarter hour's two levels is only
+  tested, against a plain model and against walls whose true drop is known.
 - A pair's reduction is the yard's drop less the reference's. If those are equal in every pair, the
   yard's reduction is 0, and lowering both meters' later averages alike never changes it.
 - Paired periods are similar as above, none is paired twice, and no two that are similar are both
