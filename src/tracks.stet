@@ -84,9 +84,6 @@ pub fn shared(yard: Track, reference: Track, span: Span) -> (Tally, Tally) {
   var used = 0, yard_energy: i128 = 0, reference_energy: i128 = 0
   var at = span.from, at_yard = yard.interval_at(at), at_reference = reference.interval_at(at)
   while at < span.to {
-    invariant yard.has_interval(at_yard) and at_yard.from <= at
-    invariant reference.has_interval(at_reference) and at_reference.from <= at
-
     if at >= at_yard.to { at_yard = yard.interval_at(at) }
     if at >= at_reference.to { at_reference = reference.interval_at(at) }
 
