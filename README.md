@@ -114,10 +114,11 @@ Proved, for calls that return:
 - The used, excluded and missing seconds in a summary add up to its period.
 - A second is used exactly if it has a level and no exclusion covers it. Finding the saved levels and
   the exclusions, and the intervals that those touch, is only tested, against a plain model.
-- Given an interval of each meter that overlap, the stretch to compare is the longer one if they fit.
-  If they don't, there's none exactly if one is over a minute. A meter has an average for a stretch
-  exactly if it used all of it. Adding the stretches up into a quarter hour's two levels is only
-  tested, against a plain model and against walls whose true drop is known.
+- Given how each second counts at two meters, a quarter hour has levels exactly if 675 of its seconds
+  count as above. The yard's and the reference's add up just those seconds, each once, at the meter's
+  average over that second's stretch. Rounding adds less than 0.001 dB.
+- It makes no difference which meter logs the longer intervals. A second counts only if both used it,
+  and neither's level has sound from a minute or more outside the stretch that's compared.
 - A pair's reduction is the yard's drop less the reference's. If those are equal in every pair, the
   yard's reduction is 0, and lowering both meters' later averages alike never changes it.
 - Paired periods are similar as above, none is paired twice, and no two that are similar are both

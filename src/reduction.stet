@@ -1,5 +1,5 @@
 // Works out how much of a yard's drop in level is the wall's doing.
-import ./sound { Decibels, Level }
+import ./sound { Decibels, Level, Tally }
 import ./spans { Span }
 import ./tracks { Track }
 
@@ -9,8 +9,26 @@ pub data Heard { yard: Level, reference: Level }
 // Three quarters of a quarter hour.
 const min_shared_seconds = 675
 
+// README.md's figure has its own copy here.
+pub spec fn has_enough(yard: Track, reference: Track, quarter_hour: Span) -> Bool {
+  tracks.counted(yard, reference, quarter_hour.from, quarter_hour.to) >= 675
+}
+
+// Whether both levels are averages over just those seconds of `span` that count.
+pub spec fn Heard.is_from(self, yard: Track, reference: Track, span: Span) -> Bool {
+  (any tally: Tally {
+    yard.adds_up_to(tally, yard, reference, span) and tally.average() == @yard
+  })
+    and any tally: Tally {
+      reference.adds_up_to(tally, yard, reference, span) and tally.average() == @reference
+    }
+}
+
 // Returns none if too few of a quarter hour's seconds can be compared.
 pub fn heard_together(yard: Track, reference: Track, quarter_hour: Span) -> Heard? {
+  claim (result is not none) == has_enough(yard, reference, quarter_hour)
+  claim if result is some(heard) { heard.is_from(yard, reference, quarter_hour) }
+
   (at_yard, at_reference) = tracks.shared(yard, reference, quarter_hour)
   if at_yard.used < min_shared_seconds { return none }
 

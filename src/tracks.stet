@@ -2,6 +2,8 @@
 //
 // A level says nothing about any part of its interval. Set against just a part of that time at the
 // other meter, a truck in the rest of it would look like the work of the wall.
+part counting
+
 import ./recording { Reading }
 import ./sound { Second, Tally }
 import ./spans { Span, Time }
@@ -57,6 +59,30 @@ fn stretch_for(yard: Track, at_yard: Span, reference: Track, at_reference: Span)
     yard.is_whole(stretch) and reference.is_whole(stretch)
   }
 
+  // Each second from the overlap's start to the stretch's end has this same stretch.
+  spec first = max(at_yard.from, at_reference.from)
+  spec end = min(at_yard.to, at_reference.to)
+  claim if result is some(stretch) {
+    stretch.from <= first and end <= stretch.to and every time in first..stretch.to {
+      stretch_at(yard, reference, time) == Stretch { from: stretch.from, to: stretch.to }
+    }
+  } else {
+    every time in first..end { stretch_at(yard, reference, time) is none }
+  }
+
+  prove every time in at_yard.from..at_yard.to {
+    yard.interval_start(time) == at_yard.from and yard.interval_end(time) == at_yard.to
+  } by {
+    yard.interval_of_each_second(at_yard, time)
+  }
+
+  prove every time in at_reference.from..at_reference.to {
+    reference.interval_start(time) == at_reference.from
+      and reference.interval_end(time) == at_reference.to
+  } by {
+    reference.interval_of_each_second(at_reference, time)
+  }
+
   if reference.makes_up(at_yard) { return at_yard }
   if yard.makes_up(at_reference) { return at_reference }
   if max(at_yard.seconds(), at_reference.seconds()) > max_out_of_step { return none }
@@ -72,7 +98,15 @@ fn Track.energy(self, stretch: Span, count: Int) -> i128? {
     energy == heard.sum(second => second.energy()) * count / heard.size
   }
 
+  spec all = Stretch { from: stretch.from, to: stretch.to }
+  claim (result is not none) == @uses_all(all)
+  claim if result is some(energy) and count >= 0 and stretch.from < stretch.to {
+    0 <= energy - count * (@energy_in(all) / (stretch.to - stretch.from)) <= count
+  }
+
   whole = sound.tally(@seconds[stretch.from - @start..stretch.to - @start])
+  prove heard == range_list(all.from, all.to).map(time => @second_at(time))
+  prove heard.sum(second => second.energy()) == @energy_in(all)
   if whole.used < stretch.seconds() { return none }
 
   if count == whole.used { whole.energy } else { whole.energy * count / whole.used }
@@ -81,18 +115,44 @@ fn Track.energy(self, stretch: Span, count: Int) -> i128? {
 // Tallies the seconds of `span` that can be compared, at the yard and at the reference. Each track
 // has to hold the whole of every interval, at either meter, that overlaps `span`.
 pub fn shared(yard: Track, reference: Track, span: Span) -> (Tally, Tally) {
+  claim yard.adds_up_to(result.0, yard, reference, span)
+  claim reference.adds_up_to(result.1, yard, reference, span)
+
   var used = 0, yard_energy: i128 = 0, reference_energy: i128 = 0
   var at = span.from, at_yard = yard.interval_at(at), at_reference = reference.interval_at(at)
   while at < span.to {
+    invariant span.from <= at, at_yard.from <= at, at_reference.from <= at
+    invariant used == counted(yard, reference, span.from, min(at, span.to))
+    invariant 0 <= yard_energy - yard.shares(yard, reference, span.from, min(at, span.to)) <= used
+    invariant 0
+      <= reference_energy - reference.shares(yard, reference, span.from, min(at, span.to))
+      <= used
+
     if at >= at_yard.to { at_yard = yard.interval_at(at) }
     if at >= at_reference.to { at_reference = reference.interval_at(at) }
 
     stretch = stretch_for(yard, at_yard, reference, at_reference) else {
+      proof yard.one_stretch(
+        yard,
+        reference,
+        span.from,
+        at,
+        min(min(at_yard.to, at_reference.to), span.to),
+      )
+      proof reference.one_stretch(
+        yard,
+        reference,
+        span.from,
+        at,
+        min(min(at_yard.to, at_reference.to), span.to),
+      )
       at = min(at_yard.to, at_reference.to)
       continue
     }
 
     count = min(stretch.to, span.to) - at
+    proof yard.one_stretch(yard, reference, span.from, at, at + count)
+    proof reference.one_stretch(yard, reference, span.from, at, at + count)
     at = stretch.to
     from_yard = yard.energy(stretch, count) else continue
     from_reference = reference.energy(stretch, count) else continue
