@@ -112,8 +112,8 @@ traffic and surveys go by whole quarter hours, and up to 31 days at a time.
 Proved, for calls that return:
 - Wherever a run of seconds is cut, its parts' energy and counts add up to exactly the whole's.
 - The used, excluded and missing seconds in a summary add up to its period.
-- A second is used exactly if it has a level and no exclusion covers it. Finding the saved levels and
-  the exclusions, and the intervals that those touch, is only tested, against a plain model.
+- A second is used, at its saved level, exactly if no saved disturbance at its site, rain or wind over
+  5 m/s touches its interval. That takes it that no saved interval is over an hour.
 - Given how each second counts at two meters, a quarter hour has levels exactly if 675 of its seconds
   count as above. The yard's and the reference's add up just those seconds, each once, at the meter's
   average over that second's stretch. Rounding adds less than 0.001 dB.

@@ -21,7 +21,7 @@ pub check Permit {
   pub readonly study: Study,
   pub readonly role: Role,
   reader: Reader,
-}
+} where reader.owner == study_id
 
 // A stranger gets 404, as if the study didn't exist, and the wrong role gets 403.
 pub fn permit(state: State, member: Str, study_id: Str, action: Action) -> Permit {

@@ -1,5 +1,6 @@
 // Reads a site's saved levels, screened against the disturbances and the weather.
 import ./access { Permit }
+import ./history
 import ./recording { Reading }
 import ./sound { Second }
 import ./spans { day, hour, quarter, Span }
@@ -8,15 +9,44 @@ import ./summary { Summary }
 import ./tracks { Track }
 
 // A site, with the disturbances that reached it.
-pub type SiteLog { site_id: Text, disturbed: List<Span> }
+pub type SiteLog { pub readonly site_id: Text, disturbed: List<Span> }
+
+// Whether it has each saved disturbance that reached the site, and no other.
+pub spec fn SiteLog.is_from(self, state: State, study: Str) -> Bool {
+  (every id: Text {
+    if history.disturbance_at(state, study, @site_id, id) is some(span) { @disturbed.has(span) }
+  })
+    and every span in @disturbed {
+      any id: Text { history.disturbance_at(state, study, @site_id, id) == span }
+    }
+}
 
 // Fails with 404 unless the study has this site.
 pub fn open(state: State, permit: Permit, site_id: Str) -> SiteLog {
+  claim if succeeds {
+    result.site_id == site_id and result.is_from(state, permit.study_id)
+  }
+
   permit.check_site(state, site_id)
   var disturbed = List<Span>()
   for row in state.disturbances.all().under(permit.study_id) {
+    invariant every id: Text {
+      if history.disturbance_at(state, permit.study_id, site_id, id) is some(span) {
+        _rest.rows_left().has((permit.study_id, id)) or disturbed.has(span)
+      }
+    }
+
+    invariant every span in disturbed {
+      any id: Text {
+        history.disturbance_at(state, permit.study_id, site_id, id) == span
+      }
+    }
+
     disturbance = permit.open(row.value())
-    if disturbance.site is none or disturbance.site == site_id { disturbed.push(disturbance.span) }
+    if disturbance.site is none or disturbance.site == site_id {
+      prove history.disturbance_at(state, permit.study_id, site_id, row.key().1) == disturbance.span
+      disturbed.push(disturbance.span)
+    }
   }
 
   SiteLog { site_id, disturbed }
@@ -25,10 +55,19 @@ pub fn open(state: State, permit: Permit, site_id: Str) -> SiteLog {
 // Returns the saved reading, if there is one, for each second of `span`.
 fn SiteLog.readings(self, state: State, permit: Permit, span: Span) -> List<Reading?> {
   claim result.size == span.seconds()
+  claim every i, reading in result {
+    reading == history.reading_at(state, permit.study_id, @site_id, span.from + i)
+  }
 
   var readings = List<Reading?>()
   readings.reserve(span.seconds())
-  for piece in span.pieces(quarter) {
+  pieces = span.pieces(quarter)
+  for done, piece in pieces {
+    invariant span.from + readings.size == (if done == 0 { span.from } else { pieces[done - 1].to })
+    invariant every i, reading in readings {
+      reading == history.reading_at(state, permit.study_id, @site_id, span.from + i)
+    }
+
     start = spans.start_of_quarter(piece.from)
     if state.recordings.get((permit.study_id, @site_id, start)) is some(row) {
       readings.extend(permit.open(row).readings[piece.from - start..piece.to - start])
@@ -40,6 +79,37 @@ fn SiteLog.readings(self, state: State, permit: Permit, span: Span) -> List<Read
   readings
 }
 
+// Returns each part of `span` that had bad weather.
+fn bad_weather(state: State, permit: Permit, span: Span) -> List<Span> {
+  claim every part in result {
+    part.from < part.to
+      and every time in part.from..part.to { history.is_wet_or_windy(state, permit.study_id, time) }
+  }
+
+  claim every time in span.from..span.to {
+    if history.is_wet_or_windy(state, permit.study_id, time) { summary.is_excluded(time, result) }
+  }
+
+  var parts = List<Span>()
+  pieces = span.pieces(quarter)
+  for done, piece in pieces {
+    invariant every part in parts {
+      part.from < part.to and every time in part.from..part.to {
+        history.is_wet_or_windy(state, permit.study_id, time)
+      }
+    }
+
+    invariant every time in span.from..(if done == 0 { span.from } else { pieces[done - 1].to }) {
+      if history.is_wet_or_windy(state, permit.study_id, time) { summary.is_excluded(time, parts) }
+    }
+
+    row = state.weather.get((permit.study_id, spans.start_of_quarter(piece.from))) else continue
+    if permit.open(row).spoils_levels() { parts.push(piece) }
+  }
+
+  parts
+}
+
 // Returns the disturbances and the quarter hours of bad weather that overlap `span`, each widened
 // to whole intervals of `readings`, which are the span's.
 fn SiteLog.exclusions(
@@ -49,30 +119,94 @@ fn SiteLog.exclusions(
   span: Span,
   readings: [Reading?],
 ) -> List<Span> {
-  var exclusions = @disturbed.filter(other => other.from < span.to and span.from < other.to)
-  for piece in span.pieces(quarter) {
-    row = state.weather.get((permit.study_id, spans.start_of_quarter(piece.from))) else continue
-    if permit.open(row).spoils_levels() { exclusions.push(piece) }
+  spec study = permit.study_id
+  proved require @is_from(state, permit.study_id), readings.size == span.seconds()
+  proved require every i, reading in readings {
+    reading == history.reading_at(state, permit.study_id, @site_id, span.from + i)
   }
 
-  exclusions.map(it => summary.to_whole_intervals(it, span.from, readings))
+  claim every time in span.from..span.to {
+    if history.is_whole_in(state, study, @site_id, span, time) {
+      summary.is_excluded(time, result) == history.is_spoiled(state, study, @site_id, time)
+    }
+  }
+
+  disturbed = @disturbed.filter(other => other.from < span.to and span.from < other.to)
+  exclusions = disturbed + bad_weather(state, permit, span)
+  widened = exclusions.map(it => summary.to_whole_intervals(it, span.from, readings))
+  prove every time in span.from..span.to {
+    summary.cuts_interval(time, span.from, readings)
+      == history.continues(state, study, @site_id, time)
+  }
+
+  prove every time in span.from..span.to {
+    if history.is_whole_in(state, study, @site_id, span, time) {
+      every i, it in exclusions {
+        (widened[i].from <= time < widened[i].to)
+          == history.touches(state, study, @site_id, it.from, it.to, time)
+      }
+    }
+  }
+
+  prove every time in span.from..span.to {
+    if history.is_whole_in(state, study, @site_id, span, time) {
+      history.is_spoiled(state, study, @site_id, time) == any it in exclusions {
+        history.touches(state, study, @site_id, it.from, it.to, time)
+      }
+    }
+  }
+
+  widened
 }
 
 // Says how each second of `span` counts. This holds them all at once, so ask for a day at a time.
 fn SiteLog.seconds(self, state: State, permit: Permit, span: Span) -> List<Second> {
+  proved require @is_from(state, permit.study_id)
   claim result.size == span.seconds()
+  claim if history.has_short_intervals(state, permit.study_id, @site_id) {
+    every i, second in result {
+      second == history.second_at(state, permit.study_id, @site_id, span.from + i)
+    }
+  }
 
   // An interval that overlaps the span may be spoiled by something up to an hour outside it.
   around = span.with_margin(hour)
+  prove if history.has_short_intervals(state, permit.study_id, @site_id) {
+    every time in span.from..span.to {
+      history.is_whole_in(state, permit.study_id, @site_id, around, time)
+    }
+  } by {
+    prove every time in span.from..span.to {
+      history.is_whole_in(state, permit.study_id, @site_id, around, time)
+    } by {
+      history.an_hour_is_enough(state, permit.study_id, @site_id, around, time)
+    }
+  }
+
   readings = @readings(state, permit, around)
   exclusions = @exclusions(state, permit, around, readings)
   levels = readings[span.from - around.from..span.to - around.from].map(reading => reading?.level)
   summary.screen(span.from, levels, exclusions)
 }
 
+// Whether `track` has what's saved for `span`. An interval that's cut by an end of the span may be
+// spoiled by something outside it, so this doesn't say how its seconds count.
+pub spec fn is_track_of(track: Track, state: State, study: Str, site: Str, span: Span) -> Bool {
+  track.start == span.from
+    and track.readings.size == span.seconds()
+    and every time in span.from..span.to {
+      track.readings[time - span.from] == history.reading_at(state, study, site, time)
+        and (not history.is_whole_in(state, study, site, span, time)
+          or track.seconds[time - span.from] == history.second_at(state, study, site, time))
+    }
+}
+
 // Returns a track that has the whole of any meter's interval that overlaps `span`. Ask for a day at
 // a time here too.
 pub fn SiteLog.track(self, state: State, permit: Permit, span: Span) -> Track {
+  proved require @is_from(state, permit.study_id)
+  claim is_track_of(result, state, permit.study_id, @site_id, span.with_margin(3_600))
+
   around = span.with_margin(hour)
   readings = @readings(state, permit, around)
   exclusions = @exclusions(state, permit, around, readings)
@@ -82,6 +216,7 @@ pub fn SiteLog.track(self, state: State, permit: Permit, span: Span) -> Track {
 
 // Sums up the spans together.
 pub fn SiteLog.summarize(self, state: State, permit: Permit, parts: [Span]) -> Summary {
+  proved require @is_from(state, permit.study_id)
   claim result.tally.used + result.tally.excluded + result.tally.missing
     == parts.sum(part => part.to - part.from)
 

@@ -28,15 +28,30 @@ pub fn Span.with_margin(self, seconds: Size) -> Span {
 pub fn Span.pieces(self, size: Int) -> List<Span> {
   require 1 <= size <= day
   claim result.sum(piece => piece.seconds()) == @seconds()
+  claim @is_cut_into(result, size)
 
   var pieces = List<Span>(), from = @from
   while from < @to {
+    invariant @from <= from <= @to and (from == @from or from == @to or from % size == 0)
+    invariant Span { from: @from, to: from }.is_cut_into(pieces, size)
+
     to = min(from - from % size + size, @to)
     pieces.push(Span { from, to })
     from = to
   }
 
   pieces
+}
+
+// Whether `pieces` follow each other from one end of the span to the other, and meet at just the
+// multiples of `size`.
+pub spec fn Span.is_cut_into(self, pieces: [Span], size: Int) -> Bool {
+  size > 0 and (pieces.last()?.to else @from) == @to and every i, piece in pieces {
+    piece.from == (if i == 0 { @from } else { pieces[i - 1].to })
+      and (i == 0 or piece.from % size == 0)
+      and @from <= piece.from < piece.to
+      and piece.to == min(piece.from - piece.from % size + size, @to)
+  }
 }
 
 pub fn timestamp(time: Time) -> Timestamp { Timestamp.of(Moment.from_seconds(time)) }

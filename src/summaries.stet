@@ -31,7 +31,7 @@ SummaryReply is Json { writes_null = true }
 fn reply_for(summary: Summary, parts: [Span]) -> SummaryReply {
   claim result.seconds.period == parts.sum(part => part.to - part.from)
   claim result.seconds.used == summary.tally.used, result.seconds.excluded == summary.tally.excluded
-  claim result.seconds.missing == summary.tally.missing
+  claim result.seconds.missing == summary.tally.missing, result.average == summary.tally.average()
 
   (tally, period) = (summary.tally, parts.sum(part => part.to - part.from))
   SummaryReply {
@@ -70,6 +70,8 @@ Totals is Json { writes_null = true }
 data Dates is http.Query { first: Date, last: Date }
 
 fn totals_for(state: State, permit: Permit, log: SiteLog, dates: Dates) -> Totals {
+  proved require log.is_from(state, permit.study_id)
+
   clocks = tzdata.load(permit.study.time_zone) else panic("it was checked when the study was made")
   each_day = dates.first.through(dates.last).map(date => {
     Day.of(date, clocks) else fail error.bad_request("a date is out of range", code: "bad_period")

@@ -61,7 +61,7 @@ pub fn screen(start: Time, levels: [Level?], exclusions: [Span]) -> List<Second>
   seconds
 }
 
-spec fn is_excluded(time: Int, exclusions: [Span]) -> Bool {
+pub spec fn is_excluded(time: Int, exclusions: [Span]) -> Bool {
   any span in exclusions { span.from <= time < span.to }
 }
 

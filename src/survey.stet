@@ -40,6 +40,8 @@ fn match_up(before: [Sample], after: [Sample]) -> Findings {
 // Returns each yard's samples, earliest first. It goes a day at a time, so that the reference is
 // read just once for all of the yards.
 fn samples_in(state: State, permit: Permit, yards: [SiteLog], survey: Span) -> List<List<Sample>> {
+  proved require every yard in yards { yard.is_from(state, permit.study_id) }
+
   reference_log = site_log.open(state, permit, reference)
   var samples = List.filled(yards.size, List<Sample>())
   for span in survey.pieces(day) {

@@ -1,0 +1,113 @@
+// What README.md says of each second at a site, given all that the study has saved. Only claims use
+// this, so it's slow and obvious, reads all of time at once, and has its own copy of the figures.
+import server/private_rows
+import ./conditions { Traffic, Weather }
+import ./recording { Reading }
+import ./sound { Second }
+import ./spans { Span, Time }
+import ./state { State }
+
+pub const end_of_time = 253_402_300_799
+
+// The start of the quarter hour that has `time`, which is the key of its rows.
+spec fn key_for(time: Int) -> Time? {
+  if 0 <= time < end_of_time { time - time % 900 } else { none }
+}
+
+pub spec fn weather_at(state: State, study: Str, time: Int) -> Weather? {
+  (try state.weather.row((study, try key_for(time)))).read(private_rows.read_as(study))
+}
+
+pub spec fn traffic_at(state: State, study: Str, time: Int) -> Traffic? {
+  (try state.traffic.row((study, try key_for(time)))).read(private_rows.read_as(study))
+}
+
+pub spec fn is_wet_or_windy(state: State, study: Str, time: Int) -> Bool {
+  weather_at(state, study, time) is some(weather)
+    and (weather.rain or weather.wind_speed.units > 50)
+}
+
+// When the disturbance with this id was, if there is one and the site heard it.
+pub spec fn disturbance_at(state: State, study: Str, site: Str, id: Str) -> Span? {
+  disturbance = try (try state.disturbances.row((study, id))).read(private_rows.read_as(study))
+  if disturbance.site is some(other) and other != site { none } else { disturbance.span }
+}
+
+pub spec fn reading_at(state: State, study: Str, site: Str, time: Int) -> Reading? {
+  row = try state.recordings.row((study, site, try key_for(time)))
+  (try row.read(private_rows.read_as(study))).readings[time % 900]
+}
+
+// Whether the second at `time` is in the same interval as the one before it.
+pub spec fn continues(state: State, study: Str, site: Str, time: Int) -> Bool {
+  reading_at(state, study, site, time) is some(reading) and reading.continues
+}
+
+// Whether the seconds from `from` up to `to` touch the interval that has `time`, which is so if no
+// interval begins between them and it.
+pub spec fn touches(state: State, study: Str, site: Str, from: Int, to: Int, time: Int) -> Bool {
+  (every between in time + 1..from + 1 { continues(state, study, site, between) })
+    and every between in to..time + 1 { continues(state, study, site, between) }
+}
+
+pub spec fn is_spoiled(state: State, study: Str, site: Str, time: Int) -> Bool {
+  (any id: Text {
+    disturbance_at(state, study, site, id) is some(span)
+      and touches(state, study, site, span.from, span.to, time)
+  })
+    or any other: Time {
+      is_wet_or_windy(state, study, other) and touches(state, study, site, other, other + 1, time)
+    }
+}
+
+pub spec fn second_at(state: State, study: Str, site: Str, time: Int) -> Second {
+  reading = reading_at(state, study, site, time) else return :missing
+  if is_spoiled(state, study, site, time) { :excluded } else { :used(reading.level) }
+}
+
+// No level is used if a mower, rain or strong wind was reported for any second that's in it. Here
+// `other` is such a second, and is in one interval with `time`.
+pub proof fn reported_noise_is_never_used(
+  state: State,
+  study: Str,
+  site: Str,
+  time: Time,
+  other: Time,
+  id: Str,
+) {
+  require every between in min(time, other) + 1..max(time, other) + 1 {
+    continues(state, study, site, between)
+  }
+
+  require is_wet_or_windy(state, study, other)
+    or (disturbance_at(state, study, site, id) is some(span) and span.from <= other < span.to)
+  claim second_at(state, study, site, time) is not :used(_)
+}
+
+// Whether each saved interval has its first second, and lasts an hour at most.
+pub spec fn has_short_intervals(state: State, study: Str, site: Str) -> Bool {
+  every time: Int {
+    if continues(state, study, site, time) {
+      any first in time - 3_599..time {
+        reading_at(state, study, site, first) is some(reading) and not reading.continues
+      }
+    }
+  }
+}
+
+// Whether all of the interval that has `time` is within `span`.
+pub spec fn is_whole_in(state: State, study: Str, site: Str, span: Span, time: Int) -> Bool {
+  (any from in span.from..time + 1 { not continues(state, study, site, from) })
+    and any to in time + 1..span.to + 1 { not continues(state, study, site, to) }
+}
+
+// So an hour on each side of a second is enough to see all of its interval.
+pub proof fn an_hour_is_enough(state: State, study: Str, site: Str, span: Span, time: Time) {
+  require has_short_intervals(state, study, site), time < end_of_time
+  require span.from <= max(time - 3_599, 0), min(time + 3_600, end_of_time) <= span.to
+  claim is_whole_in(state, study, site, span, time)
+
+  prove not continues(state, study, site, end_of_time)
+  prove not continues(state, study, site, time + 3_600)
+    or any first in time + 1..time + 3_600 { not continues(state, study, site, first) }
+}
