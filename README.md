@@ -114,6 +114,7 @@ Proved, for calls that return:
 - The used, excluded and missing seconds in a summary add up to its period.
 - A second is used, at its saved level, exactly if no saved disturbance at its site, rain or wind over
   5 m/s touches its interval. That takes it that no saved interval is over an hour.
+- A summary's counts and energy add up those seconds, each once, wherever its period is cut.
 - Given how each second counts at two meters, a quarter hour has levels exactly if 675 of its seconds
   count as above. The yard's and the reference's add up just those seconds, each once, at the meter's
   average over that second's stretch. Rounding adds less than 0.001 dB.

@@ -65,6 +65,29 @@ pub spec fn second_at(state: State, study: Str, site: Str, time: Int) -> Second 
   if is_spoiled(state, study, site, time) { :excluded } else { :used(reading.level) }
 }
 
+pub spec fn used_in(state: State, study: Str, site: Str, from: Int, to: Int) -> Int {
+  range_list(from, to).count(time => second_at(state, study, site, time) is :used(_))
+}
+
+pub spec fn excluded_in(state: State, study: Str, site: Str, from: Int, to: Int) -> Int {
+  range_list(from, to).count(time => second_at(state, study, site, time) is :excluded)
+}
+
+pub spec fn energy_in(state: State, study: Str, site: Str, from: Int, to: Int) -> Int {
+  range_list(from, to).sum(time => second_at(state, study, site, time).energy())
+}
+
+// Wherever a period is cut, what's saved for its parts adds up to exactly the whole.
+pub proof fn parts_add_up(state: State, study: Str, site: Str, from: Int, cut: Int, to: Int) {
+  require from <= cut <= to
+  claim used_in(state, study, site, from, to)
+    == used_in(state, study, site, from, cut) + used_in(state, study, site, cut, to)
+  claim excluded_in(state, study, site, from, to)
+    == excluded_in(state, study, site, from, cut) + excluded_in(state, study, site, cut, to)
+  claim energy_in(state, study, site, from, to)
+    == energy_in(state, study, site, from, cut) + energy_in(state, study, site, cut, to)
+}
+
 // No level is used if a mower, rain or strong wind was reported for any second that's in it. Here
 // `other` is such a second, and is in one interval with `time`.
 pub proof fn reported_noise_is_never_used(

@@ -2,7 +2,7 @@
 import ./access { Permit }
 import ./history
 import ./recording { Reading }
-import ./sound { Second }
+import ./sound { Second, Tally }
 import ./spans { day, hour, quarter, Span }
 import ./state { State }
 import ./summary { Summary }
@@ -214,23 +214,62 @@ pub fn SiteLog.track(self, state: State, permit: Permit, span: Span) -> Track {
   Track { start: around.from, readings, seconds }
 }
 
+// Whether `tally` has each saved second of `parts` just once.
+spec fn SiteLog.adds_up_to(self, tally: Tally, state: State, study: Str, parts: [Span]) -> Bool {
+  tally.used == parts.sum(it => history.used_in(state, study, @site_id, it.from, it.to))
+    and tally.excluded
+      == parts.sum(it => history.excluded_in(state, study, @site_id, it.from, it.to))
+    and tally.energy == parts.sum(it => history.energy_in(state, study, @site_id, it.from, it.to))
+}
+
 // Sums up the spans together.
 pub fn SiteLog.summarize(self, state: State, permit: Permit, parts: [Span]) -> Summary {
   proved require @is_from(state, permit.study_id)
   claim result.tally.used + result.tally.excluded + result.tally.missing
     == parts.sum(part => part.to - part.from)
+  spec study = permit.study_id
+  spec is_short = history.has_short_intervals(state, study, @site_id)
+  claim if is_short { @adds_up_to(result.tally, state, study, parts) }
 
   var total = Summary()
   for done, part in parts {
     invariant total.tally.used + total.tally.excluded + total.tally.missing
       == parts[..done].sum(each => each.to - each.from)
+    invariant if is_short { @adds_up_to(total.tally, state, study, parts[..done]) }
 
+    spec earlier = total.tally
     pieces = part.pieces(day)
     for at, piece in pieces {
+      spec reached = if at == 0 { part.from } else { pieces[at - 1].to }
+
       invariant total.tally.used + total.tally.excluded + total.tally.missing
         == parts[..done].sum(each => each.to - each.from) + pieces[..at].sum(each => each.seconds())
+      invariant if is_short {
+        total.tally.used
+            == earlier.used + history.used_in(state, study, @site_id, part.from, reached)
+          and total.tally.excluded
+            == earlier.excluded + history.excluded_in(state, study, @site_id, part.from, reached)
+          and total.tally.energy
+            == earlier.energy + history.energy_in(state, study, @site_id, part.from, reached)
+      }
 
-      total.add(@seconds(state, permit, piece))
+      seconds = @seconds(state, permit, piece)
+      proof history.parts_add_up(state, study, @site_id, part.from, piece.from, piece.to)
+      prove if is_short {
+        seconds == range_list(piece.from, piece.to)
+          .map(time => history.second_at(state, study, @site_id, time))
+      }
+
+      prove if is_short {
+        seconds.count(second => second is :used(_))
+            == history.used_in(state, study, @site_id, piece.from, piece.to)
+          and seconds.count(second => second is :excluded)
+            == history.excluded_in(state, study, @site_id, piece.from, piece.to)
+          and seconds.sum(second => second.energy())
+            == history.energy_in(state, study, @site_id, piece.from, piece.to)
+      }
+
+      total.add(seconds)
     }
   }
 
