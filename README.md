@@ -113,7 +113,7 @@ Proved, for calls that return:
 - Wherever a run of seconds is cut, its parts' energy and counts add up to exactly the whole's.
 - The used, excluded and missing seconds in a summary add up to its period.
 - A second is used, at its saved level, exactly if no saved disturbance at its site, rain or wind over
-  5 m/s touches its interval. That takes it that no saved interval is over an hour.
+  5 m/s touches its interval.
 - A summary's counts and energy add up those seconds, each once, wherever its period is cut.
 - Given how each second counts at two meters, a quarter hour has levels exactly if 675 of its seconds
   count as above. The yard's and the reference's add up just those seconds, each once, at the meter's
@@ -124,8 +124,9 @@ Proved, for calls that return:
   yard's reduction is 0, and lowering both meters' later averages alike never changes it.
 - Paired periods are similar as above, none is paired twice, and no two that are similar are both
   left out. Choosing the usable quarter hours, and the closest partner, is only tested.
-- Merging a post into a quarter hour keeps every saved level and adds every new one, or is refused,
-  exactly if they disagree.
+- Saving a post keeps every saved level, adds each new one at its own site and seconds, and changes
+  nothing else. It's refused for a conflict exactly if a second disagrees. No route can save an
+  interval of over an hour.
 - A stranger gets no permit for a study, and only the engineer, a technician or that site's key gets
   one to post levels. That each route asks for the right permit is only tested.
 

@@ -50,6 +50,7 @@ pub fn Permit.check_site(self, state: State, site_id: Str) {
 
 // Leave to add levels at one site.
 pub check SitePermit { pub readonly study_id: Text, pub readonly site_id: Text, reader: Reader }
+  where reader.owner == study_id
 
 // The owner of a site's key. The ids of real studies and sites have no slash, so no two share one.
 pub fn meter_id(study_id: Str, site_id: Str) -> Text { "{study_id}/{site_id}" }

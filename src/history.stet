@@ -118,6 +118,15 @@ pub spec fn has_short_intervals(state: State, study: Str, site: Str) -> Bool {
   }
 }
 
+// `State.rules` proves that every change keeps this true.
+pub spec fn is_valid(state: State) -> Bool {
+  every study: Text {
+    every site: Text { has_short_intervals(state, study, site) }
+  }
+}
+
+pub proof fn new_state_is_valid() { claim is_valid(State {}) }
+
 // Whether all of the interval that has `time` is within `span`.
 pub spec fn is_whole_in(state: State, study: Str, site: Str, span: Span, time: Int) -> Bool {
   (any from in span.from..time + 1 { not continues(state, study, site, from) })

@@ -7,9 +7,10 @@ import server/http { Request, Response, SignedIn }
 import server/private_rows { Private }
 import server/verbs { Verbs }
 import ./access { SitePermit }
+import ./history
 import ./recording { Reading, Recording }
 import ./sound { Level }
-import ./spans { day, hour, quarter, Span }
+import ./spans { day, hour, quarter, Span, Time }
 import ./state { database, State }
 
 pub fn add_routes(edit router: http.Router<Text>) {
@@ -43,10 +44,30 @@ fn Series.span(self, now: Moment) -> Span {
   Span { from, to: from + seconds }
 }
 
+// The reading for the second that's `offset` into the series, if there is one.
+spec fn Series.reading_at(self, offset: Int) -> Reading? {
+  if offset < 0 { return none }
+
+  Reading {
+    level: try (try @levels.get(offset / @seconds_each)),
+    continues: offset % @seconds_each > 0,
+  }
+}
+
 fn Series.by_second(self) -> List<Reading?> {
+  claim result.size == @levels.size * @seconds_each
+  claim every offset, reading in result { reading == @reading_at(offset) }
+
   var readings = List<Reading?>()
-  for heard in @levels {
+  for done, heard in @levels {
+    invariant readings.size == done * @seconds_each
+    invariant every offset, reading in readings { reading == @reading_at(offset) }
+
     for second in 0..@seconds_each {
+      invariant readings.size == done * @seconds_each + second
+      invariant every offset, reading in readings { reading == @reading_at(offset) }
+
+      prove readings.size / @seconds_each == done and readings.size % @seconds_each == second
       readings.push(heard.map(level => Reading { level, continues: second > 0 }))
     }
   }
@@ -54,19 +75,118 @@ fn Series.by_second(self) -> List<Reading?> {
   readings
 }
 
+// Whether `after` is `before` with `readings` added at the permit's site, from `start` on.
+spec fn is_saved(
+  before: State,
+  after: State,
+  permit: SitePermit,
+  start: Int,
+  readings: [Reading?],
+) -> Bool {
+  identical(after, State { ..before, recordings: after.recordings })
+    and (every key: (Text, Text, Time) {
+      (key.0 == permit.study_id and key.1 == permit.site_id)
+        or identical(after.recordings.row(key), before.recordings.row(key))
+    })
+    and every time: Int {
+      history.reading_at(after, permit.study_id, permit.site_id, time)
+        == if readings.get(time - start) is some(some(reading)) {
+          some(reading)
+        } else {
+          history.reading_at(before, permit.study_id, permit.site_id, time)
+        }
+    }
+}
+
 // Saves a reading for each second of `span`, or fails if one contradicts a saved reading.
 fn save(edit state: State, permit: SitePermit, span: Span, readings: [Reading?]) {
   require readings.size == span.seconds()
+  spec study = permit.study_id
+  spec site = permit.site_id
+  claim fails == any i, reading in readings {
+    recording.disagree(history.reading_at(old state, study, site, span.from + i), reading)
+  }
 
-  for piece in span.pieces(quarter) {
+  claim if succeeds { is_saved(old state, state, permit, span.from, readings) }
+
+  pieces = span.pieces(quarter)
+  for done, piece in pieces {
+    spec reached = if done == 0 { span.from } else { pieces[done - 1].to }
+
+    invariant is_saved(old state, state, permit, span.from, readings[..reached - span.from])
+    invariant every i, reading in readings[..reached - span.from] {
+      not recording.disagree(history.reading_at(old state, study, site, span.from + i), reading)
+    }
+
     key = (permit.study_id, permit.site_id, spans.start_of_quarter(piece.from))
     saved = if state.recordings.get(key) is some(row) { permit.open(row) } else { Recording {} }
+    prove every time in key.2..min(key.2 + 900, history.end_of_time) {
+      saved.readings[time - key.2] == history.reading_at(state, study, site, time)
+    }
+
+    spec earlier = state
     heard = readings[piece.from - span.from..piece.to - span.from]
     merged = saved.merged(piece.from % quarter, heard) else fail error.conflict(
       "some of those seconds already have other levels or intervals",
       code: "overlap",
     )
+    spec wanted = merged.readings
     if merged != saved { state.recordings.put(key, Private(permit.study_id, merged)) }
+    prove every time in key.2..min(key.2 + 900, history.end_of_time) {
+      wanted[time - key.2] == history.reading_at(state, study, site, time)
+    }
+
+    prove every time: Int {
+      key.2 <= time < key.2 + 900
+        or history.reading_at(state, study, site, time)
+          == history.reading_at(earlier, study, site, time)
+    }
+  }
+}
+
+fn save_series(edit state: State, permit: SitePermit, series: Series, now: Moment) {
+  spec study = permit.study_id
+  spec site = permit.site_id
+  claim if succeeds and history.has_short_intervals(old state, study, site) {
+    history.has_short_intervals(state, study, site)
+  }
+
+  claim if succeeds and history.is_valid(old state) { history.is_valid(state) }
+
+  (span, readings) = (series.span(now), series.by_second())
+  prove every offset, reading in readings {
+    if reading is some(heard) and heard.continues {
+      first = offset - offset % series.seconds_each
+      offset - 3_600 < first < offset
+        and first >= 0
+        and readings[first] is some(other)
+        and not other.continues
+    }
+  } by {
+    prove (offset - offset % series.seconds_each) / series.seconds_each
+      == offset / series.seconds_each
+    prove (offset - offset % series.seconds_each) % series.seconds_each == 0
+  }
+
+  save(edit state, permit, span, readings)
+  prove every time: Int {
+    if history.reading_at(old state, study, site, time) is some(reading) {
+      history.reading_at(state, study, site, time) == reading
+    }
+  }
+
+  prove every offset, reading in readings {
+    reading is none or history.reading_at(state, study, site, span.from + offset) == reading
+  }
+
+  prove every other_study: Text {
+    every other_site: Text {
+      every time: Int {
+        (other_study == study and other_site == site)
+          or history.reading_at(state, other_study, other_site, time)
+            == history.reading_at(old state, other_study, other_site, time)
+      }
+    }
   }
 }
 
@@ -80,7 +200,7 @@ fn post(
   database.write(request, caller, (state, tx) => {
     meter = api_keys.team_of(tx.members, caller)
     permit = access.permit_to_post(state, tx.user_id, meter, study, site)
-    save(edit state, permit, series.span(tx.now), series.by_second())
+    save_series(edit state, permit, series, tx.now)
     http.empty(204)
   })
 }

@@ -34,7 +34,9 @@ pub fn Recording.merged(self, offset: Size, heard: [Reading?]) -> Recording? {
   Recording { readings }
 }
 
-spec fn disagree(a: Reading?, b: Reading?) -> Bool { a is not none and b is not none and a != b }
+pub spec fn disagree(a: Reading?, b: Reading?) -> Bool {
+  a is not none and b is not none and a != b
+}
 
 // Whether every reading in `earlier` is still here.
 pub fn Recording.keeps(self, earlier: Recording) -> Bool {

@@ -3,6 +3,7 @@ import server/private_rows { Private }
 import server/saved_state { Tx }
 import server/store
 import ./conditions { Traffic, Weather }
+import ./history
 import ./recording { Recording }
 import ./spans { Span, Time }
 
@@ -170,5 +171,11 @@ pub State is saved_state.Stored {
         and is_within(max_quarters, before.traffic, traffic),
       message: "The study has too many reports of weather or traffic.",
     )
+
+    // No saved interval is over an hour, which is as far as site_log.stet looks for the rest of
+    // one.
+    if not tx.skips_proof {
+      proved require if history.is_valid(before) { history.is_valid(after) }
+    }
   }
 }
