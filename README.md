@@ -118,6 +118,7 @@ Proved, for calls that return:
 - Given how each second counts at two meters, a quarter hour has levels exactly if 675 of its seconds
   count as above. The yard's and the reference's add up just those seconds, each once, at the meter's
   average over that second's stretch. Rounding adds less than 0.001 dB.
+- Reading a day at a time, with an hour on each side, gives what reading all of time would.
 - It makes no difference which meter logs the longer intervals. A second counts only if both used it,
   and neither's level has sound from a minute or more outside the stretch that's compared.
 - A pair's reduction is the yard's drop less the reference's. If those are equal in every pair, the

@@ -6,6 +6,7 @@ import ./recording { Reading }
 import ./sound { Second }
 import ./spans { Span, Time }
 import ./state { State }
+import ./tracks { Track }
 
 pub const end_of_time = 253_402_300_799
 
@@ -142,4 +143,22 @@ pub proof fn an_hour_is_enough(state: State, study: Str, site: Str, span: Span, 
   prove not continues(state, study, site, end_of_time)
   prove not continues(state, study, site, time + 3_600)
     or any first in time + 1..time + 3_600 { not continues(state, study, site, first) }
+}
+
+// A site's track for all of time.
+pub spec fn track(state: State, study: Str, site: Str) -> Track {
+  opaque
+
+  claim result.start == 0, result.readings.size == end_of_time
+  claim every time: Int {
+    result.continues(time) == continues(state, study, site, time)
+      and result.second_at(time) == second_at(state, study, site, time)
+  }
+
+  times = range_list(0, end_of_time)
+  Track {
+    start: 0,
+    readings: times.map(time => reading_at(state, study, site, time)),
+    seconds: times.map(time => second_at(state, study, site, time)),
+  }
 }

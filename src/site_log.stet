@@ -191,7 +191,7 @@ fn SiteLog.seconds(self, state: State, permit: Permit, span: Span) -> List<Secon
 
 // Whether `track` has what's saved for `span`. An interval that's cut by an end of the span may be
 // spoiled by something outside it, so this doesn't say how its seconds count.
-pub spec fn is_track_of(track: Track, state: State, study: Str, site: Str, span: Span) -> Bool {
+spec fn is_track_of(track: Track, state: State, study: Str, site: Str, span: Span) -> Bool {
   track.start == span.from
     and track.readings.size == span.seconds()
     and every time in span.from..span.to {
@@ -205,13 +205,54 @@ pub spec fn is_track_of(track: Track, state: State, study: Str, site: Str, span:
 // a time here too.
 pub fn SiteLog.track(self, state: State, permit: Permit, span: Span) -> Track {
   proved require @is_from(state, permit.study_id)
-  claim is_track_of(result, state, permit.study_id, @site_id, span.with_margin(3_600))
+  claim if history.has_short_intervals(state, permit.study_id, @site_id) {
+    result.stands_for(history.track(state, permit.study_id, @site_id), span)
+  }
 
   around = span.with_margin(hour)
   readings = @readings(state, permit, around)
   exclusions = @exclusions(state, permit, around, readings)
   seconds = summary.screen(around.from, readings.map(reading => reading?.level), exclusions)
-  Track { start: around.from, readings, seconds }
+  track = Track { start: around.from, readings, seconds }
+  proof stands_for_history(track, state, permit.study_id, @site_id, span)
+  track
+}
+
+proof fn stands_for_history(track: Track, state: State, study: Str, site: Str, span: Span) {
+  spec around = span.with_margin(3_600)
+
+  require is_track_of(track, state, study, site, span.with_margin(3_600))
+
+  claim if history.has_short_intervals(state, study, site) {
+    track.stands_for(history.track(state, study, site), span)
+  }
+
+  if not history.has_short_intervals(state, study, site) { return }
+
+  whole = history.track(state, study, site)
+  prove not whole.continues(0) and not whole.continues(history.end_of_time)
+  prove every time in span.from..span.to {
+    time - 3_600 < whole.interval_start(time) and whole.interval_end(time) <= time + 3_600
+  } by {
+    history.an_hour_is_enough(
+      state,
+      study,
+      site,
+      Span { from: max(time - 3_599, 0), to: min(time + 3_600, history.end_of_time) },
+      time,
+    )
+  }
+
+  prove every time in span.from - 3_599..span.to + 3_600 {
+    track.continues(time) == whole.continues(time)
+  }
+
+  prove every time in around.from..around.to {
+    if span.from - 3_600 < whole.interval_start(time)
+        and whole.interval_end(time) < span.to + 3_600 {
+      history.is_whole_in(state, study, site, around, time)
+    }
+  }
 }
 
 // Whether `tally` has each saved second of `parts` just once.

@@ -14,7 +14,7 @@ pub data Track { start: Time, readings: List<Reading?>, seconds: List<Second> }
   where readings.size == seconds.size
 
 // Whether the second at `time` is in the same interval as the one before it.
-spec fn Track.continues(self, time: Int) -> Bool {
+pub spec fn Track.continues(self, time: Int) -> Bool {
   @readings.get(time - @start) is some(some(reading)) and reading.continues
 }
 
