@@ -124,7 +124,8 @@ Proved, for calls that return:
 - A pair's reduction is the yard's drop less the reference's. If those are equal in every pair, the
   yard's reduction is 0, and lowering both meters' later averages alike never changes it.
 - Paired periods are similar as above, none is paired twice, and no two that are similar are both
-  left out. Choosing the usable quarter hours, and the closest partner, is only tested.
+  left out. They're chosen from all of each survey's usable quarter hours and no others, each with its
+  own weather, traffic and levels. Choosing the closest partner is only tested.
 - Saving a post keeps every saved level, adds each new one at its own site and seconds, and changes
   nothing else. It's refused for a conflict exactly if a second disagrees. No route can save an
   interval of over an hour.

@@ -75,10 +75,11 @@ pub spec fn Track.adds_up_to(
   tally: Tally,
   yard: Track,
   reference: Track,
-  span: Span,
+  from: Int,
+  to: Int,
 ) -> Bool {
-  tally.used == counted(yard, reference, span.from, span.to)
-    and 0 <= tally.energy - @shares(yard, reference, span.from, span.to) <= tally.used
+  tally.used == counted(yard, reference, from, to)
+    and 0 <= tally.energy - @shares(yard, reference, from, to) <= tally.used
 }
 
 // Whichever meter logs the longer intervals, a second counts only if both used it. And neither
@@ -100,6 +101,7 @@ pub proof fn only_the_same_sound_is_compared(yard: Track, reference: Track, time
 // Whether this track shows enough of `whole` to compare it with any other during `span`. It has the
 // same intervals for an hour on each side, and the seconds of each that's all there count alike.
 pub spec fn Track.stands_for(self, whole: Track, span: Span) -> Bool {
+  opaque
   (every time in span.from..span.to {
     time - 3_600 < whole.interval_start(time) and whole.interval_end(time) <= time + 3_600
   })
@@ -137,67 +139,4 @@ pub proof fn parts_compare_alike(
     parts_compare_alike(yard, whole_yard, reference, whole_reference, span, from, to - 1)
     second_compares_alike(yard, whole_yard, reference, whole_reference, span, to - 1)
   }
-}
-
-proof fn second_compares_alike(
-  yard: Track,
-  whole_yard: Track,
-  reference: Track,
-  whole_reference: Track,
-  span: Span,
-  time: Int,
-) {
-  require yard.stands_for(whole_yard, span), reference.stands_for(whole_reference, span)
-  require span.from <= time < span.to
-  claim counts(yard, reference, time) == counts(whole_yard, whole_reference, time)
-  claim yard.share(yard, reference, time) == whole_yard.share(whole_yard, whole_reference, time)
-  claim reference.share(yard, reference, time)
-    == whole_reference.share(whole_yard, whole_reference, time)
-
-  yard.has_the_same_interval(whole_yard, span, time)
-  reference.has_the_same_interval(whole_reference, span, time)
-  prove stretch_at(yard, reference, time) == stretch_at(whole_yard, whole_reference, time)
-  if stretch_at(whole_yard, whole_reference, time) is some(stretch) {
-    yard.has_the_same_stretch(whole_yard, span, stretch)
-    reference.has_the_same_stretch(whole_reference, span, stretch)
-  }
-}
-
-proof fn Track.has_the_same_interval(self, whole: Track, span: Span, time: Int) {
-  require @stands_for(whole, span), span.from <= time < span.to
-  claim @interval_start(time) == whole.interval_start(time),
-    @interval_end(time) == whole.interval_end(time)
-
-  prove not @continues(whole.interval_start(time)) and not @continues(whole.interval_end(time))
-}
-
-proof fn Track.has_the_same_stretch(self, whole: Track, span: Span, stretch: Stretch) {
-  require @stands_for(whole, span)
-  require any from in span.from - 3_599..stretch.from + 1 { not whole.continues(from) }
-  require any to in stretch.to..span.to + 3_600 { not whole.continues(to) }
-  claim @uses_all(stretch) == whole.uses_all(stretch),
-    @energy_in(stretch) == whole.energy_in(stretch)
-
-  prove every time in stretch.from..stretch.to { @second_at(time) == whole.second_at(time) }
-}
-
-proof fn Track.interval_of_each_second(self, interval: Span, time: Int) {
-  require @has_interval(interval), interval.from <= time < interval.to
-  claim @interval_start(time) == interval.from, @interval_end(time) == interval.to
-}
-
-// Seconds that have the same stretch all count or all don't, and each adds as much.
-proof fn Track.one_stretch(self, yard: Track, reference: Track, from: Int, at: Int, to: Int) {
-  require from <= at < to
-  require every time in at..to {
-    stretch_at(yard, reference, time) == stretch_at(yard, reference, at)
-  }
-
-  claim counted(yard, reference, from, to)
-    == counted(yard, reference, from, at) + if counts(yard, reference, at) { to - at } else { 0 }
-  claim @shares(yard, reference, from, to)
-    == @shares(yard, reference, from, at) + (to - at) * @share(yard, reference, at)
-  decreases to - at
-
-  if at + 1 < to { @one_stretch(yard, reference, from, at, to - 1) }
 }

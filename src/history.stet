@@ -110,6 +110,7 @@ pub proof fn reported_noise_is_never_used(
 
 // Whether each saved interval has its first second, and lasts an hour at most.
 pub spec fn has_short_intervals(state: State, study: Str, site: Str) -> Bool {
+  opaque
   every time: Int {
     if continues(state, study, site, time) {
       any first in time - 3_599..time {

@@ -14,20 +14,23 @@ pub spec fn has_enough(yard: Track, reference: Track, quarter_hour: Span) -> Boo
   tracks.counted(yard, reference, quarter_hour.from, quarter_hour.to) >= 675
 }
 
-// Whether both levels are averages over just those seconds of `span` that count.
-pub spec fn Heard.is_from(self, yard: Track, reference: Track, span: Span) -> Bool {
+// Whether both levels are averages over just those seconds from `from` up to `to` that count.
+pub spec fn Heard.is_from(self, yard: Track, reference: Track, from: Int, to: Int) -> Bool {
+  opaque
   (any tally: Tally {
-    yard.adds_up_to(tally, yard, reference, span) and tally.average() == @yard
+    yard.adds_up_to(tally, yard, reference, from, to) and tally.average() == @yard
   })
     and any tally: Tally {
-      reference.adds_up_to(tally, yard, reference, span) and tally.average() == @reference
+      reference.adds_up_to(tally, yard, reference, from, to) and tally.average() == @reference
     }
 }
 
 // Returns none if too few of a quarter hour's seconds can be compared.
 pub fn heard_together(yard: Track, reference: Track, quarter_hour: Span) -> Heard? {
   claim (result is not none) == has_enough(yard, reference, quarter_hour)
-  claim if result is some(heard) { heard.is_from(yard, reference, quarter_hour) }
+  claim if result is some(heard) {
+    heard.is_from(yard, reference, quarter_hour.from, quarter_hour.to)
+  }
 
   (at_yard, at_reference) = tracks.shared(yard, reference, quarter_hour)
   if at_yard.used < min_shared_seconds { return none }

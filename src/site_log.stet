@@ -13,6 +13,7 @@ pub type SiteLog { pub readonly site_id: Text, disturbed: List<Span> }
 
 // Whether it has each saved disturbance that reached the site, and no other.
 pub spec fn SiteLog.is_from(self, state: State, study: Str) -> Bool {
+  opaque
   (every id: Text {
     if history.disturbance_at(state, study, @site_id, id) is some(span) { @disturbed.has(span) }
   })

@@ -19,6 +19,8 @@ pub data Span { from: Time, to: Time } where from <= to
 
 pub fn Span.seconds(self) -> Int { @to - @from }
 
+pub spec fn Span.is_in_quarters(self) -> Bool { @from % 900 == 0 and @to % 900 == 0 }
+
 // Adds `seconds` at each end, as far as Times go.
 pub fn Span.with_margin(self, seconds: Size) -> Span {
   Span { from: max(@from - seconds, 0), to: min(@to + seconds, end_of_time) }

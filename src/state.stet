@@ -12,6 +12,10 @@ pub type Name = Text where 1 <= it.size <= 200
 // The times to compare. The wall was built between them.
 pub data Surveys { before: Span, after: Span } where before.to <= after.from
 
+pub spec fn Surveys.is_in_quarters(self) -> Bool {
+  @before.is_in_quarters() and @after.is_in_quarters()
+}
+
 // The measurements for one wall. `engineer` is the member who created it, and `time_zone` is an
 // IANA name, which says when its days and nights begin.
 pub data Study { engineer: Text, name: Name, time_zone: Text, surveys: Surveys? = none }

@@ -2,7 +2,7 @@
 //
 // A level says nothing about any part of its interval. Set against just a part of that time at the
 // other meter, a truck in the rest of it would look like the work of the wall.
-part counting
+part counting, proofs/tracks
 
 import ./recording { Reading }
 import ./sound { Second, Tally }
@@ -115,8 +115,8 @@ fn Track.energy(self, stretch: Span, count: Int) -> i128? {
 // Tallies the seconds of `span` that can be compared, at the yard and at the reference. Each track
 // has to hold the whole of every interval, at either meter, that overlaps `span`.
 pub fn shared(yard: Track, reference: Track, span: Span) -> (Tally, Tally) {
-  claim yard.adds_up_to(result.0, yard, reference, span)
-  claim reference.adds_up_to(result.1, yard, reference, span)
+  claim yard.adds_up_to(result.0, yard, reference, span.from, span.to)
+  claim reference.adds_up_to(result.1, yard, reference, span.from, span.to)
 
   var used = 0, yard_energy: i128 = 0, reference_energy: i128 = 0
   var at = span.from, at_yard = yard.interval_at(at), at_reference = reference.interval_at(at)
