@@ -125,7 +125,8 @@ Proved, for calls that return:
   yard's reduction is 0, and lowering both meters' later averages alike never changes it.
 - Paired periods are similar as above, none is paired twice, and no two that are similar are both
   left out. They're chosen from all of each survey's usable quarter hours and no others, each with its
-  own weather, traffic and levels. Choosing the closest partner is only tested.
+  own weather, traffic and levels. Each later one gets the closest that's free, though how
+  closeness is scored is only tested.
 - Saving a post keeps every saved level, adds each new one at its own site and seconds, and changes
   nothing else. It's refused for a conflict exactly if a second disagrees. No route can save an
   interval of over an hour.

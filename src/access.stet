@@ -30,6 +30,8 @@ pub fn permit(state: State, member: Str, study_id: Str, action: Action) -> Permi
     result.study_id == study_id and result.reader.owner == study_id
   }
 
+  claim if succeeds { state.studies.row(study_id) == result.study }
+
   role = error.found(state.role(member, study_id))
   if not may(role, action) {
     fail error.forbidden("your role doesn't allow that", code: "role")

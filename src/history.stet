@@ -123,7 +123,8 @@ pub spec fn has_short_intervals(state: State, study: Str, site: Str) -> Bool {
 // `State.rules` proves that every change keeps this true.
 pub spec fn is_valid(state: State) -> Bool {
   every study: Text {
-    every site: Text { has_short_intervals(state, study, site) }
+    (state.studies.row(study)?.surveys is not some(surveys) or surveys.is_in_quarters())
+      and every site: Text { has_short_intervals(state, study, site) }
   }
 }
 

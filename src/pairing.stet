@@ -28,6 +28,9 @@ pub fn pair_up(before: [Conditions], after: [Conditions]) -> List<Pair> {
     }
   }
 
+  // The later periods choose in order, and none passes over a closer one that's still free.
+  claim every i, pair in result { is_closest(pair, result[..i], before, after) }
+
   var pairs = List<Pair>(), is_taken = List.filled(before.size, false)
   for at, wanted in after {
     invariant every pair in pairs {
@@ -40,12 +43,25 @@ pub fn pair_up(before: [Conditions], after: [Conditions]) -> List<Pair> {
       }
     }
 
+    invariant every i, pair in pairs { is_closest(pair, pairs[..i], before, after) }
+
     closest = closest_free(before, is_taken, wanted) else continue
     is_taken[closest] = true
     pairs.push(Pair { before: closest, after: at })
   }
 
   pairs
+}
+
+spec fn is_closest(pair: Pair, earlier: [Pair], before: [Conditions], after: [Conditions]) -> Bool {
+  wanted = after.get(pair.after) else return false
+  chosen = before.get(pair.before) else return false
+  (every other in earlier { other.after < pair.after }) and every at, candidate in before {
+    if candidate.is_similar_to(wanted)
+        and candidate.difference_from(wanted) < chosen.difference_from(wanted) {
+      any other in earlier { other.before == at }
+    }
+  }
 }
 
 // The first wins a tie.
@@ -57,8 +73,26 @@ fn closest_free(candidates: [Conditions], is_taken: [Bool], wanted: Conditions) 
     every at in 0..candidates.size { is_taken[at] or not candidates[at].is_similar_to(wanted) }
   }
 
+  claim if result is some(closest) {
+    every at, candidate in candidates {
+      is_taken[at]
+        or not candidate.is_similar_to(wanted)
+        or not (candidate.difference_from(wanted) < candidates[closest].difference_from(wanted))
+    }
+  }
+
   var closest: Size? = none, least = 0.0
   for at, candidate in candidates {
+    invariant if closest is some(best) {
+      best < at and identical(least, candidates[best].difference_from(wanted))
+    }
+
+    invariant every i in 0..at {
+      is_taken[i]
+        or not candidates[i].is_similar_to(wanted)
+        or (closest is not none and not (candidates[i].difference_from(wanted) < least))
+    }
+
     if is_taken[at] or not candidate.is_similar_to(wanted) { continue }
 
     difference = candidate.difference_from(wanted)

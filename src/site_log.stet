@@ -24,6 +24,7 @@ pub spec fn SiteLog.is_from(self, state: State, study: Str) -> Bool {
 
 // Fails with 404 unless the study has this site.
 pub fn open(state: State, permit: Permit, site_id: Str) -> SiteLog {
+  claim succeeds == (state.sites.row((permit.study_id, site_id)) is not none)
   claim if succeeds {
     result.site_id == site_id and result.is_from(state, permit.study_id)
   }

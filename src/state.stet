@@ -176,8 +176,8 @@ pub State is saved_state.Stored {
       message: "The study has too many reports of weather or traffic.",
     )
 
-    // No saved interval is over an hour, which is as far as site_log.stet looks for the rest of
-    // one.
+    // The proofs about results rely on this: no saved interval is over an hour, and surveys go by
+    // whole quarter hours.
     if not tx.skips_proof {
       proved require if history.is_valid(before) { history.is_valid(after) }
     }

@@ -26,10 +26,12 @@ pub data Findings { usable_before: Int, usable_after: Int, matches: List<Match> 
 
 // Returns the findings for each of `yard_ids`, in the same order.
 pub fn findings(state: State, permit: Permit, yard_ids: [Text]) -> List<Findings> {
-  claim if succeeds
-      and history.is_valid(state)
-      and permit.study.surveys is some(surveys)
-      and surveys.is_in_quarters() {
+  proved require state.studies.row(permit.study_id) == permit.study
+  claim succeeds
+    == (permit.study.surveys is not none
+      and (state.sites.row((permit.study_id, reference)) is not none)
+      and every id in yard_ids { (state.sites.row((permit.study_id, id)) is not none) })
+  claim if succeeds and history.is_valid(state) and permit.study.surveys is some(surveys) {
     result.size == yard_ids.size
       and every i, id in yard_ids { result[i].is_for(state, permit.study_id, id, surveys) }
   }
@@ -37,12 +39,13 @@ pub fn findings(state: State, permit: Permit, yard_ids: [Text]) -> List<Findings
   surveys = permit.study.surveys
     else fail error.conflict("the engineer hasn't set the surveys yet", code: "no_surveys")
 
+  prove if history.is_valid(state) { surveys.is_in_quarters() }
   yards = yard_ids.map(id => site_log.open(state, permit, id))
   prove yards.size == yard_ids.size and every i, id in yard_ids { yards[i].site_id == id }
   before = samples_in(state, permit, yards, surveys.before)
   after = samples_in(state, permit, yards, surveys.after)
   found = List.filled_by(yards.size, at => match_up(before[at], after[at]))
-  prove if history.is_valid(state) and surveys.is_in_quarters() {
+  prove if history.is_valid(state) {
     every i, id in yard_ids { found[i].is_for(state, permit.study_id, id, surveys) }
   } by {
     prove every i, id in yard_ids { found[i].is_for(state, permit.study_id, id, surveys) } by {
@@ -67,6 +70,7 @@ fn samples_in(state: State, permit: Permit, yards: [SiteLog], survey: Span) -> L
   proved require every yard in yards { yard.is_from(state, permit.study_id) }
   spec study = permit.study_id
   spec is_sound = history.is_valid(state) and survey.is_in_quarters()
+  claim succeeds == (state.sites.row((study, reference)) is not none)
   claim if succeeds { result.size == yards.size }
   claim if succeeds and is_sound { are_for(result, yards, state, study, survey.from, survey.to) }
 
