@@ -132,9 +132,10 @@ Proved, for calls that return:
   interval of over an hour.
 - A stranger gets no permit for a study, and only the engineer, a technician or that site's key gets
   one to post levels. That each route asks for the right permit is only tested.
+- No route changes or removes a saved level, and only the right roles change a study's settings,
+  people, sites and field notes. These are checked on every change too.
 
-Checked on every change: no saved level is changed or removed, only the right roles change a study's
-settings, people, sites and field notes, and the quotas in NOTES.md hold.
+Checked on every change: the quotas in NOTES.md.
 
 Only tested: the conversions between decibels and energy, L90, days and Ldn, the JSON replies,
 posts that race, and crashes and disk faults. A script also runs the largest study through the

@@ -75,7 +75,7 @@ fn Series.by_second(self) -> List<Reading?> {
   readings
 }
 
-// Whether `after` is `before` with `readings` added at the permit's site, from `start` on.
+// Whether the permit's site has `readings` from `start` on, and otherwise just what it had.
 spec fn is_saved(
   before: State,
   after: State,
@@ -83,18 +83,29 @@ spec fn is_saved(
   start: Int,
   readings: [Reading?],
 ) -> Bool {
+  every time: Int {
+    history.reading_at(after, permit.study_id, permit.site_id, time)
+      == if readings.get(time - start) is some(some(reading)) {
+        some(reading)
+      } else {
+        history.reading_at(before, permit.study_id, permit.site_id, time)
+      }
+  }
+}
+
+// Whether each row that changed is a recording at the permit's site, and has lost nothing.
+spec fn only_adds(before: State, after: State, permit: SitePermit) -> Bool {
   identical(after, State { ..before, recordings: after.recordings })
-    and (every key: (Text, Text, Time) {
-      (key.0 == permit.study_id and key.1 == permit.site_id)
-        or identical(after.recordings.row(key), before.recordings.row(key))
-    })
-    and every time: Int {
-      history.reading_at(after, permit.study_id, permit.site_id, time)
-        == if readings.get(time - start) is some(some(reading)) {
-          some(reading)
-        } else {
-          history.reading_at(before, permit.study_id, permit.site_id, time)
-        }
+    and every key: (Text, Text, Time) {
+      (earlier, later) = (before.recordings.row(key), after.recordings.row(key))
+      reader = private_rows.read_as(permit.study_id)
+      identical(later, earlier)
+        or (key.0 == permit.study_id
+          and key.1 == permit.site_id
+          and later?.read(reader) is some(added)
+          and (earlier?.read(reader) is not some(saved) or every at in 0..quarter {
+            saved.readings[at] is none or added.readings[at] == saved.readings[at]
+          }))
     }
 }
 
@@ -108,11 +119,13 @@ fn save(edit state: State, permit: SitePermit, span: Span, readings: [Reading?])
   }
 
   claim if succeeds { is_saved(old state, state, permit, span.from, readings) }
+  claim if succeeds { only_adds(old state, state, permit) }
 
   pieces = span.pieces(quarter)
   for done, piece in pieces {
     spec reached = if done == 0 { span.from } else { pieces[done - 1].to }
 
+    invariant only_adds(old state, state, permit)
     invariant is_saved(old state, state, permit, span.from, readings[..reached - span.from])
     invariant every i, reading in readings[..reached - span.from] {
       not recording.disagree(history.reading_at(old state, study, site, span.from + i), reading)
@@ -147,10 +160,11 @@ fn save(edit state: State, permit: SitePermit, span: Span, readings: [Reading?])
 fn save_series(edit state: State, permit: SitePermit, series: Series, now: Moment) {
   spec study = permit.study_id
   spec site = permit.site_id
-  claim if succeeds and history.has_short_intervals(old state, study, site) {
-    history.has_short_intervals(state, study, site)
+  claim if succeeds {
+    is_saved(old state, state, permit, series.start.to_parts().0, series.by_second())
   }
 
+  claim if succeeds { only_adds(old state, state, permit) }
   claim if succeeds and history.is_valid(old state) { history.is_valid(state) }
 
   (span, readings) = (series.span(now), series.by_second())

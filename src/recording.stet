@@ -40,6 +40,10 @@ pub spec fn disagree(a: Reading?, b: Reading?) -> Bool {
 
 // Whether every reading in `earlier` is still here.
 pub fn Recording.keeps(self, earlier: Recording) -> Bool {
+  claim result == every at in 0..quarter {
+    earlier.readings[at] is none or @readings[at] == earlier.readings[at]
+  }
+
   for at, reading in earlier.readings {
     if reading is not none and @readings[at] != reading { return false }
   }

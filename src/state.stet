@@ -110,7 +110,8 @@ pub State is saved_state.Stored {
 
     by_engineer = studies.all_old_rows(before.studies, study => study.engineer == tx.user_id)
       and studies.all_new_values(before.studies, study => study.engineer, id => id == tx.user_id)
-    tx.guard_rule("only its engineer changes a study", by_engineer)
+    kept_studies = tx.keeps_rule("only its engineer changes a study", by_engineer)
+    proved require kept_studies
 
     tx.guard_rule(
       "an engineer has at most 200 studies",
@@ -118,10 +119,10 @@ pub State is saved_state.Stored {
       message: "You have too many studies.",
     )
 
-    tx.guard_rule(
-      "only its engineer lets people into a study",
-      roles.all_changes(before.roles, ((id, _), _, _) => before.role(tx.user_id, id) == :engineer),
-    )
+    invited =
+      roles.all_changes(before.roles, ((id, _), _, _) => before.role(tx.user_id, id) == :engineer)
+    kept_people = tx.keeps_rule("only its engineer lets people into a study", invited)
+    proved require kept_people
 
     tx.guard_rule(
       "a study has at most 2,000 people",
@@ -133,7 +134,9 @@ pub State is saved_state.Stored {
       old_site is none and new_site?.owner == id and after.role(tx.user_id, id) == :engineer
     })
 
-    tx.guard_rule("only its engineer adds a site to a study, and it stays there", sites_added)
+    kept_sites =
+      tx.keeps_rule("only its engineer adds a site to a study, and it stays there", sites_added)
+    proved require kept_sites
 
     tx.guard_rule(
       "a study has at most 24 yards",
@@ -148,7 +151,9 @@ pub State is saved_state.Stored {
         and (old_row?.read(reader) is not some(earlier) or recording.keeps(earlier))
     })
 
-    tx.guard_rule("a level is saved at a real site, and never changed or removed", levels_kept)
+    kept_levels =
+      tx.keeps_rule("a level is saved at a real site, and never changed or removed", levels_kept)
+    proved require kept_levels
 
     tx.guard_rule(
       "a site has at most two years of levels",
@@ -161,7 +166,9 @@ pub State is saved_state.Stored {
     by_crew = is_by_crew(before, tx.user_id, before.disturbances, disturbances)
       and is_by_crew(before, tx.user_id, before.weather, weather)
       and is_by_crew(before, tx.user_id, before.traffic, traffic)
-    tx.guard_rule("only its engineer and technicians change a study's field notes", by_crew)
+    kept_notes =
+      tx.keeps_rule("only its engineer and technicians change a study's field notes", by_crew)
+    proved require kept_notes
 
     tx.guard_rule(
       "a study has at most 10,000 disturbances",
