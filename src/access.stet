@@ -25,6 +25,18 @@ pub check Permit {
 
 // A stranger gets 404, as if the study didn't exist, and the wrong role gets 403.
 pub fn permit(state: State, member: Str, study_id: Str, action: Action) -> Permit {
+  proved require action is not :see_reductions
+  claim if succeeds { result.role is not :resident }
+
+  admit(state, member, study_id, action)
+}
+
+// The only permit that a resident can get. main.stet lists the functions that may ask for one.
+pub fn permit_for_anyone_in(state: State, member: Str, study_id: Str) -> Permit {
+  admit(state, member, study_id, :see_reductions)
+}
+
+fn admit(state: State, member: Str, study_id: Str, action: Action) -> Permit {
   claim succeeds == (state.role(member, study_id) is some(held) and may(held, action))
   claim if succeeds {
     result.study_id == study_id and result.reader.owner == study_id

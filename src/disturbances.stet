@@ -8,7 +8,7 @@ import server/private_rows { Private }
 import server/verbs { Verbs }
 import ./access
 import ./spans
-import ./state { database, Disturbance, Name }
+import ./state { database, Disturbance, Name, State }
 
 pub fn add_routes(edit router: http.Router<Text>) {
   router.read("GET /studies/:study/disturbances", list)
@@ -19,7 +19,7 @@ pub fn add_routes(edit router: http.Router<Text>) {
 data NewDisturbance is Json { from: Timestamp, to: Timestamp, site: Text?, cause: Name }
 
 data DisturbanceReply { id: Text, from: Timestamp, to: Timestamp, site: Text?, cause: Text }
-data Disturbances { disturbances: List<DisturbanceReply>, next: Text? }
+pub data Disturbances { disturbances: List<DisturbanceReply>, next: Text? }
 DisturbanceReply is Json { writes_null = true }
 Disturbances is Json { writes_null = true }
 
@@ -36,12 +36,14 @@ fn reply_for(id: Str, disturbance: Disturbance) -> DisturbanceReply {
 data Wanted is http.Query { cursor: Text = "" }
 
 fn list(caller: SignedIn<Text>, request: Request, study: Str, wanted: Wanted) -> Disturbances {
-  database.read(request, state => {
-    permit = access.permit(state, caller.id, study, :see_measurements)
-    rows = state.disturbances.all().under(permit.study_id)
-    page = rows.page(wanted.cursor, 200, ((_, id), stored) => reply_for(id, permit.open(stored)))
-    Disturbances { disturbances: page.items, next: page.next }
-  })
+  database.read(request, state => page_for(state, caller.id, study, wanted.cursor))
+}
+
+pub fn page_for(state: State, member: Str, study: Str, cursor: Str) -> Disturbances {
+  permit = access.permit(state, member, study, :see_measurements)
+  rows = state.disturbances.all().under(permit.study_id)
+  page = rows.page(cursor, 200, ((_, id), stored) => reply_for(id, permit.open(stored)))
+  Disturbances { disturbances: page.items, next: page.next }
 }
 
 fn add(caller: SignedIn<Text>, request: Request, study: Str, new: NewDisturbance) -> Response {

@@ -8,7 +8,7 @@ import server/verbs { Verbs }
 import ./access
 import ./conditions { Bearing, Flow, Percent, Traffic, Weather, WindSpeed }
 import ./spans { quarter, Period, Time }
-import ./state { database }
+import ./state { database, State }
 
 pub fn add_routes(edit router: http.Router<Text>) {
   router.read("GET /studies/:study/conditions", list)
@@ -84,17 +84,19 @@ fn remove_traffic(
 
 data Notes { from: Timestamp, weather: Weather?, traffic: Traffic? }
 Notes is Json { writes_null = true }
-data NotesList is Json { quarters: List<Notes> }
+pub data NotesList is Json { quarters: List<Notes> }
 
 fn list(caller: SignedIn<Text>, request: Request, study: Str, period: Period) -> NotesList {
-  database.read(request, state => {
-    permit = access.permit(state, caller.id, study, :see_measurements)
-    notes = quarters(period.from, period.to).map(start => Notes {
-      from: spans.timestamp(start),
-      weather: state.weather.get((permit.study_id, start)).map(row => permit.open(row)),
-      traffic: state.traffic.get((permit.study_id, start)).map(row => permit.open(row)),
-    })
+  database.read(request, state => notes_for(state, caller.id, study, period))
+}
 
-    NotesList { quarters: notes }
+pub fn notes_for(state: State, member: Str, study: Str, period: Period) -> NotesList {
+  permit = access.permit(state, member, study, :see_measurements)
+  notes = quarters(period.from, period.to).map(start => Notes {
+    from: spans.timestamp(start),
+    weather: state.weather.get((permit.study_id, start)).map(row => permit.open(row)),
+    traffic: state.traffic.get((permit.study_id, start)).map(row => permit.open(row)),
   })
+
+  NotesList { quarters: notes }
 }

@@ -17,6 +17,7 @@ import ./disturbances
 import ./field_notes
 import ./meter_keys
 import ./people
+import ./privacy
 import ./readings
 import ./results
 import ./sites
@@ -27,8 +28,18 @@ import ./summaries
 // A study's private rows can only be read by those whom access.stet lets in.
 claim never uses private_rows.read_as except [
   access.permit,
+  access.permit_for_anyone_in,
   access.permit_to_post,
   state.State.rules,
+]
+
+// A permit opens all of a study's rows, so a resident gets one only for the replies that
+// privacy.stet and results.stet describe.
+claim never uses access.permit_for_anyone_in except [
+  studies.studies_for,
+  studies.study_for,
+  sites.sites_for,
+  results.reductions_for,
 ]
 
 fn add_routes(edit router: http.Router<Text>) {

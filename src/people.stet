@@ -4,7 +4,7 @@ import json { Json }
 import server/http { Request, Response, SignedIn }
 import server/verbs { Verbs }
 import ./access
-import ./state { database, GuestRole, Name }
+import ./state { database, GuestRole, Name, State }
 
 pub fn add_routes(edit router: http.Router<Text>) {
   router.read("GET /studies/:study/people", list)
@@ -17,11 +17,7 @@ data Person is Json { id: Text, name: Text, role: GuestRole }
 data People is Json { people: List<Person> }
 
 fn list(caller: SignedIn<Text>, request: Request, study: Str) -> People {
-  roles = database.read(request, state => {
-    permit = access.permit(state, caller.id, study, :manage)
-    state.roles.all().under(permit.study_id).to_list()
-  })
-
+  roles = database.read(request, state => roles_for(state, caller.id, study))
   members = database.members()
   people = roles.map((((_, id), role)) => {
     member = members.get(id) else panic("members are never removed")
@@ -29,6 +25,11 @@ fn list(caller: SignedIn<Text>, request: Request, study: Str) -> People {
   })
 
   People { people }
+}
+
+pub fn roles_for(state: State, member: Str, study: Str) -> List<((Text, Text), GuestRole)> {
+  permit = access.permit(state, member, study, :manage)
+  state.roles.all().under(permit.study_id).to_list()
 }
 
 // Adds a member to the study, or changes their role in it.

@@ -4,15 +4,16 @@ import json { Json }
 import time { Timestamp }
 import server/http { Request, SignedIn }
 import server/verbs { Verbs }
-import ./access
+import ./access { Permit }
 import ./conditions { Traffic, Weather }
-import ./reduction { Effect }
-import ./sites
+import ./history
+import ./reduction { Comparison, Effect }
+import ./sites { NamedSite }
 import ./sound { Decibels }
 import ./spans
-import ./state { database, reference }
+import ./state { database, reference, State }
 import ./summaries
-import ./survey { Sample }
+import ./survey { Findings, Sample }
 
 pub fn add_routes(edit router: http.Router<Text>) {
   router.with(summaries.long_read, group => {
@@ -31,24 +32,67 @@ data YardResult {
 }
 
 YardResult is Json { writes_null = true }
-data Results is Json { yards: List<YardResult> }
+pub data Results is Json { yards: List<YardResult> }
+
+// Whether it has just the counts and the effect of that yard's own pairs. This is all that a
+// resident is told of the measurements.
+spec fn YardResult.is_for(self, state: State, study: Str) -> Bool {
+  surveys = state.studies.row(study)?.surveys else return false
+  any id: Text {
+    id == @site
+      and any found: Findings { found.is_for(state, study, id, surveys) and @sums_up(found) }
+  }
+}
+
+spec fn YardResult.sums_up(self, found: Findings) -> Bool {
+  opaque
+  compared = found.matches.map(it => Comparison { before: it.before.heard, after: it.after.heard })
+  (@usable_before, @usable_after, @pairs)
+      == (found.usable_before, found.usable_after, compared.size)
+    and @effect == reduction.effect_of(compared)
+}
 
 fn list_reductions(caller: SignedIn<Text>, request: Request, study: Str) -> Results {
-  database.read(request, state => {
-    permit = access.permit(state, caller.id, study, :see_reductions)
-    yards = sites.all(state, permit).filter(site => site.id != reference)
-    findings = survey.findings(state, permit, yards.map(yard => yard.id))
-    results = List.filled_by(yards.size, at => YardResult {
-      site: yards[at].id,
-      name: yards[at].name,
-      usable_before: findings[at].usable_before,
-      usable_after: findings[at].usable_after,
-      pairs: findings[at].matches.size,
-      effect: reduction.effect_of(findings[at].matches.map(it => it.comparison())),
-    })
+  database.read(request, state => reductions_for(state, caller.id, study))
+}
 
-    Results { yards: results }
-  })
+pub fn reductions_for(state: State, member: Str, study: Str) -> Results {
+  results_for(state, access.permit_for_anyone_in(state, member, study))
+}
+
+fn results_for(state: State, permit: Permit) -> Results {
+  proved require state.studies.row(permit.study_id) == permit.study
+  claim if succeeds and history.is_valid(state) {
+    every yard in result.yards { yard.is_for(state, permit.study_id) }
+  }
+
+  yards = sites.all(state, permit).filter(site => site.id != reference)
+  ids = yards.map(yard => yard.id)
+  findings = survey.findings(state, permit, ids)
+  results = List.filled_by(yards.size, at => result_for(yards[at], findings[at]))
+  prove if history.is_valid(state)
+      and state.studies.row(permit.study_id)?.surveys is some(surveys) {
+    every at, yard in results {
+      findings[at].is_for(state, permit.study_id, ids[at], surveys)
+        and ids[at] == yard.site
+        and yard.sums_up(findings[at])
+    }
+  }
+
+  Results { yards: results }
+}
+
+fn result_for(yard: NamedSite, found: Findings) -> YardResult {
+  claim result.site == yard.id, result.sums_up(found)
+
+  YardResult {
+    site: yard.id,
+    name: yard.name,
+    usable_before: found.usable_before,
+    usable_after: found.usable_after,
+    pairs: found.matches.size,
+    effect: reduction.effect_of(found.matches.map(it => it.comparison())),
+  }
 }
 
 data SampleReply {
@@ -60,7 +104,7 @@ data SampleReply {
 }
 
 data PairReply { reduction: Decibels, before: SampleReply, after: SampleReply }
-data Pairs is Json { pairs: List<PairReply> }
+pub data Pairs is Json { pairs: List<PairReply> }
 
 fn reply_for(sample: Sample) -> SampleReply {
   SampleReply {
@@ -74,16 +118,18 @@ fn reply_for(sample: Sample) -> SampleReply {
 
 // Shows the working behind one yard's reduction.
 fn list_pairs(caller: SignedIn<Text>, request: Request, study: Str, site: Str) -> Pairs {
-  database.read(request, state => {
-    permit = access.permit(state, caller.id, study, :see_measurements)
-    if site == reference { fail error.not_found("only a yard has pairs") }
+  database.read(request, state => pairs_for(state, caller.id, study, site))
+}
 
-    pairs = survey.findings(state, permit, [site])[0].matches.map(it => PairReply {
-      reduction: it.comparison().reduction(),
-      before: reply_for(it.before),
-      after: reply_for(it.after),
-    })
+pub fn pairs_for(state: State, member: Str, study: Str, site: Str) -> Pairs {
+  permit = access.permit(state, member, study, :see_measurements)
+  if site == reference { fail error.not_found("only a yard has pairs") }
 
-    Pairs { pairs }
+  pairs = survey.findings(state, permit, [site])[0].matches.map(it => PairReply {
+    reduction: it.comparison().reduction(),
+    before: reply_for(it.before),
+    after: reply_for(it.after),
   })
+
+  Pairs { pairs }
 }

@@ -19,12 +19,14 @@ pub fn all(state: State, permit: Permit) -> List<NamedSite> {
   rows.map((((_, id), stored)) => NamedSite { id, name: permit.open(stored).name })
 }
 
-data Sites is Json { sites: List<NamedSite> }
+pub data Sites is Json { sites: List<NamedSite> }
 
 fn list(caller: SignedIn<Text>, request: Request, study: Str) -> Sites {
-  database.read(request, state => {
-    Sites { sites: all(state, access.permit(state, caller.id, study, :see_reductions)) }
-  })
+  database.read(request, state => sites_for(state, caller.id, study))
+}
+
+pub fn sites_for(state: State, member: Str, study: Str) -> Sites {
+  Sites { sites: all(state, access.permit_for_anyone_in(state, member, study)) }
 }
 
 data NewYard is Json { name: Name }

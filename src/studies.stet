@@ -8,7 +8,7 @@ import server/private_rows { Private }
 import server/verbs { Verbs }
 import ./access { Permit }
 import ./spans { Span }
-import ./state { database, Name, reference, Role, Site, Study, Surveys }
+import ./state { database, Name, reference, Role, Site, State, Study, Surveys }
 
 pub fn add_routes(edit router: http.Router<Text>) {
   router.write("POST /studies", create)
@@ -20,9 +20,9 @@ pub fn add_routes(edit router: http.Router<Text>) {
 data NewStudy is Json { name: Name, time_zone: Text }
 data Period { from: Timestamp, to: Timestamp }
 data SurveyPeriods is Json { before: Period, after: Period }
-data StudyReply { id: Text, name: Text, time_zone: Text, role: Role, surveys: SurveyPeriods? }
+pub data StudyReply { id: Text, name: Text, time_zone: Text, role: Role, surveys: SurveyPeriods? }
 StudyReply is Json { writes_null = true }
-data Studies is Json { studies: List<StudyReply> }
+pub data Studies is Json { studies: List<StudyReply> }
 
 fn period_of(span: Span) -> Period {
   Period { from: spans.timestamp(span.from), to: spans.timestamp(span.to) }
@@ -54,19 +54,22 @@ fn create(caller: SignedIn<Text>, request: Request, new: NewStudy) -> Response {
 }
 
 fn list(caller: SignedIn<Text>, request: Request) -> Studies {
-  database.read(request, state => {
-    own = state.studies.all_with_key(it => it.engineer, caller.id).keys()
-    joined = state.roles.all_with_key(it => it.member, caller.id).keys().map(((id, _)) => id)
-    permits = (own + joined).map(id => access.permit(state, caller.id, id, :see_reductions))
-    Studies { studies: permits.map(reply_for) }
-  })
+  database.read(request, state => studies_for(state, caller.id))
+}
+
+pub fn studies_for(state: State, member: Str) -> Studies {
+  own = state.studies.all_with_key(it => it.engineer, member).keys()
+  joined = state.roles.all_with_key(it => it.member, member).keys().map(((id, _)) => id)
+  permits = (own + joined).map(id => access.permit_for_anyone_in(state, member, id))
+  Studies { studies: permits.map(reply_for) }
 }
 
 fn show(caller: SignedIn<Text>, request: Request, study: Str) -> StudyReply {
-  database.read(
-    request,
-    state => reply_for(access.permit(state, caller.id, study, :see_reductions)),
-  )
+  database.read(request, state => study_for(state, caller.id, study))
+}
+
+pub fn study_for(state: State, member: Str, study: Str) -> StudyReply {
+  reply_for(access.permit_for_anyone_in(state, member, study))
 }
 
 fn set_surveys(

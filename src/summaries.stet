@@ -25,7 +25,7 @@ pub fn add_routes(edit router: http.Router<Text>) {
 }
 
 data Seconds { period: Int, used: Int, excluded: Int, missing: Int }
-data SummaryReply { average: Decibels?, background: Decibels?, seconds: Seconds }
+pub data SummaryReply { average: Decibels?, background: Decibels?, seconds: Seconds }
 SummaryReply is Json { writes_null = true }
 
 fn reply_for(summary: Summary, parts: [Span]) -> SummaryReply {
@@ -48,12 +48,20 @@ fn summarize(
   site: Str,
   period: Period,
 ) -> SummaryReply {
-  database.read(request, state => {
-    permit = access.permit(state, caller.id, study, :see_measurements)
-    log = site_log.open(state, permit, site)
-    span = spans.read(period.from, period.to, max_days: 366)
-    reply_for(log.summarize(state, permit, [span]), [span])
-  })
+  database.read(request, state => summary_for(state, caller.id, study, site, period))
+}
+
+pub fn summary_for(
+  state: State,
+  member: Str,
+  study: Str,
+  site: Str,
+  period: Period,
+) -> SummaryReply {
+  permit = access.permit(state, member, study, :see_measurements)
+  log = site_log.open(state, permit, site)
+  span = spans.read(period.from, period.to, max_days: 366)
+  reply_for(log.summarize(state, permit, [span]), [span])
 }
 
 // The totals for the dates from `first` through `last`.
@@ -67,7 +75,7 @@ data Totals {
 
 Totals is Json { writes_null = true }
 
-data Dates is http.Query { first: Date, last: Date }
+pub data Dates is http.Query { first: Date, last: Date }
 
 fn totals_for(state: State, permit: Permit, log: SiteLog, dates: Dates) -> Totals {
   proved require log.is_from(state, permit.study_id)
@@ -89,7 +97,7 @@ fn totals_for(state: State, permit: Permit, log: SiteLog, dates: Dates) -> Total
   }
 }
 
-data DaysReply is Json { total: Totals, days: List<Totals> }
+pub data DaysReply is Json { total: Totals, days: List<Totals> }
 
 fn list_days(
   caller: SignedIn<Text>,
@@ -98,17 +106,19 @@ fn list_days(
   site: Str,
   dates: Dates,
 ) -> DaysReply {
-  database.read(request, state => {
-    permit = access.permit(state, caller.id, study, :see_measurements)
-    log = site_log.open(state, permit, site)
-    is_allowed = 0 <= time.days_between(dates.first, dates.last) < 31
-    error.check(is_allowed, "ask for 1 to 31 dates", code: "bad_period")
+  database.read(request, state => days_for(state, caller.id, study, site, dates))
+}
 
-    DaysReply {
-      total: totals_for(state, permit, log, dates),
-      days: dates.first.through(dates.last).map(date => {
-        totals_for(state, permit, log, Dates { first: date, last: date })
-      }),
-    }
-  })
+pub fn days_for(state: State, member: Str, study: Str, site: Str, dates: Dates) -> DaysReply {
+  permit = access.permit(state, member, study, :see_measurements)
+  log = site_log.open(state, permit, site)
+  is_allowed = 0 <= time.days_between(dates.first, dates.last) < 31
+  error.check(is_allowed, "ask for 1 to 31 dates", code: "bad_period")
+
+  DaysReply {
+    total: totals_for(state, permit, log, dates),
+    days: dates.first.through(dates.last).map(date => {
+      totals_for(state, permit, log, Dates { first: date, last: date })
+    }),
+  }
 }
