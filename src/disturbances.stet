@@ -5,6 +5,7 @@ import json { Json }
 import time { Timestamp }
 import server/http { Created, Reply, Request, Response, SignedIn }
 import server/private_rows { Private }
+import server/saved_state { Tx }
 import server/verbs { Verbs }
 import ./access
 import ./spans
@@ -16,7 +17,7 @@ pub fn add_routes(edit router: http.Router<Text>) {
   router.write("DELETE /studies/:study/disturbances/:disturbance", remove)
 }
 
-data NewDisturbance is Json { from: Timestamp, to: Timestamp, site: Text?, cause: Name }
+pub data NewDisturbance is Json { from: Timestamp, to: Timestamp, site: Text?, cause: Name }
 
 data DisturbanceReply { id: Text, from: Timestamp, to: Timestamp, site: Text?, cause: Text }
 pub data Disturbances { disturbances: List<DisturbanceReply>, next: Text? }
@@ -47,22 +48,26 @@ pub fn page_for(state: State, member: Str, study: Str, cursor: Str) -> Disturban
 }
 
 fn add(caller: SignedIn<Text>, request: Request, study: Str, new: NewDisturbance) -> Response {
-  database.write(request, caller, (state, tx) => {
-    permit = access.permit(state, tx.user_id, study, :record)
-    if new.site is some(site) { permit.check_site(state, site) }
+  database.write(request, caller, (state, tx) => save(edit state, edit tx, study, new))
+}
 
-    span = spans.read(new.from, new.to, max_days: 366)
-    (id, disturbance) = (tx.new_id(), Disturbance { span, site: new.site, cause: new.cause })
-    state.disturbances.insert((permit.study_id, id), Private(permit.study_id, disturbance))
-    Created(reply_for(id, disturbance)).respond()
-  })
+pub fn save(edit state: State, edit tx: Tx, study: Str, new: NewDisturbance) -> Response {
+  permit = access.permit(state, tx.user_id, study, :record)
+  if new.site is some(site) { permit.check_site(state, site) }
+
+  span = spans.read(new.from, new.to, max_days: 366)
+  (id, disturbance) = (tx.new_id(), Disturbance { span, site: new.site, cause: new.cause })
+  state.disturbances.insert((permit.study_id, id), Private(permit.study_id, disturbance))
+  Created(reply_for(id, disturbance)).respond()
 }
 
 fn remove(caller: SignedIn<Text>, request: Request, study: Str, disturbance: Str) -> Response {
-  database.write(request, caller, (state, tx) => {
-    permit = access.permit(state, tx.user_id, study, :record)
-    if not state.disturbances.has((permit.study_id, disturbance)) { fail error.not_found() }
-    state.disturbances.remove((permit.study_id, disturbance))
-    http.empty(204)
-  })
+  database.write(request, caller, (state, tx) => erase(edit state, tx, study, disturbance))
+}
+
+pub fn erase(edit state: State, tx: Tx, study: Str, disturbance: Str) -> Response {
+  permit = access.permit(state, tx.user_id, study, :record)
+  if not state.disturbances.has((permit.study_id, disturbance)) { fail error.not_found() }
+  state.disturbances.remove((permit.study_id, disturbance))
+  http.empty(204)
 }

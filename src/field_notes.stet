@@ -4,6 +4,7 @@ import json { Json }
 import time { Timestamp }
 import server/http { Request, Response, SignedIn }
 import server/private_rows { Private }
+import server/saved_state { Tx }
 import server/verbs { Verbs }
 import ./access
 import ./conditions { Bearing, Flow, Percent, Traffic, Weather, WindSpeed }
@@ -23,7 +24,7 @@ fn quarters(from: Timestamp, to: Timestamp) -> List<Time> {
   spans.read_quarters(from, to).pieces(quarter).map(piece => piece.from)
 }
 
-data NewWeather is Json {
+pub data NewWeather is Json {
   from: Timestamp,
   to: Timestamp,
   wind_speed: WindSpeed,
@@ -32,15 +33,17 @@ data NewWeather is Json {
 }
 
 fn post_weather(caller: SignedIn<Text>, request: Request, study: Str, new: NewWeather) -> Response {
-  weather = Weather { wind_speed: new.wind_speed, wind_from: new.wind_from, rain: new.rain }
-  database.write(request, caller, (state, tx) => {
-    id = access.permit(state, tx.user_id, study, :record).study_id
-    for start in quarters(new.from, new.to) { state.weather.put((id, start), Private(id, weather)) }
-    http.empty(204)
-  })
+  database.write(request, caller, (state, tx) => save_weather(edit state, tx, study, new))
 }
 
-data NewTraffic is Json {
+pub fn save_weather(edit state: State, tx: Tx, study: Str, new: NewWeather) -> Response {
+  weather = Weather { wind_speed: new.wind_speed, wind_from: new.wind_from, rain: new.rain }
+  id = access.permit(state, tx.user_id, study, :record).study_id
+  for start in quarters(new.from, new.to) { state.weather.put((id, start), Private(id, weather)) }
+  http.empty(204)
+}
+
+pub data NewTraffic is Json {
   from: Timestamp,
   to: Timestamp,
   vehicles_per_hour: Flow,
@@ -48,12 +51,14 @@ data NewTraffic is Json {
 }
 
 fn post_traffic(caller: SignedIn<Text>, request: Request, study: Str, new: NewTraffic) -> Response {
+  database.write(request, caller, (state, tx) => save_traffic(edit state, tx, study, new))
+}
+
+pub fn save_traffic(edit state: State, tx: Tx, study: Str, new: NewTraffic) -> Response {
   traffic = Traffic { vehicles_per_hour: new.vehicles_per_hour, truck_percent: new.truck_percent }
-  database.write(request, caller, (state, tx) => {
-    id = access.permit(state, tx.user_id, study, :record).study_id
-    for start in quarters(new.from, new.to) { state.traffic.put((id, start), Private(id, traffic)) }
-    http.empty(204)
-  })
+  id = access.permit(state, tx.user_id, study, :record).study_id
+  for start in quarters(new.from, new.to) { state.traffic.put((id, start), Private(id, traffic)) }
+  http.empty(204)
 }
 
 fn remove_weather(
@@ -62,11 +67,13 @@ fn remove_weather(
   study: Str,
   period: Period,
 ) -> Response {
-  database.write(request, caller, (state, tx) => {
-    id = access.permit(state, tx.user_id, study, :record).study_id
-    for start in quarters(period.from, period.to) { state.weather.remove((id, start)) }
-    http.empty(204)
-  })
+  database.write(request, caller, (state, tx) => erase_weather(edit state, tx, study, period))
+}
+
+pub fn erase_weather(edit state: State, tx: Tx, study: Str, period: Period) -> Response {
+  id = access.permit(state, tx.user_id, study, :record).study_id
+  for start in quarters(period.from, period.to) { state.weather.remove((id, start)) }
+  http.empty(204)
 }
 
 fn remove_traffic(
@@ -75,11 +82,13 @@ fn remove_traffic(
   study: Str,
   period: Period,
 ) -> Response {
-  database.write(request, caller, (state, tx) => {
-    id = access.permit(state, tx.user_id, study, :record).study_id
-    for start in quarters(period.from, period.to) { state.traffic.remove((id, start)) }
-    http.empty(204)
-  })
+  database.write(request, caller, (state, tx) => erase_traffic(edit state, tx, study, period))
+}
+
+pub fn erase_traffic(edit state: State, tx: Tx, study: Str, period: Period) -> Response {
+  id = access.permit(state, tx.user_id, study, :record).study_id
+  for start in quarters(period.from, period.to) { state.traffic.remove((id, start)) }
+  http.empty(204)
 }
 
 data Notes { from: Timestamp, weather: Weather?, traffic: Traffic? }

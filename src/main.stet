@@ -43,6 +43,12 @@ claim never uses access.permit_for_anyone_in except [
 ]
 
 fn add_routes(edit router: http.Router<Text>) {
+  claim before http.Router.adds(_, route, _) {
+    privacy.covers(route.text)
+      or route.text is "POST /join" | "POST /login" | "POST /logout" | "POST /studies"
+        | "GET /studies" | "GET /healthz"
+  }
+
   accounts.add_routes(edit router)
   studies.add_routes(edit router)
   people.add_routes(edit router)

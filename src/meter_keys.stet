@@ -3,6 +3,7 @@ import server/account
 import server/api_keys
 import server/http { Request, Response, SignedIn }
 import server/members
+import server/saved_state { Tx }
 import server/verbs { Verbs }
 import ./access
 import ./state { database, State }
@@ -24,24 +25,30 @@ fn issue(caller: SignedIn<Text>, request: Request, study: Str, site: Str) -> Res
     "meter",
     database,
     password_grace: 10m,
-    (state, tx, key) => {
-      check_manages(state, tx.user_id, study, site)
-      for earlier in api_keys.list(tx.members, :team(meter)) {
-        if earlier.id != key.id { api_keys.revoke(edit tx, :team(meter), earlier.id) }
-      }
-
-      http.json(201, "\{}")
-    },
+    (state, tx, key) => keep_only(state, edit tx, study, site, key.id),
     rights: :team(meter),
   )
 }
 
+// Ends each of the site's keys but the new one. If this fails, the new one isn't saved either.
+pub fn keep_only(state: State, edit tx: Tx, study: Str, site: Str, key_id: Str) -> Response {
+  check_manages(state, tx.user_id, study, site)
+  meter = access.meter_id(study, site)
+  for earlier in api_keys.list(tx.members, :team(meter)) {
+    if earlier.id != key_id { api_keys.revoke(edit tx, :team(meter), earlier.id) }
+  }
+
+  http.json(201, "\{}")
+}
+
 fn revoke(caller: SignedIn<Text>, request: Request, study: Str, site: Str) -> Response {
-  database.write(request, caller, (state, tx) => {
-    check_manages(state, tx.user_id, study, site)
-    api_keys.revoke_team_keys(edit tx, access.meter_id(study, site))
-    http.empty(204)
-  })
+  database.write(request, caller, (state, tx) => end_keys(state, edit tx, study, site))
+}
+
+pub fn end_keys(state: State, edit tx: Tx, study: Str, site: Str) -> Response {
+  check_manages(state, tx.user_id, study, site)
+  api_keys.revoke_team_keys(edit tx, access.meter_id(study, site))
+  http.empty(204)
 }
 
 fn check_manages(state: State, member: Str, study: Str, site: Str) {

@@ -2,15 +2,34 @@
 // Nothing calls this code. Each handler only passes its caller and its inputs to a function that's
 // named here, so put any new logic in that function.
 import error
-import ./disturbances
-import ./field_notes
-import ./people
+import server/saved_state { Tx }
+import ./disturbances { NewDisturbance }
+import ./field_notes { NewTraffic, NewWeather }
+import ./meter_keys
+import ./people { NewPerson }
+import ./readings { Series }
 import ./results
-import ./sites
+import ./sites { NewYard }
 import ./spans { Period }
 import ./state { GuestRole, Role, State }
-import ./studies
+import ./studies { SurveyPeriods }
 import ./summaries { Dates }
+
+// main.stet claims that these are all of the routes that name a study. Give a new one a case in
+// `Read` or `Write` as you add it here.
+pub spec fn covers(route: Str) -> Bool {
+  route is "DELETE /studies/:study/disturbances/:disturbance"
+    | "DELETE /studies/:study/people/:member" | "DELETE /studies/:study/sites/:site/key"
+    | "DELETE /studies/:study/traffic" | "DELETE /studies/:study/weather" | "GET /studies/:study"
+    | "GET /studies/:study/conditions" | "GET /studies/:study/disturbances"
+    | "GET /studies/:study/people" | "GET /studies/:study/reductions" | "GET /studies/:study/sites"
+    | "GET /studies/:study/sites/:site/days" | "GET /studies/:study/sites/:site/pairs"
+    | "GET /studies/:study/sites/:site/summary" | "POST /studies/:study/disturbances"
+    | "POST /studies/:study/people" | "POST /studies/:study/sites"
+    | "POST /studies/:study/sites/:site/key" | "POST /studies/:study/sites/:site/levels"
+    | "POST /studies/:study/traffic" | "POST /studies/:study/weather"
+    | "PUT /studies/:study/surveys"
+}
 
 // Each route that reads a study, with its inputs.
 pub type Read =
@@ -24,7 +43,23 @@ pub type Read =
   | disturbances(cursor: Text)
   | people
 
-// This and `least_to_read` are README.md's table of routes. They don't use access.stet, or a
+// Each route that changes a study. `meter` is the owner of the caller's key, if they used one.
+pub type Write =
+  | post_levels(meter: Text?, site: Text, series: Series)
+  | post_weather(NewWeather)
+  | post_traffic(NewTraffic)
+  | remove_weather(Period)
+  | remove_traffic(Period)
+  | add_disturbance(NewDisturbance)
+  | remove_disturbance(id: Text)
+  | add_yard(NewYard)
+  | set_surveys(SurveyPeriods)
+  | issue_key(site: Text, key_id: Text)
+  | revoke_key(site: Text)
+  | set_role(NewPerson)
+  | remove_person(id: Text)
+
+// This and the next two are README.md's table of routes. They don't use access.stet, or a
 // mistake there would change the rule along with the code.
 table rank(role: Role) -> Int {
   :resident   => 1
@@ -38,6 +73,15 @@ fn least_to_read(route: Read) -> Role {
     :study | :sites | :reductions => :resident
     :pairs(_) | :summary(_, _) | :days(_, _) | :conditions(_) | :disturbances(_) => :designer
     :people => :engineer
+  }
+}
+
+fn least_to_write(route: Write) -> Role {
+  match route {
+    :post_levels(_, _, _) | :add_disturbance(_) | :remove_disturbance(_) => :technician
+    :post_weather(_) | :post_traffic(_) | :remove_weather(_) | :remove_traffic(_) => :technician
+    :add_yard(_) | :set_surveys(_) | :issue_key(_, _) | :revoke_key(_) => :engineer
+    :set_role(_) | :remove_person(_) => :engineer
   }
 }
 
@@ -78,6 +122,47 @@ pub fn refused_reads_tell_nothing(
 
   due = refusal_for(state, member, study, least_to_read(route)) else return proof_only(true)
   run_read(state, member, study, route) catch refusal { return proof_only(identical(refusal, due)) }
+  proof_only(false)
+}
+
+fn run_write(edit state: State, edit tx: Tx, study: Str, route: Write) {
+  _ = match route {
+    :post_levels(meter, site, series) =>
+      readings.save_post(edit state, tx, meter, study, site, series)
+    :post_weather(new) => field_notes.save_weather(edit state, tx, study, new)
+    :post_traffic(new) => field_notes.save_traffic(edit state, tx, study, new)
+    :remove_weather(period) => field_notes.erase_weather(edit state, tx, study, period)
+    :remove_traffic(period) => field_notes.erase_traffic(edit state, tx, study, period)
+    :add_disturbance(new) => disturbances.save(edit state, edit tx, study, new)
+    :remove_disturbance(id) => disturbances.erase(edit state, tx, study, id)
+    :add_yard(new) => sites.save_yard(edit state, edit tx, study, new)
+    :set_surveys(sent) => studies.save_surveys(edit state, tx, study, sent)
+    :issue_key(site, key_id) => meter_keys.keep_only(state, edit tx, study, site, key_id)
+    :revoke_key(site) => meter_keys.end_keys(state, edit tx, study, site)
+    :set_role(new) => people.save_role(edit state, edit tx, study, new)
+    :remove_person(id) => people.erase_role(edit state, edit tx, study, id)
+  }
+}
+
+// The same goes for a change, and the store discards one that's refused. A key is let in only to
+// post its own site's levels.
+pub fn refused_writes_tell_nothing(
+  edit state: State,
+  edit tx: Tx,
+  study: Str,
+  route: Write,
+) -> ProofOnly<Bool> fails nothing {
+  claim result
+
+  if route is :post_levels(some(meter), site, _) and meter == "{study}/{site}" {
+    return proof_only(true)
+  }
+
+  due = refusal_for(state, tx.user_id, study, least_to_write(route)) else return proof_only(true)
+  run_write(edit state, edit tx, study, route) catch refusal {
+    return proof_only(identical(refusal, due))
+  }
+
   proof_only(false)
 }
 

@@ -5,6 +5,7 @@ import time { Timestamp }
 import server/api_keys
 import server/http { Request, Response, SignedIn }
 import server/private_rows { Private }
+import server/saved_state { Tx }
 import server/verbs { Verbs }
 import ./access { SitePermit }
 import ./history
@@ -23,7 +24,7 @@ pub fn add_routes(edit router: http.Router<Text>) {
 type Interval = Int where 1 <= it <= hour
 
 // A run of a meter's log: the energy average of each interval in turn, or null where it has none.
-data Series is Json { start: Timestamp, seconds_each: Interval, levels: List<Level?> }
+pub data Series is Json { start: Timestamp, seconds_each: Interval, levels: List<Level?> }
 
 // A saved level is final, so a meter whose clock is far ahead mustn't fill the seconds to come.
 const max_clock_lead = 5m
@@ -212,9 +213,20 @@ fn post(
   series: Series,
 ) -> Response {
   database.write(request, caller, (state, tx) => {
-    meter = api_keys.team_of(tx.members, caller)
-    permit = access.permit_to_post(state, tx.user_id, meter, study, site)
-    save_series(edit state, permit, series, tx.now)
-    http.empty(204)
+    save_post(edit state, tx, api_keys.team_of(tx.members, caller), study, site, series)
   })
+}
+
+// `meter` is the owner of the caller's key, if they used one.
+pub fn save_post(
+  edit state: State,
+  tx: Tx,
+  meter: Str?,
+  study: Str,
+  site: Str,
+  series: Series,
+) -> Response {
+  permit = access.permit_to_post(state, tx.user_id, meter, study, site)
+  save_series(edit state, permit, series, tx.now)
+  http.empty(204)
 }

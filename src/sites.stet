@@ -2,6 +2,7 @@
 import json { Json }
 import server/http { Created, Reply, Request, Response, SignedIn }
 import server/private_rows { Private }
+import server/saved_state { Tx }
 import server/verbs { Verbs }
 import ./access { Permit }
 import ./state { database, Name, Site, State }
@@ -29,13 +30,15 @@ pub fn sites_for(state: State, member: Str, study: Str) -> Sites {
   Sites { sites: all(state, access.permit_for_anyone_in(state, member, study)) }
 }
 
-data NewYard is Json { name: Name }
+pub data NewYard is Json { name: Name }
 
 fn add_yard(caller: SignedIn<Text>, request: Request, study: Str, new: NewYard) -> Response {
-  database.write(request, caller, (state, tx) => {
-    permit = access.permit(state, tx.user_id, study, :manage)
-    id = tx.new_id()
-    state.sites.insert((permit.study_id, id), Private(permit.study_id, Site { name: new.name }))
-    Created(NamedSite { id, name: new.name }).respond()
-  })
+  database.write(request, caller, (state, tx) => save_yard(edit state, edit tx, study, new))
+}
+
+pub fn save_yard(edit state: State, edit tx: Tx, study: Str, new: NewYard) -> Response {
+  permit = access.permit(state, tx.user_id, study, :manage)
+  id = tx.new_id()
+  state.sites.insert((permit.study_id, id), Private(permit.study_id, Site { name: new.name }))
+  Created(NamedSite { id, name: new.name }).respond()
 }

@@ -5,6 +5,7 @@ import time { Timestamp }
 import tzdata
 import server/http { Created, Reply, Request, Response, SignedIn }
 import server/private_rows { Private }
+import server/saved_state { Tx }
 import server/verbs { Verbs }
 import ./access { Permit }
 import ./spans { Span }
@@ -19,7 +20,7 @@ pub fn add_routes(edit router: http.Router<Text>) {
 
 data NewStudy is Json { name: Name, time_zone: Text }
 data Period { from: Timestamp, to: Timestamp }
-data SurveyPeriods is Json { before: Period, after: Period }
+pub data SurveyPeriods is Json { before: Period, after: Period }
 pub data StudyReply { id: Text, name: Text, time_zone: Text, role: Role, surveys: SurveyPeriods? }
 StudyReply is Json { writes_null = true }
 pub data Studies is Json { studies: List<StudyReply> }
@@ -78,17 +79,19 @@ fn set_surveys(
   study: Str,
   sent: SurveyPeriods,
 ) -> Response {
-  database.write(request, caller, (state, tx) => {
-    permit = access.permit(state, tx.user_id, study, :manage)
-    before = spans.read_quarters(sent.before.from, sent.before.to)
-    after = spans.read_quarters(sent.after.from, sent.after.to)
-    error.check(
-      before.to <= after.from,
-      "the first survey has to end before the second begins",
-      code: "bad_period",
-    )
+  database.write(request, caller, (state, tx) => save_surveys(edit state, tx, study, sent))
+}
 
-    state.studies.put(permit.study_id, Study { ..permit.study, surveys: Surveys { before, after } })
-    http.empty(204)
-  })
+pub fn save_surveys(edit state: State, tx: Tx, study: Str, sent: SurveyPeriods) -> Response {
+  permit = access.permit(state, tx.user_id, study, :manage)
+  before = spans.read_quarters(sent.before.from, sent.before.to)
+  after = spans.read_quarters(sent.after.from, sent.after.to)
+  error.check(
+    before.to <= after.from,
+    "the first survey has to end before the second begins",
+    code: "bad_period",
+  )
+
+  state.studies.put(permit.study_id, Study { ..permit.study, surveys: Surveys { before, after } })
+  http.empty(204)
 }
