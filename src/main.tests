@@ -600,6 +600,129 @@ test "a stranger can't tell a real study from a made-up one" with scenarios {
   })
 }
 
+// A request that works for the role `least`, and then gets `status`. `path` follows the study's.
+data Attempt { least: Text, method: Text, path: Text, body: Text, status: Int }
+
+const roles: List<Text> = ["stranger", "resident", "designer", "technician", "engineer"]
+
+// Returns a study that has a pair at its one yard, and a request for each of its routes.
+fn measured_study() -> (Fixture, Text, List<Attempt>) {
+  (study, yard) = afternoon_study()
+  for (from, level) in [(hour_before.0, "66"), (hour_after.0, "58")] {
+    study.log(yard, from, 900, [(4, level)])
+    study.log("reference", from, 900, [(4, "76")])
+  }
+
+  _ = sign_up("lee")
+  person = study.set_role("lee", "resident").text_at("id")
+  (from, to) = ("2026-06-01T12:00:00Z", "2026-06-01T13:00:00Z")
+  mower = study.disturb(yard, from, to).text_at("id")
+  (site, june, may) = ("/sites/{yard}", "?from={from}&to={to}", "?from={may_day.0}&to={may_day.1}")
+  weather = period(from, to).put("wind_speed", 1).put("wind_from", 0).put("rain", true).finish()
+  traffic = period(from, to).put("vehicles_per_hour", 100).put("truck_percent", 0).finish()
+  dog = period(from, to).put("cause", "dog").finish()
+  surveys = study.get("").json_at("surveys")
+  attempts = [
+    ("resident", "GET", "", "", 200),
+    ("resident", "GET", "/sites", "", 200),
+    ("resident", "GET", "/reductions", "", 200),
+    ("designer", "GET", "{site}/pairs", "", 200),
+    ("designer", "GET", "{site}/summary{may}", "", 200),
+    ("designer", "GET", "{site}/days?first=2026-05-01&last=2026-05-01", "", 200),
+    ("designer", "GET", "/conditions{may}", "", 200),
+    ("designer", "GET", "/disturbances", "", 200),
+    ("technician", "POST", "{site}/levels", series(from, 60, "70"), 204),
+    ("technician", "POST", "/weather", weather, 204),
+    ("technician", "POST", "/traffic", traffic, 204),
+    ("technician", "DELETE", "/weather{june}", "", 204),
+    ("technician", "DELETE", "/traffic{june}", "", 204),
+    ("technician", "POST", "/disturbances", dog, 201),
+    ("technician", "DELETE", "/disturbances/{mower}", "", 204),
+    ("engineer", "POST", "/sites", `{"name":"14 Elm"}`, 201),
+    ("engineer", "PUT", "/surveys", surveys, 204),
+    ("engineer", "POST", "{site}/key", "\{}", 201),
+    ("engineer", "DELETE", "{site}/key", "", 204),
+    ("engineer", "GET", "/people", "", 200),
+    ("engineer", "POST", "/people", `{"name":"lee","role":"designer"}`, 200),
+    ("engineer", "DELETE", "/people/{person}", "", 204),
+  ]
+
+  (
+    study,
+    yard,
+    attempts.map(((least, method, path, body, status)) => Attempt {
+      least,
+      method,
+      path,
+      body,
+      status,
+    }),
+  )
+}
+
+fn Attempt.send(self, client: TestClient, study_path: Str) -> Reply {
+  client.call(@method, "{study_path}{@path}", @body)
+}
+
+// Signs up someone who has `role` in the study, and is named for it.
+fn Fixture.member(self, role: Str) -> TestClient {
+  if role == "engineer" { return @engineer }
+
+  client = sign_up(role)
+  if role != "stranger" { expect @set_role(role, role).status() == 200 }
+  client
+}
+
+// The proofs say who's refused, which a server that refused everyone would pass.
+test "each role may use just the routes that README.md gives it" with scenarios {
+  rank = each(0..5)
+  with_server(() => {
+    (study, _, attempts) = measured_study()
+    client = study.member(roles[rank])
+    for attempt in attempts {
+      is_allowed = roles[..=rank].has(attempt.least)
+      status = if is_allowed { attempt.status } else if rank == 0 { 404 } else { 403 }
+      expect (attempt.method, attempt.path, attempt.send(client, study.path).status())
+        == (attempt.method, attempt.path, status)
+    }
+  })
+}
+
+// All that `client` is told by each of the routes at `study_path`, and by its own list of studies.
+fn told(client: TestClient, study_path: Str, attempts: [Attempt]) -> List<(Int, Text)> {
+  replies = attempts.map(it => it.send(client, study_path)) + [client.get("/studies")]
+  replies.map(reply => (reply.status(), reply.body))
+}
+
+test "no change that a resident or a stranger may not see shows in what they're told"
+    with scenarios {
+  with_server(() => {
+    (study, yard, attempts) = measured_study()
+    (resident, stranger) = (study.member("resident"), study.member("stranger"))
+    at_first = told(resident, study.path, attempts)
+    of_nothing = told(stranger, "/studies/0", attempts)
+    expect resident.get("{study.path}/reductions").json_at("yards.0.effect.reduction") == "8.0"
+
+    // A resident may see a new yard. Each other write is outside the surveys, or isn't a
+    // measurement.
+    for attempt in attempts.filter(it => it.method != "GET" and it.path != "/sites") {
+      expect attempt.send(study.engineer, study.path).status() == attempt.status
+      expect told(resident, study.path, attempts) == at_first
+      expect told(stranger, study.path, attempts) == of_nothing
+    }
+
+    // Nor do they learn of levels in the hour next to a survey, which is read along with it.
+    study.log(yard, hour_before.1, 60, [(60, "95")])
+    expect study.disturb(yard, hour_before.1, may_day.1).status() == 201
+    expect told(resident, study.path, attempts) == at_first
+
+    _ = study.add_yard("14 Elm")
+    expect study.disturb(yard, hour_before.0, hour_before.1).status() == 201
+    expect told(resident, study.path, attempts) != at_first
+    expect told(stranger, study.path, attempts) == of_nothing
+  })
+}
+
 // The model's times are in steps of 50 seconds from 23:30, so they cross quarter hours and
 // midnight, and often coincide.
 type Tick = Int where 0 <= it <= 72
