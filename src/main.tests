@@ -734,6 +734,7 @@ type Step =
   | heard(Tick, Ticks, Level?, Level)
   | disturbed(Tick, Ticks, Place)
   | rained(QuarterIndex, Bool)
+  | blew(QuarterIndex, is_strong: Bool)
 
 fn model_time(second: Int) -> Text { time.format(Moment.from_seconds(1_777_678_200 + second)) }
 
@@ -741,7 +742,7 @@ fn model_time(second: Int) -> Text { time.format(Moment.from_seconds(1_777_678_2
 type Model {
   levels: Map<Int, (Level, Int)> = Map(),  // Each has the start of the interval that it's from.
   disturbed: Set<Int> = Set(),
-  is_raining: Map<Int, Bool> = Map(),
+  has_bad_weather: Map<Int, Bool> = Map(),
 }
 
 // Takes the step in the model, and at the server's reference site.
@@ -780,7 +781,12 @@ fn Model.apply(edit self, step: Step, study: Fixture, other_site: Str) {
     :rained(index, rain) => {
       (from, to) = (model_time(900 * index), model_time(900 * index + 900))
       expect study.post_weather(from, to, 1.0, 0, rain).status() == 204
-      @is_raining[index] = rain
+      @has_bad_weather[index] = rain
+    }
+    :blew(index, is_strong) => {
+      (from, to) = (model_time(900 * index), model_time(900 * index + 900))
+      expect study.post_weather(from, to, if is_strong { 5.1 } else { 5.0 }, 0).status() == 204
+      @has_bad_weather[index] = is_strong
     }
   }
 }
@@ -788,7 +794,7 @@ fn Model.apply(edit self, step: Step, study: Fixture, other_site: Str) {
 fn Model.check_summary(self, study: Fixture, from: Int, to: Int) {
   var spoiled = Set<Int>()
   for at, (_, interval) in @levels {
-    if @disturbed.has(at) or @is_raining.get(at / 900) == true { spoiled.add(interval) }
+    if @disturbed.has(at) or @has_bad_weather.get(at / 900) == true { spoiled.add(interval) }
   }
 
   var used = List<Level>(), excluded = 0, missing = 0
@@ -830,7 +836,7 @@ test "a summary and its two parts match a plain model" (steps: [Step; 8], cut: T
   })
 }
 
-// The next two tests play one road to meters that each log it in their own way. A survey is the
+// The next four tests play one road to meters that each log it in their own way. A survey is the
 // middle hour of three, and crosses midnight. Times are in seconds from the start of the three.
 const logged_seconds = 3 * 3_600
 const log_starts: [Int; 2] = [1_777_674_600, 1_790_893_800]  // 22:30 on May 1 and October 1
@@ -876,9 +882,69 @@ fn energy_of(level: F64) -> F64 { F64(10).pow(level / 10.0) }
 
 fn log_time(start: Int, second: Int) -> Text { time.format(Moment.from_seconds(start + second)) }
 
+// What's reported of a quarter hour. Each is `usual`, or at or just past one of README.md's limits.
+table Spell  | tenths: Int | wind_from: Int | rain: Bool | vehicles: Int | trucks: Int {
+  usual      | 20          | 270            | false      | 4_000         | 10
+  rainy      | 20          | 270            | true       | 4_000         | 10
+  gusty      | 51          | 270            | false      | 4_000         | 10
+  breezy     | 50          | 270            | false      | 4_000         | 10
+  fresher    | 30          | 300            | false      | 4_000         | 10
+  veered     | 20          | 301            | false      | 4_000         | 10
+  calm       | 10          | 90             | false      | 4_000         | 10
+  still      | 0           | 270            | false      | 4_000         | 10
+  lighter    | 20          | 270            | false      | 3_200         | 15
+  too_light  | 20          | 270            | false      | 3_199         | 10
+  freight    | 20          | 270            | false      | 4_000         | 16
+  no_weather | 20          | 270            | false      | 4_000         | 10
+  no_traffic | 20          | 270            | false      | 4_000         | 10
+}
+
+fn Spell.is_bad(self) -> Bool { self is :rainy | :gusty }
+
+fn Spell.is_like(self, other: Spell) -> Bool {
+  (@tenths - other.tenths).abs() <= 10
+    and (max(@tenths, other.tenths) <= 10 or (@wind_from - other.wind_from).abs() <= 30)
+    and (@trucks - other.trucks).abs() <= 5
+    and 10 * min(@vehicles, other.vehicles) >= 8 * max(@vehicles, other.vehicles)
+}
+
+// One for each quarter hour of the three hours.
+type Spells = [Spell; 12]
+const usual_spells: Spells = [Spell.usual; 12]
+
+// A few quarter hours that aren't usual. Were all of them drawn, few would be usable or alike.
+type QuarterOfLog = Int where 0 <= it < 12
+type OddSpells = [(QuarterOfLog, Spell); 4]
+
+// Reports them, and returns the whole of the three hours' spells.
+fn report_spells(study: Fixture, start: Int, odd: OddSpells) -> Spells {
+  var spells = usual_spells
+  for (index, spell) in odd {
+    spells[index] = spell
+    (from, to) = (log_time(start, 900 * index), log_time(start, 900 * index + 900))
+    speed = F64(spell.tenths) / 10.0
+    expect study.post_weather(from, to, speed, spell.wind_from, spell.rain).status() == 204
+    expect study.post_traffic(from, to, spell.vehicles, spell.trucks).status() == 204
+    if spell is :no_weather | :no_traffic {
+      notes = spell.name.trim_prefix("no_")
+      expect study.engineer.delete("{study.path}/{notes}?from={from}&to={to}").status() == 204
+    }
+  }
+
+  spells
+}
+
 // Posts what the meter makes of `heard`, which has each second's energy, with a clock that's `lag`
 // seconds out of step. Returns the interval that each second is in.
-fn Meter.post(self, study: Fixture, site: Str, start: Int, heard: [F64], lag: Int) -> List<Logged> {
+fn Meter.post(
+  self,
+  study: Fixture,
+  site: Str,
+  start: Int,
+  heard: [F64],
+  lag: Int,
+  spells: Spells,
+) -> List<Logged> {
   var at = 60 * @begins.minute + lag
   var intervals = List.filled_by(at, from => Logged { from, to: from + 1, energy: none })
   for (pace, until) in [(@early, 60 * @changes + lag), (@late, logged_seconds)] {
@@ -890,13 +956,14 @@ fn Meter.post(self, study: Fixture, site: Str, start: Int, heard: [F64], lag: In
       level = Decibels.from_float(average, :half_even) else panic("it's finite")
       is_missed = @gap is some(minute) and at <= 60 * minute < to
       is_mown = @mower is some(minute) and at <= 60 * minute < to
+      is_spoiled = is_mown or spells[at / 900..=(to - 1) / 900].any(spell => spell.is_bad())
       levels.push(if is_missed { none } else { level })
       for second in at..to {
         intervals.push(
           if is_missed {
             Logged { from: second, to: second + 1, energy: none }
           } else {
-            Logged { from: at, to, energy: if is_mown { none } else { energy_of(F64(level)) } }
+            Logged { from: at, to, energy: if is_spoiled { none } else { energy_of(F64(level)) } }
           }
         )
       }
@@ -919,8 +986,8 @@ fn Meter.post(self, study: Fixture, site: Str, start: Int, heard: [F64], lag: In
   intervals
 }
 
-// Posts a survey in which the yard is always `below` the reference, and reports its conditions.
-// Returns the yard's intervals and the reference's.
+// Posts a survey in which the road is always `below` the reference at the yard, where bad weather
+// adds a roar of its own. Returns the yard's intervals and the reference's.
 fn Visit.post(
   self,
   study: Fixture,
@@ -928,12 +995,17 @@ fn Visit.post(
   start: Int,
   below: Int,
   lag: Int = 0,
+  spells: Spells = usual_spells,
 ) -> (List<Logged>, List<Logged>) {
   road = List.filled_by(logged_seconds, at => energy_of(F64(@road[at / 130 % @road.size])))
   share = energy_of(F64(-below))
+  at_yard = List.filled_by(logged_seconds, at => {
+    road[at] * share + if spells[at / 900].is_bad() { energy_of(110.0) } else { 0.0 }
+  })
+
   (
-    @yard.post(study, yard, start, road.map(energy => energy * share), lag),
-    @reference.post(study, "reference", start, road, 0),
+    @yard.post(study, yard, start, at_yard, lag, spells),
+    @reference.post(study, "reference", start, road, 0, spells),
   )
 }
 
@@ -953,6 +1025,19 @@ fn number_at(reply: Reply, path: Str) -> F64 {
 
 type WallDrop = Int where 0 <= it <= 20
 
+fn Fixture.check_drop(self, yard: Str, wall: WallDrop) {
+  // A pair has four levels. Each is rounded as it's logged and as it's reported.
+  pairs = @get("/sites/{yard}/pairs")
+  for i in 0..pairs.int_at("pairs.size") {
+    expect number_at(pairs, "pairs.{i}.reduction").is_near(F64(wall), 8.0 * 0.005)
+  }
+
+  reply = @get("/reductions")
+  if reply.int_at("yards.0.pairs") > 0 {
+    expect reply.json_at("yards.0.effect.reduction") == "{wall}.0"
+  }
+}
+
 // Paces of a minute or less are always in step here, but longer ones needn't be.
 test "a wall gets just its own drop, whatever the road does and however the meters log it" (
   before: Visit,
@@ -964,17 +1049,23 @@ test "a wall gets just its own drop, whatever the road does and however the mete
     (study, yard) = midnight_study()
     _ = before.post(study, yard, log_starts[0], below: 10)
     _ = after.post(study, yard, log_starts[1], below: 10 + wall)
+    study.check_drop(yard, wall)
+  })
+}
 
-    // A pair has four levels. Each is rounded as it's logged and as it's reported.
-    pairs = study.get("/sites/{yard}/pairs")
-    for i in 0..pairs.int_at("pairs.size") {
-      expect number_at(pairs, "pairs.{i}.reduction").is_near(F64(wall), 8.0 * 0.005)
+test "nor does it get more or less for the roar of rain or a strong wind" (
+  visits: [(Visit, OddSpells); 2],
+  wall: WallDrop,
+) with scenarios {
+  set_time_limit(120s)
+  with_server(() => {
+    (study, yard) = midnight_study()
+    for i, (visit, odd) in visits {
+      spells = report_spells(study, log_starts[i], odd)
+      _ = visit.post(study, yard, log_starts[i], below: 10 + i * wall, spells: spells)
     }
 
-    reply = study.get("/reductions")
-    if reply.int_at("yards.0.pairs") > 0 {
-      expect reply.json_at("yards.0.effect.reduction") == "{wall}.0"
-    }
+    study.check_drop(yard, wall)
   })
 }
 
@@ -1038,6 +1129,65 @@ test "usable quarter hours and their levels match a plain model" (visits: [(Visi
         expect start == Moment.from_seconds(log_starts[i] + from)
         expect number_at(pairs, "pairs.{at}.{side}.yard").is_near(at_yard, 0.0053)
         expect number_at(pairs, "pairs.{at}.{side}.reference").is_near(at_reference, 0.0053)
+      }
+    }
+  })
+}
+
+// Checks the sample at `path` in a reply of pairs, and returns its place in `samples`.
+fn find_sample(
+  pairs: Reply,
+  path: Str,
+  start: Int,
+  samples: [(Int, F64, F64)],
+  spells: Spells,
+) -> Int {
+  from = (time.parse(pairs.text_at("{path}.from")) else panic("it's a time")).seconds() - start
+  at = samples.find_where(it => it.0 == from) else panic("{path} isn't usable")
+  expect number_at(pairs, "{path}.yard").is_near(samples[at].1, 0.0053)
+  expect number_at(pairs, "{path}.reference").is_near(samples[at].2, 0.0053)
+
+  spell = spells[from / 900]
+  expect number_at(pairs, "{path}.weather.wind_speed") == F64(spell.tenths) / 10.0
+  expect ["weather.wind_from", "traffic.vehicles_per_hour", "traffic.truck_percent"].map(
+    it => pairs.int_at("{path}.{it}")
+  ) == [spell.wind_from, spell.vehicles, spell.trucks]
+  at
+}
+
+test "in any weather and traffic, just the usable quarter hours that are alike are paired" (
+  visits: [(Visit, Lag?, OddSpells); 2],
+) with scenarios {
+  set_time_limit(120s)
+  with_server(() => {
+    (study, yard) = midnight_study()
+    var samples = List<List<(Int, F64, F64)>>(), spells = List<Spells>()
+    for i, (visit, lag, odd) in visits {
+      reported = report_spells(study, log_starts[i], odd)
+      heard = model_samples(visit.post(study, yard, log_starts[i], 10, lag else 0, reported))
+      samples.push(heard.filter(it => reported[it.0 / 900] is not :no_weather | :no_traffic))
+      spells.push(reported)
+    }
+
+    reply = study.get("/sites/{yard}/pairs")
+    pairs = List.filled_by(
+      reply.int_at("pairs.size"),
+      at => (
+        find_sample(reply, "pairs.{at}.before", log_starts[0], samples[0], spells[0]),
+        find_sample(reply, "pairs.{at}.after", log_starts[1], samples[1], spells[1]),
+      ),
+    )
+    expect counts_in(study.get("/reductions")) == [samples[0].size, samples[1].size, pairs.size]
+
+    for b, before in samples[0] {
+      for a, after in samples[1] {
+        is_alike = spells[0][before.0 / 900].is_like(spells[1][after.0 / 900])
+        uses = pairs.count(pair => pair.0 == b or pair.1 == a)
+        if pairs.has((b, a)) {
+          expect is_alike and uses == 1
+        } else {
+          expect not is_alike or uses > 0
+        }
       }
     }
   })
