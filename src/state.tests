@@ -100,3 +100,21 @@ test "a study has at most 10,000 disturbances" {
   expect is_allowed("tess", state => for i in 0..10_000 { disturb(edit state, "{i}") })
   expect not is_allowed("tess", state => for i in 0..10_001 { disturb(edit state, "{i}") })
 }
+
+// 732 days of 96.
+const two_years_of_quarters = 70_272
+
+test "a study has at most two years of weather, and of traffic" {
+  set_time_limit(120s)
+  size = each(two_years_of_quarters, two_years_of_quarters + 1)
+  fits = size == two_years_of_quarters
+  expect fits == is_allowed("tess", state => {
+    for i in 0..size { state.weather.put(("elm", 900 * i), Private("elm", calm)) }
+  })
+
+  expect fits == is_allowed("tess", state => {
+    for i in 0..size { state.traffic.put(("elm", 900 * i), Private("elm", busy)) }
+  })
+}
+
+// Two years of levels are too large to hold here, so test/largest.stet tries that limit.

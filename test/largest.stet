@@ -7,6 +7,7 @@ import settings
 import time
 import web
 
+const quarter = 900
 const day = 86_400
 
 // Midnight in UTC on 2022-01-01, and 200 days later.
@@ -24,8 +25,8 @@ fn start() -> exec.Child {
 
 fn at(seconds: Int) -> Text { time.format(Moment.from_seconds(seconds)) }
 
-fn period(from: Int, days: Int) -> json.Writer {
-  json.object().put("from", at(from)).put("to", at(from + days * day))
+fn period(from: Int, seconds: Int) -> json.Writer {
+  json.object().put("from", at(from)).put("to", at(from + seconds))
 }
 
 data Study { api: web.Client, id: Text }
@@ -46,13 +47,13 @@ fn Study.post_levels(self, site: Str, from: Int, low: Int) {
   _ = @api.post("/studies/{@id}/sites/{site}/levels", :bytes("application/json", copy body.bytes))
 }
 
-fn Study.post_weather(self, from: Int, days: Int) {
-  body = period(from, days).put("wind_speed", 2).put("wind_from", 90).put("rain", false)
+fn Study.post_weather(self, from: Int, seconds: Int) {
+  body = period(from, seconds).put("wind_speed", 2).put("wind_from", 90).put("rain", false)
   _ = @api.post("/studies/{@id}/weather", :json(body.finish()))
 }
 
-fn Study.post_traffic(self, from: Int, days: Int) {
-  body = period(from, days).put("vehicles_per_hour", 4_000).put("truck_percent", 10)
+fn Study.post_traffic(self, from: Int, seconds: Int) {
+  body = period(from, seconds).put("vehicles_per_hour", 4_000).put("truck_percent", 10)
   _ = @api.post("/studies/{@id}/traffic", :json(body.finish()))
 }
 
@@ -67,8 +68,8 @@ fn Study.fill_surveys(self, yard_count: Int) -> List<Text> {
   }
 
   for (from, road, yard_level) in [(first_survey, 110, 100), (second_survey, 108, 91)] {
-    @post_weather(from, 31)
-    @post_traffic(from, 31)
+    @post_weather(from, 31 * day)
+    @post_traffic(from, 31 * day)
     for days in 0..32 by 2 {
       @post_levels("reference", from + days * day, road)
       for yard in yards { @post_levels(yard, from + days * day, yard_level) }
@@ -77,8 +78,8 @@ fn Study.fill_surveys(self, yard_count: Int) -> List<Text> {
 
   surveys = json
     .object()
-    .object("before", period(first_survey, 31))
-    .object("after", period(second_survey, 31))
+    .object("before", period(first_survey, 31 * day))
+    .object("after", period(second_survey, 31 * day))
   _ = @api.request("/studies/{@id}/surveys", web.Request {
     method: "PUT",
     body: :json(surveys.finish()),
@@ -128,6 +129,53 @@ fn is_refused(post: fn() fails error.Error) -> Bool {
   false
 }
 
+// Posts one level for each of `count` quarter hours.
+fn Study.post_quarters(self, site: Str, from: Int, count: Int) {
+  body = json.object()
+    .put("start", at(from))
+    .put("seconds_each", quarter)
+    .put("levels", List.filled(count, 60))
+  _ = @api.post("/studies/{@id}/sites/{site}/levels", :json(body.finish()))
+}
+
+fn Study.used_seconds(self, site: Str, from: Int) -> Int {
+  path: Url = "/studies/{@id}/sites/{site}/summary?from={at(from)}&to={at(from + day)}"
+  @api.get_json<json.Tree>(path).at("seconds").at("used").int()
+}
+
+// The surveys hold 64 days of levels and 62 of conditions. Each may have 732 in all.
+const later = first_survey + 400 * day
+const beyond = later + 700 * day
+
+// Fills the reference to one quarter hour short of its limit, and then tries the limit itself.
+fn Study.check_limit_on_levels(self, yard: Str) {
+  for days in 0..666 by 2 { @post_levels("reference", later + days * day, 60) }
+  @post_quarters("reference", later + 666 * day, 2 * 96 - 1)
+
+  insist(is_refused(() => @post_quarters("reference", beyond, 2)), "the limit on levels")
+  insist(@used_seconds("reference", beyond) == 0, "what a refused post saved")
+  @post_quarters("reference", beyond, 1)
+  insist(is_refused(() => @post_quarters("reference", beyond + quarter, 1)), "the limit on levels")
+  insist(@used_seconds("reference", beyond) == quarter, "the last levels that fit")
+
+  // A full site still takes a repeat, and doesn't hold up another.
+  @post_quarters("reference", beyond, 1)
+  @post_quarters(yard, beyond, 2)
+}
+
+// `route` is "weather" or "traffic", which `post` reports for some seconds from a time.
+fn Study.check_limit_on(self, route: Str, post: fn(Int, Int) fails error.Error) {
+  for days in 0..670 by 10 { post(later + days * day, 10 * day) }
+  insist(is_refused(() => post(beyond, quarter)), "the limit on {route}")
+
+  // A report can still be corrected, and removing one makes room for just one.
+  post(later, quarter)
+  path: Url = "/studies/{@id}/{route}?from={at(later)}&to={at(later + quarter)}"
+  _ = @api.request(path, web.Request { method: "DELETE" })
+  insist(is_refused(() => post(beyond, 2 * quarter)), "the limit on {route}")
+  post(beyond + 2 * quarter, quarter)
+}
+
 fn main() {
   var server = start()
   study = Study.create()
@@ -137,17 +185,8 @@ fn main() {
   server = start()
   study.check_reports(yards)
 
-  // The surveys hold 64 days of levels and 62 of conditions. Each may have 732 in all.
-  later = first_survey + 400 * day
-  for days in 0..668 by 2 { study.post_levels("reference", later + days * day, 60) }
-  for days in 0..670 by 10 {
-    study.post_weather(later + days * day, 10)
-    study.post_traffic(later + days * day, 10)
-  }
-
-  beyond = later + 700 * day
-  insist(is_refused(() => study.post_levels("reference", beyond, 60)), "the limit on levels")
-  insist(is_refused(() => study.post_weather(beyond, 1)), "the limit on weather")
-  insist(is_refused(() => study.post_traffic(beyond, 1)), "the limit on traffic")
+  study.check_limit_on_levels(yards[0])
+  study.check_limit_on("weather", (from, seconds) => study.post_weather(from, seconds))
+  study.check_limit_on("traffic", (from, seconds) => study.post_traffic(from, seconds))
   insist(exec.stop(server, :term, 10s) is :exited(0), "how the server stopped")
 }
