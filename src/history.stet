@@ -141,10 +141,6 @@ pub proof fn an_hour_is_enough(state: State, study: Str, site: Str, span: Span, 
   require has_short_intervals(state, study, site), time < end_of_time
   require span.from <= max(time - 3_599, 0), min(time + 3_600, end_of_time) <= span.to
   claim is_whole_in(state, study, site, span, time)
-
-  prove not continues(state, study, site, end_of_time)
-  prove not continues(state, study, site, time + 3_600)
-    or any first in time + 1..time + 3_600 { not continues(state, study, site, first) }
 }
 
 // A site's track for all of time.

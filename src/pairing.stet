@@ -43,8 +43,6 @@ pub fn pair_up(before: [Conditions], after: [Conditions]) -> List<Pair> {
       }
     }
 
-    invariant every i, pair in pairs { is_closest(pair, pairs[..i], before, after) }
-
     closest = closest_free(before, is_taken, wanted) else continue
     is_taken[closest] = true
     pairs.push(Pair { before: closest, after: at })

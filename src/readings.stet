@@ -60,15 +60,8 @@ fn Series.by_second(self) -> List<Reading?> {
   claim every offset, reading in result { reading == @reading_at(offset) }
 
   var readings = List<Reading?>()
-  for done, heard in @levels {
-    invariant readings.size == done * @seconds_each
-    invariant every offset, reading in readings { reading == @reading_at(offset) }
-
+  for heard in @levels {
     for second in 0..@seconds_each {
-      invariant readings.size == done * @seconds_each + second
-      invariant every offset, reading in readings { reading == @reading_at(offset) }
-
-      prove readings.size / @seconds_each == done and readings.size % @seconds_each == second
       readings.push(heard.map(level => Reading { level, continues: second > 0 }))
     }
   }

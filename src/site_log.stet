@@ -38,12 +38,6 @@ pub fn open(state: State, permit: Permit, site_id: Str) -> SiteLog {
       }
     }
 
-    invariant every span in disturbed {
-      any id: Text {
-        history.disturbance_at(state, permit.study_id, site_id, id) == span
-      }
-    }
-
     disturbance = permit.open(row.value())
     if disturbance.site is none or disturbance.site == site_id {
       prove history.disturbance_at(state, permit.study_id, site_id, row.key().1) == disturbance.span
@@ -66,9 +60,6 @@ fn SiteLog.readings(self, state: State, permit: Permit, span: Span) -> List<Read
   pieces = span.pieces(quarter)
   for done, piece in pieces {
     invariant span.from + readings.size == (if done == 0 { span.from } else { pieces[done - 1].to })
-    invariant every i, reading in readings {
-      reading == history.reading_at(state, permit.study_id, @site_id, span.from + i)
-    }
 
     start = spans.start_of_quarter(piece.from)
     if state.recordings.get((permit.study_id, @site_id, start)) is some(row) {
@@ -95,12 +86,6 @@ fn bad_weather(state: State, permit: Permit, span: Span) -> List<Span> {
   var parts = List<Span>()
   pieces = span.pieces(quarter)
   for done, piece in pieces {
-    invariant every part in parts {
-      part.from < part.to and every time in part.from..part.to {
-        history.is_wet_or_windy(state, permit.study_id, time)
-      }
-    }
-
     invariant every time in span.from..(if done == 0 { span.from } else { pieces[done - 1].to }) {
       if history.is_wet_or_windy(state, permit.study_id, time) { summary.is_excluded(time, parts) }
     }
@@ -177,12 +162,6 @@ fn SiteLog.seconds(self, state: State, permit: Permit, span: Span) -> List<Secon
     every time in span.from..span.to {
       history.is_whole_in(state, permit.study_id, @site_id, around, time)
     }
-  } by {
-    prove every time in span.from..span.to {
-      history.is_whole_in(state, permit.study_id, @site_id, around, time)
-    } by {
-      history.an_hour_is_enough(state, permit.study_id, @site_id, around, time)
-    }
   }
 
   readings = @readings(state, permit, around)
@@ -243,10 +222,6 @@ proof fn stands_for_history(track: Track, state: State, study: Str, site: Str, s
       Span { from: max(time - 3_599, 0), to: min(time + 3_600, history.end_of_time) },
       time,
     )
-  }
-
-  prove every time in span.from - 3_599..span.to + 3_600 {
-    track.continues(time) == whole.continues(time)
   }
 
   prove every time in around.from..around.to {

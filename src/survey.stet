@@ -39,7 +39,6 @@ pub fn findings(state: State, permit: Permit, yard_ids: [Text]) -> List<Findings
   surveys = permit.study.surveys
     else fail error.conflict("the engineer hasn't set the surveys yet", code: "no_surveys")
 
-  prove if history.is_valid(state) { surveys.is_in_quarters() }
   yards = yard_ids.map(id => site_log.open(state, permit, id))
   prove yards.size == yard_ids.size and every i, id in yard_ids { yards[i].site_id == id }
   before = samples_in(state, permit, yards, surveys.before)
@@ -190,10 +189,6 @@ fn described_quarters(state: State, permit: Permit, span: Span) -> List<Describe
 
     invariant if span.is_in_quarters() {
       are_all_described(described, state, permit.study_id, span.from, reached)
-    }
-
-    prove if span.is_in_quarters() {
-      quarter_hour.from % 900 == 0 and quarter_hour.to == quarter_hour.from + 900
     }
 
     weather = state.weather.get((permit.study_id, quarter_hour.from)) else continue

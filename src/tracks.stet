@@ -70,19 +70,6 @@ fn stretch_for(yard: Track, at_yard: Span, reference: Track, at_reference: Span)
     every time in first..end { stretch_at(yard, reference, time) is none }
   }
 
-  prove every time in at_yard.from..at_yard.to {
-    yard.interval_start(time) == at_yard.from and yard.interval_end(time) == at_yard.to
-  } by {
-    yard.interval_of_each_second(at_yard, time)
-  }
-
-  prove every time in at_reference.from..at_reference.to {
-    reference.interval_start(time) == at_reference.from
-      and reference.interval_end(time) == at_reference.to
-  } by {
-    reference.interval_of_each_second(at_reference, time)
-  }
-
   if reference.makes_up(at_yard) { return at_yard }
   if yard.makes_up(at_reference) { return at_reference }
   if max(at_yard.seconds(), at_reference.seconds()) > max_out_of_step { return none }

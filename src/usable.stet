@@ -101,7 +101,6 @@ pub proof fn bad_weather_is_never_usable(state: State, study: Str, yard: Str, st
   (at_yard, at_reference) =
     (history.track(state, study, yard), history.track(state, study, "reference"))
   prove every time in start..start + 900 { not tracks.counts(at_yard, at_reference, time) } by {
-    tracks.only_the_same_sound_is_compared(at_yard, at_reference, time)
     if time < history.end_of_time {
       history.reported_noise_is_never_used(state, study, yard, time, time, "")
     }

@@ -85,7 +85,6 @@ proof fn finds_all_usable(
     )
   }
 
-  prove every sample in found { span.from <= sample.start and sample.start + 900 <= span.to }
   prove every sample in found { sample.is_from(state, study, yard) } by {
     tracks.parts_compare_alike(
       at_yard,
@@ -96,8 +95,6 @@ proof fn finds_all_usable(
       sample.start,
       sample.start + 900,
     )
-    prove sample.heard.is_from(at_yard, at_reference, sample.start, sample.start + 900)
-    prove sample.heard.is_from(whole_yard, whole_reference, sample.start, sample.start + 900)
   }
 }
 
@@ -181,8 +178,6 @@ proof fn one_more_yard(
   } by {
     if i < samples.size {
       lists_join(samples[i], [], all[i], state, study, yards[i].site_id, from, to, to)
-    } else {
-      lists_join(found, [], all[i], state, study, yards[i].site_id, from, to, to)
     }
   }
 }
@@ -226,5 +221,4 @@ proof fn Findings.pairs_the_usable(
   )
   prove are_all_usable(before[i], state, study, yard, surveys.before.from, surveys.before.to)
   prove are_all_usable(after[i], state, study, yard, surveys.after.from, surveys.after.to)
-  prove is_in_order(before[i]) and is_in_order(after[i])
 }

@@ -16,9 +16,12 @@ proof fn second_compares_alike(
   claim reference.share(yard, reference, time)
     == whole_reference.share(whole_yard, whole_reference, time)
 
+  // Both meters' intervals are all there, so the stretch is the same.
   yard.has_the_same_interval(whole_yard, span, time)
   reference.has_the_same_interval(whole_reference, span, time)
   prove stretch_at(yard, reference, time) == stretch_at(whole_yard, whole_reference, time)
+
+  // So is each second in it, at both meters.
   if stretch_at(whole_yard, whole_reference, time) is some(stretch) {
     yard.has_the_same_stretch(whole_yard, span, stretch)
     reference.has_the_same_stretch(whole_reference, span, stretch)
@@ -29,8 +32,6 @@ proof fn Track.has_the_same_interval(self, whole: Track, span: Span, time: Int) 
   require @stands_for(whole, span), span.from <= time < span.to
   claim @interval_start(time) == whole.interval_start(time),
     @interval_end(time) == whole.interval_end(time)
-
-  prove not @continues(whole.interval_start(time)) and not @continues(whole.interval_end(time))
 }
 
 proof fn Track.has_the_same_stretch(self, whole: Track, span: Span, stretch: Stretch) {
@@ -41,11 +42,6 @@ proof fn Track.has_the_same_stretch(self, whole: Track, span: Span, stretch: Str
     @energy_in(stretch) == whole.energy_in(stretch)
 
   prove every time in stretch.from..stretch.to { @second_at(time) == whole.second_at(time) }
-}
-
-proof fn Track.interval_of_each_second(self, interval: Span, time: Int) {
-  require @has_interval(interval), interval.from <= time < interval.to
-  claim @interval_start(time) == interval.from, @interval_end(time) == interval.to
 }
 
 // Seconds that have the same stretch all count or all don't, and each adds as much.
