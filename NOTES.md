@@ -30,7 +30,8 @@
 
 ## Other rules that a user would notice
 - A saved level is final. Sending the same one again is harmless, and a post that gives any
-  saved second another level, or an interval with another start, gets 409 and saves nothing. To
+  saved second another level, or an interval with another start, gets 409 and saves nothing. The
+  same level from the same start is taken for a longer interval too, and lengthens the saved one. To
   set bad levels aside, post a disturbance over them.
 - Levels that end more than 5 minutes ahead of the server's clock are refused, as are times before 1970.
 - A level for a long interval counts for each of its seconds. So a meter that logs long intervals

@@ -148,6 +148,19 @@ test "levels may be sent again, but a post that contradicts one saves nothing" w
   })
 }
 
+test "the same level from the same start may lengthen a saved interval" with scenarios {
+  with_server(() => {
+    (study, noon) = (new_study("ann"), "2026-05-01T12:00:00Z")
+    for seconds in [60, 120, 60] {
+      expect study.post_levels("reference", noon, seconds, "70").status() == 204
+    }
+
+    _ = study.disturb("reference", "2026-05-01T12:01:59Z", "2026-05-01T12:02:00Z")
+    expect seconds_at(study.summary("reference", noon, "2026-05-01T12:02:00Z"), "seconds")
+      == [0, 120, 0]
+  })
+}
+
 test "levels that can't be right are refused" with scenarios {
   with_server(() => {
     (study, noon) = (new_study("ann"), "2026-05-01T12:00:00Z")
