@@ -109,34 +109,57 @@ traffic and surveys go by whole quarter hours, and up to 31 days at a time.
 
 ## What's proved, and what's only tested
 
-Proved, for calls that return:
-- Wherever a run of seconds is cut, its parts' energy and counts add up to exactly the whole's.
-- The used, excluded and missing seconds in a summary add up to its period.
-- A second is used, at its saved level, exactly if no saved disturbance at its site, rain or wind over
-  5 m/s touches its interval.
-- A summary's counts and energy add up those seconds, each once, wherever its period is cut.
-- Given how each second counts at two meters, a quarter hour has levels exactly if 675 of its seconds
-  count as above. The yard's and the reference's add up just those seconds, each once, at the meter's
-  average over that second's stretch. Rounding adds less than 0.001 dB.
-- Reading a day at a time, with an hour on each side, gives what reading all of time would.
+The proofs are about calls that return, and take the store's word for its rows. They stop before the
+JSON that's sent, and say nothing of how long a reply takes.
+
+**Levels**
+- Saving a post keeps every saved level, adds each new one at its own site and seconds, and changes
+  nothing else. It's refused as a contradiction exactly if a second disagrees.
+- No route changes or removes a saved level. That's checked on every change too.
+- No route saves an interval of over an hour, or a survey that isn't in whole quarter hours. The
+  proofs about summaries and pairs rely on this, and nothing checks it of data that's already saved.
+
+**Summaries**
+- A second is used, at its saved level, exactly if it has one and no saved disturbance at its site,
+  rain or wind over 5 m/s touches its interval.
+- A summary's counts and energy add up those seconds, each once, so its parts add up to exactly the
+  whole wherever it's cut. Its used, excluded and missing seconds add up to its period.
+- Only tested: reading the period that was asked for, the conversions between decibels and energy,
+  L90, days and Ldn.
+
+**Pairs and reductions**
+- A quarter hour is usable exactly if its weather and traffic are saved and 675 of its seconds count,
+  as above. So one with rain or strong wind never is.
+- Its two levels are from the same seconds, each just once, at each meter's average over the stretch
+  that's compared, apart from rounding. That holds across midnight and past a survey's ends.
 - It makes no difference which meter logs the longer intervals. A second counts only if both used it,
   and neither's level has sound from a minute or more outside the stretch that's compared.
+- Each yard's result is from all of its usable quarter hours in the two surveys and no others, each
+  with its own weather, traffic and levels. Paired ones are similar as above, none is paired twice,
+  and no two that are similar are both left out.
+- Given the two lists of conditions, each later one gets the closest earlier one that's free.
 - A pair's reduction is the yard's drop less the reference's. If those are equal in every pair, the
   yard's reduction is 0, and lowering both meters' later averages alike never changes it.
-- Paired periods are similar as above, none is paired twice, and no two that are similar are both
-  left out. They're chosen from all of each survey's usable quarter hours and no others, each with its
-  own weather, traffic and levels. Each later one gets the closest that's free, though how
-  closeness is scored is only tested.
-- Saving a post keeps every saved level, adds each new one at its own site and seconds, and changes
-  nothing else. It's refused for a conflict exactly if a second disagrees. No route can save an
-  interval of over an hour.
-- A stranger gets no permit for a study, and only the engineer, a technician or that site's key gets
-  one to post levels. That each route asks for the right permit is only tested.
-- No route changes or removes a saved level, and only the right roles change a study's settings,
-  people, sites and field notes. These are checked on every change too.
+- Only tested: how closeness is scored, averaging the pairs into an `effect`, that every yard is
+  listed, and copying the pairs into their own reply. So is the whole way from a road to its
+  reduction, with drawn roads, meters and weather, against a plain model and against walls whose true
+  drop is known.
 
-Checked on every change: the quotas in NOTES.md.
+**Who sees and changes what**
+- On each route of a study, a stranger gets the 404 that a made-up study does, and too low a role gets
+  one and the same 403, whatever is saved. The one exception is a key that posts its own site's
+  levels. A new route fails the proof until it's listed in src/privacy.stet.
+- A resident's list of studies, a study's settings and its sites don't depend on any level, weather,
+  traffic or disturbance, and the last two don't depend on who else is in the study. Their only other
+  reply is the reductions, whose figures are just the counts and the `effect` of each yard's pairs.
+- Only the right roles change a study's settings, people, sites and field notes, by any route. That's
+  checked on every change too.
+- Only tested: signing in, issuing and ending keys, that each handler passes on its real caller, and
+  that each role is let in where it should be. Another test makes each kind of hidden change, and
+  compares all that a resident and a stranger are told before and after.
 
-Only tested: the conversions between decibels and energy, L90, days and Ldn, the JSON replies,
-posts that race, and crashes and disk faults. A script also runs the largest study through the
-built server: 24 yards, with two 31-day surveys of one-second levels. Its reductions take about 4 s.
+**The rest**
+- The quotas in NOTES.md are checked on every change, and each is tested at its exact limit.
+- Posts that race, crashes and disk faults are only tested.
+- test/largest.stet runs the largest study through the built server: 24 yards, with two 31-day surveys
+  of one-second levels. Its reductions take about 4 s. It also fills the two-year quotas.
