@@ -51,6 +51,7 @@
 - A study has one engineer, one reference and one time zone, for good. Studies, sites and accounts
   can't be deleted.
 - A site has one key at a time, so a new one ends the old.
+- A disturbance of over 366 days gets 400.
 - Quotas, which give 409: 200 studies for an engineer. For a study, 24 yards, 2,000 people, 10,000
-  disturbances of up to 366 days each, and 732 days' worth each of weather and traffic. For a site,
+  disturbances, and 732 days' worth each of weather and traffic. For a site,
   732 days' worth of quarter hours that have levels.

@@ -232,6 +232,14 @@ test "a disturbance is listed until it's removed" with scenarios {
   })
 }
 
+test "a disturbance may last 366 days, but no longer" with scenarios {
+  with_server(() => {
+    (study, from) = (new_study("ann"), "2024-01-01T00:00:00Z")
+    expect study.disturb("reference", from, "2025-01-01T00:00:00Z").status() == 201
+    expect study.disturb("reference", from, "2025-01-01T00:00:01Z").status() == 400
+  })
+}
+
 test "weather and traffic are kept by the quarter hour, and can be corrected" with scenarios {
   with_server(() => {
     study = new_study("ann")
