@@ -46,3 +46,19 @@ test "the night counts 10 dB louder, however much of it was measured" {
   expect day_night_level(heard(60, 15), heard(60, 1, missing: 8)) == 66.41
   expect day_night_level(heard(60, 15), heard(60, 0, missing: 9)) is none
 }
+
+type Hours = Int where 1 <= it <= 16
+
+test "Ldn is the average of all the hours, with 10 dB added to each at night" (
+  daytime: (Level, Hours),
+  night: (Level, Hours),
+  night_hours_missed: Hours?,
+) {
+  missed = night_hours_missed else 0
+  hours =
+    List.filled(daytime.1, F64(daytime.0)) + List.filled(night.1 + missed, F64(night.0) + 10.0)
+  mean = hours.sum(level => F64(10).pow(level / 10.0)) / F64(hours.size)
+  level = day_night_level(heard(daytime.0, daytime.1), heard(night.0, night.1, missed))
+    else panic("both have a used second")
+  expect F64(level).is_near(10.0 * mean.log10(), 0.0053)
+}

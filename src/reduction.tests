@@ -47,6 +47,26 @@ test "the wall never gets more than in its best pair, or less than in its worst"
   expect F64(effect.least) - 0.061 <= F64(effect.reduction) <= F64(effect.most) + 0.061
 }
 
+test "an effect matches the formulas in README.md" (levels: List<[Level; 4]>) {
+  effect = effect_of(levels.map(it => compare((it[0], it[1]), (it[2], it[3])))) else return
+  before = energy_average(levels.map(it => F64(it[0])))
+  after = energy_average(levels.map(it => F64(it[1])))
+  adjusted = energy_average(levels.map(it => F64(it[1]) + F64(it[2]) - F64(it[3])))
+  expect F64(effect.before).is_near(before, 0.0051)
+  expect F64(effect.after).is_near(after, 0.0051)
+  expect F64(effect.adjusted_after).is_near(adjusted, 0.0051)
+
+  // Both averages are rounded to a hundredth, and then their difference to a tenth.
+  expect F64(effect.reduction).is_near(before - adjusted, 0.0601)
+
+  drops = levels.map(it => (it[0] - it[1]) - (it[2] - it[3]))
+  expect drops.min() == effect.least and drops.max() == effect.most
+}
+
+fn energy_average(levels: [F64]) -> F64 {
+  10.0 * (levels.sum(level => F64(10).pow(level / 10.0)) / F64(levels.size)).log10()
+}
+
 fn repeated(second: Second, count: Int) -> List<Second> { List.filled(count, second) }
 
 // A meter that logs each of `intervals` in turn from time 0, as its length and how it counts.
