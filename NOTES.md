@@ -1,10 +1,40 @@
 # Notes
 
 ## Open questions about the spec
+The first three can credit a wall that isn't there, with no warning.
+
+- **Should a long level be paired if the wind changed during it?** Today it is, by one quarter hour's
+  wind. The reference corrects for a change in traffic, but not for one that only the yard hears.
+  Say the wind turns at 15:15 and the yard falls from 66 to 58, so that its hourly level is 61.67.
+  Its first quarter hour is paired with an earlier steady hour of 66, and the wall gets 4.3 dB. We
+  could leave out a level whose winds aren't all similar, and hourly meters would get fewer pairs.
 - **What if the meters are out of step?** Their levels can't settle the answer. Intervals of a minute
   or less have to give a reduction, so they're compared second by second, and rule 3 holds for them
-  only roughly. Longer ones are left out, even an hour that's a second off the other meter's minutes.
-  README.md gives both limits.
+  only roughly. With minutes that are 20 s apart, ten seconds of 100 dB in a minute that the reference
+  missed give an hour's survey of a 76 dB road 1.8 dB. We could also leave out the minute beside each
+  gap, or say in the reply that the meters were out of step. Longer intervals are left out, even an
+  hour that's a second off the other meter's minutes.
+- **Does rule 3 mean a quarter hour's averages, or each second?** We take it as the averages. The two
+  differ if the yard's share of the sound changes within the quarter hour. Say the yard hears 70 and
+  then 55 while the reference hears 76, and later the first half is 10 dB quieter at both. The wall
+  gets 6.3 dB. Correcting each second would stop that, but would no longer compare energy averages.
+- **What may residents see?** A yard's levels show when someone is home, so residents get no
+  summaries or pairs, and nothing is public. But they get every yard's `effect`, with its average
+  levels, as it stands. One who asks as the levels arrive can work out a neighbor's level in each
+  paired quarter hour, to within 2 dB over a day. Hiding the averages wouldn't be enough, since the
+  reduction and the counts move too. They could instead see only results that the engineer publishes.
+- **May a repeat lengthen a saved interval?** Today it may, so that a meter can complete one that it
+  sent early. But if a minute of 70 is sent again as an hour of 70, a mower later in that hour then
+  excludes the minute too, and that can't be undone. We could answer 409.
+- **Should a later report of weather clear reported rain?** Today it does, since that's how a mistake
+  is corrected. So a day's wind that's posted with `rain: false` brings a shower's levels back into
+  the results. We could keep rain until it's deleted.
+- **How much of a night is enough for Ldn?** Today, one second, and the same goes for the day. One
+  second of 80 dB after a day of 60 gives 85.75. We could give null below some share of each.
+- **Who may sign up?** Today, anyone who can reach the server. Every quota is for one account, and
+  about 100 KB of posts can fill 35 MB of disk at each of its 5,000 sites. Nothing confirms who has a
+  name, and two can look alike, so an engineer could add the wrong person. Sign-up could be by
+  invitation, which would also let people go by their email addresses.
 - **Who reports traffic?** The spec pairs periods by traffic, but names no source for it. Here
   technicians post counts. It isn't guessed from the reference meter, since that would pair away the
   very drops that the reference is there to show.
@@ -13,8 +43,6 @@
 - **How do many pairs make one reduction?** Agencies often take the plain mean of each pair's
   decibels. The spec says that decibels are averaged as energy, so we do that, and loud periods count
   for more. Each pair is corrected by the reference first, or rule 3 wouldn't hold.
-- **What may residents see?** A yard's levels show when someone is home, so residents get only the
-  reductions, though for every yard in the study. Nothing is public.
 
 ## Rules that must always hold
 1. Decibels are averaged as sound energy, so splitting a period never changes its result beyond
@@ -31,8 +59,9 @@
 ## Other rules that a user would notice
 - A saved level is final. Sending the same one again is harmless, and a post that gives any
   saved second another level, or an interval with another start, gets 409 and saves nothing. The
-  same level from the same start is taken for a longer interval too, and lengthens the saved one. To
-  set bad levels aside, post a disturbance over them.
+  same level from the same start is taken for a longer interval too, and lengthens the saved one.
+  For a shorter interval it's taken, and changes nothing. To set bad levels aside, post a
+  disturbance over them.
 - Levels that end more than 5 minutes ahead of the server's clock are refused, as are times before 1970.
 - A level for a long interval counts for each of its seconds. So a meter that logs long intervals
   gets a coarse background level, and loses more time to each disturbance.
