@@ -56,14 +56,14 @@ engineer, and each may do all that those before it may.
 | Route | Least role | Takes, or returns |
 |-|-|-|
 | `GET` the study itself, `GET /sites` | resident | The study's settings, and its yards and the site `reference` |
-| `GET /reductions` | resident | Each yard's result. `effect` is null if it has no pairs |
+| `GET /reductions` | resident | Each yard's reduction and average levels. `effect` is null if it has no pairs |
 | `GET /sites/:site/pairs` | designer | The pairs behind a yard's result |
 | `GET /sites/:site/summary?from&to` | designer | `average`, `background` and `seconds`, for up to 366 days |
 | `GET /sites/:site/days?first&last` | designer | `day`, `night` and `day_night` for each of up to 31 dates, and in total |
 | `GET /conditions?from&to` | designer | Each quarter hour's weather and traffic |
 | `GET /disturbances?cursor` | designer | A page of them, and the `next` cursor |
 | `POST /sites/:site/levels` | technician, or the site's key | `start`, `seconds_each` (1 to 3,600) and `levels`, with null for a gap, for up to 2 days |
-| `POST /weather` | technician | `from`, `to`, `wind_speed` (m/s, in tenths), `wind_from` (degrees) and `rain` |
+| `POST /weather` | technician | `from`, `to`, `wind_speed` (m/s, such as 2.5), `wind_from` (degrees) and `rain` |
 | `POST /traffic` | technician | `from`, `to`, `vehicles_per_hour` and `truck_percent` |
 | `DELETE /weather?from&to`, `DELETE /traffic?from&to` | technician | |
 | `POST /disturbances` | technician | `from`, `to`, `cause` and `site`. Leave `site` out if every meter heard it |
@@ -103,6 +103,8 @@ traffic and surveys go by whole quarter hours, and up to 31 days at a time.
 - **Two are similar** if their wind speeds are within 1 m/s, their directions within 30° (unless both
   speeds are at most 1 m/s), their shares of trucks within 5 points, and the smaller flow is at
   least 80% of the larger and isn't 0. Each later one in turn gets the closest earlier one that's free.
+  Only the quarter hour's own conditions are compared. A longer level also has the sound of other
+  winds, which the reference doesn't correct for, so log every 15 minutes or more often.
 - **The reduction.** In each pair, the reference's drop is added back to the yard's later level. The
   energy average of those is `adjusted_after`, and `reduction` is `before` less that, to a tenth.
   `least` and `most` are the worst and the best single pair.
@@ -115,7 +117,8 @@ JSON that's sent, and say nothing of how long a reply takes.
 **Levels**
 - Saving a post keeps every saved level, adds each new one at its own site and seconds, and changes
   nothing else. It's refused as a contradiction exactly if a second disagrees.
-- No route changes or removes a saved level. That's checked on every change too.
+- No route changes or removes a second's saved level. That's checked on every change too. A later
+  post can still lengthen the interval that it's in, and so let a disturbance exclude it.
 - No route saves an interval of over an hour, or a survey that isn't in whole quarter hours. The
   proofs about summaries and pairs rely on this, and nothing checks it of data that's already saved.
 
@@ -132,14 +135,18 @@ JSON that's sent, and say nothing of how long a reply takes.
   as above. So one with rain or strong wind never is.
 - Its two levels are from the same seconds, each just once, at each meter's average over the stretch
   that's compared, apart from rounding. That holds across midnight and past a survey's ends.
-- It makes no difference which meter logs the longer intervals. A second counts only if both used it,
-  and neither's level has sound from a minute or more outside the stretch that's compared.
+- It makes no difference which meter logs the longer intervals, and a second counts only if both used
+  it. Meters that are out of step may differ by less than a minute of sound at each end of a stretch.
 - Each yard's result is from all of its usable quarter hours in the two surveys and no others, each
   with its own weather, traffic and levels. Paired ones are similar as above, none is paired twice,
   and no two that are similar are both left out.
 - Given the two lists of conditions, each later one gets the closest earlier one that's free.
 - A pair's reduction is the yard's drop less the reference's. If those are equal in every pair, the
   yard's reduction is 0, and lowering both meters' later averages alike never changes it.
+- These rules are about whole quarter hours. A wall that isn't there can still get decibels if the
+  wind changes during a longer level, if the meters are out of step, or if the yard's share of the
+  sound changes within a quarter hour. NOTES.md has an example of each. And one hourly level can be
+  in four pairs, or on both sides of a pair if it reaches into both surveys.
 - Only tested: how closeness is scored, averaging the pairs into an `effect`, that every yard is
   listed, and copying the pairs into their own reply. So is the whole way from a road to its
   reduction, with drawn roads, meters and weather, against a plain model and against walls whose true
@@ -152,6 +159,8 @@ JSON that's sent, and say nothing of how long a reply takes.
 - A resident's list of studies, a study's settings and its sites don't depend on any level, weather,
   traffic or disturbance, and the last two don't depend on who else is in the study. Their only other
   reply is the reductions, whose figures are just the counts and the `effect` of each yard's pairs.
+  That doesn't keep a yard's levels secret: a resident who asks as they arrive can work them out from
+  how its averages move.
 - Only the right roles change a study's settings, people, sites and field notes, by any route. That's
   checked on every change too.
 - Only tested: signing in, issuing and ending keys, that each handler passes on its real caller, and

@@ -90,7 +90,7 @@ pub fn effect_of(pairs: [Comparison]) -> Effect? {
   }
 }
 
-// If the reference heard every drop that the yard did, the wall gets no credit.
+// If both meters' averages fell alike in every pair, the wall gets no credit.
 pub proof fn equal_drops_earn_nothing(pairs: [Comparison]) {
   require every pair in pairs {
     pair.before.yard - pair.after.yard == pair.before.reference - pair.after.reference
