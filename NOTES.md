@@ -31,10 +31,10 @@ The first three can credit a wall that isn't there, with no warning.
   the results. We could keep rain until it's deleted.
 - **How much of a night is enough for Ldn?** Today, one second, and the same goes for the day. One
   second of 80 dB after a day of 60 gives 85.75. We could give null below some share of each.
-- **Who may sign up?** Today, anyone who can reach the server. Every quota is for one account, and
-  about 100 KB of posts can fill 35 MB of disk at each of its 5,000 sites. Nothing confirms who has a
-  name, and two can look alike, so an engineer could add the wrong person. Sign-up could be by
-  invitation, which would also let people go by their email addresses.
+- **Who may sign up?** Today, anyone who can reach the server. No quota covers the whole server.
+  About 150 KB of posts fill 35 MB of disk at one site, and an account may have 5,000 sites. Nothing
+  confirms who has a name, and two can look alike, so an engineer could add the wrong person. Sign-up
+  could be by invitation.
 - **Who reports traffic?** The spec pairs periods by traffic, but names no source for it. Here
   technicians post counts. It isn't guessed from the reference meter, since that would pair away the
   very drops that the reference is there to show.
