@@ -603,6 +603,72 @@ test "meters that log each minute get a reduction, though they're out of step" w
   })
 }
 
+// Posts an hour at the yard before the wall and one after, while the reference hears 76.
+fn Fixture.log_hourly(self, yard: Str, before: Str, after: Str, at_reference: Int = 60) {
+  for (from, level) in [(hour_before.0, before), (hour_after.0, after)] {
+    @log(yard, from, 3_600, [(1, level)])
+    @log("reference", from, at_reference, [(3_600 / at_reference, "76")])
+  }
+}
+
+const quarter_past_after: Str = "2026-10-01T15:15:00Z"
+
+test "an hourly level isn't paired if the wind turned in it, or wasn't all reported"
+    with scenarios {
+  (at_reference, is_reported) = (each(60, 3_600), each(true, false))
+  with_server(() => {
+    (study, yard) = afternoon_study()
+    study.log_hourly(yard, "66", "61.67", at_reference)
+    changed = if is_reported {
+      study.post_weather(quarter_past_after, hour_after.1, 2.0, 90)
+    } else {
+      study.engineer.delete("{study.path}/weather?from={quarter_past_after}&to={hour_after.1}")
+    }
+
+    expect changed.status() == 204
+    reply = study.get("/reductions")
+    expect reply.json_at("yards.0.effect") == "null"
+    expect counts_in(reply) == [4, 0, 0]
+    expect study.summary(yard, hour_after.0, hour_after.1).int_at("seconds.used") == 3_600
+  })
+}
+
+test "an hourly level is paired only if every two of its winds are similar" with scenarios {
+  with_server(() => {
+    (study, yard) = afternoon_study()
+    study.log_hourly(yard, "66", "58")
+    _ = study.post_weather(quarter_past_after, hour_after.1, 3.0, 300)
+    alike = study.get("/reductions")
+    expect counts_in(alike) == [4, 4, 4] and alike.json_at("yards.0.effect.reduction") == "8.0"
+
+    // Each wind is like the next, but the first isn't like the last.
+    _ = study.post_weather(quarter_past_after, "2026-10-01T15:45:00Z", 2.0, 285)
+    _ = study.post_weather("2026-10-01T15:45:00Z", hour_after.1, 2.0, 301)
+    veering = study.get("/reductions")
+    expect counts_in(veering) == [4, 0, 0] and veering.json_at("yards.0.effect") == "null"
+  })
+}
+
+test "a turn of the wind doesn't cost the levels beside it, or a minute across it" with scenarios {
+  logs_minutes = each(false, true)
+  with_server(() => {
+    (study, yard) = afternoon_study()
+    _ = study.post_weather(quarter_past_after, hour_after.1, 2.0, 90)
+    for (date, last) in [("2026-05-01", "66"), ("2026-10-01", "58")] {
+      if logs_minutes {
+        study.log(yard, "{date}T14:59:20Z", 60, [(16, "66"), (45, last)])
+        study.log("reference", "{date}T14:59:20Z", 60, [(61, "76")])
+      } else {
+        study.log(yard, "{date}T15:00:00Z", 900, [(1, "66"), (3, last)])
+        study.log("reference", "{date}T15:00:00Z", 60, [(60, "76")])
+      }
+    }
+
+    reply = study.get("/reductions")
+    expect counts_in(reply) == [4, 4, 1] and reply.json_at("yards.0.effect.reduction") == "0.0"
+  })
+}
+
 // server/two_worlds would ask this of every route, but it tries every two words of a scene as the
 // study and the site, and doesn't finish.
 test "a stranger can't tell a real study from a made-up one" with scenarios {
