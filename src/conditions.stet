@@ -59,7 +59,7 @@ pub fn Conditions.is_similar_to(self, other: Conditions) -> Bool {
 }
 
 // These two are README.md's words, with their own copy of its figures.
-spec fn similar_wind(a: Weather, b: Weather) -> Bool {
+pub spec fn similar_wind(a: Weather, b: Weather) -> Bool {
   turn = a.wind_from - b.wind_from
   -10 <= a.wind_speed.units - b.wind_speed.units <= 10
     and ((a.wind_speed <= 1 and b.wind_speed <= 1)

@@ -923,7 +923,7 @@ test "a summary and its two parts match a plain model" (steps: [Step; 8], cut: T
   })
 }
 
-// The next four tests play one road to meters that each log it in their own way. A survey is the
+// The next five tests play one road to meters that each log it in their own way. A survey is the
 // middle hour of three, and crosses midnight. Times are in seconds from the start of the three.
 const logged_seconds = 3 * 3_600
 const log_starts: [Int; 2] = [1_777_674_600, 1_790_893_800]  // 22:30 on May 1 and October 1
@@ -977,6 +977,7 @@ table Spell  | tenths: Int | wind_from: Int | rain: Bool | vehicles: Int | truck
   breezy     | 50          | 270            | false      | 4_000         | 10
   fresher    | 30          | 300            | false      | 4_000         | 10
   veered     | 20          | 301            | false      | 4_000         | 10
+  turned     | 20          | 180            | false      | 4_000         | 10
   calm       | 10          | 90             | false      | 4_000         | 10
   still      | 0           | 270            | false      | 4_000         | 10
   lighter    | 20          | 270            | false      | 3_200         | 15
@@ -988,9 +989,16 @@ table Spell  | tenths: Int | wind_from: Int | rain: Bool | vehicles: Int | truck
 
 fn Spell.is_bad(self) -> Bool { self is :rainy | :gusty }
 
-fn Spell.is_like(self, other: Spell) -> Bool {
+// Whether the wind, reported or not, blows the road's noise away from the yard.
+fn Spell.shelters_yard(self) -> Bool { self is :turned | :no_weather }
+
+fn Spell.has_wind_like(self, other: Spell) -> Bool {
   (@tenths - other.tenths).abs() <= 10
     and (max(@tenths, other.tenths) <= 10 or (@wind_from - other.wind_from).abs() <= 30)
+}
+
+fn Spell.is_like(self, other: Spell) -> Bool {
+  @has_wind_like(other)
     and (@trucks - other.trucks).abs() <= 5
     and 10 * min(@vehicles, other.vehicles) >= 8 * max(@vehicles, other.vehicles)
 }
@@ -1004,7 +1012,7 @@ type QuarterOfLog = Int where 0 <= it < 12
 type OddSpells = [(QuarterOfLog, Spell); 4]
 
 // Reports them, and returns the whole of the three hours' spells.
-fn report_spells(study: Fixture, start: Int, odd: OddSpells) -> Spells {
+fn report_spells(study: Fixture, start: Int, odd: [(QuarterOfLog, Spell)]) -> Spells {
   var spells = usual_spells
   for (index, spell) in odd {
     spells[index] = spell
@@ -1073,8 +1081,9 @@ fn Meter.post(
   intervals
 }
 
-// Posts a survey in which the road is always `below` the reference at the yard, where bad weather
-// adds a roar of its own. Returns the yard's intervals and the reference's.
+// Posts a survey in which the road is `below` the reference at the yard, and 8 dB more while the
+// wind shelters it. Bad weather adds a roar of its own there. Returns the yard's intervals and the
+// reference's.
 fn Visit.post(
   self,
   study: Fixture,
@@ -1085,9 +1094,10 @@ fn Visit.post(
   spells: Spells = usual_spells,
 ) -> (List<Logged>, List<Logged>) {
   road = List.filled_by(logged_seconds, at => energy_of(F64(@road[at / 130 % @road.size])))
-  share = energy_of(F64(-below))
+  shares =
+    spells.map(spell => energy_of(F64(-below) - if spell.shelters_yard() { 8.0 } else { 0.0 }))
   at_yard = List.filled_by(logged_seconds, at => {
-    road[at] * share + if spells[at / 900].is_bad() { energy_of(110.0) } else { 0.0 }
+    road[at] * shares[at / 900] + if spells[at / 900].is_bad() { energy_of(110.0) } else { 0.0 }
   })
 
   (
@@ -1102,6 +1112,13 @@ fn midnight_study() -> (Fixture, Text) {
     (log_time(log_starts[0], 3_600), log_time(log_starts[0], 7_200)),
     (log_time(log_starts[1], 3_600), log_time(log_starts[1], 7_200)),
   )
+
+  // A long level that reaches past a survey needs the wind there too.
+  for start in log_starts {
+    (from, to) = (log_time(start, 0), log_time(start, logged_seconds))
+    expect study.post_weather(from, to, 2.0, 270).status() == 204
+  }
+
   yard = study.add_yard("12 Elm")
   (study, yard)
 }
@@ -1156,8 +1173,27 @@ test "nor does it get more or less for the roar of rain or a strong wind" (
   })
 }
 
+test "nor for a wind that only the yard is sheltered by, whether or not that's reported" (
+  visits: [(Visit, [(QuarterOfLog, Bool); 3]); 2],
+  wall: WallDrop,
+) with scenarios {
+  set_time_limit(120s)
+  with_server(() => {
+    (study, yard) = midnight_study()
+    for i, (visit, turns) in visits {
+      odd = turns.map(
+        ((at, is_reported)) => (at, if is_reported { Spell.turned } else { Spell.no_weather })
+      )
+      spells = report_spells(study, log_starts[i], odd)
+      _ = visit.post(study, yard, log_starts[i], below: 10 + i * wall, spells: spells)
+    }
+
+    study.check_drop(yard, wall)
+  })
+}
+
 // What README.md says of each second: the yard's energy and the reference's, if it counts.
-fn model_seconds(yard: [Logged], reference: [Logged]) -> List<(F64, F64)?> {
+fn model_seconds(yard: [Logged], reference: [Logged], spells: Spells) -> List<(F64, F64)?> {
   var seconds = List.filled_by(logged_seconds, at => {
     is_short = [yard[at], reference[at]].all(it => it.to - it.from <= 60)
     if is_short { some((try yard[at].energy, try reference[at].energy)) } else { none }
@@ -1172,8 +1208,11 @@ fn model_seconds(yard: [Logged], reference: [Logged]) -> List<(F64, F64)?> {
     energies = [at_yard.filter_map(it => it.energy), at_reference.filter_map(it => it.energy)]
     means = energies.map(each => each.sum() / F64(long.to - long.from))
     is_whole = energies.all(each => each.size == long.to - long.from)
+    winds = spells[long.from / 900..=(long.to - 1) / 900]
+    is_steady = not winds.has(:no_weather) and winds.all(a => winds.all(b => a.has_wind_like(b)))
+    counts = is_whole and (is_steady or long.to - long.from <= 60)
     for at in long.from..long.to {
-      seconds[at] = if is_whole { (means[0], means[1]) } else { none }
+      seconds[at] = if counts { (means[0], means[1]) } else { none }
     }
   }
 
@@ -1181,8 +1220,11 @@ fn model_seconds(yard: [Logged], reference: [Logged]) -> List<(F64, F64)?> {
 }
 
 // The start of each usable quarter hour, and its levels at the yard and at the reference.
-fn model_samples(logs: (List<Logged>, List<Logged>)) -> List<(Int, F64, F64)> {
-  seconds = model_seconds(logs.0, logs.1)
+fn model_samples(
+  logs: (List<Logged>, List<Logged>),
+  spells: Spells = usual_spells,
+) -> List<(Int, F64, F64)> {
+  seconds = model_seconds(logs.0, logs.1, spells)
   [3_600, 4_500, 5_400, 6_300].filter_map(from => {
     counted = seconds[from..from + 900].filter_map(it => it)
     if counted.size < 675 { return none }
@@ -1251,7 +1293,8 @@ test "in any weather and traffic, just the usable quarter hours that are alike a
     var samples = List<List<(Int, F64, F64)>>(), spells = List<Spells>()
     for i, (visit, lag, odd) in visits {
       reported = report_spells(study, log_starts[i], odd)
-      heard = model_samples(visit.post(study, yard, log_starts[i], 10, lag else 0, reported))
+      heard =
+        model_samples(visit.post(study, yard, log_starts[i], 10, lag else 0, reported), reported)
       samples.push(heard.filter(it => reported[it.0 / 900] is not :no_weather | :no_traffic))
       spells.push(reported)
     }

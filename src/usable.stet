@@ -106,3 +106,29 @@ pub proof fn bad_weather_is_never_usable(state: State, study: Str, yard: Str, st
     }
   }
 }
+
+// No level of over a minute is paired if it was measured in unlike or unreported winds. Here `a`
+// and `b` are any two seconds of the interval that has `time`, at either meter.
+pub proof fn long_levels_have_one_wind(
+  state: State,
+  study: Str,
+  yard: Str,
+  site: Str,
+  time: Int,
+  a: Int,
+  b: Int,
+) {
+  spec at_yard = history.track(state, study, yard)
+  spec at_reference = history.track(state, study, "reference")
+  spec from = history.track(state, study, site).interval_start(time)
+  spec to = history.track(state, study, site).interval_end(time)
+
+  require site == yard or site == "reference"
+  require to - from > 60, from <= a < to, from <= b < to
+
+  claim if tracks.counts(at_yard, at_reference, time) {
+    history.weather_at(state, study, a) is some(one)
+      and history.weather_at(state, study, b) is some(other)
+      and conditions.similar_wind(one, other)
+  }
+}
