@@ -1,13 +1,8 @@
 # Notes
 
 ## Open questions about the spec
-The first three can credit a wall that isn't there, with no warning.
+The first two can credit a wall that isn't there, with no warning.
 
-- **Should a long level be paired if the wind changed during it?** Today it is, by one quarter hour's
-  wind. The reference corrects for a change in traffic, but not for one that only the yard hears.
-  Say the wind turns at 15:15 and the yard falls from 66 to 58, so that its hourly level is 61.67.
-  Its first quarter hour is paired with an earlier steady hour of 66, and the wall gets 4.3 dB. We
-  could leave out a level whose winds aren't all similar, and hourly meters would get fewer pairs.
 - **What if the meters are out of step?** Their levels can't settle the answer. Intervals of a minute
   or less have to give a reduction, so they're compared second by second, and rule 3 holds for them
   only roughly. With minutes that are 20 s apart, ten seconds of 100 dB in a minute that the reference
@@ -52,7 +47,8 @@ The first three can credit a wall that isn't there, with no warning.
    the longer intervals. Where the intervals fit, a pair compares the yard and the reference over the
    same stretch of sound.
 4. A lawn mower, rain or strong wind that was reported never counts as road noise.
-5. Only periods with similar wind and traffic are compared, and none is counted twice.
+5. Only periods with similar wind and traffic are compared, and none is counted twice. No level of
+   over a minute is paired if it was measured in unlike or unreported winds.
 6. A level that a meter was told is saved is never lost, changed or counted twice.
 7. Nobody sees or changes a study beyond what its engineer allowed them.
 
@@ -67,8 +63,7 @@ The first three can credit a wall that isn't there, with no warning.
   gets a coarse background level, and loses more time to each disturbance.
 - A later report of weather or traffic replaces an earlier one. Both are for the whole study.
 - Seconds with no weather report are used in summaries, but their quarter hour is never paired. A
-  quarter hour is paired by its own wind and traffic, even if its levels are averages over an interval
-  that reaches into other conditions, or unreported ones.
+  long level may reach into a quarter hour with no report of traffic, and still count in the others.
 - Results are worked out when they're asked for, so a late level or disturbance changes them.
 - Ldn weights the day and the night by their whole lengths, however much of each was measured. It's
   null if either has no used second. Check `seconds` before you quote it.

@@ -91,6 +91,10 @@ traffic and surveys go by whole quarter hours, and up to 31 days at a time.
   the reference are compared over all of it, even if it reaches outside the quarter hour or the
   survey. For each of its seconds, each meter's level is its energy average over that interval. They
   *count* only if every one is used at both meters. So a pair's levels may differ from a summary's.
+- **Wind during a long interval.** Such an interval of over 60 seconds counts only if every quarter
+  hour that it touches has reported weather, even outside the survey, and every two of those winds
+  are similar, as below. Otherwise none of it counts, even if both meters log the same intervals.
+  This doesn't affect summaries.
 - **Intervals that are out of step.** Any other second counts, at each meter's own level, if both
   meters used it and both of its intervals are 60 seconds or less. That has two limits:
   - A meter that logs longer intervals gets no reduction unless they begin and end where the other
@@ -103,8 +107,8 @@ traffic and surveys go by whole quarter hours, and up to 31 days at a time.
 - **Two are similar** if their wind speeds are within 1 m/s, their directions within 30° (unless both
   speeds are at most 1 m/s), their shares of trucks within 5 points, and the smaller flow is at
   least 80% of the larger and isn't 0. Each later one in turn gets the closest earlier one that's free.
-  Only the quarter hour's own conditions are compared. A longer level also has the sound of other
-  winds, which the reference doesn't correct for, so log every 15 minutes or more often.
+  Each goes by its own wind and traffic. A longer level may have the sound of other traffic too,
+  which the reference corrects for.
 - **The reduction.** In each pair, the reference's drop is added back to the yard's later level. The
   energy average of those is `adjusted_after`, and `reduction` is `before` less that, to a tenth.
   `least` and `most` are the worst and the best single pair.
@@ -133,6 +137,7 @@ JSON that's sent, and say nothing of how long a reply takes.
 **Pairs and reductions**
 - A quarter hour is usable exactly if its weather and traffic are saved and 675 of its seconds count,
   as above. So one with rain or strong wind never is.
+- No level of over a minute, at either meter, counts if it was measured in unlike or unreported winds.
 - Its two levels are from the same seconds, each just once, at each meter's average over the stretch
   that's compared, apart from rounding. That holds across midnight and past a survey's ends.
 - It makes no difference which meter logs the longer intervals, and a second counts only if both used
@@ -144,8 +149,8 @@ JSON that's sent, and say nothing of how long a reply takes.
 - A pair's reduction is the yard's drop less the reference's. If those are equal in every pair, the
   yard's reduction is 0, and lowering both meters' later averages alike never changes it.
 - These rules are about whole quarter hours. A wall that isn't there can still get decibels if the
-  wind changes during a longer level, if the meters are out of step, or if the yard's share of the
-  sound changes within a quarter hour. NOTES.md has an example of each. And one hourly level can be
+  meters are out of step, or if the yard's share of the sound changes within a quarter hour, or
+  between winds that count as similar. NOTES.md has examples. And one hourly level can be
   in four pairs, or on both sides of a pair if it reaches into both surveys.
 - Only tested: how closeness is scored, averaging the pairs into an `effect`, that every yard is
   listed, and copying the pairs into their own reply. So is the whole way from a road to its

@@ -34,15 +34,25 @@ const max_truck_gap = 5
 data Gaps { speed: MetersPerSecond, turn: Int, flow: Int, larger_flow: Int, trucks: Int }
 
 fn gaps_between(a: Conditions, b: Conditions) -> Gaps {
-  is_calm = a.weather.wind_speed <= calm and b.weather.wind_speed <= calm
-  turn = (a.weather.wind_from - b.weather.wind_from).abs()
   Gaps {
     speed: (a.weather.wind_speed - b.weather.wind_speed).abs(),
-    turn: if is_calm { 0 } else { min(turn, 360 - turn) },
+    turn: turn_between(a.weather, b.weather),
     flow: (a.traffic.vehicles_per_hour - b.traffic.vehicles_per_hour).abs(),
     larger_flow: max(a.traffic.vehicles_per_hour, b.traffic.vehicles_per_hour),
     trucks: (a.traffic.truck_percent - b.traffic.truck_percent).abs(),
   }
+}
+
+fn turn_between(a: Weather, b: Weather) -> Int {
+  is_calm = a.wind_speed <= calm and b.wind_speed <= calm
+  turn = (a.wind_from - b.wind_from).abs()
+  if is_calm { 0 } else { min(turn, 360 - turn) }
+}
+
+pub fn Weather.has_wind_like(self, other: Weather) -> Bool {
+  claim result == similar_wind(self, other)
+
+  (@wind_speed - other.wind_speed).abs() <= max_speed_gap and turn_between(self, other) <= max_turn
 }
 
 // An empty road is like nothing, since there's no noise for the wall to stop.
@@ -51,8 +61,7 @@ pub fn Conditions.is_similar_to(self, other: Conditions) -> Bool {
     == (similar_wind(@weather, other.weather) and similar_traffic(@traffic, other.traffic))
 
   gaps = gaps_between(self, other)
-  gaps.speed <= max_speed_gap
-    and gaps.turn <= max_turn
+  @weather.has_wind_like(other.weather)
     and gaps.trucks <= max_truck_gap
     and gaps.larger_flow > 0
     and 100 * gaps.flow <= max_flow_gap_percent * gaps.larger_flow

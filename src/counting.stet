@@ -40,10 +40,30 @@ pub spec fn Track.uses_all(self, stretch: Stretch) -> Bool {
   every time in stretch.from..stretch.to { @second_at(time) is :used(_) }
 }
 
+pub spec fn Track.weather_at(self, time: Int) -> Weather? {
+  if time < 0 or time >= history.end_of_time { return none }
+
+  try @weather.get(time / 900 - @start / 900)
+}
+
+// Whether it's a minute at most, or else the wind of each of its seconds was reported, and every
+// two of those are similar.
+pub spec fn Track.is_short_or_steady(self, stretch: Stretch) -> Bool {
+  stretch.to - stretch.from <= 60 or every a in stretch.from..stretch.to {
+    every b in stretch.from..stretch.to {
+      @weather_at(a) is some(one)
+        and @weather_at(b) is some(other)
+        and conditions.similar_wind(one, other)
+    }
+  }
+}
+
+// The weather is the whole study's, so either track could give it.
 pub spec fn counts(yard: Track, reference: Track, time: Int) -> Bool {
   stretch_at(yard, reference, time) is some(stretch)
     and yard.uses_all(stretch)
     and reference.uses_all(stretch)
+    and yard.is_short_or_steady(stretch)
 }
 
 // How many of the seconds from `from` up to `to` count.
@@ -99,7 +119,8 @@ pub proof fn only_the_same_sound_is_compared(yard: Track, reference: Track, time
 }
 
 // Whether this track shows enough of `whole` to compare it with any other during `span`. It has the
-// same intervals for an hour on each side, and the seconds of each that's all there count alike.
+// same intervals and weather for an hour on each side, and the seconds of each interval that's all
+// there count alike.
 pub spec fn Track.stands_for(self, whole: Track, span: Span) -> Bool {
   opaque
   (every time in span.from..span.to {
@@ -107,6 +128,9 @@ pub spec fn Track.stands_for(self, whole: Track, span: Span) -> Bool {
   })
     and (every time in span.from - 3_599..span.to + 3_600 {
       @continues(time) == whole.continues(time)
+    })
+    and (every time in span.from - 3_599..span.to + 3_599 {
+      @weather_at(time) == whole.weather_at(time)
     })
     and every time in span.from - 3_599..span.to + 3_599 {
       if span.from - 3_600 < whole.interval_start(time)

@@ -151,6 +151,7 @@ pub spec fn track(state: State, study: Str, site: Str) -> Track {
   claim every time: Int {
     result.continues(time) == continues(state, study, site, time)
       and result.second_at(time) == second_at(state, study, site, time)
+      and result.weather_at(time) == weather_at(state, study, time)
   }
 
   times = range_list(0, end_of_time)
@@ -158,5 +159,7 @@ pub spec fn track(state: State, study: Str, site: Str) -> Track {
     start: 0,
     readings: times.map(time => reading_at(state, study, site, time)),
     seconds: times.map(time => second_at(state, study, site, time)),
+    weather: range_list(0, end_of_time / 900 + 1)
+      .map(index => weather_at(state, study, 900 * index)),
   }
 }

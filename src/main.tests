@@ -649,6 +649,27 @@ test "an hourly level is paired only if every two of its winds are similar" with
   })
 }
 
+test "a level of over a minute needs a like wind outside the survey too" with scenarios {
+  seconds = each(60, 61)
+  with_server(() => {
+    (study, yard) = afternoon_study(end: "15:15")
+
+    // The quarter hour has just enough seconds if the one at the end of this first level counts.
+    from = time.format((time.parse(hour_before.0) else panic("that's a time")) - 1s * (seconds - 1))
+    for site in [yard, "reference"] {
+      study.log(site, from, seconds, [(1, "66")])
+      study.log(site, "2026-05-01T15:00:01Z", 674, [(1, "66")])
+    }
+
+    usable = if seconds == 60 { 1 } else { 0 }
+    expect counts_in(study.get("/reductions")) == [usable, 0, 0]
+    for (speed, is_like) in [(3.1, false), (3.0, true)] {
+      _ = study.post_weather("2026-05-01T14:45:00Z", hour_before.0, speed, 270)
+      expect counts_in(study.get("/reductions")) == [if is_like { 1 } else { usable }, 0, 0]
+    }
+  })
+}
+
 test "a turn of the wind doesn't cost the levels beside it, or a minute across it" with scenarios {
   logs_minutes = each(false, true)
   with_server(() => {

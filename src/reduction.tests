@@ -1,3 +1,4 @@
+import ./conditions { Weather }
 import ./recording { Reading }
 import ./sound { Second }
 
@@ -70,6 +71,7 @@ fn energy_average(levels: [F64]) -> F64 {
 fn repeated(second: Second, count: Int) -> List<Second> { List.filled(count, second) }
 
 // A meter that logs each of `intervals` in turn from time 0, as its length and how it counts.
+// There's no wind.
 fn track_of(intervals: [(Int, Second)]) -> Track {
   var readings = List<Reading?>(), seconds = List<Second>()
   for (length, second) in intervals {
@@ -80,7 +82,8 @@ fn track_of(intervals: [(Int, Second)]) -> Track {
     }
   }
 
-  Track { start: 0, readings, seconds }
+  calm = Weather { wind_speed: 0, wind_from: 0, rain: false }
+  Track { start: 0, readings, seconds, weather: List.filled(seconds.size.ceil_div(900), calm) }
 }
 
 const first_quarter = Span { from: 0, to: 900 }

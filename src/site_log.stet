@@ -1,5 +1,6 @@
 // Reads a site's saved levels, screened against the disturbances and the weather.
 import ./access { Permit }
+import ./conditions { Weather }
 import ./history
 import ./recording { Reading }
 import ./sound { Second, Tally }
@@ -70,6 +71,19 @@ fn SiteLog.readings(self, state: State, permit: Permit, span: Span) -> List<Read
   }
 
   readings
+}
+
+// Returns what was reported for each quarter hour that `span` touches.
+fn weather_in(state: State, permit: Permit, span: Span) -> List<Weather?> {
+  claim every time in span.from..span.to {
+    result.get(time / 900 - span.from / 900)
+      == some(history.weather_at(state, permit.study_id, time))
+  }
+
+  first = span.from / quarter
+  List.filled_by(span.to.ceil_div(quarter) - first, i => {
+    state.weather.get((permit.study_id, quarter * (first + i))).map(row => permit.open(row))
+  })
 }
 
 // Returns each part of `span` that had bad weather.
@@ -177,6 +191,7 @@ spec fn is_track_of(track: Track, state: State, study: Str, site: Str, span: Spa
     and track.readings.size == span.seconds()
     and every time in span.from..span.to {
       track.readings[time - span.from] == history.reading_at(state, study, site, time)
+        and track.weather_at(time) == history.weather_at(state, study, time)
         and (not history.is_whole_in(state, study, site, span, time)
           or track.seconds[time - span.from] == history.second_at(state, study, site, time))
     }
@@ -194,7 +209,13 @@ pub fn SiteLog.track(self, state: State, permit: Permit, span: Span) -> Track {
   readings = @readings(state, permit, around)
   exclusions = @exclusions(state, permit, around, readings)
   seconds = summary.screen(around.from, readings.map(reading => reading?.level), exclusions)
-  track = Track { start: around.from, readings, seconds }
+  track = Track {
+    start: around.from,
+    readings,
+    seconds,
+    weather: weather_in(state, permit, around),
+  }
+
   proof stands_for_history(track, state, permit.study_id, @site_id, span)
   track
 }

@@ -4,14 +4,21 @@
 // other meter, a truck in the rest of it would look like the work of the wall.
 part counting, proofs/tracks
 
+import ./conditions { Weather }
+import ./history
 import ./recording { Reading }
 import ./sound { Second, Tally }
-import ./spans { Span, Time }
+import ./spans { quarter, Span, Time }
 import ./summary
 
-// One meter's reading for each second from `start` on, and how that second counts.
-pub data Track { start: Time, readings: List<Reading?>, seconds: List<Second> }
-  where readings.size == seconds.size
+// One meter's reading for each second from `start` on, and how that second counts. `weather`
+// has what was reported for each quarter hour, from the one that has `start`.
+pub data Track {
+  start: Time,
+  readings: List<Reading?>,
+  seconds: List<Second>,
+  weather: List<Weather?>,
+} where readings.size == seconds.size
 
 // Whether the second at `time` is in the same interval as the one before it.
 pub spec fn Track.continues(self, time: Int) -> Bool {
@@ -75,6 +82,28 @@ fn stretch_for(yard: Track, at_yard: Span, reference: Track, at_reference: Span)
   if max(at_yard.seconds(), at_reference.seconds()) > max_out_of_step { return none }
 
   Span { from: max(at_yard.from, at_reference.from), to: min(at_yard.to, at_reference.to) }
+}
+
+// A level for longer than this is compared only in a steady wind. The reference corrects for a
+// change in traffic, but it doesn't hear what a turn of the wind does to a yard.
+const max_in_any_wind = 60
+
+// Whether the wind lets the meters be compared over `stretch`.
+fn Track.allows_wind(self, stretch: Span) -> Bool {
+  claim result == @is_short_or_steady(Stretch { from: stretch.from, to: stretch.to })
+
+  if stretch.seconds() <= max_in_any_wind { return true }
+
+  first = @start / quarter
+  touched = @weather[stretch.from / quarter - first..=(stretch.to - 1) / quarter - first]
+  prove every i, report in touched {
+    time = max(stretch.from, 900 * (stretch.from / 900 + i))
+    stretch.from <= time < stretch.to and @weather_at(time) == report
+  }
+
+  touched.all(
+    a => touched.all(b => a is some(one) and b is some(other) and one.has_wind_like(other))
+  )
 }
 
 // Returns the energy of `count` seconds at the average over `stretch`, if all of that is used.
@@ -141,6 +170,8 @@ pub fn shared(yard: Track, reference: Track, span: Span) -> (Tally, Tally) {
     proof yard.one_stretch(yard, reference, span.from, at, at + count)
     proof reference.one_stretch(yard, reference, span.from, at, at + count)
     at = stretch.to
+    if not yard.allows_wind(stretch) { continue }
+
     from_yard = yard.energy(stretch, count) else continue
     from_reference = reference.energy(stretch, count) else continue
     used += count

@@ -40,6 +40,7 @@ proof fn Track.has_the_same_stretch(self, whole: Track, span: Span, stretch: Str
   require any to in stretch.to..span.to + 3_600 { not whole.continues(to) }
   claim @uses_all(stretch) == whole.uses_all(stretch),
     @energy_in(stretch) == whole.energy_in(stretch)
+  claim @is_short_or_steady(stretch) == whole.is_short_or_steady(stretch)
 
   prove every time in stretch.from..stretch.to { @second_at(time) == whole.second_at(time) }
 }
