@@ -330,6 +330,40 @@ test "rain and wind over 5 m/s are excluded" with scenarios {
   })
 }
 
+test "reported rain outlasts a later report of the wind, until it's deleted" with scenarios {
+  with_server(() => {
+    study = new_study("ann")
+    (yard, (from, to)) = (study.add_yard("12 Elm"), hour_before)
+    (rain_from, rain_to) = ("2026-05-01T15:15:00Z", "2026-05-01T15:30:00Z")
+    _ = study.post_levels(yard, from, 900, "66,80,66,66")
+    _ = study.post_weather(rain_from, rain_to, 2.0, 270, rain: true)
+    expect study.post_weather(from, to, 3.0, 270).status() == 204
+
+    reply = study.summary(yard, from, to)
+    expect reply.json_at("average") == "66.00" and seconds_at(reply, "seconds") == [2_700, 900, 0]
+    notes = study.get("/conditions?from={from}&to={to}")
+    for i in 0..4 {
+      expect notes.json_at("quarters.{i}.weather")
+        == "\{\"wind_speed\":3.0,\"wind_from\":270,\"rain\":{i == 1}}"
+    }
+
+    _ = study.engineer.delete("{study.path}/weather?from={rain_from}&to={rain_to}")
+    expect study.summary(yard, from, to).json_at("average") == "74.47"
+  })
+}
+
+test "rain stays, whichever of two reports at once is saved first" with scenarios {
+  with_server(() => {
+    (study, (from, to)) = (new_study("ann"), hour_before)
+    statuses = simulate(only: [], () => {
+      tasks.map_index(2, i => study.post_weather(from, to, 2.0, 270, rain: i == 0).status())
+    })
+
+    expect statuses == [204, 204]
+    expect study.get("/conditions?from={from}&to={to}").json_at("quarters.0.weather.rain") == "true"
+  })
+}
+
 test "of two posts at once that contradict each other, exactly one is saved" with scenarios {
   with_server(() => {
     (study, noon) = (new_study("ann"), "2026-05-01T12:00:00Z")
