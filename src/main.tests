@@ -877,6 +877,7 @@ type Step =
   | disturbed(Tick, Ticks, Place)
   | rained(QuarterIndex, Bool)
   | blew(QuarterIndex, is_strong: Bool)
+  | weather_deleted(QuarterIndex)
 
 fn model_time(second: Int) -> Text { time.format(Moment.from_seconds(1_777_678_200 + second)) }
 
@@ -884,7 +885,8 @@ fn model_time(second: Int) -> Text { time.format(Moment.from_seconds(1_777_678_2
 type Model {
   levels: Map<Int, (Level, Int)> = Map(),  // Each has the start of the interval that it's from.
   disturbed: Set<Int> = Set(),
-  has_bad_weather: Map<Int, Bool> = Map(),
+  rainy_quarters: Set<Int> = Set(),
+  is_windy: Map<Int, Bool> = Map(),
 }
 
 // Takes the step in the model, and at the server's reference site.
@@ -923,12 +925,19 @@ fn Model.apply(edit self, step: Step, study: Fixture, other_site: Str) {
     :rained(index, rain) => {
       (from, to) = (model_time(900 * index), model_time(900 * index + 900))
       expect study.post_weather(from, to, 1.0, 0, rain).status() == 204
-      @has_bad_weather[index] = rain
+      @is_windy[index] = false
+      if rain { @rainy_quarters.add(index) }
     }
     :blew(index, is_strong) => {
       (from, to) = (model_time(900 * index), model_time(900 * index + 900))
       expect study.post_weather(from, to, if is_strong { 5.1 } else { 5.0 }, 0).status() == 204
-      @has_bad_weather[index] = is_strong
+      @is_windy[index] = is_strong
+    }
+    :weather_deleted(index) => {
+      (from, to) = (model_time(900 * index), model_time(900 * index + 900))
+      expect study.engineer.delete("{study.path}/weather?from={from}&to={to}").status() == 204
+      @is_windy[index] = false
+      _ = @rainy_quarters.swap_remove(index)
     }
   }
 }
@@ -936,7 +945,8 @@ fn Model.apply(edit self, step: Step, study: Fixture, other_site: Str) {
 fn Model.check_summary(self, study: Fixture, from: Int, to: Int) {
   var spoiled = Set<Int>()
   for at, (_, interval) in @levels {
-    if @disturbed.has(at) or @has_bad_weather.get(at / 900) == true { spoiled.add(interval) }
+    has_bad_weather = @rainy_quarters.has(at / 900) or @is_windy.get(at / 900) == true
+    if @disturbed.has(at) or has_bad_weather { spoiled.add(interval) }
   }
 
   var used = List<Level>(), excluded = 0, missing = 0
@@ -1073,6 +1083,9 @@ fn report_spells(study: Fixture, start: Int, odd: [(QuarterOfLog, Spell)]) -> Sp
     spells[index] = spell
     (from, to) = (log_time(start, 900 * index), log_time(start, 900 * index + 900))
     speed = F64(spell.tenths) / 10.0
+
+    // An earlier spell's rain would stay.
+    expect study.engineer.delete("{study.path}/weather?from={from}&to={to}").status() == 204
     expect study.post_weather(from, to, speed, spell.wind_from, spell.rain).status() == 204
     expect study.post_traffic(from, to, spell.vehicles, spell.trucks).status() == 204
     if spell is :no_weather | :no_traffic {

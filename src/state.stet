@@ -170,6 +170,14 @@ pub State is saved_state.Stored {
       tx.keeps_rule("only its engineer and technicians change a study's field notes", by_crew)
     proved require kept_notes
 
+    rain_stays = weather.all_changes(before.weather, ((id, _), old_row, new_row) => {
+      reader = private_rows.read_as(id)
+      old_row?.read(reader)?.rain != true or new_row is none or new_row?.read(reader)?.rain == true
+    })
+
+    kept_rain = tx.keeps_rule("reported rain stays until its weather is deleted", rain_stays)
+    proved require kept_rain
+
     tx.guard_rule(
       "a study has at most 10,000 disturbances",
       is_within(10_000, before.disturbances, disturbances),

@@ -7,7 +7,8 @@ import ./sound { Level }
 const anns_study = Study { engineer: "ann", name: "Elm Street", time_zone: "UTC" }
 
 // Returns whether the rules let `user_id` make this edit, in a State where Ann has the study "elm",
-// Tess is its technician and Dee is its designer.
+// Tess is its technician and Dee is its designer. Its first second has a level, and it rained in
+// the quarter hour from 900.
 fn is_allowed(user_id: Str, make_edit: fn(edit State)) -> Bool {
   var before = State {}
   before.studies.put("elm", anns_study)
@@ -15,6 +16,7 @@ fn is_allowed(user_id: Str, make_edit: fn(edit State)) -> Bool {
   before.roles.put(("elm", "dee"), :designer)
   add_site(edit before, reference)
   record(edit before, reference, 0, [60])
+  before.weather.put(("elm", 900), Private("elm", drizzle))
   var after = copy before, tx = saved_state.fake_tx(user_id, Moment.epoch())
   make_edit(edit after)
   saved_state.run_rules(before, after, edit tx)
@@ -80,6 +82,7 @@ test "a level is saved at a real site, and never changed or removed" {
 }
 
 const calm = Weather { wind_speed: 0, wind_from: 0, rain: false }
+const drizzle = Weather { ..calm, rain: true }
 const busy = Traffic { vehicles_per_hour: 4_000, truck_percent: 10 }
 
 fn disturb(edit state: State, id: Str, owner: Str = "elm") {
@@ -96,6 +99,13 @@ test "only its engineer and technicians change a study's field notes" {
   expect not is_allowed(member, state => disturb(edit state, "1", owner: "oak"))
 }
 
+test "reported rain stays until its weather is deleted" {
+  rain = each(true, false)
+  windy = Private("elm", Weather { wind_speed: 3, wind_from: 90, rain })
+  expect is_allowed("tess", state => state.weather.put(("elm", 900), windy)) == rain
+  expect is_allowed("tess", state => state.weather.remove(("elm", 900)))
+}
+
 test "a study has at most 10,000 disturbances" {
   expect is_allowed("tess", state => for i in 0..10_000 { disturb(edit state, "{i}") })
   expect not is_allowed("tess", state => for i in 0..10_001 { disturb(edit state, "{i}") })
@@ -109,7 +119,7 @@ test "a study has at most two years of weather, and of traffic" {
   size = each(two_years_of_quarters, two_years_of_quarters + 1)
   fits = size == two_years_of_quarters
   expect fits == is_allowed("tess", state => {
-    for i in 0..size { state.weather.put(("elm", 900 * i), Private("elm", calm)) }
+    for i in 0..size { state.weather.put(("elm", 900 * i), Private("elm", drizzle)) }
   })
 
   expect fits == is_allowed("tess", state => {
