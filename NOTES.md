@@ -21,9 +21,6 @@ The first two can credit a wall that isn't there, with no warning.
 - **May a repeat lengthen a saved interval?** Today it may, so that a meter can complete one that it
   sent early. But if a minute of 70 is sent again as an hour of 70, a mower later in that hour then
   excludes the minute too, and that can't be undone. We could answer 409.
-- **Should a later report of weather clear reported rain?** Today it does, since that's how a mistake
-  is corrected. So a day's wind that's posted with `rain: false` brings a shower's levels back into
-  the results. We could keep rain until it's deleted.
 - **How much of a night is enough for Ldn?** Today, one second, and the same goes for the day. One
   second of 80 dB after a day of 60 gives 85.75. We could give null below some share of each.
 - **Who may sign up?** Today, anyone who can reach the server. No quota covers the whole server.
@@ -46,7 +43,8 @@ The first two can credit a wall that isn't there, with no warning.
 3. A drop heard equally at the reference meter is never credited to the wall, whichever meter logs
    the longer intervals. Where the intervals fit, a pair compares the yard and the reference over the
    same stretch of sound.
-4. A lawn mower, rain or strong wind that was reported never counts as road noise.
+4. A lawn mower, rain or strong wind that was reported never counts as road noise. Reported rain
+   stays until its quarter hour's weather is deleted.
 5. Only periods with similar wind and traffic are compared, and none is counted twice. No level of
    over a minute is paired if it was measured in unlike or unreported winds.
 6. A level that a meter was told is saved is never lost, changed or counted twice.
@@ -61,7 +59,8 @@ The first two can credit a wall that isn't there, with no warning.
 - Levels that end more than 5 minutes ahead of the server's clock are refused, as are times before 1970.
 - A level for a long interval counts for each of its seconds. So a meter that logs long intervals
   gets a coarse background level, and loses more time to each disturbance.
-- A later report of weather or traffic replaces an earlier one. Both are for the whole study.
+- A later report of wind or traffic replaces an earlier one, even a strong wind. Weather and traffic
+  are for the whole study.
 - Seconds with no weather report are used in summaries, but their quarter hour is never paired. A
   long level may reach into a quarter hour with no report of traffic, and still count in the others.
 - Results are worked out when they're asked for, so a late level or disturbance changes them.

@@ -83,6 +83,9 @@ traffic and surveys go by whole quarter hours, and up to 31 days at a time.
 - **Seconds.** One with no level is *missing*. One with a level is *excluded* during a disturbance at
   that site, rain, or wind over 5 m/s, and so is the rest of any meter's interval that one of those
   touches. The others are *used*.
+- **Rain.** A later report of weather replaces a quarter hour's wind, but its rain stays. To take back
+  rain that was reported by mistake, `DELETE /weather` for those quarter hours, and post their wind
+  again with `rain` false.
 - **`average`** is Leq, the energy average of the used seconds. **`background`** is L90, the highest
   level that 90% of them reach.
 - **Days** run from 07:00 to 22:00 by the study's clocks, and the rest of a date is its night.
@@ -129,6 +132,8 @@ JSON that's sent, and say nothing of how long a reply takes.
 **Summaries**
 - A second is used, at its saved level, exactly if it has one and no saved disturbance at its site,
   rain or wind over 5 m/s touches its interval.
+- No route clears a quarter hour's rain, except by removing its weather. That's checked on every
+  change too. It's only tested that a report saves the wind and the rain that were sent.
 - A summary's counts and energy add up those seconds, each once, so its parts add up to exactly the
   whole wherever it's cut. Its used, excluded and missing seconds add up to its period.
 - Only tested: reading the period that was asked for, the conversions between decibels and energy,

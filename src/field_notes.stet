@@ -1,5 +1,5 @@
 // The routes for weather and traffic. Each is kept by the quarter hour, and a later report replaces
-// an earlier one.
+// an earlier one, apart from its rain.
 import json { Json }
 import time { Timestamp }
 import server/http { Request, Response, SignedIn }
@@ -37,10 +37,29 @@ fn post_weather(caller: SignedIn<Text>, request: Request, study: Str, new: NewWe
 }
 
 pub fn save_weather(edit state: State, tx: Tx, study: Str, new: NewWeather) -> Response {
-  weather = Weather { wind_speed: new.wind_speed, wind_from: new.wind_from, rain: new.rain }
-  id = access.permit(state, tx.user_id, study, :record).study_id
-  for start in quarters(new.from, new.to) { state.weather.put((id, start), Private(id, weather)) }
+  permit = access.permit(state, tx.user_id, study, :record)
+  id = permit.study_id
+  for start in quarters(new.from, new.to) {
+    invariant every time: Time {
+      if has_rain(old state, id, time) { has_rain(state, id, time) }
+    }
+
+    // A report of the whole day's wind mustn't clear a shower.
+    has_rained = state.weather.get((id, start)) is some(row) and permit.open(row).rain
+    weather = Weather {
+      wind_speed: new.wind_speed,
+      wind_from: new.wind_from,
+      rain: new.rain or has_rained,
+    }
+
+    state.weather.put((id, start), Private(id, weather))
+  }
+
   http.empty(204)
+}
+
+spec fn has_rain(state: State, study: Str, start: Time) -> Bool {
+  state.weather.row((study, start))?.read(private_rows.read_as(study))?.rain == true
 }
 
 pub data NewTraffic is Json {
