@@ -21,9 +21,9 @@ fn log_in(name: Str) -> TestClient {
 // A study as its engineer sees it. `path` is the start of each of its routes.
 data Fixture { engineer: TestClient, path: Text }
 
-fn new_study(name: Str) -> Fixture {
+fn new_study(name: Str, time_zone: Str = "America/Chicago") -> Fixture {
   engineer = sign_up(name)
-  body = json.object().put("name", "{name}'s wall").put("time_zone", "America/Chicago").finish()
+  body = json.object().put("name", "{name}'s wall").put("time_zone", time_zone).finish()
   Fixture { engineer, path: "/studies/{engineer.post("/studies", body).text_at("id")}" }
 }
 
@@ -430,6 +430,55 @@ test "day and night totals go by the study's clocks, even when those change" wit
     ] {
       expect study.get("/sites/reference/days?first={first}&last={last}").status() == 400
     }
+  })
+}
+
+// Returns a study in UTC with one yard, and that yard.
+fn utc_study() -> (Fixture, Text) {
+  study = new_study("ann", "UTC")
+  yard = study.add_yard("12 Elm")
+  (study, yard)
+}
+
+// The Ldn of each date from May 1 through `last`, and then of their total.
+fn Fixture.day_nights(self, site: Str, last: Str = "2026-05-01") -> List<Text> {
+  reply = @get("/sites/{site}/days?first=2026-05-01&last={last}")
+  List.filled_by(reply.int_at("days.size"), i => reply.json_at("days.{i}.day_night"))
+    + [reply.json_at("total.day_night")]
+}
+
+test "one second of night gives no Ldn, but keeps its own average" with scenarios {
+  with_server(() => {
+    (study, yard) = utc_study()
+    study.log(yard, "2026-05-01T07:00:00Z", 3_600, [(15, "60")])
+    study.log(yard, "2026-05-01T22:00:00Z", 1, [(1, "80")])
+    expect study.day_nights(yard) == ["null", "null"]
+
+    reply = study.get("/sites/{yard}/days?first=2026-05-01&last=2026-05-01")
+    for totals in ["days.0", "total"] {
+      expect ["day", "night"].map(it => reply.json_at("{totals}.{it}.average"))
+        == ["60.00", "80.00"]
+    }
+  })
+}
+
+test "Ldn needs four used hours of day, and four of night" with scenarios {
+  hour = each("03", "07")
+  with_server(() => {
+    (study, yard) = utc_study()
+    study.log(yard, "2026-05-01T03:00:00Z", 3_600, [(4, "50"), (4, "60")])
+    expect study.day_nights(yard) == ["60.00", "60.00"]
+
+    _ = study.disturb(yard, "2026-05-01T{hour}:00:00Z", "2026-05-01T{hour}:00:01Z")
+    expect study.day_nights(yard) == ["null", "null"]
+  })
+}
+
+test "a date with too little night has no Ldn, but counts in the total" with scenarios {
+  with_server(() => {
+    (study, yard) = utc_study()
+    study.log(yard, "2026-05-01T12:00:00Z", 3_600, [(10, "60"), (9, "50"), (5, "60")])
+    expect study.day_nights(yard, last: "2026-05-02") == ["null", "60.00", "60.00"]
   })
 }
 
