@@ -80,6 +80,12 @@ pub data Dates is http.Query { first: Date, last: Date }
 fn totals_for(state: State, permit: Permit, log: SiteLog, dates: Dates) -> Totals {
   proved require log.is_from(state, permit.study_id)
 
+  // There's an Ldn exactly if the reply shows 4 used hours of day and 4 of night.
+  claim if succeeds {
+    (result.day_night is not none)
+      == (result.day.seconds.used >= 14_400 and result.night.seconds.used >= 14_400)
+  }
+
   clocks = tzdata.load(permit.study.time_zone) else panic("it was checked when the study was made")
   each_day = dates.first.through(dates.last).map(date => {
     Day.of(date, clocks) else fail error.bad_request("a date is out of range", code: "bad_period")
