@@ -21,8 +21,6 @@ The first two can credit a wall that isn't there, with no warning.
 - **May a repeat lengthen a saved interval?** Today it may, so that a meter can complete one that it
   sent early. But if a minute of 70 is sent again as an hour of 70, a mower later in that hour then
   excludes the minute too, and that can't be undone. We could answer 409.
-- **How much of a night is enough for Ldn?** Today, one second, and the same goes for the day. One
-  second of 80 dB after a day of 60 gives 85.75. We could give null below some share of each.
 - **Who may sign up?** Today, anyone who can reach the server. No quota covers the whole server.
   About 150 KB of posts fill 35 MB of disk at one site, and an account may have 5,000 sites. Nothing
   confirms who has a name, and two can look alike, so an engineer could add the wrong person. Sign-up
@@ -64,8 +62,8 @@ The first two can credit a wall that isn't there, with no warning.
 - Seconds with no weather report are used in summaries, but their quarter hour is never paired. A
   long level may reach into a quarter hour with no report of traffic, and still count in the others.
 - Results are worked out when they're asked for, so a late level or disturbance changes them.
-- Ldn weights the day and the night by their whole lengths, however much of each was measured. It's
-  null if either has no used second. Check `seconds` before you quote it.
+- Ldn weights the day and the night by their whole lengths, however much of each was measured. So
+  a month's total may rest on 4 hours of each. Check `seconds` before you quote it.
 - A reduction is negative if the yard fell by less than the reference did.
 - Pairing may find fewer pairs than the most that are possible, since it never undoes one.
 - Until the surveys are set, reductions and pairs get 409.

@@ -89,7 +89,8 @@ traffic and surveys go by whole quarter hours, and up to 31 days at a time.
 - **`average`** is Leq, the energy average of the used seconds. **`background`** is L90, the highest
   level that 90% of them reach.
 - **Days** run from 07:00 to 22:00 by the study's clocks, and the rest of a date is its night.
-  **`day_night`** is Ldn, in which the night counts 10 dB louder.
+  **`day_night`** is Ldn, in which the night counts 10 dB louder. It's null unless at least 4 hours
+  (14,400 seconds) of day and 4 of night are used. The same amounts apply to a date and to the total.
 - **Intervals that fit.** Where one meter's interval is exactly made up of the other's, the yard and
   the reference are compared over all of it, even if it reaches outside the quarter hour or the
   survey. For each of its seconds, each meter's level is its energy average over that interval. They
@@ -136,8 +137,9 @@ JSON that's sent, and say nothing of how long a reply takes.
   change too. It's only tested that a report saves the wind and the rain that were sent.
 - A summary's counts and energy add up those seconds, each once, so its parts add up to exactly the
   whole wherever it's cut. Its used, excluded and missing seconds add up to its period.
+- A date or a total has an Ldn exactly if it shows 4 used hours of day and 4 of night.
 - Only tested: reading the period that was asked for, the conversions between decibels and energy,
-  L90, days and Ldn.
+  L90, when days begin and end, and Ldn's value.
 
 **Pairs and reductions**
 - A quarter hour is usable exactly if its weather and traffic are saved and 675 of its seconds count,

@@ -32,9 +32,15 @@ pub fn Day.night(self) -> List<Span> {
   [Span { from: @start, to: @morning }, Span { from: @evening, to: @end }]
 }
 
-// Returns Ldn, in which the night counts 10 dB louder, or none unless both have a used second. Each
-// is weighted by its whole length, so a meter that was off for half the night doesn't lower it.
+// Less than this of a day or a night can't stand for all of it.
+const min_used_seconds = 4 * spans.hour
+
+// Returns Ldn, in which the night counts 10 dB louder, or none if too little of either is used.
+// Each is weighted by its whole length, so a meter that was off for half the night doesn't lower
+// it.
 pub fn day_night_level(daytime: Tally, night: Tally) -> Decibels? {
+  if min(daytime.used, night.used) < min_used_seconds { return none }
+
   day_energy = (try daytime.mean_energy()) * F64(daytime.seconds())
   night_energy = (try night.mean_energy()) * F64(night.seconds())
   sound.decibels_of((day_energy + 10.0 * night_energy) / F64(daytime.seconds() + night.seconds()))

@@ -35,15 +35,17 @@ test "in every zone, the dates around each clock change leave no gap" {
   }
 }
 
-// A tally with a second for each hour.
+// A tally of whole hours.
 fn heard(level: Level, used: Int, missing: Int = 0) -> Tally {
-  sound.tally(List.filled(used, Second.used(level)) + List.filled(missing, Second.missing))
+  energy = i128(Second.used(level).energy()) * used * hour
+  Tally { used: used * hour, missing: missing * hour, energy }
 }
 
-test "the night counts 10 dB louder, however much of it was measured" {
+test "the night counts 10 dB louder, however much of it was measured beyond 4 hours" {
   expect day_night_level(heard(60, 15), heard(50, 9)) == 60
   expect day_night_level(heard(60, 15), heard(60, 9)) == 66.41
-  expect day_night_level(heard(60, 15), heard(60, 1, missing: 8)) == 66.41
+  expect day_night_level(heard(60, 15), heard(60, 4, missing: 5)) == 66.41
+  expect day_night_level(heard(60, 15), heard(60, 1, missing: 8)) is none
   expect day_night_level(heard(60, 15), heard(60, 0, missing: 9)) is none
 }
 
@@ -59,6 +61,6 @@ test "Ldn is the average of all the hours, with 10 dB added to each at night" (
     List.filled(daytime.1, F64(daytime.0)) + List.filled(night.1 + missed, F64(night.0) + 10.0)
   mean = hours.sum(level => F64(10).pow(level / 10.0)) / F64(hours.size)
   level = day_night_level(heard(daytime.0, daytime.1), heard(night.0, night.1, missed))
-    else panic("both have a used second")
-  expect F64(level).is_near(10.0 * mean.log10(), 0.0053)
+  expect (level is none) == (daytime.1 < 4 or night.1 < 4)
+  if level is some(ldn) { expect F64(ldn).is_near(10.0 * mean.log10(), 0.0053) }
 }
