@@ -144,20 +144,47 @@ test "levels may be sent again, but a post that contradicts one saves nothing" w
     }
 
     expect study.post_levels("reference", "2026-05-01T12:14:00Z", 60, "50,51").status() == 409
-    expect study.post_levels("reference", "2026-05-01T12:14:00Z", 30, "69,69,70").status() == 204
+    expect study.post_levels("reference", "2026-05-01T12:14:00Z", 60, "69,70").status() == 204
   })
 }
 
-test "the same level from the same start may lengthen a saved interval" with scenarios {
+test "a repeat can't give a saved interval another length" with scenarios {
   with_server(() => {
-    (study, noon) = (new_study("ann"), "2026-05-01T12:00:00Z")
-    for seconds in [60, 120, 60] {
-      expect study.post_levels("reference", noon, seconds, "70").status() == 204
+    ((study, yard), (from, to)) = (utc_study(), hour_before)
+    for (seconds, status) in [(60, 204), (3_600, 409), (30, 409), (60, 204)] {
+      expect (seconds, study.post_levels(yard, from, seconds, "70").status()) == (seconds, status)
     }
 
-    _ = study.disturb("reference", "2026-05-01T12:01:59Z", "2026-05-01T12:02:00Z")
-    expect seconds_at(study.summary("reference", noon, "2026-05-01T12:02:00Z"), "seconds")
-      == [0, 120, 0]
+    _ = study.disturb(yard, "2026-05-01T15:30:00Z", "2026-05-01T15:40:00Z")
+    expect seconds_at(study.summary(yard, from, to), "seconds") == [60, 0, 3_540]
+  })
+}
+
+// Levels are stored by the quarter hour, so here the difference is in the next row.
+test "nor can it where one of the two ends on a quarter hour, and the rest of it isn't saved"
+    with scenarios {
+  (saved, sent) = each((900, 901), (901, 900))
+  gap = each("", ",null")
+  with_server(() => {
+    ((study, yard), from) = (utc_study(), hour_before.0)
+    _ = study.post_levels(yard, from, saved, "70")
+    earlier = if sent == 900 { "2026-05-01T14:45:00Z" } else { "2026-05-01T14:44:59Z" }
+    expect study.post_levels(yard, earlier, sent, "50,70{gap}").status() == 409
+    expect study.summary(yard, may_day.0, may_day.1).int_at("seconds.used") == saved
+  })
+}
+
+test "of two posts at once that give an interval different lengths, exactly one is saved"
+    with scenarios {
+  with_server(() => {
+    ((study, yard), (from, to)) = (utc_study(), hour_before)
+    statuses = simulate(only: [], () => {
+      tasks.map_index(2, i => study.post_levels(yard, from, 900 * (i + 1), "70").status())
+    })
+
+    expect statuses.sorted() == [204, 409]
+    winner = statuses.find(204) else panic("one was saved")
+    expect study.summary(yard, from, to).int_at("seconds.used") == 900 * (winner + 1)
   })
 }
 
