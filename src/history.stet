@@ -130,6 +130,21 @@ pub spec fn is_valid(state: State) -> Bool {
 
 pub proof fn new_state_is_valid() { claim is_valid(State {}) }
 
+// Whether each saved second has the same level as it had, and its interval begins and ends where it
+// did. `State.rules` proves this of every change.
+pub spec fn keeps_intervals(before: State, after: State) -> Bool {
+  every study: Text {
+    every site: Text {
+      every time: Time {
+        if reading_at(before, study, site, time) is some(reading) {
+          reading_at(after, study, site, time) == reading
+            and continues(after, study, site, time + 1) == continues(before, study, site, time + 1)
+        }
+      }
+    }
+  }
+}
+
 // Whether all of the interval that has `time` is within `span`.
 pub spec fn is_whole_in(state: State, study: Str, site: Str, span: Span, time: Int) -> Bool {
   (any from in span.from..time + 1 { not continues(state, study, site, from) })

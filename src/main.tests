@@ -959,7 +959,7 @@ fn model_time(second: Int) -> Text { time.format(Moment.from_seconds(1_777_678_2
 
 // What the spec says of each second at one site.
 type Model {
-  levels: Map<Int, (Level, Int)> = Map(),  // Each has the start of the interval that it's from.
+  levels: Map<Int, (Level, Int, Int)> = Map(),  // Each has the start and length of its interval.
   disturbed: Set<Int> = Set(),
   rainy_quarters: Set<Int> = Set(),
   is_windy: Map<Int, Bool> = Map(),
@@ -970,10 +970,10 @@ fn Model.apply(edit self, step: Step, study: Fixture, other_site: Str) {
   match step {
     :heard(tick, ticks, first, second) => {
       (from, each) = (50 * tick, 50 * ticks)
-      var new = Map<Int, (Level, Int)>()
+      var new = Map<Int, (Level, Int, Int)>()
       for at in from..from + each {
-        if first is some(level) { new[at] = (level, from) }
-        new[at + each] = (second, from + each)
+        if first is some(level) { new[at] = (level, from, each) }
+        new[at + each] = (second, from + each, each)
       }
 
       agrees = new.all((at, level) => (@levels.get(at) else level) == level)
@@ -1020,7 +1020,7 @@ fn Model.apply(edit self, step: Step, study: Fixture, other_site: Str) {
 
 fn Model.check_summary(self, study: Fixture, from: Int, to: Int) {
   var spoiled = Set<Int>()
-  for at, (_, interval) in @levels {
+  for at, (_, interval, _) in @levels {
     has_bad_weather = @rainy_quarters.has(at / 900) or @is_windy.get(at / 900) == true
     if @disturbed.has(at) or has_bad_weather { spoiled.add(interval) }
   }
@@ -1029,8 +1029,8 @@ fn Model.check_summary(self, study: Fixture, from: Int, to: Int) {
   for at in from..to {
     match @levels.get(at) {
       none => missing += 1
-      some((_, interval)) if spoiled.has(interval) => excluded += 1
-      some((level, _)) => used.push(level)
+      some((_, interval, _)) if spoiled.has(interval) => excluded += 1
+      some((level, _, _)) => used.push(level)
     }
   }
 
@@ -1061,6 +1061,32 @@ test "a summary and its two parts match a plain model" (steps: [Step; 8], cut: T
     for (from, to) in [(0, 8_000), (0, middle), (middle, 8_000)] {
       model.check_summary(study, from, to)
     }
+  })
+}
+
+// In steps of 5 minutes, so that intervals often begin or end together, or on a quarter hour.
+type Slot = Int where 0 <= it <= 3
+type Slots = Int where 1 <= it <= 4
+
+// The level is always 70, so only the intervals can disagree.
+test "a post is taken just if each interval is a saved one, or overlaps none" (
+  posts: [(Slot, Slots, [Bool; 3]); 8],
+) with scenarios {
+  with_server(() => {
+    study = new_study("ann")
+    var saved = Set<(Int, Int)>()
+    for (slot, length, gaps) in posts {
+      sent =
+        [0, 1, 2].filter(i => not gaps[i]).map(i => (slot + i * length, slot + (i + 1) * length))
+      fits = sent.all(new => saved.all(it => it == new or it.1 <= new.0 or new.1 <= it.0))
+      levels = gaps.map(is_gap => if is_gap { "null" } else { "70" }).join(",")
+      reply = study.post_levels("reference", model_time(300 * slot), 300 * length, levels)
+      expect reply.status() == if fits { 204 } else { 409 }
+      if fits { saved.extend(sent) }
+    }
+
+    summary = study.summary("reference", model_time(0), model_time(8_000))
+    expect summary.int_at("seconds.used") == 300 * saved.keys().sum(((from, to)) => to - from)
   })
 }
 

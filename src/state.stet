@@ -191,9 +191,12 @@ pub State is saved_state.Stored {
       message: "The study has too many reports of weather or traffic.",
     )
 
-    // The proofs about results rely on this: no saved interval is over an hour, and surveys go by
-    // whole quarter hours.
     if not tx.skips_proof {
+      // A saved level's interval never changes.
+      proved require history.keeps_intervals(before, after)
+
+      // The proofs about results rely on this: no saved interval is over an hour, and surveys go by
+      // whole quarter hours.
       proved require if history.is_valid(before) { history.is_valid(after) }
     }
   }
