@@ -18,9 +18,6 @@ The first two can credit a wall that isn't there, with no warning.
   levels, as it stands. One who asks as the levels arrive can work out a neighbor's level in each
   paired quarter hour, to within 2 dB over a day. Hiding the averages wouldn't be enough, since the
   reduction and the counts move too. They could instead see only results that the engineer publishes.
-- **May a repeat lengthen a saved interval?** Today it may, so that a meter can complete one that it
-  sent early. But if a minute of 70 is sent again as an hour of 70, a mower later in that hour then
-  excludes the minute too, and that can't be undone. We could answer 409.
 - **Who may sign up?** Today, anyone who can reach the server. No quota covers the whole server.
   About 150 KB of posts fill 35 MB of disk at one site, and an account may have 5,000 sites. Nothing
   confirms who has a name, and two can look alike, so an engineer could add the wrong person. Sign-up
@@ -45,15 +42,15 @@ The first two can credit a wall that isn't there, with no warning.
    stays until its quarter hour's weather is deleted.
 5. Only periods with similar wind and traffic are compared, and none is counted twice. No level of
    over a minute is paired if it was measured in unlike or unreported winds.
-6. A level that a meter was told is saved is never lost, changed or counted twice.
+6. A level that a meter was told is saved is never lost, changed or counted twice, and its interval
+   never changes.
 7. Nobody sees or changes a study beyond what its engineer allowed them.
 
 ## Other rules that a user would notice
 - A saved level is final. Sending the same one again is harmless, and a post that gives any
-  saved second another level, or an interval with another start, gets 409 and saves nothing. The
-  same level from the same start is taken for a longer interval too, and lengthens the saved one.
-  For a shorter interval it's taken, and changes nothing. To set bad levels aside, post a
-  disturbance over them.
+  saved second another level, or an interval with another start or length, gets 409 and saves
+  nothing. So a meter should send an interval only once it has ended. To set bad levels aside, post
+  a disturbance over them.
 - Levels that end more than 5 minutes ahead of the server's clock are refused, as are times before 1970.
 - A level for a long interval counts for each of its seconds. So a meter that logs long intervals
   gets a coarse background level, and loses more time to each disturbance.

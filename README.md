@@ -124,9 +124,10 @@ JSON that's sent, and say nothing of how long a reply takes.
 
 **Levels**
 - Saving a post keeps every saved level, adds each new one at its own site and seconds, and changes
-  nothing else. It's refused as a contradiction exactly if a second disagrees.
-- No route changes or removes a second's saved level. That's checked on every change too. A later
-  post can still lengthen the interval that it's in, and so let a disturbance exclude it.
+  nothing else. It's refused as a contradiction exactly if a second disagrees, or it gives a saved
+  interval another length.
+- No route changes or removes a second's saved level. That's checked on every change too.
+- No route moves the start or the end of a saved level's interval.
 - No route saves an interval of over an hour, or a survey that isn't in whole quarter hours. The
   proofs about summaries and pairs rely on this, and nothing checks it of data that's already saved.
 

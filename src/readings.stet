@@ -13,6 +13,7 @@ import ./recording { Reading, Recording }
 import ./sound { Level }
 import ./spans { day, hour, quarter, Span, Time }
 import ./state { database, State }
+import ./summary
 
 pub fn add_routes(edit router: http.Router<Text>) {
   router.with(
@@ -103,6 +104,69 @@ spec fn only_adds(before: State, after: State, permit: SitePermit) -> Bool {
     }
 }
 
+// Returns what the permit's site has for the quarter hour from `start`.
+fn saved_recording(state: State, permit: SitePermit, start: Time) -> Recording {
+  row = state.recordings.get((permit.study_id, permit.site_id, start)) else return Recording {}
+  permit.open(row)
+}
+
+// Returns the saved reading, if there is one, for each second of `span`.
+fn saved_readings(state: State, permit: SitePermit, span: Span) -> List<Reading?> {
+  claim result.size == span.seconds()
+  claim every i, reading in result {
+    reading == history.reading_at(state, permit.study_id, permit.site_id, span.from + i)
+  }
+
+  var readings = List<Reading?>()
+  pieces = span.pieces(quarter)
+  for done, piece in pieces {
+    invariant span.from + readings.size == (if done == 0 { span.from } else { pieces[done - 1].to })
+
+    start = spans.start_of_quarter(piece.from)
+    readings.extend(
+      saved_recording(state, permit, start).readings[piece.from - start..piece.to - start]
+    )
+  }
+
+  readings
+}
+
+// Whether each of `readings` that repeats a saved second ends its interval just if the saved one
+// does.
+spec fn has_saved_lengths(
+  state: State,
+  permit: SitePermit,
+  start: Int,
+  readings: [Reading?],
+) -> Bool {
+  every i, reading in readings {
+    if reading is not none
+        and history.reading_at(state, permit.study_id, permit.site_id, start + i) is not none {
+      history.continues(state, permit.study_id, permit.site_id, start + i + 1)
+        == (readings.get(i + 1) is some(some(next)) and next.continues)
+    }
+  }
+}
+
+// Fails if `readings`, which are the span's, would give a saved interval another length.
+fn check_lengths(state: State, permit: SitePermit, span: Span, readings: [Reading?]) {
+  require readings.size == span.seconds()
+  claim succeeds == has_saved_lengths(state, permit, span.from, readings)
+
+  // Only the second after an interval shows that it has ended.
+  saved = saved_readings(state, permit, Span { from: span.from, to: span.to + 1 })
+  for i, reading in readings {
+    if reading is none or saved[i] is none { continue }
+    if summary.cuts_interval(i + 1, 0, saved) != summary.cuts_interval(i + 1, 0, readings) {
+      fail overlap()
+    }
+  }
+}
+
+fn overlap() -> error.Error {
+  error.conflict("some of those seconds already have other levels or intervals", code: "overlap")
+}
+
 // Saves a reading for each second of `span`, or fails if one contradicts a saved reading.
 fn save(edit state: State, permit: SitePermit, span: Span, readings: [Reading?]) {
   require readings.size == span.seconds()
@@ -126,17 +190,14 @@ fn save(edit state: State, permit: SitePermit, span: Span, readings: [Reading?])
     }
 
     key = (permit.study_id, permit.site_id, spans.start_of_quarter(piece.from))
-    saved = if state.recordings.get(key) is some(row) { permit.open(row) } else { Recording {} }
+    saved = saved_recording(state, permit, key.2)
     prove every time in key.2..min(key.2 + 900, history.end_of_time) {
       saved.readings[time - key.2] == history.reading_at(state, study, site, time)
     }
 
     spec earlier = state
     heard = readings[piece.from - span.from..piece.to - span.from]
-    merged = saved.merged(piece.from % quarter, heard) else fail error.conflict(
-      "some of those seconds already have other levels or intervals",
-      code: "overlap",
-    )
+    merged = saved.merged(piece.from % quarter, heard) else fail overlap()
     spec wanted = merged.readings
     if merged != saved { state.recordings.put(key, Private(permit.study_id, merged)) }
     prove every time in key.2..min(key.2 + 900, history.end_of_time) {
@@ -160,6 +221,7 @@ fn save_series(edit state: State, permit: SitePermit, series: Series, now: Momen
 
   claim if succeeds { only_adds(old state, state, permit) }
   claim if succeeds and history.is_valid(old state) { history.is_valid(state) }
+  claim if succeeds { history.keeps_intervals(old state, state) }
 
   (span, readings) = (series.span(now), series.by_second())
   prove every offset, reading in readings {
@@ -176,6 +238,7 @@ fn save_series(edit state: State, permit: SitePermit, series: Series, now: Momen
     prove (offset - offset % series.seconds_each) % series.seconds_each == 0
   }
 
+  check_lengths(state, permit, span, readings)
   save(edit state, permit, span, readings)
   prove every time: Int {
     if history.reading_at(old state, study, site, time) is some(reading) {
