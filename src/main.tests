@@ -941,6 +941,20 @@ test "no change that a resident or a stranger may not see shows in what they're 
   })
 }
 
+test "a resident can't follow a yard's levels by asking as they arrive" with scenarios {
+  with_server(() => {
+    (study, yard) = afternoon_study()
+    (resident, path) = (study.member("resident"), "{study.path}/reductions")
+    study.log(yard, hour_before.0, 900, [(4, "66")])
+    for from in [hour_before.0, hour_after.0] { study.log("reference", from, 900, [(4, "76")]) }
+
+    at_first = resident.get(path)
+    study.log(yard, hour_after.0, 900, [(1, "81")])
+    expect resident.get(path).body == at_first.body
+    expect at_first.status() == 403
+  })
+}
+
 // The model's times are in steps of 50 seconds from 23:30, so they cross quarter hours and
 // midnight, and often coincide.
 type Tick = Int where 0 <= it <= 72
