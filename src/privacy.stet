@@ -96,17 +96,28 @@ fn refusal_for(state: State, member: Str, study: Str, least: Role) -> error.Erro
   error.forbidden("your role doesn't allow that", code: "role")
 }
 
-fn run_read(state: State, member: Str, study: Str, route: Read) {
+type Answer =
+  | study(studies.StudyReply)
+  | sites(sites.Sites)
+  | reductions(results.Results)
+  | pairs(results.Pairs)
+  | summary(summaries.SummaryReply)
+  | days(summaries.DaysReply)
+  | conditions(field_notes.NotesList)
+  | disturbances(disturbances.Disturbances)
+  | people(List<((Text, Text), GuestRole)>)
+
+fn run_read(state: State, member: Str, study: Str, route: Read) -> Answer {
   match route {
-    :study => _ = studies.study_for(state, member, study)
-    :sites => _ = sites.sites_for(state, member, study)
-    :reductions => _ = results.reductions_for(state, member, study)
-    :pairs(site) => _ = results.pairs_for(state, member, study, site)
-    :summary(site, period) => _ = summaries.summary_for(state, member, study, site, period)
-    :days(site, dates) => _ = summaries.days_for(state, member, study, site, dates)
-    :conditions(period) => _ = field_notes.notes_for(state, member, study, period)
-    :disturbances(cursor) => _ = disturbances.page_for(state, member, study, cursor)
-    :people => _ = people.roles_for(state, member, study)
+    :study => :study(studies.study_for(state, member, study))
+    :sites => :sites(sites.sites_for(state, member, study))
+    :reductions => :reductions(results.reductions_for(state, member, study))
+    :pairs(site) => :pairs(results.pairs_for(state, member, study, site))
+    :summary(site, period) => :summary(summaries.summary_for(state, member, study, site, period))
+    :days(site, dates) => :days(summaries.days_for(state, member, study, site, dates))
+    :conditions(period) => :conditions(field_notes.notes_for(state, member, study, period))
+    :disturbances(cursor) => :disturbances(disturbances.page_for(state, member, study, cursor))
+    :people => :people(people.roles_for(state, member, study))
   }
 }
 
@@ -121,7 +132,10 @@ pub fn refused_reads_tell_nothing(
   claim result
 
   due = refusal_for(state, member, study, least_to_read(route)) else return proof_only(true)
-  run_read(state, member, study, route) catch refusal { return proof_only(identical(refusal, due)) }
+  _ = run_read(state, member, study, route) catch refusal {
+    return proof_only(identical(refusal, due))
+  }
+
   proof_only(false)
 }
 
@@ -170,6 +184,28 @@ type Outcome<T> = replied(T) | refused(error.Error)
 
 fn outcome<T>(reply: fn() -> T fails error.Error) -> Outcome<T> {
   :replied(reply() catch refusal { return :refused(refusal) })
+}
+
+// Whichever route a resident reads, they're told the same whatever levels, weather, traffic and
+// disturbances are saved. This doesn't go by the table of roles, so it covers a mistake there too.
+pub fn residents_see_no_measurements(
+  edit state: State,
+  member: Str,
+  study: Str,
+  route: Read,
+  take other: State,
+) -> ProofOnly<Bool> fails nothing {
+  claim result
+
+  if refusal_for(state, member, study, :designer) is none { return proof_only(true) }
+
+  told = outcome(() => run_read(state, member, study, route))
+  state.recordings = copy other.recordings
+  state.weather = copy other.weather
+  state.traffic = copy other.traffic
+  state.disturbances = copy other.disturbances
+  told_again = outcome(() => run_read(state, member, study, route))
+  proof_only(identical(told, told_again))
 }
 
 // Apart from the reductions, these are all the replies that a resident gets. None depends on any
