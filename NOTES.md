@@ -13,11 +13,6 @@ The first two can credit a wall that isn't there, with no warning.
   differ if the yard's share of the sound changes within the quarter hour. Say the yard hears 70 and
   then 55 while the reference hears 76, and later the first half is 10 dB quieter at both. The wall
   gets 6.3 dB. Correcting each second would stop that, but would no longer compare energy averages.
-- **What may residents see?** A yard's levels show when someone is home, so residents get no
-  summaries or pairs, and nothing is public. But they get every yard's `effect`, with its average
-  levels, as it stands. One who asks as the levels arrive can work out a neighbor's level in each
-  paired quarter hour, to within 2 dB over a day. Hiding the averages wouldn't be enough, since the
-  reduction and the counts move too. They could instead see only results that the engineer publishes.
 - **Who may sign up?** Today, anyone who can reach the server. No quota covers the whole server.
   About 150 KB of posts fill 35 MB of disk at one site, and an account may have 5,000 sites. Nothing
   confirms who has a name, and two can look alike, so an engineer could add the wrong person. Sign-up
@@ -45,6 +40,7 @@ The first two can credit a wall that isn't there, with no warning.
 6. A level that a meter was told is saved is never lost, changed or counted twice, and its interval
    never changes.
 7. Nobody sees or changes a study beyond what its engineer allowed them.
+8. Nothing that a resident is told depends on a level, weather, traffic or disturbance.
 
 ## Other rules that a user would notice
 - A saved level is final. Sending the same one again is harmless, and a post that gives any

@@ -56,7 +56,7 @@ engineer, and each may do all that those before it may.
 | Route | Least role | Takes, or returns |
 |-|-|-|
 | `GET` the study itself, `GET /sites` | resident | The study's settings, and its yards and the site `reference` |
-| `GET /reductions` | resident | Each yard's reduction and average levels. `effect` is null if it has no pairs |
+| `GET /reductions` | designer | Each yard's reduction and average levels. `effect` is null if it has no pairs |
 | `GET /sites/:site/pairs` | designer | The pairs behind a yard's result |
 | `GET /sites/:site/summary?from&to` | designer | `average`, `background` and `seconds`, for up to 366 days |
 | `GET /sites/:site/days?first&last` | designer | `day`, `night` and `day_night` for each of up to 31 dates, and in total |
@@ -169,11 +169,8 @@ JSON that's sent, and say nothing of how long a reply takes.
 - On each route of a study, a stranger gets the 404 that a made-up study does, and too low a role gets
   one and the same 403, whatever is saved. The one exception is a key that posts its own site's
   levels. A new route fails the proof until it's listed in src/privacy.stet.
-- A resident's list of studies, a study's settings and its sites don't depend on any level, weather,
-  traffic or disturbance, and the last two don't depend on who else is in the study. Their only other
-  reply is the reductions, whose figures are just the counts and the `effect` of each yard's pairs.
-  That doesn't keep a yard's levels secret: a resident who asks as they arrive can work them out from
-  how its averages move.
+- Nothing that a resident reads depends on any level, weather, traffic or disturbance. A study's
+  settings and its sites don't depend on who else is in it.
 - Only the right roles change a study's settings, people, sites and field notes, by any route. That's
   checked on every change too.
 - Only tested: signing in, issuing and ending keys, that each handler passes on its real caller, and

@@ -4,11 +4,11 @@ import server/private_rows { Private, Reader }
 import ./recording { Recording }
 import ./state { Role, State, Study }
 
-pub type Action = see_reductions | see_measurements | record | manage
+pub type Action = see_study | see_measurements | record | manage
 
 table may(role: Role, action: Action) -> Bool {
   :engineer   | _                            => true
-  _           | :see_reductions              => true
+  _           | :see_study                   => true
   :technician | :see_measurements or :record => true
   :designer   | :see_measurements            => true
   _           | _                            => false
@@ -25,7 +25,7 @@ pub check Permit {
 
 // A stranger gets 404, as if the study didn't exist, and the wrong role gets 403.
 pub fn permit(state: State, member: Str, study_id: Str, action: Action) -> Permit {
-  proved require action is not :see_reductions
+  proved require action is not :see_study
   claim if succeeds { result.role is not :resident }
 
   admit(state, member, study_id, action)
@@ -33,7 +33,7 @@ pub fn permit(state: State, member: Str, study_id: Str, action: Action) -> Permi
 
 // The only permit that a resident can get. main.stet lists the functions that may ask for one.
 pub fn permit_for_anyone_in(state: State, member: Str, study_id: Str) -> Permit {
-  admit(state, member, study_id, :see_reductions)
+  admit(state, member, study_id, :see_study)
 }
 
 fn admit(state: State, member: Str, study_id: Str, action: Action) -> Permit {

@@ -34,12 +34,11 @@ claim never uses private_rows.read_as except [
 ]
 
 // A permit opens all of a study's rows, so a resident gets one only for the replies that
-// privacy.stet and results.stet describe.
+// privacy.stet describes.
 claim never uses access.permit_for_anyone_in except [
   studies.studies_for,
   studies.study_for,
   sites.sites_for,
-  results.reductions_for,
 ]
 
 fn add_routes(edit router: http.Router<Text>) {

@@ -539,12 +539,12 @@ fn Fixture.measure_hour(
   expect @post_levels("reference", from, 60, List.filled(60, levels.1).join(",")).status() == 204
 }
 
-test "a resident sees each yard's reduction, from like periods only" with scenarios {
+test "a designer sees each yard's reduction, from like periods only" with scenarios {
   with_server(() => {
-    (study, resident) = (new_study("ann"), sign_up("rita"))
-    _ = study.set_role("rita", "resident")
+    study = new_study("ann")
+    (designer, resident) = (study.member("designer"), study.member("resident"))
     (yard, _) = (study.add_yard("12 Elm"), study.add_yard("14 Elm"))
-    expect resident.get("{study.path}/reductions").text_at("error") == "no_surveys"
+    expect designer.get("{study.path}/reductions").text_at("error") == "no_surveys"
     _ = study.set_surveys(may_day, october_day)
 
     // Only the first and the last of these are alike and within the surveys.
@@ -555,7 +555,7 @@ test "a resident sees each yard's reduction, from like periods only" with scenar
     study.measure_hour("2026-10-01T02", yard, ("45", "80"), wind_from: 90, vehicles: 1_000)
     study.measure_hour("2026-10-01T23", yard, ("60", "78.5"), wind_from: 100, vehicles: 3_500)
 
-    reply = resident.get("{study.path}/reductions")
+    reply = designer.get("{study.path}/reductions")
     expect reply.json_at("yards.0.effect")
       == `{"reduction":8.5,"before":70.00,"after":60.00,`
         + `"adjusted_after":61.50,"least":8.50,"most":8.50}`
@@ -843,7 +843,7 @@ fn measured_study() -> (Fixture, Text, List<Attempt>) {
   attempts = [
     ("resident", "GET", "", "", 200),
     ("resident", "GET", "/sites", "", 200),
-    ("resident", "GET", "/reductions", "", 200),
+    ("designer", "GET", "/reductions", "", 200),
     ("designer", "GET", "{site}/pairs", "", 200),
     ("designer", "GET", "{site}/summary{may}", "", 200),
     ("designer", "GET", "{site}/days?first=2026-05-01&last=2026-05-01", "", 200),
@@ -919,23 +919,24 @@ test "no change that a resident or a stranger may not see shows in what they're 
     (resident, stranger) = (study.member("resident"), study.member("stranger"))
     at_first = told(resident, study.path, attempts)
     of_nothing = told(stranger, "/studies/0", attempts)
-    expect resident.get("{study.path}/reductions").json_at("yards.0.effect.reduction") == "8.0"
+    expect study.get("/reductions").json_at("yards.0.effect.reduction") == "8.0"
 
-    // A resident may see a new yard. Each other write is outside the surveys, or isn't a
-    // measurement.
+    // A resident may see a new yard.
     for attempt in attempts.filter(it => it.method != "GET" and it.path != "/sites") {
       expect attempt.send(study.engineer, study.path).status() == attempt.status
       expect told(resident, study.path, attempts) == at_first
       expect told(stranger, study.path, attempts) == of_nothing
     }
 
-    // Nor do they learn of levels in the hour next to a survey, which is read along with it.
+    // Nor do they learn of levels beside a survey, or of what spoils the pairs within one.
     study.log(yard, hour_before.1, 60, [(60, "95")])
-    expect study.disturb(yard, hour_before.1, may_day.1).status() == 201
+    expect study.disturb(yard, hour_before.0, may_day.1).status() == 201
+    expect study.post_weather(hour_after.0, hour_after.1, 9.0, 0).status() == 204
+    expect study.post_traffic(hour_after.0, hour_after.1, 0).status() == 204
+    expect study.get("/reductions").json_at("yards.0.effect") == "null"
     expect told(resident, study.path, attempts) == at_first
 
     _ = study.add_yard("14 Elm")
-    expect study.disturb(yard, hour_before.0, hour_before.1).status() == 201
     expect told(resident, study.path, attempts) != at_first
     expect told(stranger, study.path, attempts) == of_nothing
   })
@@ -1556,10 +1557,7 @@ fn set_up_customer(name: Str) -> Customer {
       (designer, "/studies/:study/people/*"),
       (designer, "POST PUT DELETE /studies/:study/*"),
       (resident, "POST PUT DELETE /studies/:study/*"),
-      (
-        resident,
-        "GET /studies/:study/* except /studies/:study /studies/:study/sites /studies/:study/reductions",
-      ),
+      (resident, "GET /studies/:study/* except /studies/:study /studies/:study/sites"),
     ],
     leavers: [
       (leaver, study.engineer.new_request("DELETE", "{study.path}/people/{leaver_id}", "")),

@@ -70,8 +70,9 @@ table rank(role: Role) -> Int {
 
 fn least_to_read(route: Read) -> Role {
   match route {
-    :study | :sites | :reductions => :resident
-    :pairs(_) | :summary(_, _) | :days(_, _) | :conditions(_) | :disturbances(_) => :designer
+    :study | :sites => :resident
+    :reductions | :pairs(_) | :summary(_, _) | :days(_, _) => :designer
+    :conditions(_) | :disturbances(_) => :designer
     :people => :engineer
   }
 }
@@ -208,7 +209,7 @@ pub fn residents_see_no_measurements(
   proof_only(identical(told, told_again))
 }
 
-// Apart from the reductions, these are all the replies that a resident gets. None depends on any
+// These are all the replies that a resident gets. None depends on any
 // level, field note or disturbance, and those about a study don't depend on who else is in it.
 pub fn settings_tell_nothing_more(
   edit state: State,

@@ -34,8 +34,7 @@ data YardResult {
 YardResult is Json { writes_null = true }
 pub data Results is Json { yards: List<YardResult> }
 
-// Whether it has just the counts and the effect of that yard's own pairs. This is all that a
-// resident is told of the measurements.
+// Whether it has just the counts and the effect of that yard's own pairs.
 spec fn YardResult.is_for(self, state: State, study: Str) -> Bool {
   surveys = state.studies.row(study)?.surveys else return false
   any id: Text {
@@ -57,7 +56,7 @@ fn list_reductions(caller: SignedIn<Text>, request: Request, study: Str) -> Resu
 }
 
 pub fn reductions_for(state: State, member: Str, study: Str) -> Results {
-  results_for(state, access.permit_for_anyone_in(state, member, study))
+  results_for(state, access.permit(state, member, study, :see_measurements))
 }
 
 fn results_for(state: State, permit: Permit) -> Results {
