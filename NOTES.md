@@ -40,7 +40,8 @@ The first two can credit a wall that isn't there, with no warning.
 6. A level that a meter was told is saved is never lost, changed or counted twice, and its interval
    never changes.
 7. Nobody sees or changes a study beyond what its engineer allowed them.
-8. Nothing that a resident is told depends on a level, weather, traffic or disturbance.
+8. Nothing that a resident is told depends on a level, weather, traffic or disturbance, except
+   through a report, and a report changes only when the engineer publishes.
 
 ## Other rules that a user would notice
 - A saved level is final. Sending the same one again is harmless, and a post that gives any
@@ -54,7 +55,8 @@ The first two can credit a wall that isn't there, with no warning.
   are for the whole study.
 - Seconds with no weather report are used in summaries, but their quarter hour is never paired. A
   long level may reach into a quarter hour with no report of traffic, and still count in the others.
-- Results are worked out when they're asked for, so a late level or disturbance changes them.
+- Results are worked out when they're asked for, so a late level or disturbance changes them. A
+  report stays as it was, and can be replaced but not withdrawn. Each resident sees every yard in it.
 - Ldn weights the day and the night by their whole lengths, however much of each was measured. So
   a month's total may rest on 4 hours of each. Check `seconds` before you quote it.
 - A reduction is negative if the yard fell by less than the reference did.

@@ -44,6 +44,8 @@ The yard fell by 10 dB and the reference by 2, so the wall gets 8:
       "effect":{"reduction":8.0,"before":70.53,"after":60.53,"adjusted_after":62.53,
                 "least":8.00,"most":8.00}}]}
 
+Residents see only what the engineer has published, which `api $study/report -X POST` does.
+
 ## Routes
 
 `POST /join` and `POST /login` take a `name` and a `password`, and return a bearer `token`.
@@ -56,6 +58,7 @@ engineer, and each may do all that those before it may.
 | Route | Least role | Takes, or returns |
 |-|-|-|
 | `GET` the study itself, `GET /sites` | resident | The study's settings, and its yards and the site `reference` |
+| `GET /report` | resident | The last report: when it was `published`, and its `surveys` and `yards` as they were then. 409 if there's none |
 | `GET /reductions` | designer | Each yard's reduction and average levels. `effect` is null if it has no pairs |
 | `GET /sites/:site/pairs` | designer | The pairs behind a yard's result |
 | `GET /sites/:site/summary?from&to` | designer | `average`, `background` and `seconds`, for up to 366 days |
@@ -70,6 +73,7 @@ engineer, and each may do all that those before it may.
 | `DELETE /disturbances/:id` | technician | |
 | `POST /sites` | engineer | A yard's `name` |
 | `PUT /surveys` | engineer | `before` and `after`, each with `from` and `to` |
+| `POST /report` | engineer | Takes no body. Saves the reductions as they stand, in place of any earlier report, and returns the new one. 409 until the surveys are set |
 | `POST /sites/:site/key` | engineer | Returns a new bearer `key` for the meter. Takes your `password`, unless you've just logged in |
 | `DELETE /sites/:site/key` | engineer | |
 | `GET /people`, `POST /people`, `DELETE /people/:id` | engineer | A member's `name` and `role` |
@@ -169,10 +173,14 @@ JSON that's sent, and say nothing of how long a reply takes.
 - On each route of a study, a stranger gets the 404 that a made-up study does, and too low a role gets
   one and the same 403, whatever is saved. The one exception is a key that posts its own site's
   levels. A new route fails the proof until it's listed in src/privacy.stet.
-- Nothing that a resident reads depends on any level, weather, traffic or disturbance. A study's
-  settings and its sites don't depend on who else is in it.
-- Only the right roles change a study's settings, people, sites and field notes, by any route. That's
-  checked on every change too.
+- Nothing that a resident reads depends on any level, weather, traffic or disturbance, except through
+  the saved report. A study's settings and its sites don't depend on who else is in it.
+- Of a study's routes, only publishing changes a report, and only that study's. A report has the
+  study's surveys, and just the counts and the `effect` of each yard's pairs. Reading it gives the
+  yards that were saved. It's only tested that the handler saves the report that it worked out.
+  Residents can still compare two reports, so one that adds a single pair shows that pair's levels.
+- Only the right roles change a study's settings, people, sites, field notes and report, by any
+  route. That's checked on every change too.
 - Only tested: signing in, issuing and ending keys, that each handler passes on its real caller, and
   that each role is let in where it should be. Another test makes each kind of hidden change, and
   compares all that a resident and a stranger are told before and after.

@@ -5,7 +5,7 @@ import ./conditions { Traffic, Weather }
 import ./recording { Reading }
 import ./sound { Second }
 import ./spans { Span, Time }
-import ./state { State }
+import ./state { Report, State }
 import ./tracks { Track }
 
 pub const end_of_time = 253_402_300_799
@@ -21,6 +21,10 @@ pub spec fn weather_at(state: State, study: Str, time: Int) -> Weather? {
 
 pub spec fn traffic_at(state: State, study: Str, time: Int) -> Traffic? {
   (try state.traffic.row((study, try key_for(time)))).read(private_rows.read_as(study))
+}
+
+pub spec fn report(state: State, study: Str) -> Report? {
+  (try state.reports.row(study)).read(private_rows.read_as(study))
 }
 
 pub spec fn is_wet_or_windy(state: State, study: Str, time: Int) -> Bool {

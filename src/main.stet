@@ -19,6 +19,7 @@ import ./meter_keys
 import ./people
 import ./privacy
 import ./readings
+import ./reports
 import ./results
 import ./sites
 import ./state { database }
@@ -39,6 +40,7 @@ claim never uses access.permit_for_anyone_in except [
   studies.studies_for,
   studies.study_for,
   sites.sites_for,
+  reports.report_for,
 ]
 
 fn add_routes(edit router: http.Router<Text>) {
@@ -58,6 +60,7 @@ fn add_routes(edit router: http.Router<Text>) {
   field_notes.add_routes(edit router)
   summaries.add_routes(edit router)
   results.add_routes(edit router)
+  reports.add_routes(edit router)
   router.health("/healthz", () => true)
 }
 

@@ -800,6 +800,57 @@ test "a turn of the wind doesn't cost the levels beside it, or a minute across i
   })
 }
 
+fn Fixture.publish(self) -> Reply { @post("/report", "") }
+
+test "a resident sees the reductions as they were when the engineer last published" with scenarios {
+  with_server(() => {
+    (study, yard) = afternoon_study()
+    study.log_hourly(yard, "66", "58")
+    (resident, designer) = (study.member("resident"), study.member("designer"))
+    (report, reductions) = ("{study.path}/report", "{study.path}/reductions")
+    expect resident.get(reductions).status() == 403
+    expect study.member("technician").post(report, "").status() == 403
+    expect resident.get(report).status() == 409
+
+    first = study.publish()
+    expect first.status() == 200 and resident.get(report).body == first.body
+    expect first.int_at("yards.0.pairs") == 4 and first.json_at("yards.0.effect.reduction") == "8.0"
+    expect first.json_at("yards") == designer.get(reductions).json_at("yards")
+
+    _ = study.disturb(yard, hour_after.0, "2026-10-01T15:01:00Z")
+    _ = study.add_yard("14 Elm")
+    kill()
+    start([])
+    expect resident.get(report).body == first.body
+    latest = designer.get(reductions)
+    expect latest.int_at("yards.size") == 2
+    for i in 0..2 { expect latest.json_at("yards.{i}.effect") == "null" }
+
+    expect study.publish().status() == 200
+    expect resident.get(report).json_at("yards") == latest.json_at("yards")
+  })
+}
+
+test "a report needs surveys, and keeps the ones that it had and its time" with scenarios {
+  with_server(() => {
+    study = new_study("ann")
+    expect study.publish().text_at("error") == "no_surveys"
+    expect study.get("/report").text_at("error") == "no_report"
+
+    _ = study.set_surveys(may_day, october_day)
+    (surveys, earliest) = (study.get("").json_at("surveys"), Clock.now().seconds())
+    expect study.publish().status() == 200
+    latest = Clock.now().seconds()
+
+    wait(day)
+    _ = study.set_surveys(hour_before, hour_after)
+    report = study.get("/report")
+    expect report.json_at("surveys") == surveys and report.json_at("yards") == "[]"
+    published = time.parse(report.text_at("published")) else panic("it's a time")
+    expect Moment.from_seconds(earliest) <= published <= Moment.from_seconds(latest)
+  })
+}
+
 // server/two_worlds would ask this of every route, but it tries every two words of a scene as the
 // study and the site, and doesn't finish.
 test "a stranger can't tell a real study from a made-up one" with scenarios {
@@ -807,9 +858,9 @@ test "a stranger can't tell a real study from a made-up one" with scenarios {
     (study, bo) = (new_study("ann"), sign_up("bo"))
     yard = study.add_yard("12 Elm")
     query = "?from={may_day.0}&to={may_day.1}&first=2026-05-01&last=2026-05-01"
-    routes = ["", "/people", "/sites", "/disturbances", "/conditions", "/reductions"].map(
-      it => Text(it)
-    ) + ["summary", "days", "pairs"].map(it => "/sites/{yard}/{it}")
+    routes = [
+      "", "/people", "/sites", "/disturbances", "/conditions", "/reductions", "/report",
+    ].map(it => Text(it)) + ["summary", "days", "pairs"].map(it => "/sites/{yard}/{it}")
 
     for route in routes {
       (real, made_up) = (bo.get("{study.path}{route}{query}"), bo.get("/studies/0{route}{query}"))
@@ -831,6 +882,7 @@ fn measured_study() -> (Fixture, Text, List<Attempt>) {
     study.log("reference", from, 900, [(4, "76")])
   }
 
+  expect study.publish().status() == 200
   _ = sign_up("lee")
   person = study.set_role("lee", "resident").text_at("id")
   (from, to) = ("2026-06-01T12:00:00Z", "2026-06-01T13:00:00Z")
@@ -843,6 +895,7 @@ fn measured_study() -> (Fixture, Text, List<Attempt>) {
   attempts = [
     ("resident", "GET", "", "", 200),
     ("resident", "GET", "/sites", "", 200),
+    ("resident", "GET", "/report", "", 200),
     ("designer", "GET", "/reductions", "", 200),
     ("designer", "GET", "{site}/pairs", "", 200),
     ("designer", "GET", "{site}/summary{may}", "", 200),
@@ -858,6 +911,7 @@ fn measured_study() -> (Fixture, Text, List<Attempt>) {
     ("technician", "DELETE", "/disturbances/{mower}", "", 204),
     ("engineer", "POST", "/sites", `{"name":"14 Elm"}`, 201),
     ("engineer", "PUT", "/surveys", surveys, 204),
+    ("engineer", "POST", "/report", "", 200),
     ("engineer", "POST", "{site}/key", "\{}", 201),
     ("engineer", "DELETE", "{site}/key", "", 204),
     ("engineer", "GET", "/people", "", 200),
@@ -919,10 +973,12 @@ test "no change that a resident or a stranger may not see shows in what they're 
     (resident, stranger) = (study.member("resident"), study.member("stranger"))
     at_first = told(resident, study.path, attempts)
     of_nothing = told(stranger, "/studies/0", attempts)
-    expect study.get("/reductions").json_at("yards.0.effect.reduction") == "8.0"
+    expect resident.get("{study.path}/report").json_at("yards.0.effect.reduction") == "8.0"
 
-    // A resident may see a new yard.
-    for attempt in attempts.filter(it => it.method != "GET" and it.path != "/sites") {
+    // A resident may see a new yard, and a new report.
+    for attempt in attempts.filter(
+      it => it.method != "GET" and it.path is not "/sites" | "/report"
+    ) {
       expect attempt.send(study.engineer, study.path).status() == attempt.status
       expect told(resident, study.path, attempts) == at_first
       expect told(stranger, study.path, attempts) == of_nothing
@@ -936,8 +992,9 @@ test "no change that a resident or a stranger may not see shows in what they're 
     expect study.get("/reductions").json_at("yards.0.effect") == "null"
     expect told(resident, study.path, attempts) == at_first
 
-    _ = study.add_yard("14 Elm")
+    expect study.publish().status() == 200
     expect told(resident, study.path, attempts) != at_first
+    _ = study.add_yard("14 Elm")
     expect told(stranger, study.path, attempts) == of_nothing
   })
 }
@@ -1539,6 +1596,7 @@ fn set_up_customer(name: Str) -> Customer {
   _ = study.get("/sites/{yard}/days?first=2026-05-01&last=2026-05-01")
   study.measure_hour("2026-10-01T12", yard, ("60", "70"), wind_from: 90, vehicles: 4_000)
   _ = study.get("/sites/{yard}/pairs")
+  _ = study.publish()
   for notes in ["weather", "traffic"] {
     _ = study.engineer.delete("{study.path}/{notes}?from=2026-05-01T12:45:00Z&to={to}")
   }
@@ -1552,12 +1610,16 @@ fn set_up_customer(name: Str) -> Customer {
       (technician, "/studies/:study/people/*"),
       (technician, "POST /studies/:study/sites"),
       (technician, "PUT /studies/:study/surveys"),
+      (technician, "POST /studies/:study/report"),
       (technician, "/studies/:study/sites/:site/key"),
       (meter, "/studies/* except /studies/:study/sites/:site/levels"),
       (designer, "/studies/:study/people/*"),
       (designer, "POST PUT DELETE /studies/:study/*"),
       (resident, "POST PUT DELETE /studies/:study/*"),
-      (resident, "GET /studies/:study/* except /studies/:study /studies/:study/sites"),
+      (
+        resident,
+        "GET /studies/:study/* except /studies/:study /studies/:study/sites /studies/:study/report",
+      ),
     ],
     leavers: [
       (leaver, study.engineer.new_request("DELETE", "{study.path}/people/{leaver_id}", "")),

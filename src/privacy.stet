@@ -8,10 +8,11 @@ import ./field_notes { NewTraffic, NewWeather }
 import ./meter_keys
 import ./people { NewPerson }
 import ./readings { Series }
+import ./reports
 import ./results
 import ./sites { NewYard }
 import ./spans { Period }
-import ./state { GuestRole, Role, State }
+import ./state { GuestRole, Report, Role, State }
 import ./studies { SurveyPeriods }
 import ./summaries { Dates }
 
@@ -28,13 +29,15 @@ pub spec fn covers(route: Str) -> Bool {
     | "POST /studies/:study/people" | "POST /studies/:study/sites"
     | "POST /studies/:study/sites/:site/key" | "POST /studies/:study/sites/:site/levels"
     | "POST /studies/:study/traffic" | "POST /studies/:study/weather"
-    | "PUT /studies/:study/surveys"
+    | "PUT /studies/:study/surveys" | "GET /studies/:study/report" | "POST /studies/:study/report"
 }
 
-// Each route that reads a study, with its inputs.
+// Each route that reads a study, with its inputs. Publishing reads a `draft`, and then writes it.
 pub type Read =
   | study
   | sites
+  | report
+  | draft(now: Moment)
   | reductions
   | pairs(site: Text)
   | summary(site: Text, period: Period)
@@ -54,6 +57,7 @@ pub type Write =
   | remove_disturbance(id: Text)
   | add_yard(NewYard)
   | set_surveys(SurveyPeriods)
+  | publish(Report)
   | issue_key(site: Text, key_id: Text)
   | revoke_key(site: Text)
   | set_role(NewPerson)
@@ -70,10 +74,10 @@ table rank(role: Role) -> Int {
 
 fn least_to_read(route: Read) -> Role {
   match route {
-    :study | :sites => :resident
+    :study | :sites | :report => :resident
     :reductions | :pairs(_) | :summary(_, _) | :days(_, _) => :designer
     :conditions(_) | :disturbances(_) => :designer
-    :people => :engineer
+    :people | :draft(_) => :engineer
   }
 }
 
@@ -82,7 +86,7 @@ fn least_to_write(route: Write) -> Role {
     :post_levels(_, _, _) | :add_disturbance(_) | :remove_disturbance(_) => :technician
     :post_weather(_) | :post_traffic(_) | :remove_weather(_) | :remove_traffic(_) => :technician
     :add_yard(_) | :set_surveys(_) | :issue_key(_, _) | :revoke_key(_) => :engineer
-    :set_role(_) | :remove_person(_) => :engineer
+    :set_role(_) | :remove_person(_) | :publish(_) => :engineer
   }
 }
 
@@ -100,6 +104,8 @@ fn refusal_for(state: State, member: Str, study: Str, least: Role) -> error.Erro
 type Answer =
   | study(studies.StudyReply)
   | sites(sites.Sites)
+  | report(reports.ReportReply)
+  | draft(Report)
   | reductions(results.Results)
   | pairs(results.Pairs)
   | summary(summaries.SummaryReply)
@@ -112,6 +118,8 @@ fn run_read(state: State, member: Str, study: Str, route: Read) -> Answer {
   match route {
     :study => :study(studies.study_for(state, member, study))
     :sites => :sites(sites.sites_for(state, member, study))
+    :report => :report(reports.report_for(state, member, study))
+    :draft(now) => :draft(reports.draft_for(state, member, study, now))
     :reductions => :reductions(results.reductions_for(state, member, study))
     :pairs(site) => :pairs(results.pairs_for(state, member, study, site))
     :summary(site, period) => :summary(summaries.summary_for(state, member, study, site, period))
@@ -141,6 +149,9 @@ pub fn refused_reads_tell_nothing(
 }
 
 fn run_write(edit state: State, edit tx: Tx, study: Str, route: Write) {
+  // Only publishing changes a report.
+  claim route is :publish(_) or identical(state.reports, (old state).reports)
+
   _ = match route {
     :post_levels(meter, site, series) =>
       readings.save_post(edit state, tx, meter, study, site, series)
@@ -152,6 +163,7 @@ fn run_write(edit state: State, edit tx: Tx, study: Str, route: Write) {
     :remove_disturbance(id) => disturbances.erase(edit state, tx, study, id)
     :add_yard(new) => sites.save_yard(edit state, edit tx, study, new)
     :set_surveys(sent) => studies.save_surveys(edit state, tx, study, sent)
+    :publish(draft) => reports.save(edit state, tx, study, draft)
     :issue_key(site, key_id) => meter_keys.keep_only(state, edit tx, study, site, key_id)
     :revoke_key(site) => meter_keys.end_keys(state, edit tx, study, site)
     :set_role(new) => people.save_role(edit state, edit tx, study, new)
@@ -188,7 +200,8 @@ fn outcome<T>(reply: fn() -> T fails error.Error) -> Outcome<T> {
 }
 
 // Whichever route a resident reads, they're told the same whatever levels, weather, traffic and
-// disturbances are saved. This doesn't go by the table of roles, so it covers a mistake there too.
+// disturbances have been saved since the last report. This doesn't go by the table of roles, so it
+// covers a mistake there too.
 pub fn residents_see_no_measurements(
   edit state: State,
   member: Str,
@@ -209,7 +222,7 @@ pub fn residents_see_no_measurements(
   proof_only(identical(told, told_again))
 }
 
-// These are all the replies that a resident gets. None depends on any
+// Apart from the report, these are all the replies that a resident gets. None depends on any
 // level, field note or disturbance, and those about a study don't depend on who else is in it.
 pub fn settings_tell_nothing_more(
   edit state: State,

@@ -22,7 +22,8 @@ pub fn add_routes(edit router: http.Router<Text>) {
   })
 }
 
-data YardResult {
+// A report saves these.
+pub data YardResult {
   site: Text,
   name: Text,
   usable_before: Int,
@@ -31,11 +32,11 @@ data YardResult {
   effect: Effect?,
 }
 
-YardResult is Json { writes_null = true }
+pub YardResult is Json { writes_null = true }
 pub data Results is Json { yards: List<YardResult> }
 
 // Whether it has just the counts and the effect of that yard's own pairs.
-spec fn YardResult.is_for(self, state: State, study: Str) -> Bool {
+pub spec fn YardResult.is_for(self, state: State, study: Str) -> Bool {
   surveys = state.studies.row(study)?.surveys else return false
   any id: Text {
     id == @site
@@ -59,7 +60,7 @@ pub fn reductions_for(state: State, member: Str, study: Str) -> Results {
   results_for(state, access.permit(state, member, study, :see_measurements))
 }
 
-fn results_for(state: State, permit: Permit) -> Results {
+pub fn results_for(state: State, permit: Permit) -> Results {
   proved require state.studies.row(permit.study_id) == permit.study
   claim if succeeds and history.is_valid(state) {
     every yard in result.yards { yard.is_for(state, permit.study_id) }

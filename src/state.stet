@@ -5,6 +5,7 @@ import server/store
 import ./conditions { Traffic, Weather }
 import ./history
 import ./recording { Recording }
+import ./results { YardResult }
 import ./spans { Span, Time }
 
 pub type Name = Text where 1 <= it.size <= 200
@@ -47,11 +48,14 @@ pub const reference: Str = "reference"
 // A noise that isn't the road's. It spoils the levels at one site, or at all if `site` is none.
 pub data Disturbance { span: Span, site: Text?, cause: Name }
 
+// The reductions as they stood when the engineer published them, and the surveys that they're from.
+pub data Report { published: Moment, surveys: Surveys, yards: List<YardResult> }
+
 // A table of what technicians report.
 pub type Notes<K: store.SavedKey, V: store.Row + Copy + Owned> =
   store.Table<(Text, K), Private<V>, store.OnDisk>
 
-// Every key begins with a study's id, and that study owns each Private row.
+// Every key is or begins with a study's id, and that study owns each Private row.
 pub type State {
   pub studies: store.Table<Text, Study, store.InMemory, StudyIndexes> = store.Table(),
   pub roles: store.Table<(Text, Text), GuestRole, store.InMemory, RoleIndexes> = store.Table(),
@@ -65,6 +69,9 @@ pub type State {
   // By study and the start of a quarter hour.
   pub weather: Notes<Time, Weather> = store.Table(),
   pub traffic: Notes<Time, Traffic> = store.Table(),
+
+  // Each study's last report.
+  pub reports: store.Table<Text, Private<Report>> = store.Table(),
 }
 
 pub State is store.Tables
@@ -106,7 +113,7 @@ pub State is saved_state.Stored {
 
   fn rules(before: State, after: State, edit tx: Tx) {
     // A new table won't compile until it's listed here.
-    State { studies, roles, sites, recordings, disturbances, weather, traffic } = after
+    State { studies, roles, sites, recordings, disturbances, weather, traffic, reports } = after
 
     by_engineer = studies.all_old_rows(before.studies, study => study.engineer == tx.user_id)
       and studies.all_new_values(before.studies, study => study.engineer, id => id == tx.user_id)
@@ -190,6 +197,16 @@ pub State is saved_state.Stored {
         and is_within(max_quarters, before.traffic, traffic),
       message: "The study has too many reports of weather or traffic.",
     )
+
+    by_publisher = reports.all_changes(before.reports, (id, _, report) => {
+      report?.owner == id and before.role(tx.user_id, id) == :engineer
+    })
+
+    kept_reports = tx.keeps_rule(
+      "only its engineer replaces a study's report, and it's never removed",
+      by_publisher,
+    )
+    proved require kept_reports
 
     if not tx.skips_proof {
       // A saved level's interval never changes.

@@ -7,8 +7,7 @@ import ./sound { Level }
 const anns_study = Study { engineer: "ann", name: "Elm Street", time_zone: "UTC" }
 
 // Returns whether the rules let `user_id` make this edit, in a State where Ann has the study "elm",
-// Tess is its technician and Dee is its designer. Its first second has a level, and it rained in
-// the quarter hour from 900.
+// Tess is its technician and Dee is its designer. It has a level at 0, rain at 900 and a report.
 fn is_allowed(user_id: Str, make_edit: fn(edit State)) -> Bool {
   var before = State {}
   before.studies.put("elm", anns_study)
@@ -17,6 +16,7 @@ fn is_allowed(user_id: Str, make_edit: fn(edit State)) -> Bool {
   add_site(edit before, reference)
   record(edit before, reference, 0, [60])
   before.weather.put(("elm", 900), Private("elm", drizzle))
+  publish(edit before, 0)
   var after = copy before, tx = saved_state.fake_tx(user_id, Moment.epoch())
   make_edit(edit after)
   saved_state.run_rules(before, after, edit tx)
@@ -109,6 +109,20 @@ test "reported rain stays until its weather is deleted" {
 test "a study has at most 10,000 disturbances" {
   expect is_allowed("tess", state => for i in 0..10_000 { disturb(edit state, "{i}") })
   expect not is_allowed("tess", state => for i in 0..10_001 { disturb(edit state, "{i}") })
+}
+
+const surveys = Surveys { before: Span { from: 0, to: 900 }, after: Span { from: 900, to: 1_800 } }
+
+fn publish(edit state: State, seconds: Int, owner: Str = "elm") {
+  report = Report { published: Moment.from_seconds(seconds), surveys, yards: [] }
+  state.reports.put("elm", Private(owner, report))
+}
+
+test "only its engineer replaces a study's report, and it's never removed" {
+  member = each("ann", "tess", "dee", "bo")
+  expect is_allowed(member, state => publish(edit state, 1)) == (member == "ann")
+  expect not is_allowed(member, state => publish(edit state, 1, owner: "oak"))
+  expect not is_allowed(member, state => state.reports.remove("elm"))
 }
 
 // 732 days of 96.

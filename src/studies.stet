@@ -29,6 +29,10 @@ fn period_of(span: Span) -> Period {
   Period { from: spans.timestamp(span.from), to: spans.timestamp(span.to) }
 }
 
+pub fn periods_of(surveys: Surveys) -> SurveyPeriods {
+  SurveyPeriods { before: period_of(surveys.before), after: period_of(surveys.after) }
+}
+
 fn reply_for(permit: Permit) -> StudyReply {
   study = permit.study
   StudyReply {
@@ -36,10 +40,7 @@ fn reply_for(permit: Permit) -> StudyReply {
     name: study.name,
     time_zone: study.time_zone,
     role: permit.role,
-    surveys: study.surveys.map(it => SurveyPeriods {
-      before: period_of(it.before),
-      after: period_of(it.after),
-    }),
+    surveys: study.surveys.map(periods_of),
   }
 }
 
