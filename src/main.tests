@@ -851,6 +851,21 @@ test "a report needs surveys, and keeps the ones that it had and its time" with 
   })
 }
 
+test "of reports that are published at once, the one that stays has all that came before each"
+    with scenarios {
+  with_server(() => {
+    (study, _) = afternoon_study()
+    statuses = simulate(only: [], () => {
+      tasks.map_index(3, i => {
+        _ = study.add_yard("Yard {i}")
+        study.publish().status()
+      })
+    })
+
+    expect statuses == [200, 200, 200] and study.get("/report").int_at("yards.size") == 4
+  })
+}
+
 // server/two_worlds would ask this of every route, but it tries every two words of a scene as the
 // study and the site, and doesn't finish.
 test "a stranger can't tell a real study from a made-up one" with scenarios {

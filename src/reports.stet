@@ -70,10 +70,27 @@ pub fn draft_for(state: State, member: Str, study: Str, now: Moment) -> Report {
 }
 
 pub fn save(edit state: State, tx: Tx, study: Str, draft: Report) -> Response {
-  claim if succeeds { history.report(state, study) == draft }
+  claim if succeeds {
+    history.report(state, study)
+      == if history.report(old state, study) is some(last)
+          and draft.published < last.published <= tx.now {
+            last
+          } else {
+            draft
+          }
+  }
+
   claim state.reports.differs_only_at((old state).reports, study)
 
-  id = access.permit(state, tx.user_id, study, :manage).study_id
-  state.reports.put(id, Private(id, draft))
+  permit = access.permit(state, tx.user_id, study, :manage)
+
+  // A report that was begun after this draft has fresher results, so it stays. One from the future
+  // only shows that the clock was set back.
+  last = state.reports.get(permit.study_id).map(row => permit.open(row))
+  if last is some(report) and draft.published < report.published <= tx.now {
+    return http.json_of(200, reply_for(report))
+  }
+
+  state.reports.put(permit.study_id, Private(permit.study_id, draft))
   http.json_of(200, reply_for(draft))
 }
