@@ -189,4 +189,5 @@ JSON that's sent, and say nothing of how long a reply takes.
 - The quotas in NOTES.md are checked on every change, and each is tested at its exact limit.
 - Posts that race, crashes and disk faults are only tested.
 - test/largest.stet runs the largest study through the built server: 24 yards, with two 31-day surveys
-  of one-second levels. Its reductions take about 4 s. It also fills the two-year quotas.
+  of one-second levels. Its reductions take about 4 s, and so does publishing them. It opens the
+  report 100 times at once, and fills the two-year quotas.

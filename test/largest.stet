@@ -4,6 +4,7 @@ import error
 import exec
 import json
 import settings
+import tasks
 import time
 import web
 
@@ -100,6 +101,13 @@ fn Study.check_reports(self, yards: [Text]) {
     insist(result.at("pairs").int() == 31 * 96, "the number of pairs")
     insist(result.at("effect").at("reduction").float() == 7.0, "the reduction")
   }
+
+  _ = @api.request("/studies/{@id}/report", web.Request { method: "POST" })
+  opened = tasks.map_index(100, _ => @api.get_json<json.Tree>("/studies/{@id}/report"))
+  insist(
+    opened.all(report => report.at("yards").json() == results.at("yards").json()),
+    "the report",
+  )
 
   (yard, from) = (yards[0], at(first_survey))
   pairs = @api.get_json<json.Tree>("/studies/{@id}/sites/{yard}/pairs")
