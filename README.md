@@ -44,7 +44,12 @@ The yard fell by 10 dB and the reference by 2, so the wall gets 8:
       "effect":{"reduction":8.0,"before":70.53,"after":60.53,"adjusted_after":62.53,
                 "least":8.00,"most":8.00}}]}
 
-Residents see only what the engineer has published, which `api $study/report -X POST` does.
+Residents see only the results that the engineer has published, as by `api $study/report -X POST`.
+
+**Whoever runs the service must limit who can reach it,** since anyone who can may sign up and create
+studies. No quota covers the whole server: about 150 KB of posts fill 35 MB of disk at one site, and
+an account may have 5,000 sites. Nothing confirms who has a name, and two can look alike, so an
+engineer should check a name before adding it.
 
 ## Routes
 
@@ -109,9 +114,12 @@ traffic and surveys go by whole quarter hours, and up to 31 days at a time.
     meter's do. An hourly level from 15:00:20 is left out beside minutes that start on the minute.
   - Short intervals that are out of step don't hold quite the same sound. A loud one within a minute
     of a gap, an exclusion or a quarter hour's edge can weigh more at one meter than at the other.
-    That can move a pair either way, by decibels if it's loud enough, so start the meters in step.
+    That can move a pair either way, so start the meters in step. With minutes that are 20 s apart,
+    ten seconds of 100 dB in a minute that the reference missed give a wall that isn't there 1.8 dB,
+    in an hour's survey of a 76 dB road.
 - **A quarter hour is usable** if its weather and traffic are known, and at least 675 of its seconds
-  count. The yard and the reference are averaged over just those seconds.
+  count. The yard and the reference are averaged over just those seconds. Traffic is what technicians
+  post, and is never guessed from the reference meter.
 - **Two are similar** if their wind speeds are within 1 m/s, their directions within 30° (unless both
   speeds are at most 1 m/s), their shares of trucks within 5 points, and the smaller flow is at
   least 80% of the larger and isn't 0. Each later one in turn gets the closest earlier one that's free.
@@ -120,6 +128,13 @@ traffic and surveys go by whole quarter hours, and up to 31 days at a time.
 - **The reduction.** In each pair, the reference's drop is added back to the yard's later level. The
   energy average of those is `adjusted_after`, and `reduction` is `before` less that, to a tenth.
   `least` and `most` are the worst and the best single pair.
+  Loud pairs count for more than in the plain mean of decibels that agencies often take.
+- **Equal drops** are judged by a quarter hour's averages, and not by each second. The two differ if
+  the yard's share of the sound changes within it. Say the yard hears 70 and then 55 while the
+  reference hears 76, and later the first half is 10 dB quieter at both. The wall gets 6.3 dB.
+
+The figures for similar conditions and for weather that spoils a level are this service's own, and
+aren't from an agency's standard.
 
 ## What's proved, and what's only tested
 
@@ -139,7 +154,7 @@ JSON that's sent, and say nothing of how long a reply takes.
 - A second is used, at its saved level, exactly if it has one and no saved disturbance at its site,
   rain or wind over 5 m/s touches its interval.
 - No route clears a quarter hour's rain, except by removing its weather. That's checked on every
-  change too. It's only tested that a report saves the wind and the rain that were sent.
+  change too. It's only tested that a post saves the wind and the rain that were sent.
 - A summary's counts and energy add up those seconds, each once, so its parts add up to exactly the
   whole wherever it's cut. Its used, excluded and missing seconds add up to its period.
 - A date or a total has an Ldn exactly if it shows 4 used hours of day and 4 of night.
@@ -149,9 +164,9 @@ JSON that's sent, and say nothing of how long a reply takes.
 **Pairs and reductions**
 - A quarter hour is usable exactly if its weather and traffic are saved and 675 of its seconds count,
   as above. So one with rain or strong wind never is.
-- No level of over a minute, at either meter, counts if it was measured in unlike or unreported winds.
 - Its two levels are from the same seconds, each just once, at each meter's average over the stretch
   that's compared, apart from rounding. That holds across midnight and past a survey's ends.
+- No level of over a minute, at either meter, counts if it was measured in unlike or unreported winds.
 - It makes no difference which meter logs the longer intervals, and a second counts only if both used
   it. Meters that are out of step may differ by less than a minute of sound at each end of a stretch.
 - Each yard's result is from all of its usable quarter hours in the two surveys and no others, each
@@ -161,9 +176,9 @@ JSON that's sent, and say nothing of how long a reply takes.
 - A pair's reduction is the yard's drop less the reference's. If those are equal in every pair, the
   yard's reduction is 0, and lowering both meters' later averages alike never changes it.
 - These rules are about whole quarter hours. A wall that isn't there can still get decibels if the
-  meters are out of step, or if the yard's share of the sound changes within a quarter hour, or
-  between winds that count as similar. NOTES.md has examples. And one hourly level can be
-  in four pairs, or on both sides of a pair if it reaches into both surveys.
+  meters are out of step, or if the yard's share of the sound changes within a quarter hour, as above,
+  or between winds that count as similar. And one hourly level can be in four pairs, or on both sides
+  of a pair if it reaches into both surveys.
 - Only tested: how closeness is scored, averaging the pairs into an `effect`, that every yard is
   listed, and copying the pairs into their own reply. So is the whole way from a road to its
   reduction, with drawn roads, meters and weather, against a plain model and against walls whose true
@@ -175,10 +190,11 @@ JSON that's sent, and say nothing of how long a reply takes.
   levels. A new route fails the proof until it's listed in src/privacy.stet.
 - Nothing that a resident reads depends on any level, weather, traffic or disturbance, except through
   the saved report. A study's settings and its sites don't depend on who else is in it.
-- Of a study's routes, only publishing changes a report, and only that study's. A report has the
-  study's surveys, and just the counts and the `effect` of each yard's pairs. Reading it gives the
-  yards that were saved. It's only tested that the handler saves the report that it worked out.
-  Residents can still compare two reports, so one that adds a single pair shows that pair's levels.
+- Of a study's routes, only publishing changes a report, and only that study's. What it works out has
+  the study's surveys, and just the counts and the `effect` of each yard's pairs. That's saved unless a
+  report that was begun later already is, and reading a report gives the yards that were saved. It's
+  only tested that the handler saves what it worked out. Residents can still compare two reports, so
+  one that adds a single pair gives away that pair's levels.
 - Only the right roles change a study's settings, people, sites, field notes and report, by any
   route. That's checked on every change too.
 - Only tested: signing in, issuing and ending keys, that each handler passes on its real caller, and
@@ -187,7 +203,7 @@ JSON that's sent, and say nothing of how long a reply takes.
 
 **The rest**
 - The quotas in NOTES.md are checked on every change, and each is tested at its exact limit.
-- Posts that race, crashes and disk faults are only tested.
+- Posts and reports that race, crashes and disk faults are only tested.
 - test/largest.stet runs the largest study through the built server: 24 yards, with two 31-day surveys
   of one-second levels. Its reductions take about 4 s, and so does publishing them. It opens the
   report 100 times at once, and fills the two-year quotas.
