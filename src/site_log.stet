@@ -245,6 +245,8 @@ proof fn stands_for_history(track: Track, state: State, study: Str, site: Str, s
     )
   }
 
+  // So each interval that lies within the margin is all there, and its seconds count as they
+  // should.
   prove every time in around.from..around.to {
     if span.from - 3_600 < whole.interval_start(time)
         and whole.interval_end(time) < span.to + 3_600 {

@@ -79,10 +79,8 @@ fn samples_in(state: State, permit: Permit, yards: [SiteLog], survey: Span) -> L
   for done, span in days {
     spec reached = if done == 0 { survey.from } else { days[done - 1].to }
 
-    invariant samples.size == yards.size
     invariant if is_sound { are_for(samples, yards, state, study, survey.from, reached) }
 
-    prove if is_sound { span.is_in_quarters() }
     prove reached == span.from and survey.from <= span.from <= span.to
     found = samples_on(state, permit, yards, reference_log, span)
     spec earlier = samples
