@@ -35,8 +35,8 @@ None. README.md has the limits of the answers that the owner has settled.
   long level may reach into a quarter hour with no report of traffic, and still count in the others.
 - Results are worked out when they're asked for, so a late level or disturbance changes them. A
   report stays as it was, and can be replaced but not withdrawn. Each resident sees every yard in it.
-- A report's time is when the engineer asked for it. If two requests overlap, the later one's report
-  stays, and if that's done first, it's the reply to both.
+- If two requests to publish overlap, the later one's report stays, and if that's done first, it's
+  the reply to both.
 - Ldn weights the day and the night by their whole lengths, however much of each was measured. So
   a month's total may rest on 4 hours of each. Check `seconds` before you quote it.
 - A reduction is negative if the yard fell by less than the reference did.

@@ -834,7 +834,9 @@ test "a resident sees the reductions as they were when the engineer last publish
 test "a report needs surveys, and keeps the ones that it had and its time" with scenarios {
   with_server(() => {
     study = new_study("ann")
-    expect study.publish().text_at("error") == "no_surveys"
+    refused = study.publish()
+    expect refused.status() == 409 and refused.text_at("error") == "no_surveys"
+    expect not refused.contains("x-partly-done")
     expect study.get("/report").text_at("error") == "no_report"
 
     _ = study.set_surveys(may_day, october_day)

@@ -8,11 +8,11 @@ import ./field_notes { NewTraffic, NewWeather }
 import ./meter_keys
 import ./people { NewPerson }
 import ./readings { Series }
-import ./reports
+import ./reports { Draft }
 import ./results
 import ./sites { NewYard }
 import ./spans { Period }
-import ./state { GuestRole, Report, Role, State }
+import ./state { GuestRole, Role, State }
 import ./studies { SurveyPeriods }
 import ./summaries { Dates }
 
@@ -32,12 +32,12 @@ pub spec fn covers(route: Str) -> Bool {
     | "PUT /studies/:study/surveys" | "GET /studies/:study/report" | "POST /studies/:study/report"
 }
 
-// Each route that reads a study, with its inputs. Publishing reads a `draft`, and then writes it.
+// Each route that reads a study, with its inputs. Publishing reads a `draft` between two changes.
 pub type Read =
   | study
   | sites
   | report
-  | draft(now: Moment)
+  | draft
   | reductions
   | pairs(site: Text)
   | summary(site: Text, period: Period)
@@ -57,7 +57,8 @@ pub type Write =
   | remove_disturbance(id: Text)
   | add_yard(NewYard)
   | set_surveys(SurveyPeriods)
-  | publish(Report)
+  | begin_publishing
+  | publish(turn: Text, draft: Draft)
   | issue_key(site: Text, key_id: Text)
   | revoke_key(site: Text)
   | set_role(NewPerson)
@@ -77,7 +78,7 @@ fn least_to_read(route: Read) -> Role {
     :study | :sites | :report => :resident
     :reductions | :pairs(_) | :summary(_, _) | :days(_, _) => :designer
     :conditions(_) | :disturbances(_) => :designer
-    :people | :draft(_) => :engineer
+    :people | :draft => :engineer
   }
 }
 
@@ -86,7 +87,7 @@ fn least_to_write(route: Write) -> Role {
     :post_levels(_, _, _) | :add_disturbance(_) | :remove_disturbance(_) => :technician
     :post_weather(_) | :post_traffic(_) | :remove_weather(_) | :remove_traffic(_) => :technician
     :add_yard(_) | :set_surveys(_) | :issue_key(_, _) | :revoke_key(_) => :engineer
-    :set_role(_) | :remove_person(_) | :publish(_) => :engineer
+    :set_role(_) | :remove_person(_) | :begin_publishing | :publish(_, _) => :engineer
   }
 }
 
@@ -105,7 +106,7 @@ type Answer =
   | study(studies.StudyReply)
   | sites(sites.Sites)
   | report(reports.ReportReply)
-  | draft(Report)
+  | draft(Draft)
   | reductions(results.Results)
   | pairs(results.Pairs)
   | summary(summaries.SummaryReply)
@@ -119,7 +120,7 @@ fn run_read(state: State, member: Str, study: Str, route: Read) -> Answer {
     :study => :study(studies.study_for(state, member, study))
     :sites => :sites(sites.sites_for(state, member, study))
     :report => :report(reports.report_for(state, member, study))
-    :draft(now) => :draft(reports.draft_for(state, member, study, now))
+    :draft => :draft(reports.draft_for(state, member, study))
     :reductions => :reductions(results.reductions_for(state, member, study))
     :pairs(site) => :pairs(results.pairs_for(state, member, study, site))
     :summary(site, period) => :summary(summaries.summary_for(state, member, study, site, period))
@@ -150,7 +151,7 @@ pub fn refused_reads_tell_nothing(
 
 fn run_write(edit state: State, edit tx: Tx, study: Str, route: Write) {
   // Only publishing changes a report.
-  claim route is :publish(_) or identical(state.reports, (old state).reports)
+  claim route is :publish(_, _) or identical(state.reports, (old state).reports)
 
   _ = match route {
     :post_levels(meter, site, series) =>
@@ -163,7 +164,11 @@ fn run_write(edit state: State, edit tx: Tx, study: Str, route: Write) {
     :remove_disturbance(id) => disturbances.erase(edit state, tx, study, id)
     :add_yard(new) => sites.save_yard(edit state, edit tx, study, new)
     :set_surveys(sent) => studies.save_surveys(edit state, tx, study, sent)
-    :publish(draft) => reports.save(edit state, tx, study, draft)
+    :begin_publishing => {
+      _ = reports.take_turn(state, edit tx, study)
+      return
+    }
+    :publish(turn, draft) => reports.save(edit state, tx, study, turn, draft)
     :issue_key(site, key_id) => meter_keys.keep_only(state, edit tx, study, site, key_id)
     :revoke_key(site) => meter_keys.end_keys(state, edit tx, study, site)
     :set_role(new) => people.save_role(edit state, edit tx, study, new)

@@ -11,9 +11,10 @@ import ./access
 import ./history
 import ./results { YardResult }
 import ./spans
-import ./state { database, Report, State }
+import ./state { database, Report, State, Surveys }
 import ./studies { SurveyPeriods }
 import ./summaries
+import ./survey
 
 pub fn add_routes(edit router: http.Router<Text>) {
   router.read("GET /studies/:study/report", show)
@@ -50,47 +51,53 @@ pub fn report_for(state: State, member: Str, study: Str) -> ReportReply {
 }
 
 // The reductions can take seconds, and every other write would wait for a change that long. So
-// they're worked out first.
+// they're worked out between two quick changes.
 fn publish(caller: SignedIn<Text>, request: Request, study: Str) -> Response {
-  now = Clock.now()
-  draft = database.read(request, state => draft_for(state, caller.id, study, now))
-  database.write(request, caller, (state, tx) => save(edit state, tx, study, draft))
+  turn = database.change(caller, (state, tx) => take_turn(state, edit tx, study))
+  draft = database.read(request, state => draft_for(state, caller.id, study))
+  database.write(request, caller, (state, tx) => save(edit state, tx, study, turn, draft))
 }
 
-pub fn draft_for(state: State, member: Str, study: Str, now: Moment) -> Report {
+// Returns an id that sorts after that of each earlier request. The clock can't say which came
+// first, since it may show both the same time, or be set back.
+pub fn take_turn(state: State, edit tx: Tx, study: Str) -> Text {
+  // A refusal after this change would be marked as partly done.
+  _ = survey.surveys_of(access.permit(state, tx.user_id, study, :manage))
+  tx.new_id()
+}
+
+pub data Draft { surveys: Surveys, yards: List<YardResult> }
+
+pub fn draft_for(state: State, member: Str, study: Str) -> Draft {
   claim if succeeds { state.studies.row(study)?.surveys == result.surveys }
   claim if succeeds and history.is_valid(state) {
     every yard in result.yards { yard.is_for(state, study) }
   }
 
   permit = access.permit(state, member, study, :manage)
-  yards = results.results_for(state, permit).yards
-  surveys = permit.study.surveys else panic("there are no results without surveys")
-  Report { published: now, surveys, yards }
+  Draft { surveys: survey.surveys_of(permit), yards: results.results_for(state, permit).yards }
 }
 
-pub fn save(edit state: State, tx: Tx, study: Str, draft: Report) -> Response {
+pub fn save(edit state: State, tx: Tx, study: Str, turn: Text, draft: Draft) -> Response {
   claim if succeeds {
-    history.report(state, study)
-      == if history.report(old state, study) is some(last)
-          and draft.published < last.published <= tx.now {
-            last
-          } else {
-            draft
-          }
+    if history.report(old state, study) is some(last) and last.turn > turn {
+      history.report(state, study) == last
+    } else {
+      history.report(state, study)
+        == Report { turn, published: tx.now, surveys: draft.surveys, yards: draft.yards }
+    }
   }
 
   claim state.reports.differs_only_at((old state).reports, study)
 
   permit = access.permit(state, tx.user_id, study, :manage)
 
-  // A report that was begun after this draft has fresher results, so it stays. One from the future
-  // only shows that the clock was set back.
-  last = state.reports.get(permit.study_id).map(row => permit.open(row))
-  if last is some(report) and draft.published < report.published <= tx.now {
-    return http.json_of(200, reply_for(report))
+  // A report that was asked for later has all that this request could expect, so it stays.
+  if state.reports.get(permit.study_id) is some(row) and permit.open(row).turn > turn {
+    return http.json_of(200, reply_for(permit.open(row)))
   }
 
-  state.reports.put(permit.study_id, Private(permit.study_id, draft))
-  http.json_of(200, reply_for(draft))
+  report = Report { turn, published: tx.now, surveys: draft.surveys, yards: draft.yards }
+  state.reports.put(permit.study_id, Private(permit.study_id, report))
+  http.json_of(200, reply_for(report))
 }

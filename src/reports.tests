@@ -16,22 +16,24 @@ fn add_site(edit state: State, id: Str) {
   state.sites.put(("elm", id), Private("elm", Site { name: "A site" }))
 }
 
-fn draft_at(state: State, second: Int) -> Report {
-  draft_for(state, "ann", "elm", Moment.from_seconds(second))
+// Takes a turn and works out a draft, as the route does.
+fn begin(state: State, edit tx: Tx) -> (Text, Draft) {
+  (take_turn(state, edit tx, "elm"), draft_for(state, "ann", "elm"))
 }
 
 // Returns how many yards the report has afterwards.
-fn save_at(edit state: State, second: Int, draft: Report) -> Int {
-  _ = save(edit state, saved_state.fake_tx("ann", Moment.from_seconds(second)), "elm", draft)
+fn save_at(edit state: State, second: Int, begun: (Text, Draft)) -> Int {
+  tx = saved_state.fake_tx("ann", Moment.from_seconds(second))
+  _ = save(edit state, tx, "elm", begun.0, begun.1)
   report_for(state, "ann", "elm").yards.size
 }
 
-test "of two reports that overlap, the one that began later stays, whichever is done first" {
+test "of two reports begun at the same instant, the later stays, whichever is done first" {
   is_overtaken = each(false, true)
-  var state = surveyed_study()
-  first = draft_at(state, 100)
+  var state = surveyed_study(), tx = saved_state.fake_tx("ann", Moment.from_seconds(100))
+  first = begin(state, edit tx)
   add_site(edit state, "yard")
-  second = draft_at(state, 101)
+  second = begin(state, edit tx)
 
   _ = save_at(edit state, 102, if is_overtaken { second } else { first })
   expect save_at(edit state, 103, if is_overtaken { first } else { second }) == 1
@@ -39,8 +41,10 @@ test "of two reports that overlap, the one that began later stays, whichever is 
 
 test "a report can be replaced at once, or after the clock is set back" {
   now = each(100, 50)
-  var state = surveyed_study()
-  expect save_at(edit state, 100, draft_at(state, 100)) == 0
+  var state = surveyed_study(), tx = saved_state.fake_tx("ann", Moment.from_seconds(100))
+  first = begin(state, edit tx)
+  expect save_at(edit state, 100, first) == 0
   add_site(edit state, "yard")
-  expect save_at(edit state, now, draft_at(state, now)) == 1
+  second = begin(state, edit tx)
+  expect save_at(edit state, now, second) == 1
 }

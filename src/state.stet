@@ -49,7 +49,8 @@ pub const reference: Str = "reference"
 pub data Disturbance { span: Span, site: Text?, cause: Name }
 
 // The reductions as they stood when the engineer published them, and the surveys that they're from.
-pub data Report { published: Moment, surveys: Surveys, yards: List<YardResult> }
+// `turn` puts the requests to publish in order.
+pub data Report { turn: Text, published: Moment, surveys: Surveys, yards: List<YardResult> }
 
 // A table of what technicians report.
 pub type Notes<K: store.SavedKey, V: store.Row + Copy + Owned> =

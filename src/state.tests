@@ -114,7 +114,7 @@ test "a study has at most 10,000 disturbances" {
 const surveys = Surveys { before: Span { from: 0, to: 900 }, after: Span { from: 900, to: 1_800 } }
 
 fn publish(edit state: State, seconds: Int, owner: Str = "elm") {
-  report = Report { published: Moment.from_seconds(seconds), surveys, yards: [] }
+  report = Report { turn: "{seconds}", published: Moment.from_seconds(seconds), surveys, yards: [] }
   state.reports.put("elm", Private(owner, report))
 }
 

@@ -24,6 +24,12 @@ pub fn Match.comparison(self) -> Comparison {
 // One yard's pairs, and how many quarter hours they were chosen from.
 pub data Findings { usable_before: Int, usable_after: Int, matches: List<Match> }
 
+// Fails with 409 until they're set.
+pub fn surveys_of(permit: Permit) -> Surveys {
+  permit.study.surveys
+    else fail error.conflict("the engineer hasn't set the surveys yet", code: "no_surveys")
+}
+
 // Returns the findings for each of `yard_ids`, in the same order.
 pub fn findings(state: State, permit: Permit, yard_ids: [Text]) -> List<Findings> {
   proved require state.studies.row(permit.study_id) == permit.study
@@ -36,9 +42,7 @@ pub fn findings(state: State, permit: Permit, yard_ids: [Text]) -> List<Findings
       and every i, id in yard_ids { result[i].is_for(state, permit.study_id, id, surveys) }
   }
 
-  surveys = permit.study.surveys
-    else fail error.conflict("the engineer hasn't set the surveys yet", code: "no_surveys")
-
+  surveys = surveys_of(permit)
   yards = yard_ids.map(id => site_log.open(state, permit, id))
   prove yards.size == yard_ids.size and every i, id in yard_ids { yards[i].site_id == id }
   before = samples_in(state, permit, yards, surveys.before)
