@@ -20,6 +20,10 @@ None. README.md has the limits of the answers that the owner has settled.
 7. Nobody sees or changes a study beyond what its engineer allowed them.
 8. Nothing that a resident is told depends on a level, weather, traffic or disturbance, except
    through a report, and a report changes only when the engineer publishes.
+9. A yard has met or missed the goal only if it has pairs on three dates of each survey, and its
+   whole margin agrees. Unsure homes never decide the wall's verdict.
+10. Lowering both meters' later averages alike changes no margin or verdict.
+11. A survey's paired and unpaired quarter hours add up exactly to it.
 
 ## Other rules that a user would notice
 - A saved level is final. Sending the same one again is harmless, and a post that gives any
@@ -41,6 +45,13 @@ None. README.md has the limits of the answers that the owner has settled.
   a month's total may rest on 4 hours of each. Check `seconds` before you quote it.
 - A reduction is negative if the yard fell by less than the reference did.
 - Pairing may find fewer pairs than the most that are possible, since it never undoes one.
+- A goal can be replaced but not removed. It's shown with just the `homes` that were sent, as `{}` if
+  there were none. A yard that's added later stands for 1 home.
+- Residents see a new goal in the study's settings at once, and in the report once it's published.
+- A margin takes Student's t to two places, as a printed table has it. The reductions that leave out
+  a date aren't rounded at all.
+- A quarter hour with rain or strong wind is unpaired for `few_seconds`, if its traffic is reported.
+  A usable one with no vehicles is never `taken`, since an empty road is like no other.
 - Until the surveys are set, reductions and pairs get 409.
 - An engineer adds people by name, without asking them, and can't add a name that's an email address,
   since nothing confirms it.
