@@ -62,7 +62,7 @@ engineer, and each may do all that those before it may.
 
 | Route | Least role | Takes, or returns |
 |-|-|-|
-| `GET` the study itself, `GET /sites` | resident | The study's settings, and its yards and the site `reference` |
+| `GET` the study itself, `GET /sites` | resident | The study's settings, with its `goal` or null, and its yards and the site `reference` |
 | `GET /report` | resident | The last report: when it was `published`, and its `surveys` and `yards` as they were then. 409 if there's none |
 | `GET /reductions` | designer | Each yard's reduction and average levels. `effect` is null if it has no pairs |
 | `GET /sites/:site/pairs` | designer | The pairs behind a yard's result |
@@ -78,6 +78,7 @@ engineer, and each may do all that those before it may.
 | `DELETE /disturbances/:id` | technician | |
 | `POST /sites` | engineer | A yard's `name` |
 | `PUT /surveys` | engineer | `before` and `after`, each with `from` and `to` |
+| `PUT /goal` | engineer | `reduction` (0.1 to 30 dB, in tenths), `percent` (1 to 100) and optionally `homes`, from a yard's id to the homes that it stands for (0 to 1,000, or 1 if it isn't listed). Replaces the goal, and returns it |
 | `POST /report` | engineer | Takes no body. Saves the reductions as they stand, in place of any earlier report, and returns the new one. 409 until the surveys are set |
 | `POST /sites/:site/key` | engineer | Returns a new bearer `key` for the meter. Takes your `password`, unless you've just logged in |
 | `DELETE /sites/:site/key` | engineer | |

@@ -522,6 +522,76 @@ test "the survey before the wall has to come first" with scenarios {
   })
 }
 
+// `homes` has the ids of yards, and how many each stands for.
+fn goal_of(reduction: Str, percent: Int = 50, homes: [(Str, Int)] = []) -> Text {
+  listed = homes.map(((yard, count)) => "\"{yard}\":{count}").join(",")
+  "\{\"reduction\":{reduction},\"percent\":{percent},\"homes\":\{{listed}}}"
+}
+
+fn Fixture.set_goal(self, body: Str) -> Reply { @engineer.put("{@path}/goal", body) }
+
+test "a goal replaces the last one whole, and is kept with the study's settings" with scenarios {
+  with_server(() => {
+    (study, yard) = utc_study()
+    expect study.get("").json_at("goal") == "null"
+    for goal in [goal_of("0.1", 1, [(yard, 0)]), goal_of("30.0", 100, [(yard, 1_000)])] {
+      reply = study.set_goal(goal)
+      expect reply.status() == 200 and reply.body == goal
+    }
+
+    expect study.set_goal(`{"reduction":7,"percent":50}`).body == goal_of("7.0")
+    _ = study.set_surveys(may_day, october_day)
+    expect study.get("").json_at("goal") == goal_of("7.0")
+  })
+}
+
+test "a goal is refused unless it's the engineer's, in range and about the study's yards"
+    with scenarios {
+  with_server(() => {
+    ((study, yard), elsewhere) = (utc_study(), new_study("bo").add_yard("1 Oak"))
+    _ = study.set_goal(goal_of("7"))
+    expect study.member("technician").put("{study.path}/goal", goal_of("8")).status() == 403
+    expect study.member("stranger").put("{study.path}/goal", goal_of("8")).status() == 404
+
+    for goal in [
+      goal_of("0"),
+      goal_of("7.25"),
+      goal_of("30.1"),
+      goal_of("8", 0),
+      goal_of("8", 101),
+      goal_of("8", 50, [(yard, 1_001)]),
+      goal_of("8", 50, [(yard, -1)]),
+      goal_of("8", 50, [("reference", 1)]),
+      goal_of("8", 50, [(yard, 1), (elsewhere, 1)]),
+      goal_of("8", 50, [(yard, 1), (yard, 2)]),
+      `{"reduction":8}`,
+      `{"percent":50}`,
+      `{"reduction":8,"percent":50.5}`,
+      `{"reduction":8,"percent":50,"homes":[]}`,
+    ] {
+      expect (goal, study.set_goal(goal).status()) == (goal, 400)
+    }
+
+    expect study.get("").json_at("goal") == goal_of("7.0")
+  })
+}
+
+test "a goal and surveys that are set at once are both kept" with scenarios {
+  with_server(() => {
+    study = new_study("ann")
+    statuses = simulate(only: [], () => {
+      tasks.map_index(2, i => {
+        if i == 0 { return study.set_goal(goal_of("7")).status() }
+        study.set_surveys(may_day, october_day).status()
+      })
+    })
+
+    settings = study.get("")
+    expect statuses == [200, 204] and settings.json_at("goal") == goal_of("7.0")
+    expect settings.text_at("surveys.after.from") == october_day.0
+  })
+}
+
 // Reports an hour's wind and traffic, and the levels at the reference and at one yard.
 fn Fixture.measure_hour(
   self,
@@ -899,6 +969,7 @@ fn measured_study() -> (Fixture, Text, List<Attempt>) {
     study.log("reference", from, 900, [(4, "76")])
   }
 
+  goal = study.set_goal(goal_of("7", 50, [(yard, 4)])).body
   expect study.publish().status() == 200
   _ = sign_up("lee")
   person = study.set_role("lee", "resident").text_at("id")
@@ -928,6 +999,7 @@ fn measured_study() -> (Fixture, Text, List<Attempt>) {
     ("technician", "DELETE", "/disturbances/{mower}", "", 204),
     ("engineer", "POST", "/sites", `{"name":"14 Elm"}`, 201),
     ("engineer", "PUT", "/surveys", surveys, 204),
+    ("engineer", "PUT", "/goal", goal, 200),
     ("engineer", "POST", "/report", "", 200),
     ("engineer", "POST", "{site}/key", "\{}", 201),
     ("engineer", "DELETE", "{site}/key", "", 204),
@@ -1613,6 +1685,8 @@ fn set_up_customer(name: Str) -> Customer {
   _ = study.get("/sites/{yard}/days?first=2026-05-01&last=2026-05-01")
   study.measure_hour("2026-10-01T12", yard, ("60", "70"), wind_from: 90, vehicles: 4_000)
   _ = study.get("/sites/{yard}/pairs")
+  next_door = study.add_yard("{name}'s other yard")
+  _ = study.set_goal(goal_of("7", 1 + own, [(yard, 100 + own), (next_door, 0)]))
   _ = study.publish()
   for notes in ["weather", "traffic"] {
     _ = study.engineer.delete("{study.path}/{notes}?from=2026-05-01T12:45:00Z&to={to}")
@@ -1627,6 +1701,7 @@ fn set_up_customer(name: Str) -> Customer {
       (technician, "/studies/:study/people/*"),
       (technician, "POST /studies/:study/sites"),
       (technician, "PUT /studies/:study/surveys"),
+      (technician, "PUT /studies/:study/goal"),
       (technician, "POST /studies/:study/report"),
       (technician, "/studies/:study/sites/:site/key"),
       (meter, "/studies/* except /studies/:study/sites/:site/levels"),

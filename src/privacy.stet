@@ -5,6 +5,7 @@ import error
 import server/saved_state { Tx }
 import ./disturbances { NewDisturbance }
 import ./field_notes { NewTraffic, NewWeather }
+import ./goal { Goal }
 import ./meter_keys
 import ./people { NewPerson }
 import ./readings { Series }
@@ -30,6 +31,7 @@ pub spec fn covers(route: Str) -> Bool {
     | "POST /studies/:study/sites/:site/key" | "POST /studies/:study/sites/:site/levels"
     | "POST /studies/:study/traffic" | "POST /studies/:study/weather"
     | "PUT /studies/:study/surveys" | "GET /studies/:study/report" | "POST /studies/:study/report"
+    | "PUT /studies/:study/goal"
 }
 
 // Each route that reads a study, with its inputs. Publishing reads a `draft` between two changes.
@@ -57,6 +59,7 @@ pub type Write =
   | remove_disturbance(id: Text)
   | add_yard(NewYard)
   | set_surveys(SurveyPeriods)
+  | set_goal(Goal)
   | begin_publishing
   | publish(turn: Text, draft: Draft)
   | issue_key(site: Text, key_id: Text)
@@ -86,7 +89,7 @@ fn least_to_write(route: Write) -> Role {
   match route {
     :post_levels(_, _, _) | :add_disturbance(_) | :remove_disturbance(_) => :technician
     :post_weather(_) | :post_traffic(_) | :remove_weather(_) | :remove_traffic(_) => :technician
-    :add_yard(_) | :set_surveys(_) | :issue_key(_, _) | :revoke_key(_) => :engineer
+    :add_yard(_) | :set_surveys(_) | :set_goal(_) | :issue_key(_, _) | :revoke_key(_) => :engineer
     :set_role(_) | :remove_person(_) | :begin_publishing | :publish(_, _) => :engineer
   }
 }
@@ -164,6 +167,7 @@ fn run_write(edit state: State, edit tx: Tx, study: Str, route: Write) {
     :remove_disturbance(id) => disturbances.erase(edit state, tx, study, id)
     :add_yard(new) => sites.save_yard(edit state, edit tx, study, new)
     :set_surveys(sent) => studies.save_surveys(edit state, tx, study, sent)
+    :set_goal(goal) => studies.save_goal(edit state, tx, study, goal)
     :begin_publishing => {
       _ = reports.take_turn(state, edit tx, study)
       return

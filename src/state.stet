@@ -3,6 +3,7 @@ import server/private_rows { Private }
 import server/saved_state { Tx }
 import server/store
 import ./conditions { Traffic, Weather }
+import ./goal { Goal }
 import ./history
 import ./recording { Recording }
 import ./results { YardResult }
@@ -19,7 +20,13 @@ pub spec fn Surveys.is_in_quarters(self) -> Bool {
 
 // The measurements for one wall. `engineer` is the member who created it, and `time_zone` is an
 // IANA name, which says when its days and nights begin.
-pub data Study { engineer: Text, name: Name, time_zone: Text, surveys: Surveys? = none }
+pub data Study {
+  engineer: Text,
+  name: Name,
+  time_zone: Text,
+  surveys: Surveys? = none,
+  goal: Goal? = none,
+}
 
 pub data StudyIndexes { engineer: store.Index<Text> }
 

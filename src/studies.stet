@@ -8,6 +8,7 @@ import server/private_rows { Private }
 import server/saved_state { Tx }
 import server/verbs { Verbs }
 import ./access { Permit }
+import ./goal { Goal }
 import ./spans { Span }
 import ./state { database, Name, reference, Role, Site, State, Study, Surveys }
 
@@ -16,12 +17,22 @@ pub fn add_routes(edit router: http.Router<Text>) {
   router.read("GET /studies", list)
   router.read("GET /studies/:study", show)
   router.write("PUT /studies/:study/surveys", set_surveys)
+  router.write("PUT /studies/:study/goal", set_goal)
 }
 
 data NewStudy is Json { name: Name, time_zone: Text }
 data Period { from: Timestamp, to: Timestamp }
 pub data SurveyPeriods is Json { before: Period, after: Period }
-pub data StudyReply { id: Text, name: Text, time_zone: Text, role: Role, surveys: SurveyPeriods? }
+
+pub data StudyReply {
+  id: Text,
+  name: Text,
+  time_zone: Text,
+  role: Role,
+  surveys: SurveyPeriods?,
+  goal: Goal?,
+}
+
 StudyReply is Json { writes_null = true }
 pub data Studies is Json { studies: List<StudyReply> }
 
@@ -41,6 +52,7 @@ fn reply_for(permit: Permit) -> StudyReply {
     time_zone: study.time_zone,
     role: permit.role,
     surveys: study.surveys.map(periods_of),
+    goal: study.goal,
   }
 }
 
@@ -95,4 +107,17 @@ pub fn save_surveys(edit state: State, tx: Tx, study: Str, sent: SurveyPeriods) 
 
   state.studies.put(permit.study_id, Study { ..permit.study, surveys: Surveys { before, after } })
   http.empty(204)
+}
+
+fn set_goal(caller: SignedIn<Text>, request: Request, study: Str, goal: Goal) -> Response {
+  database.write(request, caller, (state, tx) => save_goal(edit state, tx, study, goal))
+}
+
+pub fn save_goal(edit state: State, tx: Tx, study: Str, goal: Goal) -> Response {
+  permit = access.permit(state, tx.user_id, study, :manage)
+  are_yards = goal.homes.all((id, _) => id != reference and state.sites.has((permit.study_id, id)))
+  error.check(are_yards, "`homes` may only name this study's yards", code: "not_a_yard")
+
+  state.studies.put(permit.study_id, Study { ..permit.study, goal })
+  http.json_of(200, goal)
 }
