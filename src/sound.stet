@@ -13,7 +13,7 @@ pub type Level = Decibels where 0 <= it <= 140
 pub type Second = used(Level) | excluded | missing
 
 // Returns how many times as much energy `level` has as 0 dB.
-fn energy_ratio(level: Decibels) -> F64 { F64(10).pow(F64(level) / 10.0) }
+pub fn energy_ratio(level: Decibels) -> F64 { F64(10).pow(F64(level) / 10.0) }
 
 pub fn decibels_of(ratio: F64) -> Decibels {
   Decibels.from_float(10.0 * ratio.log10(), :half_even) else panic("energy is positive and finite")
