@@ -133,6 +133,20 @@ traffic and surveys go by whole quarter hours, and up to 31 days at a time.
 - **Equal drops** are judged by a quarter hour's averages, and not by each second. The two differ if
   the yard's share of the sound changes within it. Say the yard hears 70 and then 55 while the
   reference hears 76, and later the first half is 10 dB quieter at both. The wall gets 6.3 dB.
+- **The margin** says how sure a reduction is: the true one should be within that many decibels of it,
+  95 times in 100. One day's pairs share their errors, so it goes by dates and not by pairs.
+  `dates_before` and `dates_after` count the dates, by the study's clocks, on which the yard's paired
+  quarter hours begin. `margin` is null if either is under 3. Otherwise:
+  1. For each of a survey's n dates, the reduction is worked out without that date's pairs. Nothing is
+     paired again, or rounded.
+  2. That survey's variance is (n − 1)/n times the sum of those n reductions' squared differences from
+     their plain mean.
+  3. The square root of the two variances' sum is multiplied by Student's two-sided 95% t. Its degrees
+     of freedom are the smaller count less 1, so t is 4.30 for 3 dates, and 2.45 for 7.
+  4. That's rounded to the nearest tenth. No margin is under 0.5, since meters are no better.
+
+  **The margin misses errors that last a whole survey,** such as a miscalibrated meter or the
+  neighborhood's own noise. It only sees how the dates differ from each other.
 
 The figures for similar conditions and for weather that spoils a level are this service's own, and
 aren't from an agency's standard.

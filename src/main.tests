@@ -938,6 +938,139 @@ test "of reports that are published at once, the one that stays has all that cam
   })
 }
 
+// Returns a study whose surveys are four whole days in UTC.
+fn four_day_study(time_zone: Str = "UTC") -> Fixture {
+  study = new_study("ann", time_zone)
+  _ = study.set_surveys(
+    (may_day.0, "2026-05-05T00:00:00Z"),
+    (october_day.0, "2026-10-05T00:00:00Z"),
+  )
+  study
+}
+
+fn quarter_after(from: Str) -> Text {
+  time.format((time.parse(from) else panic("it's a time")) + 15m)
+}
+
+// Measures the quarter hour at `start`, such as "05-01T15:00", in the usual wind and traffic.
+fn Fixture.visit(self, yard: Str, start: Str, level: Str, at_reference: Str = "76") {
+  from = "2026-{start}:00Z"
+  expect @post_weather(from, quarter_after(from), 2.0, 270).status() == 204
+  expect @post_traffic(from, quarter_after(from), 4_000).status() == 204
+  @log(yard, from, 900, [(1, level)])
+  @log("reference", from, 900, [(1, at_reference)])
+}
+
+// Adds a yard, and visits it at 15:00 on the first dates of each survey. It hears 66 before the
+// wall.
+fn Fixture.add_visited_yard(
+  self,
+  later: [Str],
+  later_at_reference: [Str] = ["76", "76", "76"],
+) -> Text {
+  yard = @add_yard("A yard")
+  for i, level in later {
+    @visit(yard, "05-0{i + 1}T15:00", "66")
+    @visit(yard, "10-0{i + 1}T15:00", level, later_at_reference[i])
+  }
+
+  yard
+}
+
+// The first yard's dates before and after, its reduction and its margin.
+fn certainty_in(reply: Reply) -> Text {
+  ["dates_before", "dates_after", "effect.reduction", "margin"]
+    .map(it => reply.json_at("yards.0.{it}"))
+    .join(" ")
+}
+
+test "dates that agree give the least margin" with scenarios {
+  with_server(() => {
+    study = four_day_study()
+    _ = study.add_visited_yard(["58", "58", "58"])
+    expect certainty_in(study.get("/reductions")) == "3 3 8.0 0.5"
+  })
+}
+
+test "dates that differ widen the margin, but not by a drop that the reference heard too"
+    with scenarios {
+  (at_yard, at_reference) = each(("58", "76"), ("48", "66"))
+  with_server(() => {
+    study = four_day_study()
+    _ = study.add_visited_yard(["57", at_yard, "59"], ["76", at_reference, "76"])
+    expect certainty_in(study.get("/reductions")) == "3 3 7.9 3.5"
+  })
+}
+
+test "each survey's dates are left out in turn, and the fewer of them choose t" with scenarios {
+  with_server(() => {
+    study = four_day_study()
+    yard = study.add_yard("12 Elm")
+    for i, (start, level) in [
+      ("01T15:00", "56"),
+      ("01T15:15", "57"),
+      ("02T15:00", "58"),
+      ("03T15:00", "60"),
+    ] {
+      study.visit(yard, "05-0{i + 1}T15:00", "66")
+      study.visit(yard, "10-{start}", level)
+    }
+
+    reply = study.get("/reductions")
+    expect reply.int_at("yards.0.pairs") == 4 and certainty_in(reply) == "4 3 8.0 6.5"
+  })
+}
+
+test "dates go by the study's clocks" with scenarios {
+  (time_zone, certainty) = each(("UTC", "2 2 8.0 null"), ("America/Chicago", "3 3 8.0 0.5"))
+  with_server(() => {
+    study = four_day_study(time_zone)
+    yard = study.add_yard("12 Elm")
+    for start in ["01T03:00", "01T15:00", "02T15:00"] {
+      study.visit(yard, "05-{start}", "66")
+      study.visit(yard, "10-{start}", "58")
+    }
+
+    expect certainty_in(study.get("/reductions")) == certainty
+  })
+}
+
+test "a date counts only if a quarter hour that's paired begins on it" with scenarios {
+  with_server(() => {
+    study = four_day_study()
+    yard = study.add_visited_yard(["58", "58"])
+    study.visit(yard, "05-02T23:45", "66")
+    study.visit(yard, "05-03T15:00", "66")
+    study.visit(yard, "10-03T15:00", "58")
+
+    reply = study.get("/reductions")
+    expect counts_in(reply) == [4, 3, 3] and certainty_in(reply) == "2 3 8.0 null"
+  })
+}
+
+test "surveys in which the clocks go forward can have pairs on 33 dates" with scenarios {
+  with_server(() => {
+    study = new_study("ann")
+    yard = study.add_yard("12 Elm")
+
+    // Each runs from 23:45 in Chicago to 00:45.
+    before = ("2025-03-01T05:45:00Z", "2025-04-01T05:45:00Z")
+    after = ("2026-03-01T05:45:00Z", "2026-04-01T05:45:00Z")
+    study.set_like_surveys(before, after)
+    for ((from, _), level) in [(before, "66"), (after, "58")] {
+      first = time.parse(from) else panic("it's a time")
+      for at in [first]
+          + List.filled_by(31, i => first + 24h * i + 12h)
+          + [first + 31 * 24h - 15m] {
+        study.log(yard, time.format(at), 900, [(1, level)])
+        study.log("reference", time.format(at), 900, [(1, "76")])
+      }
+    }
+
+    expect certainty_in(study.get("/reductions")) == "33 33 8.0 0.5"
+  })
+}
+
 // server/two_worlds would ask this of every route, but it tries every two words of a scene as the
 // study and the site, and doesn't finish.
 test "a stranger can't tell a real study from a made-up one" with scenarios {

@@ -2,11 +2,13 @@
 import error
 import json { Json }
 import time { Timestamp }
+import zone { Zone }
 import server/http { Request, SignedIn }
 import server/verbs { Verbs }
 import ./access { Permit }
 import ./conditions { Traffic, Weather }
 import ./history
+import ./margin { Margin }
 import ./reduction { Comparison, Effect }
 import ./sites { NamedSite }
 import ./sound { Decibels }
@@ -22,7 +24,7 @@ pub fn add_routes(edit router: http.Router<Text>) {
   })
 }
 
-// A report saves these.
+// A report saves these. One from before there were margins has none of the fields after `effect`.
 pub data YardResult {
   site: Text,
   name: Text,
@@ -30,6 +32,9 @@ pub data YardResult {
   usable_after: Int,
   pairs: Int,
   effect: Effect?,
+  dates_before: Int? = none,
+  dates_after: Int? = none,
+  margin: Margin? = none,
 }
 
 pub YardResult is Json { writes_null = true }
@@ -69,7 +74,8 @@ pub fn results_for(state: State, permit: Permit) -> Results {
   yards = sites.all(state, permit).filter(site => site.id != reference)
   ids = yards.map(yard => yard.id)
   findings = survey.findings(state, permit, ids)
-  results = List.filled_by(yards.size, at => result_for(yards[at], findings[at]))
+  clocks = permit.study.clocks()
+  results = List.filled_by(yards.size, at => result_for(yards[at], findings[at], clocks))
   prove if history.is_valid(state)
       and state.studies.row(permit.study_id)?.surveys is some(surveys) {
     every at, yard in results {
@@ -82,9 +88,10 @@ pub fn results_for(state: State, permit: Permit) -> Results {
   Results { yards: results }
 }
 
-fn result_for(yard: NamedSite, found: Findings) -> YardResult {
+fn result_for(yard: NamedSite, found: Findings, clocks: Zone) -> YardResult {
   claim result.site == yard.id, result.sums_up(found)
 
+  certainty = margin.certainty_of(found.matches.map(it => it.dated(clocks)))
   YardResult {
     site: yard.id,
     name: yard.name,
@@ -92,6 +99,9 @@ fn result_for(yard: NamedSite, found: Findings) -> YardResult {
     usable_after: found.usable_after,
     pairs: found.matches.size,
     effect: reduction.effect_of(found.matches.map(it => it.comparison())),
+    dates_before: certainty.dates_before,
+    dates_after: certainty.dates_after,
+    margin: certainty.margin,
   }
 }
 

@@ -1,6 +1,7 @@
 // Stretches of time, in whole seconds.
 import error
-import time { Timestamp }
+import time { Date, Timestamp }
+import zone { Zone }
 import server/http
 
 // Seconds since the start of 1970 in UTC, up to the end of the year 9999.
@@ -57,6 +58,8 @@ pub spec fn Span.is_cut_into(self, pieces: [Span], size: Int) -> Bool {
 }
 
 pub fn timestamp(time: Time) -> Timestamp { Timestamp.of(Moment.from_seconds(time)) }
+
+pub fn date_of(time: Time, clocks: Zone) -> Date { clocks.to_local(Moment.from_seconds(time)).date }
 
 // Reads a time that a caller sent as `field`.
 pub fn read_time(field: Str, sent: Timestamp) -> Time {

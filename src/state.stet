@@ -1,4 +1,6 @@
 // The stored data, and the rules that every change to it has to pass.
+import tzdata
+import zone { Zone }
 import server/private_rows { Private }
 import server/saved_state { Tx }
 import server/store
@@ -26,6 +28,10 @@ pub data Study {
   time_zone: Text,
   surveys: Surveys? = none,
   goal: Goal? = none,
+}
+
+pub fn Study.clocks(self) -> Zone {
+  tzdata.load(@time_zone) else panic("it was checked when the study was made")
 }
 
 pub data StudyIndexes { engineer: store.Index<Text> }

@@ -2,7 +2,6 @@
 import error
 import json { Json }
 import time { Date }
-import tzdata
 import server/http { Request, SignedIn }
 import server/verbs { Verbs }
 import ./access { Permit }
@@ -86,7 +85,7 @@ fn totals_for(state: State, permit: Permit, log: SiteLog, dates: Dates) -> Total
       == (result.day.seconds.used >= 14_400 and result.night.seconds.used >= 14_400)
   }
 
-  clocks = tzdata.load(permit.study.time_zone) else panic("it was checked when the study was made")
+  clocks = permit.study.clocks()
   each_day = dates.first.through(dates.last).map(date => {
     Day.of(date, clocks) else fail error.bad_request("a date is out of range", code: "bad_period")
   })

@@ -2,9 +2,11 @@
 part usable, proofs/survey
 
 import error
+import zone { Zone }
 import ./access { Permit }
 import ./conditions { Conditions }
 import ./history
+import ./margin { DatedPair }
 import ./pairing
 import ./reduction { Comparison, Heard }
 import ./site_log { SiteLog }
@@ -19,6 +21,14 @@ pub data Match { before: Sample, after: Sample }
 
 pub fn Match.comparison(self) -> Comparison {
   Comparison { before: @before.heard, after: @after.heard }
+}
+
+pub fn Match.dated(self, clocks: Zone) -> DatedPair {
+  DatedPair {
+    before: spans.date_of(@before.start, clocks),
+    after: spans.date_of(@after.start, clocks),
+    comparison: @comparison(),
+  }
 }
 
 // One yard's pairs, and how many quarter hours they were chosen from.
