@@ -64,7 +64,7 @@ engineer, and each may do all that those before it may.
 |-|-|-|
 | `GET` the study itself, `GET /sites` | resident | The study's settings, with its `goal` or null, and its yards and the site `reference` |
 | `GET /report` | resident | The last report: when it was `published`, and its `surveys` and `yards` as they were then. 409 if there's none |
-| `GET /reductions` | designer | Each yard's reduction and average levels. `effect` is null if it has no pairs |
+| `GET /reductions` | designer | The `goal`, the verdict on the `wall`, and each yard's reduction, average levels, `margin` and `verdict`. `effect` is null if it has no pairs |
 | `GET /sites/:site/pairs` | designer | The pairs behind a yard's result |
 | `GET /sites/:site/summary?from&to` | designer | `average`, `background` and `seconds`, for up to 366 days |
 | `GET /sites/:site/days?first&last` | designer | `day`, `night` and `day_night` for each of up to 31 dates, and in total |
@@ -147,6 +147,13 @@ traffic and surveys go by whole quarter hours, and up to 31 days at a time.
 
   **The margin misses errors that last a whole survey,** such as a miscalibrated meter or the
   neighborhood's own noise. It only sees how the dates differ from each other.
+- **A yard's `verdict`** goes by its reduction and margin as shown. It's `met` if the reduction less the
+  margin is at least the goal, and `missed` if their sum is under the goal. Otherwise, or with no
+  margin, it's `unsure`.
+- **`wall`** has the numbers of homes `met`, `missed` and `unsure`, and a `verdict`. That's `met` if the
+  met homes are at least `percent` of all homes, and `missed` if the met and unsure together are under
+  it. Otherwise, or with no homes, it's `unsure`. With no goal, `goal`, `wall` and each yard's `verdict`
+  are null.
 
 The figures for similar conditions and for weather that spoils a level are this service's own, and
 aren't from an agency's standard.

@@ -1,5 +1,6 @@
-// A wall's design goal.
+// A wall's design goal, and whether it was met.
 import json { Json }
+import ./margin { Margin }
 import ./reduction { Reduction }
 
 pub type Target = Reduction where 0.1 <= it <= 30
@@ -10,3 +11,31 @@ pub type Homes = Int where 0 <= it <= 1_000
 // for, by its id.
 pub data Goal { reduction: Target, percent: Share, homes: Map<Text, Homes> = Map() }
 pub Goal is Json
+
+pub fn Goal.homes_at(self, yard: Str) -> Homes { @homes.get(yard) else 1 }
+
+pub type Verdict = met | missed | unsure
+
+// Takes a yard's reduction and margin as they're shown, so that anyone can check the answer.
+pub fn Goal.verdict_on(self, shown: Reduction?, shown_margin: Margin?) -> Verdict {
+  reduction = shown else return :unsure
+  margin = shown_margin else return :unsure
+  if reduction - margin >= @reduction { return :met }
+  if reduction + margin < @reduction { :missed } else { :unsure }
+}
+
+// How many homes have each verdict, and the wall's own.
+pub data Wall { met: Int, missed: Int, unsure: Int, verdict: Verdict }
+
+pub fn Goal.wall_with(self, met: Int, missed: Int, unsure: Int) -> Wall {
+  all = met + missed + unsure
+  verdict: Verdict = if all > 0 and 100 * met >= @percent * all {
+    :met
+  } else if 100 * (met + unsure) < @percent * all {
+    :missed
+  } else {
+    :unsure
+  }
+
+  Wall { met, missed, unsure, verdict }
+}

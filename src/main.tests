@@ -984,11 +984,23 @@ fn certainty_in(reply: Reply) -> Text {
     .join(" ")
 }
 
-test "dates that agree give the least margin" with scenarios {
+// Sets each of `goals` in turn, and returns the first yard's verdicts.
+fn Fixture.verdicts_at(self, goals: [Str]) -> List<Text> {
+  goals.map(reduction => {
+    expect @set_goal(goal_of(reduction)).status() == 200
+    @get("/reductions").text_at("yards.0.verdict")
+  })
+}
+
+test "dates that agree give the least margin, and a verdict needs all of it" with scenarios {
   with_server(() => {
     study = four_day_study()
     _ = study.add_visited_yard(["58", "58", "58"])
-    expect certainty_in(study.get("/reductions")) == "3 3 8.0 0.5"
+    reply = study.get("/reductions")
+    expect certainty_in(reply) == "3 3 8.0 0.5"
+    for path in ["goal", "wall", "yards.0.verdict"] { expect reply.json_at(path) == "null" }
+
+    expect study.verdicts_at(["7.5", "7.6", "8.5", "8.6"]) == ["met", "unsure", "unsure", "missed"]
   })
 }
 
@@ -999,6 +1011,7 @@ test "dates that differ widen the margin, but not by a drop that the reference h
     study = four_day_study()
     _ = study.add_visited_yard(["57", at_yard, "59"], ["76", at_reference, "76"])
     expect certainty_in(study.get("/reductions")) == "3 3 7.9 3.5"
+    expect study.verdicts_at(["4.4", "4.5"]) == ["met", "unsure"]
   })
 }
 
@@ -1022,7 +1035,8 @@ test "each survey's dates are left out in turn, and the fewer of them choose t" 
 }
 
 test "dates go by the study's clocks" with scenarios {
-  (time_zone, certainty) = each(("UTC", "2 2 8.0 null"), ("America/Chicago", "3 3 8.0 0.5"))
+  (time_zone, certainty, verdict) =
+    each(("UTC", "2 2 8.0 null", "unsure"), ("America/Chicago", "3 3 8.0 0.5", "met"))
   with_server(() => {
     study = four_day_study(time_zone)
     yard = study.add_yard("12 Elm")
@@ -1032,6 +1046,7 @@ test "dates go by the study's clocks" with scenarios {
     }
 
     expect certainty_in(study.get("/reductions")) == certainty
+    expect study.verdicts_at(["7"]) == [verdict]
   })
 }
 
@@ -1068,6 +1083,41 @@ test "surveys in which the clocks go forward can have pairs on 33 dates" with sc
     }
 
     expect certainty_in(study.get("/reductions")) == "33 33 8.0 0.5"
+  })
+}
+
+// Sets a goal of 7 dB, and returns the homes that are met, missed and unsure, and the wall's
+// verdict.
+fn Fixture.wall_at(self, percent: Int, homes: [(Str, Int)]) -> Text {
+  goal = @set_goal(goal_of("7", percent, homes)).body
+  reply = @get("/reductions")
+  expect reply.json_at("goal") == goal
+  ["met", "missed", "unsure"].map(it => "{reply.int_at("wall.{it}")} ").join("")
+    + reply.text_at("wall.verdict")
+}
+
+test "the wall's verdict goes by homes, and the unsure ones never decide it" with scenarios {
+  with_server(() => {
+    study = four_day_study()
+    expect study.wall_at(50, []) == "0 0 0 unsure"
+
+    quiet = study.add_visited_yard(["58", "58", "58"])
+    loud = study.add_visited_yard(["63", "63", "63"])
+    varied = study.add_visited_yard(["57", "58", "59"])
+    homes: List<(Str, Int)> = [(quiet, 4), (loud, 4), (varied, 2)]
+    for (percent, verdict) in [(40, "met"), (41, "unsure"), (60, "unsure"), (61, "missed")] {
+      expect study.wall_at(percent, homes) == "4 4 2 {verdict}"
+    }
+
+    silent = study.add_yard("18 Elm")
+    expect study.wall_at(40, homes) == "4 4 3 unsure"
+    reply = study.get("/reductions")
+    expect List.filled_by(4, i => reply.text_at("yards.{i}.verdict"))
+      == ["met", "missed", "unsure", "unsure"]
+    expect ["dates_before", "dates_after", "margin"].map(it => reply.json_at("yards.3.{it}"))
+      == ["0", "0", "null"]
+
+    expect study.wall_at(40, [(quiet, 0), (loud, 0), (varied, 0), (silent, 0)]) == "0 0 0 unsure"
   })
 }
 

@@ -7,6 +7,7 @@ import server/http { Request, SignedIn }
 import server/verbs { Verbs }
 import ./access { Permit }
 import ./conditions { Traffic, Weather }
+import ./goal { Goal, Verdict, Wall }
 import ./history
 import ./margin { Margin }
 import ./reduction { Comparison, Effect }
@@ -35,10 +36,12 @@ pub data YardResult {
   dates_before: Int? = none,
   dates_after: Int? = none,
   margin: Margin? = none,
+  verdict: Verdict? = none,
 }
 
 pub YardResult is Json { writes_null = true }
-pub data Results is Json { yards: List<YardResult> }
+pub data Results { yards: List<YardResult>, goal: Goal?, wall: Wall? }
+pub Results is Json { writes_null = true }
 
 // Whether it has just the counts and the effect of that yard's own pairs.
 pub spec fn YardResult.is_for(self, state: State, study: Str) -> Bool {
@@ -74,8 +77,8 @@ pub fn results_for(state: State, permit: Permit) -> Results {
   yards = sites.all(state, permit).filter(site => site.id != reference)
   ids = yards.map(yard => yard.id)
   findings = survey.findings(state, permit, ids)
-  clocks = permit.study.clocks()
-  results = List.filled_by(yards.size, at => result_for(yards[at], findings[at], clocks))
+  (clocks, goal) = (permit.study.clocks(), permit.study.goal)
+  results = List.filled_by(yards.size, at => result_for(yards[at], findings[at], clocks, goal))
   prove if history.is_valid(state)
       and state.studies.row(permit.study_id)?.surveys is some(surveys) {
     every at, yard in results {
@@ -85,12 +88,26 @@ pub fn results_for(state: State, permit: Permit) -> Results {
     }
   }
 
-  Results { yards: results }
+  wall = goal.map(it => wall_of(results, it))
+  Results { yards: results, goal, wall }
 }
 
-fn result_for(yard: NamedSite, found: Findings, clocks: Zone) -> YardResult {
+fn wall_of(yards: [YardResult], goal: Goal) -> Wall {
+  goal.wall_with(
+    met: homes_with(:met, yards, goal),
+    missed: homes_with(:missed, yards, goal),
+    unsure: homes_with(:unsure, yards, goal),
+  )
+}
+
+fn homes_with(verdict: Verdict, yards: [YardResult], goal: Goal) -> Int {
+  yards.sum(yard => if yard.verdict == verdict { Int(goal.homes_at(yard.site)) } else { 0 })
+}
+
+fn result_for(yard: NamedSite, found: Findings, clocks: Zone, goal: Goal?) -> YardResult {
   claim result.site == yard.id, result.sums_up(found)
 
+  effect = reduction.effect_of(found.matches.map(it => it.comparison()))
   certainty = margin.certainty_of(found.matches.map(it => it.dated(clocks)))
   YardResult {
     site: yard.id,
@@ -98,10 +115,11 @@ fn result_for(yard: NamedSite, found: Findings, clocks: Zone) -> YardResult {
     usable_before: found.usable_before,
     usable_after: found.usable_after,
     pairs: found.matches.size,
-    effect: reduction.effect_of(found.matches.map(it => it.comparison())),
+    effect,
     dates_before: certainty.dates_before,
     dates_after: certainty.dates_after,
     margin: certainty.margin,
+    verdict: goal.map(it => it.verdict_on(effect?.reduction, certainty.margin)),
   }
 }
 
