@@ -63,7 +63,7 @@ engineer, and each may do all that those before it may.
 | Route | Least role | Takes, or returns |
 |-|-|-|
 | `GET` the study itself, `GET /sites` | resident | The study's settings, with its `goal` or null, and its yards and the site `reference` |
-| `GET /report` | resident | The last report: when it was `published`, and its `surveys` and `yards` as they were then. 409 if there's none |
+| `GET /report` | resident | The last report: when it was `published`, and its `surveys`, `goal`, `wall` and `yards` as they were then. 409 if there's none. One from before there were goals has null for those fields that it lacked |
 | `GET /reductions` | designer | The `goal`, the verdict on the `wall`, and each yard's reduction, average levels, `margin` and `verdict`. `effect` is null if it has no pairs |
 | `GET /sites/:site/pairs` | designer | The pairs behind a yard's result |
 | `GET /sites/:site/summary?from&to` | designer | `average`, `background` and `seconds`, for up to 366 days |

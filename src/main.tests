@@ -1121,6 +1121,35 @@ test "the wall's verdict goes by homes, and the unsure ones never decide it" wit
   })
 }
 
+// The goal's decibels, the first yard's margin and verdict, and the wall's verdict.
+fn judgment_in(reply: Reply) -> Text {
+  ["goal.reduction", "yards.0.margin", "yards.0.verdict", "wall.verdict"]
+    .map(it => reply.json_at(it))
+    .join(" ")
+}
+
+test "a report keeps its goal and its verdicts until the engineer publishes again" with scenarios {
+  with_server(() => {
+    study = four_day_study()
+    (resident, designer) = (study.member("resident"), study.member("designer"))
+    _ = study.add_visited_yard(["58", "58", "58"])
+    _ = study.set_goal(goal_of("7"))
+    expect study.publish().status() == 200
+    _ = study.set_goal(goal_of("9"))
+
+    kill()
+    start([])
+    expect resident.get(study.path).json_at("goal") == goal_of("9.0")
+    expect judgment_in(resident.get("{study.path}/report")) == `7.0 0.5 "met" "met"`
+    latest = designer.get("{study.path}/reductions")
+    expect judgment_in(latest) == `9.0 0.5 "missed" "missed"`
+
+    expect study.publish().status() == 200
+    report = resident.get("{study.path}/report")
+    for path in ["goal", "wall", "yards"] { expect report.json_at(path) == latest.json_at(path) }
+  })
+}
+
 // server/two_worlds would ask this of every route, but it tries every two words of a scene as the
 // study and the site, and doesn't finish.
 test "a stranger can't tell a real study from a made-up one" with scenarios {

@@ -8,8 +8,9 @@ import server/private_rows { Private }
 import server/saved_state { Tx }
 import server/verbs { Verbs }
 import ./access
+import ./goal { Goal, Wall }
 import ./history
-import ./results { YardResult }
+import ./results { Results, YardResult }
 import ./spans
 import ./state { database, Report, State, Surveys }
 import ./studies { SurveyPeriods }
@@ -21,17 +22,23 @@ pub fn add_routes(edit router: http.Router<Text>) {
   router.with(summaries.long_read, group => group.write("POST /studies/:study/report", publish))
 }
 
-pub data ReportReply is Json {
+pub data ReportReply {
   published: Timestamp,
   surveys: SurveyPeriods,
   yards: List<YardResult>,
+  goal: Goal?,
+  wall: Wall?,
 }
+
+pub ReportReply is Json { writes_null = true }
 
 fn reply_for(report: Report) -> ReportReply {
   ReportReply {
     published: spans.timestamp(report.published.seconds()),
     surveys: studies.periods_of(report.surveys),
     yards: report.yards,
+    goal: report.goal,
+    wall: report.wall,
   }
 }
 
@@ -41,7 +48,8 @@ fn show(caller: SignedIn<Text>, request: Request, study: Str) -> ReportReply {
 
 pub fn report_for(state: State, member: Str, study: Str) -> ReportReply {
   claim if succeeds {
-    history.report(state, study) is some(saved) and result.yards == saved.yards
+    history.report(state, study) is some(saved)
+      and (result.yards, result.goal, result.wall) == (saved.yards, saved.goal, saved.wall)
   }
 
   permit = access.permit_for_anyone_in(state, member, study)
@@ -66,16 +74,16 @@ pub fn take_turn(state: State, edit tx: Tx, study: Str) -> Text {
   tx.new_id()
 }
 
-pub data Draft { surveys: Surveys, yards: List<YardResult> }
+pub data Draft { surveys: Surveys, results: Results }
 
 pub fn draft_for(state: State, member: Str, study: Str) -> Draft {
   claim if succeeds { state.studies.row(study)?.surveys == result.surveys }
   claim if succeeds and history.is_valid(state) {
-    every yard in result.yards { yard.is_for(state, study) }
+    every yard in result.results.yards { yard.is_for(state, study) }
   }
 
   permit = access.permit(state, member, study, :manage)
-  Draft { surveys: survey.surveys_of(permit), yards: results.results_for(state, permit).yards }
+  Draft { surveys: survey.surveys_of(permit), results: results.results_for(state, permit) }
 }
 
 pub fn save(edit state: State, tx: Tx, study: Str, turn: Text, draft: Draft) -> Response {
@@ -83,8 +91,14 @@ pub fn save(edit state: State, tx: Tx, study: Str, turn: Text, draft: Draft) -> 
     if history.report(old state, study) is some(last) and last.turn > turn {
       history.report(state, study) == last
     } else {
-      history.report(state, study)
-        == Report { turn, published: tx.now, surveys: draft.surveys, yards: draft.yards }
+      history.report(state, study) == Report {
+        turn,
+        published: tx.now,
+        surveys: draft.surveys,
+        yards: draft.results.yards,
+        goal: draft.results.goal,
+        wall: draft.results.wall,
+      }
     }
   }
 
@@ -97,7 +111,8 @@ pub fn save(edit state: State, tx: Tx, study: Str, turn: Text, draft: Draft) -> 
     return http.json_of(200, reply_for(permit.open(row)))
   }
 
-  report = Report { turn, published: tx.now, surveys: draft.surveys, yards: draft.yards }
+  Results { yards, goal, wall } = draft.results
+  report = Report { turn, published: tx.now, surveys: draft.surveys, yards, goal, wall }
   state.reports.put(permit.study_id, Private(permit.study_id, report))
   http.json_of(200, reply_for(report))
 }

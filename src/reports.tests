@@ -48,3 +48,30 @@ test "a report can be replaced at once, or after the clock is set back" {
   second = begin(state, edit tx)
   expect save_at(edit state, now, second) == 1
 }
+
+test "a goal that's set while a report is worked out isn't shown beside the old goal's verdicts" {
+  var state = surveyed_study(), tx = saved_state.fake_tx("ann", Moment.from_seconds(100))
+  _ = studies.save_goal(edit state, tx, "elm", Goal { reduction: 7, percent: 50 })
+  begun = begin(state, edit tx)
+  _ = studies.save_goal(edit state, tx, "elm", Goal { reduction: 9, percent: 50 })
+  _ = save_at(edit state, 101, begun)
+  expect report_for(state, "ann", "elm").goal?.reduction == 7
+}
+
+// The store gives an older row's missing fields their defaults, as these records get here.
+test "a report from before there were goals has null for each new field" {
+  yard = YardResult {
+    site: "1",
+    name: "12 Elm",
+    usable_before: 0,
+    usable_after: 0,
+    pairs: 0,
+    effect: none,
+  }
+
+  surveys = Surveys { before: Span { from: 0, to: 900 }, after: Span { from: 900, to: 1_800 } }
+  report = Report { turn: "1", published: Moment.epoch(), surveys, yards: [yard] }
+  expect json.encode(reply_for(report)).ends_with(
+    `"dates_before":null,"dates_after":null,"margin":null,"verdict":null}],"goal":null,"wall":null}`
+  )
+}

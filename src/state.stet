@@ -5,7 +5,7 @@ import server/private_rows { Private }
 import server/saved_state { Tx }
 import server/store
 import ./conditions { Traffic, Weather }
-import ./goal { Goal }
+import ./goal { Goal, Wall }
 import ./history
 import ./recording { Recording }
 import ./results { YardResult }
@@ -63,7 +63,14 @@ pub data Disturbance { span: Span, site: Text?, cause: Name }
 
 // The reductions as they stood when the engineer published them, and the surveys that they're from.
 // `turn` puts the requests to publish in order.
-pub data Report { turn: Text, published: Moment, surveys: Surveys, yards: List<YardResult> }
+pub data Report {
+  turn: Text,
+  published: Moment,
+  surveys: Surveys,
+  yards: List<YardResult>,
+  goal: Goal? = none,
+  wall: Wall? = none,
+}
 
 // A table of what technicians report.
 pub type Notes<K: store.SavedKey, V: store.Row + Copy + Owned> =
