@@ -65,7 +65,7 @@ engineer, and each may do all that those before it may.
 | `GET` the study itself, `GET /sites` | resident | The study's settings, with its `goal` or null, and its yards and the site `reference` |
 | `GET /report` | resident | The last report: when it was `published`, and its `surveys`, `goal`, `wall` and `yards` as they were then. 409 if there's none. One from before there were goals has null for those fields that it lacked |
 | `GET /reductions` | designer | The `goal`, the verdict on the `wall`, and each yard's reduction, average levels, `margin` and `verdict`. `effect` is null if it has no pairs |
-| `GET /sites/:site/pairs` | designer | The pairs behind a yard's result |
+| `GET /sites/:site/pairs` | designer | The `pairs` behind a yard's result, and why the rest are `unpaired` |
 | `GET /sites/:site/summary?from&to` | designer | `average`, `background` and `seconds`, for up to 366 days |
 | `GET /sites/:site/days?first&last` | designer | `day`, `night` and `day_night` for each of up to 31 dates, and in total |
 | `GET /conditions?from&to` | designer | Each quarter hour's weather and traffic |
@@ -126,6 +126,13 @@ traffic and surveys go by whole quarter hours, and up to 31 days at a time.
   least 80% of the larger and isn't 0. Each later one in turn gets the closest earlier one that's free.
   Each goes by its own wind and traffic. A longer level may have the sound of other traffic too,
   which the reference corrects for.
+- **`unpaired`** has `before` and `after`. Each counts that survey's unpaired quarter hours, under the
+  first of these that applies:
+  - `no_weather`, then `no_traffic`: none is reported.
+  - `few_seconds`: under 675 seconds count, as in rain.
+  - `other_wind`: no usable quarter hour of the other survey has similar wind.
+  - `other_traffic`: none has both similar wind and similar traffic.
+  - `taken`: those that do were paired with others.
 - **The reduction.** In each pair, the reference's drop is added back to the yard's later level. The
   energy average of those is `adjusted_after`, and `reduction` is `before` less that, to a tenth.
   `least` and `most` are the worst and the best single pair.

@@ -1150,6 +1150,70 @@ test "a report keeps its goal and its verdicts until the engineer publishes agai
   })
 }
 
+const reasons: List<Text> = [
+  "no_weather", "no_traffic", "few_seconds", "other_wind", "other_traffic", "taken",
+]
+
+// `side` is "before" or "after".
+fn unpaired_in(pairs: Reply, side: Str) -> List<Int> {
+  reasons.map(reason => pairs.int_at("unpaired.{side}.{reason}"))
+}
+
+test "each unpaired quarter hour counts under the first reason that applies" with scenarios {
+  with_server(() => {
+    (study, yard) = utc_study()
+    _ = study.set_surveys(
+      (hour_before.0, "2026-05-01T15:30:00Z"),
+      (hour_after.0, "2026-10-01T17:00:00Z"),
+    )
+
+    // Each has the wind's direction and whether it rained, and the vehicles, if they're reported.
+    quarters: List<(Str, (Int, Bool)?, Int?)> = [
+      ("05-01T15:00", (270, false), 4_000),
+      ("05-01T15:15", (180, false), 4_000),
+      ("10-01T15:00", (270, false), 4_000),
+      ("10-01T15:15", (270, false), 4_000),
+      ("10-01T15:30", (270, false), 2_000),
+      ("10-01T15:45", (90, false), 2_000),
+      ("10-01T16:00", (270, true), 4_000),
+      ("10-01T16:15", (270, true), none),
+      ("10-01T16:30", none, 4_000),
+      ("10-01T16:45", none, none),
+    ]
+
+    for (start, weather, traffic) in quarters {
+      from = "2026-{start}:00Z"
+      for site in [yard, "reference"] { study.log(site, from, 900, [(1, "66")]) }
+      if weather is some((wind_from, rain)) {
+        _ = study.post_weather(from, quarter_after(from), 2.0, wind_from, rain)
+      }
+
+      if traffic is some(vehicles) { _ = study.post_traffic(from, quarter_after(from), vehicles) }
+    }
+
+    reply = study.get("/sites/{yard}/pairs")
+    expect reply.int_at("pairs.size") == 1
+    expect unpaired_in(reply, "before") == [0, 0, 0, 1, 0, 0]
+    expect unpaired_in(reply, "after") == [2, 1, 1, 1, 1, 1]
+  })
+}
+
+test "the reason is the wind if the other survey has nothing usable, and the traffic on an empty road"
+    with scenarios {
+  with_server(() => {
+    (study, yard) = afternoon_study()
+    for site in [yard, "reference"] { study.log(site, hour_before.0, 900, [(4, "66")]) }
+    early = study.get("/sites/{yard}/pairs")
+    expect unpaired_in(early, "before") == [0, 0, 0, 4, 0, 0]
+    expect unpaired_in(early, "after") == [0, 0, 4, 0, 0, 0]
+
+    for site in [yard, "reference"] { study.log(site, hour_after.0, 900, [(4, "66")]) }
+    for (from, to) in [hour_before, hour_after] { _ = study.post_traffic(from, to, 0) }
+    empty = study.get("/sites/{yard}/pairs")
+    for side in ["before", "after"] { expect unpaired_in(empty, side) == [0, 0, 0, 0, 4, 0] }
+  })
+}
+
 // server/two_worlds would ask this of every route, but it tries every two words of a scene as the
 // study and the site, and doesn't finish.
 test "a stranger can't tell a real study from a made-up one" with scenarios {
@@ -1827,6 +1891,14 @@ fn find_sample(
   at
 }
 
+// Why a quarter hour isn't paired. `others` are the other survey's usable ones.
+fn model_reason(spell: Spell, is_usable: Bool, others: [Spell]) -> Text {
+  if spell is :no_weather | :no_traffic { return spell.name }
+  if not is_usable { return "few_seconds" }
+  if others.all(other => not spell.has_wind_like(other)) { return "other_wind" }
+  if others.all(other => not spell.is_like(other)) { "other_traffic" } else { "taken" }
+}
+
 test "in any weather and traffic, just the usable quarter hours that are alike are paired" (
   visits: [(Visit, Lag?, OddSpells); 2],
 ) with scenarios {
@@ -1862,6 +1934,17 @@ test "in any weather and traffic, just the usable quarter hours that are alike a
           expect not is_alike or uses > 0
         }
       }
+    }
+
+    for i, side in ["before", "after"] {
+      paired = pairs.map(pair => samples[i][if i == 0 { pair.0 } else { pair.1 }].0)
+      others = samples[1 - i].map(it => spells[1 - i][it.0 / 900])
+      why = [3_600, 4_500, 5_400, 6_300].filter(from => not paired.has(from)).map(from => {
+        model_reason(spells[i][from / 900], samples[i].any(it => it.0 == from), others)
+      })
+
+      expect unpaired_in(reply, side) == reasons.map(reason => why.count(it => it == reason))
+      expect pairs.size + unpaired_in(reply, side).sum() == 4
     }
   })
 }

@@ -17,6 +17,7 @@ import ./spans
 import ./state { database, reference, State }
 import ./summaries
 import ./survey { Findings, Sample }
+import ./unpaired { Unpaired }
 
 pub fn add_routes(edit router: http.Router<Text>) {
   router.with(summaries.long_read, group => {
@@ -56,7 +57,7 @@ spec fn YardResult.sums_up(self, found: Findings) -> Bool {
   opaque
   compared = found.matches.map(it => Comparison { before: it.before.heard, after: it.after.heard })
   (@usable_before, @usable_after, @pairs)
-      == (found.usable_before, found.usable_after, compared.size)
+      == (found.usable_before.size, found.usable_after.size, compared.size)
     and @effect == reduction.effect_of(compared)
 }
 
@@ -112,8 +113,8 @@ fn result_for(yard: NamedSite, found: Findings, clocks: Zone, goal: Goal?) -> Ya
   YardResult {
     site: yard.id,
     name: yard.name,
-    usable_before: found.usable_before,
-    usable_after: found.usable_after,
+    usable_before: found.usable_before.size,
+    usable_after: found.usable_after.size,
     pairs: found.matches.size,
     effect,
     dates_before: certainty.dates_before,
@@ -132,7 +133,7 @@ data SampleReply {
 }
 
 data PairReply { reduction: Decibels, before: SampleReply, after: SampleReply }
-pub data Pairs is Json { pairs: List<PairReply> }
+pub data Pairs is Json { pairs: List<PairReply>, unpaired: Unpaired }
 
 fn reply_for(sample: Sample) -> SampleReply {
   SampleReply {
@@ -153,11 +154,12 @@ pub fn pairs_for(state: State, member: Str, study: Str, site: Str) -> Pairs {
   permit = access.permit(state, member, study, :see_measurements)
   if site == reference { fail error.not_found("only a yard has pairs") }
 
-  pairs = survey.findings(state, permit, [site])[0].matches.map(it => PairReply {
+  found = survey.findings(state, permit, [site])[0]
+  pairs = found.matches.map(it => PairReply {
     reduction: it.comparison().reduction(),
     before: reply_for(it.before),
     after: reply_for(it.after),
   })
 
-  Pairs { pairs }
+  Pairs { pairs, unpaired: unpaired.explain(state, permit, survey.surveys_of(permit), found) }
 }

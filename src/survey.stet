@@ -31,8 +31,8 @@ pub fn Match.dated(self, clocks: Zone) -> DatedPair {
   }
 }
 
-// One yard's pairs, and how many quarter hours they were chosen from.
-pub data Findings { usable_before: Int, usable_after: Int, matches: List<Match> }
+// One yard's pairs, and the quarter hours that they were chosen from.
+pub data Findings { usable_before: List<Sample>, usable_after: List<Sample>, matches: List<Match> }
 
 // Fails with 409 until they're set.
 pub fn surveys_of(permit: Permit) -> Surveys {
@@ -74,7 +74,7 @@ fn match_up(before: [Sample], after: [Sample]) -> Findings {
 
   pairs = pairing.pair_up(before.map(it => it.conditions), after.map(it => it.conditions))
   matches = pairs.map(pair => Match { before: before[pair.before], after: after[pair.after] })
-  Findings { usable_before: before.size, usable_after: after.size, matches }
+  Findings { usable_before: before, usable_after: after, matches }
 }
 
 // Returns each yard's samples, earliest first. It goes a day at a time, so that the reference is

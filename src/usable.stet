@@ -54,12 +54,12 @@ pub spec fn are_all_usable(
     }
 }
 
-// Whether it counts these samples, and pairs similar ones at most once each, as long as any are
+// Whether it has these samples, and pairs similar ones at most once each, as long as any are
 // left.
 pub spec fn Findings.is_from(self, before: [Sample], after: [Sample]) -> Bool {
   opaque
-  @usable_before == before.size
-    and @usable_after == after.size
+  @usable_before == before
+    and @usable_after == after
     and (every it in @matches {
       before.has(it.before)
         and after.has(it.after)
