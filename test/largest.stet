@@ -48,8 +48,8 @@ fn Study.post_levels(self, site: Str, from: Int, low: Int) {
   _ = @api.post("/studies/{@id}/sites/{site}/levels", :bytes("application/json", copy body.bytes))
 }
 
-fn Study.post_weather(self, from: Int, seconds: Int) {
-  body = period(from, seconds).put("wind_speed", 2).put("wind_from", 90).put("rain", false)
+fn Study.post_weather(self, from: Int, seconds: Int, wind_from: Int = 90) {
+  body = period(from, seconds).put("wind_speed", 2).put("wind_from", wind_from).put("rain", false)
   _ = @api.post("/studies/{@id}/weather", :json(body.finish()))
 }
 
@@ -86,6 +86,11 @@ fn Study.fill_surveys(self, yard_count: Int) -> List<Text> {
     body: :json(surveys.finish()),
   })
 
+  var homes = json.object()
+  for yard in yards { homes = homes.put(yard, 1_000) }
+  goal = json.object().put("reduction", 6.5).put("percent", 100).object("homes", homes)
+  _ = @api.request("/studies/{@id}/goal", web.Request { method: "PUT", body: :json(goal.finish()) })
+
   yards
 }
 
@@ -100,12 +105,19 @@ fn Study.check_reports(self, yards: [Text]) {
     result = results.at("yards").item(index)
     insist(result.at("pairs").int() == 31 * 96, "the number of pairs")
     insist(result.at("effect").at("reduction").float() == 7.0, "the reduction")
+    insist(["dates_before", "dates_after"].all(it => result.at(it).int() == 31), "the dates")
+    insist(result.at("margin").float() == 0.5, "the margin")
   }
+
+  insist(results.at("wall").at("met").int() == 1_000 * yards.size, "the homes")
+  insist(results.at("wall").at("verdict").text() == "met", "the wall's verdict")
 
   _ = @api.request("/studies/{@id}/report", web.Request { method: "POST" })
   opened = tasks.map_index(100, _ => @api.get_json<json.Tree>("/studies/{@id}/report"))
   insist(
-    opened.all(report => report.at("yards").json() == results.at("yards").json()),
+    opened.all(
+      report => ["yards", "goal", "wall"].all(it => report.at(it).json() == results.at(it).json())
+    ),
     "the report",
   )
 
@@ -130,6 +142,15 @@ fn Study.check_reports(self, yards: [Text]) {
     notes.at("quarters").item(31 * 96 - 1).at("weather").at("wind_from").int() == 90,
     "the wind",
   )
+}
+
+// With the wind turned, each quarter hour is compared with all of the other survey's, in vain.
+fn Study.check_unpaired(self, yard: Str) {
+  @post_weather(second_survey, 31 * day, wind_from: 270)
+  unpaired = @api.get_json<json.Tree>("/studies/{@id}/sites/{yard}/pairs").at("unpaired")
+  for side in ["before", "after"] {
+    insist(unpaired.at(side).at("other_wind").int() == 31 * 96, "the unpaired quarter hours")
+  }
 }
 
 fn is_refused(post: fn() fails error.Error) -> Bool {
@@ -192,6 +213,7 @@ fn main() {
   _ = exec.stop(server, :kill, 0s)
   server = start()
   study.check_reports(yards)
+  study.check_unpaired(yards[0])
 
   study.check_limit_on_levels(yards[0])
   study.check_limit_on("weather", (from, seconds) => study.post_weather(from, seconds))
