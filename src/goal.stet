@@ -18,6 +18,15 @@ pub type Verdict = met | missed | unsure
 
 // Takes a yard's reduction and margin as they're shown, so that anyone can check the answer.
 pub fn Goal.verdict_on(self, shown: Reduction?, shown_margin: Margin?) -> Verdict {
+  claim if shown is some(reduction) and shown_margin is some(margin) {
+    if margin >= 0 {
+      (result is :met) == (reduction.units - margin.units >= @reduction.units)
+        and (result is :missed) == (reduction.units + margin.units < @reduction.units)
+    }
+  } else {
+    result is :unsure
+  }
+
   reduction = shown else return :unsure
   margin = shown_margin else return :unsure
   if reduction - margin >= @reduction { return :met }
@@ -28,6 +37,9 @@ pub fn Goal.verdict_on(self, shown: Reduction?, shown_margin: Margin?) -> Verdic
 pub data Wall { met: Int, missed: Int, unsure: Int, verdict: Verdict }
 
 pub fn Goal.wall_with(self, met: Int, missed: Int, unsure: Int) -> Wall {
+  claim (result.met, result.missed, result.unsure) == (met, missed, unsure)
+  claim if met >= 0 and missed >= 0 and unsure >= 0 { result.is_judged_by(self) }
+
   all = met + missed + unsure
   verdict: Verdict = if all > 0 and 100 * met >= @percent * all {
     :met
@@ -38,4 +50,29 @@ pub fn Goal.wall_with(self, met: Int, missed: Int, unsure: Int) -> Wall {
   }
 
   Wall { met, missed, unsure, verdict }
+}
+
+// README.md's rule for the wall's verdict.
+pub spec fn Wall.is_judged_by(self, goal: Goal) -> Bool {
+  all = @met + @missed + @unsure
+  if all == 0 { return @verdict is :unsure }
+
+  (@verdict is :met) == (100 * @met >= goal.percent * all)
+    and (@verdict is :missed) == (100 * (@met + @unsure) < goal.percent * all)
+}
+
+// However many of the unsure homes turn out to have met the goal, a wall that was said to have met
+// or missed it still has.
+pub proof fn unsure_homes_never_decide(
+  goal: Goal,
+  met: Size,
+  missed: Size,
+  unsure: Size,
+  lucky: Size,
+) {
+  require lucky <= unsure
+
+  spec verdict = goal.wall_with(met, missed, unsure).verdict
+  claim verdict is :unsure
+    or goal.wall_with(met + lucky, missed + unsure - lucky, 0).verdict == verdict
 }

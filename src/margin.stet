@@ -19,6 +19,11 @@ const min_dates = 3
 const min_margin: Margin = 0.5
 
 pub fn certainty_of(pairs: [DatedPair]) -> Certainty {
+  claim result.dates_before == Set.of(pairs.map(pair => pair.before)).size
+  claim result.dates_after == Set.of(pairs.map(pair => pair.after)).size
+  claim (result.margin is none) == (result.dates_before < 3 or result.dates_after < 3)
+  claim if result.margin is some(margin) { margin >= 0.5 }
+
   energies = pairs.map(pair => Energy {
     before: sound.energy_ratio(pair.comparison.before.yard),
     adjusted_after: sound.energy_ratio(pair.comparison.adjusted_after()),
@@ -27,6 +32,22 @@ pub fn certainty_of(pairs: [DatedPair]) -> Certainty {
   before = totals_by_date(pairs.map(pair => pair.before), energies)
   after = totals_by_date(pairs.map(pair => pair.after), energies)
   Certainty { dates_before: before.size, dates_after: after.size, margin: margin_of(before, after) }
+}
+
+// `quieter` is `pairs` with each later period changed by an amount of its own, at both meters
+// alike.
+pub proof fn equal_drops_change_no_margin(pairs: [DatedPair], quieter: [DatedPair]) {
+  require quieter.size == pairs.size
+  require every i, pair in pairs {
+    (was, now) = (pair.comparison, quieter[i].comparison)
+    (quieter[i].before, quieter[i].after) == (pair.before, pair.after)
+      and now.before == was.before
+      and was.after.yard - now.after.yard == was.after.reference - now.after.reference
+  }
+
+  claim if certainty_of(pairs) returns original and certainty_of(quieter) returns changed {
+    changed == original
+  }
 }
 
 // What the yard heard in some pairs.
@@ -38,9 +59,14 @@ fn total(parts: [Energy]) -> Energy {
 
 // `dates` has the date of each of `energies`.
 fn totals_by_date(dates: [Date], energies: [Energy]) -> List<Energy> {
-  var by_date = Map<Date, List<Energy>>()
-  for at, date in dates { by_date.get_or_insert(date, []).push(energies[at]) }
-  by_date.values().map(parts => total(parts))
+  Set.of(dates).keys().map(date => {
+    var parts = List<Energy>()
+    for at, other in dates {
+      if other == date { parts.push(energies[at]) }
+    }
+
+    total(parts)
+  })
 }
 
 // Takes the energy of each date in the two surveys.
