@@ -82,6 +82,8 @@ pub fn draft_for(state: State, member: Str, study: Str) -> Draft {
     every yard in result.results.yards { yard.is_for(state, study) }
   }
 
+  claim if succeeds { result.results.is_judged_by(state.studies.row(study)?.goal) }
+
   permit = access.permit(state, member, study, :manage)
   Draft { surveys: survey.surveys_of(permit), results: results.results_for(state, permit) }
 }

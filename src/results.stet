@@ -9,12 +9,12 @@ import ./access { Permit }
 import ./conditions { Traffic, Weather }
 import ./goal { Goal, Verdict, Wall }
 import ./history
-import ./margin { Margin }
+import ./margin { DatedPair, Margin }
 import ./reduction { Comparison, Effect }
 import ./sites { NamedSite }
 import ./sound { Decibels }
 import ./spans
-import ./state { database, reference, State }
+import ./state { database, reference, State, Study }
 import ./summaries
 import ./survey { Findings, Sample }
 import ./unpaired { Unpaired }
@@ -44,21 +44,65 @@ pub YardResult is Json { writes_null = true }
 pub data Results { yards: List<YardResult>, goal: Goal?, wall: Wall? }
 pub Results is Json { writes_null = true }
 
-// Whether it has just the counts and the effect of that yard's own pairs.
+// Whether it has just the counts, the effect and the margin of that yard's own pairs.
 pub spec fn YardResult.is_for(self, state: State, study: Str) -> Bool {
-  surveys = state.studies.row(study)?.surveys else return false
+  saved = state.studies.row(study) else return false
+  surveys = saved.surveys else return false
   any id: Text {
-    id == @site
-      and any found: Findings { found.is_for(state, study, id, surveys) and @sums_up(found) }
+    id == @site and any found: Findings {
+      found.is_for(state, study, id, surveys) and @sums_up(found, saved.clocks())
+    }
   }
 }
 
-spec fn YardResult.sums_up(self, found: Findings) -> Bool {
+spec fn YardResult.sums_up(self, found: Findings, clocks: Zone) -> Bool {
   opaque
   compared = found.matches.map(it => Comparison { before: it.before.heard, after: it.after.heard })
+  dated = found.matches.map(it => DatedPair {
+    before: clocks.to_local(Moment.from_seconds(it.before.start)).date,
+    after: clocks.to_local(Moment.from_seconds(it.after.start)).date,
+    comparison: Comparison { before: it.before.heard, after: it.after.heard },
+  })
+
   (@usable_before, @usable_after, @pairs)
       == (found.usable_before.size, found.usable_after.size, compared.size)
     and @effect == reduction.effect_of(compared)
+    and @dates_before == Set.of(dated.map(pair => pair.before)).size
+    and @dates_after == Set.of(dated.map(pair => pair.after)).size
+    and @margin == margin.certainty_of(dated).margin
+}
+
+// README.md's rule for a yard's verdict. Only one with three dates of each survey has a margin.
+spec fn YardResult.is_judged_by(self, goal: Goal?) -> Bool {
+  target = goal?.reduction else return @verdict is none
+  margin = @margin else return @verdict == :unsure
+  shown = @effect?.reduction else return false
+  (@dates_before is some(before) and before >= 3)
+    and (@dates_after is some(after) and after >= 3)
+    and @verdict is not none
+    and (@verdict == :met) == (shown.units - margin.units >= target.units)
+    and (@verdict == :missed) == (shown.units + margin.units < target.units)
+}
+
+// Whether it shows `goal`, each verdict goes by that, and the wall counts each yard's homes once.
+pub spec fn Results.is_judged_by(self, goal: Goal?) -> Bool {
+  opaque
+  @goal == goal and (every yard in @yards { yard.is_judged_by(goal) }) and match (goal, @wall) {
+    (some(set), some(wall)) => wall.is_judged_by(set)
+      and wall.met == @homes_that(:met, set)
+      and wall.missed == @homes_that(:missed, set)
+      and wall.unsure == @homes_that(:unsure, set)
+    (none, none) => true
+    else => false
+  }
+}
+
+spec fn Results.homes_that(self, verdict: Verdict, goal: Goal) -> Int {
+  @yards.sum(yard => if yard.verdict == verdict {
+    Int(goal.homes.get(yard.site) else 1)
+  } else {
+    0
+  })
 }
 
 fn list_reductions(caller: SignedIn<Text>, request: Request, study: Str) -> Results {
@@ -75,6 +119,8 @@ pub fn results_for(state: State, permit: Permit) -> Results {
     every yard in result.yards { yard.is_for(state, permit.study_id) }
   }
 
+  claim if succeeds { result.is_judged_by(permit.study.goal) }
+
   yards = sites.all(state, permit).filter(site => site.id != reference)
   ids = yards.map(yard => yard.id)
   findings = survey.findings(state, permit, ids)
@@ -85,20 +131,26 @@ pub fn results_for(state: State, permit: Permit) -> Results {
     every at, yard in results {
       findings[at].is_for(state, permit.study_id, ids[at], surveys)
         and ids[at] == yard.site
-        and yard.sums_up(findings[at])
+        and yard.sums_up(findings[at], clocks)
     }
   }
 
-  wall = goal.map(it => wall_of(results, it))
-  Results { yards: results, goal, wall }
+  with_wall(results, goal)
 }
 
-fn wall_of(yards: [YardResult], goal: Goal) -> Wall {
-  goal.wall_with(
-    met: homes_with(:met, yards, goal),
-    missed: homes_with(:missed, yards, goal),
-    unsure: homes_with(:unsure, yards, goal),
+fn with_wall(take yards: List<YardResult>, goal: Goal?) -> Results {
+  proved require every yard in yards { yard.is_judged_by(goal) }
+  claim identical(result.yards, old yards), result.is_judged_by(goal)
+
+  wall = goal.map(
+    it => it.wall_with(
+      met: homes_with(:met, yards, it),
+      missed: homes_with(:missed, yards, it),
+      unsure: homes_with(:unsure, yards, it),
+    )
   )
+
+  Results { yards, goal, wall }
 }
 
 fn homes_with(verdict: Verdict, yards: [YardResult], goal: Goal) -> Int {
@@ -106,7 +158,7 @@ fn homes_with(verdict: Verdict, yards: [YardResult], goal: Goal) -> Int {
 }
 
 fn result_for(yard: NamedSite, found: Findings, clocks: Zone, goal: Goal?) -> YardResult {
-  claim result.site == yard.id, result.sums_up(found)
+  claim result.site == yard.id, result.sums_up(found, clocks), result.is_judged_by(goal)
 
   effect = reduction.effect_of(found.matches.map(it => it.comparison()))
   certainty = margin.certainty_of(found.matches.map(it => it.dated(clocks)))
@@ -122,6 +174,39 @@ fn result_for(yard: NamedSite, found: Findings, clocks: Zone, goal: Goal?) -> Ya
     margin: certainty.margin,
     verdict: goal.map(it => it.verdict_on(effect?.reduction, certainty.margin)),
   }
+}
+
+// `quieter` is `found` with each pair's later levels changed by an amount of its own, at both
+// meters alike.
+pub proof fn equal_drops_change_no_verdict(
+  yard: NamedSite,
+  found: Findings,
+  quieter: Findings,
+  clocks: Zone,
+  goal: Goal?,
+) {
+  require quieter.matches.size == found.matches.size
+  require every i, was in found.matches {
+    now = quieter.matches[i]
+    now.before == was.before
+      and now.after.start == was.after.start
+      and was.after.heard.yard - now.after.heard.yard
+        == was.after.heard.reference - now.after.heard.reference
+  }
+
+  claim if result_for(yard, found, clocks, goal) returns original
+      and result_for(yard, quieter, clocks, goal) returns changed {
+    (changed.margin, changed.verdict) == (original.margin, original.verdict)
+  }
+
+  reduction.equal_drops_change_nothing(
+    found.matches.map(it => it.comparison()),
+    quieter.matches.map(it => it.comparison()),
+  )
+  margin.equal_drops_change_no_margin(
+    found.matches.map(it => it.dated(clocks)),
+    quieter.matches.map(it => it.dated(clocks)),
+  )
 }
 
 data SampleReply {
