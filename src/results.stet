@@ -236,6 +236,12 @@ fn list_pairs(caller: SignedIn<Text>, request: Request, study: Str, site: Str) -
 }
 
 pub fn pairs_for(state: State, member: Str, study: Str, site: Str) -> Pairs {
+  claim if succeeds and history.is_valid(state) {
+    state.studies.row(study)?.surveys is some(surveys)
+      and result.unpaired.before.complete(result.pairs.size, surveys.before)
+      and result.unpaired.after.complete(result.pairs.size, surveys.after)
+  }
+
   permit = access.permit(state, member, study, :see_measurements)
   if site == reference { fail error.not_found("only a yard has pairs") }
 
@@ -246,5 +252,10 @@ pub fn pairs_for(state: State, member: Str, study: Str, site: Str) -> Pairs {
     after: reply_for(it.after),
   })
 
-  Pairs { pairs, unpaired: unpaired.explain(state, permit, survey.surveys_of(permit), found) }
+  surveys = survey.surveys_of(permit)
+  prove if history.is_valid(state) { unpaired.has_pairs_within(found, surveys) } by {
+    unpaired.pairs_are_within(found, state, permit.study_id, site, surveys)
+  }
+
+  Pairs { pairs, unpaired: unpaired.explain(state, permit, surveys, found) }
 }

@@ -1,4 +1,6 @@
 // Says why each of a survey's other quarter hours has no pair.
+part proofs/unpaired
+
 import ./access { Permit }
 import ./spans { quarter, Span, Time }
 import ./state { State, Surveys }
@@ -14,6 +16,12 @@ pub data Reasons {
   taken: Int,
 }
 
+// Whether these quarter hours and the paired ones add up to exactly the survey.
+pub spec fn Reasons.complete(self, pairs: Int, span: Span) -> Bool {
+  unpaired = @no_weather + @no_traffic + @few_seconds + @other_wind + @other_traffic + @taken
+  900 * (pairs + unpaired) == span.to - span.from
+}
+
 pub data Unpaired { before: Reasons, after: Reasons }
 
 type Fate = paired | no_weather | no_traffic | few_seconds | other_wind | other_traffic | taken
@@ -22,6 +30,11 @@ type Fate = paired | no_weather | no_traffic | few_seconds | other_wind | other_
 data Side { paired: List<Time>, usable: [Sample], others: [Sample] }
 
 pub fn explain(state: State, permit: Permit, surveys: Surveys, found: Findings) -> Unpaired {
+  claim if surveys.is_in_quarters() and has_pairs_within(found, surveys) {
+    result.before.complete(found.matches.size, surveys.before)
+      and result.after.complete(found.matches.size, surveys.after)
+  }
+
   before = Side {
     paired: found.matches.map(it => it.before.start),
     usable: found.usable_before,
@@ -41,7 +54,33 @@ pub fn explain(state: State, permit: Permit, surveys: Surveys, found: Findings) 
 }
 
 fn Side.reasons_in(self, state: State, permit: Permit, span: Span) -> Reasons {
-  fates = span.pieces(quarter).map(piece => @fate_of(state, permit, piece.from))
+  claim if span.is_in_quarters() and are_quarters_of(@paired, span) {
+    result.complete(@paired.size, span)
+  }
+
+  fates = List.filled_by(
+    span.seconds() / quarter,
+    at => @fate_of(state, permit, span.from + at * quarter),
+  )
+  prove if span.is_in_quarters() and are_quarters_of(@paired, span) {
+    fates.count(it => it is :paired) == @paired.size
+  } by {
+    each_is_counted_once(fates, @paired, span)
+  }
+
+  tally(fates)
+}
+
+fn tally(fates: [Fate]) -> Reasons {
+  claim result.no_weather
+      + result.no_traffic
+      + result.few_seconds
+      + result.other_wind
+      + result.other_traffic
+      + result.taken
+      + fates.count(it => it is :paired)
+    == fates.size
+
   Reasons {
     no_weather: fates.count(it => it is :no_weather),
     no_traffic: fates.count(it => it is :no_traffic),
@@ -53,6 +92,8 @@ fn Side.reasons_in(self, state: State, permit: Permit, span: Span) -> Reasons {
 }
 
 fn Side.fate_of(self, state: State, permit: Permit, start: Time) -> Fate {
+  claim (result is :paired) == @paired.has(start)
+
   if @paired.has(start) { return :paired }
   if not state.weather.has((permit.study_id, start)) { return :no_weather }
   if not state.traffic.has((permit.study_id, start)) { return :no_traffic }

@@ -58,8 +58,8 @@ pub spec fn are_all_usable(
 // left.
 pub spec fn Findings.is_from(self, before: [Sample], after: [Sample]) -> Bool {
   opaque
-  @usable_before == before
-    and @usable_after == after
+  identical(@usable_before, before)
+    and identical(@usable_after, after)
     and (every it in @matches {
       before.has(it.before)
         and after.has(it.after)
@@ -82,13 +82,9 @@ pub spec fn Findings.is_from(self, before: [Sample], after: [Sample]) -> Bool {
 // Whether it's from all of the yard's usable quarter hours in each survey.
 pub spec fn Findings.is_for(self, state: State, study: Str, yard: Str, surveys: Surveys) -> Bool {
   opaque
-  any before: List<Sample> {
-    any after: List<Sample> {
-      are_all_usable(before, state, study, yard, surveys.before.from, surveys.before.to)
-        and are_all_usable(after, state, study, yard, surveys.after.from, surveys.after.to)
-        and @is_from(before, after)
-    }
-  }
+  are_all_usable(@usable_before, state, study, yard, surveys.before.from, surveys.before.to)
+    and are_all_usable(@usable_after, state, study, yard, surveys.after.from, surveys.after.to)
+    and @is_from(@usable_before, @usable_after)
 }
 
 // Nothing that was heard in rain or a strong wind is ever paired.
