@@ -24,11 +24,7 @@ pub fn certainty_of(pairs: [DatedPair]) -> Certainty {
   claim (result.margin is none) == (result.dates_before < 3 or result.dates_after < 3)
   claim if result.margin is some(margin) { margin >= 0.5 }
 
-  energies = pairs.map(pair => Energy {
-    before: sound.energy_ratio(pair.comparison.before.yard),
-    adjusted_after: sound.energy_ratio(pair.comparison.adjusted_after()),
-  })
-
+  energies = pairs.map(pair => energy_in(pair.comparison))
   before = totals_by_date(pairs.map(pair => pair.before), energies)
   after = totals_by_date(pairs.map(pair => pair.after), energies)
   Certainty { dates_before: before.size, dates_after: after.size, margin: margin_of(before, after) }
@@ -48,10 +44,25 @@ pub proof fn equal_drops_change_no_margin(pairs: [DatedPair], quieter: [DatedPai
   claim if certainty_of(pairs) returns original and certainty_of(quieter) returns changed {
     changed == original
   }
+
+  // These three lists are all that a margin is made from.
+  prove quieter.map(pair => pair.before) == pairs.map(pair => pair.before)
+  prove quieter.map(pair => pair.after) == pairs.map(pair => pair.after)
+  prove identical(
+    quieter.map(pair => energy_in(pair.comparison)),
+    pairs.map(pair => energy_in(pair.comparison)),
+  )
 }
 
 // What the yard heard in some pairs.
 data Energy { before: F64, adjusted_after: F64 }
+
+fn energy_in(pair: Comparison) -> Energy {
+  Energy {
+    before: sound.energy_ratio(pair.before.yard),
+    adjusted_after: sound.energy_ratio(pair.adjusted_after()),
+  }
+}
 
 fn total(parts: [Energy]) -> Energy {
   Energy { before: parts.sum(it => it.before), adjusted_after: parts.sum(it => it.adjusted_after) }

@@ -46,6 +46,7 @@ pub Results is Json { writes_null = true }
 
 // Whether it has just the counts, the effect and the margin of that yard's own pairs.
 pub spec fn YardResult.is_for(self, state: State, study: Str) -> Bool {
+  opaque
   saved = state.studies.row(study) else return false
   surveys = saved.surveys else return false
   any id: Text {

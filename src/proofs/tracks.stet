@@ -18,7 +18,7 @@ proof fn second_compares_alike(
 
   // Both meters' intervals are all there, so the stretch is the same.
   yard.has_the_same_interval(whole_yard, span, time)
-  reference.has_the_same_interval(whole_reference, span, time)
+  reference.has_the_same_interval(whole_reference, span, time)  // The same goes for this meter.
   prove stretch_at(yard, reference, time) == stretch_at(whole_yard, whole_reference, time)
 
   // So is each second in it, at both meters.
