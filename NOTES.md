@@ -47,6 +47,7 @@ None. README.md has the limits of the answers that the owner has settled.
 - Pairing may find fewer pairs than the most that are possible, since it never undoes one.
 - A goal can be replaced but not removed. It's shown with just the `homes` that were sent, as `{}` if
   there were none. A yard that's added later stands for 1 home.
+- A goal's `homes` may be left out, but not null. Its `reduction` may be in quotes, as a level may.
 - Residents see a new goal in the study's settings at once, and in the report once it's published.
 - A margin takes Student's t to two places, as a printed table has it. The reductions that leave out
   a date aren't rounded at all.

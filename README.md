@@ -3,7 +3,8 @@
 An HTTP service that summarizes roadside sound levels, and measures how much quieter a noise barrier
 made each yard. Meters post levels from the yards, and from a reference point that the wall doesn't
 shield. Technicians post weather, traffic and disturbances. The service pairs like periods from
-before and after the wall, and credits the wall only with what the reference didn't hear too.
+before and after the wall, and credits the wall only with what the reference didn't hear too. It
+says how sure each result is, and whether the wall met its design goal.
 
 ## Run it
 
@@ -42,7 +43,11 @@ The yard fell by 10 dB and the reference by 2, so the wall gets 8:
 
     {"yards":[{"site":"…","name":"12 Elm","usable_before":4,"usable_after":4,"pairs":4,
       "effect":{"reduction":8.0,"before":70.53,"after":60.53,"adjusted_after":62.53,
-                "least":8.00,"most":8.00}}]}
+                "least":8.00,"most":8.00},
+      "dates_before":1,"dates_after":1,"margin":null,"verdict":null}],"goal":null,"wall":null}
+
+A margin takes pairs on three dates of each survey. A verdict also takes a goal, such as 7 dB for half
+the homes: `api $study/goal -X PUT --json '{"reduction":7,"percent":50}'`.
 
 Residents see only the results that the engineer has published, as by `api $study/report -X POST`.
 
@@ -63,7 +68,7 @@ engineer, and each may do all that those before it may.
 | Route | Least role | Takes, or returns |
 |-|-|-|
 | `GET` the study itself, `GET /sites` | resident | The study's settings, with its `goal` or null, and its yards and the site `reference` |
-| `GET /report` | resident | The last report: when it was `published`, and its `surveys`, `goal`, `wall` and `yards` as they were then. 409 if there's none. One from before there were goals has null for those fields that it lacked |
+| `GET /report` | resident | The last report: when it was `published`, and its `surveys`, `goal`, `wall` and `yards` as they were then. 409 if there's none. One from before there were goals has null for `goal` and `wall`, and for each yard's dates, `margin` and `verdict` |
 | `GET /reductions` | designer | The `goal`, the verdict on the `wall`, and each yard's reduction, average levels, `margin` and `verdict`. `effect` is null if it has no pairs |
 | `GET /sites/:site/pairs` | designer | The `pairs` behind a yard's result, and why the rest are `unpaired` |
 | `GET /sites/:site/summary?from&to` | designer | `average`, `background` and `seconds`, for up to 366 days |
@@ -212,6 +217,20 @@ JSON that's sent, and say nothing of how long a reply takes.
   listed, and copying the pairs into their own reply. So is the whole way from a road to its
   reduction, with drawn roads, meters and weather, against a plain model and against walls whose true
   drop is known.
+- A survey's paired and unpaired quarter hours add up exactly to it. Which reason an unpaired one
+  counts under is only tested, against a plain model.
+
+**Margins and verdicts**
+- A yard's two counts of dates are those on which its own paired quarter hours begin, by the study's
+  clocks. It has a margin exactly if both are 3 or more, and no margin is under 0.5.
+- Each yard's verdict follows from its reduction and margin as shown and the study's goal, as above. So
+  it has met or missed the goal only if it has those dates, and its whole margin agrees.
+- `wall` counts each listed yard's homes once, under that yard's verdict, and its own verdict follows
+  as above. If that's `met` or `missed`, it would be the same however the unsure homes turned out.
+- Lowering both meters' later averages alike, in any of a yard's pairs, changes neither its margin nor
+  its verdict.
+- Only tested: the margin's value, against the steps above and in drawn studies whose true drop is
+  known, and Student's t, against its density. So is checking and saving the goal that was sent.
 
 **Who sees and changes what**
 - On each route of a study, a stranger gets the 404 that a made-up study does, and too low a role gets
@@ -220,10 +239,11 @@ JSON that's sent, and say nothing of how long a reply takes.
 - Nothing that a resident reads depends on any level, weather, traffic or disturbance, except through
   the saved report. A study's settings and its sites don't depend on who else is in it.
 - Of a study's routes, only publishing changes a report, and only that study's. What it works out has
-  the study's surveys, and just the counts and the `effect` of each yard's pairs. That's saved unless a
-  report that was begun later already is, and reading a report gives the yards that were saved. It's
-  only tested that the handler saves what it worked out. Residents can still compare two reports, so
-  one that adds a single pair gives away that pair's levels.
+  the study's surveys and goal, just the counts, the `effect` and the margin of each yard's pairs, and
+  the verdicts that follow. That's saved unless a report that was begun later already is, and reading
+  a report gives the yards, the goal and the wall that were saved. It's only tested that the handler
+  saves what it worked out. Residents can still compare two reports, so one that adds a single pair
+  gives away that pair's levels.
 - Only the right roles change a study's settings, people, sites, field notes and report, by any
   route. That's checked on every change too.
 - Only tested: signing in, issuing and ending keys, that each handler passes on its real caller, and
