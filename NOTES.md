@@ -1,7 +1,13 @@
 # Notes
 
 ## Open questions about the spec
-None. README.md has the limits of the answers that the owner has settled.
+- **Should residents see a site's `last_level`?** Its ticket adds it to the list of sites, which
+  residents may ask for, and doesn't mention them. But a resident who kept asking could then follow
+  the sound in each neighbor's yard, which rule 8 forbids. So the rule is kept: a resident's list has
+  just each `id` and `name`. The field is left out, since null would say that a site has no levels.
+  To show it to them, rule 8 has to change.
+
+README.md has the limits of the answers that the owner has settled.
 
 ## Rules that must always hold
 1. Decibels are averaged as sound energy, so splitting a period never changes its result beyond
@@ -24,6 +30,8 @@ None. README.md has the limits of the answers that the owner has settled.
    whole margin agrees. Unsure homes never decide the wall's verdict.
 10. Lowering both meters' later averages alike changes no margin or verdict.
 11. A survey's paired and unpaired quarter hours add up exactly to it.
+12. A site's last level is one that was saved for that site, with its own start and end, and none of
+    its saved levels ends later.
 
 ## Other rules that a user would notice
 - A saved level is final. Sending the same one again is harmless, and a post that gives any
