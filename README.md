@@ -148,7 +148,8 @@ traffic and surveys go by whole quarter hours, and up to 31 days at a time.
 - **The margin** says how sure a reduction is: the true one should be within that many decibels of it,
   95 times in 100. One day's pairs share their errors, so it goes by dates and not by pairs.
   `dates_before` and `dates_after` count the dates, by the study's clocks, on which the yard's paired
-  quarter hours begin. `margin` is null if either is under 3. Otherwise:
+  quarter hours begin. One pair is enough for a date to count. `margin` is null if either count is
+  under 3. Otherwise:
   1. For each of a survey's n dates, the reduction is worked out without that date's pairs. Nothing is
      paired again, or rounded.
   2. That survey's variance is (n − 1)/n times the sum of those n reductions' squared differences from
