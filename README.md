@@ -67,7 +67,8 @@ engineer, and each may do all that those before it may.
 
 | Route | Least role | Takes, or returns |
 |-|-|-|
-| `GET` the study itself, `GET /sites` | resident | The study's settings, with its `goal` or null, and its yards and the site `reference` |
+| `GET` the study itself | resident | The study's settings, with its `goal` or null |
+| `GET /sites` | resident | The `id` and `name` of each yard, and then of the site `reference`. Everyone but a resident also gets each one's `last_level` |
 | `GET /report` | resident | The last report: when it was `published`, and its `surveys`, `goal`, `wall` and `yards` as they were then. 409 if there's none. One from before there were goals has null for `goal` and `wall`, and for each yard's dates, `margin` and `verdict` |
 | `GET /reductions` | designer | The `goal`, the verdict on the `wall`, and each yard's reduction, average levels, `margin` and `verdict`. `effect` is null if it has no pairs |
 | `GET /sites/:site/pairs` | designer | The `pairs` behind a yard's result, and why the rest are `unpaired` |
@@ -103,6 +104,10 @@ traffic and surveys go by whole quarter hours, and up to 31 days at a time.
   again with `rain` false.
 - **`average`** is Leq, the energy average of the used seconds. **`background`** is L90, the highest
   level that 90% of them reach.
+- **`last_level`** shows which meters have stopped, or are reading nonsense. It has the `from`, `to`
+  and `level` of the site's latest interval that has a level, or is null if there's none. Latest goes
+  by when the sound was measured, and not by when it was posted. It's the meter's whole interval as it
+  was sent, even if that's excluded or outside the surveys. A resident's list has no such field.
 - **Days** run from 07:00 to 22:00 by the study's clocks, and the rest of a date is its night.
   **`day_night`** is Ldn, in which the night counts 10 dB louder. It's null unless at least 4 hours
   (14,400 seconds) of day and 4 of night are used. The same amounts apply to a date and to the total.

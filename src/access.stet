@@ -53,6 +53,8 @@ fn admit(state: State, member: Str, study_id: Str, action: Action) -> Permit {
   Permit { study_id, study, role, reader: private_rows.read_as(study_id) }
 }
 
+pub fn Permit.allows(self, action: Action) -> Bool { may(@role, action) }
+
 pub fn Permit.open<T>(self, stored: Private<T>) -> read T {
   stored.read(@reader) else panic("a row belongs to the study in its key")
 }

@@ -509,6 +509,150 @@ test "a date with too little night has no Ldn, but counts in the total" with sce
   })
 }
 
+// The `last_level` of each site in a list of them.
+fn last_levels_in(reply: Reply) -> List<Text> {
+  List.filled_by(reply.int_at("sites.size"), i => reply.json_at("sites.{i}.last_level"))
+}
+
+fn Fixture.last_levels(self) -> List<Text> { last_levels_in(@get("/sites")) }
+
+fn level_json(from: Str, to: Str, level: Str) -> Text {
+  "\{\"from\":\"{from}\",\"to\":\"{to}\",\"level\":{level}}"
+}
+
+test "a site with no levels has a null last level, but only in the list" with scenarios {
+  with_server(() => {
+    study = new_study("ann", "UTC")
+    added = study.post("/sites", `{"name":"12 Elm"}`)
+    yard = added.text_at("id")
+    expect added.body == `{"id":"YARD","name":"12 Elm"}`.replace("YARD", yard)
+    expect study.get("/sites").body
+      == `{"sites":[{"id":"YARD","name":"12 Elm","last_level":null},`.replace("YARD", yard)
+        + `{"id":"reference","name":"Reference","last_level":null}]}`
+  })
+}
+
+// Returns a study whose yard's meter has posted three minutes from 15:00, and that yard.
+fn three_minute_study() -> (Fixture, Text) {
+  (study, yard) = utc_study()
+  body = series("2026-05-01T15:00:00Z", 60, "61.5,62,63.25")
+  meter = study.new_meter("meter", yard)
+  expect meter.post("{study.path}/sites/{yard}/levels", body).status() == 204
+  (study, yard)
+}
+
+const third_minute: Str =
+  `{"from":"2026-05-01T15:02:00Z","to":"2026-05-01T15:03:00Z","level":63.25}`
+
+test "the list of sites has each meter's last level, after a restart too" with scenarios {
+  role = each("engineer", "technician", "designer")
+  with_server(() => {
+    (study, _) = three_minute_study()
+    client = study.member(role)
+    expect last_levels_in(client.get("{study.path}/sites")) == [third_minute, "null"]
+
+    kill()
+    start([])
+    expect last_levels_in(client.get("{study.path}/sites")) == [third_minute, "null"]
+  })
+}
+
+test "the list has last levels for a member only while they're more than a resident"
+    with scenarios {
+  with_server(() => {
+    (study, yard) = three_minute_study()
+    (client, path) = (study.member("designer"), "{study.path}/sites")
+    expect last_levels_in(client.get(path)) == [third_minute, "null"]
+
+    _ = study.set_role("designer", "resident")
+    expect client.get(path).body
+      == `{"sites":[{"id":"YARD","name":"12 Elm"},{"id":"reference","name":"Reference"}]}`.replace(
+        "YARD",
+        yard,
+      )
+  })
+}
+
+test "neither an old log nor a refused post changes the last level" with scenarios {
+  with_server(() => {
+    (study, yard) = three_minute_study()
+    expect study.post_levels(yard, "2026-05-01T09:00:00Z", 60, "70").status() == 204
+    expect study.last_levels() == [third_minute, "null"]
+
+    expect study.post_levels(yard, "2026-05-01T15:02:00Z", 60, "64,65").status() == 409
+    expect study.last_levels() == [third_minute, "null"]
+  })
+}
+
+test "a gap isn't a last level" with scenarios {
+  with_server(() => {
+    (study, yard) = utc_study()
+    expect study.post_levels(yard, "2026-05-01T15:03:00Z", 60, "64,null,null").status() == 204
+    expect study.post_levels(yard, "2026-05-01T18:00:00Z", 60, "null").status() == 204
+    expect study.last_levels()
+      == [level_json("2026-05-01T15:03:00Z", "2026-05-01T15:04:00Z", "64.00"), "null"]
+  })
+}
+
+test "the last level has its whole interval, across midnight or from the start of 1970"
+    with scenarios {
+  (from, to) = each(
+    ("2026-05-01T23:20:00Z", "2026-05-02T00:20:00Z"),
+    ("1970-01-01T00:00:00Z", "1970-01-01T01:00:00Z"),
+  )
+  with_server(() => {
+    (study, _) = utc_study()
+    _ = study.post_levels("reference", from, 3_600, "76")
+    expect study.last_levels() == ["null", level_json(from, to, "76.00")]
+  })
+}
+
+test "the last level isn't joined to an equal one before it, and may be a second of 0 dB"
+    with scenarios {
+  with_server(() => {
+    (study, yard) = utc_study()
+    _ = study.post_levels(yard, "2026-05-01T15:13:30Z", 60, "58,58")
+    expect study.last_levels()
+      == [level_json("2026-05-01T15:14:30Z", "2026-05-01T15:15:30Z", "58.00"), "null"]
+
+    _ = study.post_levels(yard, "2026-05-01T15:15:30Z", 1, "0")
+    expect study.last_levels()
+      == [level_json("2026-05-01T15:15:30Z", "2026-05-01T15:15:31Z", "0.00"), "null"]
+  })
+}
+
+test "a last level is shown even if it's excluded, or outside the surveys" with scenarios {
+  with_server(() => {
+    (study, yard) = three_minute_study()
+    (from, to) = ("2026-05-01T15:00:00Z", "2026-05-01T15:15:00Z")
+    expect study.post_weather(from, to, 2.0, 270, rain: true).status() == 204
+    expect study.disturb(yard, from, to).status() == 201
+    expect study.summary(yard, from, to).int_at("seconds.used") == 0
+    expect study.last_levels() == [third_minute, "null"]
+
+    expect study.set_surveys(("2026-04-30T00:00:00Z", may_day.0), october_day).status() == 204
+    expect study.last_levels() == [third_minute, "null"]
+  })
+}
+
+test "each of an engineer's studies has its own last levels" with scenarios {
+  with_server(() => {
+    (first, _) = utc_study()
+    id = first.engineer.post("/studies", `{"name":"Oak Street","time_zone":"UTC"}`).text_at("id")
+    second = Fixture { ..first, path: "/studies/{id}" }
+    _ = second.add_yard("3 Oak")
+    _ = first.post_levels("reference", "2026-05-01T15:00:00Z", 60, "76")
+    _ = second.post_levels("reference", "2026-05-01T16:00:00Z", 60, "80")
+    expect first.last_levels()
+      == ["null", level_json("2026-05-01T15:00:00Z", "2026-05-01T15:01:00Z", "76.00")]
+    expect second.last_levels()
+      == ["null", level_json("2026-05-01T16:00:00Z", "2026-05-01T16:01:00Z", "80.00")]
+
+    stranger = sign_up("bo")
+    for study in [first, second] { expect stranger.get("{study.path}/sites").status() == 404 }
+  })
+}
+
 test "the survey before the wall has to come first" with scenarios {
   with_server(() => {
     study = new_study("ann")

@@ -1,10 +1,10 @@
-// Reads a site's saved levels, screened against the disturbances and the weather.
+// Reads a site's saved levels, and screens them against the disturbances and the weather.
 import ./access { Permit }
 import ./conditions { Weather }
 import ./history
 import ./recording { Reading }
-import ./sound { Second, Tally }
-import ./spans { day, hour, quarter, Span }
+import ./sound { Level, Second, Tally }
+import ./spans { day, hour, quarter, Span, Time }
 import ./state { State }
 import ./summary { Summary }
 import ./tracks { Track }
@@ -50,10 +50,10 @@ pub fn open(state: State, permit: Permit, site_id: Str) -> SiteLog {
 }
 
 // Returns the saved reading, if there is one, for each second of `span`.
-fn SiteLog.readings(self, state: State, permit: Permit, span: Span) -> List<Reading?> {
+fn readings_in(state: State, permit: Permit, site_id: Str, span: Span) -> List<Reading?> {
   claim result.size == span.seconds()
   claim every i, reading in result {
-    reading == history.reading_at(state, permit.study_id, @site_id, span.from + i)
+    reading == history.reading_at(state, permit.study_id, site_id, span.from + i)
   }
 
   var readings = List<Reading?>()
@@ -63,7 +63,7 @@ fn SiteLog.readings(self, state: State, permit: Permit, span: Span) -> List<Read
     invariant span.from + readings.size == (if done == 0 { span.from } else { pieces[done - 1].to })
 
     start = spans.start_of_quarter(piece.from)
-    if state.recordings.get((permit.study_id, @site_id, start)) is some(row) {
+    if state.recordings.get((permit.study_id, site_id, start)) is some(row) {
       readings.extend(permit.open(row).readings[piece.from - start..piece.to - start])
     } else {
       readings.grow_by(piece.seconds(), none)
@@ -71,6 +71,26 @@ fn SiteLog.readings(self, state: State, permit: Permit, span: Span) -> List<Read
   }
 
   readings
+}
+
+// Returns the site's latest second that has a level, and that level.
+fn last_second(state: State, permit: Permit, site_id: Str) -> (Time, Level)? {
+  for row in state.recordings.all().under((permit.study_id, site_id)).reversed() {
+    for at, heard in reverse permit.open(row.value()).readings {
+      if heard is some(reading) { return (row.key().2 + at, reading.level) }
+    }
+  }
+
+  none
+}
+
+// Returns the site's latest interval that has a level, and that level, even if it's excluded.
+pub fn last_level(state: State, permit: Permit, site_id: Str) -> (Span, Level)? {
+  (time, level) = try last_second(state, permit, site_id)
+  second = Span { from: time, to: time + 1 }
+  around = second.with_margin(hour)
+  readings = readings_in(state, permit, site_id, around)
+  (summary.to_whole_intervals(second, around.from, readings), level)
 }
 
 // Returns what was reported for each quarter hour that `span` touches.
@@ -178,7 +198,7 @@ fn SiteLog.seconds(self, state: State, permit: Permit, span: Span) -> List<Secon
     }
   }
 
-  readings = @readings(state, permit, around)
+  readings = readings_in(state, permit, @site_id, around)
   exclusions = @exclusions(state, permit, around, readings)
   levels = readings[span.from - around.from..span.to - around.from].map(reading => reading?.level)
   summary.screen(span.from, levels, exclusions)
@@ -206,7 +226,7 @@ pub fn SiteLog.track(self, state: State, permit: Permit, span: Span) -> Track {
   }
 
   around = span.with_margin(hour)
-  readings = @readings(state, permit, around)
+  readings = readings_in(state, permit, @site_id, around)
   exclusions = @exclusions(state, permit, around, readings)
   seconds = summary.screen(around.from, readings.map(reading => reading?.level), exclusions)
   track = Track {

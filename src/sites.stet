@@ -1,10 +1,14 @@
 // The routes for a study's sites, which are its reference point and its yards.
 import json { Json }
+import time { Timestamp }
 import server/http { Created, Reply, Request, Response, SignedIn }
 import server/private_rows { Private }
 import server/saved_state { Tx }
 import server/verbs { Verbs }
 import ./access { Permit }
+import ./site_log
+import ./sound { Level }
+import ./spans
 import ./state { database, Name, Site, State }
 
 pub fn add_routes(edit router: http.Router<Text>) {
@@ -20,14 +24,30 @@ pub fn all(state: State, permit: Permit) -> List<NamedSite> {
   rows.map((((_, id), stored)) => NamedSite { id, name: permit.open(stored).name })
 }
 
-pub data Sites is Json { sites: List<NamedSite> }
+pub data LastLevel { from: Timestamp, to: Timestamp, level: Level }
+
+// `last_level` is null if the site has no levels, and is left out if the caller may not see them.
+pub data ListedSite { id: Text, name: Text, last_level: LastLevel?? }
+pub data Sites is Json { sites: List<ListedSite> }
+
+fn last_level_at(state: State, permit: Permit, site_id: Str) -> LastLevel? {
+  (span, level) = try site_log.last_level(state, permit, site_id)
+  LastLevel { from: spans.timestamp(span.from), to: spans.timestamp(span.to), level }
+}
+
+fn listed(state: State, permit: Permit, site: NamedSite) -> ListedSite {
+  is_shown = permit.allows(:see_measurements)
+  last_level = if is_shown { some(last_level_at(state, permit, site.id)) } else { none }
+  ListedSite { id: site.id, name: site.name, last_level }
+}
 
 fn list(caller: SignedIn<Text>, request: Request, study: Str) -> Sites {
   database.read(request, state => sites_for(state, caller.id, study))
 }
 
 pub fn sites_for(state: State, member: Str, study: Str) -> Sites {
-  Sites { sites: all(state, access.permit_for_anyone_in(state, member, study)) }
+  permit = access.permit_for_anyone_in(state, member, study)
+  Sites { sites: all(state, permit).map(site => listed(state, permit, site)) }
 }
 
 pub data NewYard is Json { name: Name }
