@@ -635,6 +635,26 @@ test "a last level is shown even if it's excluded, or outside the surveys" with 
   })
 }
 
+test "while posts race, the list has a whole level that's no earlier than the caller's own"
+    with scenarios {
+  with_server(() => {
+    (study, yard) = utc_study()
+
+    // Each is 20 minutes long, so neighbors share a stored row.
+    times = [0, 1_200, 2_400, 3_600].map(model_time)
+    levels = [0, 1, 2].map(i => level_json(times[i], times[i + 1], "6{i}.00"))
+    seen = simulate(only: [], () => {
+      tasks.map_index(3, i => {
+        expect study.post_levels(yard, times[i], 1_200, "6{i}").status() == 204
+        study.last_levels()
+      })
+    })
+
+    for i, listed in seen { expect levels[i..].has(listed[0]) }
+    expect study.last_levels() == [levels[2], "null"]
+  })
+}
+
 test "each of an engineer's studies has its own last levels" with scenarios {
   with_server(() => {
     (first, _) = utc_study()
@@ -1536,7 +1556,10 @@ type Step =
   | blew(QuarterIndex, is_strong: Bool)
   | weather_deleted(QuarterIndex)
 
-fn model_time(second: Int) -> Text { time.format(Moment.from_seconds(1_777_678_200 + second)) }
+// It has no milliseconds, as in a reply.
+fn model_time(second: Int) -> Text {
+  time.format(Moment.from_seconds(1_777_678_200 + second)).replace(".000Z", "Z")
+}
 
 // What the spec says of each second at one site.
 type Model {
@@ -1668,6 +1691,38 @@ test "a post is taken just if each interval is a saved one, or overlaps none" (
 
     summary = study.summary("reference", model_time(0), model_time(8_000))
     expect summary.int_at("seconds.used") == 300 * saved.keys().sum(((from, to)) => to - from)
+  })
+}
+
+// A post of three levels or gaps, which starts some seconds after 23:30.
+type PostStart = Int where 0 <= it <= 10_800
+type SecondsEach = Int where 1 <= it <= 3_600
+data DrawnPost { is_yard: Bool, start: PostStart, seconds_each: SecondsEach, levels: [Level?; 3] }
+
+test "after each post, a site's last level is the one that ends last of those it was told are saved" (
+  posts: [DrawnPost; 6],
+) with scenarios {
+  with_server(() => {
+    (study, yard) = utc_study()
+    var saved = List<(Text, Int, Int, Level)>()
+    for post in posts {
+      site: Text = if post.is_yard { yard } else { "reference" }
+      levels = post.levels.map(level => json.encode(level)).join(",")
+      status = study.post_levels(site, model_time(post.start), post.seconds_each, levels).status()
+      expect status is 204 | 409
+      for i, sent in post.levels {
+        from = post.start + i * post.seconds_each
+        if status == 204 and sent is some(level) {
+          saved.push((site, from, from + post.seconds_each, level))
+        }
+      }
+
+      expect study.last_levels() == [yard[..], "reference"].map(id => {
+        own = saved.filter(it => it.0 == id)
+        (_, from, to, level) = own.max_by(it => it.2) else return Text("null")
+        level_json(model_time(from), model_time(to), "{level}")
+      })
+    }
   })
 }
 

@@ -24,7 +24,10 @@ fn start() -> exec.Child {
   server
 }
 
-fn at(seconds: Int) -> Text { time.format(Moment.from_seconds(seconds)) }
+// It has no milliseconds, as in a reply.
+fn at(seconds: Int) -> Text {
+  time.format(Moment.from_seconds(seconds)).replace(".000Z", "Z")
+}
 
 fn period(from: Int, seconds: Int) -> json.Writer {
   json.object().put("from", at(from)).put("to", at(from + seconds))
@@ -192,6 +195,28 @@ fn Study.check_limit_on_levels(self, yard: Str) {
   @post_quarters(yard, beyond, 2)
 }
 
+// Lists the sites after `check_limit_on_levels`, which leaves the reference with two years of them.
+fn Study.check_last_levels(self, yards: [Text]) {
+  asked = Clock.monotonic()
+  sites = @api.get_json<json.Tree>("/studies/{@id}/sites").at("sites")
+  insist(Clock.monotonic() - asked < 1s, "the time that the list of sites took")
+
+  for index in 0..=yards.size {
+    (end, seconds, level) = if index == 0 {
+      (beyond + 2 * quarter, quarter, 60.0)
+    } else if index < yards.size {
+      (second_survey + 32 * day, 1, 101.01)
+    } else {
+      (beyond + quarter, quarter, 60.0)
+    }
+
+    last = sites.item(index).at("last_level")
+    insist(last.at("from").text() == at(end - seconds), "the start of a last level")
+    insist(last.at("to").text() == at(end), "the end of a last level")
+    insist(last.at("level").float() == level, "a last level")
+  }
+}
+
 // `route` is "weather" or "traffic", which `post` reports for some seconds from a time.
 fn Study.check_limit_on(self, route: Str, post: fn(Int, Int) fails error.Error) {
   for days in 0..670 by 10 { post(later + days * day, 10 * day) }
@@ -216,6 +241,7 @@ fn main() {
   study.check_unpaired(yards[0])
 
   study.check_limit_on_levels(yards[0])
+  study.check_last_levels(yards)
   study.check_limit_on("weather", (from, seconds) => study.post_weather(from, seconds))
   study.check_limit_on("traffic", (from, seconds) => study.post_traffic(from, seconds))
   insist(exec.stop(server, :term, 10s) is :exited(0), "how the server stopped")
