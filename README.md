@@ -187,8 +187,12 @@ JSON that's sent, and say nothing of how long a reply takes.
   interval another length.
 - No route changes or removes a second's saved level. That's checked on every change too.
 - No route moves the start or the end of a saved level's interval.
-- No route saves an interval of over an hour, or a survey that isn't in whole quarter hours. The
-  proofs about summaries and pairs rely on this, and nothing checks it of data that's already saved.
+- No route saves an interval that's over an hour or has more than one level, or a survey that isn't in
+  whole quarter hours. The proofs about last levels, summaries and pairs rely on this, and nothing
+  checks it of data that's already saved.
+- A listed site's last level is one that was saved for that site, with its own start and end, and none
+  of its saved levels ends later. It's null only if the site has no levels, and left out only for a
+  resident. It's only tested that every site is listed, and in order.
 
 **Summaries**
 - A second is used, at its saved level, exactly if it has one and no saved disturbance at its site,
@@ -243,7 +247,8 @@ JSON that's sent, and say nothing of how long a reply takes.
   one and the same 403, whatever is saved. The one exception is a key that posts its own site's
   levels. A new route fails the proof until it's listed in src/privacy.stet.
 - Nothing that a resident reads depends on any level, weather, traffic or disturbance, except through
-  the saved report. A study's settings and its sites don't depend on who else is in it.
+  the saved report. That includes the list of sites. A study's settings, its sites' ids and names, and
+  a resident's list of them don't depend on who else is in it.
 - Of a study's routes, only publishing changes a report, and only that study's. What it works out has
   the study's surveys and goal, just the counts, the `effect` and the margin of each yard's pairs, and
   the verdicts that follow. That's saved unless a report that was begun later already is, and reading
@@ -261,4 +266,4 @@ JSON that's sent, and say nothing of how long a reply takes.
 - Posts and reports that race, crashes and disk faults are only tested.
 - test/largest.stet runs the largest study through the built server: 24 yards, with two 31-day surveys
   of one-second levels. Its reductions take about 4 s, and so does publishing them. It opens the
-  report 100 times at once, and fills the two-year quotas.
+  report 100 times at once, fills the two-year quotas, and lists the sites while one of them is full.

@@ -3,7 +3,7 @@
 import server/private_rows
 import ./conditions { Traffic, Weather }
 import ./recording { Reading }
-import ./sound { Second }
+import ./sound { Level, Second }
 import ./spans { Span, Time }
 import ./state { Report, State }
 import ./tracks { Track }
@@ -124,11 +124,22 @@ pub spec fn has_short_intervals(state: State, study: Str, site: Str) -> Bool {
   }
 }
 
+// Whether each saved interval has no gap, and only one level.
+pub spec fn has_steady_intervals(state: State, study: Str, site: Str) -> Bool {
+  opaque
+  every time: Int {
+    if continues(state, study, site, time) {
+      reading_at(state, study, site, time - 1)?.level == reading_at(state, study, site, time)?.level
+    }
+  }
+}
+
 // `State.rules` proves that every change keeps this true.
 pub spec fn is_valid(state: State) -> Bool {
   every study: Text {
     (state.studies.row(study)?.surveys is not some(surveys) or surveys.is_in_quarters())
-      and every site: Text { has_short_intervals(state, study, site) }
+      and (every site: Text { has_short_intervals(state, study, site) })
+      and every site: Text { has_steady_intervals(state, study, site) }
   }
 }
 
@@ -147,6 +158,36 @@ pub spec fn keeps_intervals(before: State, after: State) -> Bool {
       }
     }
   }
+}
+
+// Whether no second from `from` on has a level.
+pub spec fn is_silent_from(state: State, study: Str, site: Str, from: Int) -> Bool {
+  every time: Int { time < from or reading_at(state, study, site, time) is none }
+}
+
+// Whether `level` was saved for an interval that begins at `from` and ends at `to`.
+pub spec fn is_interval(
+  state: State,
+  study: Str,
+  site: Str,
+  from: Int,
+  to: Int,
+  level: Level,
+) -> Bool {
+  from < to and not continues(state, study, site, to) and every time in from..to {
+    reading_at(state, study, site, time) == Reading { level, continues: time > from }
+  }
+}
+
+// The seconds of an interval all have the level that its last one has.
+pub proof fn one_level_throughout(state: State, study: Str, site: Str, from: Int, last: Int) {
+  require has_steady_intervals(state, study, site), from <= last
+  require every time in from + 1..last + 1 { continues(state, study, site, time) }
+  claim every time in from..last + 1 {
+    reading_at(state, study, site, time)?.level == reading_at(state, study, site, last)?.level
+  }
+
+  if from < last { one_level_throughout(state, study, site, from + 1, last) }
 }
 
 // Whether all of the interval that has `time` is within `span`.

@@ -11,7 +11,7 @@ import ./people { NewPerson }
 import ./readings { Series }
 import ./reports { Draft }
 import ./results
-import ./sites { NewYard }
+import ./sites { NamedSite, NewYard }
 import ./spans { Period }
 import ./state { GuestRole, Role, State }
 import ./studies { SurveyPeriods }
@@ -231,8 +231,9 @@ pub fn residents_see_no_measurements(
   proof_only(identical(told, told_again))
 }
 
-// Apart from the report, these are all the replies that a resident gets. None depends on any
-// level, field note or disturbance, and those about a study don't depend on who else is in it.
+// Apart from the report and the sites, these are all the replies that a resident gets. None depends
+// on any level, field note or disturbance, and those about a study don't depend on who else is in
+// it.
 pub fn settings_tell_nothing_more(
   edit state: State,
   member: Str,
@@ -247,7 +248,6 @@ pub fn settings_tell_nothing_more(
 
   listed = outcome(() => studies.studies_for(state, member))
   shown = outcome(() => studies.study_for(state, member, study))
-  named = outcome(() => sites.sites_for(state, member, study))
 
   state = State {
     ..other,
@@ -265,10 +265,46 @@ pub fn settings_tell_nothing_more(
   }
 
   shown_again = outcome(() => studies.study_for(state, member, study))
-  named_again = outcome(() => sites.sites_for(state, member, study))
-  proof_only(
-    identical(listed, listed_again)
-      and identical(shown, shown_again)
-      and identical(named, named_again)
-  )
+  proof_only(identical(listed, listed_again) and identical(shown, shown_again))
+}
+
+fn names_in(listed: sites.Sites) -> List<NamedSite> {
+  listed.sites.map(site => NamedSite { id: site.id, name: site.name })
+}
+
+// Nor does a resident's list of sites. The other roles also get last levels, so for them this is
+// about the sites' ids and names.
+pub fn sites_tell_nothing_more(
+  edit state: State,
+  member: Str,
+  study: Str,
+  take other: State,
+  someone: Text,
+  role: GuestRole?,
+) -> ProofOnly<Bool> fails nothing {
+  claim result
+
+  if someone == member { return proof_only(true) }
+
+  sees_levels = refusal_for(state, member, study, :designer) is none
+  told = outcome(() => sites.sites_for(state, member, study))
+  state = State {
+    ..other,
+    studies: copy state.studies,
+    roles: copy state.roles,
+    sites: copy state.sites,
+  }
+
+  if role is some(new) {
+    state.roles.put((study, someone), new)
+  } else {
+    state.roles.remove((study, someone))
+  }
+
+  told_again = outcome(() => sites.sites_for(state, member, study))
+  if sees_levels and told is :replied(first) and told_again is :replied(second) {
+    return proof_only(identical(names_in(first), names_in(second)))
+  }
+
+  proof_only(identical(told, told_again))
 }

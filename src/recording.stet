@@ -38,6 +38,22 @@ pub spec fn disagree(a: Reading?, b: Reading?) -> Bool {
   a is not none and b is not none and a != b
 }
 
+// Returns how far into the quarter hour its last second with a level is, and that level.
+pub fn Recording.last_level(self) -> (Size, Level)? {
+  claim match result {
+    none => every at in 0..quarter { @readings[at] is none }
+    some((last, level)) => last < quarter
+      and @readings[last]?.level == level
+      and every at in last + 1..quarter { @readings[at] is none }
+  }
+
+  for at, heard in reverse @readings {
+    if heard is some(reading) { return (at, reading.level) }
+  }
+
+  none
+}
+
 // Whether every reading in `earlier` is still here.
 pub fn Recording.keeps(self, earlier: Recording) -> Bool {
   claim result == every at in 0..quarter {

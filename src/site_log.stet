@@ -4,7 +4,7 @@ import ./conditions { Weather }
 import ./history
 import ./recording { Reading }
 import ./sound { Level, Second, Tally }
-import ./spans { day, hour, quarter, Span, Time }
+import ./spans { day, hour, quarter, Span }
 import ./state { State }
 import ./summary { Summary }
 import ./tracks { Track }
@@ -74,11 +74,25 @@ fn readings_in(state: State, permit: Permit, site_id: Str, span: Span) -> List<R
 }
 
 // Returns the site's latest second that has a level, and that level.
-fn last_second(state: State, permit: Permit, site_id: Str) -> (Time, Level)? {
+fn last_second(state: State, permit: Permit, site_id: Str) -> (Span, Level)? {
+  spec study = permit.study_id
+  claim match result {
+    none => history.is_silent_from(state, study, site_id, 0)
+    some((second, level)) => second.seconds() == 1
+      and history.reading_at(state, study, site_id, second.from)?.level == level
+      and history.is_silent_from(state, study, site_id, second.to)
+  }
+
   for row in state.recordings.all().under((permit.study_id, site_id)).reversed() {
-    for at, heard in reverse permit.open(row.value()).readings {
-      if heard is some(reading) { return (row.key().2 + at, reading.level) }
+    invariant every time: Int {
+      history.reading_at(state, study, site_id, time) is none
+        or _rest.rows_left().has((study, site_id, time - time % 900))
     }
+
+    start = row.key().2
+    if start % quarter != 0 { panic("a recording starts on a quarter hour") }
+    (at, level) = permit.open(row.value()).last_level() else continue
+    return (Span { from: start + at, to: start + at + 1 }, level)
   }
 
   none
@@ -86,11 +100,32 @@ fn last_second(state: State, permit: Permit, site_id: Str) -> (Time, Level)? {
 
 // Returns the site's latest interval that has a level, and that level, even if it's excluded.
 pub fn last_level(state: State, permit: Permit, site_id: Str) -> (Span, Level)? {
-  (time, level) = try last_second(state, permit, site_id)
-  second = Span { from: time, to: time + 1 }
+  spec study = permit.study_id
+  claim (result is none) == history.is_silent_from(state, study, site_id, 0)
+  spec is_valid = history.has_short_intervals(state, study, site_id)
+    and history.has_steady_intervals(state, study, site_id)
+  claim if is_valid and result is some((span, level)) {
+    history.is_interval(state, study, site_id, span.from, span.to, level)
+      and history.is_silent_from(state, study, site_id, span.to)
+  }
+
+  (second, level) = try last_second(state, permit, site_id)
   around = second.with_margin(hour)
   readings = readings_in(state, permit, site_id, around)
-  (summary.to_whole_intervals(second, around.from, readings), level)
+  span = summary.to_whole_intervals(second, around.from, readings)
+  prove every other in around.from..around.to {
+    summary.cuts_interval(other, around.from, readings)
+      == history.continues(state, study, site_id, other)
+  }
+
+  prove if is_valid {
+    history.is_interval(state, study, site_id, span.from, span.to, level)
+  } by {
+    history.an_hour_is_enough(state, study, site_id, around, second.from)
+    history.one_level_throughout(state, study, site_id, span.from, second.from)
+  }
+
+  (span, level)
 }
 
 // Returns what was reported for each quarter hour that `span` touches.

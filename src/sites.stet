@@ -6,6 +6,7 @@ import server/private_rows { Private }
 import server/saved_state { Tx }
 import server/verbs { Verbs }
 import ./access { Permit }
+import ./history
 import ./site_log
 import ./sound { Level }
 import ./spans
@@ -30,15 +31,39 @@ pub data LastLevel { from: Timestamp, to: Timestamp, level: Level }
 pub data ListedSite { id: Text, name: Text, last_level: LastLevel?? }
 pub data Sites is Json { sites: List<ListedSite> }
 
+// Whether `shown` was saved for the site with that start and end, and no saved level ends later. It
+// may be none only if the site has no levels.
+spec fn is_last_level(shown: LastLevel?, state: State, study: Str, site: Str) -> Bool {
+  last = shown else return history.is_silent_from(state, study, site, 0)
+  (from, to) = (last.from.to_parts().0, last.to.to_parts().0)
+  history.is_interval(state, study, site, from, to, last.level)
+    and history.is_silent_from(state, study, site, to)
+}
+
 fn last_level_at(state: State, permit: Permit, site_id: Str) -> LastLevel? {
+  claim if history.is_valid(state) { is_last_level(result, state, permit.study_id, site_id) }
+
   (span, level) = try site_log.last_level(state, permit, site_id)
   LastLevel { from: spans.timestamp(span.from), to: spans.timestamp(span.to), level }
 }
 
-fn listed(state: State, permit: Permit, site: NamedSite) -> ListedSite {
-  is_shown = permit.allows(:see_measurements)
-  last_level = if is_shown { some(last_level_at(state, permit, site.id)) } else { none }
-  ListedSite { id: site.id, name: site.name, last_level }
+fn with_last_levels(state: State, permit: Permit, sites: [NamedSite]) -> List<ListedSite> {
+  claim identical(result.map(site => NamedSite { id: site.id, name: site.name }), sites)
+  claim if history.is_valid(state) {
+    every site in result {
+      site.last_level is some(shown) and is_last_level(shown, state, permit.study_id, site.id)
+    }
+  }
+
+  sites.map(site => ListedSite {
+    id: site.id,
+    name: site.name,
+    last_level: some(last_level_at(state, permit, site.id)),
+  })
+}
+
+fn without_last_levels(sites: [NamedSite]) -> List<ListedSite> {
+  sites.map(site => ListedSite { id: site.id, name: site.name, last_level: none })
 }
 
 fn list(caller: SignedIn<Text>, request: Request, study: Str) -> Sites {
@@ -46,8 +71,20 @@ fn list(caller: SignedIn<Text>, request: Request, study: Str) -> Sites {
 }
 
 pub fn sites_for(state: State, member: Str, study: Str) -> Sites {
+  claim if succeeds and history.is_valid(state) {
+    every site in result.sites {
+      match site.last_level {
+        none => state.role(member, study) == :resident
+        some(shown) => is_last_level(shown, state, study, site.id)
+      }
+    }
+  }
+
   permit = access.permit_for_anyone_in(state, member, study)
-  Sites { sites: all(state, permit).map(site => listed(state, permit, site)) }
+  named = all(state, permit)
+  if not permit.allows(:see_measurements) { return Sites { sites: without_last_levels(named) } }
+
+  Sites { sites: with_last_levels(state, permit, named) }
 }
 
 pub data NewYard is Json { name: Name }

@@ -233,8 +233,8 @@ pub State is saved_state.Stored {
       // A saved level's interval never changes.
       proved require history.keeps_intervals(before, after)
 
-      // The proofs about results rely on this: no saved interval is over an hour, and surveys go by
-      // whole quarter hours.
+      // The proofs about results rely on this: each saved interval has one level and lasts an hour
+      // at most, and surveys go by whole quarter hours.
       proved require if history.is_valid(before) { history.is_valid(after) }
     }
   }
