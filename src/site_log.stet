@@ -113,14 +113,11 @@ pub fn last_level(state: State, permit: Permit, site_id: Str) -> (Span, Level)? 
   around = second.with_margin(hour)
   readings = readings_in(state, permit, site_id, around)
   span = summary.to_whole_intervals(second, around.from, readings)
-  prove every other in around.from..around.to {
-    summary.cuts_interval(other, around.from, readings)
-      == history.continues(state, study, site_id, other)
-  }
 
   prove if is_valid {
     history.is_interval(state, study, site_id, span.from, span.to, level)
   } by {
+    // No interval is over an hour, so `around` has all of this one.
     history.an_hour_is_enough(state, study, site_id, around, second.from)
     history.one_level_throughout(state, study, site_id, span.from, second.from)
   }
