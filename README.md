@@ -267,3 +267,4 @@ JSON that's sent, and say nothing of how long a reply takes.
 - test/largest.stet runs the largest study through the built server: 24 yards, with two 31-day surveys
   of one-second levels. Its reductions take about 4 s, and so does publishing them. It opens the
   report 100 times at once, fills the two-year quotas, and lists the sites while one of them is full.
+- Measured by hand: with two years of levels at each of 25 sites, the list of sites takes under 0.05 s.
