@@ -178,18 +178,26 @@ aren't from an agency's standard.
 
 ## What's proved, and what's only tested
 
-The proofs are about calls that return, and take the store's word for its rows. They stop before the
-JSON that's sent, and say nothing of how long a reply takes.
+The rules in the first five groups are proved, except where they say "only tested". The proofs share
+these limits:
+- They're about what's saved. It's only tested that weather, traffic, disturbances, surveys and goals
+  are saved as they were sent, and that a `DELETE` removes just what it names.
+- They cover the steps that save levels and work out results. It's only tested that each route gives
+  those steps the real caller and what was asked for, and sends back their answer.
+- Turning decibels into energy and back is only tested, and every average depends on it.
+- They say what an answer is if there is one, and not that it comes, or how soon. They trust the store
+  to give back what was saved.
 
 **Levels**
 - Saving a post keeps every saved level, adds each new one at its own site and seconds, and changes
-  nothing else. It's refused as a contradiction exactly if a second disagrees, or it gives a saved
-  interval another length.
+  nothing else.
+- A post is refused if it gives a saved second another level, or a saved interval another start or
+  length. It's only tested that a good post, or an exact repeat, is accepted.
 - No route changes or removes a second's saved level. That's checked on every change too.
 - No route moves the start or the end of a saved level's interval.
 - No route saves an interval that's over an hour or has more than one level, or a survey that isn't in
-  whole quarter hours. The proofs about last levels, summaries and pairs rely on this, and nothing
-  checks it of data that's already saved.
+  whole quarter hours. The proofs about last levels and results rely on this, and nothing checks it
+  of data that an older version saved.
 - A listed site's last level is one that was saved for that site, with its own start and end, and none
   of its saved levels ends later. It's null only if the site has no levels, and left out only for a
   resident. It's only tested that every site is listed, and in order.
@@ -198,12 +206,11 @@ JSON that's sent, and say nothing of how long a reply takes.
 - A second is used, at its saved level, exactly if it has one and no saved disturbance at its site,
   rain or wind over 5 m/s touches its interval.
 - No route clears a quarter hour's rain, except by removing its weather. That's checked on every
-  change too. It's only tested that a post saves the wind and the rain that were sent.
+  change too. A strong wind has no such rule: a later report replaces it.
 - A summary's counts and energy add up those seconds, each once, so its parts add up to exactly the
   whole wherever it's cut. Its used, excluded and missing seconds add up to its period.
 - A date or a total has an Ldn exactly if it shows 4 used hours of day and 4 of night.
-- Only tested: reading the period that was asked for, the conversions between decibels and energy,
-  L90, when days begin and end, and Ldn's value.
+- Only tested: L90, when days begin and end, and Ldn's value.
 
 **Pairs and reductions**
 - A quarter hour is usable exactly if its weather and traffic are saved and 675 of its seconds count,
@@ -211,36 +218,38 @@ JSON that's sent, and say nothing of how long a reply takes.
 - Its two levels are from the same seconds, each just once, at each meter's average over the stretch
   that's compared, apart from rounding. That holds across midnight and past a survey's ends.
 - No level of over a minute, at either meter, counts if it was measured in unlike or unreported winds.
-- It makes no difference which meter logs the longer intervals, and a second counts only if both used
-  it. Meters that are out of step may differ by less than a minute of sound at each end of a stretch.
+- The meters are compared over the same stretches whichever logs the longer intervals, and a second
+  counts only if both used it. Meters that are out of step may differ by less than a minute of sound
+  at each end of a stretch.
 - Each yard's result is from all of its usable quarter hours in the two surveys and no others, each
   with its own weather, traffic and levels. Paired ones are similar as above, none is paired twice,
   and no two that are similar are both left out.
-- Given the two lists of conditions, each later one gets the closest earlier one that's free.
+- The pairing step gives each later quarter hour the closest earlier one that's free. It's only
+  tested how closeness is scored, and that the results use the very pairs that this step chose.
 - A pair's reduction is the yard's drop less the reference's. If those are equal in every pair, the
-  yard's reduction is 0, and lowering both meters' later averages alike never changes it.
+  yard's reduction is 0. Lowering both meters' later averages alike never changes a yard's reduction.
 - These rules are about whole quarter hours. A wall that isn't there can still get decibels if the
   meters are out of step, or if the yard's share of the sound changes within a quarter hour, as above,
   or between winds that count as similar. And one hourly level can be in four pairs, or on both sides
   of a pair if it reaches into both surveys.
-- Only tested: how closeness is scored, averaging the pairs into an `effect`, that every yard is
-  listed, and copying the pairs into their own reply. So is the whole way from a road to its
-  reduction, with drawn roads, meters and weather, against a plain model and against walls whose true
-  drop is known.
 - A survey's paired and unpaired quarter hours add up exactly to it. Which reason an unpaired one
-  counts under is only tested, against a plain model.
+  counts under is only tested.
+- Averaging the pairs into an `effect` is only tested, so the size of a yard's reduction is too. The
+  tests use random roads, meters and weather, and walls whose true drop is known. It's also only
+  tested that every yard is listed once.
 
 **Margins and verdicts**
 - A yard's two counts of dates are those on which its own paired quarter hours begin, by the study's
-  clocks. It has a margin exactly if both are 3 or more, and no margin is under 0.5.
+  clocks. It has a margin exactly if both are 3 or more, and no margin is under 0.5. Three dates
+  needn't be three visits, since one that crosses midnight counts as two.
 - Each yard's verdict follows from its reduction and margin as shown and the study's goal, as above. So
   it has met or missed the goal only if it has those dates, and its whole margin agrees.
 - `wall` counts each listed yard's homes once, under that yard's verdict, and its own verdict follows
   as above. If that's `met` or `missed`, it would be the same however the unsure homes turned out.
 - Lowering both meters' later averages alike, in any of a yard's pairs, changes neither its margin nor
   its verdict.
-- Only tested: the margin's value, against the steps above and in drawn studies whose true drop is
-  known, and Student's t, against its density. So is checking and saving the goal that was sent.
+- Only tested: the margin's value, the table of Student's t, and how often the margin holds the true
+  reduction in random studies.
 
 **Who sees and changes what**
 - On each route of a study, a stranger gets the 404 that a made-up study does, and too low a role gets
@@ -249,17 +258,16 @@ JSON that's sent, and say nothing of how long a reply takes.
 - Nothing that a resident reads depends on any level, weather, traffic or disturbance, except through
   the saved report. That includes the list of sites. A study's settings, its sites' ids and names, and
   a resident's list of them don't depend on who else is in it.
-- Of a study's routes, only publishing changes a report, and only that study's. What it works out has
-  the study's surveys and goal, just the counts, the `effect` and the margin of each yard's pairs, and
-  the verdicts that follow. That's saved unless a report that was begun later already is, and reading
-  a report gives the yards, the goal and the wall that were saved. It's only tested that the handler
-  saves what it worked out. Residents can still compare two reports, so one that adds a single pair
-  gives away that pair's levels.
-- Only the right roles change a study's settings, people, sites, field notes and report, by any
-  route. That's checked on every change too.
-- Only tested: signing in, issuing and ending keys, that each handler passes on its real caller, and
-  that each role is let in where it should be. Another test makes each kind of hidden change, and
-  compares all that a resident and a stranger are told before and after.
+- Of a study's routes, only publishing changes a report, and only that study's.
+- A report's results follow the rules above, for the study's own surveys and goal. Reading it gives
+  the yards, the goal and the wall that were saved. It's only tested that publishing saves the results
+  that it worked out, and that the later of two requests wins.
+- A report doesn't hide every level. One with a single pair, or one more than the last report, gives
+  away that pair's levels.
+- Only the right roles change a study's settings, people, sites, weather, traffic, disturbances and
+  report, by any route. That's checked on every change too.
+- Only tested: signing in, issuing and ending keys, that a key works on no other route, and that each
+  role is let in where it should be.
 
 **The rest**
 - The quotas in NOTES.md are checked on every change, and each is tested at its exact limit.
