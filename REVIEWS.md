@@ -55,3 +55,55 @@ The owner has already settled these, which were tried again:
   What's new since then is the verdict: on three dates, that case gets a margin of 0.5 and `met`.
 - It got 1.6 dB from minutes that were 20 s apart, with one loud burst beside a gap.
 - Anyone who can reach the server may sign up, and `bob` and `bоb`, with a Cyrillic о, are two people.
+
+## 2027-01-09, at 0889808: no bug found
+
+This review looked where the one above didn't.
+
+### What was tried, on the built server
+- Days and nights around 26,136 clock changes since 1970, in 598 zones, against Python's. Nothing
+  panicked. They differed only on 2026-11-01 in Cuba and parts of Canada, and at one old change each in
+  Bogotá and Tehran. The server's time zone data is the newer (2026f against 2025b).
+- A data folder that was linked, opened twice, replaced or deleted while in use, or out of room, and
+  96 flipped bits in its files. Each gave the right answer or an error. No post was acknowledged
+  unless it was saved.
+- 25 keys posting 90,000 one-second levels one at a time, half of them shuffled, and then a kill. Each
+  average, L90 and last level was right.
+- The largest study in harder shapes: hours against seconds, meters out of step, new conditions in
+  each quarter hour, nothing similar, and 10,000 disturbances inside hourly levels. The reductions
+  took 5 to 10 s.
+- Publishing while the server was killed or stopped, the caller hung up, or the goal and surveys
+  changed. Each left the old report or a whole new one.
+- Paging through disturbances while deleting them, another study's cursor, misspelled and doubled
+  fields, bodies near the size limit, a resident's headers, 274 keys, and README.md's example.
+- One hourly level in both surveys, which gives 0.0. One of 672 pairs with 0 dB at the reference,
+  which turns 10.0 into −37.7, but with a margin of 143.7 and `unsure`.
+
+### More gaps for the owner to decide
+None breaks README.md or NOTES.md. The worst is first, and the set-up is as in the review above.
+
+8. **A night is paired with an afternoon, and a wall that isn't there gets `met`.** Traffic is posted
+   once for each whole week. The yard hears the road 20 dB down, over its own steady 50 dB. On three
+   earlier dates the meters run from 03:00 to 04:00, and read 50.97 at the yard and 64 at the
+   reference. On three later ones they run from 15:00, and read 56.97 and 76. The reduction is 6.0, the
+   margin 0.5 and the verdict `met`. Should two periods be similar when the reference differs by 12 dB?
+9. **More good levels can take a verdict away.** Both meters log 15:00 to 16:00 on three dates of each
+   survey, and the yard falls to 56. That's 10.0, a margin of 0.5 and `met`. Add 16:00 to 18:00 on the
+   first date, at the same levels, and it has `dates_before` 1, no margin and `unsure`. So does a whole
+   earlier week of levels, against an hour on each of seven later dates. Equally close quarter hours go
+   to the earliest, which no document says. Should ties be spread over the dates?
+10. **A stranger's study can pass for the real one.** Eve makes her own "Elm Street", with the same
+    surveys and goal, and adds Ann's resident and technician by name. The resident's list has two
+    studies that differ only in `id`. Ann's report says `missed`, and Eve's says `met`. No reply names
+    the engineer, and the resident gets 403 on trying to leave. In the same way, 500 accounts put
+    100,000 studies, or 31 MB, in Ann's list. And once Eve has added the technician, his retry of a
+    disturbance in Ann's study, with its idempotency key, gets 409 `already_done` in place of its 201.
+    Should people have to accept a study, or be able to leave one?
+11. **A leaked password gives a study away for good.** No route changes a password or ends another
+    session, and a study's engineer is fixed. Whoever has the password can issue keys, post final
+    levels and publish. A forgotten one leaves nobody who can publish. Should it be changeable?
+12. **Two quotas can stop a study, and are hard or impossible to clear.** A reference meter that's left
+    on from 2024-05-01 is full on 2026-05-03, so its levels for October's survey get 409, as in gap 4
+    but with no mistake made. And a technician's 24 posts of weather, dated between 2100 and 9900, fill
+    that quota, so that real rain gets 409. Finding them to delete takes asking for 31 days at a time.
+    Should weather in the future be refused, as levels are?
