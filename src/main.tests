@@ -1378,6 +1378,85 @@ test "the reason is the wind if the other survey has nothing usable, and the tra
   })
 }
 
+// Returns a study in UTC with one yard, and that yard. Its surveys are a week each of the usual
+// wind and traffic, and its goal is 5 dB.
+fn week_study() -> (Fixture, Text) {
+  (study, yard) = utc_study()
+  study.set_like_surveys(
+    (may_day.0, "2026-05-08T00:00:00Z"),
+    (october_day.0, "2026-10-08T00:00:00Z"),
+  )
+  expect study.set_goal(goal_of("5")).status() == 200
+  (study, yard)
+}
+
+// Logs some quarter hours at both meters from `start`, such as "05-01T15:00".
+fn Fixture.hear(self, yard: Str, start: Str, quarters: Int, level: Str, at_reference: Str = "76") {
+  @log(yard, "2026-{start}:00Z", 900, [(quarters, level)])
+  @log("reference", "2026-{start}:00Z", 900, [(quarters, at_reference)])
+}
+
+// The first yard's verdict, and the wall's.
+fn verdicts_in(reply: Reply) -> Text {
+  "{reply.text_at("yards.0.verdict")} {reply.text_at("wall.verdict")}"
+}
+
+// The start of each pair's two quarter hours, such as "05-01T15:00 10-01T15:00".
+fn starts_in(pairs: Reply) -> List<Text> {
+  List.filled_by(pairs.int_at("pairs.size"), i => {
+    ["before", "after"].map(side => Text(pairs.text_at("pairs.{i}.{side}.from")[5..16])).join(" ")
+  })
+}
+
+test "a night isn't paired with an afternoon, though the same traffic is posted for both"
+    with scenarios {
+  with_server(() => {
+    (study, yard) = week_study()
+    for date in 1..=3 {
+      study.hear(yard, "05-0{date}T03:00", 4, "50.97", at_reference: "64")
+      study.hear(yard, "10-0{date}T15:00", 4, "56.97")
+    }
+
+    reply = study.get("/reductions")
+    expect counts_in(reply) == [12, 12, 0] and reply.json_at("yards.0.effect") == "null"
+    expect verdicts_in(reply) == "unsure unsure"
+    for side in ["before", "after"] {
+      expect study.get("/sites/{yard}/pairs").json_at("unpaired.{side}")
+        == `{"no_weather":0,"no_traffic":0,"few_seconds":660,"other_wind":0,"other_traffic":0,`
+          + `"other_reference":12,"taken":0}`
+    }
+  })
+}
+
+test "a pair's reference levels may be 5 dB apart, but no more" with scenarios {
+  (level, at_reference, pairs) =
+    each(("53", "71", 1), ("63", "81", 1), ("53", "70.99", 0), ("63", "81.01", 0), ("58", "0", 0))
+  with_server(() => {
+    (study, yard) = week_study()
+    study.hear(yard, "05-01T15:00", 1, "66")
+    study.hear(yard, "10-01T15:00", 1, level, at_reference)
+
+    reply = study.get("/reductions")
+    expect counts_in(reply) == [1, 1, pairs]
+    if pairs == 1 { expect reply.json_at("yards.0.effect.reduction") == "8.0" }
+  })
+}
+
+test "a quarter hour that's unlike at the reference is passed over for one that's like"
+    with scenarios {
+  with_server(() => {
+    (study, yard) = week_study()
+    study.hear(yard, "05-01T15:00", 1, "56", at_reference: "64")
+    study.hear(yard, "05-01T15:15", 1, "66")
+    study.hear(yard, "10-01T15:00", 1, "58")
+
+    pairs = study.get("/sites/{yard}/pairs")
+    expect starts_in(pairs) == ["05-01T15:15 10-01T15:00"]
+    expect pairs.int_at("unpaired.before.other_reference") == 1
+    expect study.get("/reductions").json_at("yards.0.effect.reduction") == "8.0"
+  })
+}
+
 // server/two_worlds would ask this of every route, but it tries every two words of a scene as the
 // study and the site, and doesn't finish.
 test "a stranger can't tell a real study from a made-up one" with scenarios {
