@@ -2077,6 +2077,30 @@ test "nor for a wind that only the yard is sheltered by, whether or not that's r
   })
 }
 
+// The yard hears the road 20 dB down, over a steady noise of its own.
+test "whatever the road does, a neighborhood's own noise moves no pair by over 5 dB" (
+  roads: [[RoadLevel; 4]; 2],
+  own_noise: RoadLevel,
+) with scenarios {
+  with_server(() => {
+    (study, yard) = afternoon_study()
+    for i, from in [hour_before.0, hour_after.0] {
+      at_yard = roads[i].map(road => {
+        "{sound.decibels_of(energy_of(F64(road - 20)) + energy_of(F64(own_noise)))}"
+      })
+
+      expect study.post_levels(yard, from, 900, at_yard.join(",")).status() == 204
+      at_reference = roads[i].map(road => "{road}").join(",")
+      expect study.post_levels("reference", from, 900, at_reference).status() == 204
+    }
+
+    pairs = study.get("/sites/{yard}/pairs")
+    for i in 0..pairs.int_at("pairs.size") {
+      expect number_at(pairs, "pairs.{i}.reduction").abs() <= 5.0
+    }
+  })
+}
+
 // What README.md says of each second: the yard's energy and the reference's, if it counts.
 fn model_seconds(yard: [Logged], reference: [Logged], spells: Spells) -> List<(F64, F64)?> {
   var seconds = List.filled_by(logged_seconds, at => {

@@ -243,6 +243,10 @@ pub fn pairs_for(state: State, member: Str, study: Str, site: Str) -> Pairs {
       and result.unpaired.after.complete(result.pairs.size, surveys.after)
   }
 
+  claim if succeeds and history.is_valid(state) {
+    every pair in result.pairs { -5 <= pair.before.reference - pair.after.reference <= 5 }
+  }
+
   permit = access.permit(state, member, study, :see_measurements)
   if site == reference { fail error.not_found("only a yard has pairs") }
 

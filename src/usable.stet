@@ -54,6 +54,12 @@ pub spec fn are_all_usable(
     }
 }
 
+// README.md's rule for two quarter hours, with its own copy of the figure.
+spec fn Sample.is_similar_to(self, later: Sample) -> Bool {
+  @conditions.is_similar_to(later.conditions)
+    and -500 <= @heard.reference.units - later.heard.reference.units <= 500
+}
+
 // Whether it has these samples, and pairs similar ones at most once each, as long as any are
 // left.
 pub spec fn Findings.is_from(self, before: [Sample], after: [Sample]) -> Bool {
@@ -61,9 +67,7 @@ pub spec fn Findings.is_from(self, before: [Sample], after: [Sample]) -> Bool {
   identical(@usable_before, before)
     and identical(@usable_after, after)
     and (every it in @matches {
-      before.has(it.before)
-        and after.has(it.after)
-        and it.before.conditions.is_similar_to(it.after.conditions)
+      before.has(it.before) and after.has(it.after) and it.before.is_similar_to(it.after)
     })
     and (every i, it in @matches {
       every other in @matches[..i] {
@@ -72,7 +76,7 @@ pub spec fn Findings.is_from(self, before: [Sample], after: [Sample]) -> Bool {
     })
     and every earlier in before {
       every later in after {
-        if earlier.conditions.is_similar_to(later.conditions) {
+        if earlier.is_similar_to(later) {
           any it in @matches { it.before == earlier or it.after == later }
         }
       }
