@@ -19,8 +19,9 @@ README.md has the limits of the answers that the owner has settled.
    meters are out of step.
 4. A lawn mower, rain or strong wind that was reported never counts as road noise. Reported rain
    stays until its quarter hour's weather is deleted, but a later report replaces the wind.
-5. Only periods with similar wind and traffic are compared, and none is counted twice. No level of
-   over a minute is paired if it was measured in unlike or unreported winds.
+5. Only periods with similar wind and traffic are compared, and none is counted twice. No pair's
+   reference levels are over 5 dB apart. No level of over a minute is paired if it was measured in
+   unlike or unreported winds.
 6. A level that a meter was told is saved is never lost, changed or counted twice, and its interval
    never changes.
 7. Nobody sees or changes a study beyond what its engineer allowed them.
@@ -28,7 +29,8 @@ README.md has the limits of the answers that the owner has settled.
    through a report, and a report changes only when the engineer publishes.
 9. A yard has met or missed the goal only if it has pairs on three dates of each survey, and its
    whole margin agrees. Unsure homes never decide the wall's verdict.
-10. Lowering both meters' later averages alike changes no margin or verdict.
+10. Lowering both meters' later averages alike changes no reduction, margin or verdict, so long as
+    the pairs stay the same.
 11. A survey's paired and unpaired quarter hours add up exactly to it.
 12. A site's last level is one that was saved for that site, with its own start and end, and none of
     its saved levels ends later.

@@ -132,17 +132,23 @@ traffic and surveys go by whole quarter hours, and up to 31 days at a time.
   count. The yard and the reference are averaged over just those seconds. Traffic is what technicians
   post, and is never guessed from the reference meter.
 - **Two are similar** if their wind speeds are within 1 m/s, their directions within 30° (unless both
-  speeds are at most 1 m/s), their shares of trucks within 5 points, and the smaller flow is at
-  least 80% of the larger and isn't 0. Each later one in turn gets the closest earlier one that's free.
+  speeds are at most 1 m/s), their shares of trucks within 5 points, the smaller flow is at
+  least 80% of the larger and isn't 0, and their reference levels, as pairs show them, are at most
+  5 dB apart. Each later one in turn gets the closest earlier one that's free.
   Each goes by its own wind and traffic. A longer level may have the sound of other traffic too,
   which the reference corrects for.
+
+  **The neighborhood's own noise can still move a pair by up to 5 dB.** It doesn't follow the road, so
+  where it drowns the road out, a rise at the reference is credited to the wall, and a drop counts
+  against it.
 - **`unpaired`** has `before` and `after`. Each counts that survey's unpaired quarter hours, under the
   first of these that applies:
   - `no_weather`, then `no_traffic`: none is reported.
   - `few_seconds`: under 675 seconds count, as in rain.
   - `other_wind`: no usable quarter hour of the other survey has similar wind.
   - `other_traffic`: none has both similar wind and similar traffic.
-  - `taken`: those that do were paired with others.
+  - `other_reference`: none with similar wind and traffic is within 5 dB at the reference.
+  - `taken`: those that are similar were paired with others.
 - **The reduction.** In each pair, the reference's drop is added back to the yard's later level. The
   energy average of those is `adjusted_after`, and `reduction` is `before` less that, to a tenth.
   `least` and `most` are the worst and the best single pair.
@@ -222,12 +228,13 @@ these limits:
   counts only if both used it. Meters that are out of step may differ by less than a minute of sound
   at each end of a stretch.
 - Each yard's result is from all of its usable quarter hours in the two surveys and no others, each
-  with its own weather, traffic and levels. Paired ones are similar as above, none is paired twice,
-  and no two that are similar are both left out.
+  with its own weather, traffic and levels. Paired ones are similar as above, so no pair's reference
+  levels are over 5 dB apart. None is paired twice, and no two that are similar are both left out.
 - The pairing step gives each later quarter hour the closest earlier one that's free. It's only
   tested how closeness is scored, and that the results use the very pairs that this step chose.
 - A pair's reduction is the yard's drop less the reference's. If those are equal in every pair, the
-  yard's reduction is 0. Lowering both meters' later averages alike never changes a yard's reduction.
+  yard's reduction is 0. Lowering both meters' later averages alike never changes a yard's reduction,
+  so long as the pairs stay the same.
 - These rules are about whole quarter hours. A wall that isn't there can still get decibels if the
   meters are out of step, or if the yard's share of the sound changes within a quarter hour, as above,
   or between winds that count as similar. And one hourly level can be in four pairs, or on both sides
@@ -247,7 +254,7 @@ these limits:
 - `wall` counts each listed yard's homes once, under that yard's verdict, and its own verdict follows
   as above. If that's `met` or `missed`, it would be the same however the unsure homes turned out.
 - Lowering both meters' later averages alike, in any of a yard's pairs, changes neither its margin nor
-  its verdict.
+  its verdict, so long as the pairs stay the same.
 - Only tested: the margin's value, the table of Student's t, and how often the margin holds the true
   reduction in random studies.
 

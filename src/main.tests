@@ -813,7 +813,7 @@ test "neither a quieter road nor a mower that has gone is credited to the wall" 
     _ = study.set_surveys(may_day, october_day)
     study.measure_hour("2026-05-01T12", yard, ("null", "80"), wind_from: 90, vehicles: 4_000)
     _ = study.post_levels(yard, "2026-05-01T12:00:00Z", 180, "95" + ",70".repeat(19))
-    study.measure_hour("2026-10-01T12", yard, ("63", "73"), wind_from: 90, vehicles: 4_000)
+    study.measure_hour("2026-10-01T12", yard, ("65", "75"), wind_from: 90, vehicles: 4_000)
     _ = study.disturb(yard, "2026-05-01T12:00:00Z", "2026-05-01T12:03:00Z")
 
     reply = study.get("/reductions")
@@ -1170,7 +1170,7 @@ test "dates that agree give the least margin, and a verdict needs all of it" wit
 
 test "dates that differ widen the margin, but not by a drop that the reference heard too"
     with scenarios {
-  (at_yard, at_reference) = each(("58", "76"), ("48", "66"))
+  (at_yard, at_reference) = each(("58", "76"), ("53", "71"))
   with_server(() => {
     study = four_day_study()
     _ = study.add_visited_yard(["57", at_yard, "59"], ["76", at_reference, "76"])
@@ -1315,7 +1315,8 @@ test "a report keeps its goal and its verdicts until the engineer publishes agai
 }
 
 const reasons: List<Text> = [
-  "no_weather", "no_traffic", "few_seconds", "other_wind", "other_traffic", "taken",
+  "no_weather", "no_traffic", "few_seconds", "other_wind", "other_traffic", "other_reference",
+  "taken",
 ]
 
 // `side` is "before" or "after".
@@ -1357,8 +1358,8 @@ test "each unpaired quarter hour counts under the first reason that applies" wit
 
     reply = study.get("/sites/{yard}/pairs")
     expect reply.int_at("pairs.size") == 1
-    expect unpaired_in(reply, "before") == [0, 0, 0, 1, 0, 0]
-    expect unpaired_in(reply, "after") == [2, 1, 1, 1, 1, 1]
+    expect unpaired_in(reply, "before") == [0, 0, 0, 1, 0, 0, 0]
+    expect unpaired_in(reply, "after") == [2, 1, 1, 1, 1, 0, 1]
   })
 }
 
@@ -1368,13 +1369,13 @@ test "the reason is the wind if the other survey has nothing usable, and the tra
     (study, yard) = afternoon_study()
     for site in [yard, "reference"] { study.log(site, hour_before.0, 900, [(4, "66")]) }
     early = study.get("/sites/{yard}/pairs")
-    expect unpaired_in(early, "before") == [0, 0, 0, 4, 0, 0]
-    expect unpaired_in(early, "after") == [0, 0, 4, 0, 0, 0]
+    expect unpaired_in(early, "before") == [0, 0, 0, 4, 0, 0, 0]
+    expect unpaired_in(early, "after") == [0, 0, 4, 0, 0, 0, 0]
 
     for site in [yard, "reference"] { study.log(site, hour_after.0, 900, [(4, "66")]) }
     for (from, to) in [hour_before, hour_after] { _ = study.post_traffic(from, to, 0) }
     empty = study.get("/sites/{yard}/pairs")
-    for side in ["before", "after"] { expect unpaired_in(empty, side) == [0, 0, 0, 0, 4, 0] }
+    for side in ["before", "after"] { expect unpaired_in(empty, side) == [0, 0, 0, 0, 4, 0, 0] }
   })
 }
 
@@ -1454,6 +1455,22 @@ test "a quarter hour that's unlike at the reference is passed over for one that'
     expect starts_in(pairs) == ["05-01T15:15 10-01T15:00"]
     expect pairs.int_at("unpaired.before.other_reference") == 1
     expect study.get("/reductions").json_at("yards.0.effect.reduction") == "8.0"
+  })
+}
+
+test "the reason is the reference if those that are close to it have other wind or traffic"
+    with scenarios {
+  with_server(() => {
+    (study, yard) = week_study()
+    study.hear(yard, "05-01T15:00", 1, "56", at_reference: "64")
+    study.hear(yard, "05-01T15:15", 2, "66")
+    _ = study.post_traffic("2026-05-01T15:15:00Z", "2026-05-01T15:30:00Z", 2_000)
+    _ = study.post_weather("2026-05-01T15:30:00Z", "2026-05-01T15:45:00Z", 2.0, 90)
+    study.hear(yard, "10-01T15:00", 1, "58")
+
+    pairs = study.get("/sites/{yard}/pairs")
+    expect unpaired_in(pairs, "before") == [0, 0, 669, 1, 1, 1, 0]
+    expect unpaired_in(pairs, "after") == [0, 0, 671, 0, 0, 1, 0]
   })
 }
 
@@ -1966,6 +1983,18 @@ fn Meter.post(
   intervals
 }
 
+// Returns each second's energy at the reference. The road swings by up to 50 dB within a quarter
+// hour, but each one is turned up to an average of 95 to 100, so that most can be paired.
+fn Visit.road_energies(self) -> List<F64> {
+  drawn = List.filled_by(logged_seconds, at => energy_of(F64(@road[at / 130 % @road.size])))
+  gains = List.filled_by(logged_seconds / 900, index => {
+    average = 10.0 * (drawn[900 * index..900 * index + 900].sum() / 900.0).log10()
+    energy_of(90.0 + average / 10.0 - average)
+  })
+
+  List.filled_by(logged_seconds, at => drawn[at] * gains[at / 900])
+}
+
 // Posts a survey in which the road is `below` the reference at the yard, and 8 dB more while the
 // wind shelters it. Bad weather adds a roar of its own there. Returns the yard's intervals and the
 // reference's.
@@ -1978,11 +2007,11 @@ fn Visit.post(
   lag: Int = 0,
   spells: Spells = usual_spells,
 ) -> (List<Logged>, List<Logged>) {
-  road = List.filled_by(logged_seconds, at => energy_of(F64(@road[at / 130 % @road.size])))
+  road = @road_energies()
   shares =
     spells.map(spell => energy_of(F64(-below) - if spell.shelters_yard() { 8.0 } else { 0.0 }))
   at_yard = List.filled_by(logged_seconds, at => {
-    road[at] * shares[at / 900] + if spells[at / 900].is_bad() { energy_of(110.0) } else { 0.0 }
+    road[at] * shares[at / 900] + if spells[at / 900].is_bad() { energy_of(130.0) } else { 0.0 }
   })
 
   (
@@ -2144,6 +2173,11 @@ fn model_samples(
   })
 }
 
+// Whether two samples' reference levels, as pairs show them, are at most 5 dB apart.
+fn are_close(a: (Int, F64, F64), b: (Int, F64, F64)) -> Bool {
+  ((100.0 * a.2).round() - (100.0 * b.2).round()).abs() <= 500.0
+}
+
 type Lag = Int where 0 <= it < 60
 
 test "usable quarter hours and their levels match a plain model" (visits: [(Visit, Lag?); 2])
@@ -2156,13 +2190,19 @@ test "usable quarter hours and their levels match a plain model" (visits: [(Visi
       samples.push(model_samples(visit.post(study, yard, log_starts[i], 10, lag else 0)))
     }
 
-    // The conditions are all alike, so the quarter hours are paired in order.
-    paired = min(samples[0].size, samples[1].size)
-    expect counts_in(study.get("/reductions")) == [samples[0].size, samples[1].size, paired]
+    // The conditions are all alike, so each later quarter hour gets the first that's close enough.
+    var free = copy samples[0], paired = List<[(Int, F64, F64); 2]>()
+    for later in samples[1] {
+      if free.find_where(it => are_close(it, later)) is some(at) {
+        paired.push([free.remove(at), later])
+      }
+    }
+
+    expect counts_in(study.get("/reductions")) == [samples[0].size, samples[1].size, paired.size]
 
     pairs = study.get("/sites/{yard}/pairs")
     for i, side in ["before", "after"] {
-      for at, (from, at_yard, at_reference) in samples[i][..paired] {
+      for at, (from, at_yard, at_reference) in paired.map(pair => pair[i]) {
         start = time.parse(pairs.text_at("pairs.{at}.{side}.from"))
         expect start == Moment.from_seconds(log_starts[i] + from)
         expect number_at(pairs, "pairs.{at}.{side}.yard").is_near(at_yard, 0.0053)
@@ -2193,12 +2233,20 @@ fn find_sample(
   at
 }
 
-// Why a quarter hour isn't paired. `others` are the other survey's usable ones.
-fn model_reason(spell: Spell, is_usable: Bool, others: [Spell]) -> Text {
+// Why a quarter hour isn't paired. It has a `sample` if it's usable, and `others` are the other
+// survey's usable ones.
+fn model_reason(
+  spell: Spell,
+  sample: (Int, F64, F64)?,
+  others: [(Spell, (Int, F64, F64))],
+) -> Text {
   if spell is :no_weather | :no_traffic { return spell.name }
-  if not is_usable { return "few_seconds" }
-  if others.all(other => not spell.has_wind_like(other)) { return "other_wind" }
-  if others.all(other => not spell.is_like(other)) { "other_traffic" } else { "taken" }
+  own = sample else return "few_seconds"
+  if others.all(other => not spell.has_wind_like(other.0)) { return "other_wind" }
+
+  alike = others.filter(other => spell.is_like(other.0))
+  if alike.is_empty() { return "other_traffic" }
+  if alike.any(other => are_close(own, other.1)) { "taken" } else { "other_reference" }
 }
 
 test "in any weather and traffic, just the usable quarter hours that are alike are paired" (
@@ -2228,7 +2276,8 @@ test "in any weather and traffic, just the usable quarter hours that are alike a
 
     for b, before in samples[0] {
       for a, after in samples[1] {
-        is_alike = spells[0][before.0 / 900].is_like(spells[1][after.0 / 900])
+        is_alike =
+          spells[0][before.0 / 900].is_like(spells[1][after.0 / 900]) and are_close(before, after)
         uses = pairs.count(pair => pair.0 == b or pair.1 == a)
         if pairs.has((b, a)) {
           expect is_alike and uses == 1
@@ -2240,9 +2289,9 @@ test "in any weather and traffic, just the usable quarter hours that are alike a
 
     for i, side in ["before", "after"] {
       paired = pairs.map(pair => samples[i][if i == 0 { pair.0 } else { pair.1 }].0)
-      others = samples[1 - i].map(it => spells[1 - i][it.0 / 900])
+      others = samples[1 - i].map(it => (spells[1 - i][it.0 / 900], it))
       why = [3_600, 4_500, 5_400, 6_300].filter(from => not paired.has(from)).map(from => {
-        model_reason(spells[i][from / 900], samples[i].any(it => it.0 == from), others)
+        model_reason(spells[i][from / 900], samples[i].first_where(it => it.0 == from), others)
       })
 
       expect unpaired_in(reply, side) == reasons.map(reason => why.count(it => it == reason))

@@ -1,12 +1,29 @@
-// Pairs periods from before and after the wall. It's given only their conditions, and never their
-// levels, so it can't favor pairs that flatter the wall.
+// Pairs periods from before and after the wall. It's never given a yard's levels, so it can't favor
+// pairs that flatter the wall.
 import ./conditions { Conditions }
+import ./sound { Decibels, Level }
+
+// What pairing knows of a period. `reference` is its level at the reference meter.
+pub data Candidate { conditions: Conditions, reference: Level }
+
+// A yard's own noise doesn't follow the road, so the reference can only correct for a small change.
+const max_reference_gap: Decibels = 5
+
+pub fn is_like_at_reference(a: Level, b: Level) -> Bool { (a - b).abs() <= max_reference_gap }
+
+fn Candidate.is_similar_to(self, other: Candidate) -> Bool {
+  is_like_at_reference(@reference, other.reference) and @conditions.is_similar_to(other.conditions)
+}
+
+fn Candidate.difference_from(self, other: Candidate) -> F64 {
+  @conditions.difference_from(other.conditions)
+}
 
 // Positions in the two lists that were paired.
 pub data Pair { before: Size, after: Size }
 
 // Gives each later period in turn the closest earlier one that's similar and still free.
-pub fn pair_up(before: [Conditions], after: [Conditions]) -> List<Pair> {
+pub fn pair_up(before: [Candidate], after: [Candidate]) -> List<Pair> {
   claim every pair in result {
     pair.before < before.size
       and pair.after < after.size
@@ -51,7 +68,7 @@ pub fn pair_up(before: [Conditions], after: [Conditions]) -> List<Pair> {
   pairs
 }
 
-spec fn is_closest(pair: Pair, earlier: [Pair], before: [Conditions], after: [Conditions]) -> Bool {
+spec fn is_closest(pair: Pair, earlier: [Pair], before: [Candidate], after: [Candidate]) -> Bool {
   wanted = after.get(pair.after) else return false
   chosen = before.get(pair.before) else return false
   (every other in earlier { other.after < pair.after }) and every at, candidate in before {
@@ -63,7 +80,7 @@ spec fn is_closest(pair: Pair, earlier: [Pair], before: [Conditions], after: [Co
 }
 
 // The first wins a tie.
-fn closest_free(candidates: [Conditions], is_taken: [Bool], wanted: Conditions) -> Size? {
+fn closest_free(candidates: [Candidate], is_taken: [Bool], wanted: Candidate) -> Size? {
   require is_taken.size == candidates.size
   claim if result is some(at) {
     at < candidates.size and not is_taken[at] and candidates[at].is_similar_to(wanted)

@@ -1,9 +1,12 @@
 import ./conditions { Flow, Traffic, Weather }
 
-fn flows(vehicles: [Flow]) -> List<Conditions> {
-  vehicles.map(vehicles_per_hour => Conditions {
-    weather: Weather { wind_speed: 2, wind_from: 90, rain: false },
-    traffic: Traffic { vehicles_per_hour, truck_percent: 10 },
+fn flows(vehicles: [Flow]) -> List<Candidate> {
+  vehicles.map(vehicles_per_hour => Candidate {
+    conditions: Conditions {
+      weather: Weather { wind_speed: 2, wind_from: 90, rain: false },
+      traffic: Traffic { vehicles_per_hour, truck_percent: 10 },
+    },
+    reference: 76,
   })
 }
 

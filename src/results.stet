@@ -177,8 +177,8 @@ fn result_for(yard: NamedSite, found: Findings, clocks: Zone, goal: Goal?) -> Ya
   }
 }
 
-// `quieter` is `found` with each pair's later levels changed by an amount of its own, at both
-// meters alike.
+// `quieter` has the same pairs as `found`, with each one's later levels changed by an amount of its
+// own, at both meters alike.
 pub proof fn equal_drops_change_no_verdict(
   yard: NamedSite,
   found: Findings,

@@ -7,7 +7,7 @@ import ./access { Permit }
 import ./conditions { Conditions }
 import ./history
 import ./margin { DatedPair }
-import ./pairing
+import ./pairing { Candidate }
 import ./reduction { Comparison, Heard }
 import ./site_log { SiteLog }
 import ./spans { day, quarter, Span, Time }
@@ -16,6 +16,10 @@ import ./tracks { Track }
 
 // A quarter hour whose weather and traffic are known, and which both meters heard enough of.
 pub data Sample { start: Time, conditions: Conditions, heard: Heard }
+
+fn Sample.candidate(self) -> Candidate {
+  Candidate { conditions: @conditions, reference: @heard.reference }
+}
 
 pub data Match { before: Sample, after: Sample }
 
@@ -72,7 +76,7 @@ pub fn findings(state: State, permit: Permit, yard_ids: [Text]) -> List<Findings
 fn match_up(before: [Sample], after: [Sample]) -> Findings {
   claim if is_in_order(before) and is_in_order(after) { result.is_from(before, after) }
 
-  pairs = pairing.pair_up(before.map(it => it.conditions), after.map(it => it.conditions))
+  pairs = pairing.pair_up(before.map(it => it.candidate()), after.map(it => it.candidate()))
   matches = pairs.map(pair => Match { before: before[pair.before], after: after[pair.after] })
   Findings { usable_before: before, usable_after: after, matches }
 }

@@ -2,6 +2,7 @@
 part proofs/unpaired
 
 import ./access { Permit }
+import ./pairing
 import ./spans { quarter, Span, Time }
 import ./state { State, Surveys }
 import ./survey { Findings, Sample }
@@ -13,18 +14,33 @@ pub data Reasons {
   few_seconds: Int,
   other_wind: Int,
   other_traffic: Int,
+  other_reference: Int,
   taken: Int,
 }
 
 // Whether these quarter hours and the paired ones add up to exactly the survey.
 pub spec fn Reasons.complete(self, pairs: Int, span: Span) -> Bool {
-  unpaired = @no_weather + @no_traffic + @few_seconds + @other_wind + @other_traffic + @taken
+  unpaired = @no_weather
+    + @no_traffic
+    + @few_seconds
+    + @other_wind
+    + @other_traffic
+    + @other_reference
+    + @taken
   900 * (pairs + unpaired) == span.to - span.from
 }
 
 pub data Unpaired { before: Reasons, after: Reasons }
 
-type Fate = paired | no_weather | no_traffic | few_seconds | other_wind | other_traffic | taken
+type Fate =
+  | paired
+  | no_weather
+  | no_traffic
+  | few_seconds
+  | other_wind
+  | other_traffic
+  | other_reference
+  | taken
 
 // One survey of a yard. `others` are the other survey's usable quarter hours.
 data Side { paired: List<Time>, usable: [Sample], others: [Sample] }
@@ -77,6 +93,7 @@ fn tally(fates: [Fate]) -> Reasons {
       + result.few_seconds
       + result.other_wind
       + result.other_traffic
+      + result.other_reference
       + result.taken
       + fates.count(it => it is :paired)
     == fates.size
@@ -87,6 +104,7 @@ fn tally(fates: [Fate]) -> Reasons {
     few_seconds: fates.count(it => it is :few_seconds),
     other_wind: fates.count(it => it is :other_wind),
     other_traffic: fates.count(it => it is :other_traffic),
+    other_reference: fates.count(it => it is :other_reference),
     taken: fates.count(it => it is :taken),
   }
 }
@@ -98,7 +116,15 @@ fn Side.fate_of(self, state: State, permit: Permit, start: Time) -> Fate {
   if not state.weather.has((permit.study_id, start)) { return :no_weather }
   if not state.traffic.has((permit.study_id, start)) { return :no_traffic }
 
-  own = @usable.first_where(it => it.start == start)?.conditions else return :few_seconds
-  if not @others.any(it => it.conditions.weather.has_wind_like(own.weather)) { return :other_wind }
-  if @others.any(it => it.conditions.is_similar_to(own)) { :taken } else { :other_traffic }
+  own = @usable.first_where(it => it.start == start) else return :few_seconds
+  weather = own.conditions.weather
+  if not @others.any(it => it.conditions.weather.has_wind_like(weather)) { return :other_wind }
+  if not @others.any(it => it.conditions.is_similar_to(own.conditions)) { return :other_traffic }
+
+  has_match = @others.any(it => {
+    it.conditions.is_similar_to(own.conditions)
+      and pairing.is_like_at_reference(it.heard.reference, own.heard.reference)
+  })
+
+  if has_match { :taken } else { :other_reference }
 }
