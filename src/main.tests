@@ -1474,6 +1474,51 @@ test "the reason is the reference if those that are close to it have other wind 
   })
 }
 
+// The first yard's pairs, its dates before and after, its reduction, its margin and its verdict,
+// and the wall's verdict.
+fn Fixture.findings(self) -> Text {
+  reply = @get("/reductions")
+  "{reply.int_at("yards.0.pairs")} {certainty_in(reply)} {verdicts_in(reply)}"
+}
+
+test "a yard is unsure if it's over 30 dB quieter or louder, and keeps its figures" with scenarios {
+  (before, after, findings) = each(
+    ("66", "0", "12 3 3 66.0 0.5 unsure unsure"),
+    ("66", "36", "12 3 3 30.0 0.5 met met"),
+    ("66", "35.99", "12 3 3 30.0 0.5 unsure unsure"),
+    ("0", "58", "12 3 3 -58.0 0.5 unsure unsure"),
+    ("28", "58", "12 3 3 -30.0 0.5 missed missed"),
+    ("27.99", "58", "12 3 3 -30.0 0.5 unsure unsure"),
+  )
+  with_server(() => {
+    (study, yard) = week_study()
+    for date in 1..=3 {
+      study.hear(yard, "05-0{date}T15:00", 4, before)
+      study.hear(yard, "10-0{date}T15:00", 4, after)
+    }
+
+    expect study.findings() == findings
+    report = study.publish()
+    expect report.int_at("wall.{report.text_at("yards.0.verdict")}") == 1
+    expect findings.ends_with(verdicts_in(report))
+  })
+}
+
+test "one pair from a dead microphone makes a yard unsure, until it's set aside" with scenarios {
+  with_server(() => {
+    (study, yard) = week_study()
+    for date in 1..=3 {
+      study.hear(yard, "05-0{date}T15:00", 4, "66")
+      study.hear(yard, "10-0{date}T15:00", 1, if date == 1 { "0" } else { "58" })
+      study.hear(yard, "10-0{date}T15:15", 3, "58")
+    }
+
+    expect study.findings() == "12 3 3 8.4 2.4 unsure unsure"
+    _ = study.disturb(yard, hour_after.0, quarter_past_after)
+    expect study.findings() == "11 3 3 8.0 0.5 met met"
+  })
+}
+
 // server/two_worlds would ask this of every route, but it tries every two words of a scene as the
 // study and the site, and doesn't finish.
 test "a stranger can't tell a real study from a made-up one" with scenarios {
