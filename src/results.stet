@@ -44,7 +44,8 @@ pub YardResult is Json { writes_null = true }
 pub data Results { yards: List<YardResult>, goal: Goal?, wall: Wall? }
 pub Results is Json { writes_null = true }
 
-// Whether it has just the counts, the effect and the margin of that yard's own pairs.
+// Whether it has just the counts, the effect and the margin of that yard's own pairs, and has
+// neither met nor missed the goal if one of those is beyond 30 dB either way.
 pub spec fn YardResult.is_for(self, state: State, study: Str) -> Bool {
   opaque
   saved = state.studies.row(study) else return false
@@ -71,6 +72,9 @@ spec fn YardResult.sums_up(self, found: Findings, clocks: Zone) -> Bool {
     and @dates_before == Set.of(dated.map(pair => pair.before)).size
     and @dates_after == Set.of(dated.map(pair => pair.after)).size
     and @margin == margin.certainty_of(dated).margin
+    and (@verdict is not some(:met | :missed) or every it in compared {
+      -30 <= (it.before.yard - it.after.yard) - (it.before.reference - it.after.reference) <= 30
+    })
 }
 
 // README.md's rule for a yard's verdict. Only one with three dates of each survey has a margin.
