@@ -27,8 +27,8 @@ README.md has the limits of the answers that the owner has settled.
 7. Nobody sees or changes a study beyond what its engineer allowed them.
 8. Nothing that a resident is told depends on a level, weather, traffic or disturbance, except
    through a report, and a report changes only when the engineer publishes.
-9. A yard has met or missed the goal only if it has pairs on three dates of each survey, and its
-   whole margin agrees. Unsure homes never decide the wall's verdict.
+9. A yard has met or missed the goal only if it has pairs on three dates of each survey, none of them
+   is beyond 30 dB either way, and its whole margin agrees. Unsure homes never decide the wall's verdict.
 10. Lowering both meters' later averages alike changes no reduction, margin or verdict, so long as
     the pairs stay the same.
 11. A survey's paired and unpaired quarter hours add up exactly to it.

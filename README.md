@@ -174,6 +174,10 @@ traffic and surveys go by whole quarter hours, and up to 31 days at a time.
 - **A yard's `verdict`** goes by its reduction and margin as shown. It's `met` if the reduction less the
   margin is at least the goal, and `missed` if their sum is under the goal. Otherwise, or with no
   margin, it's `unsure`.
+
+  It's also `unsure` if `most` is over 30 dB or `least` is under −30, since no wall does that, though
+  its figures are still shown. Suspect a meter: find such pairs in `GET /sites/:site/pairs`, and set
+  them aside with a disturbance. **Smaller faults in a meter go unnoticed.**
 - **`wall`** has the numbers of homes `met`, `missed` and `unsure`, and a `verdict`. That's `met` if the
   met homes are at least `percent` of all homes, and `missed` if the met and unsure together are under
   it. Otherwise, or with no homes, it's `unsure`. With no goal, `goal`, `wall` and each yard's `verdict`
@@ -249,8 +253,9 @@ these limits:
 - A yard's two counts of dates are those on which its own paired quarter hours begin, by the study's
   clocks. It has a margin exactly if both are 3 or more, and no margin is under 0.5. Three dates
   needn't be three visits, since one that crosses midnight counts as two.
-- Each yard's verdict follows from its reduction and margin as shown and the study's goal, as above. So
-  it has met or missed the goal only if it has those dates, and its whole margin agrees.
+- Each yard's verdict follows from its effect and margin as shown and the study's goal, as above. So
+  it has met or missed the goal only if it has those dates, none of its pairs is beyond 30 dB either
+  way, and its whole margin agrees.
 - `wall` counts each listed yard's homes once, under that yard's verdict, and its own verdict follows
   as above. If that's `met` or `missed`, it would be the same however the unsure homes turned out.
 - Lowering both meters' later averages alike, in any of a yard's pairs, changes neither its margin nor

@@ -1,7 +1,8 @@
 // A wall's design goal, and whether it was met.
 import json { Json }
 import ./margin { Margin }
-import ./reduction { Reduction }
+import ./reduction { Effect, Reduction }
+import ./sound { Decibels }
 
 pub type Target = Reduction where 0.1 <= it <= 30
 pub type Share = Int where 1 <= it <= 100
@@ -16,21 +17,28 @@ pub fn Goal.homes_at(self, yard: Str) -> Homes { @homes.get(yard) else 1 }
 
 pub type Verdict = met | missed | unsure
 
-// Takes a yard's reduction and margin as they're shown, so that anyone can check the answer.
-pub fn Goal.verdict_on(self, shown: Reduction?, shown_margin: Margin?) -> Verdict {
-  claim if shown is some(reduction) and shown_margin is some(margin) {
+// No wall changes a level by more than this, so a pair that does is from a faulty meter.
+const max_change: Decibels = 30
+
+// Takes a yard's effect and margin as they're shown, so that anyone can check the answer.
+pub fn Goal.verdict_on(self, shown: Effect?, shown_margin: Margin?) -> Verdict {
+  claim if shown is some(effect)
+      and effect.least >= -30
+      and effect.most <= 30
+      and shown_margin is some(margin) {
     if margin >= 0 {
-      (result is :met) == (reduction.units - margin.units >= @reduction.units)
-        and (result is :missed) == (reduction.units + margin.units < @reduction.units)
+      (result is :met) == (effect.reduction.units - margin.units >= @reduction.units)
+        and (result is :missed) == (effect.reduction.units + margin.units < @reduction.units)
     }
   } else {
     result is :unsure
   }
 
-  reduction = shown else return :unsure
+  effect = shown else return :unsure
   margin = shown_margin else return :unsure
-  if reduction - margin >= @reduction { return :met }
-  if reduction + margin < @reduction { :missed } else { :unsure }
+  if effect.most > max_change or effect.least < -max_change { return :unsure }
+  if effect.reduction - margin >= @reduction { return :met }
+  if effect.reduction + margin < @reduction { :missed } else { :unsure }
 }
 
 // How many homes have each verdict, and the wall's own.

@@ -73,6 +73,9 @@ pub data Effect {
 // whenever the pairs in which the road got quieter were also those in which its noise carried best.
 pub fn effect_of(pairs: [Comparison]) -> Effect? {
   claim (result is none) == pairs.is_empty()
+  claim if result is some(effect) {
+    every pair in pairs { effect.least <= pair.reduction() <= effect.most }
+  }
 
   if pairs.is_empty() { return none }
 
@@ -111,8 +114,10 @@ pub proof fn equal_drops_change_nothing(pairs: [Comparison], quieter: [Compariso
 
   claim if effect_of(pairs) returns original and effect_of(quieter) returns changed {
     changed?.reduction == original?.reduction
+      and (changed?.least, changed?.most) == (original?.least, original?.most)
   }
 
   prove quieter.map(pair => pair.before.yard) == pairs.map(pair => pair.before.yard)
   prove quieter.map(pair => pair.adjusted_after()) == pairs.map(pair => pair.adjusted_after())
+  prove quieter.map(pair => pair.reduction()) == pairs.map(pair => pair.reduction())
 }

@@ -72,21 +72,27 @@ spec fn YardResult.sums_up(self, found: Findings, clocks: Zone) -> Bool {
     and @dates_before == Set.of(dated.map(pair => pair.before)).size
     and @dates_after == Set.of(dated.map(pair => pair.after)).size
     and @margin == margin.certainty_of(dated).margin
-    and (@verdict is not some(:met | :missed) or every it in compared {
-      -30 <= (it.before.yard - it.after.yard) - (it.before.reference - it.after.reference) <= 30
-    })
+    and (@verdict is not some(:met | :missed) or are_believable(compared))
+}
+
+spec fn are_believable(pairs: [Comparison]) -> Bool {
+  opaque
+  every it in pairs {
+    -30 <= (it.before.yard - it.after.yard) - (it.before.reference - it.after.reference) <= 30
+  }
 }
 
 // README.md's rule for a yard's verdict. Only one with three dates of each survey has a margin.
 spec fn YardResult.is_judged_by(self, goal: Goal?) -> Bool {
   target = goal?.reduction else return @verdict is none
   margin = @margin else return @verdict == :unsure
-  shown = @effect?.reduction else return false
+  effect = @effect else return false
+  (shown, is_believable) = (effect.reduction, effect.least >= -30 and effect.most <= 30)
   (@dates_before is some(before) and before >= 3)
     and (@dates_after is some(after) and after >= 3)
     and @verdict is not none
-    and (@verdict == :met) == (shown.units - margin.units >= target.units)
-    and (@verdict == :missed) == (shown.units + margin.units < target.units)
+    and (@verdict == :met) == (is_believable and shown.units - margin.units >= target.units)
+    and (@verdict == :missed) == (is_believable and shown.units + margin.units < target.units)
 }
 
 // Whether it shows `goal`, each verdict goes by that, and the wall counts each yard's homes once.
@@ -165,8 +171,22 @@ fn homes_with(verdict: Verdict, yards: [YardResult], goal: Goal) -> Int {
 fn result_for(yard: NamedSite, found: Findings, clocks: Zone, goal: Goal?) -> YardResult {
   claim result.site == yard.id, result.sums_up(found, clocks), result.is_judged_by(goal)
 
-  effect = reduction.effect_of(found.matches.map(it => it.comparison()))
-  certainty = margin.certainty_of(found.matches.map(it => it.dated(clocks)))
+  (compared, dated) =
+    (found.matches.map(it => it.comparison()), found.matches.map(it => it.dated(clocks)))
+  effect = reduction.effect_of(compared)
+  certainty = margin.certainty_of(dated)
+  prove compared
+    == found.matches.map(it => Comparison { before: it.before.heard, after: it.after.heard })
+  prove dated == found.matches.map(it => DatedPair {
+    before: clocks.to_local(Moment.from_seconds(it.before.start)).date,
+    after: clocks.to_local(Moment.from_seconds(it.after.start)).date,
+    comparison: Comparison { before: it.before.heard, after: it.after.heard },
+  })
+
+  prove if effect is some(shown) and shown.least >= -30 and shown.most <= 30 {
+    are_believable(compared)
+  }
+
   YardResult {
     site: yard.id,
     name: yard.name,
@@ -177,7 +197,7 @@ fn result_for(yard: NamedSite, found: Findings, clocks: Zone, goal: Goal?) -> Ya
     dates_before: certainty.dates_before,
     dates_after: certainty.dates_after,
     margin: certainty.margin,
-    verdict: goal.map(it => it.verdict_on(effect?.reduction, certainty.margin)),
+    verdict: goal.map(it => it.verdict_on(effect, certainty.margin)),
   }
 }
 
