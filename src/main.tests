@@ -1519,6 +1519,52 @@ test "one pair from a dead microphone makes a yard unsure, until it's set aside"
   })
 }
 
+test "two more hours of good levels don't take a verdict away" with scenarios {
+  with_server(() => {
+    (study, yard) = week_study()
+    for date in 1..=3 {
+      study.hear(yard, "05-0{date}T15:00", 4, "66")
+      study.hear(yard, "10-0{date}T15:00", 4, "56")
+    }
+
+    study.hear(yard, "05-01T16:00", 8, "66")
+    expect study.findings() == "12 3 3 10.0 0.5 met met"
+  })
+}
+
+test "nor does logging the whole of either survey" with scenarios {
+  whole = each("05", "10")
+  with_server(() => {
+    (study, yard) = week_study()
+    for (month, level) in [("05", "66"), ("10", "56")] {
+      (from, quarters) = if month == whole { ("00:00", 96) } else { ("15:00", 4) }
+      for date in 1..=7 { study.hear(yard, "{month}-0{date}T{from}", quarters, level) }
+    }
+
+    expect study.findings() == "28 7 7 10.0 0.5 met met"
+  })
+}
+
+test "later quarter hours choose in rounds, and closeness comes before a date's count of pairs"
+    with scenarios {
+  (vehicles, starts) = each(
+    (4_000, ["05-01T15:00 10-01T15:00", "05-01T15:15 10-01T15:15", "05-02T15:00 10-02T15:00"]),
+    (4_400, ["05-01T15:00 10-01T15:00", "05-02T15:00 10-01T15:15", "05-01T15:15 10-02T15:00"]),
+  )
+  with_server(() => {
+    (study, yard) = week_study()
+    study.hear(yard, "05-01T15:00", 2, "66")
+    study.hear(yard, "05-02T15:00", 1, "66")
+    study.hear(yard, "10-01T15:00", 3, "58")
+    study.hear(yard, "10-02T15:00", 1, "58")
+    _ = study.post_traffic("2026-05-02T15:00:00Z", "2026-05-02T15:15:00Z", vehicles)
+
+    pairs = study.get("/sites/{yard}/pairs")
+    expect starts_in(pairs).join(", ") == starts.join(", ")
+    expect pairs.int_at("unpaired.after.taken") == 1
+  })
+}
+
 // server/two_worlds would ask this of every route, but it tries every two words of a scene as the
 // study and the site, and doesn't finish.
 test "a stranger can't tell a real study from a made-up one" with scenarios {
