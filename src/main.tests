@@ -2391,6 +2391,98 @@ test "in any weather and traffic, just the usable quarter hours that are alike a
   })
 }
 
+type QuartersOfDate = Int where 0 <= it <= 8
+
+test "in like conditions, each date that has levels has a pair, as long as there are enough pairs" (
+  logged: [[QuartersOfDate; 5]; 2],
+) with scenarios {
+  with_server(() => {
+    (study, yard) = week_study()
+    for i, month in ["05", "10"] {
+      for index, quarters in logged[i] {
+        if quarters > 0 {
+          study.hear(yard, "{month}-0{index + 1}T15:00", quarters, "66")
+        }
+      }
+    }
+
+    reply = study.get("/reductions")
+    pairs = min(logged[0].sum(), logged[1].sum())
+    expect reply.int_at("yards.0.pairs") == pairs
+    for i, side in ["before", "after"] {
+      expect reply.int_at("yards.0.dates_{side}") == min(logged[i].count(it => it > 0), pairs)
+    }
+  })
+}
+
+// The wind and traffic of all these are similar. The three breezes are equally far from `plain`.
+table Air  | tenths: Int | wind_from: Int | vehicles: Int | at_reference: Int {
+  plain    | 20          | 270            | 4_000         | 76
+  stronger | 23          | 270            | 4_000         | 76
+  veering  | 20          | 279            | 4_000         | 76
+  between  | 21          | 276            | 4_000         | 76
+  busier   | 20          | 270            | 4_400         | 76
+  quieter  | 20          | 270            | 4_000         | 71
+  louder   | 20          | 270            | 4_000         | 77
+}
+
+// Adds up the share of each allowance that's used, in whole 1,320ths.
+fn Air.distance_from(self, other: Air) -> Int {
+  132 * (@tenths - other.tenths).abs()
+    + 44 * (@wind_from - other.wind_from).abs()
+    + 6_600 * (@vehicles - other.vehicles).abs() / max(@vehicles, other.vehicles)
+}
+
+// A usable quarter hour. `date` counts from its survey's first.
+data Usable { from: Text, date: Int, air: Air }
+
+// README.md's steps, one by one.
+fn model_pairs(before: [Usable], after: [Usable]) -> List<Text> {
+  var pairs = List<(Usable, Usable)>()
+  for round in 0..after.size {
+    for date in 0..4 {
+      of_date = after.filter(it => it.date == date)
+      later = of_date.get(round) else continue
+      free = before.filter(it => {
+        pairs.all(pair => pair.0 != it)
+          and (it.air.at_reference - later.air.at_reference).abs() <= 5
+      })
+
+      earlier = free.min_by(it => {
+        (it.air.distance_from(later.air), pairs.count(pair => pair.0.date == it.date), it.from[..])
+      }) else continue
+
+      pairs.push((earlier, later))
+    }
+  }
+
+  pairs.sorted_by(pair => pair.1.from[..]).map(pair => "{pair.0.from} {pair.1.from}")
+}
+
+// Each survey may have the four quarter hours around each of three midnights in Chicago.
+test "the pairs match a plain model of the rounds and the ties" (drawn: [[Air?; 12]; 2])
+    with scenarios {
+  set_time_limit(120s)
+  with_server(() => {
+    study = four_day_study("America/Chicago")
+    yard = study.add_yard("12 Elm")
+    var usable = [List<Usable>(), List<Usable>()]
+    for i, month in ["05", "10"] {
+      for at, measured in drawn[i] {
+        air = measured else continue
+        start = "{month}-0{1 + at / 4}T{["04:30", "04:45", "05:00", "05:15"][at % 4]}"
+        (from, speed) = ("2026-{start}:00Z", F64(air.tenths) / 10.0)
+        expect study.post_weather(from, quarter_after(from), speed, air.wind_from).status() == 204
+        expect study.post_traffic(from, quarter_after(from), air.vehicles).status() == 204
+        study.hear(yard, start, 1, "66", "{air.at_reference}")
+        usable[i].push(Usable { from: start, date: (at + 2) / 4, air })
+      }
+    }
+
+    expect starts_in(study.get("/sites/{yard}/pairs")) == model_pairs(usable[0], usable[1])
+  })
+}
+
 // The tests below find each route by themselves, and start from the requests that are sent here.
 fn set_up_customer(name: Str) -> Customer {
   study = new_study(name)
