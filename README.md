@@ -134,13 +134,17 @@ traffic and surveys go by whole quarter hours, and up to 31 days at a time.
 - **Two are similar** if their wind speeds are within 1 m/s, their directions within 30° (unless both
   speeds are at most 1 m/s), their shares of trucks within 5 points, the smaller flow is at
   least 80% of the larger and isn't 0, and their reference levels, as pairs show them, are at most
-  5 dB apart. Each later one in turn gets the closest earlier one that's free.
-  Each goes by its own wind and traffic. A longer level may have the sound of other traffic too,
-  which the reference corrects for.
+  5 dB apart. Each goes by its own wind and traffic. A longer level may have the sound of other
+  traffic too, which the reference corrects for.
 
   **The neighborhood's own noise can still move a pair by up to 5 dB.** It doesn't follow the road, so
   where it drowns the road out, a rise at the reference is credited to the wall, and a drop counts
   against it.
+- **Pairing** goes in rounds, so that the pairs spread over the dates. Each later date's first usable
+  quarter hour chooses, in date order, then each date's second, and so on. It gets the similar earlier
+  one that's free, and closest in wind and traffic. A tie goes to the earlier survey's date with the
+  fewest pairs so far, and then to the earliest quarter hour. Dates go by the study's clocks, and
+  pairs are listed in the order of their later times.
 - **`unpaired`** has `before` and `after`. Each counts that survey's unpaired quarter hours, under the
   first of these that applies:
   - `no_weather`, then `no_traffic`: none is reported.
@@ -234,8 +238,9 @@ these limits:
 - Each yard's result is from all of its usable quarter hours in the two surveys and no others, each
   with its own weather, traffic and levels. Paired ones are similar as above, so no pair's reference
   levels are over 5 dB apart. None is paired twice, and no two that are similar are both left out.
-- The pairing step gives each later quarter hour the closest earlier one that's free. It's only
-  tested how closeness is scored, and that the results use the very pairs that this step chose.
+- In the pairing step, the later quarter hours that get a pair choose in rounds, and each gets the
+  closest similar earlier one that's free. It's only tested how closeness is scored, who wins a tie,
+  that the step is given the right dates, and that the results list the very pairs that it chose.
 - A pair's reduction is the yard's drop less the reference's. If those are equal in every pair, the
   yard's reduction is 0. Lowering both meters' later averages alike never changes a yard's reduction,
   so long as the pairs stay the same.

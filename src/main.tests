@@ -1221,6 +1221,7 @@ test "a date counts only if a quarter hour that's paired begins on it" with scen
     study.visit(yard, "05-02T23:45", "66")
     study.visit(yard, "05-03T15:00", "66")
     study.visit(yard, "10-03T15:00", "58")
+    _ = study.post_traffic("2026-05-03T15:00:00Z", "2026-05-03T15:15:00Z", 4_400)
 
     reply = study.get("/reductions")
     expect counts_in(reply) == [4, 3, 3] and certainty_in(reply) == "2 3 8.0 null"

@@ -1,10 +1,12 @@
 // Pairs periods from before and after the wall. It's never given a yard's levels, so it can't favor
 // pairs that flatter the wall.
+import time { Date }
 import ./conditions { Conditions }
 import ./sound { Decibels, Level }
 
-// What pairing knows of a period. `reference` is its level at the reference meter.
-pub data Candidate { conditions: Conditions, reference: Level }
+// What pairing knows of a period. `date` is the one that it begins on, and `reference` is its level
+// at the reference meter.
+pub data Candidate { date: Date, conditions: Conditions, reference: Level }
 
 // A yard's own noise doesn't follow the road, so the reference can only correct for a small change.
 const max_reference_gap: Decibels = 5
@@ -22,7 +24,10 @@ fn Candidate.difference_from(self, other: Candidate) -> F64 {
 // Positions in the two lists that were paired.
 pub data Pair { before: Size, after: Size }
 
-// Gives each later period in turn the closest earlier one that's similar and still free.
+// Gives each later period in turn the closest earlier one that's similar and still free. Both lists
+// are in order of time, and the pairs are in the order that they were chosen.
+//
+// A margin needs pairs on several dates, so the turns and the ties spread them over the dates.
 pub fn pair_up(before: [Candidate], after: [Candidate]) -> List<Pair> {
   claim every pair in result {
     pair.before < before.size
@@ -45,13 +50,21 @@ pub fn pair_up(before: [Candidate], after: [Candidate]) -> List<Pair> {
     }
   }
 
-  // The later periods choose in order, and none passes over a closer one that's still free.
+  // The later periods choose in rounds, and none passes over a closer one that's still free.
+  claim every i in 0..result.size {
+    every j in 0..i {
+      turn_of(result[j].after, after) <= turn_of(result[i].after, after)
+    }
+  }
+
   claim every i, pair in result { is_closest(pair, result[..i], before, after) }
 
   var pairs = List<Pair>(), is_taken = List.filled(before.size, false)
-  for at, wanted in after {
+  var pairs_on_its_date = List.filled(before.size, 0)
+  turns = in_rounds(after)
+  for done, at in turns {
     invariant every pair in pairs {
-      pair.before < before.size and is_taken[pair.before] and pair.after < at
+      pair.before < before.size and is_taken[pair.before] and turns[..done].has(pair.after)
     }
 
     invariant every b in 0..before.size {
@@ -60,18 +73,58 @@ pub fn pair_up(before: [Candidate], after: [Candidate]) -> List<Pair> {
       }
     }
 
-    closest = closest_free(before, is_taken, wanted) else continue
+    invariant every a in turns[..done] {
+      every b in 0..before.size {
+        if before[b].is_similar_to(after[a]) {
+          is_taken[b] or any pair in pairs { pair.after == a }
+        }
+      }
+    }
+
+    closest = closest_free(before, is_taken, pairs_on_its_date, after[at]) else continue
     is_taken[closest] = true
     pairs.push(Pair { before: closest, after: at })
+    for i, other in before {
+      if other.date == before[closest].date { pairs_on_its_date[i] += 1 }
+    }
   }
 
   pairs
 }
 
+// How many periods of its date come before the one at `at`, and that date.
+spec fn turn_of(at: Int, periods: [Candidate]) -> (Int, Int) {
+  date = periods.get(at)?.date else return (0, 0)
+  (periods[..at].count(it => it.date == date), date.day_number())
+}
+
+// Returns the position of each date's first period, in date order, then of each one's second, and
+// so on. A date's periods needn't be together, since clocks can go back across midnight.
+fn in_rounds(periods: [Candidate]) -> List<Size> {
+  claim result.all_distinct(at => at), every at in result { at < periods.size }
+  claim every at in 0..periods.size { result.has(at) }
+  claim every i in 0..result.size {
+    every j in 0..i { turn_of(result[j], periods) <= turn_of(result[i], periods) }
+  }
+
+  var seen = Map<Date, Int>(), turns = List<(Int, Int)>()
+  for done, period in periods {
+    invariant turns.size == done, every at, turn in turns { turn == turn_of(at, periods) }
+    invariant every date: Date {
+      (seen.get(date) else 0) == periods[..done].count(it => it.date == date)
+    }
+
+    turns.push((seen.get(period.date) else 0, period.date.day_number()))
+    seen.increment(period.date)
+  }
+
+  List.filled_by(periods.size, at => Size(at)).sorted_by(at => turns[at])
+}
+
 spec fn is_closest(pair: Pair, earlier: [Pair], before: [Candidate], after: [Candidate]) -> Bool {
   wanted = after.get(pair.after) else return false
   chosen = before.get(pair.before) else return false
-  (every other in earlier { other.after < pair.after }) and every at, candidate in before {
+  every at, candidate in before {
     if candidate.is_similar_to(wanted)
         and candidate.difference_from(wanted) < chosen.difference_from(wanted) {
       any other in earlier { other.before == at }
@@ -79,9 +132,14 @@ spec fn is_closest(pair: Pair, earlier: [Pair], before: [Candidate], after: [Can
   }
 }
 
-// The first wins a tie.
-fn closest_free(candidates: [Candidate], is_taken: [Bool], wanted: Candidate) -> Size? {
-  require is_taken.size == candidates.size
+// A tie goes to the one whose date has the fewest pairs, and then to the first.
+fn closest_free(
+  candidates: [Candidate],
+  is_taken: [Bool],
+  pairs_on_its_date: [Int],
+  wanted: Candidate,
+) -> Size? {
+  require is_taken.size == candidates.size, pairs_on_its_date.size == candidates.size
   claim if result is some(at) {
     at < candidates.size and not is_taken[at] and candidates[at].is_similar_to(wanted)
   } else {
@@ -96,7 +154,7 @@ fn closest_free(candidates: [Candidate], is_taken: [Bool], wanted: Candidate) ->
     }
   }
 
-  var closest: Size? = none, least = 0.0
+  var closest: Size? = none, least = 0.0, fewest = 0
   for at, candidate in candidates {
     invariant if closest is some(best) {
       best < at and identical(least, candidates[best].difference_from(wanted))
@@ -111,9 +169,11 @@ fn closest_free(candidates: [Candidate], is_taken: [Bool], wanted: Candidate) ->
     if is_taken[at] or not candidate.is_similar_to(wanted) { continue }
 
     difference = candidate.difference_from(wanted)
-    if closest is none or difference < least {
+    wins_tie = difference == least and pairs_on_its_date[at] < fewest
+    if closest is none or difference < least or wins_tie {
       closest = at
       least = difference
+      fewest = pairs_on_its_date[at]
     }
   }
 

@@ -2,6 +2,7 @@ import ./conditions { Flow, Traffic, Weather }
 
 fn flows(vehicles: [Flow]) -> List<Candidate> {
   vehicles.map(vehicles_per_hour => Candidate {
+    date: Date.from_day_number(0),
     conditions: Conditions {
       weather: Weather { wind_speed: 2, wind_from: 90, rain: false },
       traffic: Traffic { vehicles_per_hour, truck_percent: 10 },

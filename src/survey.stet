@@ -17,8 +17,12 @@ import ./tracks { Track }
 // A quarter hour whose weather and traffic are known, and which both meters heard enough of.
 pub data Sample { start: Time, conditions: Conditions, heard: Heard }
 
-fn Sample.candidate(self) -> Candidate {
-  Candidate { conditions: @conditions, reference: @heard.reference }
+fn Sample.candidate(self, clocks: Zone) -> Candidate {
+  Candidate {
+    date: spans.date_of(@start, clocks),
+    conditions: @conditions,
+    reference: @heard.reference,
+  }
 }
 
 pub data Match { before: Sample, after: Sample }
@@ -35,7 +39,8 @@ pub fn Match.dated(self, clocks: Zone) -> DatedPair {
   }
 }
 
-// One yard's pairs, and the quarter hours that they were chosen from.
+// One yard's pairs, in the order of their later times, and the quarter hours that they were chosen
+// from.
 pub data Findings { usable_before: List<Sample>, usable_after: List<Sample>, matches: List<Match> }
 
 // Fails with 409 until they're set.
@@ -61,7 +66,8 @@ pub fn findings(state: State, permit: Permit, yard_ids: [Text]) -> List<Findings
   prove yards.size == yard_ids.size and every i, id in yard_ids { yards[i].site_id == id }
   before = samples_in(state, permit, yards, surveys.before)
   after = samples_in(state, permit, yards, surveys.after)
-  found = List.filled_by(yards.size, at => match_up(before[at], after[at]))
+  clocks = permit.study.clocks()
+  found = List.filled_by(yards.size, at => match_up(before[at], after[at], clocks))
   prove if history.is_valid(state) {
     every i, id in yard_ids { found[i].is_for(state, permit.study_id, id, surveys) }
   } by {
@@ -73,11 +79,14 @@ pub fn findings(state: State, permit: Permit, yard_ids: [Text]) -> List<Findings
   found
 }
 
-fn match_up(before: [Sample], after: [Sample]) -> Findings {
+fn match_up(before: [Sample], after: [Sample], clocks: Zone) -> Findings {
   claim if is_in_order(before) and is_in_order(after) { result.is_from(before, after) }
 
-  pairs = pairing.pair_up(before.map(it => it.candidate()), after.map(it => it.candidate()))
-  matches = pairs.map(pair => Match { before: before[pair.before], after: after[pair.after] })
+  pairs =
+    pairing.pair_up(before.map(it => it.candidate(clocks)), after.map(it => it.candidate(clocks)))
+  matches = pairs
+    .sorted_by(pair => pair.after)
+    .map(pair => Match { before: before[pair.before], after: after[pair.after] })
   Findings { usable_before: before, usable_after: after, matches }
 }
 
