@@ -54,6 +54,8 @@ README.md has the limits of the answers that the owner has settled.
 - Ldn weights the day and the night by their whole lengths, however much of each was measured. So
   a month's total may rest on 4 hours of each. Check `seconds` before you quote it.
 - A reduction is negative if the yard fell by less than the reference did.
+- The closest quarter hour has the least sum of its gaps in wind speed, direction, flow and trucks, each
+  as a share of what's allowed. The gap at the reference isn't one of them.
 - Pairing may find fewer pairs than the most that are possible, since it never undoes one. And
   closeness comes before dates, so a date whose wind or traffic is a little further off may get none.
 - A goal can be replaced but not removed. It's shown with just the `homes` that were sent, as `{}` if

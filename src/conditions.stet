@@ -89,8 +89,12 @@ spec fn similar_traffic(a: Traffic, b: Traffic) -> Bool {
 // Ranks periods that are similar. Each gap counts by how much of its allowance it uses.
 pub fn Conditions.difference_from(self, other: Conditions) -> F64 {
   gaps = gaps_between(self, other)
-  F64(gaps.speed) / F64(max_speed_gap)
-    + F64(gaps.turn) / F64(max_turn)
-    + F64(100 * gaps.flow) / F64(max_flow_gap_percent * gaps.larger_flow)
-    + F64(gaps.trucks) / F64(max_truck_gap)
+  (speeds, flows) = (max_speed_gap.units, max_flow_gap_percent * gaps.larger_flow)
+
+  // The shares are added as exact fractions and divided just once, so that equal totals tie.
+  whole = speeds * max_turn * max_truck_gap
+  others = gaps.speed.units * (whole / speeds)
+    + gaps.turn * (whole / max_turn)
+    + gaps.trucks * (whole / max_truck_gap)
+  F64(others * flows + 100 * gaps.flow * whole) / F64(whole * flows)
 }
