@@ -1566,6 +1566,81 @@ test "later quarter hours choose in rounds, and closeness comes before a date's 
   })
 }
 
+fn Fixture.delete_levels(self, site: Str, from: Str, to: Str) -> Reply {
+  @engineer.delete("{@path}/sites/{site}/levels?from={from}&to={to}")
+}
+
+test "the engineer can replace a log that went to the wrong site, and the report stays"
+    with scenarios {
+  with_server(() => {
+    ((study, yard), (from, to)) = (week_study(), hour_before)
+    for (hour, level) in [(from, "76"), (hour_after.0, "58")] {
+      study.log(yard, hour, 60, [(60, level)])
+      study.log("reference", hour, 60, [(60, "76")])
+    }
+
+    report = study.publish()
+    expect report.json_at("yards.0.effect.reduction") == "18.0"
+    path = "{study.path}/sites/{yard}/levels?from={from}&to={to}"
+    expect study.member("technician").delete(path).status() == 403
+    expect study.member("stranger").delete(path).status() == 404
+    expect study.new_meter("meter", yard).delete(path).status() == 401
+    expect study.post_levels(yard, from, 900, "66,66,66,66").status() == 409
+    expect study.engineer.delete(path).status() == 204
+
+    kill()
+    start([])
+    expect seconds_at(study.summary(yard, from, to), "seconds") == [0, 0, 3_600]
+    expect seconds_at(study.summary("reference", from, to), "seconds") == [3_600, 0, 0]
+    study.log(yard, from, 900, [(4, "66")])
+    expect study.get("/reductions").json_at("yards.0.effect.reduction") == "8.0"
+    expect study.get("/report").body == report.body
+  })
+}
+
+test "deleting removes the whole of each interval that begins in the period, and no other"
+    with scenarios {
+  with_server(() => {
+    (study, yard) = week_study()
+    (first, second, third) =
+      ("2026-05-01T22:30:00Z", "2026-05-01T23:30:00Z", "2026-05-02T00:30:00Z")
+    _ = study.post_levels(yard, first, 3_600, "60,61,62")
+    expect study.delete_levels(yard, "2026-05-01T23:00:00Z", third).status() == 204
+    reply = study.summary(yard, first, "2026-05-02T01:30:00Z")
+    expect seconds_at(reply, "seconds") == [7_200, 0, 3_600] and reply.json_at("average") == "61.11"
+
+    for _ in 0..2 {
+      expect study.delete_levels(yard, third, "2026-05-02T00:30:01Z").status() == 204
+      expect study.last_levels() == [level_json(first, second, "60.00"), "null"]
+    }
+  })
+}
+
+test "levels are deleted at a real site, by whole seconds, and up to 31 days at a time"
+    with scenarios {
+  with_server(() => {
+    (study, yard) = three_minute_study()
+    expect study.delete_levels("nowhere", may_day.0, may_day.1).status() == 404
+    for to in [
+      "2026-06-02T00:00:00Z", "2026-06-01T00:00:01Z", "2026-05-02T00:00:00.5Z",
+      "2026-05-01T00:00:00Z", "2026-04-30T00:00:00Z", "",
+    ] {
+      expect (to, study.delete_levels(yard, may_day.0, to).status()) == (to, 400)
+    }
+
+    for (from, to) in [
+      ("1970-01-01T00:00:00Z", "1970-01-01T00:00:01Z"),
+      ("9999-12-31T23:59:58Z", "9999-12-31T23:59:59Z"),
+    ] {
+      expect study.delete_levels(yard, from, to).status() == 204
+    }
+
+    expect study.last_levels() == [third_minute, "null"]
+    expect study.delete_levels(yard, may_day.0, "2026-06-01T00:00:00Z").status() == 204
+    expect study.last_levels() == ["null", "null"]
+  })
+}
+
 // server/two_worlds would ask this of every route, but it tries every two words of a scene as the
 // study and the site, and doesn't finish.
 test "a stranger can't tell a real study from a made-up one" with scenarios {

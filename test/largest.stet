@@ -217,6 +217,28 @@ fn Study.check_last_levels(self, yards: [Text]) {
   }
 }
 
+fn Study.delete_levels(self, site: Str, from: Int, seconds: Int) {
+  path: Url = "/studies/{@id}/sites/{site}/levels?from={at(from)}&to={at(from + seconds)}"
+  _ = @api.request(path, web.Request { method: "DELETE" })
+}
+
+// Makes room at the reference, which `check_limit_on_levels` left full.
+fn Study.check_deleting_levels(self) {
+  next = beyond + day
+  insist(is_refused(() => @post_quarters("reference", next, 96)), "the limit on levels")
+  @delete_levels("reference", later, day)
+  @post_quarters("reference", next, 96)
+
+  // This empties no quarter hour, since each keeps a second.
+  @delete_levels("reference", later + day + 1, 2 * quarter - 2)
+  insist(is_refused(() => @post_quarters("reference", next + day, 1)), "the room after deleting")
+
+  @delete_levels("reference", first_survey + 1, 31 * day)
+  for (days, used) in [(0, 1), (15, 0), (30, 0), (31, day - 1)] {
+    insist(@used_seconds("reference", first_survey + days * day) == used, "what was deleted")
+  }
+}
+
 // `route` is "weather" or "traffic", which `post` reports for some seconds from a time.
 fn Study.check_limit_on(self, route: Str, post: fn(Int, Int) fails error.Error) {
   for days in 0..670 by 10 { post(later + days * day, 10 * day) }
@@ -242,6 +264,7 @@ fn main() {
 
   study.check_limit_on_levels(yards[0])
   study.check_last_levels(yards)
+  study.check_deleting_levels()
   study.check_limit_on("weather", (from, seconds) => study.post_weather(from, seconds))
   study.check_limit_on("traffic", (from, seconds) => study.post_traffic(from, seconds))
   insist(exec.stop(server, :term, 10s) is :exited(0), "how the server stopped")
