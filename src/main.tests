@@ -1641,6 +1641,45 @@ test "levels are deleted at a real site, by whole seconds, and up to 31 days at 
   })
 }
 
+test "a post that races a deletion is saved whole after it, or refused before it" with scenarios {
+  with_server(() => {
+    ((study, yard), (from, to)) = (utc_study(), hour_before)
+    study.log(yard, from, 3_600, [(1, "76")])
+    statuses = simulate(only: [], () => {
+      tasks.map_index(2, i => {
+        if i == 0 {
+          return study.delete_levels(yard, from, "2026-05-01T15:00:01Z").status()
+        }
+
+        study.post_levels(yard, from, 1_200, "66,66,66").status()
+      })
+    })
+
+    reply = study.summary(yard, from, to)
+    expect (statuses, reply.int_at("seconds.used"), reply.json_at("average")[..]) is (
+      [204, 204],
+      3_600,
+      "66.00",
+    ) | ([204, 409], 0, "null")
+  })
+}
+
+test "whatever fails, an interval is deleted whole or not at all, and its neighbors stay"
+    with scenarios {
+  set_time_limit(5m)
+  with_server(() => {
+    (study, yard) = utc_study()
+    study.log(yard, model_time(0), 1_200, [(3, "70")])
+    removal = simulate(() => study.delete_levels(yard, model_time(1), model_time(1_201)))
+    used = [0, 1_200, 2_400].map(from => {
+      study.summary(yard, model_time(from), model_time(from + 1_200)).int_at("seconds.used")
+    })
+
+    expect used == [1_200, 0, 1_200]
+      or (used == [1_200, 1_200, 1_200] and removal.end is not :status(204))
+  })
+}
+
 // server/two_worlds would ask this of every route, but it tries every two words of a scene as the
 // study and the site, and doesn't finish.
 test "a stranger can't tell a real study from a made-up one" with scenarios {
@@ -1818,6 +1857,7 @@ type Step =
   | rained(QuarterIndex, Bool)
   | blew(QuarterIndex, is_strong: Bool)
   | weather_deleted(QuarterIndex)
+  | levels_deleted(Tick, Ticks)
 
 // It has no milliseconds, as in a reply.
 fn model_time(second: Int) -> Text {
@@ -1882,6 +1922,11 @@ fn Model.apply(edit self, step: Step, study: Fixture, other_site: Str) {
       @is_windy[index] = false
       _ = @rainy_quarters.swap_remove(index)
     }
+    :levels_deleted(tick, ticks) => {
+      (from, to) = (50 * tick, 50 * (tick + ticks))
+      expect study.delete_levels("reference", model_time(from), model_time(to)).status() == 204
+      @levels.retain((_, level) => not (from <= level.1 < to))
+    }
   }
 }
 
@@ -1937,12 +1982,12 @@ type Slots = Int where 1 <= it <= 4
 
 // The level is always 70, so only the intervals can disagree.
 test "a post is taken just if each interval is a saved one, or overlaps none" (
-  posts: [(Slot, Slots, [Bool; 3]); 8],
+  posts: [(Slot, Slots, [Bool; 3], (Slot, Slots)?); 8],
 ) with scenarios {
   with_server(() => {
     study = new_study("ann")
     var saved = Set<(Int, Int)>()
-    for (slot, length, gaps) in posts {
+    for (slot, length, gaps, deleted) in posts {
       sent =
         [0, 1, 2].filter(i => not gaps[i]).map(i => (slot + i * length, slot + (i + 1) * length))
       fits = sent.all(new => saved.all(it => it == new or it.1 <= new.0 or new.1 <= it.0))
@@ -1950,6 +1995,12 @@ test "a post is taken just if each interval is a saved one, or overlaps none" (
       reply = study.post_levels("reference", model_time(300 * slot), 300 * length, levels)
       expect reply.status() == if fits { 204 } else { 409 }
       if fits { saved.extend(sent) }
+
+      (from, slots) = deleted else continue
+      removal =
+        study.delete_levels("reference", model_time(300 * from), model_time(300 * (from + slots)))
+      expect removal.status() == 204
+      saved.retain(it => not (from <= it.0 < from + slots))
     }
 
     summary = study.summary("reference", model_time(0), model_time(8_000))
@@ -1957,10 +2008,27 @@ test "a post is taken just if each interval is a saved one, or overlaps none" (
   })
 }
 
-// A post of three levels or gaps, which starts some seconds after 23:30.
+// A post of three levels or gaps, which starts some seconds after 23:30. The engineer may then
+// delete some seconds' levels at its site.
 type PostStart = Int where 0 <= it <= 10_800
 type SecondsEach = Int where 1 <= it <= 3_600
-data DrawnPost { is_yard: Bool, start: PostStart, seconds_each: SecondsEach, levels: [Level?; 3] }
+
+data DrawnPost {
+  is_yard: Bool,
+  start: PostStart,
+  seconds_each: SecondsEach,
+  levels: [Level?; 3],
+  deleted: (PostStart, SecondsEach)?,
+}
+
+// `saved` has each interval's site, start, end and level.
+fn model_last_levels(saved: [(Text, Int, Int, Level)], yard: Str) -> List<Text> {
+  [yard, "reference"].map(id => {
+    own = saved.filter(it => it.0 == id)
+    (_, from, to, level) = own.max_by(it => it.2) else return Text("null")
+    level_json(model_time(from), model_time(to), "{level}")
+  })
+}
 
 test "after each post, a site's last level is the one that ends last of those it was told are saved" (
   posts: [DrawnPost; 6],
@@ -1980,11 +2048,12 @@ test "after each post, a site's last level is the one that ends last of those it
         }
       }
 
-      expect study.last_levels() == [yard[..], "reference"].map(id => {
-        own = saved.filter(it => it.0 == id)
-        (_, from, to, level) = own.max_by(it => it.2) else return Text("null")
-        level_json(model_time(from), model_time(to), "{level}")
-      })
+      expect study.last_levels() == model_last_levels(saved, yard)
+
+      (from, seconds) = post.deleted else continue
+      expect study.delete_levels(site, model_time(from), model_time(from + seconds)).status() == 204
+      saved.retain(it => it.0 != site or not (from <= it.1 < from + seconds))
+      expect study.last_levels() == model_last_levels(saved, yard)
     }
   })
 }
