@@ -23,7 +23,7 @@ README.md has the limits of the answers that the owner has settled.
    reference levels are over 5 dB apart. No level of over a minute is paired if it was measured in
    unlike or unreported winds.
 6. A level that a meter was told is saved is never lost, changed or counted twice, and its interval
-   never changes.
+   never changes, until the study's engineer deletes that whole interval.
 7. Nobody sees or changes a study beyond what its engineer allowed them.
 8. Nothing that a resident is told depends on a level, weather, traffic or disturbance, except
    through a report, and a report changes only when the engineer publishes.
@@ -36,10 +36,13 @@ README.md has the limits of the answers that the owner has settled.
     its saved levels ends later.
 
 ## Other rules that a user would notice
-- A saved level is final. Sending the same one again is harmless, and a post that gives any
-  saved second another level, or an interval with another start or length, gets 409 and saves
+- A post can't replace a saved level. Sending the same one again is harmless, and a post that gives
+  any saved second another level, or an interval with another start or length, gets 409 and saves
   nothing. So a meter should send an interval only once it has ended. To set bad levels aside, post
-  a disturbance over them.
+  a disturbance over them. To make way for the right ones, the engineer deletes them.
+- Deleted levels can't be brought back, except by posting them again. A request that repeats an
+  `idempotency-key` only gets its first reply again, so that post needs a new one.
+- Deleting levels leaves the disturbances over them, which then exclude whatever is posted there.
 - Levels that end more than 5 minutes ahead of the server's clock are refused, as are times before 1970.
 - A level for a long interval counts for each of its seconds. So a meter that logs long intervals
   gets a coarse background level, and loses more time to each disturbance.
@@ -47,8 +50,9 @@ README.md has the limits of the answers that the owner has settled.
   are for the whole study.
 - Seconds with no weather report are used in summaries, but their quarter hour is never paired. A
   long level may reach into a quarter hour with no report of traffic, and still count in the others.
-- Results are worked out when they're asked for, so a late level or disturbance changes them. A
-  report stays as it was, and can be replaced but not withdrawn. Each resident sees every yard in it.
+- Results are worked out when they're asked for, so a late level, a disturbance or a deletion changes
+  them. A report stays as it was, and can be replaced but not withdrawn. Each resident sees every yard
+  in it.
 - If two requests to publish overlap, the later one's report stays, and if that's done first, it's
   the reply to both.
 - Ldn weights the day and the night by their whole lengths, however much of each was measured. So

@@ -82,6 +82,7 @@ engineer, and each may do all that those before it may.
 | `DELETE /weather?from&to`, `DELETE /traffic?from&to` | technician | |
 | `POST /disturbances` | technician | `from`, `to`, `cause` and `site`. Leave `site` out if every meter heard it |
 | `DELETE /disturbances/:id` | technician | |
+| `DELETE /sites/:site/levels?from&to` | engineer | Removes the whole of each interval that begins in the period, of up to 31 days, as if it had never been saved. 204 even if there's none. A published report stays as it was |
 | `POST /sites` | engineer | A yard's `name` |
 | `PUT /surveys` | engineer | `before` and `after`, each with `from` and `to` |
 | `PUT /goal` | engineer | `reduction` (0.1 to 30 dB, in tenths), `percent` (1 to 100) and optionally `homes`, from a yard's id to the homes that it stands for (0 to 1,000, or 1 if it isn't listed). Replaces the goal, and returns it |
@@ -195,8 +196,8 @@ aren't from an agency's standard.
 The rules in the first five groups are proved, except where they say "only tested". The proofs share
 these limits:
 - They're about what's saved. It's only tested that weather, traffic, disturbances, surveys and goals
-  are saved as they were sent, and that a `DELETE` removes just what it names.
-- They cover the steps that save levels and work out results. It's only tested that each route gives
+  are saved as they were sent, and that a `DELETE` of one removes just what it names.
+- They cover the steps that save or delete levels and work out results. It's only tested that each route gives
   those steps the real caller and what was asked for, and sends back their answer.
 - Turning decibels into energy and back is only tested, and every average depends on it.
 - They say what an answer is if there is one, and not that it comes, or how soon. They trust the store
@@ -207,8 +208,12 @@ these limits:
   nothing else.
 - A post is refused if it gives a saved second another level, or a saved interval another start or
   length. It's only tested that a good post, or an exact repeat, is accepted.
-- No route changes or removes a second's saved level. That's checked on every change too.
-- No route moves the start or the end of a saved level's interval.
+- No route changes a second's saved level, and only the study's engineer removes one. That's checked on
+  every change too.
+- No route moves the start or the end of a saved level's interval, or removes just a part of one. Of a
+  study's routes, only deleting levels removes any.
+- Deleting levels removes each of that site's intervals that begins in the period, and changes nothing
+  else. It's only tested that this makes room in the quota.
 - No route saves an interval that's over an hour or has more than one level, or a survey that isn't in
   whole quarter hours. The proofs about last levels and results rely on this, and nothing checks it
   of data that an older version saved.
@@ -288,8 +293,9 @@ these limits:
 
 **The rest**
 - The quotas in NOTES.md are checked on every change, and each is tested at its exact limit.
-- Posts and reports that race, crashes and disk faults are only tested.
+- Posts, deletions and reports that race, crashes and disk faults are only tested.
 - test/largest.stet runs the largest study through the built server: 24 yards, with two 31-day surveys
   of one-second levels. Its reductions take about 4 s, and so does publishing them. It opens the
-  report 100 times at once, fills the two-year quotas, and lists the sites while one of them is full.
+  report 100 times at once, fills the two-year quotas, lists the sites while one of them is full, and
+  deletes 31 days of its levels.
 - Measured by hand: with two years of levels at each of 25 sites, the list of sites takes under 0.05 s.

@@ -64,7 +64,7 @@ pub fn Permit.check_site(self, state: State, site_id: Str) {
   if not state.sites.has((@study_id, site_id)) { fail error.not_found() }
 }
 
-// Leave to add levels at one site.
+// Leave to add or remove levels at one site.
 pub check SitePermit { pub readonly study_id: Text, pub readonly site_id: Text, reader: Reader }
   where reader.owner == study_id
 
@@ -92,6 +92,20 @@ pub fn permit_to_post(
   if meter != meter_id(study_id, site_id) { _ = permit(state, member, study_id, :record) }
   if not state.sites.has((study_id, site_id)) { fail error.not_found() }
   SitePermit { study_id, site_id, reader: private_rows.read_as(study_id) }
+}
+
+pub fn permit_to_remove(state: State, member: Str, study_id: Str, site_id: Str) -> SitePermit {
+  claim if succeeds {
+    result.study_id == study_id and result.site_id == site_id and result.reader.owner == study_id
+  }
+
+  claim if succeeds {
+    state.role(member, study_id) == :engineer and state.sites.row((study_id, site_id)) is not none
+  }
+
+  granted = permit(state, member, study_id, :manage)
+  granted.check_site(state, site_id)
+  SitePermit { study_id, site_id, reader: granted.reader }
 }
 
 pub fn SitePermit.open(self, stored: Private<Recording>) -> read Recording {

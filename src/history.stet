@@ -55,6 +55,11 @@ pub spec fn touches(state: State, study: Str, site: Str, from: Int, to: Int, tim
     and every between in to..time + 1 { continues(state, study, site, between) }
 }
 
+// Whether the interval that has `time` begins before `limit`.
+pub spec fn begins_before(state: State, study: Str, site: Str, time: Int, limit: Int) -> Bool {
+  every between in limit..time + 1 { continues(state, study, site, between) }
+}
+
 pub spec fn is_spoiled(state: State, study: Str, site: Str, time: Int) -> Bool {
   (any id: Text {
     disturbance_at(state, study, site, id) is some(span)
@@ -146,18 +151,42 @@ pub spec fn is_valid(state: State) -> Bool {
 pub proof fn new_state_is_valid() { claim is_valid(State {}) }
 
 // Whether each saved second has the same level as it had, and its interval begins and ends where it
-// did. `State.rules` proves this of every change.
+// did.
 pub spec fn keeps_intervals(before: State, after: State) -> Bool {
   every study: Text {
     every site: Text {
+      every time: Time { is_kept(before, after, study, site, time) }
+    }
+  }
+}
+
+// The same, except that `member` may have removed whole intervals from a study that they're the
+// engineer of. `State.rules` proves this of every change.
+pub spec fn keeps_or_deletes_intervals(before: State, after: State, member: Str) -> Bool {
+  every study: Text {
+    every site: Text {
       every time: Time {
-        if reading_at(before, study, site, time) is some(reading) {
-          reading_at(after, study, site, time) == reading
-            and continues(after, study, site, time + 1) == continues(before, study, site, time + 1)
-        }
+        is_kept(before, after, study, site, time)
+          or (before.studies.row(study)?.engineer == member
+            and is_deleted_whole(before, after, study, site, time))
       }
     }
   }
+}
+
+spec fn is_kept(before: State, after: State, study: Str, site: Str, time: Int) -> Bool {
+  reading = reading_at(before, study, site, time) else return true
+  reading_at(after, study, site, time) == reading
+    and continues(after, study, site, time + 1) == continues(before, study, site, time + 1)
+}
+
+// Whether the second at `time` is gone, and so is each neighbor that was in its interval.
+spec fn is_deleted_whole(before: State, after: State, study: Str, site: Str, time: Int) -> Bool {
+  reading_at(after, study, site, time) is none
+    and (not continues(before, study, site, time)
+      or reading_at(after, study, site, time - 1) is none)
+    and (not continues(before, study, site, time + 1)
+      or reading_at(after, study, site, time + 1) is none)
 }
 
 // Whether no second from `from` on has a level.
@@ -188,6 +217,17 @@ pub proof fn one_level_throughout(state: State, study: Str, site: Str, from: Int
   }
 
   if from < last { one_level_throughout(state, study, site, from + 1, last) }
+}
+
+// An interval can't begin before a time that no interval crosses.
+pub proof fn begins_from(state: State, study: Str, site: Str, boundary: Int, time: Int) {
+  require has_steady_intervals(state, study, site), not continues(state, study, site, boundary)
+  require boundary <= time, reading_at(state, study, site, time) is not none
+  claim any first in boundary..time + 1 {
+    reading_at(state, study, site, first) is some(reading) and not reading.continues
+  }
+
+  if continues(state, study, site, time) { begins_from(state, study, site, boundary, time - 1) }
 }
 
 // Whether all of the interval that has `time` is within `span`.

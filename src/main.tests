@@ -1656,11 +1656,11 @@ test "a post that races a deletion is saved whole after it, or refused before it
     })
 
     reply = study.summary(yard, from, to)
-    expect (statuses, reply.int_at("seconds.used"), reply.json_at("average")[..]) is (
-      [204, 204],
-      3_600,
-      "66.00",
-    ) | ([204, 409], 0, "null")
+    if statuses == [204, 204] {
+      expect reply.int_at("seconds.used") == 3_600 and reply.json_at("average") == "66.00"
+    } else {
+      expect statuses == [204, 409] and reply.int_at("seconds.missing") == 3_600
+    }
   })
 }
 
@@ -1739,6 +1739,7 @@ fn measured_study() -> (Fixture, Text, List<Attempt>) {
     ("technician", "DELETE", "/traffic{june}", "", 204),
     ("technician", "POST", "/disturbances", dog, 201),
     ("technician", "DELETE", "/disturbances/{mower}", "", 204),
+    ("engineer", "DELETE", "{site}/levels{june}", "", 204),
     ("engineer", "POST", "/sites", `{"name":"14 Elm"}`, 201),
     ("engineer", "PUT", "/surveys", surveys, 204),
     ("engineer", "PUT", "/goal", goal, 200),
@@ -2666,6 +2667,7 @@ fn set_up_customer(name: Str) -> Customer {
     _ = study.engineer.delete("{study.path}/{notes}?from=2026-05-01T12:45:00Z&to={to}")
   }
 
+  _ = study.delete_levels(yard, "2026-05-01T12:30:00Z", to)
   meter = study.new_meter("{name}-meter", yard)
   _ = meter.post("{study.path}/sites/{yard}/levels", series("2026-05-02T12:00:00Z", 900, "65"))
 
@@ -2677,8 +2679,10 @@ fn set_up_customer(name: Str) -> Customer {
       (technician, "PUT /studies/:study/surveys"),
       (technician, "PUT /studies/:study/goal"),
       (technician, "POST /studies/:study/report"),
+      (technician, "DELETE /studies/:study/sites/:site/levels"),
       (technician, "/studies/:study/sites/:site/key"),
       (meter, "/studies/* except /studies/:study/sites/:site/levels"),
+      (meter, "DELETE /studies/:study/sites/:site/levels"),
       (designer, "/studies/:study/people/*"),
       (designer, "POST PUT DELETE /studies/:study/*"),
       (resident, "POST PUT DELETE /studies/:study/*"),

@@ -6,6 +6,7 @@ import server/saved_state { Tx }
 import ./disturbances { NewDisturbance }
 import ./field_notes { NewTraffic, NewWeather }
 import ./goal { Goal }
+import ./history
 import ./meter_keys
 import ./people { NewPerson }
 import ./readings { Series }
@@ -31,7 +32,7 @@ pub spec fn covers(route: Str) -> Bool {
     | "POST /studies/:study/sites/:site/key" | "POST /studies/:study/sites/:site/levels"
     | "POST /studies/:study/traffic" | "POST /studies/:study/weather"
     | "PUT /studies/:study/surveys" | "GET /studies/:study/report" | "POST /studies/:study/report"
-    | "PUT /studies/:study/goal"
+    | "PUT /studies/:study/goal" | "DELETE /studies/:study/sites/:site/levels"
 }
 
 // Each route that reads a study, with its inputs. Publishing reads a `draft` between two changes.
@@ -51,6 +52,7 @@ pub type Read =
 // Each route that changes a study. `meter` is the owner of the caller's key, if they used one.
 pub type Write =
   | post_levels(meter: Text?, site: Text, series: Series)
+  | remove_levels(site: Text, period: Period)
   | post_weather(NewWeather)
   | post_traffic(NewTraffic)
   | remove_weather(Period)
@@ -91,6 +93,7 @@ fn least_to_write(route: Write) -> Role {
     :post_weather(_) | :post_traffic(_) | :remove_weather(_) | :remove_traffic(_) => :technician
     :add_yard(_) | :set_surveys(_) | :set_goal(_) | :issue_key(_, _) | :revoke_key(_) => :engineer
     :set_role(_) | :remove_person(_) | :begin_publishing | :publish(_, _) => :engineer
+    :remove_levels(_, _) => :engineer
   }
 }
 
@@ -156,9 +159,15 @@ fn run_write(edit state: State, edit tx: Tx, study: Str, route: Write) {
   // Only publishing changes a report.
   claim route is :publish(_, _) or identical(state.reports, (old state).reports)
 
+  // And only the route that deletes levels takes one away, even for the engineer.
+  claim if succeeds and route is not :remove_levels(_, _) {
+    history.keeps_intervals(old state, state)
+  }
+
   _ = match route {
     :post_levels(meter, site, series) =>
       readings.save_post(edit state, tx, meter, study, site, series)
+    :remove_levels(site, period) => readings.erase(edit state, tx, study, site, period)
     :post_weather(new) => field_notes.save_weather(edit state, tx, study, new)
     :post_traffic(new) => field_notes.save_traffic(edit state, tx, study, new)
     :remove_weather(period) => field_notes.erase_weather(edit state, tx, study, period)

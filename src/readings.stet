@@ -1,4 +1,4 @@
-// Saves the levels that meters post.
+// Saves the levels that meters post, and removes those that the engineer deletes.
 import error
 import json { Json }
 import time { Timestamp }
@@ -11,11 +11,15 @@ import ./access { SitePermit }
 import ./history
 import ./recording { Reading, Recording }
 import ./sound { Level }
-import ./spans { day, hour, quarter, Span, Time }
+import ./spans { day, hour, quarter, Period, Span, Time }
 import ./state { database, State }
 import ./summary
 
 pub fn add_routes(edit router: http.Router<Text>) {
+  router.with(http.Options { cpu: 1s }, group => {
+    group.write("DELETE /studies/:study/sites/:site/levels", remove)
+  })
+
   router.with(
     http.Options { max_body: 2_000_000, cpu: 1s, caller_kinds: ["_", "team_key"] },
     group => { group.write("POST /studies/:study/sites/:site/levels", post) },
@@ -27,7 +31,8 @@ type Interval = Int where 1 <= it <= hour
 // A run of a meter's log: the energy average of each interval in turn, or null where it has none.
 pub data Series is Json { start: Timestamp, seconds_each: Interval, levels: List<Level?> }
 
-// A saved level is final, so a meter whose clock is far ahead mustn't fill the seconds to come.
+// A meter can't replace a saved level, so one whose clock is far ahead mustn't fill the seconds to
+// come.
 const max_clock_lead = 5m
 
 fn Series.span(self, now: Moment) -> Span {
@@ -284,5 +289,142 @@ pub fn save_post(
 ) -> Response {
   permit = access.permit_to_post(state, tx.user_id, meter, study, site)
   save_series(edit state, permit, series, tx.now)
+  http.empty(204)
+}
+
+// Returns the first time from `time` on that doesn't cut one of the site's intervals.
+fn next_boundary(state: State, permit: SitePermit, time: Time) -> Time {
+  spec study = permit.study_id
+  spec site = permit.site_id
+  claim time <= result, not history.continues(state, study, site, result)
+  claim every cut in time..result { history.continues(state, study, site, cut) }
+
+  var at = time
+  loop {
+    invariant time <= at, every cut in time..at { history.continues(state, study, site, cut) }
+
+    start = spans.start_of_quarter(at)
+    readings = saved_recording(state, permit, start).readings
+    at = summary.to_whole_intervals(Span { from: at, to: at }, start, readings).to
+    if at < start + quarter { return at }
+  }
+}
+
+// Whether the permit's site has no readings from `from` up to `to`, and otherwise just what it had.
+spec fn is_cleared(before: State, after: State, permit: SitePermit, from: Int, to: Int) -> Bool {
+  every time: Int {
+    history.reading_at(after, permit.study_id, permit.site_id, time)
+      == if from <= time < to {
+        none
+      } else {
+        history.reading_at(before, permit.study_id, permit.site_id, time)
+      }
+  }
+}
+
+// Whether each row that changed is a recording at the permit's site, and has gained nothing. One
+// that has no levels left has to be gone, or it would count toward the quota.
+spec fn only_removes(before: State, after: State, permit: SitePermit) -> Bool {
+  identical(after, State { ..before, recordings: after.recordings })
+    and every key: (Text, Text, Time) {
+      (earlier, later) = (before.recordings.row(key), after.recordings.row(key))
+      reader = private_rows.read_as(permit.study_id)
+      identical(later, earlier)
+        or (key.0 == permit.study_id
+          and key.1 == permit.site_id
+          and (later is none
+            or (later?.read(reader) is some(left)
+              and earlier?.read(reader) is some(saved)
+              and (any at in 0..quarter { left.readings[at] is not none })
+              and every at in 0..quarter {
+                left.readings[at] is none or left.readings[at] == saved.readings[at]
+              })))
+    }
+}
+
+// Removes the reading for each second of `span`.
+fn clear(edit state: State, permit: SitePermit, span: Span) {
+  claim is_cleared(old state, state, permit, span.from, span.to)
+  claim only_removes(old state, state, permit)
+
+  pieces = span.pieces(quarter)
+  for done, piece in pieces {
+    spec reached = if done == 0 { span.from } else { pieces[done - 1].to }
+
+    invariant only_removes(old state, state, permit)
+    invariant is_cleared(old state, state, permit, span.from, reached)
+
+    start = spans.start_of_quarter(piece.from)
+    left = saved_recording(state, permit, start).without(piece.from - start, piece.to - start)
+    key = (permit.study_id, permit.site_id, start)
+    if left.last_level() is none {
+      state.recordings.remove(key)
+    } else {
+      state.recordings.put(key, Private(permit.study_id, left))
+    }
+  }
+}
+
+// Removes the whole of each interval that begins in `span`.
+fn remove_intervals(edit state: State, permit: SitePermit, span: Span) {
+  spec study = permit.study_id
+  spec site = permit.site_id
+  claim every time: Int {
+    is_named = history.begins_before(old state, study, site, time, span.to)
+      and not history.begins_before(old state, study, site, time, span.from)
+    history.reading_at(state, study, site, time)
+      == if is_named { none } else { history.reading_at(old state, study, site, time) }
+  }
+
+  claim only_removes(old state, state, permit)
+  claim if history.is_valid(old state) { history.is_valid(state) }
+  claim if (old state).studies.row(study)?.engineer is some(engineer) {
+    history.keeps_or_deletes_intervals(old state, state, engineer)
+  }
+
+  whole = Span {
+    from: next_boundary(state, permit, span.from),
+    to: next_boundary(state, permit, span.to),
+  }
+
+  clear(edit state, permit, whole)
+  prove if history.is_valid(old state) { history.has_short_intervals(state, study, site) } by {
+    prove every time: Int {
+      if history.continues(state, study, site, time) {
+        any first in time - 3_599..time {
+          history.reading_at(state, study, site, first) is some(reading) and not reading.continues
+        }
+      }
+    } by {
+      if whole.to <= time and history.continues(state, study, site, time) {
+        history.begins_from(old state, study, site, whole.to, time)
+      }
+    }
+  }
+
+  prove every other_study: Text {
+    every other_site: Text {
+      every time: Int {
+        (other_study == study and other_site == site)
+          or history.reading_at(state, other_study, other_site, time)
+            == history.reading_at(old state, other_study, other_site, time)
+      }
+    }
+  }
+}
+
+fn remove(
+  caller: SignedIn<Text>,
+  request: Request,
+  study: Str,
+  site: Str,
+  period: Period,
+) -> Response {
+  database.write(request, caller, (state, tx) => erase(edit state, tx, study, site, period))
+}
+
+pub fn erase(edit state: State, tx: Tx, study: Str, site: Str, period: Period) -> Response {
+  permit = access.permit_to_remove(state, tx.user_id, study, site)
+  remove_intervals(edit state, permit, spans.read(period.from, period.to, max_days: 31))
   http.empty(204)
 }

@@ -38,6 +38,17 @@ pub spec fn disagree(a: Reading?, b: Reading?) -> Bool {
   a is not none and b is not none and a != b
 }
 
+// Leaves out the seconds from `from` up to `to`, which count from the start of the quarter hour.
+pub fn Recording.without(self, from: Size, to: Size) -> Recording {
+  claim every at in 0..quarter {
+    result.readings[at] == if from <= at < to { none } else { @readings[at] }
+  }
+
+  Recording {
+    readings: List.filled_by(quarter, at => if from <= at < to { none } else { @readings[at] }),
+  }
+}
+
 // Returns how far into the quarter hour its last second with a level is, and that level.
 pub fn Recording.last_level(self) -> (Size, Level)? {
   claim match result {

@@ -174,13 +174,20 @@ pub State is saved_state.Stored {
 
     levels_kept = recordings.all_changes(before.recordings, ((id, site, _), old_row, new_row) => {
       reader = private_rows.read_as(id)
+      may_remove = before.role(tx.user_id, id) == :engineer
+      if new_row is none { return may_remove }
+
       recording = new_row?.read(reader) else return false
       sites.has((id, site))
-        and (old_row?.read(reader) is not some(earlier) or recording.keeps(earlier))
+        and (old_row?.read(reader) is not some(earlier)
+          or recording.keeps(earlier)
+          or (may_remove and earlier.keeps(recording)))
     })
 
-    kept_levels =
-      tx.keeps_rule("a level is saved at a real site, and never changed or removed", levels_kept)
+    kept_levels = tx.keeps_rule(
+      "a level is saved at a real site and never changed, and only the engineer removes it",
+      levels_kept,
+    )
     proved require kept_levels
 
     tx.guard_rule(
@@ -230,8 +237,8 @@ pub State is saved_state.Stored {
     proved require kept_reports
 
     if not tx.skips_proof {
-      // A saved level's interval never changes.
-      proved require history.keeps_intervals(before, after)
+      // A saved level and its interval stay as they are until the engineer deletes all of it.
+      proved require history.keeps_or_deletes_intervals(before, after, tx.user_id)
 
       // The proofs about results rely on this: each saved interval has one level and lasts an hour
       // at most, and surveys go by whole quarter hours.

@@ -73,12 +73,17 @@ test "a study has at most 24 yards" {
   expect not is_allowed("ann", state => for i in 0..25 { add_site(edit state, "{i}") })
 }
 
-test "a level is saved at a real site, and never changed or removed" {
+test "a level is saved at a real site and never changed, and only the engineer removes it" {
   expect is_allowed("tess", state => record(edit state, reference, 0, [60, 61]))
-  expect not is_allowed("tess", state => record(edit state, reference, 0, [59, 61]))
-  expect not is_allowed("tess", state => record(edit state, reference, 0, [none, 61]))
-  expect not is_allowed("tess", state => record(edit state, "nowhere", 0, [60]))
-  expect not is_allowed("ann", state => state.recordings.remove(("elm", reference, 0)))
+
+  member = each("ann", "tess", "dee", "bo", "")
+  expect not is_allowed(member, state => record(edit state, reference, 0, [59, 61]))
+  expect not is_allowed(member, state => record(edit state, reference, 0, [none, 61]))
+  expect not is_allowed(member, state => record(edit state, "nowhere", 0, [60]))
+
+  is_engineer = member == "ann"
+  expect is_allowed(member, state => record(edit state, reference, 0, [none])) == is_engineer
+  expect is_allowed(member, state => state.recordings.remove(("elm", reference, 0))) == is_engineer
 }
 
 const calm = Weather { wind_speed: 0, wind_from: 0, rain: false }
