@@ -1,13 +1,7 @@
 # Notes
 
 ## Open questions about the spec
-- **Should residents see a site's `last_level`?** Its ticket adds it to the list of sites, which
-  residents may ask for, and doesn't mention them. But a resident who kept asking could then follow
-  the sound in each neighbor's yard, which rule 8 forbids. So the rule is kept: a resident's list has
-  just each `id` and `name`. The field is left out, since null would say that a site has no levels.
-  To show it to them, rule 8 has to change.
-
-README.md has the limits of the answers that the owner has settled.
+None. README.md has the limits of the answers that the owner has settled.
 
 ## Rules that must always hold
 1. Decibels are averaged as sound energy, so splitting a period never changes its result beyond
@@ -34,6 +28,7 @@ README.md has the limits of the answers that the owner has settled.
 11. A survey's paired and unpaired quarter hours add up exactly to it.
 12. A site's last level is one that was saved for that site, with its own start and end, and none of
     its saved levels ends later.
+13. Once a password is changed, neither the old one nor an earlier session works.
 
 ## Other rules that a user would notice
 - A post can't replace a saved level. Sending the same one again is harmless, and a post that gives
@@ -75,6 +70,8 @@ README.md has the limits of the answers that the owner has settled.
   since nothing confirms it.
 - A study has one engineer, one reference and one time zone, for good. Studies, sites and accounts
   can't be deleted.
+- Changing a password with a wrong `password` gets 403. After five, it allows one try in 30 s. A
+  `new_password` that's the same as the old is accepted, and only ends the earlier sessions.
 - A site has one key at a time, so a new one ends the old.
 - A disturbance of over 366 days gets 400.
 - Quotas, which give 409: 200 studies for an engineer. For a study, 24 yards, 2,000 people, 10,000

@@ -59,8 +59,13 @@ engineer should check a name before adding it.
 ## Routes
 
 `POST /join` and `POST /login` take a `name` and a `password`, and return a bearer `token`.
-`POST /logout` ends it. `POST /studies` takes a `name` and an IANA `time_zone`, and makes you that
-study's engineer. `GET /studies` lists the studies that you're in.
+`POST /logout` ends it. `POST /password` takes your current `password`, even just after logging in,
+and a `new_password`, under the rules for joining. It ends all of your earlier sessions, and returns a
+new `token`. **Meters' keys keep working, so replace them after a leak,** and check each study's people.
+**A forgotten password can't be recovered.**
+
+`POST /studies` takes a `name` and an IANA `time_zone`, and makes you that study's engineer.
+`GET /studies` lists the studies that you're in.
 
 The rest begin with `/studies/:study`. The roles are `resident`, `designer`, `technician` and the
 engineer, and each may do all that those before it may.
@@ -288,8 +293,8 @@ these limits:
   away that pair's levels.
 - Only the right roles change a study's settings, people, sites, weather, traffic, disturbances and
   report, by any route. That's checked on every change too.
-- Only tested: signing in, issuing and ending keys, that a key works on no other route, and that each
-  role is let in where it should be.
+- Only tested: signing in, that changing a password ends the old one and every earlier session, issuing
+  and ending keys, that a key works on no other route, and that each role is let in where it should be.
 
 **The rest**
 - The quotas in NOTES.md are checked on every change, and each is tested at its exact limit.

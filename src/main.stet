@@ -46,8 +46,8 @@ claim never uses access.permit_for_anyone_in except [
 fn add_routes(edit router: http.Router<Text>) {
   claim before http.Router.adds(_, route, _) {
     privacy.covers(route.text)
-      or route.text is "POST /join" | "POST /login" | "POST /logout" | "POST /studies"
-        | "GET /studies" | "GET /healthz"
+      or route.text is "POST /join" | "POST /login" | "POST /logout" | "POST /password"
+        | "POST /studies" | "GET /studies" | "GET /healthz"
   }
 
   accounts.add_routes(edit router)

@@ -300,7 +300,7 @@ test "a thief who logs in while the password is changed keeps no session" with s
     })
 
     expect replies[0].status() == 200
-    if replies[1].status() == 200 {
+    if replies[1].status() != 401 {
       expect as_user("thief").with_login(replies[1]).get("/studies").status() == 401
     }
   })
@@ -2719,6 +2719,7 @@ fn set_up_customer(name: Str) -> Customer {
 
   (technician, designer, resident) = (people[0], people[1], people[2])
   (leaver, spare) = (sign_up("{name}-leaver"), log_in(name))
+  _ = change_password(sign_up("{name}-careful"), "{name}-careful password", "{name}'s new password")
   leaver_id = study.set_role("{name}-leaver", "technician").text_at("id")
 
   yard = study.add_yard("{name}'s yard")
