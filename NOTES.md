@@ -64,16 +64,24 @@ None. README.md has the limits of the answers that the owner has settled.
 - A margin takes Student's t to two places, as a printed table has it. The reductions that leave out
   a date aren't rounded at all.
 - A quarter hour with rain or strong wind is unpaired for `few_seconds`, if its traffic is reported.
-  A usable one with no vehicles is never `taken`, since an empty road is like no other.
+  So is one in which longer intervals are out of step, even by a second, and the other survey's may
+  then count as `other_wind`. A usable one with no vehicles is never `taken`, since an empty road is
+  like no other.
 - Until the surveys are set, reductions and pairs get 409.
 - An engineer adds people by name, without asking them, and can't add a name that's an email address,
-  since nothing confirms it.
+  since nothing confirms it. A member can't leave a study, and no reply names its engineer, so a
+  stranger's study and report can pass for the real ones. Tell residents the study's `id`. Nothing
+  limits how many studies someone is added to, and a change of their role in any of them can turn
+  their retry with an `idempotency-key` into 409 `already_done`.
 - A study has one engineer, one reference and one time zone, for good. Studies, sites and accounts
   can't be deleted.
-- Changing a password with a wrong `password` gets 403. After five, it allows one try in 30 s. A
+- Changing a password with a wrong `password` gets 403, and repeated guesses are slowed down. A
   `new_password` that's the same as the old is accepted, and only ends the earlier sessions.
 - A site has one key at a time, so a new one ends the old.
 - A disturbance of over 366 days gets 400.
 - Quotas, which give 409: 200 studies for an engineer. For a study, 24 yards, 2,000 people, 10,000
   disturbances, and 732 days' worth each of weather and traffic. For a site,
   732 days' worth of quarter hours that have levels.
+- A meter that's left on is full after two years, until the engineer deletes some of its levels.
+  Weather and traffic may be dated far in the future. They count toward their quotas, and can only be
+  looked for 31 days at a time.

@@ -300,7 +300,8 @@ these limits:
 - The quotas in NOTES.md are checked on every change, and each is tested at its exact limit.
 - Posts, deletions and reports that race, crashes and disk faults are only tested.
 - test/largest.stet runs the largest study through the built server: 24 yards, with two 31-day surveys
-  of one-second levels. Its reductions take about 4 s, and so does publishing them. It opens the
+  of one-second levels. Its reductions take 4 to 10 s, by the machine, and so does publishing them. It opens the
   report 100 times at once, fills the two-year quotas, lists the sites while one of them is full, and
   deletes 31 days of its levels.
 - Measured by hand: with two years of levels at each of 25 sites, the list of sites takes under 0.05 s.
+  Deleting 31 days of a site's levels takes about 0.3 s.

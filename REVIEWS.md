@@ -107,3 +107,7 @@ None breaks README.md or NOTES.md. The worst is first, and the set-up is as in t
     but with no mistake made. And a technician's 24 posts of weather, dated between 2100 and 9900, fill
     that quota, so that real rain gets 409. Finding them to delete takes asking for 31 days at a time.
     Should weather in the future be refused, as levels are?
+
+## What the owner decided
+Gaps 1, 4, 8, 9 and 11 were mended, and README.md has their rules. The other gaps stay as built, and
+README.md or NOTES.md gives each limit.
