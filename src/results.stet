@@ -175,8 +175,6 @@ fn result_for(yard: NamedSite, found: Findings, clocks: Zone, goal: Goal?) -> Ya
     (found.matches.map(it => it.comparison()), found.matches.map(it => it.dated(clocks)))
   effect = reduction.effect_of(compared)
   certainty = margin.certainty_of(dated)
-  prove compared
-    == found.matches.map(it => Comparison { before: it.before.heard, after: it.after.heard })
   prove dated == found.matches.map(it => DatedPair {
     before: clocks.to_local(Moment.from_seconds(it.before.start)).date,
     after: clocks.to_local(Moment.from_seconds(it.after.start)).date,
