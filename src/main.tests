@@ -76,6 +76,38 @@ fn Fixture.post_traffic(self, from: Str, to: Str, vehicles: Int, trucks: Int = 1
   @post("/traffic", body.finish())
 }
 
+// Reports both the weather and the traffic. Two periods that get the defaults are alike.
+fn Fixture.report_conditions(
+  self,
+  from: Str,
+  length: Duration,
+  wind_speed: F64 = 2.0,
+  wind_from: Int = 270,
+  vehicles: Int = 4_000,
+) {
+  to = time_after(from, length.seconds())
+  expect @post_weather(from, to, wind_speed, wind_from).status() == 204
+  expect @post_traffic(from, to, vehicles).status() == 204
+}
+
+// Logs a steady `level` at the yard, and another at the reference. Each meter's intervals are in
+// seconds.
+fn Fixture.log_both(
+  self,
+  yard: Str,
+  from: Str,
+  length: Duration,
+  level: Str,
+  at_reference: Str = "76",
+  yard_interval: Int = 900,
+  reference_interval: Int = 900,
+) {
+  @log(yard, from, yard_interval, [(length.seconds() / yard_interval, level)])
+  @log("reference", from, reference_interval, [
+    (length.seconds() / reference_interval, at_reference),
+  ])
+}
+
 fn Fixture.summary(self, site: Str, from: Str, to: Str) -> Reply {
   @get("/sites/{site}/summary?from={from}&to={to}")
 }
@@ -92,6 +124,15 @@ fn Fixture.set_surveys(self, before: (Str, Str), after: (Str, Str)) -> Reply {
     .object("after", period(after.0, after.1))
   @engineer.put("{@path}/surveys", body.finish())
 }
+
+// Every helper takes a time as a reply shows it, which is in UTC and has no milliseconds.
+fn time_after(from: Str, seconds: Int) -> Text {
+  start = time.parse(from) else panic("that's a time")
+  time.format(start + 1s * seconds).replace(".000Z", "Z")
+}
+
+// Levels from here on cross midnight in UTC.
+const near_midnight: Str = "2026-05-01T23:30:00Z"
 
 const may_day: (Str, Str) = ("2026-05-01T00:00:00Z", "2026-05-02T00:00:00Z")
 const october_day: (Str, Str) = ("2026-10-01T00:00:00Z", "2026-10-02T00:00:00Z")
@@ -192,6 +233,7 @@ test "levels that can't be right are refused" with scenarios {
   with_server(() => {
     (study, noon) = (new_study("ann"), "2026-05-01T12:00:00Z")
     expect study.post_levels("reference", noon, 1, "0,140,null").status() == 204
+    expect study.post_levels("reference", "2026-05-01T12:00:00.000Z", 1, "0").status() == 204
     expect study.post_levels("nowhere", noon, 1, "60").status() == 404
     for levels in ["", "-0.01", "140.01", "60.001", "1e400", "60,".repeat(48) + "60"] {
       expect study.post_levels("reference", noon, 3_600, levels).status() == 400
@@ -720,7 +762,7 @@ test "while posts race, the list has a whole level that's no earlier than the ca
     (study, yard) = utc_study()
 
     // Each is 20 minutes long, so neighbors share a stored row.
-    times = [0, 1_200, 2_400, 3_600].map(model_time)
+    times = [0, 1_200, 2_400, 3_600].map(second => time_after(near_midnight, second))
     levels = [0, 1, 2].map(i => level_json(times[i], times[i + 1], "6{i}.00"))
     seen = simulate(only: [], () => {
       tasks.map_index(3, i => {
@@ -835,23 +877,6 @@ test "a goal and surveys that are set at once are both kept" with scenarios {
   })
 }
 
-// Reports an hour's wind and traffic, and the levels at the reference and at one yard.
-fn Fixture.measure_hour(
-  self,
-  hour: Str,
-  yard: Str,
-  levels: (Str, Str),
-  wind_from: Int,
-  vehicles: Int,
-) {
-  from = "{hour}:00:00Z"
-  to = time.format((time.parse(from) else panic("that's a time")) + 1h)
-  expect @post_weather(from, to, 3.0, wind_from).status() == 204
-  expect @post_traffic(from, to, vehicles).status() == 204
-  expect @post_levels(yard, from, 60, List.filled(60, levels.0).join(",")).status() == 204
-  expect @post_levels("reference", from, 60, List.filled(60, levels.1).join(",")).status() == 204
-}
-
 test "a designer sees each yard's reduction, from like periods only" with scenarios {
   with_server(() => {
     study = new_study("ann")
@@ -861,12 +886,17 @@ test "a designer sees each yard's reduction, from like periods only" with scenar
     _ = study.set_surveys(may_day, october_day)
 
     // Only the first and the last of these are alike and within the surveys.
-    study.measure_hour("2026-05-01T12", yard, ("70", "80"), wind_from: 90, vehicles: 4_000)
-    study.measure_hour("2026-05-01T13", yard, ("75", "80"), wind_from: 180, vehicles: 4_000)
-    study.measure_hour("2026-05-02T00", yard, ("79", "80"), wind_from: 270, vehicles: 4_000)
-    study.measure_hour("2026-10-01T01", yard, ("40", "80"), wind_from: 270, vehicles: 4_000)
-    study.measure_hour("2026-10-01T02", yard, ("45", "80"), wind_from: 90, vehicles: 1_000)
-    study.measure_hour("2026-10-01T23", yard, ("60", "78.5"), wind_from: 100, vehicles: 3_500)
+    for (from, level, at_reference, wind_from, vehicles) in [
+      ("2026-05-01T12:00:00Z", "70", "80", 90, 4_000),
+      ("2026-05-01T13:00:00Z", "75", "80", 180, 4_000),
+      ("2026-05-02T00:00:00Z", "79", "80", 270, 4_000),
+      ("2026-10-01T01:00:00Z", "40", "80", 270, 4_000),
+      ("2026-10-01T02:00:00Z", "45", "80", 90, 1_000),
+      ("2026-10-01T23:00:00Z", "60", "78.5", 100, 3_500),
+    ] {
+      study.report_conditions(from, 1h, 3.0, wind_from, vehicles)
+      study.log_both(yard, from, 1h, level, at_reference, yard_interval: 60, reference_interval: 60)
+    }
 
     reply = designer.get("{study.path}/reductions")
     expect reply.json_at("yards.0.effect")
@@ -890,9 +920,15 @@ test "neither a quieter road nor a mower that has gone is credited to the wall" 
     study = new_study("ann")
     yard = study.add_yard("12 Elm")
     _ = study.set_surveys(may_day, october_day)
-    study.measure_hour("2026-05-01T12", yard, ("null", "80"), wind_from: 90, vehicles: 4_000)
+    for (from, level, at_reference) in [
+      ("2026-05-01T12:00:00Z", "null", "80"),
+      ("2026-10-01T12:00:00Z", "65", "75"),
+    ] {
+      study.report_conditions(from, 1h, wind_speed: 3.0, wind_from: 90)
+      study.log_both(yard, from, 1h, level, at_reference, yard_interval: 60, reference_interval: 60)
+    }
+
     _ = study.post_levels(yard, "2026-05-01T12:00:00Z", 180, "95" + ",70".repeat(19))
-    study.measure_hour("2026-10-01T12", yard, ("65", "75"), wind_from: 90, vehicles: 4_000)
     _ = study.disturb(yard, "2026-05-01T12:00:00Z", "2026-05-01T12:03:00Z")
 
     reply = study.get("/reductions")
@@ -1026,22 +1062,17 @@ test "meters that log each minute get a reduction, though they're out of step" w
   })
 }
 
-// Posts an hour at the yard before the wall and one after, while the reference hears 76.
-fn Fixture.log_hourly(self, yard: Str, before: Str, after: Str, at_reference: Int = 60) {
-  for (from, level) in [(hour_before.0, before), (hour_after.0, after)] {
-    @log(yard, from, 3_600, [(1, level)])
-    @log("reference", from, at_reference, [(3_600 / at_reference, "76")])
-  }
-}
-
 const quarter_past_after: Str = "2026-10-01T15:15:00Z"
 
 test "an hourly level isn't paired if the wind turned in it, or wasn't all reported"
     with scenarios {
-  (at_reference, is_reported) = (each(60, 3_600), each(true, false))
+  (interval, is_reported) = (each(60, 3_600), each(true, false))
   with_server(() => {
     (study, yard) = afternoon_study()
-    study.log_hourly(yard, "66", "61.67", at_reference)
+    for (from, level) in [(hour_before.0, "66"), (hour_after.0, "61.67")] {
+      study.log_both(yard, from, 1h, level, yard_interval: 3_600, reference_interval: interval)
+    }
+
     changed = if is_reported {
       study.post_weather(quarter_past_after, hour_after.1, 2.0, 90)
     } else {
@@ -1059,7 +1090,10 @@ test "an hourly level isn't paired if the wind turned in it, or wasn't all repor
 test "an hourly level is paired only if every two of its winds are similar" with scenarios {
   with_server(() => {
     (study, yard) = afternoon_study()
-    study.log_hourly(yard, "66", "58")
+    for (from, level) in [(hour_before.0, "66"), (hour_after.0, "58")] {
+      study.log_both(yard, from, 1h, level, yard_interval: 3_600, reference_interval: 60)
+    }
+
     _ = study.post_weather(quarter_past_after, hour_after.1, 3.0, 300)
     alike = study.get("/reductions")
     expect counts_in(alike) == [4, 4, 4] and alike.json_at("yards.0.effect.reduction") == "8.0"
@@ -1078,7 +1112,7 @@ test "a level of over a minute needs a like wind outside the survey too" with sc
     (study, yard) = afternoon_study(end: "15:15")
 
     // The quarter hour has just enough seconds if the one at the end of this first level counts.
-    from = time.format((time.parse(hour_before.0) else panic("that's a time")) - 1s * (seconds - 1))
+    from = time_after(hour_before.0, 1 - seconds)
     for site in [yard, "reference"] {
       study.log(site, from, seconds, [(1, "66")])
       study.log(site, "2026-05-01T15:00:01Z", 674, [(1, "66")])
@@ -1118,7 +1152,10 @@ fn Fixture.publish(self) -> Reply { @post("/report", "") }
 test "a resident sees the reductions as they were when the engineer last published" with scenarios {
   with_server(() => {
     (study, yard) = afternoon_study()
-    study.log_hourly(yard, "66", "58")
+    for (from, level) in [(hour_before.0, "66"), (hour_after.0, "58")] {
+      study.log_both(yard, from, 1h, level, yard_interval: 3_600, reference_interval: 60)
+    }
+
     (resident, designer) = (study.member("resident"), study.member("designer"))
     (report, reductions) = ("{study.path}/report", "{study.path}/reductions")
     expect resident.get(reductions).status() == 403
@@ -1184,24 +1221,11 @@ test "of reports that are published at once, the one that stays has all that cam
 // Returns a study whose surveys are four whole days in UTC.
 fn four_day_study(time_zone: Str = "UTC") -> Fixture {
   study = new_study("ann", time_zone)
-  _ = study.set_surveys(
+  study.set_like_surveys(
     (may_day.0, "2026-05-05T00:00:00Z"),
     (october_day.0, "2026-10-05T00:00:00Z"),
   )
   study
-}
-
-fn quarter_after(from: Str) -> Text {
-  time.format((time.parse(from) else panic("it's a time")) + 15m)
-}
-
-// Measures the quarter hour at `start`, such as "05-01T15:00", in the usual wind and traffic.
-fn Fixture.visit(self, yard: Str, start: Str, level: Str, at_reference: Str = "76") {
-  from = "2026-{start}:00Z"
-  expect @post_weather(from, quarter_after(from), 2.0, 270).status() == 204
-  expect @post_traffic(from, quarter_after(from), 4_000).status() == 204
-  @log(yard, from, 900, [(1, level)])
-  @log("reference", from, 900, [(1, at_reference)])
 }
 
 // Adds a yard, and visits it at 15:00 on the first dates of each survey. It hears 66 before the
@@ -1213,8 +1237,8 @@ fn Fixture.add_visited_yard(
 ) -> Text {
   yard = @add_yard("A yard")
   for i, level in later {
-    @visit(yard, "05-0{i + 1}T15:00", "66")
-    @visit(yard, "10-0{i + 1}T15:00", level, later_at_reference[i])
+    @log_both(yard, "2026-05-0{i + 1}T15:00:00Z", 15m, "66")
+    @log_both(yard, "2026-10-0{i + 1}T15:00:00Z", 15m, level, later_at_reference[i])
   }
 
   yard
@@ -1268,8 +1292,8 @@ test "each survey's dates are left out in turn, and the fewer of them choose t" 
       ("02T15:00", "58"),
       ("03T15:00", "60"),
     ] {
-      study.visit(yard, "05-0{i + 1}T15:00", "66")
-      study.visit(yard, "10-{start}", level)
+      study.log_both(yard, "2026-05-0{i + 1}T15:00:00Z", 15m, "66")
+      study.log_both(yard, "2026-10-{start}:00Z", 15m, level)
     }
 
     reply = study.get("/reductions")
@@ -1284,8 +1308,8 @@ test "dates go by the study's clocks" with scenarios {
     study = four_day_study(time_zone)
     yard = study.add_yard("12 Elm")
     for start in ["01T03:00", "01T15:00", "02T15:00"] {
-      study.visit(yard, "05-{start}", "66")
-      study.visit(yard, "10-{start}", "58")
+      study.log_both(yard, "2026-05-{start}:00Z", 15m, "66")
+      study.log_both(yard, "2026-10-{start}:00Z", 15m, "58")
     }
 
     expect certainty_in(study.get("/reductions")) == certainty
@@ -1297,9 +1321,9 @@ test "a date counts only if a quarter hour that's paired begins on it" with scen
   with_server(() => {
     study = four_day_study()
     yard = study.add_visited_yard(["58", "58"])
-    study.visit(yard, "05-02T23:45", "66")
-    study.visit(yard, "05-03T15:00", "66")
-    study.visit(yard, "10-03T15:00", "58")
+    study.log_both(yard, "2026-05-02T23:45:00Z", 15m, "66")
+    study.log_both(yard, "2026-05-03T15:00:00Z", 15m, "66")
+    study.log_both(yard, "2026-10-03T15:00:00Z", 15m, "58")
     _ = study.post_traffic("2026-05-03T15:00:00Z", "2026-05-03T15:15:00Z", 4_400)
 
     reply = study.get("/reductions")
@@ -1317,12 +1341,8 @@ test "surveys in which the clocks go forward can have pairs on 33 dates" with sc
     after = ("2026-03-01T05:45:00Z", "2026-04-01T05:45:00Z")
     study.set_like_surveys(before, after)
     for ((from, _), level) in [(before, "66"), (after, "58")] {
-      first = time.parse(from) else panic("it's a time")
-      for at in [first]
-          + List.filled_by(31, i => first + 24h * i + 12h)
-          + [first + 31 * 24h - 15m] {
-        study.log(yard, time.format(at), 900, [(1, level)])
-        study.log("reference", time.format(at), 900, [(1, "76")])
+      for offset in [0s] + List.filled_by(31, i => 24h * i + 12h) + [31 * 24h - 15m] {
+        study.log_both(yard, time_after(from, offset.seconds()), 15m, level)
       }
     }
 
@@ -1428,12 +1448,14 @@ test "each unpaired quarter hour counts under the first reason that applies" wit
 
     for (start, weather, traffic) in quarters {
       from = "2026-{start}:00Z"
-      for site in [yard, "reference"] { study.log(site, from, 900, [(1, "66")]) }
+      study.log_both(yard, from, 15m, "66", at_reference: "66")
       if weather is some((wind_from, rain)) {
-        _ = study.post_weather(from, quarter_after(from), 2.0, wind_from, rain)
+        _ = study.post_weather(from, time_after(from, 900), 2.0, wind_from, rain)
       }
 
-      if traffic is some(vehicles) { _ = study.post_traffic(from, quarter_after(from), vehicles) }
+      if traffic is some(vehicles) {
+        _ = study.post_traffic(from, time_after(from, 900), vehicles)
+      }
     }
 
     reply = study.get("/sites/{yard}/pairs")
@@ -1447,12 +1469,12 @@ test "the reason is the wind if the other survey has nothing usable, and the tra
     with scenarios {
   with_server(() => {
     (study, yard) = afternoon_study()
-    for site in [yard, "reference"] { study.log(site, hour_before.0, 900, [(4, "66")]) }
+    study.log_both(yard, hour_before.0, 1h, "66", at_reference: "66")
     early = study.get("/sites/{yard}/pairs")
     expect unpaired_in(early, "before") == [0, 0, 0, 4, 0, 0, 0]
     expect unpaired_in(early, "after") == [0, 0, 4, 0, 0, 0, 0]
 
-    for site in [yard, "reference"] { study.log(site, hour_after.0, 900, [(4, "66")]) }
+    study.log_both(yard, hour_after.0, 1h, "66", at_reference: "66")
     for (from, to) in [hour_before, hour_after] { _ = study.post_traffic(from, to, 0) }
     empty = study.get("/sites/{yard}/pairs")
     for side in ["before", "after"] { expect unpaired_in(empty, side) == [0, 0, 0, 0, 4, 0, 0] }
@@ -1469,12 +1491,6 @@ fn week_study() -> (Fixture, Text) {
   )
   expect study.set_goal(goal_of("5")).status() == 200
   (study, yard)
-}
-
-// Logs some quarter hours at both meters from `start`, such as "05-01T15:00".
-fn Fixture.hear(self, yard: Str, start: Str, quarters: Int, level: Str, at_reference: Str = "76") {
-  @log(yard, "2026-{start}:00Z", 900, [(quarters, level)])
-  @log("reference", "2026-{start}:00Z", 900, [(quarters, at_reference)])
 }
 
 // The first yard's verdict, and the wall's.
@@ -1494,8 +1510,8 @@ test "a night isn't paired with an afternoon, though the same traffic is posted 
   with_server(() => {
     (study, yard) = week_study()
     for date in 1..=3 {
-      study.hear(yard, "05-0{date}T03:00", 4, "50.97", at_reference: "64")
-      study.hear(yard, "10-0{date}T15:00", 4, "56.97")
+      study.log_both(yard, "2026-05-0{date}T03:00:00Z", 1h, "50.97", at_reference: "64")
+      study.log_both(yard, "2026-10-0{date}T15:00:00Z", 1h, "56.97")
     }
 
     reply = study.get("/reductions")
@@ -1514,8 +1530,8 @@ test "a pair's reference levels may be 5 dB apart, but no more" with scenarios {
     each(("53", "71", 1), ("63", "81", 1), ("53", "70.99", 0), ("63", "81.01", 0), ("58", "0", 0))
   with_server(() => {
     (study, yard) = week_study()
-    study.hear(yard, "05-01T15:00", 1, "66")
-    study.hear(yard, "10-01T15:00", 1, level, at_reference)
+    study.log_both(yard, "2026-05-01T15:00:00Z", 15m, "66")
+    study.log_both(yard, "2026-10-01T15:00:00Z", 15m, level, at_reference)
 
     reply = study.get("/reductions")
     expect counts_in(reply) == [1, 1, pairs]
@@ -1527,9 +1543,9 @@ test "a quarter hour that's unlike at the reference is passed over for one that'
     with scenarios {
   with_server(() => {
     (study, yard) = week_study()
-    study.hear(yard, "05-01T15:00", 1, "56", at_reference: "64")
-    study.hear(yard, "05-01T15:15", 1, "66")
-    study.hear(yard, "10-01T15:00", 1, "58")
+    study.log_both(yard, "2026-05-01T15:00:00Z", 15m, "56", at_reference: "64")
+    study.log_both(yard, "2026-05-01T15:15:00Z", 15m, "66")
+    study.log_both(yard, "2026-10-01T15:00:00Z", 15m, "58")
 
     pairs = study.get("/sites/{yard}/pairs")
     expect starts_in(pairs) == ["05-01T15:15 10-01T15:00"]
@@ -1542,11 +1558,11 @@ test "the reason is the reference if those that are close to it have other wind 
     with scenarios {
   with_server(() => {
     (study, yard) = week_study()
-    study.hear(yard, "05-01T15:00", 1, "56", at_reference: "64")
-    study.hear(yard, "05-01T15:15", 2, "66")
+    study.log_both(yard, "2026-05-01T15:00:00Z", 15m, "56", at_reference: "64")
+    study.log_both(yard, "2026-05-01T15:15:00Z", 30m, "66")
     _ = study.post_traffic("2026-05-01T15:15:00Z", "2026-05-01T15:30:00Z", 2_000)
     _ = study.post_weather("2026-05-01T15:30:00Z", "2026-05-01T15:45:00Z", 2.0, 90)
-    study.hear(yard, "10-01T15:00", 1, "58")
+    study.log_both(yard, "2026-10-01T15:00:00Z", 15m, "58")
 
     pairs = study.get("/sites/{yard}/pairs")
     expect unpaired_in(pairs, "before") == [0, 0, 669, 1, 1, 1, 0]
@@ -1573,8 +1589,8 @@ test "a yard is unsure if it's over 30 dB quieter or louder, and keeps its figur
   with_server(() => {
     (study, yard) = week_study()
     for date in 1..=3 {
-      study.hear(yard, "05-0{date}T15:00", 4, before)
-      study.hear(yard, "10-0{date}T15:00", 4, after)
+      study.log_both(yard, "2026-05-0{date}T15:00:00Z", 1h, before)
+      study.log_both(yard, "2026-10-0{date}T15:00:00Z", 1h, after)
     }
 
     expect study.findings() == findings
@@ -1588,9 +1604,9 @@ test "one pair from a dead microphone makes a yard unsure, until it's set aside"
   with_server(() => {
     (study, yard) = week_study()
     for date in 1..=3 {
-      study.hear(yard, "05-0{date}T15:00", 4, "66")
-      study.hear(yard, "10-0{date}T15:00", 1, if date == 1 { "0" } else { "58" })
-      study.hear(yard, "10-0{date}T15:15", 3, "58")
+      study.log_both(yard, "2026-05-0{date}T15:00:00Z", 1h, "66")
+      study.log_both(yard, "2026-10-0{date}T15:00:00Z", 15m, if date == 1 { "0" } else { "58" })
+      study.log_both(yard, "2026-10-0{date}T15:15:00Z", 45m, "58")
     }
 
     expect study.findings() == "12 3 3 8.4 2.4 unsure unsure"
@@ -1603,11 +1619,11 @@ test "two more hours of good levels don't take a verdict away" with scenarios {
   with_server(() => {
     (study, yard) = week_study()
     for date in 1..=3 {
-      study.hear(yard, "05-0{date}T15:00", 4, "66")
-      study.hear(yard, "10-0{date}T15:00", 4, "56")
+      study.log_both(yard, "2026-05-0{date}T15:00:00Z", 1h, "66")
+      study.log_both(yard, "2026-10-0{date}T15:00:00Z", 1h, "56")
     }
 
-    study.hear(yard, "05-01T16:00", 8, "66")
+    study.log_both(yard, "2026-05-01T16:00:00Z", 2h, "66")
     expect study.findings() == "12 3 3 10.0 0.5 met met"
   })
 }
@@ -1617,8 +1633,10 @@ test "nor does logging the whole of either survey" with scenarios {
   with_server(() => {
     (study, yard) = week_study()
     for (month, level) in [("05", "66"), ("10", "56")] {
-      (from, quarters) = if month == whole { ("00:00", 96) } else { ("15:00", 4) }
-      for date in 1..=7 { study.hear(yard, "{month}-0{date}T{from}", quarters, level) }
+      (from, length) = if month == whole { ("00:00", 24h) } else { ("15:00", 1h) }
+      for date in 1..=7 {
+        study.log_both(yard, "2026-{month}-0{date}T{from}:00Z", length, level)
+      }
     }
 
     expect study.findings() == "28 7 7 10.0 0.5 met met"
@@ -1633,10 +1651,10 @@ test "later quarter hours choose in rounds, and closeness comes before a date's 
   )
   with_server(() => {
     (study, yard) = week_study()
-    study.hear(yard, "05-01T15:00", 2, "66")
-    study.hear(yard, "05-02T15:00", 1, "66")
-    study.hear(yard, "10-01T15:00", 3, "58")
-    study.hear(yard, "10-02T15:00", 1, "58")
+    study.log_both(yard, "2026-05-01T15:00:00Z", 30m, "66")
+    study.log_both(yard, "2026-05-02T15:00:00Z", 15m, "66")
+    study.log_both(yard, "2026-10-01T15:00:00Z", 45m, "58")
+    study.log_both(yard, "2026-10-02T15:00:00Z", 15m, "58")
     _ = study.post_traffic("2026-05-02T15:00:00Z", "2026-05-02T15:15:00Z", vehicles)
 
     pairs = study.get("/sites/{yard}/pairs")
@@ -1654,8 +1672,7 @@ test "the engineer can replace a log that went to the wrong site, and the report
   with_server(() => {
     ((study, yard), (from, to)) = (week_study(), hour_before)
     for (hour, level) in [(from, "76"), (hour_after.0, "58")] {
-      study.log(yard, hour, 60, [(60, level)])
-      study.log("reference", hour, 60, [(60, "76")])
+      study.log_both(yard, hour, 1h, level, yard_interval: 60, reference_interval: 60)
     }
 
     report = study.publish()
@@ -1748,10 +1765,17 @@ test "whatever fails, an interval is deleted whole or not at all, and its neighb
   set_time_limit(5m)
   with_server(() => {
     (study, yard) = utc_study()
-    study.log(yard, model_time(0), 1_200, [(3, "70")])
-    removal = simulate(() => study.delete_levels(yard, model_time(1), model_time(1_201)))
+    study.log(yard, near_midnight, 1_200, [(3, "70")])
+    removal = simulate(
+      () => study.delete_levels(
+        yard,
+        time_after(near_midnight, 1),
+        time_after(near_midnight, 1_201),
+      )
+    )
     used = [0, 1_200, 2_400].map(from => {
-      study.summary(yard, model_time(from), model_time(from + 1_200)).int_at("seconds.used")
+      study.summary(yard, time_after(near_midnight, from), time_after(near_midnight, from + 1_200))
+        .int_at("seconds.used")
     })
 
     expect used == [1_200, 0, 1_200]
@@ -1786,8 +1810,7 @@ const roles: List<Text> = ["stranger", "resident", "designer", "technician", "en
 fn measured_study() -> (Fixture, Text, List<Attempt>) {
   (study, yard) = afternoon_study()
   for (from, level) in [(hour_before.0, "66"), (hour_after.0, "58")] {
-    study.log(yard, from, 900, [(4, level)])
-    study.log("reference", from, 900, [(4, "76")])
+    study.log_both(yard, from, 1h, level)
   }
 
   goal = study.set_goal(goal_of("7", 50, [(yard, 4)])).body
@@ -1939,11 +1962,6 @@ type Step =
   | weather_deleted(QuarterIndex)
   | levels_deleted(Tick, Ticks)
 
-// It has no milliseconds, as in a reply.
-fn model_time(second: Int) -> Text {
-  time.format(Moment.from_seconds(1_777_678_200 + second)).replace(".000Z", "Z")
-}
-
 // What the spec says of each second at one site.
 type Model {
   levels: Map<Int, (Level, Int, Int)> = Map(),  // Each has the start and length of its interval.
@@ -1964,8 +1982,12 @@ fn Model.apply(edit self, step: Step, study: Fixture, other_site: Str) {
       }
 
       agrees = new.all((at, level) => (@levels.get(at) else level) == level)
-      reply =
-        study.post_levels("reference", model_time(from), each, "{json.encode(first)},{second}")
+      reply = study.post_levels(
+        "reference",
+        time_after(near_midnight, from),
+        each,
+        "{json.encode(first)},{second}",
+      )
       expect reply.status() == if agrees { 204 } else { 409 }
       if agrees {
         for at, level in new { @levels[at] = level }
@@ -1973,7 +1995,8 @@ fn Model.apply(edit self, step: Step, study: Fixture, other_site: Str) {
     }
     :disturbed(tick, ticks, place) => {
       (from, to) = (50 * tick, 50 * (tick + ticks))
-      body = period(model_time(from), model_time(to)).put("cause", "dog")
+      body =
+        period(time_after(near_midnight, from), time_after(near_midnight, to)).put("cause", "dog")
       sent = match place {
         :here => body.put("site", "reference")
         :elsewhere => body.put("site", other_site)
@@ -1986,25 +2009,32 @@ fn Model.apply(edit self, step: Step, study: Fixture, other_site: Str) {
       }
     }
     :rained(index, rain) => {
-      (from, to) = (model_time(900 * index), model_time(900 * index + 900))
+      (from, to) =
+        (time_after(near_midnight, 900 * index), time_after(near_midnight, 900 * index + 900))
       expect study.post_weather(from, to, 1.0, 0, rain).status() == 204
       @is_windy[index] = false
       if rain { @rainy_quarters.add(index) }
     }
     :blew(index, is_strong) => {
-      (from, to) = (model_time(900 * index), model_time(900 * index + 900))
+      (from, to) =
+        (time_after(near_midnight, 900 * index), time_after(near_midnight, 900 * index + 900))
       expect study.post_weather(from, to, if is_strong { 5.1 } else { 5.0 }, 0).status() == 204
       @is_windy[index] = is_strong
     }
     :weather_deleted(index) => {
-      (from, to) = (model_time(900 * index), model_time(900 * index + 900))
+      (from, to) =
+        (time_after(near_midnight, 900 * index), time_after(near_midnight, 900 * index + 900))
       expect study.engineer.delete("{study.path}/weather?from={from}&to={to}").status() == 204
       @is_windy[index] = false
       _ = @rainy_quarters.swap_remove(index)
     }
     :levels_deleted(tick, ticks) => {
       (from, to) = (50 * tick, 50 * (tick + ticks))
-      expect study.delete_levels("reference", model_time(from), model_time(to)).status() == 204
+      expect study.delete_levels(
+        "reference",
+        time_after(near_midnight, from),
+        time_after(near_midnight, to),
+      ).status() == 204
       @levels.retain((_, level) => not (from <= level.1 < to))
     }
   }
@@ -2026,7 +2056,7 @@ fn Model.check_summary(self, study: Fixture, from: Int, to: Int) {
     }
   }
 
-  reply = study.summary("reference", model_time(from), model_time(to))
+  reply = study.summary("reference", time_after(near_midnight, from), time_after(near_midnight, to))
   expect seconds_at(reply, "seconds") == [used.size, excluded, missing]
   expect reply.int_at("seconds.period") == to - from
   if used.is_empty() {
@@ -2072,18 +2102,22 @@ test "a post is taken just if each interval is a saved one, or overlaps none" (
         [0, 1, 2].filter(i => not gaps[i]).map(i => (slot + i * length, slot + (i + 1) * length))
       fits = sent.all(new => saved.all(it => it == new or it.1 <= new.0 or new.1 <= it.0))
       levels = gaps.map(is_gap => if is_gap { "null" } else { "70" }).join(",")
-      reply = study.post_levels("reference", model_time(300 * slot), 300 * length, levels)
+      reply =
+        study.post_levels("reference", time_after(near_midnight, 300 * slot), 300 * length, levels)
       expect reply.status() == if fits { 204 } else { 409 }
       if fits { saved.extend(sent) }
 
       (from, slots) = deleted else continue
-      removal =
-        study.delete_levels("reference", model_time(300 * from), model_time(300 * (from + slots)))
+      removal = study.delete_levels(
+        "reference",
+        time_after(near_midnight, 300 * from),
+        time_after(near_midnight, 300 * (from + slots)),
+      )
       expect removal.status() == 204
       saved.retain(it => not (from <= it.0 < from + slots))
     }
 
-    summary = study.summary("reference", model_time(0), model_time(8_000))
+    summary = study.summary("reference", near_midnight, time_after(near_midnight, 8_000))
     expect summary.int_at("seconds.used") == 300 * saved.keys().sum(((from, to)) => to - from)
   })
 }
@@ -2106,7 +2140,7 @@ fn model_last_levels(saved: [(Text, Int, Int, Level)], yard: Str) -> List<Text> 
   [yard, "reference"].map(id => {
     own = saved.filter(it => it.0 == id)
     (_, from, to, level) = own.max_by(it => it.2) else return Text("null")
-    level_json(model_time(from), model_time(to), "{level}")
+    level_json(time_after(near_midnight, from), time_after(near_midnight, to), "{level}")
   })
 }
 
@@ -2119,7 +2153,12 @@ test "after each post, a site's last level is the one that ends last of those it
     for post in posts {
       site: Text = if post.is_yard { yard } else { "reference" }
       levels = post.levels.map(level => json.encode(level)).join(",")
-      status = study.post_levels(site, model_time(post.start), post.seconds_each, levels).status()
+      status = study.post_levels(
+        site,
+        time_after(near_midnight, post.start),
+        post.seconds_each,
+        levels,
+      ).status()
       expect status is 204 | 409
       for i, sent in post.levels {
         from = post.start + i * post.seconds_each
@@ -2131,7 +2170,11 @@ test "after each post, a site's last level is the one that ends last of those it
       expect study.last_levels() == model_last_levels(saved, yard)
 
       (from, seconds) = post.deleted else continue
-      expect study.delete_levels(site, model_time(from), model_time(from + seconds)).status() == 204
+      expect study.delete_levels(
+        site,
+        time_after(near_midnight, from),
+        time_after(near_midnight, from + seconds),
+      ).status() == 204
       saved.retain(it => it.0 != site or not (from <= it.1 < from + seconds))
       expect study.last_levels() == model_last_levels(saved, yard)
     }
@@ -2141,7 +2184,7 @@ test "after each post, a site's last level is the one that ends last of those it
 // The next five tests play one road to meters that each log it in their own way. A survey is the
 // middle hour of three, and crosses midnight. Times are in seconds from the start of the three.
 const logged_seconds = 3 * 3_600
-const log_starts: [Int; 2] = [1_777_674_600, 1_790_893_800]  // 22:30 on May 1 and October 1
+const log_starts: List<Text> = ["2026-05-01T22:30:00Z", "2026-10-01T22:30:00Z"]
 
 table Pace    | seconds: Int {
   hourly      | 3_600
@@ -2181,8 +2224,6 @@ data Visit { road: [RoadLevel; 11], yard: Meter, reference: Meter }
 data Logged { from: Int, to: Int, energy: F64? }
 
 fn energy_of(level: F64) -> F64 { F64(10).pow(level / 10.0) }
-
-fn log_time(start: Int, second: Int) -> Text { time.format(Moment.from_seconds(start + second)) }
 
 // What's reported of a quarter hour. Each is `usual`, or at or just past one of README.md's limits.
 table Spell  | tenths: Int | wind_from: Int | rain: Bool | vehicles: Int | trucks: Int {
@@ -2227,11 +2268,11 @@ type QuarterOfLog = Int where 0 <= it < 12
 type OddSpells = [(QuarterOfLog, Spell); 4]
 
 // Reports them, and returns the whole of the three hours' spells.
-fn report_spells(study: Fixture, start: Int, odd: [(QuarterOfLog, Spell)]) -> Spells {
+fn report_spells(study: Fixture, start: Str, odd: [(QuarterOfLog, Spell)]) -> Spells {
   var spells = usual_spells
   for (index, spell) in odd {
     spells[index] = spell
-    (from, to) = (log_time(start, 900 * index), log_time(start, 900 * index + 900))
+    (from, to) = (time_after(start, 900 * index), time_after(start, 900 * index + 900))
     speed = F64(spell.tenths) / 10.0
 
     // An earlier spell's rain would stay.
@@ -2253,7 +2294,7 @@ fn Meter.post(
   self,
   study: Fixture,
   site: Str,
-  start: Int,
+  start: Str,
   heard: [F64],
   lag: Int,
   spells: Spells,
@@ -2261,7 +2302,7 @@ fn Meter.post(
   var at = 60 * @begins.minute + lag
   var intervals = List.filled_by(at, from => Logged { from, to: from + 1, energy: none })
   for (pace, until) in [(@early, 60 * @changes + lag), (@late, logged_seconds)] {
-    first = log_time(start, at)
+    first = time_after(start, at)
     var levels = List<Level?>()
     while at < until and at + pace.seconds <= logged_seconds {
       to = at + pace.seconds
@@ -2291,7 +2332,7 @@ fn Meter.post(
   }
 
   if @mower is some(minute) {
-    (from, to) = (log_time(start, 60 * minute), log_time(start, 60 * minute + 1))
+    (from, to) = (time_after(start, 60 * minute), time_after(start, 60 * minute + 1))
     expect study.disturb(site, from, to).status() == 201
   }
 
@@ -2318,7 +2359,7 @@ fn Visit.post(
   self,
   study: Fixture,
   yard: Str,
-  start: Int,
+  start: Str,
   below: Int,
   lag: Int = 0,
   spells: Spells = usual_spells,
@@ -2339,14 +2380,13 @@ fn Visit.post(
 fn midnight_study() -> (Fixture, Text) {
   study = new_study("ann")
   study.set_like_surveys(
-    (log_time(log_starts[0], 3_600), log_time(log_starts[0], 7_200)),
-    (log_time(log_starts[1], 3_600), log_time(log_starts[1], 7_200)),
+    (time_after(log_starts[0], 3_600), time_after(log_starts[0], 7_200)),
+    (time_after(log_starts[1], 3_600), time_after(log_starts[1], 7_200)),
   )
 
   // A long level that reaches past a survey needs the wind there too.
   for start in log_starts {
-    (from, to) = (log_time(start, 0), log_time(start, logged_seconds))
-    expect study.post_weather(from, to, 2.0, 270).status() == 204
+    expect study.post_weather(start, time_after(start, logged_seconds), 2.0, 270).status() == 204
   }
 
   yard = study.add_yard("12 Elm")
@@ -2519,8 +2559,7 @@ test "usable quarter hours and their levels match a plain model" (visits: [(Visi
     pairs = study.get("/sites/{yard}/pairs")
     for i, side in ["before", "after"] {
       for at, (from, at_yard, at_reference) in paired.map(pair => pair[i]) {
-        start = time.parse(pairs.text_at("pairs.{at}.{side}.from"))
-        expect start == Moment.from_seconds(log_starts[i] + from)
+        expect pairs.text_at("pairs.{at}.{side}.from") == time_after(log_starts[i], from)
         expect number_at(pairs, "pairs.{at}.{side}.yard").is_near(at_yard, 0.0053)
         expect number_at(pairs, "pairs.{at}.{side}.reference").is_near(at_reference, 0.0053)
       }
@@ -2532,16 +2571,16 @@ test "usable quarter hours and their levels match a plain model" (visits: [(Visi
 fn find_sample(
   pairs: Reply,
   path: Str,
-  start: Int,
+  start: Str,
   samples: [(Int, F64, F64)],
   spells: Spells,
 ) -> Int {
-  from = (time.parse(pairs.text_at("{path}.from")) else panic("it's a time")).seconds() - start
-  at = samples.find_where(it => it.0 == from) else panic("{path} isn't usable")
+  from = pairs.text_at("{path}.from")
+  at = samples.find_where(it => time_after(start, it.0) == from) else panic("{path} isn't usable")
   expect number_at(pairs, "{path}.yard").is_near(samples[at].1, 0.0053)
   expect number_at(pairs, "{path}.reference").is_near(samples[at].2, 0.0053)
 
-  spell = spells[from / 900]
+  spell = spells[samples[at].0 / 900]
   expect number_at(pairs, "{path}.weather.wind_speed") == F64(spell.tenths) / 10.0
   expect ["weather.wind_from", "traffic.vehicles_per_hour", "traffic.truck_percent"].map(
     it => pairs.int_at("{path}.{it}")
@@ -2626,7 +2665,7 @@ test "in like conditions, each date that has levels has a pair, as long as there
     for i, month in ["05", "10"] {
       for index, quarters in logged[i] {
         if quarters > 0 {
-          study.hear(yard, "{month}-0{index + 1}T15:00", quarters, "66")
+          study.log_both(yard, "2026-{month}-0{index + 1}T15:00:00Z", 15m * quarters, "66")
         }
       }
     }
@@ -2689,17 +2728,20 @@ test "the pairs match a plain model of the rounds and the ties" (drawn: [[Air?; 
     with scenarios {
   set_time_limit(120s)
   with_server(() => {
-    study = four_day_study("America/Chicago")
+    study = new_study("ann")
+    _ = study.set_surveys(
+      (may_day.0, "2026-05-05T00:00:00Z"),
+      (october_day.0, "2026-10-05T00:00:00Z"),
+    )
     yard = study.add_yard("12 Elm")
     var usable = [List<Usable>(), List<Usable>()]
     for i, month in ["05", "10"] {
       for at, measured in drawn[i] {
         air = measured else continue
         start = "{month}-0{1 + at / 4}T{["04:30", "04:45", "05:00", "05:15"][at % 4]}"
-        (from, speed) = ("2026-{start}:00Z", F64(air.tenths) / 10.0)
-        expect study.post_weather(from, quarter_after(from), speed, air.wind_from).status() == 204
-        expect study.post_traffic(from, quarter_after(from), air.vehicles).status() == 204
-        study.hear(yard, start, 1, "66", "{air.at_reference}")
+        from = "2026-{start}:00Z"
+        study.report_conditions(from, 15m, F64(air.tenths) / 10.0, air.wind_from, air.vehicles)
+        study.log_both(yard, from, 15m, "66", "{air.at_reference}")
         usable[i].push(Usable { from: start, date: (at + 2) / 4, air })
       }
     }
@@ -2738,7 +2780,9 @@ fn set_up_customer(name: Str) -> Customer {
   _ = study.summary(yard, from, to)
   _ = study.set_surveys(may_day, october_day)
   _ = study.get("/sites/{yard}/days?first=2026-05-01&last=2026-05-01")
-  study.measure_hour("2026-10-01T12", yard, ("60", "70"), wind_from: 90, vehicles: 4_000)
+  later = "2026-10-01T12:00:00Z"
+  study.report_conditions(later, 1h, wind_speed: 3.0, wind_from: 90)
+  study.log_both(yard, later, 1h, "60", "70", yard_interval: 60, reference_interval: 60)
   _ = study.get("/sites/{yard}/pairs")
   next_door = study.add_yard("{name}'s other yard")
   _ = study.set_goal(goal_of("7", 1 + own, [(yard, 100 + own), (next_door, 0)]))
