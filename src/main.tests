@@ -21,10 +21,22 @@ fn log_in(name: Str) -> TestClient {
 // A study as its engineer sees it. `path` is the start of each of its routes.
 data Fixture { engineer: TestClient, path: Text }
 
-fn new_study(name: Str, time_zone: Str = "America/Chicago") -> Fixture {
+// Signs up an engineer, who makes a study that has no yards. If it's given `surveys`, it has the
+// same wind and traffic throughout them. Unless a test says so, its clocks aren't UTC's.
+fn new_study(
+  name: Str = "ann",
+  time_zone: Str = "America/Chicago",
+  surveys: Surveys? = none,
+) -> Fixture {
   engineer = sign_up(name)
   body = json.object().put("name", "{name}'s wall").put("time_zone", time_zone).finish()
-  Fixture { engineer, path: "/studies/{engineer.post("/studies", body).text_at("id")}" }
+  study = Fixture { engineer, path: "/studies/{engineer.post("/studies", body).text_at("id")}" }
+  if surveys is some(Surveys { before, after }) {
+    expect study.set_surveys(before, after).status() == 204
+    for (from, to) in [before, after] { study.report_conditions(from, to) }
+  }
+
+  study
 }
 
 fn Fixture.get(self, path: Str) -> Reply { @engineer.get("{@path}{path}") }
@@ -35,7 +47,7 @@ fn Fixture.set_role(self, name: Str, role: Str) -> Reply {
   @post("/people", json.object().put("name", name).put("role", role).finish())
 }
 
-fn Fixture.add_yard(self, name: Str) -> Text {
+fn Fixture.add_yard(self, name: Str = "12 Elm") -> Text {
   @post("/sites", json.object().put("name", name).finish()).text_at("id")
 }
 
@@ -80,12 +92,11 @@ fn Fixture.post_traffic(self, from: Str, to: Str, vehicles: Int, trucks: Int = 1
 fn Fixture.report_conditions(
   self,
   from: Str,
-  length: Duration,
+  to: Str,
   wind_speed: F64 = 2.0,
   wind_from: Int = 270,
   vehicles: Int = 4_000,
 ) {
-  to = time_after(from, length.seconds())
   expect @post_weather(from, to, wind_speed, wind_from).status() == 204
   expect @post_traffic(from, to, vehicles).status() == 204
 }
@@ -149,7 +160,7 @@ test "a study needs a member and a real time zone" with scenarios {
 
 test "a member sees a study only while its engineer lets them" with scenarios {
   with_server(() => {
-    (study, bo) = (new_study("ann"), sign_up("bo"))
+    (study, bo) = (new_study(), sign_up("bo"))
     expect bo.get(study.path).status() == 404
 
     id = study.set_role("bo", "resident").text_at("id")
@@ -169,7 +180,7 @@ test "a member sees a study only while its engineer lets them" with scenarios {
 
 test "a study has its yards and a reference point" with scenarios {
   with_server(() => {
-    study = new_study("ann")
+    study = new_study()
     ids = [study.add_yard("12 Elm"), study.add_yard("14 Elm"), "reference"]
     sites = study.get("/sites")
     expect sites.int_at("sites.size") == 3
@@ -179,7 +190,7 @@ test "a study has its yards and a reference point" with scenarios {
 
 test "levels may be sent again, but a post that contradicts one saves nothing" with scenarios {
   with_server(() => {
-    study = new_study("ann")
+    study = new_study()
     for _ in 0..2 {
       expect study.post_levels("reference", "2026-05-01T12:15:00Z", 60, "70,71.25").status() == 204
     }
@@ -191,7 +202,9 @@ test "levels may be sent again, but a post that contradicts one saves nothing" w
 
 test "a repeat can't give a saved interval another length" with scenarios {
   with_server(() => {
-    ((study, yard), (from, to)) = (utc_study(), hour_before)
+    study = new_study()
+    yard = study.add_yard()
+    (from, to) = hour_before
     for (seconds, status) in [(60, 204), (3_600, 409), (30, 409), (60, 204)] {
       expect (seconds, study.post_levels(yard, from, seconds, "70").status()) == (seconds, status)
     }
@@ -207,7 +220,9 @@ test "nor can it where one of the two ends on a quarter hour, and the rest of it
   (saved, sent) = each((900, 901), (901, 900))
   gap = each("", ",null")
   with_server(() => {
-    ((study, yard), from) = (utc_study(), hour_before.0)
+    study = new_study()
+    yard = study.add_yard()
+    from = hour_before.0
     _ = study.post_levels(yard, from, saved, "70")
     earlier = if sent == 900 { "2026-05-01T14:45:00Z" } else { "2026-05-01T14:44:59Z" }
     expect study.post_levels(yard, earlier, sent, "50,70{gap}").status() == 409
@@ -218,7 +233,9 @@ test "nor can it where one of the two ends on a quarter hour, and the rest of it
 test "of two posts at once that give an interval different lengths, exactly one is saved"
     with scenarios {
   with_server(() => {
-    ((study, yard), (from, to)) = (utc_study(), hour_before)
+    study = new_study()
+    yard = study.add_yard()
+    (from, to) = hour_before
     statuses = simulate(only: [], () => {
       tasks.map_index(2, i => study.post_levels(yard, from, 900 * (i + 1), "70").status())
     })
@@ -231,7 +248,7 @@ test "of two posts at once that give an interval different lengths, exactly one 
 
 test "levels that can't be right are refused" with scenarios {
   with_server(() => {
-    (study, noon) = (new_study("ann"), "2026-05-01T12:00:00Z")
+    (study, noon) = (new_study(), "2026-05-01T12:00:00Z")
     expect study.post_levels("reference", noon, 1, "0,140,null").status() == 204
     expect study.post_levels("reference", "2026-05-01T12:00:00.000Z", 1, "0").status() == 204
     expect study.post_levels("nowhere", noon, 1, "60").status() == 404
@@ -254,8 +271,8 @@ test "levels that can't be right are refused" with scenarios {
 test "a meter's key only posts its own site's levels, until it's replaced or revoked"
     with scenarios {
   with_server(() => {
-    (study, other_study) = (new_study("ann"), new_study("bo"))
-    yard = study.add_yard("12 Elm")
+    (study, other_study) = (new_study(), new_study("bo"))
+    yard = study.add_yard()
     (path, body) = ("{study.path}/sites/reference", series("2026-05-01T12:00:00Z", 1, "60"))
     first = study.new_meter("first", "reference")
     expect first.post("{path}/levels", body).status() == 204
@@ -278,7 +295,7 @@ test "a meter's key only posts its own site's levels, until it's replaced or rev
 
 test "an old session needs the password to issue a key" with scenarios {
   with_server(() => {
-    study = new_study("ann")
+    study = new_study()
     wait(day)
     expect study.post("/sites/reference/key", "\{}").status() == 403
     expect study.post("/sites/reference/key", `{"password":"ann password"}`).status() == 201
@@ -297,7 +314,9 @@ fn try_login(password: Str) -> Reply {
 test "a new password ends the old one and every earlier session, but no meter's key"
     with scenarios {
   with_server(() => {
-    ((study, yard), other) = (utc_study(), sign_up("bo"))
+    study = new_study()
+    yard = study.add_yard()
+    other = sign_up("bo")
     (sessions, meter) = ([study.engineer, log_in("ann")], study.new_meter("meter", yard))
     expect change_password(sessions[0], "a wrong guess", "a fresh secret").status() == 403
     expect change_password(sessions[0], "ann password", "a").status() == 400
@@ -366,7 +385,7 @@ test "of two changes of a password at once, exactly one is saved" with scenarios
 
 test "a disturbance is listed until it's removed" with scenarios {
   with_server(() => {
-    (study, from, to) = (new_study("ann"), "2026-05-01T07:00:00-05:00", "2026-05-01T12:10:00Z")
+    (study, from, to) = (new_study(), "2026-05-01T07:00:00-05:00", "2026-05-01T12:10:00Z")
     expect study.disturb("nowhere", from, to).status() == 404
     expect study.disturb("reference", to, from).status() == 400
 
@@ -382,7 +401,7 @@ test "a disturbance is listed until it's removed" with scenarios {
 
 test "a disturbance may last 366 days, but no longer" with scenarios {
   with_server(() => {
-    (study, from) = (new_study("ann"), "2024-01-01T00:00:00Z")
+    (study, from) = (new_study(), "2024-01-01T00:00:00Z")
     expect study.disturb("reference", from, "2025-01-01T00:00:00Z").status() == 201
     expect study.disturb("reference", from, "2025-01-01T00:00:01Z").status() == 400
   })
@@ -390,7 +409,7 @@ test "a disturbance may last 366 days, but no longer" with scenarios {
 
 test "weather and traffic are kept by the quarter hour, and can be corrected" with scenarios {
   with_server(() => {
-    study = new_study("ann")
+    study = new_study()
     (noon, quarter_past, half_past) =
       ("2026-05-01T12:00:00Z", "2026-05-01T12:15:00Z", "2026-05-01T12:30:00Z")
     expect study.post_weather(noon, "2026-05-01T12:20:00Z", 2.0, 90).status() == 400
@@ -417,7 +436,7 @@ test "weather and traffic are kept by the quarter hour, and can be corrected" wi
 
 test "a summary leaves out a mower at its own site, and accounts for every second" with scenarios {
   with_server(() => {
-    study = new_study("ann")
+    study = new_study()
     (yard, from, to) = (study.add_yard("12 Elm"), "2026-05-01T23:59:30Z", "2026-05-02T01:00:00Z")
     for site in [yard, "reference"] { _ = study.post_levels(site, from, 600, "60,90,70,null") }
     mower = study.disturb(yard, "2026-05-02T00:09:30Z", "2026-05-02T00:19:30Z").text_at("id")
@@ -444,7 +463,7 @@ test "a summary leaves out a mower at its own site, and accounts for every secon
 test "a summary may cover a year, but no more" with scenarios {
   set_time_limit(120s)
   with_server(() => {
-    (study, from) = (new_study("ann"), "2024-01-01T00:00:00Z")
+    (study, from) = (new_study(), "2024-01-01T00:00:00Z")
     _ = study.post_levels("reference", "2024-12-31T23:59:00Z", 120, "70")
     expect seconds_at(study.summary("reference", from, "2025-01-01T00:00:00Z"), "seconds")
       == [60, 0, 366 * 86_400 - 60]
@@ -455,7 +474,7 @@ test "a summary may cover a year, but no more" with scenarios {
 test "a mower spoils the whole interval that it's averaged into, whatever period is asked for"
     with scenarios {
   with_server(() => {
-    study = new_study("ann")
+    study = new_study()
     _ = study.post_levels("reference", "2026-05-01T23:00:01Z", 3_600, "85,60")
     _ = study.disturb("reference", "2026-05-01T23:00:01Z", "2026-05-01T23:00:02Z")
 
@@ -466,7 +485,7 @@ test "a mower spoils the whole interval that it's averaged into, whatever period
 
 test "rain and wind over 5 m/s are excluded" with scenarios {
   with_server(() => {
-    study = new_study("ann")
+    study = new_study()
     _ = study.post_levels("reference", "2026-05-01T12:00:00Z", 900, "80,70,80,70")
     _ = study.post_weather("2026-05-01T12:00:00Z", "2026-05-01T12:15:00Z", 0.0, 0, rain: true)
     _ = study.post_weather("2026-05-01T12:15:00Z", "2026-05-01T12:30:00Z", 5.0, 0)
@@ -480,7 +499,7 @@ test "rain and wind over 5 m/s are excluded" with scenarios {
 
 test "reported rain outlasts a later report of the wind, until it's deleted" with scenarios {
   with_server(() => {
-    study = new_study("ann")
+    study = new_study()
     (yard, (from, to)) = (study.add_yard("12 Elm"), hour_before)
     (rain_from, rain_to) = ("2026-05-01T15:15:00Z", "2026-05-01T15:30:00Z")
     _ = study.post_levels(yard, from, 900, "66,80,66,66")
@@ -502,7 +521,7 @@ test "reported rain outlasts a later report of the wind, until it's deleted" wit
 
 test "rain stays, whichever of two reports at once is saved first" with scenarios {
   with_server(() => {
-    (study, (from, to)) = (new_study("ann"), hour_before)
+    (study, (from, to)) = (new_study(), hour_before)
     statuses = simulate(only: [], () => {
       tasks.map_index(2, i => study.post_weather(from, to, 2.0, 270, rain: i == 0).status())
     })
@@ -514,7 +533,7 @@ test "rain stays, whichever of two reports at once is saved first" with scenario
 
 test "of two posts at once that contradict each other, exactly one is saved" with scenarios {
   with_server(() => {
-    (study, noon) = (new_study("ann"), "2026-05-01T12:00:00Z")
+    (study, noon) = (new_study(), "2026-05-01T12:00:00Z")
     statuses = simulate(only: [], () => {
       tasks.map_index(2, i => study.post_levels("reference", noon, 1_800, "6{i}").status())
     })
@@ -534,7 +553,7 @@ fn post_twenty_minutes(study: Fixture, i: Int) -> Reply {
 test "whatever fails, a post is saved whole or not at all, and a retry counts once" with scenarios {
   set_time_limit(5m)
   with_server(() => {
-    study = new_study("ann")
+    study = new_study()
     replies = simulate(() => tasks.map_index(3, i => post_twenty_minutes(study, i)))
     for i, reply in replies {
       summary =
@@ -553,7 +572,7 @@ test "whatever fails, a post is saved whole or not at all, and a retry counts on
 
 test "day and night totals go by the study's clocks, even when those change" with scenarios {
   with_server(() => {
-    study = new_study("ann")
+    study = new_study()
 
     // From midnight in Chicago on a date that has 25 hours, and on until 07:00 on the next.
     hours = "50,".repeat(8) + "70,".repeat(15) + "50,50" + ",60".repeat(7)
@@ -581,13 +600,6 @@ test "day and night totals go by the study's clocks, even when those change" wit
   })
 }
 
-// Returns a study in UTC with one yard, and that yard.
-fn utc_study() -> (Fixture, Text) {
-  study = new_study("ann", "UTC")
-  yard = study.add_yard("12 Elm")
-  (study, yard)
-}
-
 // The Ldn of each date from May 1 through `last`, and then of their total.
 fn Fixture.day_nights(self, site: Str, last: Str = "2026-05-01") -> List<Text> {
   reply = @get("/sites/{site}/days?first=2026-05-01&last={last}")
@@ -597,7 +609,8 @@ fn Fixture.day_nights(self, site: Str, last: Str = "2026-05-01") -> List<Text> {
 
 test "one second of night gives no Ldn, but keeps its own average" with scenarios {
   with_server(() => {
-    (study, yard) = utc_study()
+    study = new_study(time_zone: "UTC")
+    yard = study.add_yard()
     study.log(yard, "2026-05-01T07:00:00Z", 3_600, [(15, "60")])
     study.log(yard, "2026-05-01T22:00:00Z", 1, [(1, "80")])
     expect study.day_nights(yard) == ["null", "null"]
@@ -613,7 +626,8 @@ test "one second of night gives no Ldn, but keeps its own average" with scenario
 test "Ldn needs four used hours of day, and four of night" with scenarios {
   hour = each("03", "07")
   with_server(() => {
-    (study, yard) = utc_study()
+    study = new_study(time_zone: "UTC")
+    yard = study.add_yard()
     study.log(yard, "2026-05-01T03:00:00Z", 3_600, [(4, "50"), (4, "60")])
     expect study.day_nights(yard) == ["60.00", "60.00"]
 
@@ -624,7 +638,8 @@ test "Ldn needs four used hours of day, and four of night" with scenarios {
 
 test "a date with too little night has no Ldn, but counts in the total" with scenarios {
   with_server(() => {
-    (study, yard) = utc_study()
+    study = new_study(time_zone: "UTC")
+    yard = study.add_yard()
     study.log(yard, "2026-05-01T12:00:00Z", 3_600, [(10, "60"), (9, "50"), (5, "60")])
     expect study.day_nights(yard, last: "2026-05-02") == ["null", "60.00", "60.00"]
   })
@@ -643,7 +658,7 @@ fn level_json(from: Str, to: Str, level: Str) -> Text {
 
 test "a site with no levels has a null last level, but only in the list" with scenarios {
   with_server(() => {
-    study = new_study("ann", "UTC")
+    study = new_study()
     added = study.post("/sites", `{"name":"12 Elm"}`)
     yard = added.text_at("id")
     expect added.body == `{"id":"YARD","name":"12 Elm"}`.replace("YARD", yard)
@@ -653,13 +668,11 @@ test "a site with no levels has a null last level, but only in the list" with sc
   })
 }
 
-// Returns a study whose yard's meter has posted three minutes from 15:00, and that yard.
-fn three_minute_study() -> (Fixture, Text) {
-  (study, yard) = utc_study()
+// Has the yard's own meter post three minutes from 15:00.
+fn post_three_minutes(study: Fixture, yard: Str) {
   body = series("2026-05-01T15:00:00Z", 60, "61.5,62,63.25")
   meter = study.new_meter("meter", yard)
   expect meter.post("{study.path}/sites/{yard}/levels", body).status() == 204
-  (study, yard)
 }
 
 const third_minute: Str =
@@ -668,7 +681,9 @@ const third_minute: Str =
 test "the list of sites has each meter's last level, after a restart too" with scenarios {
   role = each("engineer", "technician", "designer")
   with_server(() => {
-    (study, _) = three_minute_study()
+    study = new_study()
+    yard = study.add_yard()
+    post_three_minutes(study, yard)
     client = study.member(role)
     expect last_levels_in(client.get("{study.path}/sites")) == [third_minute, "null"]
 
@@ -681,7 +696,9 @@ test "the list of sites has each meter's last level, after a restart too" with s
 test "the list has last levels for a member only while they're more than a resident"
     with scenarios {
   with_server(() => {
-    (study, yard) = three_minute_study()
+    study = new_study()
+    yard = study.add_yard()
+    post_three_minutes(study, yard)
     (client, path) = (study.member("designer"), "{study.path}/sites")
     expect last_levels_in(client.get(path)) == [third_minute, "null"]
 
@@ -696,7 +713,9 @@ test "the list has last levels for a member only while they're more than a resid
 
 test "neither an old log nor a refused post changes the last level" with scenarios {
   with_server(() => {
-    (study, yard) = three_minute_study()
+    study = new_study()
+    yard = study.add_yard()
+    post_three_minutes(study, yard)
     expect study.post_levels(yard, "2026-05-01T09:00:00Z", 60, "70").status() == 204
     expect study.last_levels() == [third_minute, "null"]
 
@@ -707,7 +726,8 @@ test "neither an old log nor a refused post changes the last level" with scenari
 
 test "a gap isn't a last level" with scenarios {
   with_server(() => {
-    (study, yard) = utc_study()
+    study = new_study()
+    yard = study.add_yard()
     expect study.post_levels(yard, "2026-05-01T15:03:00Z", 60, "64,null,null").status() == 204
     expect study.post_levels(yard, "2026-05-01T18:00:00Z", 60, "null").status() == 204
     expect study.last_levels()
@@ -722,7 +742,8 @@ test "the last level has its whole interval, across midnight or from the start o
     ("1970-01-01T00:00:00Z", "1970-01-01T01:00:00Z"),
   )
   with_server(() => {
-    (study, _) = utc_study()
+    study = new_study()
+    _ = study.add_yard()
     _ = study.post_levels("reference", from, 3_600, "76")
     expect study.last_levels() == ["null", level_json(from, to, "76.00")]
   })
@@ -731,7 +752,8 @@ test "the last level has its whole interval, across midnight or from the start o
 test "the last level isn't joined to an equal one before it, and may be a second of 0 dB"
     with scenarios {
   with_server(() => {
-    (study, yard) = utc_study()
+    study = new_study()
+    yard = study.add_yard()
     _ = study.post_levels(yard, "2026-05-01T15:13:30Z", 60, "58,58")
     expect study.last_levels()
       == [level_json("2026-05-01T15:14:30Z", "2026-05-01T15:15:30Z", "58.00"), "null"]
@@ -744,7 +766,9 @@ test "the last level isn't joined to an equal one before it, and may be a second
 
 test "a last level is shown even if it's excluded, or outside the surveys" with scenarios {
   with_server(() => {
-    (study, yard) = three_minute_study()
+    study = new_study()
+    yard = study.add_yard()
+    post_three_minutes(study, yard)
     (from, to) = ("2026-05-01T15:00:00Z", "2026-05-01T15:15:00Z")
     expect study.post_weather(from, to, 2.0, 270, rain: true).status() == 204
     expect study.disturb(yard, from, to).status() == 201
@@ -759,7 +783,8 @@ test "a last level is shown even if it's excluded, or outside the surveys" with 
 test "while posts race, the list has a whole level that's no earlier than the caller's own"
     with scenarios {
   with_server(() => {
-    (study, yard) = utc_study()
+    study = new_study()
+    yard = study.add_yard()
 
     // Each is 20 minutes long, so neighbors share a stored row.
     times = [0, 1_200, 2_400, 3_600].map(second => time_after(near_midnight, second))
@@ -778,7 +803,8 @@ test "while posts race, the list has a whole level that's no earlier than the ca
 
 test "each of an engineer's studies has its own last levels" with scenarios {
   with_server(() => {
-    (first, _) = utc_study()
+    first = new_study()
+    _ = first.add_yard()
     id = first.engineer.post("/studies", `{"name":"Oak Street","time_zone":"UTC"}`).text_at("id")
     second = Fixture { ..first, path: "/studies/{id}" }
     _ = second.add_yard("3 Oak")
@@ -796,7 +822,7 @@ test "each of an engineer's studies has its own last levels" with scenarios {
 
 test "the survey before the wall has to come first" with scenarios {
   with_server(() => {
-    study = new_study("ann")
+    study = new_study()
     expect study.set_surveys(october_day, may_day).status() == 400
     expect study.set_surveys(may_day, may_day).status() == 400
     expect study.set_surveys(may_day, ("2026-10-01T00:00:01Z", october_day.1)).status() == 400
@@ -817,7 +843,8 @@ fn Fixture.set_goal(self, body: Str) -> Reply { @engineer.put("{@path}/goal", bo
 
 test "a goal replaces the last one whole, and is kept with the study's settings" with scenarios {
   with_server(() => {
-    (study, yard) = utc_study()
+    study = new_study()
+    yard = study.add_yard()
     expect study.get("").json_at("goal") == "null"
     for goal in [goal_of("0.1", 1, [(yard, 0)]), goal_of("30.0", 100, [(yard, 1_000)])] {
       reply = study.set_goal(goal)
@@ -833,7 +860,9 @@ test "a goal replaces the last one whole, and is kept with the study's settings"
 test "a goal is refused unless it's the engineer's, in range and about the study's yards"
     with scenarios {
   with_server(() => {
-    ((study, yard), elsewhere) = (utc_study(), new_study("bo").add_yard("1 Oak"))
+    study = new_study()
+    yard = study.add_yard()
+    elsewhere = new_study("bo").add_yard("1 Oak")
     _ = study.set_goal(goal_of("7"))
     expect study.member("technician").put("{study.path}/goal", goal_of("8")).status() == 403
     expect study.member("stranger").put("{study.path}/goal", goal_of("8")).status() == 404
@@ -863,7 +892,7 @@ test "a goal is refused unless it's the engineer's, in range and about the study
 
 test "a goal and surveys that are set at once are both kept" with scenarios {
   with_server(() => {
-    study = new_study("ann")
+    study = new_study()
     statuses = simulate(only: [], () => {
       tasks.map_index(2, i => {
         if i == 0 { return study.set_goal(goal_of("7")).status() }
@@ -879,7 +908,7 @@ test "a goal and surveys that are set at once are both kept" with scenarios {
 
 test "a designer sees each yard's reduction, from like periods only" with scenarios {
   with_server(() => {
-    study = new_study("ann")
+    study = new_study()
     (designer, resident) = (study.member("designer"), study.member("resident"))
     (yard, _) = (study.add_yard("12 Elm"), study.add_yard("14 Elm"))
     expect designer.get("{study.path}/reductions").text_at("error") == "no_surveys"
@@ -894,7 +923,7 @@ test "a designer sees each yard's reduction, from like periods only" with scenar
       ("2026-10-01T02:00:00Z", "45", "80", 90, 1_000),
       ("2026-10-01T23:00:00Z", "60", "78.5", 100, 3_500),
     ] {
-      study.report_conditions(from, 1h, 3.0, wind_from, vehicles)
+      study.report_conditions(from, time_after(from, 3_600), 3.0, wind_from, vehicles)
       study.log_both(yard, from, 1h, level, at_reference, yard_interval: 60, reference_interval: 60)
     }
 
@@ -917,14 +946,14 @@ test "a designer sees each yard's reduction, from like periods only" with scenar
 
 test "neither a quieter road nor a mower that has gone is credited to the wall" with scenarios {
   with_server(() => {
-    study = new_study("ann")
-    yard = study.add_yard("12 Elm")
+    study = new_study()
+    yard = study.add_yard()
     _ = study.set_surveys(may_day, october_day)
     for (from, level, at_reference) in [
       ("2026-05-01T12:00:00Z", "null", "80"),
       ("2026-10-01T12:00:00Z", "65", "75"),
     ] {
-      study.report_conditions(from, 1h, wind_speed: 3.0, wind_from: 90)
+      study.report_conditions(from, time_after(from, 3_600), wind_speed: 3.0, wind_from: 90)
       study.log_both(yard, from, 1h, level, at_reference, yard_interval: 60, reference_interval: 60)
     }
 
@@ -946,25 +975,22 @@ test "neither a quieter road nor a mower that has gone is credited to the wall" 
 
 const hour_before: (Str, Str) = ("2026-05-01T15:00:00Z", "2026-05-01T16:00:00Z")
 const hour_after: (Str, Str) = ("2026-10-01T15:00:00Z", "2026-10-01T16:00:00Z")
+const quarter_past_before: Str = "2026-05-01T15:15:00Z"
+const quarter_past_after: Str = "2026-10-01T15:15:00Z"
 
-// Sets the surveys, and reports the same wind and traffic throughout them.
-fn Fixture.set_like_surveys(self, before: (Str, Str), after: (Str, Str)) {
-  expect @set_surveys(before, after).status() == 204
-  for (from, to) in [before, after] {
-    expect @post_weather(from, to, 2.0, 270).status() == 204
-    expect @post_traffic(from, to, 4_000).status() == 204
-  }
+// The start and the end of each survey.
+data Surveys { before: (Str, Str), after: (Str, Str) }
+
+const one_hour = Surveys { before: hour_before, after: hour_after }
+
+const one_quarter = Surveys {
+  before: (hour_before.0, quarter_past_before),
+  after: (hour_after.0, quarter_past_after),
 }
 
-// Returns a study with one yard, and that yard. Its surveys run from 15:00 to `end`.
-fn afternoon_study(end: Str = "16:00") -> (Fixture, Text) {
-  study = new_study("ann")
-  study.set_like_surveys(
-    (hour_before.0, "2026-05-01T{end}:00Z"),
-    (hour_after.0, "2026-10-01T{end}:00Z"),
-  )
-  yard = study.add_yard("12 Elm")
-  (study, yard)
+const one_week = Surveys {
+  before: (may_day.0, "2026-05-08T00:00:00Z"),
+  after: (october_day.0, "2026-10-08T00:00:00Z"),
 }
 
 // Posts each of `runs` in turn, which is a count of intervals and their level.
@@ -981,7 +1007,8 @@ fn counts_in(reply: Reply) -> List<Int> {
 test "a yard's hourly level is compared with the reference's whole hour" with scenarios {
   (later, reduction) = each(("62.42", "0.0"), ("54.42", "8.0"))
   with_server(() => {
-    (study, yard) = afternoon_study()
+    study = new_study(surveys: one_hour)
+    yard = study.add_yard()
     _ = study.post_traffic("2026-10-01T15:15:00Z", hour_after.1, 1_000)
     study.log(yard, hour_before.0, 3_600, [(1, "66")])
     study.log("reference", hour_before.0, 60, [(60, "76")])
@@ -1002,7 +1029,8 @@ test "a yard's hourly level is compared with the reference's whole hour" with sc
 
 test "the reference's hourly level is compared with a yard's whole hour" with scenarios {
   with_server(() => {
-    (study, yard) = afternoon_study()
+    study = new_study(surveys: one_hour)
+    yard = study.add_yard()
     _ = study.post_traffic("2026-10-01T15:15:00Z", hour_after.1, 1_000)
     study.log(yard, hour_before.0, 60, [(60, "66")])
     study.log("reference", hour_before.0, 3_600, [(1, "76")])
@@ -1017,7 +1045,8 @@ test "the reference's hourly level is compared with a yard's whole hour" with sc
 
 test "each quarter of an hourly level gets the same reduction" with scenarios {
   with_server(() => {
-    (study, yard) = afternoon_study()
+    study = new_study(surveys: one_hour)
+    yard = study.add_yard()
     study.log(yard, hour_before.0, 3_600, [(1, "66")])
     study.log("reference", hour_before.0, 60, [(60, "76")])
     study.log(yard, hour_after.0, 3_600, [(1, "65.10")])
@@ -1034,7 +1063,8 @@ test "a level isn't compared if part of it is missing or excluded at the other m
     with scenarios {
   is_disturbed = each(false, true)
   with_server(() => {
-    (study, yard) = afternoon_study(end: "15:15")
+    study = new_study(surveys: one_quarter)
+    yard = study.add_yard()
     (from, to) = (hour_before.0, "2026-05-01T15:15:00Z")
     study.log(yard, from, 900, [(1, "70.47")])
     study.log("reference", from, 60, [(12, "76"), (3, if is_disturbed { "86" } else { "null" })])
@@ -1051,7 +1081,8 @@ test "a level isn't compared if part of it is missing or excluded at the other m
 
 test "meters that log each minute get a reduction, though they're out of step" with scenarios {
   with_server(() => {
-    (study, yard) = afternoon_study()
+    study = new_study(surveys: one_hour)
+    yard = study.add_yard()
     study.log(yard, "2026-05-01T14:59:20Z", 60, [(61, "66")])
     study.log(yard, "2026-10-01T14:59:20Z", 60, [(61, "58")])
     for from in [hour_before.0, hour_after.0] { study.log("reference", from, 60, [(60, "76")]) }
@@ -1062,13 +1093,12 @@ test "meters that log each minute get a reduction, though they're out of step" w
   })
 }
 
-const quarter_past_after: Str = "2026-10-01T15:15:00Z"
-
 test "an hourly level isn't paired if the wind turned in it, or wasn't all reported"
     with scenarios {
   (interval, is_reported) = (each(60, 3_600), each(true, false))
   with_server(() => {
-    (study, yard) = afternoon_study()
+    study = new_study(surveys: one_hour)
+    yard = study.add_yard()
     for (from, level) in [(hour_before.0, "66"), (hour_after.0, "61.67")] {
       study.log_both(yard, from, 1h, level, yard_interval: 3_600, reference_interval: interval)
     }
@@ -1089,7 +1119,8 @@ test "an hourly level isn't paired if the wind turned in it, or wasn't all repor
 
 test "an hourly level is paired only if every two of its winds are similar" with scenarios {
   with_server(() => {
-    (study, yard) = afternoon_study()
+    study = new_study(surveys: one_hour)
+    yard = study.add_yard()
     for (from, level) in [(hour_before.0, "66"), (hour_after.0, "58")] {
       study.log_both(yard, from, 1h, level, yard_interval: 3_600, reference_interval: 60)
     }
@@ -1109,7 +1140,8 @@ test "an hourly level is paired only if every two of its winds are similar" with
 test "a level of over a minute needs a like wind outside the survey too" with scenarios {
   seconds = each(60, 61)
   with_server(() => {
-    (study, yard) = afternoon_study(end: "15:15")
+    study = new_study(surveys: one_quarter)
+    yard = study.add_yard()
 
     // The quarter hour has just enough seconds if the one at the end of this first level counts.
     from = time_after(hour_before.0, 1 - seconds)
@@ -1130,7 +1162,8 @@ test "a level of over a minute needs a like wind outside the survey too" with sc
 test "a turn of the wind doesn't cost the levels beside it, or a minute across it" with scenarios {
   logs_minutes = each(false, true)
   with_server(() => {
-    (study, yard) = afternoon_study()
+    study = new_study(surveys: one_hour)
+    yard = study.add_yard()
     _ = study.post_weather(quarter_past_after, hour_after.1, 2.0, 90)
     for (date, last) in [("2026-05-01", "66"), ("2026-10-01", "58")] {
       if logs_minutes {
@@ -1151,7 +1184,8 @@ fn Fixture.publish(self) -> Reply { @post("/report", "") }
 
 test "a resident sees the reductions as they were when the engineer last published" with scenarios {
   with_server(() => {
-    (study, yard) = afternoon_study()
+    study = new_study(surveys: one_hour)
+    yard = study.add_yard()
     for (from, level) in [(hour_before.0, "66"), (hour_after.0, "58")] {
       study.log_both(yard, from, 1h, level, yard_interval: 3_600, reference_interval: 60)
     }
@@ -1183,7 +1217,7 @@ test "a resident sees the reductions as they were when the engineer last publish
 
 test "a report needs surveys, and keeps the ones that it had and its time" with scenarios {
   with_server(() => {
-    study = new_study("ann")
+    study = new_study()
     refused = study.publish()
     expect refused.status() == 409 and refused.text_at("error") == "no_surveys"
     expect not refused.contains("x-partly-done")
@@ -1206,7 +1240,8 @@ test "a report needs surveys, and keeps the ones that it had and its time" with 
 test "of reports that are published at once, the one that stays has all that came before each"
     with scenarios {
   with_server(() => {
-    (study, _) = afternoon_study()
+    study = new_study(surveys: one_hour)
+    _ = study.add_yard()
     statuses = simulate(only: [], () => {
       tasks.map_index(3, i => {
         _ = study.add_yard("Yard {i}")
@@ -1216,16 +1251,6 @@ test "of reports that are published at once, the one that stays has all that cam
 
     expect statuses == [200, 200, 200] and study.get("/report").int_at("yards.size") == 4
   })
-}
-
-// Returns a study whose surveys are four whole days in UTC.
-fn four_day_study(time_zone: Str = "UTC") -> Fixture {
-  study = new_study("ann", time_zone)
-  study.set_like_surveys(
-    (may_day.0, "2026-05-05T00:00:00Z"),
-    (october_day.0, "2026-10-05T00:00:00Z"),
-  )
-  study
 }
 
 // Adds a yard, and visits it at 15:00 on the first dates of each survey. It hears 66 before the
@@ -1261,7 +1286,7 @@ fn Fixture.verdicts_at(self, goals: [Str]) -> List<Text> {
 
 test "dates that agree give the least margin, and a verdict needs all of it" with scenarios {
   with_server(() => {
-    study = four_day_study()
+    study = new_study(time_zone: "UTC", surveys: one_week)
     _ = study.add_visited_yard(["58", "58", "58"])
     reply = study.get("/reductions")
     expect certainty_in(reply) == "3 3 8.0 0.5"
@@ -1275,7 +1300,7 @@ test "dates that differ widen the margin, but not by a drop that the reference h
     with scenarios {
   (at_yard, at_reference) = each(("58", "76"), ("53", "71"))
   with_server(() => {
-    study = four_day_study()
+    study = new_study(time_zone: "UTC", surveys: one_week)
     _ = study.add_visited_yard(["57", at_yard, "59"], ["76", at_reference, "76"])
     expect certainty_in(study.get("/reductions")) == "3 3 7.9 3.5"
     expect study.verdicts_at(["4.4", "4.5"]) == ["met", "unsure"]
@@ -1284,8 +1309,8 @@ test "dates that differ widen the margin, but not by a drop that the reference h
 
 test "each survey's dates are left out in turn, and the fewer of them choose t" with scenarios {
   with_server(() => {
-    study = four_day_study()
-    yard = study.add_yard("12 Elm")
+    study = new_study(time_zone: "UTC", surveys: one_week)
+    yard = study.add_yard()
     for i, (start, level) in [
       ("01T15:00", "56"),
       ("01T15:15", "57"),
@@ -1305,8 +1330,8 @@ test "dates go by the study's clocks" with scenarios {
   (time_zone, certainty, verdict) =
     each(("UTC", "2 2 8.0 null", "unsure"), ("America/Chicago", "3 3 8.0 0.5", "met"))
   with_server(() => {
-    study = four_day_study(time_zone)
-    yard = study.add_yard("12 Elm")
+    study = new_study(time_zone: time_zone, surveys: one_week)
+    yard = study.add_yard()
     for start in ["01T03:00", "01T15:00", "02T15:00"] {
       study.log_both(yard, "2026-05-{start}:00Z", 15m, "66")
       study.log_both(yard, "2026-10-{start}:00Z", 15m, "58")
@@ -1319,7 +1344,7 @@ test "dates go by the study's clocks" with scenarios {
 
 test "a date counts only if a quarter hour that's paired begins on it" with scenarios {
   with_server(() => {
-    study = four_day_study()
+    study = new_study(time_zone: "UTC", surveys: one_week)
     yard = study.add_visited_yard(["58", "58"])
     study.log_both(yard, "2026-05-02T23:45:00Z", 15m, "66")
     study.log_both(yard, "2026-05-03T15:00:00Z", 15m, "66")
@@ -1333,13 +1358,11 @@ test "a date counts only if a quarter hour that's paired begins on it" with scen
 
 test "surveys in which the clocks go forward can have pairs on 33 dates" with scenarios {
   with_server(() => {
-    study = new_study("ann")
-    yard = study.add_yard("12 Elm")
-
     // Each runs from 23:45 in Chicago to 00:45.
     before = ("2025-03-01T05:45:00Z", "2025-04-01T05:45:00Z")
     after = ("2026-03-01T05:45:00Z", "2026-04-01T05:45:00Z")
-    study.set_like_surveys(before, after)
+    study = new_study(surveys: Surveys { before, after })
+    yard = study.add_yard()
     for ((from, _), level) in [(before, "66"), (after, "58")] {
       for offset in [0s] + List.filled_by(31, i => 24h * i + 12h) + [31 * 24h - 15m] {
         study.log_both(yard, time_after(from, offset.seconds()), 15m, level)
@@ -1362,7 +1385,7 @@ fn Fixture.wall_at(self, percent: Int, homes: [(Str, Int)]) -> Text {
 
 test "the wall's verdict goes by homes, and the unsure ones never decide it" with scenarios {
   with_server(() => {
-    study = four_day_study()
+    study = new_study(time_zone: "UTC", surveys: one_week)
     expect study.wall_at(50, []) == "0 0 0 unsure"
 
     quiet = study.add_visited_yard(["58", "58", "58"])
@@ -1394,7 +1417,7 @@ fn judgment_in(reply: Reply) -> Text {
 
 test "a report keeps its goal and its verdicts until the engineer publishes again" with scenarios {
   with_server(() => {
-    study = four_day_study()
+    study = new_study(time_zone: "UTC", surveys: one_week)
     (resident, designer) = (study.member("resident"), study.member("designer"))
     _ = study.add_visited_yard(["58", "58", "58"])
     _ = study.set_goal(goal_of("7"))
@@ -1426,7 +1449,8 @@ fn unpaired_in(pairs: Reply, side: Str) -> List<Int> {
 
 test "each unpaired quarter hour counts under the first reason that applies" with scenarios {
   with_server(() => {
-    (study, yard) = utc_study()
+    study = new_study()
+    yard = study.add_yard()
     _ = study.set_surveys(
       (hour_before.0, "2026-05-01T15:30:00Z"),
       (hour_after.0, "2026-10-01T17:00:00Z"),
@@ -1468,7 +1492,8 @@ test "each unpaired quarter hour counts under the first reason that applies" wit
 test "the reason is the wind if the other survey has nothing usable, and the traffic on an empty road"
     with scenarios {
   with_server(() => {
-    (study, yard) = afternoon_study()
+    study = new_study(surveys: one_hour)
+    yard = study.add_yard()
     study.log_both(yard, hour_before.0, 1h, "66", at_reference: "66")
     early = study.get("/sites/{yard}/pairs")
     expect unpaired_in(early, "before") == [0, 0, 0, 4, 0, 0, 0]
@@ -1479,18 +1504,6 @@ test "the reason is the wind if the other survey has nothing usable, and the tra
     empty = study.get("/sites/{yard}/pairs")
     for side in ["before", "after"] { expect unpaired_in(empty, side) == [0, 0, 0, 0, 4, 0, 0] }
   })
-}
-
-// Returns a study in UTC with one yard, and that yard. Its surveys are a week each of the usual
-// wind and traffic, and its goal is 5 dB.
-fn week_study() -> (Fixture, Text) {
-  (study, yard) = utc_study()
-  study.set_like_surveys(
-    (may_day.0, "2026-05-08T00:00:00Z"),
-    (october_day.0, "2026-10-08T00:00:00Z"),
-  )
-  expect study.set_goal(goal_of("5")).status() == 200
-  (study, yard)
 }
 
 // The first yard's verdict, and the wall's.
@@ -1508,7 +1521,9 @@ fn starts_in(pairs: Reply) -> List<Text> {
 test "a night isn't paired with an afternoon, though the same traffic is posted for both"
     with scenarios {
   with_server(() => {
-    (study, yard) = week_study()
+    study = new_study(time_zone: "UTC", surveys: one_week)
+    yard = study.add_yard()
+    expect study.set_goal(goal_of("5")).status() == 200
     for date in 1..=3 {
       study.log_both(yard, "2026-05-0{date}T03:00:00Z", 1h, "50.97", at_reference: "64")
       study.log_both(yard, "2026-10-0{date}T15:00:00Z", 1h, "56.97")
@@ -1529,7 +1544,8 @@ test "a pair's reference levels may be 5 dB apart, but no more" with scenarios {
   (level, at_reference, pairs) =
     each(("53", "71", 1), ("63", "81", 1), ("53", "70.99", 0), ("63", "81.01", 0), ("58", "0", 0))
   with_server(() => {
-    (study, yard) = week_study()
+    study = new_study(time_zone: "UTC", surveys: one_week)
+    yard = study.add_yard()
     study.log_both(yard, "2026-05-01T15:00:00Z", 15m, "66")
     study.log_both(yard, "2026-10-01T15:00:00Z", 15m, level, at_reference)
 
@@ -1542,7 +1558,8 @@ test "a pair's reference levels may be 5 dB apart, but no more" with scenarios {
 test "a quarter hour that's unlike at the reference is passed over for one that's like"
     with scenarios {
   with_server(() => {
-    (study, yard) = week_study()
+    study = new_study(time_zone: "UTC", surveys: one_week)
+    yard = study.add_yard()
     study.log_both(yard, "2026-05-01T15:00:00Z", 15m, "56", at_reference: "64")
     study.log_both(yard, "2026-05-01T15:15:00Z", 15m, "66")
     study.log_both(yard, "2026-10-01T15:00:00Z", 15m, "58")
@@ -1557,7 +1574,8 @@ test "a quarter hour that's unlike at the reference is passed over for one that'
 test "the reason is the reference if those that are close to it have other wind or traffic"
     with scenarios {
   with_server(() => {
-    (study, yard) = week_study()
+    study = new_study(time_zone: "UTC", surveys: one_week)
+    yard = study.add_yard()
     study.log_both(yard, "2026-05-01T15:00:00Z", 15m, "56", at_reference: "64")
     study.log_both(yard, "2026-05-01T15:15:00Z", 30m, "66")
     _ = study.post_traffic("2026-05-01T15:15:00Z", "2026-05-01T15:30:00Z", 2_000)
@@ -1587,7 +1605,9 @@ test "a yard is unsure if it's over 30 dB quieter or louder, and keeps its figur
     ("27.99", "58", "12 3 3 -30.0 0.5 unsure unsure"),
   )
   with_server(() => {
-    (study, yard) = week_study()
+    study = new_study(time_zone: "UTC", surveys: one_week)
+    yard = study.add_yard()
+    expect study.set_goal(goal_of("5")).status() == 200
     for date in 1..=3 {
       study.log_both(yard, "2026-05-0{date}T15:00:00Z", 1h, before)
       study.log_both(yard, "2026-10-0{date}T15:00:00Z", 1h, after)
@@ -1602,7 +1622,9 @@ test "a yard is unsure if it's over 30 dB quieter or louder, and keeps its figur
 
 test "one pair from a dead microphone makes a yard unsure, until it's set aside" with scenarios {
   with_server(() => {
-    (study, yard) = week_study()
+    study = new_study(time_zone: "UTC", surveys: one_week)
+    yard = study.add_yard()
+    expect study.set_goal(goal_of("5")).status() == 200
     for date in 1..=3 {
       study.log_both(yard, "2026-05-0{date}T15:00:00Z", 1h, "66")
       study.log_both(yard, "2026-10-0{date}T15:00:00Z", 15m, if date == 1 { "0" } else { "58" })
@@ -1617,7 +1639,9 @@ test "one pair from a dead microphone makes a yard unsure, until it's set aside"
 
 test "two more hours of good levels don't take a verdict away" with scenarios {
   with_server(() => {
-    (study, yard) = week_study()
+    study = new_study(time_zone: "UTC", surveys: one_week)
+    yard = study.add_yard()
+    expect study.set_goal(goal_of("5")).status() == 200
     for date in 1..=3 {
       study.log_both(yard, "2026-05-0{date}T15:00:00Z", 1h, "66")
       study.log_both(yard, "2026-10-0{date}T15:00:00Z", 1h, "56")
@@ -1631,7 +1655,9 @@ test "two more hours of good levels don't take a verdict away" with scenarios {
 test "nor does logging the whole of either survey" with scenarios {
   whole = each("05", "10")
   with_server(() => {
-    (study, yard) = week_study()
+    study = new_study(time_zone: "UTC", surveys: one_week)
+    yard = study.add_yard()
+    expect study.set_goal(goal_of("5")).status() == 200
     for (month, level) in [("05", "66"), ("10", "56")] {
       (from, length) = if month == whole { ("00:00", 24h) } else { ("15:00", 1h) }
       for date in 1..=7 {
@@ -1650,7 +1676,8 @@ test "later quarter hours choose in rounds, and closeness comes before a date's 
     (4_400, ["05-01T15:00 10-01T15:00", "05-02T15:00 10-01T15:15", "05-01T15:15 10-02T15:00"]),
   )
   with_server(() => {
-    (study, yard) = week_study()
+    study = new_study(time_zone: "UTC", surveys: one_week)
+    yard = study.add_yard()
     study.log_both(yard, "2026-05-01T15:00:00Z", 30m, "66")
     study.log_both(yard, "2026-05-02T15:00:00Z", 15m, "66")
     study.log_both(yard, "2026-10-01T15:00:00Z", 45m, "58")
@@ -1670,7 +1697,10 @@ fn Fixture.delete_levels(self, site: Str, from: Str, to: Str) -> Reply {
 test "the engineer can replace a log that went to the wrong site, and the report stays"
     with scenarios {
   with_server(() => {
-    ((study, yard), (from, to)) = (week_study(), hour_before)
+    study = new_study(time_zone: "UTC", surveys: one_week)
+    yard = study.add_yard()
+    expect study.set_goal(goal_of("5")).status() == 200
+    (from, to) = hour_before
     for (hour, level) in [(from, "76"), (hour_after.0, "58")] {
       study.log_both(yard, hour, 1h, level, yard_interval: 60, reference_interval: 60)
     }
@@ -1697,7 +1727,8 @@ test "the engineer can replace a log that went to the wrong site, and the report
 test "deleting removes the whole of each interval that begins in the period, and no other"
     with scenarios {
   with_server(() => {
-    (study, yard) = week_study()
+    study = new_study(time_zone: "UTC", surveys: one_week)
+    yard = study.add_yard()
     (first, second, third) =
       ("2026-05-01T22:30:00Z", "2026-05-01T23:30:00Z", "2026-05-02T00:30:00Z")
     _ = study.post_levels(yard, first, 3_600, "60,61,62")
@@ -1715,7 +1746,9 @@ test "deleting removes the whole of each interval that begins in the period, and
 test "levels are deleted at a real site, by whole seconds, and up to 31 days at a time"
     with scenarios {
   with_server(() => {
-    (study, yard) = three_minute_study()
+    study = new_study()
+    yard = study.add_yard()
+    post_three_minutes(study, yard)
     expect study.delete_levels("nowhere", may_day.0, may_day.1).status() == 404
     for to in [
       "2026-06-02T00:00:00Z", "2026-06-01T00:00:01Z", "2026-05-02T00:00:00.5Z",
@@ -1739,7 +1772,9 @@ test "levels are deleted at a real site, by whole seconds, and up to 31 days at 
 
 test "a post that races a deletion is saved whole after it, or refused before it" with scenarios {
   with_server(() => {
-    ((study, yard), (from, to)) = (utc_study(), hour_before)
+    study = new_study()
+    yard = study.add_yard()
+    (from, to) = hour_before
     study.log(yard, from, 3_600, [(1, "76")])
     statuses = simulate(only: [], () => {
       tasks.map_index(2, i => {
@@ -1764,7 +1799,8 @@ test "whatever fails, an interval is deleted whole or not at all, and its neighb
     with scenarios {
   set_time_limit(5m)
   with_server(() => {
-    (study, yard) = utc_study()
+    study = new_study()
+    yard = study.add_yard()
     study.log(yard, near_midnight, 1_200, [(3, "70")])
     removal = simulate(
       () => study.delete_levels(
@@ -1787,8 +1823,8 @@ test "whatever fails, an interval is deleted whole or not at all, and its neighb
 // study and the site, and doesn't finish.
 test "a stranger can't tell a real study from a made-up one" with scenarios {
   with_server(() => {
-    (study, bo) = (new_study("ann"), sign_up("bo"))
-    yard = study.add_yard("12 Elm")
+    (study, bo) = (new_study(), sign_up("bo"))
+    yard = study.add_yard()
     query = "?from={may_day.0}&to={may_day.1}&first=2026-05-01&last=2026-05-01"
     routes = [
       "", "/people", "/sites", "/disturbances", "/conditions", "/reductions", "/report",
@@ -1806,9 +1842,9 @@ data Attempt { least: Text, method: Text, path: Text, body: Text, status: Int }
 
 const roles: List<Text> = ["stranger", "resident", "designer", "technician", "engineer"]
 
-// Returns a study that has a pair at its one yard, and a request for each of its routes.
-fn measured_study() -> (Fixture, Text, List<Attempt>) {
-  (study, yard) = afternoon_study()
+// Gives the study something for each of its routes to work on, such as pairs at the yard, and
+// returns a request for each. Its surveys have to be `one_hour`.
+fn prepare_attempts(study: Fixture, yard: Str) -> List<Attempt> {
   for (from, level) in [(hour_before.0, "66"), (hour_after.0, "58")] {
     study.log_both(yard, from, 1h, level)
   }
@@ -1853,17 +1889,13 @@ fn measured_study() -> (Fixture, Text, List<Attempt>) {
     ("engineer", "DELETE", "/people/{person}", "", 204),
   ]
 
-  (
-    study,
-    yard,
-    attempts.map(((least, method, path, body, status)) => Attempt {
-      least,
-      method,
-      path,
-      body,
-      status,
-    }),
-  )
+  attempts.map(((least, method, path, body, status)) => Attempt {
+    least,
+    method,
+    path,
+    body,
+    status,
+  })
 }
 
 fn Attempt.send(self, client: TestClient, study_path: Str) -> Reply {
@@ -1883,7 +1915,9 @@ fn Fixture.member(self, role: Str) -> TestClient {
 test "each role may use just the routes that README.md gives it" with scenarios {
   rank = each(0..5)
   with_server(() => {
-    (study, _, attempts) = measured_study()
+    study = new_study(surveys: one_hour)
+    yard = study.add_yard()
+    attempts = prepare_attempts(study, yard)
     client = study.member(roles[rank])
     for attempt in attempts {
       is_allowed = roles[..=rank].has(attempt.least)
@@ -1903,7 +1937,9 @@ fn told(client: TestClient, study_path: Str, attempts: [Attempt]) -> List<(Int, 
 test "no change that a resident or a stranger may not see shows in what they're told"
     with scenarios {
   with_server(() => {
-    (study, yard, attempts) = measured_study()
+    study = new_study(surveys: one_hour)
+    yard = study.add_yard()
+    attempts = prepare_attempts(study, yard)
     (resident, stranger) = (study.member("resident"), study.member("stranger"))
     at_first = told(resident, study.path, attempts)
     of_nothing = told(stranger, "/studies/0", attempts)
@@ -1935,7 +1971,8 @@ test "no change that a resident or a stranger may not see shows in what they're 
 
 test "a resident can't follow a yard's levels by asking as they arrive" with scenarios {
   with_server(() => {
-    (study, yard) = afternoon_study()
+    study = new_study(surveys: one_hour)
+    yard = study.add_yard()
     (resident, path) = (study.member("resident"), "{study.path}/reductions")
     study.log(yard, hour_before.0, 900, [(4, "66")])
     for from in [hour_before.0, hour_after.0] { study.log("reference", from, 900, [(4, "76")]) }
@@ -2074,8 +2111,8 @@ test "a summary and its two parts match a plain model" (steps: [Step; 8], cut: T
     with scenarios {
   set_time_limit(120s)
   with_server(() => {
-    study = new_study("ann")
-    yard = study.add_yard("12 Elm")
+    study = new_study()
+    yard = study.add_yard()
     var model = Model {}
     for step in steps { model.apply(step, study, yard) }
 
@@ -2095,7 +2132,7 @@ test "a post is taken just if each interval is a saved one, or overlaps none" (
   posts: [(Slot, Slots, [Bool; 3], (Slot, Slots)?); 8],
 ) with scenarios {
   with_server(() => {
-    study = new_study("ann")
+    study = new_study()
     var saved = Set<(Int, Int)>()
     for (slot, length, gaps, deleted) in posts {
       sent =
@@ -2148,7 +2185,8 @@ test "after each post, a site's last level is the one that ends last of those it
   posts: [DrawnPost; 6],
 ) with scenarios {
   with_server(() => {
-    (study, yard) = utc_study()
+    study = new_study()
+    yard = study.add_yard()
     var saved = List<(Text, Int, Int, Level)>()
     for post in posts {
       site: Text = if post.is_yard { yard } else { "reference" }
@@ -2185,6 +2223,11 @@ test "after each post, a site's last level is the one that ends last of those it
 // middle hour of three, and crosses midnight. Times are in seconds from the start of the three.
 const logged_seconds = 3 * 3_600
 const log_starts: List<Text> = ["2026-05-01T22:30:00Z", "2026-10-01T22:30:00Z"]
+
+const across_midnight = Surveys {
+  before: ("2026-05-01T23:30:00Z", "2026-05-02T00:30:00Z"),
+  after: ("2026-10-01T23:30:00Z", "2026-10-02T00:30:00Z"),
+}
 
 table Pace    | seconds: Int {
   hourly      | 3_600
@@ -2261,7 +2304,6 @@ fn Spell.is_like(self, other: Spell) -> Bool {
 
 // One for each quarter hour of the three hours.
 type Spells = [Spell; 12]
-const usual_spells: Spells = [Spell.usual; 12]
 
 // A few quarter hours that aren't usual. Were all of them drawn, few would be usable or alike.
 type QuarterOfLog = Int where 0 <= it < 12
@@ -2269,7 +2311,10 @@ type OddSpells = [(QuarterOfLog, Spell); 4]
 
 // Reports them, and returns the whole of the three hours' spells.
 fn report_spells(study: Fixture, start: Str, odd: [(QuarterOfLog, Spell)]) -> Spells {
-  var spells = usual_spells
+  // A long level that reaches past a survey needs the wind there too.
+  expect study.post_weather(start, time_after(start, logged_seconds), 2.0, 270).status() == 204
+
+  var spells = [Spell.usual; 12]
   for (index, spell) in odd {
     spells[index] = spell
     (from, to) = (time_after(start, 900 * index), time_after(start, 900 * index + 900))
@@ -2352,9 +2397,11 @@ fn Visit.road_energies(self) -> List<F64> {
   List.filled_by(logged_seconds, at => drawn[at] * gains[at / 900])
 }
 
+// What a visit posted. Each meter's list has the interval that each second is in.
+data Posted { yard: List<Logged>, reference: List<Logged>, spells: Spells }
+
 // Posts a survey in which the road is `below` the reference at the yard, and 8 dB more while the
-// wind shelters it. Bad weather adds a roar of its own there. Returns the yard's intervals and the
-// reference's.
+// wind shelters it. Bad weather adds a roar of its own there.
 fn Visit.post(
   self,
   study: Fixture,
@@ -2362,8 +2409,9 @@ fn Visit.post(
   start: Str,
   below: Int,
   lag: Int = 0,
-  spells: Spells = usual_spells,
-) -> (List<Logged>, List<Logged>) {
+  odd: [(QuarterOfLog, Spell)] = [],
+) -> Posted {
+  spells = report_spells(study, start, odd)
   road = @road_energies()
   shares =
     spells.map(spell => energy_of(F64(-below) - if spell.shelters_yard() { 8.0 } else { 0.0 }))
@@ -2371,26 +2419,11 @@ fn Visit.post(
     road[at] * shares[at / 900] + if spells[at / 900].is_bad() { energy_of(130.0) } else { 0.0 }
   })
 
-  (
-    @yard.post(study, yard, start, at_yard, lag, spells),
-    @reference.post(study, "reference", start, road, 0, spells),
-  )
-}
-
-fn midnight_study() -> (Fixture, Text) {
-  study = new_study("ann")
-  study.set_like_surveys(
-    (time_after(log_starts[0], 3_600), time_after(log_starts[0], 7_200)),
-    (time_after(log_starts[1], 3_600), time_after(log_starts[1], 7_200)),
-  )
-
-  // A long level that reaches past a survey needs the wind there too.
-  for start in log_starts {
-    expect study.post_weather(start, time_after(start, logged_seconds), 2.0, 270).status() == 204
+  Posted {
+    yard: @yard.post(study, yard, start, at_yard, lag, spells),
+    reference: @reference.post(study, "reference", start, road, 0, spells),
+    spells,
   }
-
-  yard = study.add_yard("12 Elm")
-  (study, yard)
 }
 
 fn number_at(reply: Reply, path: Str) -> F64 {
@@ -2420,7 +2453,8 @@ test "a wall gets just its own drop, whatever the road does and however the mete
 ) with scenarios {
   set_time_limit(120s)
   with_server(() => {
-    (study, yard) = midnight_study()
+    study = new_study(surveys: across_midnight)
+    yard = study.add_yard()
     _ = before.post(study, yard, log_starts[0], below: 10)
     _ = after.post(study, yard, log_starts[1], below: 10 + wall)
     study.check_drop(yard, wall)
@@ -2433,10 +2467,10 @@ test "nor does it get more or less for the roar of rain or a strong wind" (
 ) with scenarios {
   set_time_limit(120s)
   with_server(() => {
-    (study, yard) = midnight_study()
+    study = new_study(surveys: across_midnight)
+    yard = study.add_yard()
     for i, (visit, odd) in visits {
-      spells = report_spells(study, log_starts[i], odd)
-      _ = visit.post(study, yard, log_starts[i], below: 10 + i * wall, spells: spells)
+      _ = visit.post(study, yard, log_starts[i], below: 10 + i * wall, odd: odd)
     }
 
     study.check_drop(yard, wall)
@@ -2449,13 +2483,13 @@ test "nor for a wind that only the yard is sheltered by, whether or not that's r
 ) with scenarios {
   set_time_limit(120s)
   with_server(() => {
-    (study, yard) = midnight_study()
+    study = new_study(surveys: across_midnight)
+    yard = study.add_yard()
     for i, (visit, turns) in visits {
       odd = turns.map(
         ((at, is_reported)) => (at, if is_reported { Spell.turned } else { Spell.no_weather })
       )
-      spells = report_spells(study, log_starts[i], odd)
-      _ = visit.post(study, yard, log_starts[i], below: 10 + i * wall, spells: spells)
+      _ = visit.post(study, yard, log_starts[i], below: 10 + i * wall, odd: odd)
     }
 
     study.check_drop(yard, wall)
@@ -2468,7 +2502,8 @@ test "whatever the road does, a neighborhood's own noise moves no pair by over 5
   own_noise: RoadLevel,
 ) with scenarios {
   with_server(() => {
-    (study, yard) = afternoon_study()
+    study = new_study(surveys: one_hour)
+    yard = study.add_yard()
     for i, from in [hour_before.0, hour_after.0] {
       at_yard = roads[i].map(road => {
         "{sound.decibels_of(energy_of(F64(road - 20)) + energy_of(F64(own_noise)))}"
@@ -2514,11 +2549,8 @@ fn model_seconds(yard: [Logged], reference: [Logged], spells: Spells) -> List<(F
 }
 
 // The start of each usable quarter hour, and its levels at the yard and at the reference.
-fn model_samples(
-  logs: (List<Logged>, List<Logged>),
-  spells: Spells = usual_spells,
-) -> List<(Int, F64, F64)> {
-  seconds = model_seconds(logs.0, logs.1, spells)
+fn model_samples(posted: Posted) -> List<(Int, F64, F64)> {
+  seconds = model_seconds(posted.yard, posted.reference, posted.spells)
   [3_600, 4_500, 5_400, 6_300].filter_map(from => {
     counted = seconds[from..from + 900].filter_map(it => it)
     if counted.size < 675 { return none }
@@ -2540,7 +2572,8 @@ test "usable quarter hours and their levels match a plain model" (visits: [(Visi
     with scenarios {
   set_time_limit(120s)
   with_server(() => {
-    (study, yard) = midnight_study()
+    study = new_study(surveys: across_midnight)
+    yard = study.add_yard()
     var samples = List<List<(Int, F64, F64)>>()
     for i, (visit, lag) in visits {
       samples.push(model_samples(visit.post(study, yard, log_starts[i], 10, lag else 0)))
@@ -2609,12 +2642,12 @@ test "in any weather and traffic, just the usable quarter hours that are alike a
 ) with scenarios {
   set_time_limit(120s)
   with_server(() => {
-    (study, yard) = midnight_study()
+    study = new_study(surveys: across_midnight)
+    yard = study.add_yard()
     var samples = List<List<(Int, F64, F64)>>(), spells = List<Spells>()
     for i, (visit, lag, odd) in visits {
-      reported = report_spells(study, log_starts[i], odd)
-      heard =
-        model_samples(visit.post(study, yard, log_starts[i], 10, lag else 0, reported), reported)
+      posted = visit.post(study, yard, log_starts[i], 10, lag else 0, odd)
+      (heard, reported) = (model_samples(posted), posted.spells)
       samples.push(heard.filter(it => reported[it.0 / 900] is not :no_weather | :no_traffic))
       spells.push(reported)
     }
@@ -2661,7 +2694,8 @@ test "in like conditions, each date that has levels has a pair, as long as there
   logged: [[QuartersOfDate; 5]; 2],
 ) with scenarios {
   with_server(() => {
-    (study, yard) = week_study()
+    study = new_study(time_zone: "UTC", surveys: one_week)
+    yard = study.add_yard()
     for i, month in ["05", "10"] {
       for index, quarters in logged[i] {
         if quarters > 0 {
@@ -2728,19 +2762,22 @@ test "the pairs match a plain model of the rounds and the ties" (drawn: [[Air?; 
     with scenarios {
   set_time_limit(120s)
   with_server(() => {
-    study = new_study("ann")
-    _ = study.set_surveys(
-      (may_day.0, "2026-05-05T00:00:00Z"),
-      (october_day.0, "2026-10-05T00:00:00Z"),
-    )
-    yard = study.add_yard("12 Elm")
+    study = new_study()
+    _ = study.set_surveys(one_week.before, one_week.after)
+    yard = study.add_yard()
     var usable = [List<Usable>(), List<Usable>()]
     for i, month in ["05", "10"] {
       for at, measured in drawn[i] {
         air = measured else continue
         start = "{month}-0{1 + at / 4}T{["04:30", "04:45", "05:00", "05:15"][at % 4]}"
         from = "2026-{start}:00Z"
-        study.report_conditions(from, 15m, F64(air.tenths) / 10.0, air.wind_from, air.vehicles)
+        study.report_conditions(
+          from,
+          time_after(from, 900),
+          F64(air.tenths) / 10.0,
+          air.wind_from,
+          air.vehicles,
+        )
         study.log_both(yard, from, 15m, "66", "{air.at_reference}")
         usable[i].push(Usable { from: start, date: (at + 2) / 4, air })
       }
@@ -2781,7 +2818,7 @@ fn set_up_customer(name: Str) -> Customer {
   _ = study.set_surveys(may_day, october_day)
   _ = study.get("/sites/{yard}/days?first=2026-05-01&last=2026-05-01")
   later = "2026-10-01T12:00:00Z"
-  study.report_conditions(later, 1h, wind_speed: 3.0, wind_from: 90)
+  study.report_conditions(later, time_after(later, 3_600), wind_speed: 3.0, wind_from: 90)
   study.log_both(yard, later, 1h, "60", "70", yard_interval: 60, reference_interval: 60)
   _ = study.get("/sites/{yard}/pairs")
   next_door = study.add_yard("{name}'s other yard")
