@@ -123,9 +123,15 @@ fn Fixture.summary(self, site: Str, from: Str, to: Str) -> Reply {
   @get("/sites/{site}/summary?from={from}&to={to}")
 }
 
-// The used, excluded and missing seconds in a summary.
-fn seconds_at(reply: Reply, path: Str) -> List<Int> {
-  ["used", "excluded", "missing"].map(kind => reply.int_at("{path}.{kind}"))
+data Seconds { used: Int = 0, excluded: Int = 0, missing: Int = 0 }
+
+// Reads a summary's seconds.
+fn seconds_in(reply: Reply, path: Str = "seconds") -> Seconds {
+  Seconds {
+    used: reply.int_at("{path}.used"),
+    excluded: reply.int_at("{path}.excluded"),
+    missing: reply.int_at("{path}.missing"),
+  }
 }
 
 fn Fixture.set_surveys(self, before: (Str, Str), after: (Str, Str)) -> Reply {
@@ -210,7 +216,7 @@ test "a repeat can't give a saved interval another length" with scenarios {
     }
 
     _ = study.disturb(yard, "2026-05-01T15:30:00Z", "2026-05-01T15:40:00Z")
-    expect seconds_at(study.summary(yard, from, to), "seconds") == [60, 0, 3_540]
+    expect seconds_in(study.summary(yard, from, to)) == Seconds { used: 60, missing: 3_540 }
   })
 }
 
@@ -465,8 +471,8 @@ test "a summary may cover a year, but no more" with scenarios {
   with_server(() => {
     (study, from) = (new_study(), "2024-01-01T00:00:00Z")
     _ = study.post_levels("reference", "2024-12-31T23:59:00Z", 120, "70")
-    expect seconds_at(study.summary("reference", from, "2025-01-01T00:00:00Z"), "seconds")
-      == [60, 0, 366 * 86_400 - 60]
+    expect seconds_in(study.summary("reference", from, "2025-01-01T00:00:00Z"))
+      == Seconds { used: 60, missing: 366 * 86_400 - 60 }
     expect study.summary("reference", from, "2025-01-01T00:00:01Z").status() == 400
   })
 }
@@ -479,7 +485,8 @@ test "a mower spoils the whole interval that it's averaged into, whatever period
     _ = study.disturb("reference", "2026-05-01T23:00:01Z", "2026-05-01T23:00:02Z")
 
     reply = study.summary("reference", "2026-05-02T00:00:00Z", "2026-05-02T00:01:00Z")
-    expect reply.json_at("average") == "60.00" and seconds_at(reply, "seconds") == [59, 1, 0]
+    expect reply.json_at("average") == "60.00"
+      and seconds_in(reply) == Seconds { used: 59, excluded: 1 }
   })
 }
 
@@ -493,7 +500,7 @@ test "rain and wind over 5 m/s are excluded" with scenarios {
 
     reply = study.summary("reference", "2026-05-01T12:14:59Z", "2026-05-01T13:00:01Z")
     expect reply.json_at("average") == "70.00"
-    expect seconds_at(reply, "seconds") == [1_800, 901, 1]
+    expect seconds_in(reply) == Seconds { used: 1_800, excluded: 901, missing: 1 }
   })
 }
 
@@ -507,7 +514,8 @@ test "reported rain outlasts a later report of the wind, until it's deleted" wit
     expect study.post_weather(from, to, 3.0, 270).status() == 204
 
     reply = study.summary(yard, from, to)
-    expect reply.json_at("average") == "66.00" and seconds_at(reply, "seconds") == [2_700, 900, 0]
+    expect reply.json_at("average") == "66.00"
+      and seconds_in(reply) == Seconds { used: 2_700, excluded: 900 }
     notes = study.get("/conditions?from={from}&to={to}")
     for i in 0..4 {
       expect notes.json_at("quarters.{i}.weather")
@@ -566,7 +574,7 @@ test "whatever fails, a post is saved whole or not at all, and a retry counts on
       .map_index(3, i => post_twenty_minutes(study, i))
       .all(reply => reply.status() == 204)
     summary = study.summary("reference", "2026-05-01T11:00:00Z", "2026-05-01T14:00:00Z")
-    expect seconds_at(summary, "seconds") == [3_600, 0, 7_200]
+    expect seconds_in(summary) == Seconds { used: 3_600, missing: 7_200 }
   })
 }
 
@@ -582,10 +590,10 @@ test "day and night totals go by the study's clocks, even when those change" wit
     expect reply.json_at("days.0.day.average") == "70.00"
     expect reply.json_at("days.0.night.average") == "50.00"
     expect reply.json_at("days.0.day_night") == "68.06"
-    expect seconds_at(reply, "days.0.night.seconds") == [36_000, 0, 0]
+    expect seconds_in(reply, "days.0.night.seconds") == Seconds { used: 36_000 }
 
     expect reply.json_at("days.1.day_night") == "null"
-    expect seconds_at(reply, "days.1.night.seconds") == [25_200, 0, 7_200]
+    expect seconds_in(reply, "days.1.night.seconds") == Seconds { used: 25_200, missing: 7_200 }
 
     expect reply.json_at("total.night.average") == "56.73"
     expect reply.int_at("total.night.seconds.period") == 19 * 3_600
@@ -931,8 +939,7 @@ test "a designer sees each yard's reduction, from like periods only" with scenar
     expect reply.json_at("yards.0.effect")
       == `{"reduction":8.5,"before":70.00,"after":60.00,`
         + `"adjusted_after":61.50,"least":8.50,"most":8.50}`
-    expect ["usable_before", "usable_after", "pairs"].map(it => reply.int_at("yards.0.{it}"))
-      == [8, 12, 4]
+    expect yard_in(reply).usable == (8, 12) and yard_in(reply).pairs == 4
     expect reply.int_at("yards.size") == 2 and reply.json_at("yards.1.effect") == "null"
 
     expect resident.get("{study.path}/sites/{yard}/pairs").status() == 403
@@ -960,8 +967,8 @@ test "neither a quieter road nor a mower that has gone is credited to the wall" 
     _ = study.post_levels(yard, "2026-05-01T12:00:00Z", 180, "95" + ",70".repeat(19))
     _ = study.disturb(yard, "2026-05-01T12:00:00Z", "2026-05-01T12:03:00Z")
 
-    reply = study.get("/reductions")
-    expect reply.json_at("yards.0.effect.reduction") == "0.0" and reply.int_at("yards.0.pairs") == 4
+    shown = yard_in(study.get("/reductions"))
+    expect shown.reduction == "0.0" and shown.pairs == 4
 
     // Trouble at the reference, rain and unknown traffic each cost a pair.
     _ = study.disturb("reference", "2026-10-01T12:00:00Z", "2026-10-01T12:04:00Z")
@@ -969,7 +976,7 @@ test "neither a quieter road nor a mower that has gone is credited to the wall" 
     _ = study.engineer.delete(
       "{study.path}/traffic?from=2026-10-01T12:30:00Z&to=2026-10-01T12:45:00Z"
     )
-    expect study.get("/reductions").int_at("yards.0.pairs") == 1
+    expect yard_in(study.get("/reductions")).pairs == 1
   })
 }
 
@@ -999,9 +1006,42 @@ fn Fixture.log(self, site: Str, from: Str, seconds_each: Int, runs: [(Int, Str)]
   expect @post_levels(site, from, seconds_each, levels).status() == 204
 }
 
-// The first yard's usable quarter hours before and after, and its pairs.
-fn counts_in(reply: Reply) -> List<Int> {
-  ["usable_before", "usable_after", "pairs"].map(it => reply.int_at("yards.0.{it}"))
+// A yard's entry in the reductions, or in a report. `usable` and `dates` have a count for the
+// survey before the wall, and one for the survey after it. The rest are as the reply writes them.
+data ShownYard {
+  usable: (Int, Int),
+  pairs: Int,
+  dates: (Int, Int),
+  reduction: Text,
+  margin: Text,
+  verdict: Text,
+}
+
+// `reduction` is "null" if the whole effect is.
+fn yard_in(reply: Reply, index: Int = 0) -> ShownYard {
+  yard = "yards.{index}"
+  has_effect = reply.json_at("{yard}.effect") != "null"
+  has_verdict = reply.json_at("{yard}.verdict") != "null"
+  ShownYard {
+    usable: (reply.int_at("{yard}.usable_before"), reply.int_at("{yard}.usable_after")),
+    pairs: reply.int_at("{yard}.pairs"),
+    dates: (reply.int_at("{yard}.dates_before"), reply.int_at("{yard}.dates_after")),
+    reduction: if has_effect { reply.json_at("{yard}.effect.reduction") } else { "null" },
+    margin: reply.json_at("{yard}.margin"),
+    verdict: if has_verdict { reply.text_at("{yard}.verdict") } else { "null" },
+  }
+}
+
+// How many homes have each verdict, and the wall's own.
+data ShownWall { met: Int = 0, missed: Int = 0, unsure: Int = 0, verdict: Text }
+
+fn wall_in(reply: Reply) -> ShownWall {
+  ShownWall {
+    met: reply.int_at("wall.met"),
+    missed: reply.int_at("wall.missed"),
+    unsure: reply.int_at("wall.unsure"),
+    verdict: reply.text_at("wall.verdict"),
+  }
 }
 
 test "a yard's hourly level is compared with the reference's whole hour" with scenarios {
@@ -1015,9 +1055,9 @@ test "a yard's hourly level is compared with the reference's whole hour" with sc
     study.log(yard, hour_after.0, 3_600, [(1, later)])
     study.log("reference", hour_after.0, 60, [(15, "76"), (45, "70")])
 
-    reply = study.get("/reductions")
-    expect counts_in(reply) == [4, 4, 1]
-    expect reply.json_at("yards.0.effect.reduction") == reduction
+    shown = yard_in(study.get("/reductions"))
+    expect shown.usable == (4, 4) and shown.pairs == 1
+    expect shown.reduction == reduction
 
     pairs = study.get("/sites/{yard}/pairs")
     expect pairs.json_at("pairs.0.after.yard") == later
@@ -1037,9 +1077,9 @@ test "the reference's hourly level is compared with a yard's whole hour" with sc
     study.log(yard, hour_after.0, 60, [(15, "66"), (45, "60")])
     study.log("reference", hour_after.0, 3_600, [(1, "72.42")])
 
-    reply = study.get("/reductions")
-    expect reply.int_at("yards.0.pairs") == 1
-    expect reply.json_at("yards.0.effect.reduction") == "0.0"
+    shown = yard_in(study.get("/reductions"))
+    expect shown.pairs == 1
+    expect shown.reduction == "0.0"
   })
 }
 
@@ -1053,7 +1093,7 @@ test "each quarter of an hourly level gets the same reduction" with scenarios {
     study.log("reference", hour_after.0, 60, [(15, "70"), (45, "76")])
 
     reply = study.get("/reductions")
-    expect reply.int_at("yards.0.pairs") == 4
+    expect yard_in(reply).pairs == 4
     expect ["reduction", "least", "most"].map(it => reply.json_at("yards.0.effect.{it}"))
       == ["0.0", "0.00", "0.00"]
   })
@@ -1072,9 +1112,9 @@ test "a level isn't compared if part of it is missing or excluded at the other m
     study.log(yard, hour_after.0, 900, [(1, "66")])
     study.log("reference", hour_after.0, 60, [(15, "76")])
 
-    reply = study.get("/reductions")
-    expect counts_in(reply) == [0, 1, 0]
-    expect reply.json_at("yards.0.effect") == "null"
+    shown = yard_in(study.get("/reductions"))
+    expect shown.usable == (0, 1) and shown.pairs == 0
+    expect shown.reduction == "null"
     expect study.summary(yard, from, to).int_at("seconds.used") == 900
   })
 }
@@ -1087,9 +1127,9 @@ test "meters that log each minute get a reduction, though they're out of step" w
     study.log(yard, "2026-10-01T14:59:20Z", 60, [(61, "58")])
     for from in [hour_before.0, hour_after.0] { study.log("reference", from, 60, [(60, "76")]) }
 
-    reply = study.get("/reductions")
-    expect reply.int_at("yards.0.pairs") == 4
-    expect reply.json_at("yards.0.effect.reduction") == "8.0"
+    shown = yard_in(study.get("/reductions"))
+    expect shown.pairs == 4
+    expect shown.reduction == "8.0"
   })
 }
 
@@ -1110,9 +1150,9 @@ test "an hourly level isn't paired if the wind turned in it, or wasn't all repor
     }
 
     expect changed.status() == 204
-    reply = study.get("/reductions")
-    expect reply.json_at("yards.0.effect") == "null"
-    expect counts_in(reply) == [4, 0, 0]
+    shown = yard_in(study.get("/reductions"))
+    expect shown.reduction == "null"
+    expect shown.usable == (4, 0) and shown.pairs == 0
     expect study.summary(yard, hour_after.0, hour_after.1).int_at("seconds.used") == 3_600
   })
 }
@@ -1126,14 +1166,14 @@ test "an hourly level is paired only if every two of its winds are similar" with
     }
 
     _ = study.post_weather(quarter_past_after, hour_after.1, 3.0, 300)
-    alike = study.get("/reductions")
-    expect counts_in(alike) == [4, 4, 4] and alike.json_at("yards.0.effect.reduction") == "8.0"
+    alike = yard_in(study.get("/reductions"))
+    expect alike.usable == (4, 4) and alike.pairs == 4 and alike.reduction == "8.0"
 
     // Each wind is like the next, but the first isn't like the last.
     _ = study.post_weather(quarter_past_after, "2026-10-01T15:45:00Z", 2.0, 285)
     _ = study.post_weather("2026-10-01T15:45:00Z", hour_after.1, 2.0, 301)
-    veering = study.get("/reductions")
-    expect counts_in(veering) == [4, 0, 0] and veering.json_at("yards.0.effect") == "null"
+    veering = yard_in(study.get("/reductions"))
+    expect veering.usable == (4, 0) and veering.pairs == 0 and veering.reduction == "null"
   })
 }
 
@@ -1151,10 +1191,12 @@ test "a level of over a minute needs a like wind outside the survey too" with sc
     }
 
     usable = if seconds == 60 { 1 } else { 0 }
-    expect counts_in(study.get("/reductions")) == [usable, 0, 0]
+    unreported = yard_in(study.get("/reductions"))
+    expect unreported.usable == (usable, 0) and unreported.pairs == 0
     for (speed, is_like) in [(3.1, false), (3.0, true)] {
       _ = study.post_weather("2026-05-01T14:45:00Z", hour_before.0, speed, 270)
-      expect counts_in(study.get("/reductions")) == [if is_like { 1 } else { usable }, 0, 0]
+      shown = yard_in(study.get("/reductions"))
+      expect shown.usable == (if is_like { 1 } else { usable }, 0) and shown.pairs == 0
     }
   })
 }
@@ -1175,8 +1217,8 @@ test "a turn of the wind doesn't cost the levels beside it, or a minute across i
       }
     }
 
-    reply = study.get("/reductions")
-    expect counts_in(reply) == [4, 4, 1] and reply.json_at("yards.0.effect.reduction") == "0.0"
+    shown = yard_in(study.get("/reductions"))
+    expect shown.usable == (4, 4) and shown.pairs == 1 and shown.reduction == "0.0"
   })
 }
 
@@ -1198,7 +1240,7 @@ test "a resident sees the reductions as they were when the engineer last publish
 
     first = study.publish()
     expect first.status() == 200 and resident.get(report).body == first.body
-    expect first.int_at("yards.0.pairs") == 4 and first.json_at("yards.0.effect.reduction") == "8.0"
+    expect yard_in(first).pairs == 4 and yard_in(first).reduction == "8.0"
     expect first.json_at("yards") == designer.get(reductions).json_at("yards")
 
     _ = study.disturb(yard, hour_after.0, "2026-10-01T15:01:00Z")
@@ -1269,18 +1311,11 @@ fn Fixture.add_visited_yard(
   yard
 }
 
-// The first yard's dates before and after, its reduction and its margin.
-fn certainty_in(reply: Reply) -> Text {
-  ["dates_before", "dates_after", "effect.reduction", "margin"]
-    .map(it => reply.json_at("yards.0.{it}"))
-    .join(" ")
-}
-
 // Sets each of `goals` in turn, and returns the first yard's verdicts.
 fn Fixture.verdicts_at(self, goals: [Str]) -> List<Text> {
   goals.map(reduction => {
     expect @set_goal(goal_of(reduction)).status() == 200
-    @get("/reductions").text_at("yards.0.verdict")
+    yard_in(@get("/reductions")).verdict
   })
 }
 
@@ -1289,7 +1324,8 @@ test "dates that agree give the least margin, and a verdict needs all of it" wit
     study = new_study(time_zone: "UTC", surveys: one_week)
     _ = study.add_visited_yard(["58", "58", "58"])
     reply = study.get("/reductions")
-    expect certainty_in(reply) == "3 3 8.0 0.5"
+    shown = yard_in(reply)
+    expect shown.dates == (3, 3) and shown.reduction == "8.0" and shown.margin == "0.5"
     for path in ["goal", "wall", "yards.0.verdict"] { expect reply.json_at(path) == "null" }
 
     expect study.verdicts_at(["7.5", "7.6", "8.5", "8.6"]) == ["met", "unsure", "unsure", "missed"]
@@ -1302,7 +1338,8 @@ test "dates that differ widen the margin, but not by a drop that the reference h
   with_server(() => {
     study = new_study(time_zone: "UTC", surveys: one_week)
     _ = study.add_visited_yard(["57", at_yard, "59"], ["76", at_reference, "76"])
-    expect certainty_in(study.get("/reductions")) == "3 3 7.9 3.5"
+    shown = yard_in(study.get("/reductions"))
+    expect shown.dates == (3, 3) and shown.reduction == "7.9" and shown.margin == "3.5"
     expect study.verdicts_at(["4.4", "4.5"]) == ["met", "unsure"]
   })
 }
@@ -1321,14 +1358,15 @@ test "each survey's dates are left out in turn, and the fewer of them choose t" 
       study.log_both(yard, "2026-10-{start}:00Z", 15m, level)
     }
 
-    reply = study.get("/reductions")
-    expect reply.int_at("yards.0.pairs") == 4 and certainty_in(reply) == "4 3 8.0 6.5"
+    shown = yard_in(study.get("/reductions"))
+    expect shown.pairs == 4 and shown.dates == (4, 3)
+    expect shown.reduction == "8.0" and shown.margin == "6.5"
   })
 }
 
 test "dates go by the study's clocks" with scenarios {
-  (time_zone, certainty, verdict) =
-    each(("UTC", "2 2 8.0 null", "unsure"), ("America/Chicago", "3 3 8.0 0.5", "met"))
+  (time_zone, dates, margin, verdict) =
+    each(("UTC", 2, "null", "unsure"), ("America/Chicago", 3, "0.5", "met"))
   with_server(() => {
     study = new_study(time_zone: time_zone, surveys: one_week)
     yard = study.add_yard()
@@ -1337,7 +1375,8 @@ test "dates go by the study's clocks" with scenarios {
       study.log_both(yard, "2026-10-{start}:00Z", 15m, "58")
     }
 
-    expect certainty_in(study.get("/reductions")) == certainty
+    shown = yard_in(study.get("/reductions"))
+    expect shown.dates == (dates, dates) and shown.reduction == "8.0" and shown.margin == margin
     expect study.verdicts_at(["7"]) == [verdict]
   })
 }
@@ -1351,8 +1390,9 @@ test "a date counts only if a quarter hour that's paired begins on it" with scen
     study.log_both(yard, "2026-10-03T15:00:00Z", 15m, "58")
     _ = study.post_traffic("2026-05-03T15:00:00Z", "2026-05-03T15:15:00Z", 4_400)
 
-    reply = study.get("/reductions")
-    expect counts_in(reply) == [4, 3, 3] and certainty_in(reply) == "2 3 8.0 null"
+    shown = yard_in(study.get("/reductions"))
+    expect shown.usable == (4, 3) and shown.pairs == 3 and shown.dates == (2, 3)
+    expect shown.reduction == "8.0" and shown.margin == "null"
   })
 }
 
@@ -1369,50 +1409,42 @@ test "surveys in which the clocks go forward can have pairs on 33 dates" with sc
       }
     }
 
-    expect certainty_in(study.get("/reductions")) == "33 33 8.0 0.5"
+    shown = yard_in(study.get("/reductions"))
+    expect shown.dates == (33, 33) and shown.reduction == "8.0" and shown.margin == "0.5"
   })
 }
 
-// Sets a goal of 7 dB, and returns the homes that are met, missed and unsure, and the wall's
-// verdict.
-fn Fixture.wall_at(self, percent: Int, homes: [(Str, Int)]) -> Text {
+// Sets a goal of 7 dB, and returns how the wall then stands.
+fn Fixture.wall_at(self, percent: Int, homes: [(Str, Int)]) -> ShownWall {
   goal = @set_goal(goal_of("7", percent, homes)).body
   reply = @get("/reductions")
   expect reply.json_at("goal") == goal
-  ["met", "missed", "unsure"].map(it => "{reply.int_at("wall.{it}")} ").join("")
-    + reply.text_at("wall.verdict")
+  wall_in(reply)
 }
 
 test "the wall's verdict goes by homes, and the unsure ones never decide it" with scenarios {
   with_server(() => {
     study = new_study(time_zone: "UTC", surveys: one_week)
-    expect study.wall_at(50, []) == "0 0 0 unsure"
+    expect study.wall_at(50, []) == ShownWall { verdict: "unsure" }
 
     quiet = study.add_visited_yard(["58", "58", "58"])
     loud = study.add_visited_yard(["63", "63", "63"])
     varied = study.add_visited_yard(["57", "58", "59"])
     homes: List<(Str, Int)> = [(quiet, 4), (loud, 4), (varied, 2)]
     for (percent, verdict) in [(40, "met"), (41, "unsure"), (60, "unsure"), (61, "missed")] {
-      expect study.wall_at(percent, homes) == "4 4 2 {verdict}"
+      expect study.wall_at(percent, homes) == ShownWall { met: 4, missed: 4, unsure: 2, verdict }
     }
 
     silent = study.add_yard("18 Elm")
-    expect study.wall_at(40, homes) == "4 4 3 unsure"
+    expect study.wall_at(40, homes) == ShownWall { met: 4, missed: 4, unsure: 3, verdict: "unsure" }
     reply = study.get("/reductions")
-    expect List.filled_by(4, i => reply.text_at("yards.{i}.verdict"))
+    expect List.filled_by(4, i => yard_in(reply, i).verdict)
       == ["met", "missed", "unsure", "unsure"]
-    expect ["dates_before", "dates_after", "margin"].map(it => reply.json_at("yards.3.{it}"))
-      == ["0", "0", "null"]
+    expect yard_in(reply, 3).dates == (0, 0) and yard_in(reply, 3).margin == "null"
 
-    expect study.wall_at(40, [(quiet, 0), (loud, 0), (varied, 0), (silent, 0)]) == "0 0 0 unsure"
+    expect study.wall_at(40, [(quiet, 0), (loud, 0), (varied, 0), (silent, 0)])
+      == ShownWall { verdict: "unsure" }
   })
-}
-
-// The goal's decibels, the first yard's margin and verdict, and the wall's verdict.
-fn judgment_in(reply: Reply) -> Text {
-  ["goal.reduction", "yards.0.margin", "yards.0.verdict", "wall.verdict"]
-    .map(it => reply.json_at(it))
-    .join(" ")
 }
 
 test "a report keeps its goal and its verdicts until the engineer publishes again" with scenarios {
@@ -1427,9 +1459,11 @@ test "a report keeps its goal and its verdicts until the engineer publishes agai
     kill()
     start([])
     expect resident.get(study.path).json_at("goal") == goal_of("9.0")
-    expect judgment_in(resident.get("{study.path}/report")) == `7.0 0.5 "met" "met"`
-    latest = designer.get("{study.path}/reductions")
-    expect judgment_in(latest) == `9.0 0.5 "missed" "missed"`
+    (kept, latest) = (resident.get("{study.path}/report"), designer.get("{study.path}/reductions"))
+    for (reply, goal, verdict) in [(kept, "7.0", "met"), (latest, "9.0", "missed")] {
+      expect reply.json_at("goal.reduction") == goal and yard_in(reply).margin == "0.5"
+      expect yard_in(reply).verdict == verdict and wall_in(reply).verdict == verdict
+    }
 
     expect study.publish().status() == 200
     report = resident.get("{study.path}/report")
@@ -1442,9 +1476,11 @@ const reasons: List<Text> = [
   "taken",
 ]
 
-// `side` is "before" or "after".
-fn unpaired_in(pairs: Reply, side: Str) -> List<Int> {
-  reasons.map(reason => pairs.int_at("unpaired.{side}.{reason}"))
+// Returns each reason that has any quarter hours, and how many. `side` is "before" or "after".
+fn unpaired_in(pairs: Reply, side: Str) -> List<(Text, Int)> {
+  reasons
+    .map(reason => (reason, pairs.int_at("unpaired.{side}.{reason}")))
+    .filter(((_, count)) => count != 0)
 }
 
 test "each unpaired quarter hour counts under the first reason that applies" with scenarios {
@@ -1484,8 +1520,15 @@ test "each unpaired quarter hour counts under the first reason that applies" wit
 
     reply = study.get("/sites/{yard}/pairs")
     expect reply.int_at("pairs.size") == 1
-    expect unpaired_in(reply, "before") == [0, 0, 0, 1, 0, 0, 0]
-    expect unpaired_in(reply, "after") == [2, 1, 1, 1, 1, 0, 1]
+    expect unpaired_in(reply, "before") == [("other_wind", 1)]
+    expect unpaired_in(reply, "after") == [
+      ("no_weather", 2),
+      ("no_traffic", 1),
+      ("few_seconds", 1),
+      ("other_wind", 1),
+      ("other_traffic", 1),
+      ("taken", 1),
+    ]
   })
 }
 
@@ -1496,25 +1539,20 @@ test "the reason is the wind if the other survey has nothing usable, and the tra
     yard = study.add_yard()
     study.log_both(yard, hour_before.0, 1h, "66", at_reference: "66")
     early = study.get("/sites/{yard}/pairs")
-    expect unpaired_in(early, "before") == [0, 0, 0, 4, 0, 0, 0]
-    expect unpaired_in(early, "after") == [0, 0, 4, 0, 0, 0, 0]
+    expect unpaired_in(early, "before") == [("other_wind", 4)]
+    expect unpaired_in(early, "after") == [("few_seconds", 4)]
 
     study.log_both(yard, hour_after.0, 1h, "66", at_reference: "66")
     for (from, to) in [hour_before, hour_after] { _ = study.post_traffic(from, to, 0) }
     empty = study.get("/sites/{yard}/pairs")
-    for side in ["before", "after"] { expect unpaired_in(empty, side) == [0, 0, 0, 0, 4, 0, 0] }
+    for side in ["before", "after"] { expect unpaired_in(empty, side) == [("other_traffic", 4)] }
   })
 }
 
-// The first yard's verdict, and the wall's.
-fn verdicts_in(reply: Reply) -> Text {
-  "{reply.text_at("yards.0.verdict")} {reply.text_at("wall.verdict")}"
-}
-
-// The start of each pair's two quarter hours, such as "05-01T15:00 10-01T15:00".
-fn starts_in(pairs: Reply) -> List<Text> {
+// The start of each pair's two quarter hours.
+fn starts_in(pairs: Reply) -> List<(Text, Text)> {
   List.filled_by(pairs.int_at("pairs.size"), i => {
-    ["before", "after"].map(side => Text(pairs.text_at("pairs.{i}.{side}.from")[5..16])).join(" ")
+    (pairs.text_at("pairs.{i}.before.from"), pairs.text_at("pairs.{i}.after.from"))
   })
 }
 
@@ -1530,8 +1568,9 @@ test "a night isn't paired with an afternoon, though the same traffic is posted 
     }
 
     reply = study.get("/reductions")
-    expect counts_in(reply) == [12, 12, 0] and reply.json_at("yards.0.effect") == "null"
-    expect verdicts_in(reply) == "unsure unsure"
+    shown = yard_in(reply)
+    expect shown.usable == (12, 12) and shown.pairs == 0 and shown.reduction == "null"
+    expect shown.verdict == "unsure" and wall_in(reply).verdict == "unsure"
     for side in ["before", "after"] {
       expect study.get("/sites/{yard}/pairs").json_at("unpaired.{side}")
         == `{"no_weather":0,"no_traffic":0,"few_seconds":660,"other_wind":0,"other_traffic":0,`
@@ -1549,9 +1588,9 @@ test "a pair's reference levels may be 5 dB apart, but no more" with scenarios {
     study.log_both(yard, "2026-05-01T15:00:00Z", 15m, "66")
     study.log_both(yard, "2026-10-01T15:00:00Z", 15m, level, at_reference)
 
-    reply = study.get("/reductions")
-    expect counts_in(reply) == [1, 1, pairs]
-    if pairs == 1 { expect reply.json_at("yards.0.effect.reduction") == "8.0" }
+    shown = yard_in(study.get("/reductions"))
+    expect shown.usable == (1, 1) and shown.pairs == pairs
+    if pairs == 1 { expect shown.reduction == "8.0" }
   })
 }
 
@@ -1565,9 +1604,9 @@ test "a quarter hour that's unlike at the reference is passed over for one that'
     study.log_both(yard, "2026-10-01T15:00:00Z", 15m, "58")
 
     pairs = study.get("/sites/{yard}/pairs")
-    expect starts_in(pairs) == ["05-01T15:15 10-01T15:00"]
+    expect starts_in(pairs) == [("2026-05-01T15:15:00Z", "2026-10-01T15:00:00Z")]
     expect pairs.int_at("unpaired.before.other_reference") == 1
-    expect study.get("/reductions").json_at("yards.0.effect.reduction") == "8.0"
+    expect yard_in(study.get("/reductions")).reduction == "8.0"
   })
 }
 
@@ -1583,26 +1622,20 @@ test "the reason is the reference if those that are close to it have other wind 
     study.log_both(yard, "2026-10-01T15:00:00Z", 15m, "58")
 
     pairs = study.get("/sites/{yard}/pairs")
-    expect unpaired_in(pairs, "before") == [0, 0, 669, 1, 1, 1, 0]
-    expect unpaired_in(pairs, "after") == [0, 0, 671, 0, 0, 1, 0]
+    expect unpaired_in(pairs, "before")
+      == [("few_seconds", 669), ("other_wind", 1), ("other_traffic", 1), ("other_reference", 1)]
+    expect unpaired_in(pairs, "after") == [("few_seconds", 671), ("other_reference", 1)]
   })
 }
 
-// The first yard's pairs, its dates before and after, its reduction, its margin and its verdict,
-// and the wall's verdict.
-fn Fixture.findings(self) -> Text {
-  reply = @get("/reductions")
-  "{reply.int_at("yards.0.pairs")} {certainty_in(reply)} {verdicts_in(reply)}"
-}
-
 test "a yard is unsure if it's over 30 dB quieter or louder, and keeps its figures" with scenarios {
-  (before, after, findings) = each(
-    ("66", "0", "12 3 3 66.0 0.5 unsure unsure"),
-    ("66", "36", "12 3 3 30.0 0.5 met met"),
-    ("66", "35.99", "12 3 3 30.0 0.5 unsure unsure"),
-    ("0", "58", "12 3 3 -58.0 0.5 unsure unsure"),
-    ("28", "58", "12 3 3 -30.0 0.5 missed missed"),
-    ("27.99", "58", "12 3 3 -30.0 0.5 unsure unsure"),
+  (before, after, reduction, verdict) = each(
+    ("66", "0", "66.0", "unsure"),
+    ("66", "36", "30.0", "met"),
+    ("66", "35.99", "30.0", "unsure"),
+    ("0", "58", "-58.0", "unsure"),
+    ("28", "58", "-30.0", "missed"),
+    ("27.99", "58", "-30.0", "unsure"),
   )
   with_server(() => {
     study = new_study(time_zone: "UTC", surveys: one_week)
@@ -1613,10 +1646,13 @@ test "a yard is unsure if it's over 30 dB quieter or louder, and keeps its figur
       study.log_both(yard, "2026-10-0{date}T15:00:00Z", 1h, after)
     }
 
-    expect study.findings() == findings
-    report = study.publish()
-    expect report.int_at("wall.{report.text_at("yards.0.verdict")}") == 1
-    expect findings.ends_with(verdicts_in(report))
+    for reply in [study.get("/reductions"), study.publish()] {
+      shown = yard_in(reply)
+      expect shown.pairs == 12 and shown.dates == (3, 3)
+      expect shown.reduction == reduction and shown.margin == "0.5"
+      expect shown.verdict == verdict and wall_in(reply).verdict == verdict
+      expect reply.int_at("wall.{verdict}") == 1
+    }
   })
 }
 
@@ -1631,9 +1667,18 @@ test "one pair from a dead microphone makes a yard unsure, until it's set aside"
       study.log_both(yard, "2026-10-0{date}T15:15:00Z", 45m, "58")
     }
 
-    expect study.findings() == "12 3 3 8.4 2.4 unsure unsure"
+    reply = study.get("/reductions")
+    faulty = yard_in(reply)
+    expect faulty.pairs == 12 and faulty.dates == (3, 3)
+    expect faulty.reduction == "8.4" and faulty.margin == "2.4"
+    expect faulty.verdict == "unsure" and wall_in(reply).verdict == "unsure"
+
     _ = study.disturb(yard, hour_after.0, quarter_past_after)
-    expect study.findings() == "11 3 3 8.0 0.5 met met"
+    later = study.get("/reductions")
+    mended = yard_in(later)
+    expect mended.pairs == 11 and mended.dates == (3, 3)
+    expect mended.reduction == "8.0" and mended.margin == "0.5"
+    expect mended.verdict == "met" and wall_in(later).verdict == "met"
   })
 }
 
@@ -1648,7 +1693,11 @@ test "two more hours of good levels don't take a verdict away" with scenarios {
     }
 
     study.log_both(yard, "2026-05-01T16:00:00Z", 2h, "66")
-    expect study.findings() == "12 3 3 10.0 0.5 met met"
+    reply = study.get("/reductions")
+    shown = yard_in(reply)
+    expect shown.pairs == 12 and shown.dates == (3, 3)
+    expect shown.reduction == "10.0" and shown.margin == "0.5"
+    expect shown.verdict == "met" and wall_in(reply).verdict == "met"
   })
 }
 
@@ -1665,16 +1714,21 @@ test "nor does logging the whole of either survey" with scenarios {
       }
     }
 
-    expect study.findings() == "28 7 7 10.0 0.5 met met"
+    reply = study.get("/reductions")
+    shown = yard_in(reply)
+    expect shown.pairs == 28 and shown.dates == (7, 7)
+    expect shown.reduction == "10.0" and shown.margin == "0.5"
+    expect shown.verdict == "met" and wall_in(reply).verdict == "met"
   })
 }
 
 test "later quarter hours choose in rounds, and closeness comes before a date's count of pairs"
     with scenarios {
-  (vehicles, starts) = each(
-    (4_000, ["05-01T15:00 10-01T15:00", "05-01T15:15 10-01T15:15", "05-02T15:00 10-02T15:00"]),
-    (4_400, ["05-01T15:00 10-01T15:00", "05-02T15:00 10-01T15:15", "05-01T15:15 10-02T15:00"]),
-  )
+  earlier: List<Text> = ["2026-05-01T15:00:00Z", "2026-05-01T15:15:00Z", "2026-05-02T15:00:00Z"]
+  later: List<Text> = ["2026-10-01T15:00:00Z", "2026-10-01T15:15:00Z", "2026-10-02T15:00:00Z"]
+
+  // The traffic on May 2, and which of `earlier` each of `later` then gets.
+  (vehicles, chosen) = each((4_000, [0, 1, 2]), (4_400, [0, 2, 1]))
   with_server(() => {
     study = new_study(time_zone: "UTC", surveys: one_week)
     yard = study.add_yard()
@@ -1685,7 +1739,7 @@ test "later quarter hours choose in rounds, and closeness comes before a date's 
     _ = study.post_traffic("2026-05-02T15:00:00Z", "2026-05-02T15:15:00Z", vehicles)
 
     pairs = study.get("/sites/{yard}/pairs")
-    expect starts_in(pairs).join(", ") == starts.join(", ")
+    expect starts_in(pairs) == List.filled_by(3, i => (earlier[chosen[i]], later[i]))
     expect pairs.int_at("unpaired.after.taken") == 1
   })
 }
@@ -1706,7 +1760,7 @@ test "the engineer can replace a log that went to the wrong site, and the report
     }
 
     report = study.publish()
-    expect report.json_at("yards.0.effect.reduction") == "18.0"
+    expect yard_in(report).reduction == "18.0"
     path = "{study.path}/sites/{yard}/levels?from={from}&to={to}"
     expect study.member("technician").delete(path).status() == 403
     expect study.member("stranger").delete(path).status() == 404
@@ -1716,10 +1770,10 @@ test "the engineer can replace a log that went to the wrong site, and the report
 
     kill()
     start([])
-    expect seconds_at(study.summary(yard, from, to), "seconds") == [0, 0, 3_600]
-    expect seconds_at(study.summary("reference", from, to), "seconds") == [3_600, 0, 0]
+    expect seconds_in(study.summary(yard, from, to)) == Seconds { missing: 3_600 }
+    expect seconds_in(study.summary("reference", from, to)) == Seconds { used: 3_600 }
     study.log(yard, from, 900, [(4, "66")])
-    expect study.get("/reductions").json_at("yards.0.effect.reduction") == "8.0"
+    expect yard_in(study.get("/reductions")).reduction == "8.0"
     expect study.get("/report").body == report.body
   })
 }
@@ -1734,7 +1788,8 @@ test "deleting removes the whole of each interval that begins in the period, and
     _ = study.post_levels(yard, first, 3_600, "60,61,62")
     expect study.delete_levels(yard, "2026-05-01T23:00:00Z", third).status() == 204
     reply = study.summary(yard, first, "2026-05-02T01:30:00Z")
-    expect seconds_at(reply, "seconds") == [7_200, 0, 3_600] and reply.json_at("average") == "61.11"
+    expect seconds_in(reply) == Seconds { used: 7_200, missing: 3_600 }
+      and reply.json_at("average") == "61.11"
 
     for _ in 0..2 {
       expect study.delete_levels(yard, third, "2026-05-02T00:30:01Z").status() == 204
@@ -1943,7 +1998,7 @@ test "no change that a resident or a stranger may not see shows in what they're 
     (resident, stranger) = (study.member("resident"), study.member("stranger"))
     at_first = told(resident, study.path, attempts)
     of_nothing = told(stranger, "/studies/0", attempts)
-    expect resident.get("{study.path}/report").json_at("yards.0.effect.reduction") == "8.0"
+    expect yard_in(resident.get("{study.path}/report")).reduction == "8.0"
 
     // A resident may see a new yard, and a new report.
     for attempt in attempts.filter(
@@ -1959,7 +2014,7 @@ test "no change that a resident or a stranger may not see shows in what they're 
     expect study.disturb(yard, hour_before.0, may_day.1).status() == 201
     expect study.post_weather(hour_after.0, hour_after.1, 9.0, 0).status() == 204
     expect study.post_traffic(hour_after.0, hour_after.1, 0).status() == 204
-    expect study.get("/reductions").json_at("yards.0.effect") == "null"
+    expect yard_in(study.get("/reductions")).reduction == "null"
     expect told(resident, study.path, attempts) == at_first
 
     expect study.publish().status() == 200
@@ -2094,7 +2149,7 @@ fn Model.check_summary(self, study: Fixture, from: Int, to: Int) {
   }
 
   reply = study.summary("reference", time_after(near_midnight, from), time_after(near_midnight, to))
-  expect seconds_at(reply, "seconds") == [used.size, excluded, missing]
+  expect seconds_in(reply) == Seconds { used: used.size, excluded, missing }
   expect reply.int_at("seconds.period") == to - from
   if used.is_empty() {
     expect reply.json_at("average") == "null" and reply.json_at("background") == "null"
@@ -2439,10 +2494,8 @@ fn Fixture.check_drop(self, yard: Str, wall: WallDrop) {
     expect number_at(pairs, "pairs.{i}.reduction").is_near(F64(wall), 8.0 * 0.005)
   }
 
-  reply = @get("/reductions")
-  if reply.int_at("yards.0.pairs") > 0 {
-    expect reply.json_at("yards.0.effect.reduction") == "{wall}.0"
-  }
+  shown = yard_in(@get("/reductions"))
+  if shown.pairs > 0 { expect shown.reduction == "{wall}.0" }
 }
 
 // Paces of a minute or less are always in step here, but longer ones needn't be.
@@ -2587,7 +2640,8 @@ test "usable quarter hours and their levels match a plain model" (visits: [(Visi
       }
     }
 
-    expect counts_in(study.get("/reductions")) == [samples[0].size, samples[1].size, paired.size]
+    shown = yard_in(study.get("/reductions"))
+    expect shown.usable == (samples[0].size, samples[1].size) and shown.pairs == paired.size
 
     pairs = study.get("/sites/{yard}/pairs")
     for i, side in ["before", "after"] {
@@ -2660,7 +2714,8 @@ test "in any weather and traffic, just the usable quarter hours that are alike a
         find_sample(reply, "pairs.{at}.after", log_starts[1], samples[1], spells[1]),
       ),
     )
-    expect counts_in(study.get("/reductions")) == [samples[0].size, samples[1].size, pairs.size]
+    shown = yard_in(study.get("/reductions"))
+    expect shown.usable == (samples[0].size, samples[1].size) and shown.pairs == pairs.size
 
     for b, before in samples[0] {
       for a, after in samples[1] {
@@ -2682,8 +2737,10 @@ test "in any weather and traffic, just the usable quarter hours that are alike a
         model_reason(spells[i][from / 900], samples[i].first_where(it => it.0 == from), others)
       })
 
-      expect unpaired_in(reply, side) == reasons.map(reason => why.count(it => it == reason))
-      expect pairs.size + unpaired_in(reply, side).sum() == 4
+      counts =
+        reasons.filter(it => why.has(it)).map(reason => (reason, why.count(it => it == reason)))
+      expect unpaired_in(reply, side) == counts
+      expect pairs.size + unpaired_in(reply, side).sum(((_, count)) => count) == 4
     }
   })
 }
@@ -2704,12 +2761,10 @@ test "in like conditions, each date that has levels has a pair, as long as there
       }
     }
 
-    reply = study.get("/reductions")
+    shown = yard_in(study.get("/reductions"))
     pairs = min(logged[0].sum(), logged[1].sum())
-    expect reply.int_at("yards.0.pairs") == pairs
-    for i, side in ["before", "after"] {
-      expect reply.int_at("yards.0.dates_{side}") == min(logged[i].count(it => it > 0), pairs)
-    }
+    dates = logged.map(survey => min(survey.count(quarters => quarters > 0), pairs))
+    expect shown.pairs == pairs and shown.dates == (dates[0], dates[1])
   })
 }
 
@@ -2735,7 +2790,7 @@ fn Air.distance_from(self, other: Air) -> Int {
 data Usable { from: Text, date: Int, air: Air }
 
 // README.md's steps, one by one.
-fn model_pairs(before: [Usable], after: [Usable]) -> List<Text> {
+fn model_pairs(before: [Usable], after: [Usable]) -> List<(Text, Text)> {
   var pairs = List<(Usable, Usable)>()
   for round in 0..after.size {
     for date in 0..4 {
@@ -2754,7 +2809,7 @@ fn model_pairs(before: [Usable], after: [Usable]) -> List<Text> {
     }
   }
 
-  pairs.sorted_by(pair => pair.1.from[..]).map(pair => "{pair.0.from} {pair.1.from}")
+  pairs.sorted_by(pair => pair.1.from[..]).map(pair => (pair.0.from, pair.1.from))
 }
 
 // Each survey may have the four quarter hours around each of three midnights in Chicago.
@@ -2769,8 +2824,7 @@ test "the pairs match a plain model of the rounds and the ties" (drawn: [[Air?; 
     for i, month in ["05", "10"] {
       for at, measured in drawn[i] {
         air = measured else continue
-        start = "{month}-0{1 + at / 4}T{["04:30", "04:45", "05:00", "05:15"][at % 4]}"
-        from = "2026-{start}:00Z"
+        from = time_after("2026-{month}-0{1 + at / 4}T04:30:00Z", 900 * (at % 4))
         study.report_conditions(
           from,
           time_after(from, 900),
@@ -2779,7 +2833,7 @@ test "the pairs match a plain model of the rounds and the ties" (drawn: [[Air?; 
           air.vehicles,
         )
         study.log_both(yard, from, 15m, "66", "{air.at_reference}")
-        usable[i].push(Usable { from: start, date: (at + 2) / 4, air })
+        usable[i].push(Usable { from, date: (at + 2) / 4, air })
       }
     }
 
