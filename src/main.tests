@@ -221,7 +221,7 @@ test "a repeat can't give a saved interval another length" with scenarios {
 }
 
 // Levels are stored by the quarter hour, so here the difference is in the next row.
-test "nor can it where one of the two ends on a quarter hour, and the rest of it isn't saved"
+test "a post that changes an interval's length saves nothing, even if that ends on a quarter hour"
     with scenarios {
   (saved, sent) = each((900, 901), (901, 900))
   gap = each("", ",null")
@@ -1701,7 +1701,7 @@ test "two more hours of good levels don't take a verdict away" with scenarios {
   })
 }
 
-test "nor does logging the whole of either survey" with scenarios {
+test "logging the whole of either survey doesn't take a verdict away" with scenarios {
   whole = each("05", "10")
   with_server(() => {
     study = new_study(time_zone: "UTC", surveys: one_week)
@@ -2054,9 +2054,11 @@ type Step =
   | weather_deleted(QuarterIndex)
   | levels_deleted(Tick, Ticks)
 
+data Interval { from: Int, seconds: Int, level: Level }
+
 // What the spec says of each second at one site.
 type Model {
-  levels: Map<Int, (Level, Int, Int)> = Map(),  // Each has the start and length of its interval.
+  intervals: Map<Int, Interval> = Map(),
   disturbed: Set<Int> = Set(),
   rainy_quarters: Set<Int> = Set(),
   is_windy: Map<Int, Bool> = Map(),
@@ -2066,23 +2068,23 @@ type Model {
 fn Model.apply(edit self, step: Step, study: Fixture, other_site: Str) {
   match step {
     :heard(tick, ticks, first, second) => {
-      (from, each) = (50 * tick, 50 * ticks)
-      var new = Map<Int, (Level, Int, Int)>()
-      for at in from..from + each {
-        if first is some(level) { new[at] = (level, from, each) }
-        new[at + each] = (second, from + each, each)
+      (from, seconds) = (50 * tick, 50 * ticks)
+      var new = Map<Int, Interval>()
+      for at in from..from + seconds {
+        if first is some(level) { new[at] = Interval { from, seconds, level } }
+        new[at + seconds] = Interval { from: from + seconds, seconds, level: second }
       }
 
-      agrees = new.all((at, level) => (@levels.get(at) else level) == level)
+      agrees = new.all((at, interval) => (@intervals.get(at) else interval) == interval)
       reply = study.post_levels(
         "reference",
         time_after(near_midnight, from),
-        each,
+        seconds,
         "{json.encode(first)},{second}",
       )
       expect reply.status() == if agrees { 204 } else { 409 }
       if agrees {
-        for at, level in new { @levels[at] = level }
+        for at, interval in new { @intervals[at] = interval }
       }
     }
     :disturbed(tick, ticks, place) => {
@@ -2127,24 +2129,24 @@ fn Model.apply(edit self, step: Step, study: Fixture, other_site: Str) {
         time_after(near_midnight, from),
         time_after(near_midnight, to),
       ).status() == 204
-      @levels.retain((_, level) => not (from <= level.1 < to))
+      @intervals.retain((_, interval) => not (from <= interval.from < to))
     }
   }
 }
 
 fn Model.check_summary(self, study: Fixture, from: Int, to: Int) {
   var spoiled = Set<Int>()
-  for at, (_, interval, _) in @levels {
+  for at, interval in @intervals {
     has_bad_weather = @rainy_quarters.has(at / 900) or @is_windy.get(at / 900) == true
-    if @disturbed.has(at) or has_bad_weather { spoiled.add(interval) }
+    if @disturbed.has(at) or has_bad_weather { spoiled.add(interval.from) }
   }
 
   var used = List<Level>(), excluded = 0, missing = 0
   for at in from..to {
-    match @levels.get(at) {
+    match @intervals.get(at) {
       none => missing += 1
-      some((_, interval, _)) if spoiled.has(interval) => excluded += 1
-      some((level, _, _)) => used.push(level)
+      some(interval) if spoiled.has(interval.from) => excluded += 1
+      some(interval) => used.push(interval.level)
     }
   }
 
@@ -2227,11 +2229,12 @@ data DrawnPost {
   deleted: (PostStart, SecondsEach)?,
 }
 
-// `saved` has each interval's site, start, end and level.
-fn model_last_levels(saved: [(Text, Int, Int, Level)], yard: Str) -> List<Text> {
+data SavedLevel { site: Text, from: Int, to: Int, level: Level }
+
+fn model_last_levels(saved: [SavedLevel], yard: Str) -> List<Text> {
   [yard, "reference"].map(id => {
-    own = saved.filter(it => it.0 == id)
-    (_, from, to, level) = own.max_by(it => it.2) else return Text("null")
+    own = saved.filter(it => it.site == id)
+    SavedLevel { from, to, level, .. } = own.max_by(it => it.to) else return Text("null")
     level_json(time_after(near_midnight, from), time_after(near_midnight, to), "{level}")
   })
 }
@@ -2242,7 +2245,7 @@ test "after each post, a site's last level is the one that ends last of those it
   with_server(() => {
     study = new_study()
     yard = study.add_yard()
-    var saved = List<(Text, Int, Int, Level)>()
+    var saved = List<SavedLevel>()
     for post in posts {
       site: Text = if post.is_yard { yard } else { "reference" }
       levels = post.levels.map(level => json.encode(level)).join(",")
@@ -2256,7 +2259,7 @@ test "after each post, a site's last level is the one that ends last of those it
       for i, sent in post.levels {
         from = post.start + i * post.seconds_each
         if status == 204 and sent is some(level) {
-          saved.push((site, from, from + post.seconds_each, level))
+          saved.push(SavedLevel { site, from, to: from + post.seconds_each, level })
         }
       }
 
@@ -2268,7 +2271,7 @@ test "after each post, a site's last level is the one that ends last of those it
         time_after(near_midnight, from),
         time_after(near_midnight, from + seconds),
       ).status() == 204
-      saved.retain(it => it.0 != site or not (from <= it.1 < from + seconds))
+      saved.retain(it => it.site != site or not (from <= it.from < from + seconds))
       expect study.last_levels() == model_last_levels(saved, yard)
     }
   })
@@ -2514,7 +2517,7 @@ test "a wall gets just its own drop, whatever the road does and however the mete
   })
 }
 
-test "nor does it get more or less for the roar of rain or a strong wind" (
+test "a wall gets no more or less for the roar of rain or a strong wind" (
   visits: [(Visit, OddSpells); 2],
   wall: WallDrop,
 ) with scenarios {
@@ -2530,7 +2533,7 @@ test "nor does it get more or less for the roar of rain or a strong wind" (
   })
 }
 
-test "nor for a wind that only the yard is sheltered by, whether or not that's reported" (
+test "a wall gets no more or less for a wind that shelters only the yard, reported or not" (
   visits: [(Visit, [(QuarterOfLog, Bool); 3]); 2],
   wall: WallDrop,
 ) with scenarios {
@@ -2574,11 +2577,17 @@ test "whatever the road does, a neighborhood's own noise moves no pair by over 5
   })
 }
 
-// What README.md says of each second: the yard's energy and the reference's, if it counts.
-fn model_seconds(yard: [Logged], reference: [Logged], spells: Spells) -> List<(F64, F64)?> {
+// One second's energy at each meter.
+data Energies { yard: F64, reference: F64 }
+
+// What README.md says of each second. It's none if it doesn't count.
+fn model_seconds(posted: Posted) -> List<Energies?> {
+  Posted { yard, reference, spells } = posted
   var seconds = List.filled_by(logged_seconds, at => {
     is_short = [yard[at], reference[at]].all(it => it.to - it.from <= 60)
-    if is_short { some((try yard[at].energy, try reference[at].energy)) } else { none }
+    if not is_short { return none }
+
+    some(Energies { yard: try yard[at].energy, reference: try reference[at].energy })
   })
 
   var intervals = yard + reference
@@ -2594,29 +2603,39 @@ fn model_seconds(yard: [Logged], reference: [Logged], spells: Spells) -> List<(F
     is_steady = not winds.has(:no_weather) and winds.all(a => winds.all(b => a.has_wind_like(b)))
     counts = is_whole and (is_steady or long.to - long.from <= 60)
     for at in long.from..long.to {
-      seconds[at] = if counts { (means[0], means[1]) } else { none }
+      seconds[at] = if counts { Energies { yard: means[0], reference: means[1] } } else { none }
     }
   }
 
   seconds
 }
 
-// The start of each usable quarter hour, and its levels at the yard and at the reference.
-fn model_samples(posted: Posted) -> List<(Int, F64, F64)> {
-  seconds = model_seconds(posted.yard, posted.reference, posted.spells)
-  [3_600, 4_500, 5_400, 6_300].filter_map(from => {
-    counted = seconds[from..from + 900].filter_map(it => it)
-    if counted.size < 675 { return none }
+// A usable quarter hour, and its level at each meter. `from` counts from the start of the log.
+data Sample { from: Int, spell: Spell, yard: F64, reference: F64 }
 
-    (yard, reference) = (counted.sum(it => it.0), counted.sum(it => it.1))
+// The start of each of a survey's quarter hours.
+const survey_quarters = [3_600, 4_500, 5_400, 6_300]
+
+fn model_samples(posted: Posted) -> List<Sample> {
+  seconds = model_seconds(posted)
+  survey_quarters.filter_map(from => {
+    spell = posted.spells[from / 900]
+    counted = seconds[from..from + 900].filter_map(it => it)
+    if spell is :no_weather | :no_traffic or counted.size < 675 { return none }
+
     size = F64(counted.size)
-    (from, 10.0 * (yard / size).log10(), 10.0 * (reference / size).log10())
+    Sample {
+      from,
+      spell,
+      yard: 10.0 * (counted.sum(it => it.yard) / size).log10(),
+      reference: 10.0 * (counted.sum(it => it.reference) / size).log10(),
+    }
   })
 }
 
 // Whether two samples' reference levels, as pairs show them, are at most 5 dB apart.
-fn are_close(a: (Int, F64, F64), b: (Int, F64, F64)) -> Bool {
-  ((100.0 * a.2).round() - (100.0 * b.2).round()).abs() <= 500.0
+fn are_close(a: Sample, b: Sample) -> Bool {
+  ((100.0 * a.reference).round() - (100.0 * b.reference).round()).abs() <= 500.0
 }
 
 type Lag = Int where 0 <= it < 60
@@ -2627,13 +2646,13 @@ test "usable quarter hours and their levels match a plain model" (visits: [(Visi
   with_server(() => {
     study = new_study(surveys: across_midnight)
     yard = study.add_yard()
-    var samples = List<List<(Int, F64, F64)>>()
+    var samples = List<List<Sample>>()
     for i, (visit, lag) in visits {
       samples.push(model_samples(visit.post(study, yard, log_starts[i], 10, lag else 0)))
     }
 
     // The conditions are all alike, so each later quarter hour gets the first that's close enough.
-    var free = copy samples[0], paired = List<[(Int, F64, F64); 2]>()
+    var free = copy samples[0], paired = List<[Sample; 2]>()
     for later in samples[1] {
       if free.find_where(it => are_close(it, later)) is some(at) {
         paired.push([free.remove(at), later])
@@ -2645,50 +2664,41 @@ test "usable quarter hours and their levels match a plain model" (visits: [(Visi
 
     pairs = study.get("/sites/{yard}/pairs")
     for i, side in ["before", "after"] {
-      for at, (from, at_yard, at_reference) in paired.map(pair => pair[i]) {
-        expect pairs.text_at("pairs.{at}.{side}.from") == time_after(log_starts[i], from)
-        expect number_at(pairs, "pairs.{at}.{side}.yard").is_near(at_yard, 0.0053)
-        expect number_at(pairs, "pairs.{at}.{side}.reference").is_near(at_reference, 0.0053)
+      for at, sample in paired.map(pair => pair[i]) {
+        expect pairs.text_at("pairs.{at}.{side}.from") == time_after(log_starts[i], sample.from)
+        expect number_at(pairs, "pairs.{at}.{side}.yard").is_near(sample.yard, 0.0053)
+        expect number_at(pairs, "pairs.{at}.{side}.reference").is_near(sample.reference, 0.0053)
       }
     }
   })
 }
 
-// Checks the sample at `path` in a reply of pairs, and returns its place in `samples`.
-fn find_sample(
-  pairs: Reply,
-  path: Str,
-  start: Str,
-  samples: [(Int, F64, F64)],
-  spells: Spells,
-) -> Int {
+// Checks the sample at `path` in a reply of pairs, and returns the model's own.
+fn find_sample(pairs: Reply, path: Str, start: Str, samples: [Sample]) -> Sample {
   from = pairs.text_at("{path}.from")
-  at = samples.find_where(it => time_after(start, it.0) == from) else panic("{path} isn't usable")
-  expect number_at(pairs, "{path}.yard").is_near(samples[at].1, 0.0053)
-  expect number_at(pairs, "{path}.reference").is_near(samples[at].2, 0.0053)
+  sample =
+    samples.first_where(it => time_after(start, it.from) == from) else panic("{path} isn't usable")
+  expect number_at(pairs, "{path}.yard").is_near(sample.yard, 0.0053)
+  expect number_at(pairs, "{path}.reference").is_near(sample.reference, 0.0053)
 
-  spell = spells[samples[at].0 / 900]
+  spell = sample.spell
   expect number_at(pairs, "{path}.weather.wind_speed") == F64(spell.tenths) / 10.0
-  expect ["weather.wind_from", "traffic.vehicles_per_hour", "traffic.truck_percent"].map(
-    it => pairs.int_at("{path}.{it}")
-  ) == [spell.wind_from, spell.vehicles, spell.trucks]
-  at
+  expect pairs.int_at("{path}.weather.wind_from") == spell.wind_from
+  expect pairs.int_at("{path}.traffic.vehicles_per_hour") == spell.vehicles
+  expect pairs.int_at("{path}.traffic.truck_percent") == spell.trucks
+  sample
 }
 
 // Why a quarter hour isn't paired. It has a `sample` if it's usable, and `others` are the other
 // survey's usable ones.
-fn model_reason(
-  spell: Spell,
-  sample: (Int, F64, F64)?,
-  others: [(Spell, (Int, F64, F64))],
-) -> Text {
+fn model_reason(spell: Spell, sample: Sample?, others: [Sample]) -> Text {
   if spell is :no_weather | :no_traffic { return spell.name }
   own = sample else return "few_seconds"
-  if others.all(other => not spell.has_wind_like(other.0)) { return "other_wind" }
+  if others.all(other => not spell.has_wind_like(other.spell)) { return "other_wind" }
 
-  alike = others.filter(other => spell.is_like(other.0))
+  alike = others.filter(other => spell.is_like(other.spell))
   if alike.is_empty() { return "other_traffic" }
-  if alike.any(other => are_close(own, other.1)) { "taken" } else { "other_reference" }
+  if alike.any(other => are_close(own, other)) { "taken" } else { "other_reference" }
 }
 
 test "in any weather and traffic, just the usable quarter hours that are alike are paired" (
@@ -2698,31 +2708,29 @@ test "in any weather and traffic, just the usable quarter hours that are alike a
   with_server(() => {
     study = new_study(surveys: across_midnight)
     yard = study.add_yard()
-    var samples = List<List<(Int, F64, F64)>>(), spells = List<Spells>()
+    var samples = List<List<Sample>>(), spells = List<Spells>()
     for i, (visit, lag, odd) in visits {
       posted = visit.post(study, yard, log_starts[i], 10, lag else 0, odd)
-      (heard, reported) = (model_samples(posted), posted.spells)
-      samples.push(heard.filter(it => reported[it.0 / 900] is not :no_weather | :no_traffic))
-      spells.push(reported)
+      samples.push(model_samples(posted))
+      spells.push(posted.spells)
     }
 
     reply = study.get("/sites/{yard}/pairs")
     pairs = List.filled_by(
       reply.int_at("pairs.size"),
       at => (
-        find_sample(reply, "pairs.{at}.before", log_starts[0], samples[0], spells[0]),
-        find_sample(reply, "pairs.{at}.after", log_starts[1], samples[1], spells[1]),
+        find_sample(reply, "pairs.{at}.before", log_starts[0], samples[0]).from,
+        find_sample(reply, "pairs.{at}.after", log_starts[1], samples[1]).from,
       ),
     )
     shown = yard_in(study.get("/reductions"))
     expect shown.usable == (samples[0].size, samples[1].size) and shown.pairs == pairs.size
 
-    for b, before in samples[0] {
-      for a, after in samples[1] {
-        is_alike =
-          spells[0][before.0 / 900].is_like(spells[1][after.0 / 900]) and are_close(before, after)
-        uses = pairs.count(pair => pair.0 == b or pair.1 == a)
-        if pairs.has((b, a)) {
+    for before in samples[0] {
+      for after in samples[1] {
+        is_alike = before.spell.is_like(after.spell) and are_close(before, after)
+        uses = pairs.count(pair => pair.0 == before.from or pair.1 == after.from)
+        if pairs.has((before.from, after.from)) {
           expect is_alike and uses == 1
         } else {
           expect not is_alike or uses > 0
@@ -2731,10 +2739,10 @@ test "in any weather and traffic, just the usable quarter hours that are alike a
     }
 
     for i, side in ["before", "after"] {
-      paired = pairs.map(pair => samples[i][if i == 0 { pair.0 } else { pair.1 }].0)
-      others = samples[1 - i].map(it => (spells[1 - i][it.0 / 900], it))
-      why = [3_600, 4_500, 5_400, 6_300].filter(from => not paired.has(from)).map(from => {
-        model_reason(spells[i][from / 900], samples[i].first_where(it => it.0 == from), others)
+      paired = pairs.map(pair => if i == 0 { pair.0 } else { pair.1 })
+      why = survey_quarters.filter(from => not paired.has(from)).map(from => {
+        own = samples[i].first_where(it => it.from == from)
+        model_reason(spells[i][from / 900], own, samples[1 - i])
       })
 
       counts =
