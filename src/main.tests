@@ -4,155 +4,25 @@ import tasks
 import time
 import server/access_test { Customer }
 import server/request_search
-import server/scenarios { Reply, TestClient, anonymous, as_user, day, kill, start, wait }
-import ./sound { Decibels, Level }
-
-fn with_server(scenario: fn()) { scenarios.run(main, scenario) }
-
-fn sign_up(name: Str) -> TestClient {
-  as_user(name).with_login(anonymous().post("/join", "name={name}&password={name}+password", :form))
+import server/scenarios { anonymous, as_user, day, kill, Reply, start, TestClient, wait }
+import /src/sound { Decibels, Level }
+import ./scenes/helpers/fixture {
+  change_password, Fixture, goal_of, log_in, new_study, period, series, sign_up,
+}
+import ./scenes/helpers/replies {
+  last_levels_in, level_json, number_at, reasons, Seconds, seconds_in, ShownWall, starts_in,
+  unpaired_in, wall_in, yard_in,
+}
+import ./scenes/helpers/road {
+  across_midnight, energy_of, log_starts, logged_seconds, OddSpells, Posted, QuarterOfLog,
+  RoadLevel, Spell, Spells, Visit,
+}
+import ./scenes/helpers/times {
+  hour_after, hour_before, may_day, near_midnight, october_day, one_hour, one_quarter, one_week,
+  quarter_past_after, Surveys, time_after,
 }
 
-fn log_in(name: Str) -> TestClient {
-  as_user(name)
-    .with_login(anonymous().post("/login", "name={name}&password={name}+password", :form))
-}
-
-// A study as its engineer sees it. `path` is the start of each of its routes.
-data Fixture { engineer: TestClient, path: Text }
-
-// Signs up an engineer, who makes a study that has no yards. If it's given `surveys`, it has the
-// same wind and traffic throughout them. Unless a test says so, its clocks aren't UTC's.
-fn new_study(
-  name: Str = "ann",
-  time_zone: Str = "America/Chicago",
-  surveys: Surveys? = none,
-) -> Fixture {
-  engineer = sign_up(name)
-  body = json.object().put("name", "{name}'s wall").put("time_zone", time_zone).finish()
-  study = Fixture { engineer, path: "/studies/{engineer.post("/studies", body).text_at("id")}" }
-  if surveys is some(Surveys { before, after }) {
-    expect study.set_surveys(before, after).status() == 204
-    for (from, to) in [before, after] { study.report_conditions(from, to) }
-  }
-
-  study
-}
-
-fn Fixture.get(self, path: Str) -> Reply { @engineer.get("{@path}{path}") }
-
-fn Fixture.post(self, path: Str, body: Str) -> Reply { @engineer.post("{@path}{path}", body) }
-
-fn Fixture.set_role(self, name: Str, role: Str) -> Reply {
-  @post("/people", json.object().put("name", name).put("role", role).finish())
-}
-
-fn Fixture.add_yard(self, name: Str = "12 Elm") -> Text {
-  @post("/sites", json.object().put("name", name).finish()).text_at("id")
-}
-
-// `levels` is the inside of a JSON list.
-fn series(from: Str, seconds_each: Int, levels: Str) -> Text {
-  "\{\"start\":\"{from}\",\"seconds_each\":{seconds_each},\"levels\":[{levels}]}"
-}
-
-fn Fixture.post_levels(self, site: Str, from: Str, seconds_each: Int, levels: Str) -> Reply {
-  @post("/sites/{site}/levels", series(from, seconds_each, levels))
-}
-
-fn Fixture.new_meter(self, name: Str, site: Str) -> TestClient {
-  key = @post("/sites/{site}/key", "\{}").text_at("key")
-  as_user(name).with_header("authorization", "Bearer {key}")
-}
-
-fn period(from: Str, to: Str) -> json.Writer { json.object().put("from", from).put("to", to) }
-
-fn Fixture.disturb(self, site: Str, from: Str, to: Str) -> Reply {
-  @post("/disturbances", period(from, to).put("site", site).put("cause", "mower").finish())
-}
-
-fn Fixture.post_weather(
-  self,
-  from: Str,
-  to: Str,
-  speed: F64,
-  bearing: Int,
-  rain: Bool = false,
-) -> Reply {
-  body = period(from, to).put("wind_speed", speed).put("wind_from", bearing).put("rain", rain)
-  @post("/weather", body.finish())
-}
-
-fn Fixture.post_traffic(self, from: Str, to: Str, vehicles: Int, trucks: Int = 10) -> Reply {
-  body = period(from, to).put("vehicles_per_hour", vehicles).put("truck_percent", trucks)
-  @post("/traffic", body.finish())
-}
-
-// Reports both the weather and the traffic. Two periods that get the defaults are alike.
-fn Fixture.report_conditions(
-  self,
-  from: Str,
-  to: Str,
-  wind_speed: F64 = 2.0,
-  wind_from: Int = 270,
-  vehicles: Int = 4_000,
-) {
-  expect @post_weather(from, to, wind_speed, wind_from).status() == 204
-  expect @post_traffic(from, to, vehicles).status() == 204
-}
-
-// Logs a steady `level` at the yard, and another at the reference. Each meter's intervals are in
-// seconds.
-fn Fixture.log_both(
-  self,
-  yard: Str,
-  from: Str,
-  length: Duration,
-  level: Str,
-  at_reference: Str = "76",
-  yard_interval: Int = 900,
-  reference_interval: Int = 900,
-) {
-  @log(yard, from, yard_interval, [(length.seconds() / yard_interval, level)])
-  @log("reference", from, reference_interval, [
-    (length.seconds() / reference_interval, at_reference),
-  ])
-}
-
-fn Fixture.summary(self, site: Str, from: Str, to: Str) -> Reply {
-  @get("/sites/{site}/summary?from={from}&to={to}")
-}
-
-data Seconds { used: Int = 0, excluded: Int = 0, missing: Int = 0 }
-
-// Reads a summary's seconds.
-fn seconds_in(reply: Reply, path: Str = "seconds") -> Seconds {
-  Seconds {
-    used: reply.int_at("{path}.used"),
-    excluded: reply.int_at("{path}.excluded"),
-    missing: reply.int_at("{path}.missing"),
-  }
-}
-
-fn Fixture.set_surveys(self, before: (Str, Str), after: (Str, Str)) -> Reply {
-  body = json
-    .object()
-    .object("before", period(before.0, before.1))
-    .object("after", period(after.0, after.1))
-  @engineer.put("{@path}/surveys", body.finish())
-}
-
-// Every helper takes a time as a reply shows it, which is in UTC and has no milliseconds.
-fn time_after(from: Str, seconds: Int) -> Text {
-  start = time.parse(from) else panic("that's a time")
-  time.format(start + 1s * seconds).replace(".000Z", "Z")
-}
-
-// Levels from here on cross midnight in UTC.
-const near_midnight: Str = "2026-05-01T23:30:00Z"
-
-const may_day: (Str, Str) = ("2026-05-01T00:00:00Z", "2026-05-02T00:00:00Z")
-const october_day: (Str, Str) = ("2026-10-01T00:00:00Z", "2026-10-02T00:00:00Z")
+pub fn with_server(scenario: fn()) { scenarios.run(main, scenario) }
 
 test "a study needs a member and a real time zone" with scenarios {
   with_server(() => {
@@ -306,11 +176,6 @@ test "an old session needs the password to issue a key" with scenarios {
     expect study.post("/sites/reference/key", "\{}").status() == 403
     expect study.post("/sites/reference/key", `{"password":"ann password"}`).status() == 201
   })
-}
-
-fn change_password(client: TestClient, password: Str, new_password: Str) -> Reply {
-  body = json.object().put("password", password).put("new_password", new_password)
-  client.post("/password", body.finish())
 }
 
 fn try_login(password: Str) -> Reply {
@@ -653,17 +518,6 @@ test "a date with too little night has no Ldn, but counts in the total" with sce
   })
 }
 
-// The `last_level` of each site in a list of them.
-fn last_levels_in(reply: Reply) -> List<Text> {
-  List.filled_by(reply.int_at("sites.size"), i => reply.json_at("sites.{i}.last_level"))
-}
-
-fn Fixture.last_levels(self) -> List<Text> { last_levels_in(@get("/sites")) }
-
-fn level_json(from: Str, to: Str, level: Str) -> Text {
-  "\{\"from\":\"{from}\",\"to\":\"{to}\",\"level\":{level}}"
-}
-
 test "a site with no levels has a null last level, but only in the list" with scenarios {
   with_server(() => {
     study = new_study()
@@ -841,14 +695,6 @@ test "the survey before the wall has to come first" with scenarios {
   })
 }
 
-// `homes` has the ids of yards, and how many each stands for.
-fn goal_of(reduction: Str, percent: Int = 50, homes: [(Str, Int)] = []) -> Text {
-  listed = homes.map(((yard, count)) => "\"{yard}\":{count}").join(",")
-  "\{\"reduction\":{reduction},\"percent\":{percent},\"homes\":\{{listed}}}"
-}
-
-fn Fixture.set_goal(self, body: Str) -> Reply { @engineer.put("{@path}/goal", body) }
-
 test "a goal replaces the last one whole, and is kept with the study's settings" with scenarios {
   with_server(() => {
     study = new_study()
@@ -978,70 +824,6 @@ test "neither a quieter road nor a mower that has gone is credited to the wall" 
     )
     expect yard_in(study.get("/reductions")).pairs == 1
   })
-}
-
-const hour_before: (Str, Str) = ("2026-05-01T15:00:00Z", "2026-05-01T16:00:00Z")
-const hour_after: (Str, Str) = ("2026-10-01T15:00:00Z", "2026-10-01T16:00:00Z")
-const quarter_past_before: Str = "2026-05-01T15:15:00Z"
-const quarter_past_after: Str = "2026-10-01T15:15:00Z"
-
-// The start and the end of each survey.
-data Surveys { before: (Str, Str), after: (Str, Str) }
-
-const one_hour = Surveys { before: hour_before, after: hour_after }
-
-const one_quarter = Surveys {
-  before: (hour_before.0, quarter_past_before),
-  after: (hour_after.0, quarter_past_after),
-}
-
-const one_week = Surveys {
-  before: (may_day.0, "2026-05-08T00:00:00Z"),
-  after: (october_day.0, "2026-10-08T00:00:00Z"),
-}
-
-// Posts each of `runs` in turn, which is a count of intervals and their level.
-fn Fixture.log(self, site: Str, from: Str, seconds_each: Int, runs: [(Int, Str)]) {
-  levels = runs.flat_map(((count, level)) => List.filled(count, level)).join(",")
-  expect @post_levels(site, from, seconds_each, levels).status() == 204
-}
-
-// A yard's entry in the reductions, or in a report. `usable` and `dates` have a count for the
-// survey before the wall, and one for the survey after it. The rest are as the reply writes them.
-data ShownYard {
-  usable: (Int, Int),
-  pairs: Int,
-  dates: (Int, Int),
-  reduction: Text,
-  margin: Text,
-  verdict: Text,
-}
-
-// `reduction` is "null" if the whole effect is.
-fn yard_in(reply: Reply, index: Int = 0) -> ShownYard {
-  yard = "yards.{index}"
-  has_effect = reply.json_at("{yard}.effect") != "null"
-  has_verdict = reply.json_at("{yard}.verdict") != "null"
-  ShownYard {
-    usable: (reply.int_at("{yard}.usable_before"), reply.int_at("{yard}.usable_after")),
-    pairs: reply.int_at("{yard}.pairs"),
-    dates: (reply.int_at("{yard}.dates_before"), reply.int_at("{yard}.dates_after")),
-    reduction: if has_effect { reply.json_at("{yard}.effect.reduction") } else { "null" },
-    margin: reply.json_at("{yard}.margin"),
-    verdict: if has_verdict { reply.text_at("{yard}.verdict") } else { "null" },
-  }
-}
-
-// How many homes have each verdict, and the wall's own.
-data ShownWall { met: Int = 0, missed: Int = 0, unsure: Int = 0, verdict: Text }
-
-fn wall_in(reply: Reply) -> ShownWall {
-  ShownWall {
-    met: reply.int_at("wall.met"),
-    missed: reply.int_at("wall.missed"),
-    unsure: reply.int_at("wall.unsure"),
-    verdict: reply.text_at("wall.verdict"),
-  }
 }
 
 test "a yard's hourly level is compared with the reference's whole hour" with scenarios {
@@ -1222,8 +1004,6 @@ test "a turn of the wind doesn't cost the levels beside it, or a minute across i
   })
 }
 
-fn Fixture.publish(self) -> Reply { @post("/report", "") }
-
 test "a resident sees the reductions as they were when the engineer last published" with scenarios {
   with_server(() => {
     study = new_study(surveys: one_hour)
@@ -1293,22 +1073,6 @@ test "of reports that are published at once, the one that stays has all that cam
 
     expect statuses == [200, 200, 200] and study.get("/report").int_at("yards.size") == 4
   })
-}
-
-// Adds a yard, and visits it at 15:00 on the first dates of each survey. It hears 66 before the
-// wall.
-fn Fixture.add_visited_yard(
-  self,
-  later: [Str],
-  later_at_reference: [Str] = ["76", "76", "76"],
-) -> Text {
-  yard = @add_yard("A yard")
-  for i, level in later {
-    @log_both(yard, "2026-05-0{i + 1}T15:00:00Z", 15m, "66")
-    @log_both(yard, "2026-10-0{i + 1}T15:00:00Z", 15m, level, later_at_reference[i])
-  }
-
-  yard
 }
 
 // Sets each of `goals` in turn, and returns the first yard's verdicts.
@@ -1471,18 +1235,6 @@ test "a report keeps its goal and its verdicts until the engineer publishes agai
   })
 }
 
-const reasons: List<Text> = [
-  "no_weather", "no_traffic", "few_seconds", "other_wind", "other_traffic", "other_reference",
-  "taken",
-]
-
-// Returns each reason that has any quarter hours, and how many. `side` is "before" or "after".
-fn unpaired_in(pairs: Reply, side: Str) -> List<(Text, Int)> {
-  reasons
-    .map(reason => (reason, pairs.int_at("unpaired.{side}.{reason}")))
-    .filter(((_, count)) => count != 0)
-}
-
 test "each unpaired quarter hour counts under the first reason that applies" with scenarios {
   with_server(() => {
     study = new_study()
@@ -1546,13 +1298,6 @@ test "the reason is the wind if the other survey has nothing usable, and the tra
     for (from, to) in [hour_before, hour_after] { _ = study.post_traffic(from, to, 0) }
     empty = study.get("/sites/{yard}/pairs")
     for side in ["before", "after"] { expect unpaired_in(empty, side) == [("other_traffic", 4)] }
-  })
-}
-
-// The start of each pair's two quarter hours.
-fn starts_in(pairs: Reply) -> List<(Text, Text)> {
-  List.filled_by(pairs.int_at("pairs.size"), i => {
-    (pairs.text_at("pairs.{i}.before.from"), pairs.text_at("pairs.{i}.after.from"))
   })
 }
 
@@ -1742,10 +1487,6 @@ test "later quarter hours choose in rounds, and closeness comes before a date's 
     expect starts_in(pairs) == List.filled_by(3, i => (earlier[chosen[i]], later[i]))
     expect pairs.int_at("unpaired.after.taken") == 1
   })
-}
-
-fn Fixture.delete_levels(self, site: Str, from: Str, to: Str) -> Reply {
-  @engineer.delete("{@path}/sites/{site}/levels?from={from}&to={to}")
 }
 
 test "the engineer can replace a log that went to the wrong site, and the report stays"
@@ -1955,15 +1696,6 @@ fn prepare_attempts(study: Fixture, yard: Str) -> List<Attempt> {
 
 fn Attempt.send(self, client: TestClient, study_path: Str) -> Reply {
   client.call(@method, "{study_path}{@path}", @body)
-}
-
-// Signs up someone who has `role` in the study, and is named for it.
-fn Fixture.member(self, role: Str) -> TestClient {
-  if role == "engineer" { return @engineer }
-
-  client = sign_up(role)
-  if role != "stranger" { expect @set_role(role, role).status() == 200 }
-  client
 }
 
 // The proofs say who's refused, which a server that refused everyone would pass.
@@ -2275,217 +2007,6 @@ test "after each post, a site's last level is the one that ends last of those it
       expect study.last_levels() == model_last_levels(saved, yard)
     }
   })
-}
-
-// The next five tests play one road to meters that each log it in their own way. A survey is the
-// middle hour of three, and crosses midnight. Times are in seconds from the start of the three.
-const logged_seconds = 3 * 3_600
-const log_starts: List<Text> = ["2026-05-01T22:30:00Z", "2026-10-01T22:30:00Z"]
-
-const across_midnight = Surveys {
-  before: ("2026-05-01T23:30:00Z", "2026-05-02T00:30:00Z"),
-  after: ("2026-10-01T23:30:00Z", "2026-10-02T00:30:00Z"),
-}
-
-table Pace    | seconds: Int {
-  hourly      | 3_600
-  each_minute | 60
-  quarterly   | 900
-  each_second | 1
-  five_minute | 300
-  odd_minutes | 420
-  thirds      | 20
-}
-
-type Minute = Int where 0 <= it < 180
-
-// The meter is switched on at `begins`, and changes its pace once `changes` has come.
-// It misses the interval that has `gap`, and a mower is reported at `mower`.
-data Meter {
-  begins: MeterStart,
-  early: Pace,
-  changes: Minute,
-  late: Pace,
-  gap: Minute?,
-  mower: Minute?,
-}
-
-table MeterStart | minute: Int {
-  at_once        | 0
-  on_a_quarter   | 15
-  on_the_hour    | 30
-  between        | 7
-}
-
-// The road's level changes every 130 seconds, which is in step with nothing.
-type RoadLevel = Int where 50 <= it <= 100
-data Visit { road: [RoadLevel; 11], yard: Meter, reference: Meter }
-
-// One of a meter's intervals. `energy` is none if it's missing or excluded.
-data Logged { from: Int, to: Int, energy: F64? }
-
-fn energy_of(level: F64) -> F64 { F64(10).pow(level / 10.0) }
-
-// What's reported of a quarter hour. Each is `usual`, or at or just past one of README.md's limits.
-table Spell  | tenths: Int | wind_from: Int | rain: Bool | vehicles: Int | trucks: Int {
-  usual      | 20          | 270            | false      | 4_000         | 10
-  rainy      | 20          | 270            | true       | 4_000         | 10
-  gusty      | 51          | 270            | false      | 4_000         | 10
-  breezy     | 50          | 270            | false      | 4_000         | 10
-  fresher    | 30          | 300            | false      | 4_000         | 10
-  veered     | 20          | 301            | false      | 4_000         | 10
-  turned     | 20          | 180            | false      | 4_000         | 10
-  calm       | 10          | 90             | false      | 4_000         | 10
-  still      | 0           | 270            | false      | 4_000         | 10
-  lighter    | 20          | 270            | false      | 3_200         | 15
-  too_light  | 20          | 270            | false      | 3_199         | 10
-  freight    | 20          | 270            | false      | 4_000         | 16
-  no_weather | 20          | 270            | false      | 4_000         | 10
-  no_traffic | 20          | 270            | false      | 4_000         | 10
-}
-
-fn Spell.is_bad(self) -> Bool { self is :rainy | :gusty }
-
-// Whether the wind, reported or not, blows the road's noise away from the yard.
-fn Spell.shelters_yard(self) -> Bool { self is :turned | :no_weather }
-
-fn Spell.has_wind_like(self, other: Spell) -> Bool {
-  (@tenths - other.tenths).abs() <= 10
-    and (max(@tenths, other.tenths) <= 10 or (@wind_from - other.wind_from).abs() <= 30)
-}
-
-fn Spell.is_like(self, other: Spell) -> Bool {
-  @has_wind_like(other)
-    and (@trucks - other.trucks).abs() <= 5
-    and 10 * min(@vehicles, other.vehicles) >= 8 * max(@vehicles, other.vehicles)
-}
-
-// One for each quarter hour of the three hours.
-type Spells = [Spell; 12]
-
-// A few quarter hours that aren't usual. Were all of them drawn, few would be usable or alike.
-type QuarterOfLog = Int where 0 <= it < 12
-type OddSpells = [(QuarterOfLog, Spell); 4]
-
-// Reports them, and returns the whole of the three hours' spells.
-fn report_spells(study: Fixture, start: Str, odd: [(QuarterOfLog, Spell)]) -> Spells {
-  // A long level that reaches past a survey needs the wind there too.
-  expect study.post_weather(start, time_after(start, logged_seconds), 2.0, 270).status() == 204
-
-  var spells = [Spell.usual; 12]
-  for (index, spell) in odd {
-    spells[index] = spell
-    (from, to) = (time_after(start, 900 * index), time_after(start, 900 * index + 900))
-    speed = F64(spell.tenths) / 10.0
-
-    // An earlier spell's rain would stay.
-    expect study.engineer.delete("{study.path}/weather?from={from}&to={to}").status() == 204
-    expect study.post_weather(from, to, speed, spell.wind_from, spell.rain).status() == 204
-    expect study.post_traffic(from, to, spell.vehicles, spell.trucks).status() == 204
-    if spell is :no_weather | :no_traffic {
-      notes = spell.name.trim_prefix("no_")
-      expect study.engineer.delete("{study.path}/{notes}?from={from}&to={to}").status() == 204
-    }
-  }
-
-  spells
-}
-
-// Posts what the meter makes of `heard`, which has each second's energy, with a clock that's `lag`
-// seconds out of step. Returns the interval that each second is in.
-fn Meter.post(
-  self,
-  study: Fixture,
-  site: Str,
-  start: Str,
-  heard: [F64],
-  lag: Int,
-  spells: Spells,
-) -> List<Logged> {
-  var at = 60 * @begins.minute + lag
-  var intervals = List.filled_by(at, from => Logged { from, to: from + 1, energy: none })
-  for (pace, until) in [(@early, 60 * @changes + lag), (@late, logged_seconds)] {
-    first = time_after(start, at)
-    var levels = List<Level?>()
-    while at < until and at + pace.seconds <= logged_seconds {
-      to = at + pace.seconds
-      average = 10.0 * (heard[at..to].sum() / F64(pace.seconds)).log10()
-      level = Decibels.from_float(average, :half_even) else panic("it's finite")
-      is_missed = @gap is some(minute) and at <= 60 * minute < to
-      is_mown = @mower is some(minute) and at <= 60 * minute < to
-      is_spoiled = is_mown or spells[at / 900..=(to - 1) / 900].any(spell => spell.is_bad())
-      levels.push(if is_missed { none } else { level })
-      for second in at..to {
-        intervals.push(
-          if is_missed {
-            Logged { from: second, to: second + 1, energy: none }
-          } else {
-            Logged { from: at, to, energy: if is_spoiled { none } else { energy_of(F64(level)) } }
-          }
-        )
-      }
-
-      at = to
-    }
-
-    if levels.is_empty() { continue }
-
-    sent = levels.map(level => json.encode(level)).join(",")
-    expect study.post_levels(site, first, pace.seconds, sent).status() == 204
-  }
-
-  if @mower is some(minute) {
-    (from, to) = (time_after(start, 60 * minute), time_after(start, 60 * minute + 1))
-    expect study.disturb(site, from, to).status() == 201
-  }
-
-  for from in at..logged_seconds { intervals.push(Logged { from, to: from + 1, energy: none }) }
-  intervals
-}
-
-// Returns each second's energy at the reference. The road swings by up to 50 dB within a quarter
-// hour, but each one is turned up to an average of 95 to 100, so that most can be paired.
-fn Visit.road_energies(self) -> List<F64> {
-  drawn = List.filled_by(logged_seconds, at => energy_of(F64(@road[at / 130 % @road.size])))
-  gains = List.filled_by(logged_seconds / 900, index => {
-    average = 10.0 * (drawn[900 * index..900 * index + 900].sum() / 900.0).log10()
-    energy_of(90.0 + average / 10.0 - average)
-  })
-
-  List.filled_by(logged_seconds, at => drawn[at] * gains[at / 900])
-}
-
-// What a visit posted. Each meter's list has the interval that each second is in.
-data Posted { yard: List<Logged>, reference: List<Logged>, spells: Spells }
-
-// Posts a survey in which the road is `below` the reference at the yard, and 8 dB more while the
-// wind shelters it. Bad weather adds a roar of its own there.
-fn Visit.post(
-  self,
-  study: Fixture,
-  yard: Str,
-  start: Str,
-  below: Int,
-  lag: Int = 0,
-  odd: [(QuarterOfLog, Spell)] = [],
-) -> Posted {
-  spells = report_spells(study, start, odd)
-  road = @road_energies()
-  shares =
-    spells.map(spell => energy_of(F64(-below) - if spell.shelters_yard() { 8.0 } else { 0.0 }))
-  at_yard = List.filled_by(logged_seconds, at => {
-    road[at] * shares[at / 900] + if spells[at / 900].is_bad() { energy_of(130.0) } else { 0.0 }
-  })
-
-  Posted {
-    yard: @yard.post(study, yard, start, at_yard, lag, spells),
-    reference: @reference.post(study, "reference", start, road, 0, spells),
-    spells,
-  }
-}
-
-fn number_at(reply: Reply, path: Str) -> F64 {
-  reply.json_at(path).to_float() else panic("it's a number")
 }
 
 type WallDrop = Int where 0 <= it <= 20
