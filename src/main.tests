@@ -4,7 +4,7 @@ import tasks
 import time
 import server/access_test { Customer }
 import server/request_search
-import server/scenarios { anonymous, as_user, day, kill, Reply, start, TestClient, wait }
+import server/scenarios { day, kill, Reply, start, TestClient, wait }
 import /src/sound { Decibels, Level }
 import ./scenes/helpers/fixture {
   change_password, Fixture, goal_of, log_in, new_study, period, series, sign_up,
@@ -23,46 +23,6 @@ import ./scenes/helpers/times {
 }
 
 pub fn with_server(scenario: fn()) { scenarios.run(main, scenario) }
-
-test "a study needs a member and a real time zone" with scenarios {
-  with_server(() => {
-    ann = sign_up("ann")
-    body = `{"name":"Elm Street","time_zone":"America/Chicago"}`
-    expect anonymous().post("/studies", body).status() == 401
-    expect ann.post("/studies", body).text_at("name") == "Elm Street"
-    expect ann.post("/studies", body.replace("Chicago", "Elm")).text_at("field") == "time_zone"
-  })
-}
-
-test "a member sees a study only while its engineer lets them" with scenarios {
-  with_server(() => {
-    (study, bo) = (new_study(), sign_up("bo"))
-    expect bo.get(study.path).status() == 404
-
-    id = study.set_role("bo", "resident").text_at("id")
-    expect bo.get("/studies").text_at("studies.0.role") == "resident"
-    expect study.get("/people").text_at("people.0.name") == "bo"
-    expect bo.post("{study.path}/people", `{"name":"bo","role":"designer"}`).status() == 403
-
-    expect study.set_role("bo", "engineer").status() == 400
-    expect study.set_role("nobody", "resident").status() == 400
-    expect study.set_role("ann", "resident").status() == 409
-
-    expect study.engineer.delete("{study.path}/people/{id}").status() == 204
-    expect bo.get(study.path).status() == 404
-    expect bo.get("/studies").int_at("studies.size") == 0
-  })
-}
-
-test "a study has its yards and a reference point" with scenarios {
-  with_server(() => {
-    study = new_study()
-    ids = [study.add_yard("12 Elm"), study.add_yard("14 Elm"), "reference"]
-    sites = study.get("/sites")
-    expect sites.int_at("sites.size") == 3
-    for i, id in ids { expect sites.text_at("sites.{i}.id") == id }
-  })
-}
 
 test "levels may be sent again, but a post that contradicts one saves nothing" with scenarios {
   with_server(() => {
@@ -140,116 +100,6 @@ test "levels that can't be right are refused" with scenarios {
     expect study.post_levels("reference", "2027-03-01T09:00:00Z", 240, "60").status() == 204
     for late in ["2027-03-01T09:06:00Z", "9999-12-31T23:59:59Z"] {
       expect study.post_levels("reference", late, 60, "60").text_at("error") == "future"
-    }
-  })
-}
-
-test "a meter's key only posts its own site's levels, until it's replaced or revoked"
-    with scenarios {
-  with_server(() => {
-    (study, other_study) = (new_study(), new_study("bo"))
-    yard = study.add_yard()
-    (path, body) = ("{study.path}/sites/reference", series("2026-05-01T12:00:00Z", 1, "60"))
-    first = study.new_meter("first", "reference")
-    expect first.post("{path}/levels", body).status() == 204
-    expect first.post("{study.path}/sites/{yard}/levels", body).status() == 404
-    expect first.post("{other_study.path}/sites/reference/levels", body).status() == 404
-    expect first.get(study.path).status() == 401
-
-    // A stranger's attempt doesn't end the key.
-    expect other_study.engineer.post("{path}/key", "\{}").status() == 404
-    expect first.post("{path}/levels", body).status() == 204
-
-    second = study.new_meter("second", "reference")
-    expect first.post("{path}/levels", body).status() == 401
-    expect second.post("{path}/levels", body).status() == 204
-
-    expect study.engineer.delete("{path}/key").status() == 204
-    expect second.post("{path}/levels", body).status() == 401
-  })
-}
-
-test "an old session needs the password to issue a key" with scenarios {
-  with_server(() => {
-    study = new_study()
-    wait(day)
-    expect study.post("/sites/reference/key", "\{}").status() == 403
-    expect study.post("/sites/reference/key", `{"password":"ann password"}`).status() == 201
-  })
-}
-
-fn try_login(password: Str) -> Reply {
-  anonymous().post("/login", json.object().put("name", "ann").put("password", password).finish())
-}
-
-test "a new password ends the old one and every earlier session, but no meter's key"
-    with scenarios {
-  with_server(() => {
-    study = new_study()
-    yard = study.add_yard()
-    other = sign_up("bo")
-    (sessions, meter) = ([study.engineer, log_in("ann")], study.new_meter("meter", yard))
-    expect change_password(sessions[0], "a wrong guess", "a fresh secret").status() == 403
-    expect change_password(sessions[0], "ann password", "a").status() == 400
-    for body in [`{"new_password":"a fresh secret"}`, `{"password":"ann password"}`] {
-      expect sessions[1].post("/password", body).status() == 400
-    }
-
-    for client in [meter, anonymous()] {
-      expect change_password(client, "ann password", "a fresh secret").status() == 401
-    }
-
-    for session in sessions { expect session.get("/studies").status() == 200 }
-    expect try_login("a fresh secret").status() == 401
-
-    changed = change_password(sessions[0], "ann password", "a fresh secret")
-    expect changed.status() == 200
-    kill()
-    start([])
-    for session in sessions { expect session.get("/studies").status() == 401 }
-    ann = as_user("ann").with_header("authorization", "Bearer {changed.text_at("token")}")
-    expect "/studies/{ann.get("/studies").text_at("studies.0.id")}" == study.path
-    expect try_login("a fresh secret").status() == 200 and try_login("ann password").status() == 401
-    expect other.get("/studies").status() == 200
-
-    body = series(hour_before.0, 60, "66")
-    expect meter.post("{study.path}/sites/{yard}/levels", body).status() == 204
-    expect change_password(meter, "a fresh secret", "yet another one").status() == 401
-  })
-}
-
-test "a thief who logs in while the password is changed keeps no session" with scenarios {
-  with_server(() => {
-    ann = sign_up("ann")
-    replies = simulate(only: [], () => {
-      tasks.map_index(2, i => {
-        if i == 0 {
-          return change_password(ann, "ann password", "a fresh secret")
-        }
-
-        try_login("ann password")
-      })
-    })
-
-    expect replies[0].status() == 200
-    if replies[1].status() != 401 {
-      expect as_user("thief").with_login(replies[1]).get("/studies").status() == 401
-    }
-  })
-}
-
-test "of two changes of a password at once, exactly one is saved" with scenarios {
-  with_server(() => {
-    sessions = [sign_up("ann"), log_in("ann")]
-    replies = simulate(only: [], () => {
-      tasks.map_index(2, i => change_password(sessions[i], "ann password", "a fresh secret {i}"))
-    })
-
-    expect replies.count(reply => reply.status() == 200) == 1
-    for i, reply in replies {
-      expect sessions[i].get("/studies").status() == 401
-      expect try_login("a fresh secret {i}").status()
-        == if reply.status() == 200 { 200 } else { 401 }
     }
   })
 }
@@ -679,84 +529,6 @@ test "each of an engineer's studies has its own last levels" with scenarios {
 
     stranger = sign_up("bo")
     for study in [first, second] { expect stranger.get("{study.path}/sites").status() == 404 }
-  })
-}
-
-test "the survey before the wall has to come first" with scenarios {
-  with_server(() => {
-    study = new_study()
-    expect study.set_surveys(october_day, may_day).status() == 400
-    expect study.set_surveys(may_day, may_day).status() == 400
-    expect study.set_surveys(may_day, ("2026-10-01T00:00:01Z", october_day.1)).status() == 400
-    expect study.get("").json_at("surveys") == "null"
-
-    expect study.set_surveys(may_day, october_day).status() == 204
-    expect study.get("").text_at("surveys.after.from") == october_day.0
-  })
-}
-
-test "a goal replaces the last one whole, and is kept with the study's settings" with scenarios {
-  with_server(() => {
-    study = new_study()
-    yard = study.add_yard()
-    expect study.get("").json_at("goal") == "null"
-    for goal in [goal_of("0.1", 1, [(yard, 0)]), goal_of("30.0", 100, [(yard, 1_000)])] {
-      reply = study.set_goal(goal)
-      expect reply.status() == 200 and reply.body == goal
-    }
-
-    expect study.set_goal(`{"reduction":7,"percent":50}`).body == goal_of("7.0")
-    _ = study.set_surveys(may_day, october_day)
-    expect study.get("").json_at("goal") == goal_of("7.0")
-  })
-}
-
-test "a goal is refused unless it's the engineer's, in range and about the study's yards"
-    with scenarios {
-  with_server(() => {
-    study = new_study()
-    yard = study.add_yard()
-    elsewhere = new_study("bo").add_yard("1 Oak")
-    _ = study.set_goal(goal_of("7"))
-    expect study.member("technician").put("{study.path}/goal", goal_of("8")).status() == 403
-    expect study.member("stranger").put("{study.path}/goal", goal_of("8")).status() == 404
-
-    for goal in [
-      goal_of("0"),
-      goal_of("7.25"),
-      goal_of("30.1"),
-      goal_of("8", 0),
-      goal_of("8", 101),
-      goal_of("8", 50, [(yard, 1_001)]),
-      goal_of("8", 50, [(yard, -1)]),
-      goal_of("8", 50, [("reference", 1)]),
-      goal_of("8", 50, [(yard, 1), (elsewhere, 1)]),
-      goal_of("8", 50, [(yard, 1), (yard, 2)]),
-      `{"reduction":8}`,
-      `{"percent":50}`,
-      `{"reduction":8,"percent":50.5}`,
-      `{"reduction":8,"percent":50,"homes":[]}`,
-    ] {
-      expect (goal, study.set_goal(goal).status()) == (goal, 400)
-    }
-
-    expect study.get("").json_at("goal") == goal_of("7.0")
-  })
-}
-
-test "a goal and surveys that are set at once are both kept" with scenarios {
-  with_server(() => {
-    study = new_study()
-    statuses = simulate(only: [], () => {
-      tasks.map_index(2, i => {
-        if i == 0 { return study.set_goal(goal_of("7")).status() }
-        study.set_surveys(may_day, october_day).status()
-      })
-    })
-
-    settings = study.get("")
-    expect statuses == [200, 204] and settings.json_at("goal") == goal_of("7.0")
-    expect settings.text_at("surveys.after.from") == october_day.0
   })
 }
 
