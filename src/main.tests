@@ -7,7 +7,8 @@ import server/request_search
 import server/scenarios { day, kill, Reply, start, TestClient, wait }
 import /src/sound { Decibels, Level }
 import ./scenes/helpers/fixture {
-  change_password, Fixture, goal_of, log_in, new_study, period, series, sign_up,
+  change_password, Fixture, goal_of, log_in, new_study, period, post_three_minutes, series, sign_up,
+  third_minute,
 }
 import ./scenes/helpers/replies {
   last_levels_in, level_json, number_at, reasons, Seconds, seconds_in, ShownWall, starts_in,
@@ -23,86 +24,6 @@ import ./scenes/helpers/times {
 }
 
 pub fn with_server(scenario: fn()) { scenarios.run(main, scenario) }
-
-test "levels may be sent again, but a post that contradicts one saves nothing" with scenarios {
-  with_server(() => {
-    study = new_study()
-    for _ in 0..2 {
-      expect study.post_levels("reference", "2026-05-01T12:15:00Z", 60, "70,71.25").status() == 204
-    }
-
-    expect study.post_levels("reference", "2026-05-01T12:14:00Z", 60, "50,51").status() == 409
-    expect study.post_levels("reference", "2026-05-01T12:14:00Z", 60, "69,70").status() == 204
-  })
-}
-
-test "a repeat can't give a saved interval another length" with scenarios {
-  with_server(() => {
-    study = new_study()
-    yard = study.add_yard()
-    (from, to) = hour_before
-    for (seconds, status) in [(60, 204), (3_600, 409), (30, 409), (60, 204)] {
-      expect (seconds, study.post_levels(yard, from, seconds, "70").status()) == (seconds, status)
-    }
-
-    _ = study.disturb(yard, "2026-05-01T15:30:00Z", "2026-05-01T15:40:00Z")
-    expect seconds_in(study.summary(yard, from, to)) == Seconds { used: 60, missing: 3_540 }
-  })
-}
-
-// Levels are stored by the quarter hour, so here the difference is in the next row.
-test "a post that changes an interval's length saves nothing, even if that ends on a quarter hour"
-    with scenarios {
-  (saved, sent) = each((900, 901), (901, 900))
-  gap = each("", ",null")
-  with_server(() => {
-    study = new_study()
-    yard = study.add_yard()
-    from = hour_before.0
-    _ = study.post_levels(yard, from, saved, "70")
-    earlier = if sent == 900 { "2026-05-01T14:45:00Z" } else { "2026-05-01T14:44:59Z" }
-    expect study.post_levels(yard, earlier, sent, "50,70{gap}").status() == 409
-    expect study.summary(yard, may_day.0, may_day.1).int_at("seconds.used") == saved
-  })
-}
-
-test "of two posts at once that give an interval different lengths, exactly one is saved"
-    with scenarios {
-  with_server(() => {
-    study = new_study()
-    yard = study.add_yard()
-    (from, to) = hour_before
-    statuses = simulate(only: [], () => {
-      tasks.map_index(2, i => study.post_levels(yard, from, 900 * (i + 1), "70").status())
-    })
-
-    expect statuses.sorted() == [204, 409]
-    winner = statuses.find(204) else panic("one was saved")
-    expect study.summary(yard, from, to).int_at("seconds.used") == 900 * (winner + 1)
-  })
-}
-
-test "levels that can't be right are refused" with scenarios {
-  with_server(() => {
-    (study, noon) = (new_study(), "2026-05-01T12:00:00Z")
-    expect study.post_levels("reference", noon, 1, "0,140,null").status() == 204
-    expect study.post_levels("reference", "2026-05-01T12:00:00.000Z", 1, "0").status() == 204
-    expect study.post_levels("nowhere", noon, 1, "60").status() == 404
-    for levels in ["", "-0.01", "140.01", "60.001", "1e400", "60,".repeat(48) + "60"] {
-      expect study.post_levels("reference", noon, 3_600, levels).status() == 400
-    }
-
-    for seconds_each in [-1, 0, 3_601] {
-      expect study.post_levels("reference", noon, seconds_each, "60").status() == 400
-    }
-
-    // The scene begins just after 09:00 on that day.
-    expect study.post_levels("reference", "2027-03-01T09:00:00Z", 240, "60").status() == 204
-    for late in ["2027-03-01T09:06:00Z", "9999-12-31T23:59:59Z"] {
-      expect study.post_levels("reference", late, 60, "60").text_at("error") == "future"
-    }
-  })
-}
 
 test "a disturbance is listed until it's removed" with scenarios {
   with_server(() => {
@@ -254,45 +175,6 @@ test "rain stays, whichever of two reports at once is saved first" with scenario
   })
 }
 
-test "of two posts at once that contradict each other, exactly one is saved" with scenarios {
-  with_server(() => {
-    (study, noon) = (new_study(), "2026-05-01T12:00:00Z")
-    statuses = simulate(only: [], () => {
-      tasks.map_index(2, i => study.post_levels("reference", noon, 1_800, "6{i}").status())
-    })
-
-    expect statuses.sorted() == [204, 409]
-    winner = statuses.find(204) else panic("one was saved")
-    expect study.summary("reference", noon, "2026-05-01T13:00:00Z").json_at("average")
-      == "6{winner}.00"
-  })
-}
-
-// Neighboring posts share a quarter hour, and so a stored row.
-fn post_twenty_minutes(study: Fixture, i: Int) -> Reply {
-  study.post_levels("reference", "2026-05-01T12:{2 * i}0:00Z", 1_200, "70")
-}
-
-test "whatever fails, a post is saved whole or not at all, and a retry counts once" with scenarios {
-  set_time_limit(5m)
-  with_server(() => {
-    study = new_study()
-    replies = simulate(() => tasks.map_index(3, i => post_twenty_minutes(study, i)))
-    for i, reply in replies {
-      summary =
-        study.summary("reference", "2026-05-01T12:{2 * i}0:00Z", "2026-05-01T12:{2 * i + 1}9:59Z")
-      used = summary.int_at("seconds.used")
-      expect used == 1_199 or (used == 0 and reply.end is not :status(204))
-    }
-
-    expect tasks
-      .map_index(3, i => post_twenty_minutes(study, i))
-      .all(reply => reply.status() == 204)
-    summary = study.summary("reference", "2026-05-01T11:00:00Z", "2026-05-01T14:00:00Z")
-    expect seconds_in(summary) == Seconds { used: 3_600, missing: 7_200 }
-  })
-}
-
 test "day and night totals go by the study's clocks, even when those change" with scenarios {
   with_server(() => {
     study = new_study()
@@ -379,16 +261,6 @@ test "a site with no levels has a null last level, but only in the list" with sc
         + `{"id":"reference","name":"Reference","last_level":null}]}`
   })
 }
-
-// Has the yard's own meter post three minutes from 15:00.
-fn post_three_minutes(study: Fixture, yard: Str) {
-  body = series("2026-05-01T15:00:00Z", 60, "61.5,62,63.25")
-  meter = study.new_meter("meter", yard)
-  expect meter.post("{study.path}/sites/{yard}/levels", body).status() == 204
-}
-
-const third_minute: Str =
-  `{"from":"2026-05-01T15:02:00Z","to":"2026-05-01T15:03:00Z","level":63.25}`
 
 test "the list of sites has each meter's last level, after a restart too" with scenarios {
   role = each("engineer", "technician", "designer")
@@ -1261,132 +1133,6 @@ test "later quarter hours choose in rounds, and closeness comes before a date's 
   })
 }
 
-test "the engineer can replace a log that went to the wrong site, and the report stays"
-    with scenarios {
-  with_server(() => {
-    study = new_study(time_zone: "UTC", surveys: one_week)
-    yard = study.add_yard()
-    expect study.set_goal(goal_of("5")).status() == 200
-    (from, to) = hour_before
-    for (hour, level) in [(from, "76"), (hour_after.0, "58")] {
-      study.log_both(yard, hour, 1h, level, yard_interval: 60, reference_interval: 60)
-    }
-
-    report = study.publish()
-    expect yard_in(report).reduction == "18.0"
-    path = "{study.path}/sites/{yard}/levels?from={from}&to={to}"
-    expect study.member("technician").delete(path).status() == 403
-    expect study.member("stranger").delete(path).status() == 404
-    expect study.new_meter("meter", yard).delete(path).status() == 401
-    expect study.post_levels(yard, from, 900, "66,66,66,66").status() == 409
-    expect study.engineer.delete(path).status() == 204
-
-    kill()
-    start([])
-    expect seconds_in(study.summary(yard, from, to)) == Seconds { missing: 3_600 }
-    expect seconds_in(study.summary("reference", from, to)) == Seconds { used: 3_600 }
-    study.log(yard, from, 900, [(4, "66")])
-    expect yard_in(study.get("/reductions")).reduction == "8.0"
-    expect study.get("/report").body == report.body
-  })
-}
-
-test "deleting removes the whole of each interval that begins in the period, and no other"
-    with scenarios {
-  with_server(() => {
-    study = new_study(time_zone: "UTC", surveys: one_week)
-    yard = study.add_yard()
-    (first, second, third) =
-      ("2026-05-01T22:30:00Z", "2026-05-01T23:30:00Z", "2026-05-02T00:30:00Z")
-    _ = study.post_levels(yard, first, 3_600, "60,61,62")
-    expect study.delete_levels(yard, "2026-05-01T23:00:00Z", third).status() == 204
-    reply = study.summary(yard, first, "2026-05-02T01:30:00Z")
-    expect seconds_in(reply) == Seconds { used: 7_200, missing: 3_600 }
-      and reply.json_at("average") == "61.11"
-
-    for _ in 0..2 {
-      expect study.delete_levels(yard, third, "2026-05-02T00:30:01Z").status() == 204
-      expect study.last_levels() == [level_json(first, second, "60.00"), "null"]
-    }
-  })
-}
-
-test "levels are deleted at a real site, by whole seconds, and up to 31 days at a time"
-    with scenarios {
-  with_server(() => {
-    study = new_study()
-    yard = study.add_yard()
-    post_three_minutes(study, yard)
-    expect study.delete_levels("nowhere", may_day.0, may_day.1).status() == 404
-    for to in [
-      "2026-06-02T00:00:00Z", "2026-06-01T00:00:01Z", "2026-05-02T00:00:00.5Z",
-      "2026-05-01T00:00:00Z", "2026-04-30T00:00:00Z", "",
-    ] {
-      expect (to, study.delete_levels(yard, may_day.0, to).status()) == (to, 400)
-    }
-
-    for (from, to) in [
-      ("1970-01-01T00:00:00Z", "1970-01-01T00:00:01Z"),
-      ("9999-12-31T23:59:58Z", "9999-12-31T23:59:59Z"),
-    ] {
-      expect study.delete_levels(yard, from, to).status() == 204
-    }
-
-    expect study.last_levels() == [third_minute, "null"]
-    expect study.delete_levels(yard, may_day.0, "2026-06-01T00:00:00Z").status() == 204
-    expect study.last_levels() == ["null", "null"]
-  })
-}
-
-test "a post that races a deletion is saved whole after it, or refused before it" with scenarios {
-  with_server(() => {
-    study = new_study()
-    yard = study.add_yard()
-    (from, to) = hour_before
-    study.log(yard, from, 3_600, [(1, "76")])
-    statuses = simulate(only: [], () => {
-      tasks.map_index(2, i => {
-        if i == 0 {
-          return study.delete_levels(yard, from, "2026-05-01T15:00:01Z").status()
-        }
-
-        study.post_levels(yard, from, 1_200, "66,66,66").status()
-      })
-    })
-
-    reply = study.summary(yard, from, to)
-    if statuses == [204, 204] {
-      expect reply.int_at("seconds.used") == 3_600 and reply.json_at("average") == "66.00"
-    } else {
-      expect statuses == [204, 409] and reply.int_at("seconds.missing") == 3_600
-    }
-  })
-}
-
-test "whatever fails, an interval is deleted whole or not at all, and its neighbors stay"
-    with scenarios {
-  set_time_limit(5m)
-  with_server(() => {
-    study = new_study()
-    yard = study.add_yard()
-    study.log(yard, near_midnight, 1_200, [(3, "70")])
-    removal = simulate(
-      () => study.delete_levels(
-        yard,
-        time_after(near_midnight, 1),
-        time_after(near_midnight, 1_201),
-      )
-    )
-    used = [0, 1_200, 2_400].map(from => {
-      study.summary(yard, time_after(near_midnight, from), time_after(near_midnight, from + 1_200))
-        .int_at("seconds.used")
-    })
-
-    expect used == [1_200, 0, 1_200]
-      or (used == [1_200, 1_200, 1_200] and removal.end is not :status(204))
-  })
-}
-
 // server/two_worlds would ask this of every route, but it tries every two words of a scene as the
 // study and the site, and doesn't finish.
 test "a stranger can't tell a real study from a made-up one" with scenarios {
@@ -1681,42 +1427,6 @@ test "a summary and its two parts match a plain model" (steps: [Step; 8], cut: T
     for (from, to) in [(0, 8_000), (0, middle), (middle, 8_000)] {
       model.check_summary(study, from, to)
     }
-  })
-}
-
-// In steps of 5 minutes, so that intervals often begin or end together, or on a quarter hour.
-type Slot = Int where 0 <= it <= 3
-type Slots = Int where 1 <= it <= 4
-
-// The level is always 70, so only the intervals can disagree.
-test "a post is taken just if each interval is a saved one, or overlaps none" (
-  posts: [(Slot, Slots, [Bool; 3], (Slot, Slots)?); 8],
-) with scenarios {
-  with_server(() => {
-    study = new_study()
-    var saved = Set<(Int, Int)>()
-    for (slot, length, gaps, deleted) in posts {
-      sent =
-        [0, 1, 2].filter(i => not gaps[i]).map(i => (slot + i * length, slot + (i + 1) * length))
-      fits = sent.all(new => saved.all(it => it == new or it.1 <= new.0 or new.1 <= it.0))
-      levels = gaps.map(is_gap => if is_gap { "null" } else { "70" }).join(",")
-      reply =
-        study.post_levels("reference", time_after(near_midnight, 300 * slot), 300 * length, levels)
-      expect reply.status() == if fits { 204 } else { 409 }
-      if fits { saved.extend(sent) }
-
-      (from, slots) = deleted else continue
-      removal = study.delete_levels(
-        "reference",
-        time_after(near_midnight, 300 * from),
-        time_after(near_midnight, 300 * (from + slots)),
-      )
-      expect removal.status() == 204
-      saved.retain(it => not (from <= it.0 < from + slots))
-    }
-
-    summary = study.summary("reference", near_midnight, time_after(near_midnight, 8_000))
-    expect summary.int_at("seconds.used") == 300 * saved.keys().sum(((from, to)) => to - from)
   })
 }
 

@@ -152,6 +152,17 @@ pub fn Fixture.log_both(
   ])
 }
 
+// Has the yard's own meter post three minutes from 15:00.
+pub fn post_three_minutes(study: Fixture, yard: Str) {
+  body = series("2026-05-01T15:00:00Z", 60, "61.5,62,63.25")
+  meter = study.new_meter("meter", yard)
+  expect meter.post("{study.path}/sites/{yard}/levels", body).status() == 204
+}
+
+// The last level that `post_three_minutes` leaves.
+pub const third_minute: Str =
+  `{"from":"2026-05-01T15:02:00Z","to":"2026-05-01T15:03:00Z","level":63.25}`
+
 // Adds a yard, and visits it at 15:00 on the first dates of each survey. It hears 66 before the
 // wall.
 pub fn Fixture.add_visited_yard(
