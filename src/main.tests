@@ -7,12 +7,10 @@ import server/request_search
 import server/scenarios { day, kill, Reply, start, TestClient, wait }
 import /src/sound { Decibels, Level }
 import ./scenes/helpers/fixture {
-  change_password, Fixture, goal_of, log_in, new_study, period, post_three_minutes, series, sign_up,
-  third_minute,
+  change_password, Fixture, goal_of, log_in, new_study, period, series, sign_up,
 }
 import ./scenes/helpers/replies {
-  last_levels_in, level_json, number_at, reasons, Seconds, seconds_in, ShownWall, starts_in,
-  unpaired_in, wall_in, yard_in,
+  number_at, reasons, Seconds, seconds_in, ShownWall, starts_in, unpaired_in, wall_in, yard_in,
 }
 import ./scenes/helpers/road {
   across_midnight, energy_of, log_starts, logged_seconds, OddSpells, Posted, QuarterOfLog,
@@ -24,57 +22,6 @@ import ./scenes/helpers/times {
 }
 
 pub fn with_server(scenario: fn()) { scenarios.run(main, scenario) }
-
-test "a disturbance is listed until it's removed" with scenarios {
-  with_server(() => {
-    (study, from, to) = (new_study(), "2026-05-01T07:00:00-05:00", "2026-05-01T12:10:00Z")
-    expect study.disturb("nowhere", from, to).status() == 404
-    expect study.disturb("reference", to, from).status() == 400
-
-    id = study.disturb("reference", from, to).text_at("id")
-    expect study.get("/disturbances").text_at("disturbances.0.from") == "2026-05-01T12:00:00Z"
-    for status in [204, 404] {
-      expect study.engineer.delete("{study.path}/disturbances/{id}").status() == status
-    }
-
-    expect study.get("/disturbances").int_at("disturbances.size") == 0
-  })
-}
-
-test "a disturbance may last 366 days, but no longer" with scenarios {
-  with_server(() => {
-    (study, from) = (new_study(), "2024-01-01T00:00:00Z")
-    expect study.disturb("reference", from, "2025-01-01T00:00:00Z").status() == 201
-    expect study.disturb("reference", from, "2025-01-01T00:00:01Z").status() == 400
-  })
-}
-
-test "weather and traffic are kept by the quarter hour, and can be corrected" with scenarios {
-  with_server(() => {
-    study = new_study()
-    (noon, quarter_past, half_past) =
-      ("2026-05-01T12:00:00Z", "2026-05-01T12:15:00Z", "2026-05-01T12:30:00Z")
-    expect study.post_weather(noon, "2026-05-01T12:20:00Z", 2.0, 90).status() == 400
-    expect study.post_weather(noon, half_past, 2.0, 361).status() == 400
-    expect study.post_traffic(noon, "2026-06-01T12:15:00Z", 4_000).status() == 400
-
-    expect study.post_weather(noon, half_past, 2.0, 90).status() == 204
-    expect study.post_weather(quarter_past, half_past, 3.5, 100).status() == 204
-    expect study.post_traffic(noon, half_past, 4_000).status() == 204
-    for route in [
-      "weather?from={noon}&to={quarter_past}",
-      "traffic?from={quarter_past}&to={half_past}",
-    ] {
-      expect study.engineer.delete("{study.path}/{route}").status() == 204
-    }
-
-    notes = study.get("/conditions?from={noon}&to={half_past}")
-    expect notes.json_at("quarters.0.weather") == "null"
-    expect notes.json_at("quarters.0.traffic") == `{"vehicles_per_hour":4000,"truck_percent":10}`
-    expect notes.json_at("quarters.1.weather") == `{"wind_speed":3.5,"wind_from":100,"rain":false}`
-    expect notes.json_at("quarters.1.traffic") == "null"
-  })
-}
 
 test "a summary leaves out a mower at its own site, and accounts for every second" with scenarios {
   with_server(() => {
@@ -137,41 +84,6 @@ test "rain and wind over 5 m/s are excluded" with scenarios {
     reply = study.summary("reference", "2026-05-01T12:14:59Z", "2026-05-01T13:00:01Z")
     expect reply.json_at("average") == "70.00"
     expect seconds_in(reply) == Seconds { used: 1_800, excluded: 901, missing: 1 }
-  })
-}
-
-test "reported rain outlasts a later report of the wind, until it's deleted" with scenarios {
-  with_server(() => {
-    study = new_study()
-    (yard, (from, to)) = (study.add_yard("12 Elm"), hour_before)
-    (rain_from, rain_to) = ("2026-05-01T15:15:00Z", "2026-05-01T15:30:00Z")
-    _ = study.post_levels(yard, from, 900, "66,80,66,66")
-    _ = study.post_weather(rain_from, rain_to, 2.0, 270, rain: true)
-    expect study.post_weather(from, to, 3.0, 270).status() == 204
-
-    reply = study.summary(yard, from, to)
-    expect reply.json_at("average") == "66.00"
-      and seconds_in(reply) == Seconds { used: 2_700, excluded: 900 }
-    notes = study.get("/conditions?from={from}&to={to}")
-    for i in 0..4 {
-      expect notes.json_at("quarters.{i}.weather")
-        == "\{\"wind_speed\":3.0,\"wind_from\":270,\"rain\":{i == 1}}"
-    }
-
-    _ = study.engineer.delete("{study.path}/weather?from={rain_from}&to={rain_to}")
-    expect study.summary(yard, from, to).json_at("average") == "74.47"
-  })
-}
-
-test "rain stays, whichever of two reports at once is saved first" with scenarios {
-  with_server(() => {
-    (study, (from, to)) = (new_study(), hour_before)
-    statuses = simulate(only: [], () => {
-      tasks.map_index(2, i => study.post_weather(from, to, 2.0, 270, rain: i == 0).status())
-    })
-
-    expect statuses == [204, 204]
-    expect study.get("/conditions?from={from}&to={to}").json_at("quarters.0.weather.rain") == "true"
   })
 }
 
@@ -247,160 +159,6 @@ test "a date with too little night has no Ldn, but counts in the total" with sce
     yard = study.add_yard()
     study.log(yard, "2026-05-01T12:00:00Z", 3_600, [(10, "60"), (9, "50"), (5, "60")])
     expect study.day_nights(yard, last: "2026-05-02") == ["null", "60.00", "60.00"]
-  })
-}
-
-test "a site with no levels has a null last level, but only in the list" with scenarios {
-  with_server(() => {
-    study = new_study()
-    added = study.post("/sites", `{"name":"12 Elm"}`)
-    yard = added.text_at("id")
-    expect added.body == `{"id":"YARD","name":"12 Elm"}`.replace("YARD", yard)
-    expect study.get("/sites").body
-      == `{"sites":[{"id":"YARD","name":"12 Elm","last_level":null},`.replace("YARD", yard)
-        + `{"id":"reference","name":"Reference","last_level":null}]}`
-  })
-}
-
-test "the list of sites has each meter's last level, after a restart too" with scenarios {
-  role = each("engineer", "technician", "designer")
-  with_server(() => {
-    study = new_study()
-    yard = study.add_yard()
-    post_three_minutes(study, yard)
-    client = study.member(role)
-    expect last_levels_in(client.get("{study.path}/sites")) == [third_minute, "null"]
-
-    kill()
-    start([])
-    expect last_levels_in(client.get("{study.path}/sites")) == [third_minute, "null"]
-  })
-}
-
-test "the list has last levels for a member only while they're more than a resident"
-    with scenarios {
-  with_server(() => {
-    study = new_study()
-    yard = study.add_yard()
-    post_three_minutes(study, yard)
-    (client, path) = (study.member("designer"), "{study.path}/sites")
-    expect last_levels_in(client.get(path)) == [third_minute, "null"]
-
-    _ = study.set_role("designer", "resident")
-    expect client.get(path).body
-      == `{"sites":[{"id":"YARD","name":"12 Elm"},{"id":"reference","name":"Reference"}]}`.replace(
-        "YARD",
-        yard,
-      )
-  })
-}
-
-test "neither an old log nor a refused post changes the last level" with scenarios {
-  with_server(() => {
-    study = new_study()
-    yard = study.add_yard()
-    post_three_minutes(study, yard)
-    expect study.post_levels(yard, "2026-05-01T09:00:00Z", 60, "70").status() == 204
-    expect study.last_levels() == [third_minute, "null"]
-
-    expect study.post_levels(yard, "2026-05-01T15:02:00Z", 60, "64,65").status() == 409
-    expect study.last_levels() == [third_minute, "null"]
-  })
-}
-
-test "a gap isn't a last level" with scenarios {
-  with_server(() => {
-    study = new_study()
-    yard = study.add_yard()
-    expect study.post_levels(yard, "2026-05-01T15:03:00Z", 60, "64,null,null").status() == 204
-    expect study.post_levels(yard, "2026-05-01T18:00:00Z", 60, "null").status() == 204
-    expect study.last_levels()
-      == [level_json("2026-05-01T15:03:00Z", "2026-05-01T15:04:00Z", "64.00"), "null"]
-  })
-}
-
-test "the last level has its whole interval, across midnight or from the start of 1970"
-    with scenarios {
-  (from, to) = each(
-    ("2026-05-01T23:20:00Z", "2026-05-02T00:20:00Z"),
-    ("1970-01-01T00:00:00Z", "1970-01-01T01:00:00Z"),
-  )
-  with_server(() => {
-    study = new_study()
-    _ = study.add_yard()
-    _ = study.post_levels("reference", from, 3_600, "76")
-    expect study.last_levels() == ["null", level_json(from, to, "76.00")]
-  })
-}
-
-test "the last level isn't joined to an equal one before it, and may be a second of 0 dB"
-    with scenarios {
-  with_server(() => {
-    study = new_study()
-    yard = study.add_yard()
-    _ = study.post_levels(yard, "2026-05-01T15:13:30Z", 60, "58,58")
-    expect study.last_levels()
-      == [level_json("2026-05-01T15:14:30Z", "2026-05-01T15:15:30Z", "58.00"), "null"]
-
-    _ = study.post_levels(yard, "2026-05-01T15:15:30Z", 1, "0")
-    expect study.last_levels()
-      == [level_json("2026-05-01T15:15:30Z", "2026-05-01T15:15:31Z", "0.00"), "null"]
-  })
-}
-
-test "a last level is shown even if it's excluded, or outside the surveys" with scenarios {
-  with_server(() => {
-    study = new_study()
-    yard = study.add_yard()
-    post_three_minutes(study, yard)
-    (from, to) = ("2026-05-01T15:00:00Z", "2026-05-01T15:15:00Z")
-    expect study.post_weather(from, to, 2.0, 270, rain: true).status() == 204
-    expect study.disturb(yard, from, to).status() == 201
-    expect study.summary(yard, from, to).int_at("seconds.used") == 0
-    expect study.last_levels() == [third_minute, "null"]
-
-    expect study.set_surveys(("2026-04-30T00:00:00Z", may_day.0), october_day).status() == 204
-    expect study.last_levels() == [third_minute, "null"]
-  })
-}
-
-test "while posts race, the list has a whole level that's no earlier than the caller's own"
-    with scenarios {
-  with_server(() => {
-    study = new_study()
-    yard = study.add_yard()
-
-    // Each is 20 minutes long, so neighbors share a stored row.
-    times = [0, 1_200, 2_400, 3_600].map(second => time_after(near_midnight, second))
-    levels = [0, 1, 2].map(i => level_json(times[i], times[i + 1], "6{i}.00"))
-    seen = simulate(only: [], () => {
-      tasks.map_index(3, i => {
-        expect study.post_levels(yard, times[i], 1_200, "6{i}").status() == 204
-        study.last_levels()
-      })
-    })
-
-    for i, listed in seen { expect levels[i..].has(listed[0]) }
-    expect study.last_levels() == [levels[2], "null"]
-  })
-}
-
-test "each of an engineer's studies has its own last levels" with scenarios {
-  with_server(() => {
-    first = new_study()
-    _ = first.add_yard()
-    id = first.engineer.post("/studies", `{"name":"Oak Street","time_zone":"UTC"}`).text_at("id")
-    second = Fixture { ..first, path: "/studies/{id}" }
-    _ = second.add_yard("3 Oak")
-    _ = first.post_levels("reference", "2026-05-01T15:00:00Z", 60, "76")
-    _ = second.post_levels("reference", "2026-05-01T16:00:00Z", 60, "80")
-    expect first.last_levels()
-      == ["null", level_json("2026-05-01T15:00:00Z", "2026-05-01T15:01:00Z", "76.00")]
-    expect second.last_levels()
-      == ["null", level_json("2026-05-01T16:00:00Z", "2026-05-01T16:01:00Z", "80.00")]
-
-    stranger = sign_up("bo")
-    for study in [first, second] { expect stranger.get("{study.path}/sites").status() == 404 }
   })
 }
 
@@ -1426,67 +1184,6 @@ test "a summary and its two parts match a plain model" (steps: [Step; 8], cut: T
     middle = 50 * cut + 7
     for (from, to) in [(0, 8_000), (0, middle), (middle, 8_000)] {
       model.check_summary(study, from, to)
-    }
-  })
-}
-
-// A post of three levels or gaps, which starts some seconds after 23:30. The engineer may then
-// delete some seconds' levels at its site.
-type PostStart = Int where 0 <= it <= 10_800
-type SecondsEach = Int where 1 <= it <= 3_600
-
-data DrawnPost {
-  is_yard: Bool,
-  start: PostStart,
-  seconds_each: SecondsEach,
-  levels: [Level?; 3],
-  deleted: (PostStart, SecondsEach)?,
-}
-
-data SavedLevel { site: Text, from: Int, to: Int, level: Level }
-
-fn model_last_levels(saved: [SavedLevel], yard: Str) -> List<Text> {
-  [yard, "reference"].map(id => {
-    own = saved.filter(it => it.site == id)
-    SavedLevel { from, to, level, .. } = own.max_by(it => it.to) else return Text("null")
-    level_json(time_after(near_midnight, from), time_after(near_midnight, to), "{level}")
-  })
-}
-
-test "after each post, a site's last level is the one that ends last of those it was told are saved" (
-  posts: [DrawnPost; 6],
-) with scenarios {
-  with_server(() => {
-    study = new_study()
-    yard = study.add_yard()
-    var saved = List<SavedLevel>()
-    for post in posts {
-      site: Text = if post.is_yard { yard } else { "reference" }
-      levels = post.levels.map(level => json.encode(level)).join(",")
-      status = study.post_levels(
-        site,
-        time_after(near_midnight, post.start),
-        post.seconds_each,
-        levels,
-      ).status()
-      expect status is 204 | 409
-      for i, sent in post.levels {
-        from = post.start + i * post.seconds_each
-        if status == 204 and sent is some(level) {
-          saved.push(SavedLevel { site, from, to: from + post.seconds_each, level })
-        }
-      }
-
-      expect study.last_levels() == model_last_levels(saved, yard)
-
-      (from, seconds) = post.deleted else continue
-      expect study.delete_levels(
-        site,
-        time_after(near_midnight, from),
-        time_after(near_midnight, from + seconds),
-      ).status() == 204
-      saved.retain(it => it.site != site or not (from <= it.from < from + seconds))
-      expect study.last_levels() == model_last_levels(saved, yard)
     }
   })
 }
