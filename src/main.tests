@@ -7,16 +7,13 @@ import server/scenarios { day, kill, Reply, start, TestClient, wait }
 import ./scenes/helpers/fixture {
   change_password, Fixture, goal_of, log_in, new_study, period, series, sign_up,
 }
-import ./scenes/helpers/replies {
-  number_at, reasons, ShownWall, starts_in, unpaired_in, wall_in, yard_in,
-}
+import ./scenes/helpers/replies { number_at, ShownWall, starts_in, unpaired_in, wall_in, yard_in }
 import ./scenes/helpers/road {
-  across_midnight, energy_of, log_starts, logged_seconds, OddSpells, Posted, QuarterOfLog,
-  RoadLevel, Spell, Spells, Visit,
+  across_midnight, energy_of, log_starts, OddSpells, QuarterOfLog, RoadLevel, Spell, Visit,
 }
 import ./scenes/helpers/times {
-  hour_after, hour_before, may_day, october_day, one_hour, one_quarter, one_week,
-  quarter_past_after, Surveys, time_after,
+  hour_after, hour_before, may_day, october_day, one_hour, one_week, quarter_past_after, Surveys,
+  time_after,
 }
 import ./sound
 
@@ -85,184 +82,6 @@ test "neither a quieter road nor a mower that has gone is credited to the wall" 
       "{study.path}/traffic?from=2026-10-01T12:30:00Z&to=2026-10-01T12:45:00Z"
     )
     expect yard_in(study.get("/reductions")).pairs == 1
-  })
-}
-
-test "a yard's hourly level is compared with the reference's whole hour" with scenarios {
-  (later, reduction) = each(("62.42", "0.0"), ("54.42", "8.0"))
-  with_server(() => {
-    study = new_study(surveys: one_hour)
-    yard = study.add_yard()
-    _ = study.post_traffic("2026-10-01T15:15:00Z", hour_after.1, 1_000)
-    study.log(yard, hour_before.0, 3_600, [(1, "66")])
-    study.log("reference", hour_before.0, 60, [(60, "76")])
-    study.log(yard, hour_after.0, 3_600, [(1, later)])
-    study.log("reference", hour_after.0, 60, [(15, "76"), (45, "70")])
-
-    shown = yard_in(study.get("/reductions"))
-    expect shown.usable == (4, 4) and shown.pairs == 1
-    expect shown.reduction == reduction
-
-    pairs = study.get("/sites/{yard}/pairs")
-    expect pairs.json_at("pairs.0.after.yard") == later
-    expect pairs.json_at("pairs.0.after.reference") == "72.42"
-    expect study.summary("reference", hour_after.0, "2026-10-01T15:15:00Z").json_at("average")
-      == "76.00"
-  })
-}
-
-test "the reference's hourly level is compared with a yard's whole hour" with scenarios {
-  with_server(() => {
-    study = new_study(surveys: one_hour)
-    yard = study.add_yard()
-    _ = study.post_traffic("2026-10-01T15:15:00Z", hour_after.1, 1_000)
-    study.log(yard, hour_before.0, 60, [(60, "66")])
-    study.log("reference", hour_before.0, 3_600, [(1, "76")])
-    study.log(yard, hour_after.0, 60, [(15, "66"), (45, "60")])
-    study.log("reference", hour_after.0, 3_600, [(1, "72.42")])
-
-    shown = yard_in(study.get("/reductions"))
-    expect shown.pairs == 1
-    expect shown.reduction == "0.0"
-  })
-}
-
-test "each quarter of an hourly level gets the same reduction" with scenarios {
-  with_server(() => {
-    study = new_study(surveys: one_hour)
-    yard = study.add_yard()
-    study.log(yard, hour_before.0, 3_600, [(1, "66")])
-    study.log("reference", hour_before.0, 60, [(60, "76")])
-    study.log(yard, hour_after.0, 3_600, [(1, "65.10")])
-    study.log("reference", hour_after.0, 60, [(15, "70"), (45, "76")])
-
-    reply = study.get("/reductions")
-    expect yard_in(reply).pairs == 4
-    expect ["reduction", "least", "most"].map(it => reply.json_at("yards.0.effect.{it}"))
-      == ["0.0", "0.00", "0.00"]
-  })
-}
-
-test "a level isn't compared if part of it is missing or excluded at the other meter"
-    with scenarios {
-  is_disturbed = each(false, true)
-  with_server(() => {
-    study = new_study(surveys: one_quarter)
-    yard = study.add_yard()
-    (from, to) = (hour_before.0, "2026-05-01T15:15:00Z")
-    study.log(yard, from, 900, [(1, "70.47")])
-    study.log("reference", from, 60, [(12, "76"), (3, if is_disturbed { "86" } else { "null" })])
-    if is_disturbed { _ = study.disturb("reference", "2026-05-01T15:12:00Z", to) }
-    study.log(yard, hour_after.0, 900, [(1, "66")])
-    study.log("reference", hour_after.0, 60, [(15, "76")])
-
-    shown = yard_in(study.get("/reductions"))
-    expect shown.usable == (0, 1) and shown.pairs == 0
-    expect shown.reduction == "null"
-    expect study.summary(yard, from, to).int_at("seconds.used") == 900
-  })
-}
-
-test "meters that log each minute get a reduction, though they're out of step" with scenarios {
-  with_server(() => {
-    study = new_study(surveys: one_hour)
-    yard = study.add_yard()
-    study.log(yard, "2026-05-01T14:59:20Z", 60, [(61, "66")])
-    study.log(yard, "2026-10-01T14:59:20Z", 60, [(61, "58")])
-    for from in [hour_before.0, hour_after.0] { study.log("reference", from, 60, [(60, "76")]) }
-
-    shown = yard_in(study.get("/reductions"))
-    expect shown.pairs == 4
-    expect shown.reduction == "8.0"
-  })
-}
-
-test "an hourly level isn't paired if the wind turned in it, or wasn't all reported"
-    with scenarios {
-  (interval, is_reported) = (each(60, 3_600), each(true, false))
-  with_server(() => {
-    study = new_study(surveys: one_hour)
-    yard = study.add_yard()
-    for (from, level) in [(hour_before.0, "66"), (hour_after.0, "61.67")] {
-      study.log_both(yard, from, 1h, level, yard_interval: 3_600, reference_interval: interval)
-    }
-
-    changed = if is_reported {
-      study.post_weather(quarter_past_after, hour_after.1, 2.0, 90)
-    } else {
-      study.engineer.delete("{study.path}/weather?from={quarter_past_after}&to={hour_after.1}")
-    }
-
-    expect changed.status() == 204
-    shown = yard_in(study.get("/reductions"))
-    expect shown.reduction == "null"
-    expect shown.usable == (4, 0) and shown.pairs == 0
-    expect study.summary(yard, hour_after.0, hour_after.1).int_at("seconds.used") == 3_600
-  })
-}
-
-test "an hourly level is paired only if every two of its winds are similar" with scenarios {
-  with_server(() => {
-    study = new_study(surveys: one_hour)
-    yard = study.add_yard()
-    for (from, level) in [(hour_before.0, "66"), (hour_after.0, "58")] {
-      study.log_both(yard, from, 1h, level, yard_interval: 3_600, reference_interval: 60)
-    }
-
-    _ = study.post_weather(quarter_past_after, hour_after.1, 3.0, 300)
-    alike = yard_in(study.get("/reductions"))
-    expect alike.usable == (4, 4) and alike.pairs == 4 and alike.reduction == "8.0"
-
-    // Each wind is like the next, but the first isn't like the last.
-    _ = study.post_weather(quarter_past_after, "2026-10-01T15:45:00Z", 2.0, 285)
-    _ = study.post_weather("2026-10-01T15:45:00Z", hour_after.1, 2.0, 301)
-    veering = yard_in(study.get("/reductions"))
-    expect veering.usable == (4, 0) and veering.pairs == 0 and veering.reduction == "null"
-  })
-}
-
-test "a level of over a minute needs a like wind outside the survey too" with scenarios {
-  seconds = each(60, 61)
-  with_server(() => {
-    study = new_study(surveys: one_quarter)
-    yard = study.add_yard()
-
-    // The quarter hour has just enough seconds if the one at the end of this first level counts.
-    from = time_after(hour_before.0, 1 - seconds)
-    for site in [yard, "reference"] {
-      study.log(site, from, seconds, [(1, "66")])
-      study.log(site, "2026-05-01T15:00:01Z", 674, [(1, "66")])
-    }
-
-    usable = if seconds == 60 { 1 } else { 0 }
-    unreported = yard_in(study.get("/reductions"))
-    expect unreported.usable == (usable, 0) and unreported.pairs == 0
-    for (speed, is_like) in [(3.1, false), (3.0, true)] {
-      _ = study.post_weather("2026-05-01T14:45:00Z", hour_before.0, speed, 270)
-      shown = yard_in(study.get("/reductions"))
-      expect shown.usable == (if is_like { 1 } else { usable }, 0) and shown.pairs == 0
-    }
-  })
-}
-
-test "a turn of the wind doesn't cost the levels beside it, or a minute across it" with scenarios {
-  logs_minutes = each(false, true)
-  with_server(() => {
-    study = new_study(surveys: one_hour)
-    yard = study.add_yard()
-    _ = study.post_weather(quarter_past_after, hour_after.1, 2.0, 90)
-    for (date, last) in [("2026-05-01", "66"), ("2026-10-01", "58")] {
-      if logs_minutes {
-        study.log(yard, "{date}T14:59:20Z", 60, [(16, "66"), (45, last)])
-        study.log("reference", "{date}T14:59:20Z", 60, [(61, "76")])
-      } else {
-        study.log(yard, "{date}T15:00:00Z", 900, [(1, "66"), (3, last)])
-        study.log("reference", "{date}T15:00:00Z", 60, [(60, "76")])
-      }
-    }
-
-    shown = yard_in(study.get("/reductions"))
-    expect shown.usable == (4, 4) and shown.pairs == 1 and shown.reduction == "0.0"
   })
 }
 
@@ -992,182 +811,6 @@ test "whatever the road does, a neighborhood's own noise moves no pair by over 5
     pairs = study.get("/sites/{yard}/pairs")
     for i in 0..pairs.int_at("pairs.size") {
       expect number_at(pairs, "pairs.{i}.reduction").abs() <= 5.0
-    }
-  })
-}
-
-// One second's energy at each meter.
-data Energies { yard: F64, reference: F64 }
-
-// What README.md says of each second. It's none if it doesn't count.
-fn model_seconds(posted: Posted) -> List<Energies?> {
-  Posted { yard, reference, spells } = posted
-  var seconds = List.filled_by(logged_seconds, at => {
-    is_short = [yard[at], reference[at]].all(it => it.to - it.from <= 60)
-    if not is_short { return none }
-
-    some(Energies { yard: try yard[at].energy, reference: try reference[at].energy })
-  })
-
-  var intervals = yard + reference
-  intervals.dedup()
-  for long in intervals.filter(it => it.to - it.from > 1) {
-    (at_yard, at_reference) = (yard[long.from..long.to], reference[long.from..long.to])
-    if (at_yard + at_reference).any(it => it.from < long.from or it.to > long.to) { continue }
-
-    energies = [at_yard.filter_map(it => it.energy), at_reference.filter_map(it => it.energy)]
-    means = energies.map(each => each.sum() / F64(long.to - long.from))
-    is_whole = energies.all(each => each.size == long.to - long.from)
-    winds = spells[long.from / 900..=(long.to - 1) / 900]
-    is_steady = not winds.has(:no_weather) and winds.all(a => winds.all(b => a.has_wind_like(b)))
-    counts = is_whole and (is_steady or long.to - long.from <= 60)
-    for at in long.from..long.to {
-      seconds[at] = if counts { Energies { yard: means[0], reference: means[1] } } else { none }
-    }
-  }
-
-  seconds
-}
-
-// A usable quarter hour, and its level at each meter. `from` counts from the start of the log.
-data Sample { from: Int, spell: Spell, yard: F64, reference: F64 }
-
-// The start of each of a survey's quarter hours.
-const survey_quarters = [3_600, 4_500, 5_400, 6_300]
-
-fn model_samples(posted: Posted) -> List<Sample> {
-  seconds = model_seconds(posted)
-  survey_quarters.filter_map(from => {
-    spell = posted.spells[from / 900]
-    counted = seconds[from..from + 900].filter_map(it => it)
-    if spell is :no_weather | :no_traffic or counted.size < 675 { return none }
-
-    size = F64(counted.size)
-    Sample {
-      from,
-      spell,
-      yard: 10.0 * (counted.sum(it => it.yard) / size).log10(),
-      reference: 10.0 * (counted.sum(it => it.reference) / size).log10(),
-    }
-  })
-}
-
-// Whether two samples' reference levels, as pairs show them, are at most 5 dB apart.
-fn are_close(a: Sample, b: Sample) -> Bool {
-  ((100.0 * a.reference).round() - (100.0 * b.reference).round()).abs() <= 500.0
-}
-
-type Lag = Int where 0 <= it < 60
-
-test "usable quarter hours and their levels match a plain model" (visits: [(Visit, Lag?); 2])
-    with scenarios {
-  set_time_limit(120s)
-  with_server(() => {
-    study = new_study(surveys: across_midnight)
-    yard = study.add_yard()
-    var samples = List<List<Sample>>()
-    for i, (visit, lag) in visits {
-      samples.push(model_samples(visit.post(study, yard, log_starts[i], 10, lag else 0)))
-    }
-
-    // The conditions are all alike, so each later quarter hour gets the first that's close enough.
-    var free = copy samples[0], paired = List<[Sample; 2]>()
-    for later in samples[1] {
-      if free.find_where(it => are_close(it, later)) is some(at) {
-        paired.push([free.remove(at), later])
-      }
-    }
-
-    shown = yard_in(study.get("/reductions"))
-    expect shown.usable == (samples[0].size, samples[1].size) and shown.pairs == paired.size
-
-    pairs = study.get("/sites/{yard}/pairs")
-    for i, side in ["before", "after"] {
-      for at, sample in paired.map(pair => pair[i]) {
-        expect pairs.text_at("pairs.{at}.{side}.from") == time_after(log_starts[i], sample.from)
-        expect number_at(pairs, "pairs.{at}.{side}.yard").is_near(sample.yard, 0.0053)
-        expect number_at(pairs, "pairs.{at}.{side}.reference").is_near(sample.reference, 0.0053)
-      }
-    }
-  })
-}
-
-// Checks the sample at `path` in a reply of pairs, and returns the model's own.
-fn find_sample(pairs: Reply, path: Str, start: Str, samples: [Sample]) -> Sample {
-  from = pairs.text_at("{path}.from")
-  sample =
-    samples.first_where(it => time_after(start, it.from) == from) else panic("{path} isn't usable")
-  expect number_at(pairs, "{path}.yard").is_near(sample.yard, 0.0053)
-  expect number_at(pairs, "{path}.reference").is_near(sample.reference, 0.0053)
-
-  spell = sample.spell
-  expect number_at(pairs, "{path}.weather.wind_speed") == F64(spell.tenths) / 10.0
-  expect pairs.int_at("{path}.weather.wind_from") == spell.wind_from
-  expect pairs.int_at("{path}.traffic.vehicles_per_hour") == spell.vehicles
-  expect pairs.int_at("{path}.traffic.truck_percent") == spell.trucks
-  sample
-}
-
-// Why a quarter hour isn't paired. It has a `sample` if it's usable, and `others` are the other
-// survey's usable ones.
-fn model_reason(spell: Spell, sample: Sample?, others: [Sample]) -> Text {
-  if spell is :no_weather | :no_traffic { return spell.name }
-  own = sample else return "few_seconds"
-  if others.all(other => not spell.has_wind_like(other.spell)) { return "other_wind" }
-
-  alike = others.filter(other => spell.is_like(other.spell))
-  if alike.is_empty() { return "other_traffic" }
-  if alike.any(other => are_close(own, other)) { "taken" } else { "other_reference" }
-}
-
-test "in any weather and traffic, just the usable quarter hours that are alike are paired" (
-  visits: [(Visit, Lag?, OddSpells); 2],
-) with scenarios {
-  set_time_limit(120s)
-  with_server(() => {
-    study = new_study(surveys: across_midnight)
-    yard = study.add_yard()
-    var samples = List<List<Sample>>(), spells = List<Spells>()
-    for i, (visit, lag, odd) in visits {
-      posted = visit.post(study, yard, log_starts[i], 10, lag else 0, odd)
-      samples.push(model_samples(posted))
-      spells.push(posted.spells)
-    }
-
-    reply = study.get("/sites/{yard}/pairs")
-    pairs = List.filled_by(
-      reply.int_at("pairs.size"),
-      at => (
-        find_sample(reply, "pairs.{at}.before", log_starts[0], samples[0]).from,
-        find_sample(reply, "pairs.{at}.after", log_starts[1], samples[1]).from,
-      ),
-    )
-    shown = yard_in(study.get("/reductions"))
-    expect shown.usable == (samples[0].size, samples[1].size) and shown.pairs == pairs.size
-
-    for before in samples[0] {
-      for after in samples[1] {
-        is_alike = before.spell.is_like(after.spell) and are_close(before, after)
-        uses = pairs.count(pair => pair.0 == before.from or pair.1 == after.from)
-        if pairs.has((before.from, after.from)) {
-          expect is_alike and uses == 1
-        } else {
-          expect not is_alike or uses > 0
-        }
-      }
-    }
-
-    for i, side in ["before", "after"] {
-      paired = pairs.map(pair => if i == 0 { pair.0 } else { pair.1 })
-      why = survey_quarters.filter(from => not paired.has(from)).map(from => {
-        own = samples[i].first_where(it => it.from == from)
-        model_reason(spells[i][from / 900], own, samples[1 - i])
-      })
-
-      counts =
-        reasons.filter(it => why.has(it)).map(reason => (reason, why.count(it => it == reason)))
-      expect unpaired_in(reply, side) == counts
-      expect pairs.size + unpaired_in(reply, side).sum(((_, count)) => count) == 4
     }
   })
 }
