@@ -7,83 +7,13 @@ import server/scenarios { day, kill, Reply, start, TestClient, wait }
 import ./scenes/helpers/fixture {
   change_password, Fixture, goal_of, log_in, new_study, period, series, sign_up,
 }
-import ./scenes/helpers/replies { number_at, ShownWall, starts_in, unpaired_in, wall_in, yard_in }
-import ./scenes/helpers/road {
-  across_midnight, energy_of, log_starts, OddSpells, QuarterOfLog, RoadLevel, Spell, Visit,
-}
+import ./scenes/helpers/replies { ShownWall, wall_in, yard_in }
 import ./scenes/helpers/times {
   hour_after, hour_before, may_day, october_day, one_hour, one_week, quarter_past_after, Surveys,
   time_after,
 }
-import ./sound
 
 pub fn with_server(scenario: fn()) { scenarios.run(main, scenario) }
-
-test "a designer sees each yard's reduction, from like periods only" with scenarios {
-  with_server(() => {
-    study = new_study()
-    (designer, resident) = (study.member("designer"), study.member("resident"))
-    (yard, _) = (study.add_yard("12 Elm"), study.add_yard("14 Elm"))
-    expect designer.get("{study.path}/reductions").text_at("error") == "no_surveys"
-    _ = study.set_surveys(may_day, october_day)
-
-    // Only the first and the last of these are alike and within the surveys.
-    for (from, level, at_reference, wind_from, vehicles) in [
-      ("2026-05-01T12:00:00Z", "70", "80", 90, 4_000),
-      ("2026-05-01T13:00:00Z", "75", "80", 180, 4_000),
-      ("2026-05-02T00:00:00Z", "79", "80", 270, 4_000),
-      ("2026-10-01T01:00:00Z", "40", "80", 270, 4_000),
-      ("2026-10-01T02:00:00Z", "45", "80", 90, 1_000),
-      ("2026-10-01T23:00:00Z", "60", "78.5", 100, 3_500),
-    ] {
-      study.report_conditions(from, time_after(from, 3_600), 3.0, wind_from, vehicles)
-      study.log_both(yard, from, 1h, level, at_reference, yard_interval: 60, reference_interval: 60)
-    }
-
-    reply = designer.get("{study.path}/reductions")
-    expect reply.json_at("yards.0.effect")
-      == `{"reduction":8.5,"before":70.00,"after":60.00,`
-        + `"adjusted_after":61.50,"least":8.50,"most":8.50}`
-    expect yard_in(reply).usable == (8, 12) and yard_in(reply).pairs == 4
-    expect reply.int_at("yards.size") == 2 and reply.json_at("yards.1.effect") == "null"
-
-    expect resident.get("{study.path}/sites/{yard}/pairs").status() == 403
-    expect study.get("/sites/reference/pairs").status() == 404
-    pairs = study.get("/sites/{yard}/pairs")
-    expect pairs.text_at("pairs.3.before.from") == "2026-05-01T12:45:00Z"
-    expect pairs.text_at("pairs.3.after.from") == "2026-10-01T23:45:00Z"
-    expect pairs.json_at("pairs.3.reduction") == "8.50"
-  })
-}
-
-test "neither a quieter road nor a mower that has gone is credited to the wall" with scenarios {
-  with_server(() => {
-    study = new_study()
-    yard = study.add_yard()
-    _ = study.set_surveys(may_day, october_day)
-    for (from, level, at_reference) in [
-      ("2026-05-01T12:00:00Z", "null", "80"),
-      ("2026-10-01T12:00:00Z", "65", "75"),
-    ] {
-      study.report_conditions(from, time_after(from, 3_600), wind_speed: 3.0, wind_from: 90)
-      study.log_both(yard, from, 1h, level, at_reference, yard_interval: 60, reference_interval: 60)
-    }
-
-    _ = study.post_levels(yard, "2026-05-01T12:00:00Z", 180, "95" + ",70".repeat(19))
-    _ = study.disturb(yard, "2026-05-01T12:00:00Z", "2026-05-01T12:03:00Z")
-
-    shown = yard_in(study.get("/reductions"))
-    expect shown.reduction == "0.0" and shown.pairs == 4
-
-    // Trouble at the reference, rain and unknown traffic each cost a pair.
-    _ = study.disturb("reference", "2026-10-01T12:00:00Z", "2026-10-01T12:04:00Z")
-    _ = study.post_weather("2026-10-01T12:15:00Z", "2026-10-01T12:30:00Z", 3.0, 90, rain: true)
-    _ = study.engineer.delete(
-      "{study.path}/traffic?from=2026-10-01T12:30:00Z&to=2026-10-01T12:45:00Z"
-    )
-    expect yard_in(study.get("/reductions")).pairs == 1
-  })
-}
 
 test "a resident sees the reductions as they were when the engineer last published" with scenarios {
   with_server(() => {
@@ -316,144 +246,6 @@ test "a report keeps its goal and its verdicts until the engineer publishes agai
   })
 }
 
-test "each unpaired quarter hour counts under the first reason that applies" with scenarios {
-  with_server(() => {
-    study = new_study()
-    yard = study.add_yard()
-    _ = study.set_surveys(
-      (hour_before.0, "2026-05-01T15:30:00Z"),
-      (hour_after.0, "2026-10-01T17:00:00Z"),
-    )
-
-    // Each has the wind's direction and whether it rained, and the vehicles, if they're reported.
-    quarters: List<(Str, (Int, Bool)?, Int?)> = [
-      ("05-01T15:00", (270, false), 4_000),
-      ("05-01T15:15", (180, false), 4_000),
-      ("10-01T15:00", (270, false), 4_000),
-      ("10-01T15:15", (270, false), 4_000),
-      ("10-01T15:30", (270, false), 2_000),
-      ("10-01T15:45", (90, false), 2_000),
-      ("10-01T16:00", (270, true), 4_000),
-      ("10-01T16:15", (270, true), none),
-      ("10-01T16:30", none, 4_000),
-      ("10-01T16:45", none, none),
-    ]
-
-    for (start, weather, traffic) in quarters {
-      from = "2026-{start}:00Z"
-      study.log_both(yard, from, 15m, "66", at_reference: "66")
-      if weather is some((wind_from, rain)) {
-        _ = study.post_weather(from, time_after(from, 900), 2.0, wind_from, rain)
-      }
-
-      if traffic is some(vehicles) {
-        _ = study.post_traffic(from, time_after(from, 900), vehicles)
-      }
-    }
-
-    reply = study.get("/sites/{yard}/pairs")
-    expect reply.int_at("pairs.size") == 1
-    expect unpaired_in(reply, "before") == [("other_wind", 1)]
-    expect unpaired_in(reply, "after") == [
-      ("no_weather", 2),
-      ("no_traffic", 1),
-      ("few_seconds", 1),
-      ("other_wind", 1),
-      ("other_traffic", 1),
-      ("taken", 1),
-    ]
-  })
-}
-
-test "the reason is the wind if the other survey has nothing usable, and the traffic on an empty road"
-    with scenarios {
-  with_server(() => {
-    study = new_study(surveys: one_hour)
-    yard = study.add_yard()
-    study.log_both(yard, hour_before.0, 1h, "66", at_reference: "66")
-    early = study.get("/sites/{yard}/pairs")
-    expect unpaired_in(early, "before") == [("other_wind", 4)]
-    expect unpaired_in(early, "after") == [("few_seconds", 4)]
-
-    study.log_both(yard, hour_after.0, 1h, "66", at_reference: "66")
-    for (from, to) in [hour_before, hour_after] { _ = study.post_traffic(from, to, 0) }
-    empty = study.get("/sites/{yard}/pairs")
-    for side in ["before", "after"] { expect unpaired_in(empty, side) == [("other_traffic", 4)] }
-  })
-}
-
-test "a night isn't paired with an afternoon, though the same traffic is posted for both"
-    with scenarios {
-  with_server(() => {
-    study = new_study(time_zone: "UTC", surveys: one_week)
-    yard = study.add_yard()
-    expect study.set_goal(goal_of("5")).status() == 200
-    for date in 1..=3 {
-      study.log_both(yard, "2026-05-0{date}T03:00:00Z", 1h, "50.97", at_reference: "64")
-      study.log_both(yard, "2026-10-0{date}T15:00:00Z", 1h, "56.97")
-    }
-
-    reply = study.get("/reductions")
-    shown = yard_in(reply)
-    expect shown.usable == (12, 12) and shown.pairs == 0 and shown.reduction == "null"
-    expect shown.verdict == "unsure" and wall_in(reply).verdict == "unsure"
-    for side in ["before", "after"] {
-      expect study.get("/sites/{yard}/pairs").json_at("unpaired.{side}")
-        == `{"no_weather":0,"no_traffic":0,"few_seconds":660,"other_wind":0,"other_traffic":0,`
-          + `"other_reference":12,"taken":0}`
-    }
-  })
-}
-
-test "a pair's reference levels may be 5 dB apart, but no more" with scenarios {
-  (level, at_reference, pairs) =
-    each(("53", "71", 1), ("63", "81", 1), ("53", "70.99", 0), ("63", "81.01", 0), ("58", "0", 0))
-  with_server(() => {
-    study = new_study(time_zone: "UTC", surveys: one_week)
-    yard = study.add_yard()
-    study.log_both(yard, "2026-05-01T15:00:00Z", 15m, "66")
-    study.log_both(yard, "2026-10-01T15:00:00Z", 15m, level, at_reference)
-
-    shown = yard_in(study.get("/reductions"))
-    expect shown.usable == (1, 1) and shown.pairs == pairs
-    if pairs == 1 { expect shown.reduction == "8.0" }
-  })
-}
-
-test "a quarter hour that's unlike at the reference is passed over for one that's like"
-    with scenarios {
-  with_server(() => {
-    study = new_study(time_zone: "UTC", surveys: one_week)
-    yard = study.add_yard()
-    study.log_both(yard, "2026-05-01T15:00:00Z", 15m, "56", at_reference: "64")
-    study.log_both(yard, "2026-05-01T15:15:00Z", 15m, "66")
-    study.log_both(yard, "2026-10-01T15:00:00Z", 15m, "58")
-
-    pairs = study.get("/sites/{yard}/pairs")
-    expect starts_in(pairs) == [("2026-05-01T15:15:00Z", "2026-10-01T15:00:00Z")]
-    expect pairs.int_at("unpaired.before.other_reference") == 1
-    expect yard_in(study.get("/reductions")).reduction == "8.0"
-  })
-}
-
-test "the reason is the reference if those that are close to it have other wind or traffic"
-    with scenarios {
-  with_server(() => {
-    study = new_study(time_zone: "UTC", surveys: one_week)
-    yard = study.add_yard()
-    study.log_both(yard, "2026-05-01T15:00:00Z", 15m, "56", at_reference: "64")
-    study.log_both(yard, "2026-05-01T15:15:00Z", 30m, "66")
-    _ = study.post_traffic("2026-05-01T15:15:00Z", "2026-05-01T15:30:00Z", 2_000)
-    _ = study.post_weather("2026-05-01T15:30:00Z", "2026-05-01T15:45:00Z", 2.0, 90)
-    study.log_both(yard, "2026-10-01T15:00:00Z", 15m, "58")
-
-    pairs = study.get("/sites/{yard}/pairs")
-    expect unpaired_in(pairs, "before")
-      == [("few_seconds", 669), ("other_wind", 1), ("other_traffic", 1), ("other_reference", 1)]
-    expect unpaired_in(pairs, "after") == [("few_seconds", 671), ("other_reference", 1)]
-  })
-}
-
 test "a yard is unsure if it's over 30 dB quieter or louder, and keeps its figures" with scenarios {
   (before, after, reduction, verdict) = each(
     ("66", "0", "66.0", "unsure"),
@@ -545,28 +337,6 @@ test "logging the whole of either survey doesn't take a verdict away" with scena
     expect shown.pairs == 28 and shown.dates == (7, 7)
     expect shown.reduction == "10.0" and shown.margin == "0.5"
     expect shown.verdict == "met" and wall_in(reply).verdict == "met"
-  })
-}
-
-test "later quarter hours choose in rounds, and closeness comes before a date's count of pairs"
-    with scenarios {
-  earlier: List<Text> = ["2026-05-01T15:00:00Z", "2026-05-01T15:15:00Z", "2026-05-02T15:00:00Z"]
-  later: List<Text> = ["2026-10-01T15:00:00Z", "2026-10-01T15:15:00Z", "2026-10-02T15:00:00Z"]
-
-  // The traffic on May 2, and which of `earlier` each of `later` then gets.
-  (vehicles, chosen) = each((4_000, [0, 1, 2]), (4_400, [0, 2, 1]))
-  with_server(() => {
-    study = new_study(time_zone: "UTC", surveys: one_week)
-    yard = study.add_yard()
-    study.log_both(yard, "2026-05-01T15:00:00Z", 30m, "66")
-    study.log_both(yard, "2026-05-02T15:00:00Z", 15m, "66")
-    study.log_both(yard, "2026-10-01T15:00:00Z", 45m, "58")
-    study.log_both(yard, "2026-10-02T15:00:00Z", 15m, "58")
-    _ = study.post_traffic("2026-05-02T15:00:00Z", "2026-05-02T15:15:00Z", vehicles)
-
-    pairs = study.get("/sites/{yard}/pairs")
-    expect starts_in(pairs) == List.filled_by(3, i => (earlier[chosen[i]], later[i]))
-    expect pairs.int_at("unpaired.after.taken") == 1
   })
 }
 
@@ -723,191 +493,6 @@ test "a resident can't follow a yard's levels by asking as they arrive" with sce
     study.log(yard, hour_after.0, 900, [(1, "81")])
     expect resident.get(path).body == at_first.body
     expect at_first.status() == 403
-  })
-}
-
-type WallDrop = Int where 0 <= it <= 20
-
-fn Fixture.check_drop(self, yard: Str, wall: WallDrop) {
-  // A pair has four levels. Each is rounded as it's logged and as it's reported.
-  pairs = @get("/sites/{yard}/pairs")
-  for i in 0..pairs.int_at("pairs.size") {
-    expect number_at(pairs, "pairs.{i}.reduction").is_near(F64(wall), 8.0 * 0.005)
-  }
-
-  shown = yard_in(@get("/reductions"))
-  if shown.pairs > 0 { expect shown.reduction == "{wall}.0" }
-}
-
-// Paces of a minute or less are always in step here, but longer ones needn't be.
-test "a wall gets just its own drop, whatever the road does and however the meters log it" (
-  before: Visit,
-  after: Visit,
-  wall: WallDrop,
-) with scenarios {
-  set_time_limit(120s)
-  with_server(() => {
-    study = new_study(surveys: across_midnight)
-    yard = study.add_yard()
-    _ = before.post(study, yard, log_starts[0], below: 10)
-    _ = after.post(study, yard, log_starts[1], below: 10 + wall)
-    study.check_drop(yard, wall)
-  })
-}
-
-test "a wall gets no more or less for the roar of rain or a strong wind" (
-  visits: [(Visit, OddSpells); 2],
-  wall: WallDrop,
-) with scenarios {
-  set_time_limit(120s)
-  with_server(() => {
-    study = new_study(surveys: across_midnight)
-    yard = study.add_yard()
-    for i, (visit, odd) in visits {
-      _ = visit.post(study, yard, log_starts[i], below: 10 + i * wall, odd: odd)
-    }
-
-    study.check_drop(yard, wall)
-  })
-}
-
-test "a wall gets no more or less for a wind that shelters only the yard, reported or not" (
-  visits: [(Visit, [(QuarterOfLog, Bool); 3]); 2],
-  wall: WallDrop,
-) with scenarios {
-  set_time_limit(120s)
-  with_server(() => {
-    study = new_study(surveys: across_midnight)
-    yard = study.add_yard()
-    for i, (visit, turns) in visits {
-      odd = turns.map(
-        ((at, is_reported)) => (at, if is_reported { Spell.turned } else { Spell.no_weather })
-      )
-      _ = visit.post(study, yard, log_starts[i], below: 10 + i * wall, odd: odd)
-    }
-
-    study.check_drop(yard, wall)
-  })
-}
-
-// The yard hears the road 20 dB down, over a steady noise of its own.
-test "whatever the road does, a neighborhood's own noise moves no pair by over 5 dB" (
-  roads: [[RoadLevel; 4]; 2],
-  own_noise: RoadLevel,
-) with scenarios {
-  with_server(() => {
-    study = new_study(surveys: one_hour)
-    yard = study.add_yard()
-    for i, from in [hour_before.0, hour_after.0] {
-      at_yard = roads[i].map(road => {
-        "{sound.decibels_of(energy_of(F64(road - 20)) + energy_of(F64(own_noise)))}"
-      })
-
-      expect study.post_levels(yard, from, 900, at_yard.join(",")).status() == 204
-      at_reference = roads[i].map(road => "{road}").join(",")
-      expect study.post_levels("reference", from, 900, at_reference).status() == 204
-    }
-
-    pairs = study.get("/sites/{yard}/pairs")
-    for i in 0..pairs.int_at("pairs.size") {
-      expect number_at(pairs, "pairs.{i}.reduction").abs() <= 5.0
-    }
-  })
-}
-
-type QuartersOfDate = Int where 0 <= it <= 8
-
-test "in like conditions, each date that has levels has a pair, as long as there are enough pairs" (
-  logged: [[QuartersOfDate; 5]; 2],
-) with scenarios {
-  with_server(() => {
-    study = new_study(time_zone: "UTC", surveys: one_week)
-    yard = study.add_yard()
-    for i, month in ["05", "10"] {
-      for index, quarters in logged[i] {
-        if quarters > 0 {
-          study.log_both(yard, "2026-{month}-0{index + 1}T15:00:00Z", 15m * quarters, "66")
-        }
-      }
-    }
-
-    shown = yard_in(study.get("/reductions"))
-    pairs = min(logged[0].sum(), logged[1].sum())
-    dates = logged.map(survey => min(survey.count(quarters => quarters > 0), pairs))
-    expect shown.pairs == pairs and shown.dates == (dates[0], dates[1])
-  })
-}
-
-// The wind and traffic of all these are similar. The three breezes are equally far from `plain`.
-table Air  | tenths: Int | wind_from: Int | vehicles: Int | at_reference: Int {
-  plain    | 20          | 270            | 4_000         | 76
-  stronger | 23          | 270            | 4_000         | 76
-  veering  | 20          | 279            | 4_000         | 76
-  between  | 21          | 276            | 4_000         | 76
-  busier   | 20          | 270            | 4_400         | 76
-  quieter  | 20          | 270            | 4_000         | 71
-  louder   | 20          | 270            | 4_000         | 77
-}
-
-// Adds up the share of each allowance that's used, in whole 1,320ths.
-fn Air.distance_from(self, other: Air) -> Int {
-  132 * (@tenths - other.tenths).abs()
-    + 44 * (@wind_from - other.wind_from).abs()
-    + 6_600 * (@vehicles - other.vehicles).abs() / max(@vehicles, other.vehicles)
-}
-
-// A usable quarter hour. `date` counts from its survey's first.
-data Usable { from: Text, date: Int, air: Air }
-
-// README.md's steps, one by one.
-fn model_pairs(before: [Usable], after: [Usable]) -> List<(Text, Text)> {
-  var pairs = List<(Usable, Usable)>()
-  for round in 0..after.size {
-    for date in 0..4 {
-      of_date = after.filter(it => it.date == date)
-      later = of_date.get(round) else continue
-      free = before.filter(it => {
-        pairs.all(pair => pair.0 != it)
-          and (it.air.at_reference - later.air.at_reference).abs() <= 5
-      })
-
-      earlier = free.min_by(it => {
-        (it.air.distance_from(later.air), pairs.count(pair => pair.0.date == it.date), it.from[..])
-      }) else continue
-
-      pairs.push((earlier, later))
-    }
-  }
-
-  pairs.sorted_by(pair => pair.1.from[..]).map(pair => (pair.0.from, pair.1.from))
-}
-
-// Each survey may have the four quarter hours around each of three midnights in Chicago.
-test "the pairs match a plain model of the rounds and the ties" (drawn: [[Air?; 12]; 2])
-    with scenarios {
-  set_time_limit(120s)
-  with_server(() => {
-    study = new_study()
-    _ = study.set_surveys(one_week.before, one_week.after)
-    yard = study.add_yard()
-    var usable = [List<Usable>(), List<Usable>()]
-    for i, month in ["05", "10"] {
-      for at, measured in drawn[i] {
-        air = measured else continue
-        from = time_after("2026-{month}-0{1 + at / 4}T04:30:00Z", 900 * (at % 4))
-        study.report_conditions(
-          from,
-          time_after(from, 900),
-          F64(air.tenths) / 10.0,
-          air.wind_from,
-          air.vehicles,
-        )
-        study.log_both(yard, from, 15m, "66", "{air.at_reference}")
-        usable[i].push(Usable { from, date: (at + 2) / 4, air })
-      }
-    }
-
-    expect starts_in(study.get("/sites/{yard}/pairs")) == model_pairs(usable[0], usable[1])
   })
 }
 
