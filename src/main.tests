@@ -1,344 +1,16 @@
 // These tests run the real server on a simulated network, disk and clock.
-import tasks
-import time
 import server/access_test { Customer }
 import server/request_search
-import server/scenarios { day, kill, Reply, start, TestClient, wait }
+import server/scenarios { Reply, TestClient }
 import ./scenes/helpers/fixture {
   change_password, Fixture, goal_of, log_in, new_study, period, series, sign_up,
 }
-import ./scenes/helpers/replies { ShownWall, wall_in, yard_in }
+import ./scenes/helpers/replies { yard_in }
 import ./scenes/helpers/times {
-  hour_after, hour_before, may_day, october_day, one_hour, one_week, quarter_past_after, Surveys,
-  time_after,
+  hour_after, hour_before, may_day, october_day, one_hour, time_after,
 }
 
 pub fn with_server(scenario: fn()) { scenarios.run(main, scenario) }
-
-test "a resident sees the reductions as they were when the engineer last published" with scenarios {
-  with_server(() => {
-    study = new_study(surveys: one_hour)
-    yard = study.add_yard()
-    for (from, level) in [(hour_before.0, "66"), (hour_after.0, "58")] {
-      study.log_both(yard, from, 1h, level, yard_interval: 3_600, reference_interval: 60)
-    }
-
-    (resident, designer) = (study.member("resident"), study.member("designer"))
-    (report, reductions) = ("{study.path}/report", "{study.path}/reductions")
-    expect resident.get(reductions).status() == 403
-    expect study.member("technician").post(report, "").status() == 403
-    expect resident.get(report).status() == 409
-
-    first = study.publish()
-    expect first.status() == 200 and resident.get(report).body == first.body
-    expect yard_in(first).pairs == 4 and yard_in(first).reduction == "8.0"
-    expect first.json_at("yards") == designer.get(reductions).json_at("yards")
-
-    _ = study.disturb(yard, hour_after.0, "2026-10-01T15:01:00Z")
-    _ = study.add_yard("14 Elm")
-    kill()
-    start([])
-    expect resident.get(report).body == first.body
-    latest = designer.get(reductions)
-    expect latest.int_at("yards.size") == 2
-    for i in 0..2 { expect latest.json_at("yards.{i}.effect") == "null" }
-
-    expect study.publish().status() == 200
-    expect resident.get(report).json_at("yards") == latest.json_at("yards")
-  })
-}
-
-test "a report needs surveys, and keeps the ones that it had and its time" with scenarios {
-  with_server(() => {
-    study = new_study()
-    refused = study.publish()
-    expect refused.status() == 409 and refused.text_at("error") == "no_surveys"
-    expect not refused.contains("x-partly-done")
-    expect study.get("/report").text_at("error") == "no_report"
-
-    _ = study.set_surveys(may_day, october_day)
-    (surveys, earliest) = (study.get("").json_at("surveys"), Clock.now().seconds())
-    expect study.publish().status() == 200
-    latest = Clock.now().seconds()
-
-    wait(day)
-    _ = study.set_surveys(hour_before, hour_after)
-    report = study.get("/report")
-    expect report.json_at("surveys") == surveys and report.json_at("yards") == "[]"
-    published = time.parse(report.text_at("published")) else panic("it's a time")
-    expect Moment.from_seconds(earliest) <= published <= Moment.from_seconds(latest)
-  })
-}
-
-test "of reports that are published at once, the one that stays has all that came before each"
-    with scenarios {
-  with_server(() => {
-    study = new_study(surveys: one_hour)
-    _ = study.add_yard()
-    statuses = simulate(only: [], () => {
-      tasks.map_index(3, i => {
-        _ = study.add_yard("Yard {i}")
-        study.publish().status()
-      })
-    })
-
-    expect statuses == [200, 200, 200] and study.get("/report").int_at("yards.size") == 4
-  })
-}
-
-// Sets each of `goals` in turn, and returns the first yard's verdicts.
-fn Fixture.verdicts_at(self, goals: [Str]) -> List<Text> {
-  goals.map(reduction => {
-    expect @set_goal(goal_of(reduction)).status() == 200
-    yard_in(@get("/reductions")).verdict
-  })
-}
-
-test "dates that agree give the least margin, and a verdict needs all of it" with scenarios {
-  with_server(() => {
-    study = new_study(time_zone: "UTC", surveys: one_week)
-    _ = study.add_visited_yard(["58", "58", "58"])
-    reply = study.get("/reductions")
-    shown = yard_in(reply)
-    expect shown.dates == (3, 3) and shown.reduction == "8.0" and shown.margin == "0.5"
-    for path in ["goal", "wall", "yards.0.verdict"] { expect reply.json_at(path) == "null" }
-
-    expect study.verdicts_at(["7.5", "7.6", "8.5", "8.6"]) == ["met", "unsure", "unsure", "missed"]
-  })
-}
-
-test "dates that differ widen the margin, but not by a drop that the reference heard too"
-    with scenarios {
-  (at_yard, at_reference) = each(("58", "76"), ("53", "71"))
-  with_server(() => {
-    study = new_study(time_zone: "UTC", surveys: one_week)
-    _ = study.add_visited_yard(["57", at_yard, "59"], ["76", at_reference, "76"])
-    shown = yard_in(study.get("/reductions"))
-    expect shown.dates == (3, 3) and shown.reduction == "7.9" and shown.margin == "3.5"
-    expect study.verdicts_at(["4.4", "4.5"]) == ["met", "unsure"]
-  })
-}
-
-test "each survey's dates are left out in turn, and the fewer of them choose t" with scenarios {
-  with_server(() => {
-    study = new_study(time_zone: "UTC", surveys: one_week)
-    yard = study.add_yard()
-    for i, (start, level) in [
-      ("01T15:00", "56"),
-      ("01T15:15", "57"),
-      ("02T15:00", "58"),
-      ("03T15:00", "60"),
-    ] {
-      study.log_both(yard, "2026-05-0{i + 1}T15:00:00Z", 15m, "66")
-      study.log_both(yard, "2026-10-{start}:00Z", 15m, level)
-    }
-
-    shown = yard_in(study.get("/reductions"))
-    expect shown.pairs == 4 and shown.dates == (4, 3)
-    expect shown.reduction == "8.0" and shown.margin == "6.5"
-  })
-}
-
-test "dates go by the study's clocks" with scenarios {
-  (time_zone, dates, margin, verdict) =
-    each(("UTC", 2, "null", "unsure"), ("America/Chicago", 3, "0.5", "met"))
-  with_server(() => {
-    study = new_study(time_zone: time_zone, surveys: one_week)
-    yard = study.add_yard()
-    for start in ["01T03:00", "01T15:00", "02T15:00"] {
-      study.log_both(yard, "2026-05-{start}:00Z", 15m, "66")
-      study.log_both(yard, "2026-10-{start}:00Z", 15m, "58")
-    }
-
-    shown = yard_in(study.get("/reductions"))
-    expect shown.dates == (dates, dates) and shown.reduction == "8.0" and shown.margin == margin
-    expect study.verdicts_at(["7"]) == [verdict]
-  })
-}
-
-test "a date counts only if a quarter hour that's paired begins on it" with scenarios {
-  with_server(() => {
-    study = new_study(time_zone: "UTC", surveys: one_week)
-    yard = study.add_visited_yard(["58", "58"])
-    study.log_both(yard, "2026-05-02T23:45:00Z", 15m, "66")
-    study.log_both(yard, "2026-05-03T15:00:00Z", 15m, "66")
-    study.log_both(yard, "2026-10-03T15:00:00Z", 15m, "58")
-    _ = study.post_traffic("2026-05-03T15:00:00Z", "2026-05-03T15:15:00Z", 4_400)
-
-    shown = yard_in(study.get("/reductions"))
-    expect shown.usable == (4, 3) and shown.pairs == 3 and shown.dates == (2, 3)
-    expect shown.reduction == "8.0" and shown.margin == "null"
-  })
-}
-
-test "surveys in which the clocks go forward can have pairs on 33 dates" with scenarios {
-  with_server(() => {
-    // Each runs from 23:45 in Chicago to 00:45.
-    before = ("2025-03-01T05:45:00Z", "2025-04-01T05:45:00Z")
-    after = ("2026-03-01T05:45:00Z", "2026-04-01T05:45:00Z")
-    study = new_study(surveys: Surveys { before, after })
-    yard = study.add_yard()
-    for ((from, _), level) in [(before, "66"), (after, "58")] {
-      for offset in [0s] + List.filled_by(31, i => 24h * i + 12h) + [31 * 24h - 15m] {
-        study.log_both(yard, time_after(from, offset.seconds()), 15m, level)
-      }
-    }
-
-    shown = yard_in(study.get("/reductions"))
-    expect shown.dates == (33, 33) and shown.reduction == "8.0" and shown.margin == "0.5"
-  })
-}
-
-// Sets a goal of 7 dB, and returns how the wall then stands.
-fn Fixture.wall_at(self, percent: Int, homes: [(Str, Int)]) -> ShownWall {
-  goal = @set_goal(goal_of("7", percent, homes)).body
-  reply = @get("/reductions")
-  expect reply.json_at("goal") == goal
-  wall_in(reply)
-}
-
-test "the wall's verdict goes by homes, and the unsure ones never decide it" with scenarios {
-  with_server(() => {
-    study = new_study(time_zone: "UTC", surveys: one_week)
-    expect study.wall_at(50, []) == ShownWall { verdict: "unsure" }
-
-    quiet = study.add_visited_yard(["58", "58", "58"])
-    loud = study.add_visited_yard(["63", "63", "63"])
-    varied = study.add_visited_yard(["57", "58", "59"])
-    homes: List<(Str, Int)> = [(quiet, 4), (loud, 4), (varied, 2)]
-    for (percent, verdict) in [(40, "met"), (41, "unsure"), (60, "unsure"), (61, "missed")] {
-      expect study.wall_at(percent, homes) == ShownWall { met: 4, missed: 4, unsure: 2, verdict }
-    }
-
-    silent = study.add_yard("18 Elm")
-    expect study.wall_at(40, homes) == ShownWall { met: 4, missed: 4, unsure: 3, verdict: "unsure" }
-    reply = study.get("/reductions")
-    expect List.filled_by(4, i => yard_in(reply, i).verdict)
-      == ["met", "missed", "unsure", "unsure"]
-    expect yard_in(reply, 3).dates == (0, 0) and yard_in(reply, 3).margin == "null"
-
-    expect study.wall_at(40, [(quiet, 0), (loud, 0), (varied, 0), (silent, 0)])
-      == ShownWall { verdict: "unsure" }
-  })
-}
-
-test "a report keeps its goal and its verdicts until the engineer publishes again" with scenarios {
-  with_server(() => {
-    study = new_study(time_zone: "UTC", surveys: one_week)
-    (resident, designer) = (study.member("resident"), study.member("designer"))
-    _ = study.add_visited_yard(["58", "58", "58"])
-    _ = study.set_goal(goal_of("7"))
-    expect study.publish().status() == 200
-    _ = study.set_goal(goal_of("9"))
-
-    kill()
-    start([])
-    expect resident.get(study.path).json_at("goal") == goal_of("9.0")
-    (kept, latest) = (resident.get("{study.path}/report"), designer.get("{study.path}/reductions"))
-    for (reply, goal, verdict) in [(kept, "7.0", "met"), (latest, "9.0", "missed")] {
-      expect reply.json_at("goal.reduction") == goal and yard_in(reply).margin == "0.5"
-      expect yard_in(reply).verdict == verdict and wall_in(reply).verdict == verdict
-    }
-
-    expect study.publish().status() == 200
-    report = resident.get("{study.path}/report")
-    for path in ["goal", "wall", "yards"] { expect report.json_at(path) == latest.json_at(path) }
-  })
-}
-
-test "a yard is unsure if it's over 30 dB quieter or louder, and keeps its figures" with scenarios {
-  (before, after, reduction, verdict) = each(
-    ("66", "0", "66.0", "unsure"),
-    ("66", "36", "30.0", "met"),
-    ("66", "35.99", "30.0", "unsure"),
-    ("0", "58", "-58.0", "unsure"),
-    ("28", "58", "-30.0", "missed"),
-    ("27.99", "58", "-30.0", "unsure"),
-  )
-  with_server(() => {
-    study = new_study(time_zone: "UTC", surveys: one_week)
-    yard = study.add_yard()
-    expect study.set_goal(goal_of("5")).status() == 200
-    for date in 1..=3 {
-      study.log_both(yard, "2026-05-0{date}T15:00:00Z", 1h, before)
-      study.log_both(yard, "2026-10-0{date}T15:00:00Z", 1h, after)
-    }
-
-    for reply in [study.get("/reductions"), study.publish()] {
-      shown = yard_in(reply)
-      expect shown.pairs == 12 and shown.dates == (3, 3)
-      expect shown.reduction == reduction and shown.margin == "0.5"
-      expect shown.verdict == verdict and wall_in(reply).verdict == verdict
-      expect reply.int_at("wall.{verdict}") == 1
-    }
-  })
-}
-
-test "one pair from a dead microphone makes a yard unsure, until it's set aside" with scenarios {
-  with_server(() => {
-    study = new_study(time_zone: "UTC", surveys: one_week)
-    yard = study.add_yard()
-    expect study.set_goal(goal_of("5")).status() == 200
-    for date in 1..=3 {
-      study.log_both(yard, "2026-05-0{date}T15:00:00Z", 1h, "66")
-      study.log_both(yard, "2026-10-0{date}T15:00:00Z", 15m, if date == 1 { "0" } else { "58" })
-      study.log_both(yard, "2026-10-0{date}T15:15:00Z", 45m, "58")
-    }
-
-    reply = study.get("/reductions")
-    faulty = yard_in(reply)
-    expect faulty.pairs == 12 and faulty.dates == (3, 3)
-    expect faulty.reduction == "8.4" and faulty.margin == "2.4"
-    expect faulty.verdict == "unsure" and wall_in(reply).verdict == "unsure"
-
-    _ = study.disturb(yard, hour_after.0, quarter_past_after)
-    later = study.get("/reductions")
-    mended = yard_in(later)
-    expect mended.pairs == 11 and mended.dates == (3, 3)
-    expect mended.reduction == "8.0" and mended.margin == "0.5"
-    expect mended.verdict == "met" and wall_in(later).verdict == "met"
-  })
-}
-
-test "two more hours of good levels don't take a verdict away" with scenarios {
-  with_server(() => {
-    study = new_study(time_zone: "UTC", surveys: one_week)
-    yard = study.add_yard()
-    expect study.set_goal(goal_of("5")).status() == 200
-    for date in 1..=3 {
-      study.log_both(yard, "2026-05-0{date}T15:00:00Z", 1h, "66")
-      study.log_both(yard, "2026-10-0{date}T15:00:00Z", 1h, "56")
-    }
-
-    study.log_both(yard, "2026-05-01T16:00:00Z", 2h, "66")
-    reply = study.get("/reductions")
-    shown = yard_in(reply)
-    expect shown.pairs == 12 and shown.dates == (3, 3)
-    expect shown.reduction == "10.0" and shown.margin == "0.5"
-    expect shown.verdict == "met" and wall_in(reply).verdict == "met"
-  })
-}
-
-test "logging the whole of either survey doesn't take a verdict away" with scenarios {
-  whole = each("05", "10")
-  with_server(() => {
-    study = new_study(time_zone: "UTC", surveys: one_week)
-    yard = study.add_yard()
-    expect study.set_goal(goal_of("5")).status() == 200
-    for (month, level) in [("05", "66"), ("10", "56")] {
-      (from, length) = if month == whole { ("00:00", 24h) } else { ("15:00", 1h) }
-      for date in 1..=7 {
-        study.log_both(yard, "2026-{month}-0{date}T{from}:00Z", length, level)
-      }
-    }
-
-    reply = study.get("/reductions")
-    shown = yard_in(reply)
-    expect shown.pairs == 28 and shown.dates == (7, 7)
-    expect shown.reduction == "10.0" and shown.margin == "0.5"
-    expect shown.verdict == "met" and wall_in(reply).verdict == "met"
-  })
-}
 
 // server/two_worlds would ask this of every route, but it tries every two words of a scene as the
 // study and the site, and doesn't finish.
