@@ -47,6 +47,21 @@ test "a new password ends the old one and every earlier session, but no meter's 
   })
 }
 
+test "logging out ends one session, and changing a password to itself ends all of them" {
+  with_server(() => {
+    (first, second, third) = (sign_up("ann"), log_in("ann"), log_in("ann"))
+    expect third.post("/logout", "").status() == 204
+    expect third.get("/studies").status() == 401
+    for session in [first, second] { expect session.get("/studies").status() == 200 }
+
+    changed = change_password(first, "ann password", "ann password")
+    expect changed.status() == 200
+    for session in [first, second] { expect session.get("/studies").status() == 401 }
+    expect as_user("ann").with_login(changed).get("/studies").status() == 200
+    expect try_login("ann password").status() == 200
+  })
+}
+
 test "a thief who logs in while the password is changed keeps no session" {
   with_server(() => {
     ann = sign_up("ann")

@@ -2,7 +2,7 @@
 import tasks
 import server/scenarios { kill, start }
 import /src/main { with_server }
-import ./helpers/fixture { goal_of, new_study, period, post_three_minutes, third_minute }
+import ./helpers/fixture { goal_of, new_study, period, post_three_minutes, series, third_minute }
 import ./helpers/replies { level_json, Seconds, seconds_in, yard_in }
 import ./helpers/times { hour_after, hour_before, may_day, near_midnight, one_week, time_after }
 
@@ -79,6 +79,39 @@ test "levels are deleted at a real site, by whole seconds, and up to 31 days at 
     expect study.last_levels() == [third_minute, "null"]
     expect study.delete_levels(yard, may_day.0, "2026-06-01T00:00:00Z").status() == 204
     expect study.last_levels() == ["null", "null"]
+  })
+}
+
+test "after a deletion, a post is saved again only if it has a new idempotency key" {
+  with_server(() => {
+    study = new_study(time_zone: "UTC")
+    (yard, (from, to)) = (study.add_yard(), hour_before)
+    (path, body) = ("{study.path}/sites/{yard}/levels", series(from, 3_600, "66"))
+    with_old_key = study.engineer.with_header("idempotency-key", "first")
+    expect with_old_key.post(path, body).status() == 204
+    expect study.delete_levels(yard, from, to).status() == 204
+
+    expect with_old_key.post(path, body).status() == 204
+    expect seconds_in(study.summary(yard, from, to)) == Seconds { missing: 3_600 }
+
+    expect study.engineer.with_header("idempotency-key", "second").post(path, body).status() == 204
+    reply = study.summary(yard, from, to)
+    expect seconds_in(reply) == Seconds { used: 3_600 } and reply.json_at("average") == "66.00"
+  })
+}
+
+test "a disturbance outlasts the levels under it, and excludes those that replace them" {
+  with_server(() => {
+    study = new_study(time_zone: "UTC")
+    (yard, (from, to)) = (study.add_yard(), hour_before)
+    expect study.post_levels(yard, from, 3_600, "76").status() == 204
+    expect study.disturb(yard, "2026-05-01T15:20:00Z", "2026-05-01T15:21:00Z").status() == 201
+    expect study.delete_levels(yard, from, to).status() == 204
+    expect study.post_levels(yard, from, 900, "60,90,70,70").status() == 204
+
+    reply = study.summary(yard, from, to)
+    expect seconds_in(reply) == Seconds { used: 2_700, excluded: 900 }
+    expect reply.json_at("average") == "68.45"
   })
 }
 

@@ -4,7 +4,7 @@ import server/scenarios
 import /src/main { with_server }
 import ./helpers/fixture { new_study }
 import ./helpers/replies { Seconds, seconds_in }
-import ./helpers/times { hour_before }
+import ./helpers/times { hour_before, time_after }
 
 with scenarios
 
@@ -21,6 +21,26 @@ test "a disturbance is listed until it's removed" {
     }
 
     expect study.get("/disturbances").int_at("disturbances.size") == 0
+  })
+}
+
+test "disturbances are listed in the order that they were posted, 200 to a page" {
+  with_server(() => {
+    study = new_study(time_zone: "UTC")
+    yard = study.add_yard()
+
+    // Each begins earlier than the one before it.
+    ids = List.filled_by(201, i => {
+      study.disturb(yard, time_after(hour_before.0, 200 - i), hour_before.1).text_at("id")
+    })
+
+    first = study.get("/disturbances")
+    expect first.int_at("disturbances.size") == 200
+    for i, id in ids[..200] { expect first.text_at("disturbances.{i}.id") == id }
+
+    second = study.get("/disturbances?cursor={first.text_at("next")}")
+    expect second.int_at("disturbances.size") == 1 and second.json_at("next") == "null"
+    expect second.text_at("disturbances.0.id") == ids[200]
   })
 }
 

@@ -4,7 +4,7 @@ import /src/main { with_server }
 import ./helpers/fixture { new_study }
 import ./helpers/replies { yard_in }
 import ./helpers/times {
-  hour_after, hour_before, one_hour, one_quarter, quarter_past_after, time_after,
+  hour_after, hour_before, one_hour, one_quarter, quarter_past_after, Surveys, time_after,
 }
 
 with scenarios
@@ -61,6 +61,20 @@ test "each quarter of an hourly level gets the same reduction" {
     expect yard_in(reply).pairs == 4
     expect ["reduction", "least", "most"].map(it => reply.json_at("yards.0.effect.{it}"))
       == ["0.0", "0.00", "0.00"]
+  })
+}
+
+test "an hourly level that reaches into both surveys is paired with itself, and earns nothing" {
+  with_server(() => {
+    ((from, to), half_past) = (hour_before, "2026-05-01T15:30:00Z")
+    halves = Surveys { before: (from, half_past), after: (half_past, to) }
+    study = new_study(time_zone: "UTC", surveys: halves)
+    yard = study.add_yard()
+    study.log_both(yard, from, 1h, "66", yard_interval: 3_600, reference_interval: 3_600)
+
+    shown = yard_in(study.get("/reductions"))
+    expect shown.pairs == 2 and shown.dates == (1, 1)
+    expect shown.reduction == "0.0" and shown.margin == "null"
   })
 }
 

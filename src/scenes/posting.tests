@@ -64,6 +64,15 @@ test "of two posts at once that give an interval different lengths, exactly one 
   })
 }
 
+test "a level may be sent in quotes" {
+  with_server(() => {
+    study = new_study(time_zone: "UTC")
+    (yard, (from, to)) = (study.add_yard(), hour_before)
+    expect study.post_levels(yard, from, 3_600, `"66.5"`).status() == 204
+    expect study.summary(yard, from, to).json_at("average") == "66.50"
+  })
+}
+
 test "levels that can't be right are refused" {
   with_server(() => {
     (study, noon) = (new_study(), "2026-05-01T12:00:00Z")

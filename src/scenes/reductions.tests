@@ -7,7 +7,9 @@ import ./helpers/replies { number_at, yard_in }
 import ./helpers/road {
   across_midnight, energy_of, log_starts, OddSpells, QuarterOfLog, RoadLevel, Spell, Visit,
 }
-import ./helpers/times { hour_after, hour_before, may_day, october_day, one_hour, time_after }
+import ./helpers/times {
+  hour_after, hour_before, may_day, october_day, one_hour, one_quarter, time_after,
+}
 
 with scenarios
 
@@ -74,6 +76,24 @@ test "neither a quieter road nor a mower that has gone is credited to the wall" 
       "{study.path}/traffic?from=2026-10-01T12:30:00Z&to=2026-10-01T12:45:00Z"
     )
     expect yard_in(study.get("/reductions")).pairs == 1
+  })
+}
+
+// README.md gives this case as a limit of the method.
+test "equal drops are judged by a quarter hour's averages, and not by each second" {
+  with_server(() => {
+    study = new_study(time_zone: "UTC", surveys: one_quarter)
+    yard = study.add_yard()
+    study.log(yard, hour_before.0, 450, [(1, "70"), (1, "55")])
+    study.log("reference", hour_before.0, 450, [(2, "76")])
+    study.log(yard, hour_after.0, 450, [(1, "60"), (1, "55")])
+    study.log("reference", hour_after.0, 450, [(1, "66"), (1, "76")])
+
+    reply = study.get("/reductions")
+    expect reply.json_at("yards.0.effect.before") == "67.12"
+    expect reply.json_at("yards.0.effect.after") == "58.18"
+    expect reply.json_at("yards.0.effect.adjusted_after") == "60.78"
+    expect yard_in(reply).reduction == "6.3"
   })
 }
 

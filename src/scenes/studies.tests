@@ -1,6 +1,6 @@
 // Setting up a study: its people, sites, surveys and goal.
 import tasks
-import server/scenarios { anonymous }
+import server/scenarios { anonymous, as_user }
 import /src/main { with_server }
 import ./helpers/fixture { goal_of, new_study, sign_up }
 import ./helpers/times { may_day, october_day }
@@ -34,6 +34,17 @@ test "a member sees a study only while its engineer lets them" {
     expect study.engineer.delete("{study.path}/people/{id}").status() == 204
     expect bo.get(study.path).status() == 404
     expect bo.get("/studies").int_at("studies.size") == 0
+  })
+}
+
+test "a member whose name is an email address can't be added to a study" {
+  with_server(() => {
+    study = new_study(time_zone: "UTC")
+    joined = anonymous().post("/join", `{"name":"bo@example.com","password":"a long password"}`)
+    expect as_user("bo").with_login(joined).get("/studies").status() == 200
+
+    expect study.set_role("bo@example.com", "resident").status() == 400
+    expect study.get("/people").int_at("people.size") == 0
   })
 }
 
@@ -73,6 +84,18 @@ test "a goal replaces the last one whole, and is kept with the study's settings"
     expect study.set_goal(`{"reduction":7,"percent":50}`).body == goal_of("7.0")
     _ = study.set_surveys(may_day, october_day)
     expect study.get("").json_at("goal") == goal_of("7.0")
+  })
+}
+
+test "a goal's reduction may be sent in quotes, but its homes can't be null" {
+  with_server(() => {
+    study = new_study(time_zone: "UTC")
+    _ = study.add_yard()
+    quoted = study.set_goal(`{"reduction":"7.5","percent":50}`)
+    expect quoted.status() == 200 and quoted.body == `{"reduction":7.5,"percent":50,"homes":{}}`
+
+    expect study.set_goal(`{"reduction":8,"percent":50,"homes":null}`).status() == 400
+    expect study.get("").json_at("goal") == quoted.body
   })
 }
 
