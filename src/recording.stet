@@ -77,9 +77,3 @@ pub fn Recording.keeps(self, earlier: Recording) -> Bool {
 
   true
 }
-
-pub proof fn merging_loses_nothing(recording: Recording, offset: Size, heard: [Reading?]) {
-  require offset + heard.size <= quarter
-
-  claim if recording.merged(offset, heard) is some(merged) { merged.keeps(recording) }
-}

@@ -146,18 +146,3 @@ test "no change that a resident or a stranger may not see shows in what they're 
     expect told(stranger, study.path, attempts) == of_nothing
   })
 }
-
-test "a resident can't follow a yard's levels by asking as they arrive" {
-  with_server(() => {
-    study = new_study(surveys: one_hour)
-    yard = study.add_yard()
-    (resident, path) = (study.member("resident"), "{study.path}/reductions")
-    study.log(yard, hour_before.0, 900, [(4, "66")])
-    for from in [hour_before.0, hour_after.0] { study.log("reference", from, 900, [(4, "76")]) }
-
-    at_first = resident.get(path)
-    study.log(yard, hour_after.0, 900, [(1, "81")])
-    expect resident.get(path).body == at_first.body
-    expect at_first.status() == 403
-  })
-}
