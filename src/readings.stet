@@ -9,11 +9,11 @@ import server/saved_state { Tx }
 import server/verbs { Verbs }
 import ./access { SitePermit }
 import ./history
+import ./intervals
 import ./recording { Reading, Recording }
 import ./sound { Level }
 import ./spans { day, hour, quarter, Period, Span, Time }
 import ./state { database, State }
-import ./summary
 
 pub fn add_routes(edit router: http.Router<Text>) {
   router.with(http.Options { cpu: 1s }, group => {
@@ -162,7 +162,7 @@ fn check_lengths(state: State, permit: SitePermit, span: Span, readings: [Readin
   saved = saved_readings(state, permit, Span { from: span.from, to: span.to + 1 })
   for i, reading in readings {
     if reading is none or saved[i] is none { continue }
-    if summary.cuts_interval(i + 1, 0, saved) != summary.cuts_interval(i + 1, 0, readings) {
+    if intervals.cuts_interval(i + 1, 0, saved) != intervals.cuts_interval(i + 1, 0, readings) {
       fail overlap()
     }
   }
@@ -303,9 +303,10 @@ fn next_boundary(state: State, permit: SitePermit, time: Time) -> Time {
   loop {
     invariant time <= at, every cut in time..at { history.continues(state, study, site, cut) }
 
+    // An interval may run on into the next quarter hour's row.
     start = spans.start_of_quarter(at)
     readings = saved_recording(state, permit, start).readings
-    at = summary.to_whole_intervals(Span { from: at, to: at }, start, readings).to
+    at = intervals.boundary_at_or_after(at, start, readings)
     if at < start + quarter { return at }
   }
 }

@@ -2,6 +2,7 @@
 import ./access { Permit }
 import ./conditions { Weather }
 import ./history
+import ./intervals
 import ./recording { Reading }
 import ./sound { Level, Second, Tally }
 import ./spans { day, hour, quarter, Span }
@@ -112,7 +113,7 @@ pub fn last_level(state: State, permit: Permit, site_id: Str) -> (Span, Level)? 
   (second, level) = try last_second(state, permit, site_id)
   around = second.with_margin(hour)
   readings = readings_in(state, permit, site_id, around)
-  span = summary.to_whole_intervals(second, around.from, readings)
+  span = intervals.to_whole_intervals(second, around.from, readings)
 
   prove if is_valid {
     history.is_interval(state, study, site_id, span.from, span.to, level)
@@ -163,8 +164,9 @@ fn bad_weather(state: State, permit: Permit, span: Span) -> List<Span> {
   parts
 }
 
-// Returns the disturbances and the quarter hours of bad weather that overlap `span`, each widened
-// to whole intervals of `readings`, which are the span's.
+// Returns the disturbances and the quarter hours of bad weather that overlap `span`. Each is
+// widened to whole intervals of `readings`, which are the span's, since a mower in one minute of an
+// interval is in the average that the rest of it has too.
 fn SiteLog.exclusions(
   self,
   state: State,
@@ -186,9 +188,9 @@ fn SiteLog.exclusions(
 
   disturbed = @disturbed.filter(other => other.from < span.to and span.from < other.to)
   exclusions = disturbed + bad_weather(state, permit, span)
-  widened = exclusions.map(it => summary.to_whole_intervals(it, span.from, readings))
+  widened = exclusions.map(it => intervals.to_whole_intervals(it, span.from, readings))
   prove every time in span.from..span.to {
-    summary.cuts_interval(time, span.from, readings)
+    intervals.cuts_interval(time, span.from, readings)
       == history.continues(state, study, @site_id, time)
   }
 

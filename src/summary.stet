@@ -1,28 +1,6 @@
 // Decides which seconds count, and sums up a period at one site.
-import ./recording { Reading }
 import ./sound { Decibels, Level, Second, Tally }
 import ./spans { Span, Time }
-
-// Widens an exclusion to the whole of each of the meter's intervals that it touches, since a mower
-// in one minute of an interval is in the average that the rest of it has too. `readings` has one
-// item for each second from `start` on.
-pub fn to_whole_intervals(exclusion: Span, start: Time, readings: [Reading?]) -> Span {
-  claim result.from <= exclusion.from and exclusion.to <= result.to
-  claim not cuts_interval(result.from, start, readings),
-    not cuts_interval(result.to, start, readings)
-  claim every time in result.from + 1..exclusion.from + 1 { cuts_interval(time, start, readings) }
-  claim every time in exclusion.to..result.to { cuts_interval(time, start, readings) }
-
-  var from = exclusion.from, to = exclusion.to
-  while cuts_interval(from, start, readings) { from -= 1 }
-  while cuts_interval(to, start, readings) { to += 1 }
-  Span { from, to }
-}
-
-// Whether one of the meter's intervals has the seconds on both sides of `time`.
-pub fn cuts_interval(time: Int, start: Time, readings: [Reading?]) -> Bool {
-  readings.get(time - start) is some(some(reading)) and reading.continues
-}
 
 // Says how each second counts. `levels` has one item for each second from `start` on, and the
 // exclusions may overlap and be in any order.

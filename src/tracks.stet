@@ -6,10 +6,10 @@ part counting, proofs/tracks
 
 import ./conditions { Weather }
 import ./history
+import ./intervals
 import ./recording { Reading }
 import ./sound { Second, Tally }
 import ./spans { quarter, Span, Time }
-import ./summary
 
 // One meter's reading for each second from `start` on, and how that second counts. `weather`
 // has what was reported for each quarter hour, from the one that has `start`.
@@ -37,13 +37,13 @@ spec fn Track.has_interval(self, span: Span) -> Bool {
 fn Track.interval_at(self, time: Time) -> Span {
   claim result.from <= time < result.to, @has_interval(result)
 
-  summary.to_whole_intervals(Span { from: time, to: time + 1 }, @start, @readings)
+  intervals.to_whole_intervals(Span { from: time, to: time + 1 }, @start, @readings)
 }
 
 // Whether `span` is exactly made up of this meter's intervals.
 fn Track.makes_up(self, span: Span) -> Bool {
-  not summary.cuts_interval(span.from, @start, @readings)
-    and not summary.cuts_interval(span.to, @start, @readings)
+  not intervals.cuts_interval(span.from, @start, @readings)
+    and not intervals.cuts_interval(span.to, @start, @readings)
 }
 
 // Intervals that are out of step are still compared if neither is longer than this.
