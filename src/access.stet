@@ -64,6 +64,18 @@ pub fn Permit.check_site(self, state: State, site_id: Str) {
   if not state.sites.has((@study_id, site_id)) { fail error.not_found() }
 }
 
+// Leave to read one site's levels, which either kind of permit can give.
+pub check SiteReader { pub readonly study_id: Text, pub readonly site_id: Text, reader: Reader }
+  where reader.owner == study_id
+
+pub fn SiteReader.open(self, stored: Private<Recording>) -> read Recording {
+  stored.read(@reader) else panic("a row belongs to the study in its key")
+}
+
+pub fn Permit.reader_at(self, site_id: Str) -> SiteReader {
+  SiteReader { study_id: @study_id, site_id, reader: @reader }
+}
+
 // Leave to add or remove levels at one site.
 pub check SitePermit { pub readonly study_id: Text, pub readonly site_id: Text, reader: Reader }
   where reader.owner == study_id
@@ -108,6 +120,6 @@ pub fn permit_to_remove(state: State, member: Str, study_id: Str, site_id: Str) 
   SitePermit { study_id, site_id, reader: granted.reader }
 }
 
-pub fn SitePermit.open(self, stored: Private<Recording>) -> read Recording {
-  stored.read(@reader) else panic("a row belongs to the study in its key")
+pub fn SitePermit.site_reader(self) -> SiteReader {
+  SiteReader { study_id: @study_id, site_id: @site_id, reader: @reader }
 }

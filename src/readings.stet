@@ -10,7 +10,8 @@ import server/verbs { Verbs }
 import ./access { SitePermit }
 import ./history
 import ./intervals
-import ./recording { Reading, Recording }
+import ./recording { Reading }
+import ./saved_levels
 import ./sound { Level }
 import ./spans { day, hour, quarter, Period, Span, Time }
 import ./state { database, State }
@@ -109,33 +110,6 @@ spec fn only_adds(before: State, after: State, permit: SitePermit) -> Bool {
     }
 }
 
-// Returns what the permit's site has for the quarter hour from `start`.
-fn saved_recording(state: State, permit: SitePermit, start: Time) -> Recording {
-  row = state.recordings.get((permit.study_id, permit.site_id, start)) else return Recording {}
-  permit.open(row)
-}
-
-// Returns the saved reading, if there is one, for each second of `span`.
-fn saved_readings(state: State, permit: SitePermit, span: Span) -> List<Reading?> {
-  claim result.size == span.seconds()
-  claim every i, reading in result {
-    reading == history.reading_at(state, permit.study_id, permit.site_id, span.from + i)
-  }
-
-  var readings = List<Reading?>()
-  pieces = span.pieces(quarter)
-  for done, piece in pieces {
-    invariant span.from + readings.size == (if done == 0 { span.from } else { pieces[done - 1].to })
-
-    start = spans.start_of_quarter(piece.from)
-    readings.extend(
-      saved_recording(state, permit, start).readings[piece.from - start..piece.to - start]
-    )
-  }
-
-  readings
-}
-
 // Whether each of `readings` that repeats a saved second ends its interval just if the saved one
 // does.
 spec fn has_saved_lengths(
@@ -159,7 +133,8 @@ fn check_lengths(state: State, permit: SitePermit, span: Span, readings: [Readin
   claim succeeds == has_saved_lengths(state, permit, span.from, readings)
 
   // Only the second after an interval shows that it has ended.
-  saved = saved_readings(state, permit, Span { from: span.from, to: span.to + 1 })
+  with_next = Span { from: span.from, to: span.to + 1 }
+  saved = saved_levels.readings_in(state, permit.site_reader(), with_next)
   for i, reading in readings {
     if reading is none or saved[i] is none { continue }
     if intervals.cuts_interval(i + 1, 0, saved) != intervals.cuts_interval(i + 1, 0, readings) {
@@ -195,7 +170,7 @@ fn save(edit state: State, permit: SitePermit, span: Span, readings: [Reading?])
     }
 
     key = (permit.study_id, permit.site_id, spans.start_of_quarter(piece.from))
-    saved = saved_recording(state, permit, key.2)
+    saved = saved_levels.recording_at(state, permit.site_reader(), key.2)
     prove every time in key.2..min(key.2 + 900, history.end_of_time) {
       saved.readings[time - key.2] == history.reading_at(state, study, site, time)
     }
@@ -305,7 +280,7 @@ fn next_boundary(state: State, permit: SitePermit, time: Time) -> Time {
 
     // An interval may run on into the next quarter hour's row.
     start = spans.start_of_quarter(at)
-    readings = saved_recording(state, permit, start).readings
+    readings = saved_levels.recording_at(state, permit.site_reader(), start).readings
     at = intervals.boundary_at_or_after(at, start, readings)
     if at < start + quarter { return at }
   }
@@ -356,7 +331,8 @@ fn clear(edit state: State, permit: SitePermit, span: Span) {
     invariant is_cleared(old state, state, permit, span.from, reached)
 
     start = spans.start_of_quarter(piece.from)
-    left = saved_recording(state, permit, start).without(piece.from - start, piece.to - start)
+    left = saved_levels.recording_at(state, permit.site_reader(), start)
+      .without(piece.from - start, piece.to - start)
     key = (permit.study_id, permit.site_id, start)
     if left.last_level() is none {
       state.recordings.remove(key)

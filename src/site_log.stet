@@ -4,6 +4,7 @@ import ./conditions { Weather }
 import ./history
 import ./intervals
 import ./recording { Reading }
+import ./saved_levels
 import ./sound { Level, Second, Tally }
 import ./spans { day, hour, quarter, Span }
 import ./state { State }
@@ -50,30 +51,6 @@ pub fn open(state: State, permit: Permit, site_id: Str) -> SiteLog {
   SiteLog { site_id, disturbed }
 }
 
-// Returns the saved reading, if there is one, for each second of `span`.
-fn readings_in(state: State, permit: Permit, site_id: Str, span: Span) -> List<Reading?> {
-  claim result.size == span.seconds()
-  claim every i, reading in result {
-    reading == history.reading_at(state, permit.study_id, site_id, span.from + i)
-  }
-
-  var readings = List<Reading?>()
-  readings.reserve(span.seconds())
-  pieces = span.pieces(quarter)
-  for done, piece in pieces {
-    invariant span.from + readings.size == (if done == 0 { span.from } else { pieces[done - 1].to })
-
-    start = spans.start_of_quarter(piece.from)
-    if state.recordings.get((permit.study_id, site_id, start)) is some(row) {
-      readings.extend(permit.open(row).readings[piece.from - start..piece.to - start])
-    } else {
-      readings.grow_by(piece.seconds(), none)
-    }
-  }
-
-  readings
-}
-
 // Returns the site's latest second that has a level, and that level.
 fn last_second(state: State, permit: Permit, site_id: Str) -> (Span, Level)? {
   spec study = permit.study_id
@@ -112,7 +89,7 @@ pub fn last_level(state: State, permit: Permit, site_id: Str) -> (Span, Level)? 
 
   (second, level) = try last_second(state, permit, site_id)
   around = second.with_margin(hour)
-  readings = readings_in(state, permit, site_id, around)
+  readings = saved_levels.readings_in(state, permit.reader_at(site_id), around)
   span = intervals.to_whole_intervals(second, around.from, readings)
 
   prove if is_valid {
@@ -232,7 +209,7 @@ fn SiteLog.seconds(self, state: State, permit: Permit, span: Span) -> List<Secon
     }
   }
 
-  readings = readings_in(state, permit, @site_id, around)
+  readings = saved_levels.readings_in(state, permit.reader_at(@site_id), around)
   exclusions = @exclusions(state, permit, around, readings)
   levels = readings[span.from - around.from..span.to - around.from].map(reading => reading?.level)
   summary.screen(span.from, levels, exclusions)
@@ -260,7 +237,7 @@ pub fn SiteLog.track(self, state: State, permit: Permit, span: Span) -> Track {
   }
 
   around = span.with_margin(hour)
-  readings = readings_in(state, permit, @site_id, around)
+  readings = saved_levels.readings_in(state, permit.reader_at(@site_id), around)
   exclusions = @exclusions(state, permit, around, readings)
   seconds = summary.screen(around.from, readings.map(reading => reading?.level), exclusions)
   track = Track {
