@@ -13,12 +13,13 @@ import server/saved_state
 import server/saved_state_disk
 import ./access
 import ./accounts
+import ./deleting
 import ./disturbances
 import ./field_notes
 import ./meter_keys
 import ./people
+import ./posting
 import ./privacy
-import ./readings
 import ./reports
 import ./results
 import ./sites
@@ -54,7 +55,8 @@ fn add_routes(edit router: http.Router<Text>) {
   studies.add_routes(edit router)
   people.add_routes(edit router)
   sites.add_routes(edit router)
-  readings.add_routes(edit router)
+  deleting.add_routes(edit router)
+  posting.add_routes(edit router)
   meter_keys.add_routes(edit router)
   disturbances.add_routes(edit router)
   field_notes.add_routes(edit router)

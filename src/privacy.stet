@@ -3,13 +3,14 @@
 // named here, so put any new logic in that function.
 import error
 import server/saved_state { Tx }
+import ./deleting
 import ./disturbances { NewDisturbance }
 import ./field_notes { NewTraffic, NewWeather }
 import ./goal { Goal }
 import ./history
 import ./meter_keys
 import ./people { NewPerson }
-import ./readings { Series }
+import ./posting { Series }
 import ./reports { Draft }
 import ./results
 import ./sites { NamedSite, NewYard }
@@ -166,8 +167,8 @@ fn run_write(edit state: State, edit tx: Tx, study: Str, route: Write) {
 
   _ = match route {
     :post_levels(meter, site, series) =>
-      readings.save_post(edit state, tx, meter, study, site, series)
-    :remove_levels(site, period) => readings.erase(edit state, tx, study, site, period)
+      posting.save_post(edit state, tx, meter, study, site, series)
+    :remove_levels(site, period) => deleting.delete_if_engineer(edit state, tx, study, site, period)
     :post_weather(new) => field_notes.save_weather(edit state, tx, study, new)
     :post_traffic(new) => field_notes.save_traffic(edit state, tx, study, new)
     :remove_weather(period) => field_notes.erase_weather(edit state, tx, study, period)

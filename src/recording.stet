@@ -49,6 +49,12 @@ pub fn Recording.without(self, from: Size, to: Size) -> Recording {
   }
 }
 
+pub fn Recording.is_empty(self) -> Bool {
+  claim result == every at in 0..quarter { @readings[at] is none }
+
+  @readings.all(reading => reading is none)
+}
+
 // Returns how far into the quarter hour its last second with a level is, and that level.
 pub fn Recording.last_level(self) -> (Size, Level)? {
   claim match result {

@@ -34,3 +34,21 @@ pub fn readings_in(state: State, site: SiteReader, span: Span) -> List<Reading?>
 
   readings
 }
+
+// If only one site's rows have changed, every other site has the readings that it had.
+pub proof fn other_sites_are_untouched(before: State, after: State, study: Str, site: Str) {
+  require every key: (Text, Text, Time) {
+    (key.0 == study and key.1 == site)
+      or identical(after.recordings.row(key), before.recordings.row(key))
+  }
+
+  claim every other_study: Text {
+    every other_site: Text {
+      every time: Int {
+        (other_study == study and other_site == site)
+          or history.reading_at(after, other_study, other_site, time)
+            == history.reading_at(before, other_study, other_site, time)
+      }
+    }
+  }
+}
