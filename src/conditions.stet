@@ -30,16 +30,13 @@ const max_turn = 30
 const max_flow_gap_percent = 20  // This is about 1 dB, which the reference meter corrects for.
 const max_truck_gap = 5
 
-// How far apart two periods are, in each way that matters.
-data Gaps { speed: MetersPerSecond, turn: Int, flow: Int, larger_flow: Int, trucks: Int }
+data TrafficGaps { flow: Int, larger_flow: Int, trucks: Int }
 
-fn gaps_between(a: Conditions, b: Conditions) -> Gaps {
-  Gaps {
-    speed: (a.weather.wind_speed - b.weather.wind_speed).abs(),
-    turn: turn_between(a.weather, b.weather),
-    flow: (a.traffic.vehicles_per_hour - b.traffic.vehicles_per_hour).abs(),
-    larger_flow: max(a.traffic.vehicles_per_hour, b.traffic.vehicles_per_hour),
-    trucks: (a.traffic.truck_percent - b.traffic.truck_percent).abs(),
+fn gaps_between(a: Traffic, b: Traffic) -> TrafficGaps {
+  TrafficGaps {
+    flow: (a.vehicles_per_hour - b.vehicles_per_hour).abs(),
+    larger_flow: max(a.vehicles_per_hour, b.vehicles_per_hour),
+    trucks: (a.truck_percent - b.truck_percent).abs(),
   }
 }
 
@@ -56,13 +53,11 @@ pub fn Weather.has_wind_like(self, other: Weather) -> Bool {
 }
 
 // An empty road is like nothing, since there's no noise for the wall to stop.
-pub fn Conditions.is_similar_to(self, other: Conditions) -> Bool {
-  claim result
-    == (similar_wind(@weather, other.weather) and similar_traffic(@traffic, other.traffic))
+pub fn Traffic.is_like(self, other: Traffic) -> Bool {
+  claim result == similar_traffic(self, other)
 
   gaps = gaps_between(self, other)
-  @weather.has_wind_like(other.weather)
-    and gaps.trucks <= max_truck_gap
+  gaps.trucks <= max_truck_gap
     and gaps.larger_flow > 0
     and 100 * gaps.flow <= max_flow_gap_percent * gaps.larger_flow
 }
@@ -77,7 +72,7 @@ pub spec fn similar_wind(a: Weather, b: Weather) -> Bool {
       or turn <= -330)
 }
 
-spec fn similar_traffic(a: Traffic, b: Traffic) -> Bool {
+pub spec fn similar_traffic(a: Traffic, b: Traffic) -> Bool {
   (x, y) = (a.vehicles_per_hour, b.vehicles_per_hour)
   x > 0
     and y > 0
@@ -88,13 +83,14 @@ spec fn similar_traffic(a: Traffic, b: Traffic) -> Bool {
 
 // Ranks periods that are similar. Each gap counts by how much of its allowance it uses.
 pub fn Conditions.difference_from(self, other: Conditions) -> F64 {
-  gaps = gaps_between(self, other)
+  speed_gap = (@weather.wind_speed - other.weather.wind_speed).abs()
+  gaps = gaps_between(@traffic, other.traffic)
   (speeds, flows) = (max_speed_gap.units, max_flow_gap_percent * gaps.larger_flow)
 
   // The shares are added as exact fractions and divided just once, so that equal totals tie.
   whole = speeds * max_turn * max_truck_gap
-  others = gaps.speed.units * (whole / speeds)
-    + gaps.turn * (whole / max_turn)
+  others = speed_gap.units * (whole / speeds)
+    + turn_between(@weather, other.weather) * (whole / max_turn)
     + gaps.trucks * (whole / max_truck_gap)
   F64(others * flows + 100 * gaps.flow * whole) / F64(whole * flows)
 }

@@ -1,4 +1,4 @@
-fn period(
+pub fn period(
   wind_speed: WindSpeed,
   wind_from: Bearing,
   flow: Flow = 1_000,
@@ -8,21 +8,6 @@ fn period(
     weather: Weather { wind_speed, wind_from, rain: false },
     traffic: Traffic { vehicles_per_hour: flow, truck_percent: trucks },
   }
-}
-
-test "winds are compared across north, and calms have no direction" {
-  expect period(3, 345).is_similar_to(period(4, 15))
-  expect not period(3, 345).is_similar_to(period(4.1, 15))
-  expect not period(3, 345).is_similar_to(period(4, 16))
-  expect period(1, 0).is_similar_to(period(1, 180))
-  expect not period(1, 0).is_similar_to(period(1.1, 180))
-}
-
-test "traffic is compared by its flow and its trucks" {
-  expect period(0, 0).is_similar_to(period(0, 0, flow: 800, trucks: 15))
-  expect not period(0, 0).is_similar_to(period(0, 0, flow: 799))
-  expect not period(0, 0).is_similar_to(period(0, 0, trucks: 16))
-  expect not period(0, 0, flow: 0).is_similar_to(period(0, 0, flow: 0))
 }
 
 test "each kind of gap makes a period less close" {

@@ -1,24 +1,15 @@
 // Pairs periods from before and after the wall. It's never given a yard's levels, so it can't favor
 // pairs that flatter the wall.
 import time { Date }
-import ./conditions { Conditions }
-import ./sound { Decibels, Level }
+import ./similarity { Setting }
 
-// What pairing knows of a period. `date` is the one that it begins on, and `reference` is its level
-// at the reference meter.
-pub data Candidate { date: Date, conditions: Conditions, reference: Level }
+// What pairing knows of a period. `date` is the one that it begins on.
+pub data Candidate { date: Date, setting: Setting }
 
-// A yard's own noise doesn't follow the road, so the reference can only correct for a small change.
-const max_reference_gap: Decibels = 5
-
-pub fn is_like_at_reference(a: Level, b: Level) -> Bool { (a - b).abs() <= max_reference_gap }
-
-fn Candidate.is_similar_to(self, other: Candidate) -> Bool {
-  is_like_at_reference(@reference, other.reference) and @conditions.is_similar_to(other.conditions)
-}
+fn Candidate.is_similar_to(self, other: Candidate) -> Bool { @setting.is_similar_to(other.setting) }
 
 fn Candidate.difference_from(self, other: Candidate) -> F64 {
-  @conditions.difference_from(other.conditions)
+  @setting.conditions.difference_from(other.setting.conditions)
 }
 
 // Positions in the two lists that were paired.

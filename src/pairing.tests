@@ -1,13 +1,9 @@
-import ./conditions { Flow, Traffic, Weather }
+import ./conditions { Flow, period }
 
 fn flows(vehicles: [Flow]) -> List<Candidate> {
-  vehicles.map(vehicles_per_hour => Candidate {
+  vehicles.map(flow => Candidate {
     date: Date.from_day_number(0),
-    conditions: Conditions {
-      weather: Weather { wind_speed: 2, wind_from: 90, rain: false },
-      traffic: Traffic { vehicles_per_hour, truck_percent: 10 },
-    },
-    reference: 76,
+    setting: Setting { conditions: period(2, 90, flow), reference: 76 },
   })
 }
 

@@ -9,6 +9,7 @@ import ./history
 import ./margin { DatedPair }
 import ./pairing { Candidate }
 import ./reduction { Comparison, Heard }
+import ./similarity { Setting }
 import ./site_log { SiteLog }
 import ./spans { day, quarter, Span, Time }
 import ./state { reference, State, Surveys }
@@ -17,12 +18,12 @@ import ./tracks { Track }
 // A quarter hour whose weather and traffic are known, and which both meters heard enough of.
 pub data Sample { start: Time, conditions: Conditions, heard: Heard }
 
+pub fn Sample.setting(self) -> Setting {
+  Setting { conditions: @conditions, reference: @heard.reference }
+}
+
 fn Sample.candidate(self, clocks: Zone) -> Candidate {
-  Candidate {
-    date: spans.date_of(@start, clocks),
-    conditions: @conditions,
-    reference: @heard.reference,
-  }
+  Candidate { date: spans.date_of(@start, clocks), setting: @setting() }
 }
 
 pub data Match { before: Sample, after: Sample }

@@ -2,7 +2,7 @@
 part proofs/unpaired
 
 import ./access { Permit }
-import ./pairing
+import ./similarity { Likeness }
 import ./spans { quarter, Span, Time }
 import ./state { State, Surveys }
 import ./survey { Findings, Sample }
@@ -117,14 +117,22 @@ fn Side.fate_of(self, state: State, permit: Permit, start: Time) -> Fate {
   if not state.traffic.has((permit.study_id, start)) { return :no_traffic }
 
   own = @usable.first_where(it => it.start == start) else return :few_seconds
-  weather = own.conditions.weather
-  if not @others.any(it => it.conditions.weather.has_wind_like(weather)) { return :other_wind }
-  if not @others.any(it => it.conditions.is_similar_to(own.conditions)) { return :other_traffic }
+  match best_likeness(own, @others) {
+    :other_wind => :other_wind
+    :other_traffic => :other_traffic
+    :other_reference => :other_reference
+    :similar => :taken
+  }
+}
 
-  has_match = @others.any(it => {
-    it.conditions.is_similar_to(own.conditions)
-      and pairing.is_like_at_reference(it.heard.reference, own.heard.reference)
-  })
+// How near any of `others` comes to being similar. If there are none, then none has a like wind.
+fn best_likeness(own: Sample, others: [Sample]) -> Likeness {
+  var best = Likeness.other_wind
+  for other in others {
+    likeness = other.setting().likeness_to(own.setting())
+    if likeness is :similar { return likeness }
+    if Int(likeness) > Int(best) { best = likeness }
+  }
 
-  if has_match { :taken } else { :other_reference }
+  best
 }

@@ -54,9 +54,10 @@ pub spec fn are_all_usable(
     }
 }
 
-// README.md's rule for two quarter hours, with its own copy of the figure.
+// README.md's rule for two quarter hours, with its own copy of the figures.
 spec fn Sample.is_similar_to(self, later: Sample) -> Bool {
-  @conditions.is_similar_to(later.conditions)
+  conditions.similar_wind(@conditions.weather, later.conditions.weather)
+    and conditions.similar_traffic(@conditions.traffic, later.conditions.traffic)
     and -500 <= @heard.reference.units - later.heard.reference.units <= 500
 }
 
