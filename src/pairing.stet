@@ -1,10 +1,10 @@
 // Pairs periods from before and after the wall. It's never given a yard's levels, so it can't favor
 // pairs that flatter the wall.
-import time { Date }
+import time { DayNumber }
 import ./similarity { Setting }
 
 // What pairing knows of a period. `date` is the one that it begins on.
-pub data Candidate { date: Date, setting: Setting }
+pub data Candidate { date: DayNumber, setting: Setting }
 
 fn Candidate.is_similar_to(self, other: Candidate) -> Bool { @setting.is_similar_to(other.setting) }
 
@@ -51,7 +51,7 @@ pub fn pair_up(before: [Candidate], after: [Candidate]) -> List<Pair> {
   claim every i, pair in result { is_closest(pair, result[..i], before, after) }
 
   var pairs = List<Pair>(), is_taken = List.filled(before.size, false)
-  var pairs_on_its_date = List.filled(before.size, 0)
+  var pairs_by_date = PairsByDate(before)
   turns = in_rounds(after)
   for done, at in turns {
     invariant every pair in pairs {
@@ -72,12 +72,10 @@ pub fn pair_up(before: [Candidate], after: [Candidate]) -> List<Pair> {
       }
     }
 
-    closest = closest_free(before, is_taken, pairs_on_its_date, after[at]) else continue
+    closest = closest_free(before, is_taken, pairs_by_date, after[at]) else continue
     is_taken[closest] = true
     pairs.push(Pair { before: closest, after: at })
-    for i, other in before {
-      if other.date == before[closest].date { pairs_on_its_date[i] += 1 }
-    }
+    pairs_by_date.add(before[closest].date)
   }
 
   pairs
@@ -86,7 +84,7 @@ pub fn pair_up(before: [Candidate], after: [Candidate]) -> List<Pair> {
 // How many periods of its date come before the one at `at`, and that date.
 spec fn turn_of(at: Int, periods: [Candidate]) -> (Int, Int) {
   date = periods.get(at)?.date else return (0, 0)
-  (periods[..at].count(it => it.date == date), date.day_number())
+  (periods[..at].count(it => it.date == date), date)
 }
 
 // Returns the position of each date's first period, in date order, then of each one's second, and
@@ -98,14 +96,14 @@ fn in_rounds(periods: [Candidate]) -> List<Size> {
     every j in 0..i { turn_of(result[j], periods) <= turn_of(result[i], periods) }
   }
 
-  var seen = Map<Date, Int>(), turns = List<(Int, Int)>()
+  var seen = Map<DayNumber, Int>(), turns = List<(Int, Int)>()
   for done, period in periods {
     invariant turns.size == done, every at, turn in turns { turn == turn_of(at, periods) }
-    invariant every date: Date {
+    invariant every date: DayNumber {
       (seen.get(date) else 0) == periods[..done].count(it => it.date == date)
     }
 
-    turns.push((seen.get(period.date) else 0, period.date.day_number()))
+    turns.push((seen.get(period.date) else 0, period.date))
     seen.increment(period.date)
   }
 
@@ -123,14 +121,37 @@ spec fn is_closest(pair: Pair, earlier: [Pair], before: [Candidate], after: [Can
   }
 }
 
-// A tie goes to the one whose date has the fewest pairs, and then to the first.
+// How many pairs each date of the earlier survey has so far. It's read for every two periods, which
+// would be slow in a Map.
+type PairsByDate { first: DayNumber, counts: List<Int> }
+
+fn PairsByDate.new(periods: [Candidate]) -> PairsByDate {
+  dates = periods.map(period => period.date)
+  (some(first), some(last)) = (dates.min(), dates.max())
+    else return PairsByDate { first: 0, counts: [] }
+  PairsByDate { first, counts: List.filled(last - first + 1, 0) }
+}
+
+fn PairsByDate.on(self, date: DayNumber) -> Int { @counts[date - @first] }
+
+fn PairsByDate.add(edit self, date: DayNumber) { @counts[date - @first] += 1 }
+
+// An earlier period that a later one could get, and what it's ranked by.
+data Choice { at: Size, difference: F64, pairs_on_its_date: Int }
+
+// The closer one wins, and a tie goes to the one whose date has fewer pairs.
+fn Choice.beats(self, other: Choice) -> Bool {
+  (@difference, @pairs_on_its_date) < (other.difference, other.pairs_on_its_date)
+}
+
+// Returns the first of the free, similar candidates that no other beats.
 fn closest_free(
   candidates: [Candidate],
   is_taken: [Bool],
-  pairs_on_its_date: [Int],
+  pairs_by_date: PairsByDate,
   wanted: Candidate,
 ) -> Size? {
-  require is_taken.size == candidates.size, pairs_on_its_date.size == candidates.size
+  require is_taken.size == candidates.size
   claim if result is some(at) {
     at < candidates.size and not is_taken[at] and candidates[at].is_similar_to(wanted)
   } else {
@@ -145,28 +166,29 @@ fn closest_free(
     }
   }
 
-  var closest: Size? = none, least = 0.0, fewest = 0
+  var best: Choice? = none
   for at, candidate in candidates {
-    invariant if closest is some(best) {
-      best < at and identical(least, candidates[best].difference_from(wanted))
+    invariant if best is some(chosen) {
+      chosen.at < at and identical(chosen.difference, candidates[chosen.at].difference_from(wanted))
     }
 
     invariant every i in 0..at {
       is_taken[i]
         or not candidates[i].is_similar_to(wanted)
-        or (closest is not none and not (candidates[i].difference_from(wanted) < least))
+        or (best is some(chosen)
+          and not (candidates[i].difference_from(wanted) < chosen.difference))
     }
 
     if is_taken[at] or not candidate.is_similar_to(wanted) { continue }
 
-    difference = candidate.difference_from(wanted)
-    wins_tie = difference == least and pairs_on_its_date[at] < fewest
-    if closest is none or difference < least or wins_tie {
-      closest = at
-      least = difference
-      fewest = pairs_on_its_date[at]
+    choice = Choice {
+      at,
+      difference: candidate.difference_from(wanted),
+      pairs_on_its_date: pairs_by_date.on(candidate.date),
     }
+
+    if best is not some(chosen) or choice.beats(chosen) { best = choice }
   }
 
-  closest
+  best?.at
 }

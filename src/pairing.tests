@@ -2,7 +2,7 @@ import ./conditions { Flow, period }
 
 fn flows(vehicles: [Flow]) -> List<Candidate> {
   vehicles.map(flow => Candidate {
-    date: Date.from_day_number(0),
+    date: 0,
     setting: Setting { conditions: period(2, 90, flow), reference: 76 },
   })
 }

@@ -23,7 +23,7 @@ pub fn Sample.setting(self) -> Setting {
 }
 
 fn Sample.candidate(self, clocks: Zone) -> Candidate {
-  Candidate { date: spans.date_of(@start, clocks), setting: @setting() }
+  Candidate { date: spans.date_of(@start, clocks).day_number(), setting: @setting() }
 }
 
 pub data Match { before: Sample, after: Sample }
