@@ -261,8 +261,8 @@ fn list_pairs(caller: SignedIn<Text>, request: Request, study: Str, site: Str) -
 pub fn pairs_for(state: State, member: Str, study: Str, site: Str) -> Pairs {
   claim if succeeds and history.is_valid(state) {
     state.studies.row(study)?.surveys is some(surveys)
-      and result.unpaired.before.complete(result.pairs.size, surveys.before)
-      and result.unpaired.after.complete(result.pairs.size, surveys.after)
+      and unpaired.add_up_to(result.unpaired.before, result.pairs.size, surveys.before)
+      and unpaired.add_up_to(result.unpaired.after, result.pairs.size, surveys.after)
   }
 
   claim if succeeds and history.is_valid(state) {

@@ -7,33 +7,8 @@ import ./spans { quarter, Span, Time }
 import ./state { State, Surveys }
 import ./survey { Findings, Sample }
 
-// How many of one survey's quarter hours are unpaired, by the first of these reasons that applies.
-pub data Reasons {
-  no_weather: Int,
-  no_traffic: Int,
-  few_seconds: Int,
-  other_wind: Int,
-  other_traffic: Int,
-  other_reference: Int,
-  taken: Int,
-}
-
-// Whether these quarter hours and the paired ones add up to exactly the survey.
-pub spec fn Reasons.complete(self, pairs: Int, span: Span) -> Bool {
-  unpaired = @no_weather
-    + @no_traffic
-    + @few_seconds
-    + @other_wind
-    + @other_traffic
-    + @other_reference
-    + @taken
-  900 * (pairs + unpaired) == span.to - span.from
-}
-
-pub data Unpaired { before: Reasons, after: Reasons }
-
-type Fate =
-  | paired
+// A quarter hour counts under the first of these that applies.
+type Reason =
   | no_weather
   | no_traffic
   | few_seconds
@@ -42,13 +17,25 @@ type Fate =
   | other_reference
   | taken
 
+// How many of one survey's quarter hours are unpaired, by the name of each `Reason`.
+pub type Counts = Map<Text, Int>
+
+// Whether these quarter hours and the paired ones add up to exactly the survey.
+pub spec fn add_up_to(counts: Counts, pairs: Int, span: Span) -> Bool {
+  900 * (pairs + counts.values().sum()) == span.to - span.from
+}
+
+pub data Unpaired { before: Counts, after: Counts }
+
+type Fate = paired | unpaired(Reason)
+
 // One survey of a yard. `others` are the other survey's usable quarter hours.
 data Side { paired: List<Time>, usable: [Sample], others: [Sample] }
 
 pub fn explain(state: State, permit: Permit, surveys: Surveys, found: Findings) -> Unpaired {
   claim if surveys.is_in_quarters() and has_pairs_within(found, surveys) {
-    result.before.complete(found.matches.size, surveys.before)
-      and result.after.complete(found.matches.size, surveys.after)
+    add_up_to(result.before, found.matches.size, surveys.before)
+      and add_up_to(result.after, found.matches.size, surveys.after)
   }
 
   before = Side {
@@ -64,14 +51,14 @@ pub fn explain(state: State, permit: Permit, surveys: Surveys, found: Findings) 
   }
 
   Unpaired {
-    before: before.reasons_in(state, permit, surveys.before),
-    after: after.reasons_in(state, permit, surveys.after),
+    before: before.count_in(state, permit, surveys.before),
+    after: after.count_in(state, permit, surveys.after),
   }
 }
 
-fn Side.reasons_in(self, state: State, permit: Permit, span: Span) -> Reasons {
+fn Side.count_in(self, state: State, permit: Permit, span: Span) -> Counts {
   claim if span.is_in_quarters() and are_quarters_of(@paired, span) {
-    result.complete(@paired.size, span)
+    add_up_to(result, @paired.size, span)
   }
 
   fates = List.filled_by(
@@ -87,32 +74,32 @@ fn Side.reasons_in(self, state: State, permit: Permit, span: Span) -> Reasons {
   tally(fates)
 }
 
-fn tally(fates: [Fate]) -> Reasons {
-  claim result.no_weather
-      + result.no_traffic
-      + result.few_seconds
-      + result.other_wind
-      + result.other_traffic
-      + result.other_reference
-      + result.taken
-      + fates.count(it => it is :paired)
-    == fates.size
+fn tally(fates: [Fate]) -> Counts {
+  claim result.values().sum() + fates.count(it => it is :paired) == fates.size
 
-  Reasons {
-    no_weather: fates.count(it => it is :no_weather),
-    no_traffic: fates.count(it => it is :no_traffic),
-    few_seconds: fates.count(it => it is :few_seconds),
-    other_wind: fates.count(it => it is :other_wind),
-    other_traffic: fates.count(it => it is :other_traffic),
-    other_reference: fates.count(it => it is :other_reference),
-    taken: fates.count(it => it is :taken),
+  var counts = Counts()
+  for reason in Reason.all {
+    invariant counts.values().sum() == 0, every _, count in counts { count == 0 }
+
+    counts[reason.name] = 0
   }
+
+  for done, fate in fates {
+    invariant counts.values().sum() + fates[..done].count(it => it is :paired) == done
+
+    if fate is :unpaired(reason) { counts.increment(reason.name) }
+  }
+
+  counts
 }
 
 fn Side.fate_of(self, state: State, permit: Permit, start: Time) -> Fate {
   claim (result is :paired) == @paired.has(start)
 
-  if @paired.has(start) { return :paired }
+  if @paired.has(start) { :paired } else { :unpaired(@reason_for(state, permit, start)) }
+}
+
+fn Side.reason_for(self, state: State, permit: Permit, start: Time) -> Reason {
   if not state.weather.has((permit.study_id, start)) { return :no_weather }
   if not state.traffic.has((permit.study_id, start)) { return :no_traffic }
 

@@ -32,5 +32,5 @@ proof fn each_is_counted_once(fates: [Fate], paired: [Time], span: Span) {
 
   last = paired.last() else return
   at = (last - span.from) / 900
-  each_is_counted_once(fates.with_item_at(at, :taken), paired[..paired.size - 1], span)
+  each_is_counted_once(fates.with_item_at(at, :unpaired(:taken)), paired[..paired.size - 1], span)
 }
