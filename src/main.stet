@@ -17,6 +17,7 @@ import ./deleting
 import ./disturbances
 import ./field_notes
 import ./meter_keys
+import ./pair_list
 import ./people
 import ./posting
 import ./privacy
@@ -62,6 +63,7 @@ fn add_routes(edit router: http.Router<Text>) {
   field_notes.add_routes(edit router)
   summaries.add_routes(edit router)
   results.add_routes(edit router)
+  pair_list.add_routes(edit router)
   reports.add_routes(edit router)
   router.health("/healthz", () => true)
 }

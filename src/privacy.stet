@@ -9,6 +9,7 @@ import ./field_notes { NewTraffic, NewWeather }
 import ./goal { Goal }
 import ./history
 import ./meter_keys
+import ./pair_list
 import ./people { NewPerson }
 import ./posting { Series }
 import ./reports { Draft }
@@ -115,7 +116,7 @@ type Answer =
   | report(reports.ReportReply)
   | draft(Draft)
   | reductions(results.Results)
-  | pairs(results.Pairs)
+  | pairs(pair_list.Pairs)
   | summary(summaries.SummaryReply)
   | days(summaries.DaysReply)
   | conditions(field_notes.NotesList)
@@ -129,7 +130,7 @@ fn run_read(state: State, member: Str, study: Str, route: Read) -> Answer {
     :report => :report(reports.report_for(state, member, study))
     :draft => :draft(reports.draft_for(state, member, study))
     :reductions => :reductions(results.reductions_for(state, member, study))
-    :pairs(site) => :pairs(results.pairs_for(state, member, study, site))
+    :pairs(site) => :pairs(pair_list.pairs_for(state, member, study, site))
     :summary(site, period) => :summary(summaries.summary_for(state, member, study, site, period))
     :days(site, dates) => :days(summaries.days_for(state, member, study, site, dates))
     :conditions(period) => :conditions(field_notes.notes_for(state, member, study, period))

@@ -10,16 +10,19 @@ import server/verbs { Verbs }
 import ./access
 import ./goal { Goal, Wall }
 import ./history
+import ./request_limits
 import ./results { Results, YardResult }
 import ./spans
 import ./state { database, Report, State, Surveys }
 import ./studies { SurveyPeriods }
-import ./summaries
 import ./survey
 
 pub fn add_routes(edit router: http.Router<Text>) {
   router.read("GET /studies/:study/report", show)
-  router.with(summaries.long_read, group => group.write("POST /studies/:study/report", publish))
+  router.with(
+    request_limits.long_read,
+    group => group.write("POST /studies/:study/report", publish),
+  )
 }
 
 pub data ReportReply {

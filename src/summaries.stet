@@ -6,18 +6,15 @@ import server/http { Request, SignedIn }
 import server/verbs { Verbs }
 import ./access { Permit }
 import ./days { Day }
+import ./request_limits
 import ./site_log { SiteLog }
 import ./sound { Decibels }
 import ./spans { Period, Span }
 import ./state { database, State }
 import ./summary { Summary }
 
-// The largest reports take seconds. Their work is all inside `database.read`, which shares the
-// core.
-pub const long_read = http.Options { time_limit: 60s, cpu: 30s }
-
 pub fn add_routes(edit router: http.Router<Text>) {
-  router.with(long_read, group => {
+  router.with(request_limits.long_read, group => {
     group.read("GET /studies/:study/sites/:site/summary", summarize)
     group.read("GET /studies/:study/sites/:site/days", list_days)
   })

@@ -1,5 +1,5 @@
 // Fills a study on the built server to its limits, kills the server, and asks for the largest
-// reports. That takes about 200 MB of disk.
+// replies. That takes about 200 MB of disk.
 import error
 import exec
 import json
@@ -102,7 +102,7 @@ fn insist(holds: Bool, what: Str) {
 }
 
 // Asks each route for as much as it allows, after `fill_surveys`.
-fn Study.check_reports(self, yards: [Text]) {
+fn Study.check_largest_replies(self, yards: [Text]) {
   results = @api.get_json<json.Tree>("/studies/{@id}/reductions")
   for index in 0..yards.size {
     result = results.at("yards").item(index)
@@ -259,7 +259,7 @@ fn main() {
 
   _ = exec.stop(server, :kill, 0s)
   server = start()
-  study.check_reports(yards)
+  study.check_largest_replies(yards)
   study.check_unpaired(yards[0])
 
   study.check_limit_on_levels(yards[0])
