@@ -110,9 +110,9 @@ pub fn erase_traffic(edit state: State, tx: Tx, study: Str, period: Period) -> R
   http.empty(204)
 }
 
-data Notes { from: Timestamp, weather: Weather?, traffic: Traffic? }
-Notes is Json { writes_null = true }
-pub data NotesList is Json { quarters: List<Notes> }
+data QuarterNotes { from: Timestamp, weather: Weather?, traffic: Traffic? }
+QuarterNotes is Json { writes_null = true }
+pub data NotesList is Json { quarters: List<QuarterNotes> }
 
 fn list(caller: SignedIn<Text>, request: Request, study: Str, period: Period) -> NotesList {
   database.read(request, state => notes_for(state, caller.id, study, period))
@@ -120,7 +120,7 @@ fn list(caller: SignedIn<Text>, request: Request, study: Str, period: Period) ->
 
 pub fn notes_for(state: State, member: Str, study: Str, period: Period) -> NotesList {
   permit = access.permit(state, member, study, :see_measurements)
-  notes = quarters(period.from, period.to).map(start => Notes {
+  notes = quarters(period.from, period.to).map(start => QuarterNotes {
     from: spans.timestamp(start),
     weather: state.weather.get((permit.study_id, start)).map(row => permit.open(row)),
     traffic: state.traffic.get((permit.study_id, start)).map(row => permit.open(row)),

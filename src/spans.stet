@@ -68,7 +68,7 @@ pub fn read_time(field: Str, sent: Timestamp) -> Time {
   error.check_field(field, time, "must be a whole second, in 1970 or later")
 }
 
-// A span as callers send it in a query.
+// A span as callers send it and see it, in a query or in JSON.
 pub data Period { from: Timestamp, to: Timestamp }
 pub Period is http.Query
 

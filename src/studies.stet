@@ -1,7 +1,6 @@
 // The routes that set up a study.
 import error
 import json { Json }
-import time { Timestamp }
 import tzdata
 import server/http { Created, Reply, Request, Response, SignedIn }
 import server/private_rows { Private }
@@ -9,7 +8,7 @@ import server/saved_state { Tx }
 import server/verbs { Verbs }
 import ./access { Permit }
 import ./goal { Goal }
-import ./spans { Span }
+import ./spans { Period, Span }
 import ./state { database, Name, reference, Role, Site, State, Study, Surveys }
 
 pub fn add_routes(edit router: http.Router<Text>) {
@@ -21,7 +20,6 @@ pub fn add_routes(edit router: http.Router<Text>) {
 }
 
 data NewStudy is Json { name: Name, time_zone: Text }
-data Period { from: Timestamp, to: Timestamp }
 pub data SurveyPeriods is Json { before: Period, after: Period }
 
 pub data StudyReply {
