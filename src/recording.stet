@@ -71,8 +71,8 @@ pub fn Recording.last_level(self) -> (Size, Level)? {
   none
 }
 
-// Whether every reading in `earlier` is still here.
-pub fn Recording.keeps(self, earlier: Recording) -> Bool {
+// Whether every reading in `earlier` is still here, unchanged.
+pub fn Recording.only_adds_to(self, earlier: Recording) -> Bool {
   claim result == every at in 0..quarter {
     earlier.readings[at] is none or @readings[at] == earlier.readings[at]
   }
@@ -82,4 +82,13 @@ pub fn Recording.keeps(self, earlier: Recording) -> Bool {
   }
 
   true
+}
+
+// Whether every reading that's here was already in `earlier`, unchanged.
+pub fn Recording.only_removes_from(self, earlier: Recording) -> Bool {
+  claim result == every at in 0..quarter {
+    @readings[at] is none or @readings[at] == earlier.readings[at]
+  }
+
+  earlier.only_adds_to(self)
 }

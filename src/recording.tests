@@ -11,5 +11,6 @@ test "a recording takes repeats and fills gaps, but refuses a contradiction" {
 
   second = first.merged(10, each_second([none, 61, 62, 63])) else panic("they agree")
   expect second.readings[9..15] == each_second([none, 60, 61, 62, 63, none])
-  expect second.keeps(first) and not first.keeps(second)
+  expect second.only_adds_to(first) and not first.only_adds_to(second)
+  expect first.only_removes_from(second) and not second.only_removes_from(first)
 }
