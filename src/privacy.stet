@@ -21,21 +21,8 @@ import ./studies { SurveyPeriods }
 import ./summaries { Dates }
 
 // main.stet claims that these are all of the routes that name a study. Give a new one a case in
-// `Read` or `Write` as you add it here.
-pub spec fn covers(route: Str) -> Bool {
-  route is "DELETE /studies/:study/disturbances/:disturbance"
-    | "DELETE /studies/:study/people/:member" | "DELETE /studies/:study/sites/:site/key"
-    | "DELETE /studies/:study/traffic" | "DELETE /studies/:study/weather" | "GET /studies/:study"
-    | "GET /studies/:study/conditions" | "GET /studies/:study/disturbances"
-    | "GET /studies/:study/people" | "GET /studies/:study/reductions" | "GET /studies/:study/sites"
-    | "GET /studies/:study/sites/:site/days" | "GET /studies/:study/sites/:site/pairs"
-    | "GET /studies/:study/sites/:site/summary" | "POST /studies/:study/disturbances"
-    | "POST /studies/:study/people" | "POST /studies/:study/sites"
-    | "POST /studies/:study/sites/:site/key" | "POST /studies/:study/sites/:site/levels"
-    | "POST /studies/:study/traffic" | "POST /studies/:study/weather"
-    | "PUT /studies/:study/surveys" | "GET /studies/:study/report" | "POST /studies/:study/report"
-    | "PUT /studies/:study/goal" | "DELETE /studies/:study/sites/:site/levels"
-}
+// `Read` or `Write`, and a row in the table below that.
+pub spec fn covers(route: Str) -> Bool { is_read(route) or is_write(route) }
 
 // Each route that reads a study, with its inputs. Publishing reads a `draft` between two changes.
 pub type Read =
@@ -50,6 +37,22 @@ pub type Read =
   | conditions(Period)
   | disturbances(cursor: Text)
   | people
+
+// The route of each case of `Read`, in the same order.
+table is_read(route: Str) -> Bool {
+  "GET /studies/:study"                     => true  // study
+  "GET /studies/:study/sites"               => true  // sites
+  "GET /studies/:study/report"              => true  // report
+  "POST /studies/:study/report"             => true  // draft
+  "GET /studies/:study/reductions"          => true  // reductions
+  "GET /studies/:study/sites/:site/pairs"   => true  // pairs
+  "GET /studies/:study/sites/:site/summary" => true  // summary
+  "GET /studies/:study/sites/:site/days"    => true  // days
+  "GET /studies/:study/conditions"          => true  // conditions
+  "GET /studies/:study/disturbances"        => true  // disturbances
+  "GET /studies/:study/people"              => true  // people
+  else                                      => false
+}
 
 // Each route that changes a study. `meter` is the owner of the caller's key, if they used one.
 pub type Write =
@@ -70,6 +73,27 @@ pub type Write =
   | revoke_key(site: Text)
   | set_role(NewPerson)
   | remove_person(id: Text)
+
+// The route of each case of `Write`, in the same order.
+table is_write(route: Str) -> Bool {
+  "POST /studies/:study/sites/:site/levels"   => true         // post_levels
+  "DELETE /studies/:study/sites/:site/levels" => true         // remove_levels
+  "POST /studies/:study/weather"              => true         // post_weather
+  "POST /studies/:study/traffic"              => true         // post_traffic
+  "DELETE /studies/:study/weather"            => true         // remove_weather
+  "DELETE /studies/:study/traffic"            => true         // remove_traffic
+  "POST /studies/:study/disturbances"         => true         // add_disturbance
+  "DELETE /studies/:study/disturbances/:disturbance" => true  // remove_disturbance
+  "POST /studies/:study/sites"                => true         // add_yard
+  "PUT /studies/:study/surveys"               => true         // set_surveys
+  "PUT /studies/:study/goal"                  => true         // set_goal
+  "POST /studies/:study/report"               => true         // begin_publishing, publish
+  "POST /studies/:study/sites/:site/key"      => true         // issue_key
+  "DELETE /studies/:study/sites/:site/key"    => true         // revoke_key
+  "POST /studies/:study/people"               => true         // set_role
+  "DELETE /studies/:study/people/:member"     => true         // remove_person
+  else                                        => false
+}
 
 // This and the next two are README.md's table of routes. They don't use access.stet, or a
 // mistake there would change the rule along with the code.
