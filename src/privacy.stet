@@ -14,7 +14,7 @@ import ./people { NewPerson }
 import ./posting { Series }
 import ./reports { Draft }
 import ./results
-import ./sites { NamedSite, NewYard }
+import ./sites { ListedSite, NewYard }
 import ./spans { Period }
 import ./state { GuestRole, Role, State }
 import ./studies { SurveyPeriods }
@@ -266,63 +266,35 @@ pub fn residents_see_no_measurements(
   proof_only(identical(told, told_again))
 }
 
-// Apart from the report and the sites, these are all the replies that a resident gets. None depends
-// on any level, field note or disturbance, and those about a study don't depend on who else is in
-// it.
-pub fn settings_tell_nothing_more(
-  edit state: State,
-  member: Str,
-  study: Str,
-  take other: State,
-  someone: Text,
-  role: GuestRole?,
-) -> ProofOnly<Bool> fails nothing {
-  claim result
+// What a member is told of how a study is set up, which is its settings and its sites. With the
+// report and the list of studies, that's every reply that a resident gets.
+data Setup { settings: Outcome<studies.StudyReply>, sites: Outcome<List<ListedSite>> }
 
-  if someone == member { return proof_only(true) }
-
-  listed = outcome(() => studies.studies_for(state, member))
-  shown = outcome(() => studies.study_for(state, member, study))
-
-  state = State {
-    ..other,
-    studies: copy state.studies,
-    roles: copy state.roles,
-    sites: copy state.sites,
-  }
-
-  listed_again = outcome(() => studies.studies_for(state, member))
-
-  if role is some(new) {
-    state.roles.put((study, someone), new)
-  } else {
-    state.roles.remove((study, someone))
-  }
-
-  shown_again = outcome(() => studies.study_for(state, member, study))
-  proof_only(identical(listed, listed_again) and identical(shown, shown_again))
-}
-
-fn names_in(listed: sites.Sites) -> List<NamedSite> {
-  listed.sites.map(site => NamedSite { id: site.id, name: site.name })
-}
-
-// Nor does a resident's list of sites. The other roles also get last levels, so for them this is
-// about the sites' ids and names.
-pub fn sites_tell_nothing_more(
-  edit state: State,
-  member: Str,
-  study: Str,
-  take other: State,
-  someone: Text,
-  role: GuestRole?,
-) -> ProofOnly<Bool> fails nothing {
-  claim result
-
-  if someone == member { return proof_only(true) }
-
+// This leaves out the last levels of anyone who may see them, but has all of a resident's list.
+fn setup_told_to(state: State, member: Str, study: Str) -> Setup {
   sees_levels = refusal_for(state, member, study, :designer) is none
-  told = outcome(() => sites.sites_for(state, member, study))
+  Setup {
+    settings: outcome(() => studies.study_for(state, member, study)),
+    sites: outcome(() => {
+      listed = sites.sites_for(state, member, study).sites
+      if sees_levels { listed.map(site => ListedSite { ..site, last_level: none }) } else { listed }
+    }),
+  }
+}
+
+// `residents_see_no_measurements` is only about residents and strangers, and leaves the report as
+// it is. This adds that for every role, the setup and the list of studies depend on no measurement
+// and no report.
+pub fn setup_shows_no_measurements(
+  edit state: State,
+  member: Str,
+  study: Str,
+  take other: State,
+) -> ProofOnly<Bool> fails nothing {
+  claim result
+
+  told = setup_told_to(state, member, study)
+  listed = outcome(() => studies.studies_for(state, member))
   state = State {
     ..other,
     studies: copy state.studies,
@@ -330,16 +302,30 @@ pub fn sites_tell_nothing_more(
     sites: copy state.sites,
   }
 
+  told_again = setup_told_to(state, member, study)
+  listed_again = outcome(() => studies.studies_for(state, member))
+  proof_only(identical(told, told_again) and identical(listed, listed_again))
+}
+
+// And this adds that the setup doesn't depend on who else is in the study.
+pub fn setup_shows_nobody_else(
+  edit state: State,
+  member: Str,
+  study: Str,
+  someone: Text,
+  role: GuestRole?,
+) -> ProofOnly<Bool> fails nothing {
+  claim result
+
+  if someone == member { return proof_only(true) }
+
+  told = setup_told_to(state, member, study)
   if role is some(new) {
     state.roles.put((study, someone), new)
   } else {
     state.roles.remove((study, someone))
   }
 
-  told_again = outcome(() => sites.sites_for(state, member, study))
-  if sees_levels and told is :replied(first) and told_again is :replied(second) {
-    return proof_only(identical(names_in(first), names_in(second)))
-  }
-
+  told_again = setup_told_to(state, member, study)
   proof_only(identical(told, told_again))
 }
