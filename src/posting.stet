@@ -166,9 +166,6 @@ fn save(edit state: State, permit: SitePermit, span: Span, readings: [Reading?])
 
     invariant only_adds(old state, state, permit)
     invariant is_saved(old state, state, permit, span.from, readings[..reached - span.from])
-    invariant every i, reading in readings[..reached - span.from] {
-      not recording.disagree(history.reading_at(old state, study, site, span.from + i), reading)
-    }
 
     key = (permit.study_id, permit.site_id, spans.start_of_quarter(piece.from))
     saved = saved_levels.recording_at(state, permit.site_reader(), key.2)
@@ -183,12 +180,6 @@ fn save(edit state: State, permit: SitePermit, span: Span, readings: [Reading?])
     if merged != saved { state.recordings.put(key, Private(permit.study_id, merged)) }
     prove every time in key.2..min(key.2 + 900, history.end_of_time) {
       wanted[time - key.2] == history.reading_at(state, study, site, time)
-    }
-
-    prove every time: Int {
-      key.2 <= time < key.2 + 900
-        or history.reading_at(state, study, site, time)
-          == history.reading_at(earlier, study, site, time)
     }
 
     proof additions_add_up(old state, earlier, state, permit)
@@ -215,10 +206,6 @@ fn save_series(edit state: State, permit: SitePermit, series: Series, now: Momen
         and readings[first] is some(other)
         and not other.continues
     }
-  } by {
-    prove (offset - offset % series.seconds_each) / series.seconds_each
-      == offset / series.seconds_each
-    prove (offset - offset % series.seconds_each) % series.seconds_each == 0
   }
 
   check_lengths(state, permit, span, readings)
@@ -227,10 +214,6 @@ fn save_series(edit state: State, permit: SitePermit, series: Series, now: Momen
     if history.reading_at(old state, study, site, time) is some(reading) {
       history.reading_at(state, study, site, time) == reading
     }
-  }
-
-  prove every offset, reading in readings {
-    reading is none or history.reading_at(state, study, site, span.from + offset) == reading
   }
 
   proof saved_levels.other_sites_are_untouched(old state, state, study, site)

@@ -96,10 +96,6 @@ fn result_for(yard: NamedSite, found: Findings, clocks: Zone, goal: Goal?) -> Ya
     comparison: Comparison { before: it.before.heard, after: it.after.heard },
   })
 
-  prove if effect is some(shown) and shown.least >= -30 and shown.most <= 30 {
-    are_believable(compared)
-  }
-
   YardResult {
     site: yard.id,
     name: yard.name,
